@@ -1,0 +1,67 @@
+// Points, rectangles and line segments on the pixel grid, in exact integer arithmetic.
+
+// A column or a row, counted from the top left. PNG allows up to 2^31 - 1 of each.
+pub type Coordinate = Int where 0 <= it < 1 << 31
+
+// The center of a pixel.
+pub data Point { x: Coordinate, y: Coordinate }
+
+pub Point is Shown {
+  fn text(self) -> LogLine { "{@x},{@y}" }
+}
+
+// A rectangle of pixels, which includes all four of its limits.
+pub data Rect { left: Coordinate, top: Coordinate, right: Coordinate, bottom: Coordinate }
+  where left <= right, top <= bottom
+
+// Returns the smallest rectangle that has both points.
+pub fn Rect.between(a: Point, b: Point) -> Rect {
+  Rect { left: min(a.x, b.x), top: min(a.y, b.y), right: max(a.x, b.x), bottom: max(a.y, b.y) }
+}
+
+// Returns the smallest rectangle that has all the points.
+pub fn Rect.around(points: [Point]) -> Rect {
+  require points.size > 0
+
+  var bounds = Rect.between(points[0], points[0])
+  for point in points {
+    bounds = Rect {
+      left: min(bounds.left, point.x),
+      top: min(bounds.top, point.y),
+      right: max(bounds.right, point.x),
+      bottom: max(bounds.bottom, point.y),
+    }
+  }
+
+  bounds
+}
+
+pub fn Rect.overlaps(self, other: Rect) -> Bool {
+  @left <= other.right and other.left <= @right and @top <= other.bottom and other.top <= @bottom
+}
+
+pub data Segment { from: Point, to: Point }
+
+// Returns 1 or -1 for the two sides of the segment's line, and 0 for a point on that line.
+fn Segment.side(self, point: Point) -> Int {
+  ((@to.x - @from.x) * (point.y - @from.y) - (@to.y - @from.y) * (point.x - @from.x)).sign()
+}
+
+// Whether the other segment lies wholly on one side of this one's line.
+fn Segment.has_on_one_side(self, other: Segment) -> Bool {
+  side = @side(other.from)
+  side != 0 and side == @side(other.to)
+}
+
+// Whether the segments have any point in common, even just an end.
+pub fn Segment.meets(self, other: Segment) -> Bool {
+  Rect.between(@from, @to).overlaps(Rect.between(other.from, other.to))
+    and not @has_on_one_side(other)
+    and not other.has_on_one_side(self)
+}
+
+// Whether going on from this segment's end to `next` runs back along it, or goes nowhere.
+pub fn Segment.is_retraced_by(self, next: Point) -> Bool {
+  @side(next) == 0
+    and (@from.x - @to.x) * (next.x - @to.x) + (@from.y - @to.y) * (next.y - @to.y) >= 0
+}

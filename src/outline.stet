@@ -1,0 +1,95 @@
+// The artist's outline: a closed polygon that never crosses or touches itself.
+import ./geometry { Coordinate, Point, Rect, Segment }
+
+// `is_crisp` is about the edge from this corner to the next.
+pub data Corner { point: Point, is_crisp: Bool = false }
+
+pub type Outline { pub readonly corners: List<Corner> }
+  claim @corners.size >= 3
+  claim is_simple(@corners)
+
+pub type Problem = bad_line(Int) | too_few_corners | crosses_itself(Segment, Segment)
+
+pub Problem is Shown {
+  fn text(self) -> LogLine {
+    match self {
+      :bad_line(number) =>
+        "line {number} of the outline should be X Y or X Y crisp, in whole pixels from 0"
+      :too_few_corners => "the outline needs at least three corners"
+      :crosses_itself(a, b) => "the outline crosses itself: the edge from {a.from} to {a.to} meets the one from {b.from} to {b.to}"
+    }
+  }
+}
+
+fn edge(corners: [Corner], index: Size) -> Segment {
+  require index < corners.size
+
+  next = if index + 1 == corners.size { 0 } else { index + 1 }
+  Segment { from: corners[index].point, to: corners[next].point }
+}
+
+// Whether two edges share any point other than a corner that joins them.
+fn edges_clash(corners: [Corner], first: Size, second: Size) -> Bool {
+  require first < second < corners.size
+
+  a = edge(corners, first)
+  b = edge(corners, second)
+  if second == first + 1 { return a.is_retraced_by(b.to) }
+  if first == 0 and second == corners.size - 1 { return b.is_retraced_by(a.to) }
+  a.meets(b)
+}
+
+spec fn is_simple(corners: [Corner]) -> Bool {
+  every second in 0..corners.size {
+    every first in 0..second { not edges_clash(corners, first, second) }
+  }
+}
+
+pub fn Outline.new(take corners: List<Corner>) -> Outline {
+  claim succeeds == (corners.size >= 3 and is_simple(corners))
+
+  if corners.size < 3 { fail Problem.too_few_corners }
+  for second in 0..corners.size {
+    for first in 0..second {
+      if edges_clash(corners, first, second) {
+        fail Problem.crosses_itself(edge(corners, first), edge(corners, second))
+      }
+    }
+  }
+
+  Outline { corners }
+}
+
+pub fn Outline.edge(self, index: Size) -> Segment {
+  require index < @corners.size
+
+  edge(@corners, index)
+}
+
+pub fn Outline.bounds(self) -> Rect { Rect.around(@corners.map(corner => corner.point)) }
+
+fn parse_coordinate(word: Str) -> Coordinate? { Coordinate.of(try word.parse_digits(10)) }
+
+fn parse_corner(words: [Str]) -> Corner? {
+  [x, y, ..] = words else return none
+  is_crisp = words is [_, _, "crisp"]
+  if words.size > 2 and not is_crisp { return none }
+  Corner { point: Point { x: try parse_coordinate(x), y: try parse_coordinate(y) }, is_crisp }
+}
+
+// Reads a corner from each line. Drawing tools often repeat a point, or end on the first one, so
+// an edge of no length is dropped.
+pub fn parse(text: Str) -> Outline {
+  var corners = List<Corner>()
+  for index, line in text.trim_prefix("\u{feff}").lines() {
+    (content, _) = line.cut('#')
+    if content.is_blank() { continue }
+    spaced = content.replace(",", " ")
+    corner = parse_corner(spaced.words().list()) else fail Problem.bad_line(index + 1)
+    if corners.last()?.point == corner.point { _ = corners.pop() }
+    corners.push(corner)
+  }
+
+  if corners.size > 1 and corners.last()?.point == corners[0].point { _ = corners.pop() }
+  Outline.new(corners)
+}
