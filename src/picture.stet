@@ -1,0 +1,21 @@
+// A picture in memory, with eight bits for each channel.
+
+// The color channels aren't multiplied by `alpha`.
+pub data Color { red: u8, green: u8, blue: u8, alpha: u8 = 255 }
+
+// A width or a height, within PNG's limits.
+pub type Length = Int where 1 <= it < 1 << 31
+
+pub data Picture { width: Length, rows: List<List<Color>> }
+  where 1 <= rows.size < 1 << 31, every row in rows { row.size == width }
+
+// Returns the picture whose pixel at x, y is `color_at(x, y)`.
+pub fn Picture.filled_by(
+  width: Length,
+  height: Length,
+  color_at: fn(Int, Int) -> Color,
+) -> Picture {
+  Picture { width, rows: List.filled_by(height, y => List.filled_by(width, x => color_at(x, y))) }
+}
+
+pub fn Picture.height(self) -> Length { @rows.size }
