@@ -1,5 +1,5 @@
 // PNG files, as in https://www.w3.org/TR/png-3/.
-part png_read
+part png_read, png_write
 
 import crc
 import gzip

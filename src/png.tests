@@ -1,3 +1,5 @@
+import random
+
 fn chunk(name: Str, body: [u8]) -> List<u8> {
   checked = concat([name, body])
   concat([u32(body.size).be_bytes(), checked, crc.crc32(0, checked).be_bytes()])
@@ -97,4 +99,16 @@ test "no header and pixels can make it panic" (
     png = decode(png_file(header, rows[..size], chunk("PLTE", palette))) catch _ { continue }
     expect (png.picture.width, png.picture.height()) == (Int(width % 4), Int(height % 4))
   }
+}
+
+test "what's written reads back the same" (seed: u32, width: u8, height: u8, is_opaque: Bool) {
+  var rng = random.new(seed)
+  picture = Picture.filled_by(1 + width % 40, 1 + height % 5, (_, _) => {
+    bytes = rng.bytes(4)
+    alpha = if is_opaque { 255 } else { bytes[3] }
+    Color { red: bytes[0], green: bytes[1], blue: bytes[2], alpha }
+  })
+
+  png = Png { picture, color_space: [Chunk { name: "sRGB".bytes, body: [0] }] }
+  expect decode(encode(png)) == png
 }
