@@ -1,0 +1,61 @@
+import random
+import ./outline
+import ./plain
+import ./samples
+
+// Draws the cutout's zones, with the rows joined by slashes.
+fn Cutout.drawing(self) -> Text {
+  var rows = List.filled(@picture.height(), List.filled(@picture.width, "."))
+  for span in @spans {
+    mark = match span.zone {
+      :interior => "i"
+      :blended_edge => "b"
+      :crisp_edge => "c"
+    }
+
+    for x in span.left..=span.right { rows[span.y][x] = mark }
+  }
+
+  rows.map(row => row.join("")).join("/")
+}
+
+test "a crisp edge includes both of its corners" {
+  cutout = Cutout.new(samples.flat(9, 9, 0), outline.parse("1 2\n5 2\n5 5\n1 5 crisp"))
+  expect cutout.drawing() == "cbbbb/ciiib/ciiib/cbbbb"
+  expect cutout.border.size == 14
+}
+
+test "border points on a slope lie between pixels" {
+  cutout = Cutout.new(samples.flat(9, 9, 0), outline.parse("0 0\n4 1\n0 3"))
+  expect cutout.drawing() == "b..../biiib/bib../b...."
+  expect cutout.border[..5].map(point => (point.pixel.x, point.pixel.y, point.offset_y))
+    == [(0, 0, 0.0), (1, 0, 0.25), (2, 1, -0.5), (3, 1, -0.25), (4, 1, 0.0)]
+}
+
+test "the outline has to be within the source" {
+  source = samples.flat(5, 4, 0)
+  expect Cutout.new(source, outline.parse("0 0\n4 0\n0 3")).picture == source
+  expect Cutout.new(source, outline.parse("0 0\n5 0\n0 3")) fails OutsideSource { .. }
+  expect Cutout.new(source, outline.parse("0 0\n4 0\n0 4")) fails OutsideSource { .. }
+}
+
+test "the spans have just the pixels that are inside the outline or on it" (seed: u32) {
+  var rng = random.new(seed)
+  source = samples.noise(edit rng, 17, 13)
+  shape = samples.random_outline(edit rng, 17, 13)
+  cutout = Cutout.new(source, shape)
+  bounds = shape.bounds()
+
+  var places = List.filled(13, List.filled(17, plain.Place.outside))
+  for span in cutout.spans {
+    for x in span.left..=span.right {
+      edit place = places[bounds.top + span.y][bounds.left + x]
+      expect place is :outside
+      place = if span.zone is :interior { :inside } else { :on_outline }
+      expect cutout.picture.rows[span.y][x] == source.rows[bounds.top + span.y][bounds.left + x]
+    }
+  }
+
+  expect places
+    == List.filled_by(13, y => List.filled_by(17, x => plain.place_of(shape.corners, x, y)))
+}

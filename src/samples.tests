@@ -1,0 +1,37 @@
+// Pictures and outlines for the tests.
+import math { tau }
+import random
+import ./geometry { Point }
+import ./outline { Corner, Outline }
+import ./picture { Color, Length, Picture }
+
+pub fn gray(level: u8) -> Color { Color { red: level, green: level, blue: level } }
+
+pub fn flat(width: Length, height: Length, level: u8) -> Picture {
+  Picture.filled_by(width, height, (_, _) => gray(level))
+}
+
+// Random colors, of which about a quarter aren't opaque.
+pub fn noise(edit rng: random.Rng, width: Length, height: Length) -> Picture {
+  Picture.filled_by(width, height, (_, _) => {
+    bytes = rng.bytes(4)
+    alpha = if rng.chance(0.25) { bytes[3] } else { 255 }
+    Color { red: bytes[0], green: bytes[1], blue: bytes[2], alpha }
+  })
+}
+
+// A spiky outline within a picture of this size. It runs either way round, and has crisp edges.
+pub fn random_outline(edit rng: random.Rng, width: Length, height: Length) -> Outline {
+  loop {
+    angles = List.filled_by(3 + rng.below(9), _ => rng.float() * tau).sorted_by(angle => angle)
+    var corners = angles.map(angle => {
+      reach = 0.2 + rng.float()
+      x = (F64(width) * (1.0 + reach * angle.cos()) / 2.0).to_int_clamped(0, width - 1)
+      y = (F64(height) * (1.0 + reach * angle.sin()) / 2.0).to_int_clamped(0, height - 1)
+      Corner { point: Point { x, y }, is_crisp: rng.chance(0.2) }
+    })
+
+    if rng.chance(0.5) { corners.reverse() }
+    return Outline.new(corners) catch _ { continue }
+  }
+}
