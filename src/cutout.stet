@@ -122,3 +122,10 @@ pub fn Cutout.seam_color(self, point: BorderPoint) -> Color {
   color = @picture.rows[point.pixel.y][point.pixel.x]
   if point.is_crisp { Color { ..color, alpha: 0 } } else { color }
 }
+
+// Whether the cutout has the background's pixel at x, y when its top left is at `at`.
+pub spec fn Cutout.covers(self, at: Point, x: Int, y: Int) -> Bool {
+  any span in @spans {
+    y == at.y + span.y and at.x + span.left <= x <= at.x + span.right
+  }
+}

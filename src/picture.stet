@@ -19,3 +19,14 @@ pub fn Picture.filled_by(
 }
 
 pub fn Picture.height(self) -> Length { @rows.size }
+
+// Returns how far each of red, green and blue would have to move for this color, pasted over
+// `under`, to match it. The clearer the color is, the less it differs.
+pub inline fn Color.difference_from(self, under: Color) -> [i32; 3] {
+  alpha = i32(@alpha)
+  [
+    (i32(under.red) - @red) * alpha / 255,
+    (i32(under.green) - @green) * alpha / 255,
+    (i32(under.blue) - @blue) * alpha / 255,
+  ]
+}

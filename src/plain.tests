@@ -1,5 +1,8 @@
 // The plain version: slow and obvious, and written apart from the code that it checks.
+import arrays
+import ./geometry { Point }
 import ./outline { Corner }
+import ./picture { Color, Picture }
 
 pub type Place = outside | inside | on_outline
 
@@ -15,4 +18,91 @@ pub fn place_of(corners: [Corner], x: Int, y: Int) -> Place {
   }
 
   if turn.abs() > 1.0 { :inside } else { :outside }
+}
+
+// The top left of the outline's box is put at `at` in the background.
+pub data Paste { background: Picture, source: Picture, corners: List<Corner>, at: Point }
+
+// A border point, in the source's coordinates, with the background's color less the cutout's.
+pub data Sample { x: F64, y: F64, difference: List<Int> }
+
+fn channels(color: Color) -> List<Int> { [Int(color.red), Int(color.green), Int(color.blue)] }
+
+// Returns how far the source's pixels move.
+pub fn Paste.shift(self) -> (Int, Int) {
+  left = @corners.map(corner => corner.point.x).min() else panic("no corners")
+  top = @corners.map(corner => corner.point.y).min() else panic("no corners")
+  (@at.x - left, @at.y - top)
+}
+
+// The color under the source's pixel x, y, and the color of that pixel pasted over it.
+fn Paste.colors(self, x: Int, y: Int) -> (List<Int>, List<Int>) {
+  (right, down) = @shift()
+  under = channels(@background.rows[y + down][x + right])
+  top = @source.rows[y][x]
+  (under, List.filled_by(3, c => under[c] + (channels(top)[c] - under[c]) * top.alpha / 255))
+}
+
+pub fn Paste.border(self) -> List<Sample> {
+  var samples = List<Sample>()
+  for i, corner in @corners {
+    (from, to) = (corner.point, @corners[(i + 1) % @corners.size].point)
+    before = @corners[(i + @corners.size - 1) % @corners.size]
+    steps = max((to.x - from.x).abs(), (to.y - from.y).abs())
+    for step in 0..steps {
+      x = F64(from.x * (steps - step) + to.x * step) / F64(steps)
+      y = F64(from.y * (steps - step) + to.y * step) / F64(steps)
+      (under, pasted) = @colors(x.round().to_int_clamped(), y.round().to_int_clamped())
+      is_crisp = corner.is_crisp or (step == 0 and before.is_crisp)
+      difference = List.filled_by(3, c => if is_crisp { 0 } else { under[c] - pasted[c] })
+      samples.push(Sample { x, y, difference })
+    }
+  }
+
+  samples
+}
+
+fn angle_between(a: Sample, b: Sample, x: F64, y: F64) -> F64 {
+  (ax, ay, bx, by) = (a.x - x, a.y - y, b.x - x, b.y - y)
+  (ax * by - ay * bx).atan2(ax * bx + ay * by)
+}
+
+// The textbook formula for mean value coordinates.
+pub fn correction_at(border: [Sample], x: F64, y: F64) -> [F64; 3] {
+  var sums = [0.0; 3], total = 0.0
+  for i, sample in border {
+    distance = (sample.x - x).hypot(sample.y - y)
+    if distance == 0.0 { return arrays.map([0, 1, 2], c => F64(sample.difference[c])) }
+    before = angle_between(border[(i + border.size - 1) % border.size], sample, x, y)
+    after = angle_between(sample, border[(i + 1) % border.size], x, y)
+    weight = ((before / 2.0).tan() + (after / 2.0).tan()) / distance
+    for c in 0..3 { sums[c] += weight * F64(sample.difference[c]) }
+    total += weight
+  }
+
+  arrays.map(sums, sum => sum / total)
+}
+
+// Expects that `blended` is the background outside the outline, and within one level of the plain
+// blend elsewhere.
+pub fn Paste.expect_result(self, blended: Picture) {
+  expect (blended.width, blended.height()) == (@background.width, @background.height())
+  border = @border()
+  (right, down) = @shift()
+  for y, row in blended.rows {
+    for x, color in row {
+      if place_of(@corners, x - right, y - down) is :outside {
+        expect (x, y, color) == (x, y, @background.rows[y][x])
+        continue
+      }
+
+      (_, pasted) = @colors(x - right, y - down)
+      correction = correction_at(border, F64(x - right), F64(y - down))
+      expect color.alpha == @background.rows[y][x].alpha
+      for c, level in channels(color) {
+        expected = (F64(pasted[c]) + correction[c]).round().to_int_clamped(0, 255)
+        expect correction[c].is_finite() and (level - expected).abs() <= 1
+      }
+    }
+  }
 }
