@@ -4,6 +4,7 @@ import ./cutout { Cutout, Span }
 import ./geometry { Point }
 import ./membrane { Correction, Membrane, tile_size }
 import ./picture { Color, Picture }
+import ./placement { Placement, Search }
 
 // A correction can take a color beyond black or white, so the level is clamped.
 fn corrected_level(under: u8, difference: i32, correction: F64) -> u8 {
@@ -55,7 +56,7 @@ fn blended_spans(background: Picture, cutout: Cutout, at: Point) -> List<List<Co
 }
 
 // Returns the background with the cutout blended in, with its top left at `at`.
-pub fn blend(background: Picture, cutout: Cutout, at: Point) -> Picture {
+fn blend(background: Picture, cutout: Cutout, at: Point) -> Picture {
   claim result.width == background.width and result.rows.size == background.rows.size
   claim every y in 0..background.rows.size {
     every x in 0..background.width {
@@ -70,4 +71,23 @@ pub fn blend(background: Picture, cutout: Cutout, at: Point) -> Picture {
   }
 
   Picture { width: background.width, rows }
+}
+
+pub data Blended { picture: Picture, placement: Placement }
+
+// Blends the cutout in at the best placement that the search finds.
+pub fn place_and_blend(background: Picture, cutout: Cutout, search: Search) -> Blended {
+  // Whatever the search chose, each protected pixel is as it was.
+  claim if succeeds {
+    every title in search.titles {
+      every y in title.top..min(title.bottom + 1, background.rows.size) {
+        every x in title.left..min(title.right + 1, background.width) {
+          result.picture.rows[y][x] == background.rows[y][x]
+        }
+      }
+    }
+  }
+
+  placement = search.best(background, cutout)
+  Blended { picture: blend(background, cutout, placement.at), placement }
 }

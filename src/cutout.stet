@@ -18,7 +18,7 @@ pub type Cutout {
   pub readonly picture: Picture,
   pub readonly border: List<BorderPoint>,  // in order around the outline
   pub readonly spans: List<Span>,
-}
+} where every span in spans { span.right < picture.width and span.y < picture.rows.size }
 
 pub type OutsideSource { bounds: Rect }
 
@@ -128,4 +128,24 @@ pub spec fn Cutout.covers(self, at: Point, x: Int, y: Int) -> Bool {
   any span in @spans {
     y == at.y + span.y and at.x + span.left <= x <= at.x + span.right
   }
+}
+
+// Whether the cutout, with its top left at `at`, has none of the area's pixels. This goes by its
+// real shape, so an area may sit in a notch.
+pub fn Cutout.avoids(self, at: Point, area: Rect) -> Bool {
+  claim result == every x in area.left..=area.right {
+    every y in area.top..=area.bottom { not @covers(at, x, y) }
+  }
+
+  (left, right) = (area.left - at.x, area.right - at.x)
+  (top, bottom) = (area.top - at.y, area.bottom - at.y)
+  if right < 0 or bottom < 0 or left >= @picture.width or top >= @picture.height() { return true }
+  for span in @spans {
+    if top <= span.y <= bottom and span.left <= right and left <= span.right {
+      prove @covers(at, at.x + max(span.left, left), at.y + span.y)
+      return false
+    }
+  }
+
+  true
 }

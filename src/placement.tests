@@ -1,0 +1,96 @@
+import random
+import ./outline
+import ./plain
+import ./samples { flat, gray }
+
+fn point(x: Int, y: Int) -> Point { Point { x, y } }
+
+fn flat_cutout(corners: Str) -> Cutout { Cutout.new(flat(9, 9, 200), outline.parse(corners)) }
+
+const square = "0 0\n2 0\n2 2\n0 2"
+
+test "moves to where the border matches, if that's within the radius" {
+  background =
+    Picture.filled_by(12, 12, (x, y) => gray(if 7 <= x <= 9 and y <= 2 { 200 } else { 0 }))
+  cutout = flat_cutout(square)
+  expect Search { wanted: point(4, 3), radius: 3 }.best(background, cutout)
+    == Placement { at: point(7, 0), cost: 0 }
+  expect Search { wanted: point(4, 3), radius: 2 }.best(background, cutout).at == point(6, 1)
+  expect Search { wanted: point(4, 3), radius: 0 }.best(background, cutout)
+    == Placement { at: point(4, 3), cost: 8 * 3 * 200 * 200 }
+}
+
+test "in a tie it stays nearest to where it was asked, and then goes up and left" {
+  search = Search { wanted: point(4, 4), radius: 1 << 56 }
+  expect search.best(flat(12, 12, 0), flat_cutout(square)).at == point(4, 4)
+
+  titles: List<Rect> = [Rect.between(point(5, 5), point(5, 5))]
+  expect Search { ..search, titles }.best(flat(12, 12, 0), flat_cutout(square)).at == point(4, 2)
+}
+
+test "a title may sit in a notch, but can't touch the outline" {
+  cutout = flat_cutout("0 0\n8 0\n8 2\n2 2\n2 8\n0 8")
+  search = Search {
+    wanted: point(0, 0),
+    radius: 0,
+    titles: [Rect.between(point(3, 3), point(8, 8))],
+  }
+
+  expect search.best(flat(9, 9, 0), cutout).at == point(0, 0)
+
+  touching = Search { ..search, titles: [Rect.between(point(2, 3), point(8, 8))] }
+  expect touching.best(flat(9, 9, 0), cutout) fails :covers_title
+}
+
+test "the whole cutout has to fit" {
+  cutout = flat_cutout(square)
+  expect Search { wanted: point(0, 0), radius: 9 }.best(flat(2, 9, 0), cutout) fails :does_not_fit
+  expect Search { wanted: point(8, 0), radius: 1 }.best(flat(9, 9, 0), cutout) fails :does_not_fit
+  expect Search { wanted: point(8, 0), radius: 2 }.best(flat(9, 9, 0), cutout).at == point(6, 0)
+}
+
+// Returns the placement's cost, or none if it isn't allowed.
+fn plain_cost(paste: plain.Paste, titles: [Rect]) -> Int? {
+  (right, down) = paste.shift()
+  for corner in paste.corners {
+    _ = try paste.background.rows.get(corner.point.y + down)?.get(corner.point.x + right)
+  }
+
+  for title in titles {
+    for y in title.top..=title.bottom {
+      for x in title.left..=title.right {
+        if plain.place_of(paste.corners, x - right, y - down) is not :outside { return none }
+      }
+    }
+  }
+
+  paste.border().sum(sample => sample.difference.sum(level => level * level))
+}
+
+test "no allowed placement needs less correction" (seed: u32) {
+  var rng = random.new(seed)
+  (source, background) = (samples.noise(edit rng, 7, 6), samples.noise(edit rng, 13, 11))
+  shape = samples.random_outline(edit rng, 7, 6)
+  titles = List.filled_by(rng.below(3), _ => {
+    (x, y) = (rng.below(13), rng.below(11))
+    Rect.between(point(x, y), point(x + rng.below(3), y + rng.below(3)))
+  })
+
+  search = Search { wanted: point(rng.below(9), rng.below(8)), radius: rng.below(4), titles }
+  var allowed = List<Placement>()
+  for y in 0..11 {
+    for x in 0..13 {
+      if max((x - search.wanted.x).abs(), (y - search.wanted.y).abs()) > search.radius { continue }
+      paste = plain.Paste { background, source, corners: shape.corners, at: point(x, y) }
+      if plain_cost(paste, titles) is some(cost) { allowed.push(Placement { at: paste.at, cost }) }
+    }
+  }
+
+  cutout = Cutout.new(source, shape)
+  if allowed.is_empty() {
+    expect search.best(background, cutout) fails :does_not_fit | :covers_title
+  } else {
+    best = search.best(background, cutout)
+    expect allowed.has(best) and allowed.all(other => best.cost <= other.cost)
+  }
+}
