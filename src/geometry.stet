@@ -3,16 +3,44 @@
 // A column or a row, counted from the top left. PNG allows up to 2^31 - 1 of each.
 pub type Coordinate = Int where 0 <= it < 1 << 31
 
+pub fn parse_coordinate(word: Str) -> Coordinate? { Coordinate.of(try word.parse_digits(10)) }
+
 // The center of a pixel.
 pub data Point { x: Coordinate, y: Coordinate }
 
 pub Point is Shown {
-  fn text(self) -> LogLine { "{@x},{@y}" }
+  fn text(self) -> Text { "{@x},{@y}" }
+}
+
+pub Point is FromText {
+  misfit = "must be X,Y in whole pixels from 0"
+
+  fn read(text: Str) -> Point? {
+    [x, y] = text.split(',').list() else return none
+    Point { x: try parse_coordinate(x), y: try parse_coordinate(y) }
+  }
 }
 
 // A rectangle of pixels, which includes all four of its limits.
 pub data Rect { left: Coordinate, top: Coordinate, right: Coordinate, bottom: Coordinate }
   where left <= right, top <= bottom
+
+pub Rect is Shown {
+  fn text(self) -> Text { "{@left},{@top},{@right - @left + 1},{@bottom - @top + 1}" }
+}
+
+pub Rect is FromText {
+  misfit = "must be X,Y,WIDTH,HEIGHT in whole pixels, and not empty"
+
+  fn read(text: Str) -> Rect? {
+    [x, y, width, height] = text.split(',').list() else return none
+    (left, top) = (try parse_coordinate(x), try parse_coordinate(y))
+    right = try Coordinate.of(left + (try parse_coordinate(width)) - 1)
+    bottom = try Coordinate.of(top + (try parse_coordinate(height)) - 1)
+    if right < left or bottom < top { return none }
+    Rect { left, top, right, bottom }
+  }
+}
 
 // Returns the smallest rectangle that has both points.
 pub fn Rect.between(a: Point, b: Point) -> Rect {
@@ -41,6 +69,10 @@ pub fn Rect.overlaps(self, other: Rect) -> Bool {
 }
 
 pub data Segment { from: Point, to: Point }
+
+pub Segment is Shown {
+  fn text(self) -> LogLine { "from {@from.x},{@from.y} to {@to.x},{@to.y}" }
+}
 
 // Returns 1 or -1 for the two sides of the segment's line, and 0 for a point on that line.
 fn Segment.side(self, point: Point) -> Int {

@@ -1,5 +1,5 @@
 // The artist's outline: a closed polygon that never crosses or touches itself.
-import ./geometry { Coordinate, Point, Rect, Segment }
+import ./geometry { Point, Rect, Segment, parse_coordinate }
 
 // `is_crisp` is about the edge from this corner to the next.
 pub data Corner { point: Point, is_crisp: Bool = false }
@@ -16,7 +16,7 @@ pub Problem is Shown {
       :bad_line(number) =>
         "line {number} of the outline should be X Y or X Y crisp, in whole pixels from 0"
       :too_few_corners => "the outline needs at least three corners"
-      :crosses_itself(a, b) => "the outline crosses itself: the edge from {a.from} to {a.to} meets the one from {b.from} to {b.to}"
+      :crosses_itself(a, b) => "the outline crosses itself: the edge {a} meets the one {b}"
     }
   }
 }
@@ -67,8 +67,6 @@ pub fn Outline.edge(self, index: Size) -> Segment {
 }
 
 pub fn Outline.bounds(self) -> Rect { Rect.around(@corners.map(corner => corner.point)) }
-
-fn parse_coordinate(word: Str) -> Coordinate? { Coordinate.of(try word.parse_digits(10)) }
 
 fn parse_corner(words: [Str]) -> Corner? {
   [x, y, ..] = words else return none

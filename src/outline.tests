@@ -1,6 +1,6 @@
 import random
 
-fn corner(x: Coordinate, y: Coordinate, is_crisp: Bool = false) -> Corner {
+fn corner(x: Int, y: Int, is_crisp: Bool = false) -> Corner {
   Corner { point: Point { x, y }, is_crisp }
 }
 

@@ -1,0 +1,98 @@
+// These tests run the real main on a simulated machine.
+import server/scenarios {
+  CommandResult, check_all_or_nothing, read_file_bytes, run_command, write_file,
+}
+import ./png { Chunk }
+import ./samples { flat, gray }
+
+fn profile() -> List<Chunk> { [Chunk { name: "sRGB".bytes, body: [0] }] }
+
+// A flat picture with one pixel that's 50 levels brighter.
+fn spotted(size: Int, level: u8, spot: (Int, Int)) -> Picture {
+  Picture.filled_by(size, size, (x, y) => gray(if (x, y) == spot { level + 50 } else { level }))
+}
+
+fn with_tool(scene: fn()) {
+  files = [
+    ("box", "1 1\n5 1\n5 5\n1 5\n"),
+    ("bow", "0 0\n4 4\n4 0\n0 4\n"),
+    ("wide", "0 0\n7 0\n0 4\n"),
+  ]
+  scenarios.run(main, autostart: false, files: files.map(z => (z.0, z.1.bytes)), () => {
+    write_file("sky", png.encode(Png { picture: flat(15, 15, 20), color_space: profile() }))
+    write_file("sun", png.encode(Png { picture: spotted(7, 100, (3, 3)) }))
+    write_file("tiny", png.encode(Png { picture: flat(2, 2, 0) }))
+    scene()
+  })
+}
+
+fn expect_placed(options: Str, x: Int, y: Int) {
+  expect run_command("sky sun box -o out{options}")
+    == CommandResult { stdout: "placed at {x},{y}, with a border correction of 80.0 levels\n" }
+  expect png.decode(read_file_bytes("out") else panic("nothing was written"))
+    == Png { picture: spotted(15, 20, (x + 2, y + 2)), color_space: profile() }
+}
+
+fn expect_failure(arguments: Str, exit_code: u8, message: Str) {
+  expect run_command(arguments) == CommandResult { exit_code, stderr: "blend: {message}\n" }
+  expect read_file_bytes("out") is none
+}
+
+test "writes the blend, and says where it went" with scenarios {
+  with_tool(() => {
+    expect_placed("", 5, 5)
+    expect_placed(" --at 1,8", 1, 8)
+    expect_placed(" --at 13,0", 10, 0)
+    expect_placed(" --title 0,0,15,7", 5, 7)
+    expect_placed(" --title 0,0,15,7 --title 9,0,100,100", 4, 7)
+  })
+}
+
+test "refuses what it can't blend, and writes nothing" with scenarios {
+  with_tool(() => {
+    crossing = "the edge from 0,0 to 4,4 meets the one from 4,0 to 0,4"
+    expect_failure("sky sun bow -o out", 1, "the outline crosses itself: {crossing}")
+    expect_failure(
+      "sky sun wide -o out",
+      1,
+      "the outline reaches column 7 and row 4, outside the source picture",
+    )
+    expect_failure(
+      "tiny sun box -o out",
+      1,
+      "the cutout doesn't fit within the background at any nearby placement",
+    )
+    expect_failure(
+      "sky sun box -o out --title 0,0,15,7 --radius 1",
+      1,
+      "every nearby placement covers a title area",
+    )
+    expect_failure("box sun box -o out", 2, "box: it isn't a PNG file")
+    expect_failure("sky moon box -o out", 2, "\"moon\": no such file or folder")
+    expect_failure("sky sun box -o nowhere/out", 3, "\"nowhere/out\": no such file or folder")
+  })
+}
+
+test "never overwrites an input" with scenarios {
+  with_tool(() => {
+    for input in ["sky", "sun", "box"] {
+      before = read_file_bytes(input)
+      expect_failure("sky sun box -o ./{input}", 1, "--out would overwrite {input}")
+      expect read_file_bytes(input) == before
+    }
+  })
+}
+
+test "refuses a bad option" with scenarios {
+  with_tool(() => {
+    for option in ["--at 1", "--at=-1,2", "--title 1,1,0,4", "--title 1,1,4", "--radius=-1"] {
+      result = run_command("sky sun box -o out {option}")
+      expect result.exit_code == 2 and result.stderr.contains(option[..4])
+      expect read_file_bytes("out") is none
+    }
+  })
+}
+
+test "whatever fails, the output is whole or missing" with scenarios {
+  with_tool(() => check_all_or_nothing("sky sun box -o out"))
+}
