@@ -54,3 +54,10 @@ test "matches the plain version" (seed: u32) {
   background = samples.noise(edit rng, width + 3, height + 3)
   expect_plain_result(background, source, shape, Point { x: rng.below(4), y: rng.below(4) })
 }
+
+test "matches the plain version where most of the border is far away" {
+  var rng = random.new(each(1, 2, 3))
+  shape = samples.random_outline(edit rng, 110, 70)
+  (background, source) = (samples.noise(edit rng, 110, 70), samples.noise(edit rng, 110, 70))
+  expect_plain_result(background, source, shape, origin)
+}

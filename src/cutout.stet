@@ -113,6 +113,8 @@ pub fn Cutout.new(source: Picture, outline: Outline) -> Cutout {
   rows = source.rows[bounds.top..=bounds.bottom].map(row => copy row[bounds.left..=bounds.right])
   border = trace_border(outline, bounds)
   spans = find_spans(find_zones(outline, bounds, border))
+
+  // allow(slow-guard): the spans are checked once in a run.
   Cutout { picture: Picture { width: bounds.right - bounds.left + 1, rows }, border, spans }
 }
 
