@@ -20,13 +20,13 @@ pub fn Picture.filled_by(
 
 pub fn Picture.height(self) -> Length { @rows.size }
 
-// Returns how far each of red, green and blue would have to move for this color, pasted over
-// `under`, to match it. The clearer the color is, the less it differs.
+// Returns how far each of red, green and blue would have to move to match `under`.
+pub inline fn Color.opaque_difference_from(self, under: Color) -> [i32; 3] {
+  [i32(under.red) - @red, i32(under.green) - @green, i32(under.blue) - @blue]
+}
+
+// The same for this color once it's pasted over `under`. The clearer it is, the less it differs.
 pub inline fn Color.difference_from(self, under: Color) -> [i32; 3] {
-  alpha = i32(@alpha)
-  [
-    (i32(under.red) - @red) * alpha / 255,
-    (i32(under.green) - @green) * alpha / 255,
-    (i32(under.blue) - @blue) * alpha / 255,
-  ]
+  [red, green, blue] = @opaque_difference_from(under)
+  [red * @alpha / 255, green * @alpha / 255, blue * @alpha / 255]
 }

@@ -15,8 +15,8 @@ pub table Problem | message: LogLine {
   covers_title    | "every nearby placement covers a title area"
 }
 
-inline fn cost_over(color: Color, under: Color) -> i32 {
-  [red, green, blue] = color.difference_from(under)
+inline fn squared_length(difference: [i32; 3]) -> i32 {
+  [red, green, blue] = difference
   red * red + green * green + blue * blue
 }
 
@@ -24,7 +24,14 @@ inline fn cost_over(color: Color, under: Color) -> i32 {
 simd fn add_costs(color: Color, under: [Color], edit costs: [Int]) {
   require under.size == costs.size
 
-  for i in 0..costs.size { costs[i] += cost_over(color, under[i]) }
+  // Most sources are opaque, and then there's no need to multiply and divide by the opacity.
+  if color.alpha == 255 {
+    for i in 0..costs.size {
+      costs[i] += squared_length(color.opaque_difference_from(under[i]))
+    }
+  } else {
+    for i in 0..costs.size { costs[i] += squared_length(color.difference_from(under[i])) }
+  }
 }
 
 // Returns the costs of `count` placements, from `first` rightward.

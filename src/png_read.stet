@@ -99,12 +99,23 @@ fn decompress(header: Header, compressed: [u8]) -> List<u8> {
   bytes
 }
 
-fn unfilter(filter: Filter, pixel_size: Size, above: [u8], edit row: [u8]) {
+inline fn unfilter_by(filter: Filter, pixel_size: Size, above: [u8], edit row: [u8]) {
   require 1 <= pixel_size <= row.size, above.size == row.size
 
   for i in 0..pixel_size { row[i] = row[i] +% filter.predict(0, above[i], 0) }
   for i in pixel_size..row.size {
     row[i] = row[i] +% filter.predict(row[i - pixel_size], above[i], above[i - pixel_size])
+  }
+}
+
+// Each filter gets a loop of its own. A shared one would work out every prediction for each byte.
+fn unfilter(filter: Filter, pixel_size: Size, above: [u8], edit row: [u8]) {
+  match filter {
+    :unfiltered => {}
+    :left => unfilter_by(:left, pixel_size, above, edit row)
+    :above => unfilter_by(:above, pixel_size, above, edit row)
+    :average => unfilter_by(:average, pixel_size, above, edit row)
+    :paeth => unfilter_by(:paeth, pixel_size, above, edit row)
   }
 }
 
@@ -128,13 +139,13 @@ fn color_table(header: Header, palette: [u8], transparency: [u8]) -> List<Color>
   })
 }
 
-inline fn Header.color_at(
-  self,
-  row: [u8],
-  column: Int,
-  colors: [Color],
-  transparency: [u8],
-) -> Color {
+// Returns the one color that an RGB picture treats as clear, if it has one.
+fn clear_color(transparency: [u8]) -> Color? {
+  [0, red, 0, green, 0, blue] = transparency else return none
+  Color { red, green, blue }
+}
+
+inline fn Header.color_at(self, row: [u8], column: Int, colors: [Color], clear: Color?) -> Color {
   at = column * @kind.channels
   match @kind {
     :gray | :indexed => {
@@ -145,19 +156,15 @@ inline fn Header.color_at(
     :gray_alpha => Color { red: row[at], green: row[at], blue: row[at], alpha: row[at + 1] }
     :rgb_alpha => Color { red: row[at], green: row[at + 1], blue: row[at + 2], alpha: row[at + 3] }
     :rgb => {
-      (red, green, blue) = (row[at], row[at + 1], row[at + 2])
-      Color {
-        red,
-        green,
-        blue,
-        alpha: if transparency == [0, red, 0, green, 0, blue] { 0 } else { 255 },
-      }
+      color = Color { red: row[at], green: row[at + 1], blue: row[at + 2] }
+      if clear == color { Color { ..color, alpha: 0 } } else { color }
     }
   }
 }
 
 fn read_pixels(header: Header, take bytes: List<u8>, palette: [u8], transparency: [u8]) -> Picture {
   colors = color_table(header, palette, transparency)
+  clear = clear_color(transparency)
   black = Color { red: 0, green: 0, blue: 0 }
   var rows = List.filled(header.height, List.filled(header.width, black)), at = 0
   for pass in header.passes() {
@@ -172,7 +179,7 @@ fn read_pixels(header: Header, take bytes: List<u8>, palette: [u8], transparency
 
       edit row = rows[pass.top + line * pass.step_y]
       for column in 0..pass.columns {
-        row[pass.left + column * pass.step_x] = header.color_at(above, column, colors, transparency)
+        row[pass.left + column * pass.step_x] = header.color_at(above, column, colors, clear)
       }
     }
   }
