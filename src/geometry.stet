@@ -97,3 +97,57 @@ pub fn Segment.is_retraced_by(self, next: Point) -> Bool {
   @side(next) == 0
     and (@from.x - @to.x) * (next.x - @to.x) + (@from.y - @to.y) * (next.y - @to.y) >= 0
 }
+
+// Whether the point that's `along_a / parts` of the way along one segment is also `along_b / parts`
+// of the way along the other.
+spec fn share_a_point(a: Segment, b: Segment, along_a: Int, along_b: Int, parts: Int) -> Bool {
+  (rest_a, rest_b) = (parts - along_a, parts - along_b)
+  parts > 0
+    and 0 <= along_a <= parts
+    and 0 <= along_b <= parts
+    and a.from.x * rest_a + a.to.x * along_a == b.from.x * rest_b + b.to.x * along_b
+    and a.from.y * rest_a + a.to.y * along_a == b.from.y * rest_b + b.to.y * along_b
+}
+
+// No crossing is missed, wherever it falls between pixels.
+pub proof fn a_shared_point_is_found(
+  a: Segment,
+  b: Segment,
+  along_a: Int,
+  along_b: Int,
+  parts: Int,
+) {
+  require share_a_point(a, b, along_a, along_b, parts)
+  claim a.meets(b)
+
+  reaches_the_line(a, b, along_a, along_b, parts)
+  reaches_the_line(b, a, along_b, along_a, parts)
+  stays_between(a.from.x, a.to.x, along_a, parts)
+  stays_between(a.from.y, a.to.y, along_a, parts)
+  stays_between(b.from.x, b.to.x, along_b, parts)
+  stays_between(b.from.y, b.to.y, along_b, parts)
+}
+
+proof fn stays_between(from: Int, to: Int, along: Int, parts: Int) {
+  require 0 <= along <= parts
+  claim min(from, to) * parts <= from * (parts - along) + to * along <= max(from, to) * parts
+}
+
+// The shared point is on a's line, so a mix of how far b's ends are from that line is zero.
+proof fn reaches_the_line(a: Segment, b: Segment, along_a: Int, along_b: Int, parts: Int) {
+  require share_a_point(a, b, along_a, along_b, parts)
+  claim not a.has_on_one_side(b)
+
+  (run, rise) = (a.to.x - a.from.x, a.to.y - a.from.y)
+  rest = parts - along_b
+  prove (b.from.x - a.from.x) * rest + (b.to.x - a.from.x) * along_b == run * along_a
+  prove (b.from.y - a.from.y) * rest + (b.to.y - a.from.y) * along_b == rise * along_a
+  first = run * (b.from.y - a.from.y) - rise * (b.from.x - a.from.x)
+  last = run * (b.to.y - a.from.y) - rise * (b.to.x - a.from.x)
+  prove first * rest + last * along_b
+    == run * ((b.from.y - a.from.y) * rest + (b.to.y - a.from.y) * along_b)
+      - rise * ((b.from.x - a.from.x) * rest + (b.to.x - a.from.x) * along_b)
+  prove first * rest + last * along_b == 0
+  stays_between(first, last, along_b, parts)
+  prove min(first, last) <= 0 <= max(first, last)
+}

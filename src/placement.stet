@@ -69,6 +69,13 @@ fn Search.best_in_row(self, cutout: Cutout, first: Point, costs: [Int]) -> Place
       and first.x <= found.at.x < first.x + costs.size
   }
 
+  // No allowed placement in the row is missed, or costs less.
+  claim every i in 0..costs.size {
+    if @keeps_titles_clear(cutout, Point { x: first.x + i, y: first.y }) {
+      result is some(found) and found.cost <= costs[i]
+    }
+  }
+
   var best: Placement? = none
   for i, cost in costs {
     candidate = Placement { at: Point { x: first.x + i, y: first.y }, cost }
