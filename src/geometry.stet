@@ -120,6 +120,7 @@ pub proof fn a_shared_point_is_found(
   require share_a_point(a, b, along_a, along_b, parts)
   claim a.meets(b)
 
+  // Each segment reaches the other's line, and the point is in both of their boxes.
   reaches_the_line(a, b, along_a, along_b, parts)
   reaches_the_line(b, a, along_b, along_a, parts)
   stays_between(a.from.x, a.to.x, along_a, parts)
@@ -139,15 +140,8 @@ proof fn reaches_the_line(a: Segment, b: Segment, along_a: Int, along_b: Int, pa
   claim not a.has_on_one_side(b)
 
   (run, rise) = (a.to.x - a.from.x, a.to.y - a.from.y)
-  rest = parts - along_b
-  prove (b.from.x - a.from.x) * rest + (b.to.x - a.from.x) * along_b == run * along_a
-  prove (b.from.y - a.from.y) * rest + (b.to.y - a.from.y) * along_b == rise * along_a
   first = run * (b.from.y - a.from.y) - rise * (b.from.x - a.from.x)
   last = run * (b.to.y - a.from.y) - rise * (b.to.x - a.from.x)
-  prove first * rest + last * along_b
-    == run * ((b.from.y - a.from.y) * rest + (b.to.y - a.from.y) * along_b)
-      - rise * ((b.from.x - a.from.x) * rest + (b.to.x - a.from.x) * along_b)
-  prove first * rest + last * along_b == 0
+  prove first * (parts - along_b) + last * along_b == 0  // So they can't have the same sign.
   stays_between(first, last, along_b, parts)
-  prove min(first, last) <= 0 <= max(first, last)
 }
