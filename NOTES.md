@@ -18,3 +18,24 @@ SPEC.md leaves these open. Each says what the program does today.
 4. An outline that crosses itself is refused, and one that doesn't is never refused for that.
 5. Of the nearby placements that are allowed, I get one that needs the least correction.
 6. My input files are never overwritten, and a run that's refused writes nothing.
+
+## Other rules
+- Corners are at pixels' centers. A pixel whose center is exactly on the outline is part of the
+  cutout, and can't be in a title area. It keeps the background's color, unless its edge is crisp.
+- An outline that only touches itself, or doubles back along an edge, counts as crossing itself.
+- An outline has to lie within the source picture.
+- In an outline file, `#` starts a comment and a comma counts as a space. A corner that repeats the
+  one before it, or closes the loop, is counted once.
+- An edge has a border point in each column or row along its longer direction, whose colors come
+  from the nearest pixel. A crisp edge includes the corners at both of its ends.
+- Of placements that need the same correction, the nearest to `--at` wins, then the highest, and
+  then the leftmost. `--at` itself needn't be allowed.
+- The printed correction is the root mean square over all the border points and the three channels.
+- The source's transparent pixels let the background show through, and the two are corrected
+  together. The background's own opacity never changes.
+- Colors are blended as they're stored, with no conversion between color spaces, and are clamped to
+  0 to 255. The output keeps the background's color space, apart from a gray picture's ICC profile,
+  and drops its other metadata.
+- A PNG with 16 bits a channel is refused, since an 8-bit result couldn't leave its pixels unchanged.
+  The same goes for the source, which is read in the same way.
+- An existing output file is replaced.
