@@ -8,7 +8,6 @@
 // The work is done for a tile of pixels at a time, one in each vector lane. Stretches of the border
 // that are near the tile are added in double precision, and the rest, which is nearly all of them,
 // in single precision with no square root or division.
-import arrays
 import ./cutout { BorderPoint }
 import ./geometry { Point, Rect }
 
@@ -67,13 +66,14 @@ fn Stretch.new(points: [(BorderPoint, Correction)]) -> Stretch {
   for i, node in nodes {
     before = if i == 0 { node } else { nodes[i - 1] }
     (step_x, step_y) = (node.x - before.x, node.y - before.y)
+    [red, green, blue] = node.difference
     length += step_x.hypot(step_y)
     quick_nodes.push(QuickNode {
       x: F32(node.x),
       y: F32(node.y),
       step_x: F32(step_x),
       step_y: F32(step_y),
-      difference: arrays.map(node.difference, level => F32(level)),
+      difference: [F32(red), F32(green), F32(blue)],
     })
   }
 
@@ -92,7 +92,11 @@ inline fn Stretch.squared_gap(self, tile: Point) -> F64 {
 pub fn Membrane.new(border: [BorderPoint], difference_at: fn(BorderPoint) -> [i32; 3]) -> Membrane {
   require border.size > 0
 
-  var points = border.map(point => (point, arrays.map(difference_at(point), level => F64(level))))
+  var points = border.map(point => {
+    [red, green, blue] = difference_at(point)
+    (point, [F64(red), F64(green), F64(blue)])
+  })
+
   points.push(points[0])
 
   var stretches = List<Stretch>()

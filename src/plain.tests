@@ -1,5 +1,4 @@
 // The plain version: slow and obvious, and written apart from the code that it checks.
-import arrays
 import ./geometry { Point }
 import ./outline { Corner }
 import ./picture { Color, Picture }
@@ -68,11 +67,11 @@ fn angle_between(a: Sample, b: Sample, x: F64, y: F64) -> F64 {
 }
 
 // The textbook formula for mean value coordinates.
-pub fn correction_at(border: [Sample], x: F64, y: F64) -> [F64; 3] {
+pub fn correction_at(border: [Sample], x: F64, y: F64) -> List<F64> {
   var sums = [0.0; 3], total = 0.0
   for i, sample in border {
     distance = (sample.x - x).hypot(sample.y - y)
-    if distance == 0.0 { return arrays.map([0, 1, 2], c => F64(sample.difference[c])) }
+    if distance == 0.0 { return sample.difference.map(level => F64(level)) }
     before = angle_between(border[(i + border.size - 1) % border.size], sample, x, y)
     after = angle_between(sample, border[(i + 1) % border.size], x, y)
     weight = ((before / 2.0).tan() + (after / 2.0).tan()) / distance
@@ -80,7 +79,7 @@ pub fn correction_at(border: [Sample], x: F64, y: F64) -> [F64; 3] {
     total += weight
   }
 
-  arrays.map(sums, sum => sum / total)
+  sums.map(sum => sum / total)
 }
 
 // Expects that `blended` is the background outside the outline, and within one level of the plain
