@@ -29,7 +29,7 @@ test "a cutout takes on the background's gradient, and keeps its own detail" {
 
 test "the cutout keeps its own color along a crisp edge, and fades toward the others" {
   cutout = Cutout.new(flat(31, 9, 200), outline.parse("0 0 crisp\n30 0\n30 8\n0 8"))
-  column = blend(flat(31, 9, 40), cutout, origin).rows.map(row => row[15].red)
+  column = blend(flat(31, 9, 40), cutout, origin).rows.map(row => row.color(15).red)
   expect (column[0], column[8]) == (200, 40)
   expect column.reversed().is_sorted() and column[1] > 170
 }
@@ -37,13 +37,13 @@ test "the cutout keeps its own color along a crisp edge, and fades toward the ot
 test "an outline that's crisp all round is a plain paste, and clear pixels let the background show" {
   source = Picture.filled_by(3, 3, (x, _) => Color { ..gray(200), alpha: [u8(255), 51, 0][x] })
   cutout = Cutout.new(source, outline.parse("0 0 crisp\n2 0 crisp\n2 2 crisp\n0 2 crisp"))
-  expect blend(flat(3, 3, 100), cutout, origin).rows[1] == [gray(200), gray(120), gray(100)]
+  expect blend(flat(3, 3, 100), cutout, origin).rows[1] == Row.of([gray(200), gray(120), gray(100)])
 }
 
 test "a color that's corrected beyond white stays white" {
   source = Picture.filled_by(3, 3, (x, y) => gray(if (x, y) == (1, 1) { 250 } else { 0 }))
   cutout = Cutout.new(source, outline.parse("0 0\n2 0\n2 2\n0 2"))
-  expect blend(flat(3, 3, 100), cutout, origin).rows[1][1] == gray(255)
+  expect blend(flat(3, 3, 100), cutout, origin).color(1, 1) == gray(255)
 }
 
 test "matches the plain version" (seed: u32) {

@@ -110,7 +110,7 @@ pub fn Cutout.new(source: Picture, outline: Outline) -> Cutout {
     fail OutsideSource { bounds }
   }
 
-  rows = source.rows[bounds.top..=bounds.bottom].map(row => copy row[bounds.left..=bounds.right])
+  rows = source.rows[bounds.top..=bounds.bottom].map(row => row.part(bounds.left, bounds.right + 1))
   border = trace_border(outline, bounds)
   spans = find_spans(find_zones(outline, bounds, border))
 
@@ -121,7 +121,7 @@ pub fn Cutout.new(source: Picture, outline: Outline) -> Cutout {
 // The color that a border point brings to the seam. A crisp point is made clear, so it never
 // differs from the background, and asks for no correction.
 pub fn Cutout.seam_color(self, point: BorderPoint) -> Color {
-  color = @picture.rows[point.pixel.y][point.pixel.x]
+  color = @picture.color(point.pixel.x, point.pixel.y)
   if point.is_crisp { Color { ..color, alpha: 0 } } else { color }
 }
 

@@ -52,7 +52,7 @@ test "the spans have just the pixels that are inside the outline or on it" (seed
       edit place = places[bounds.top + span.y][bounds.left + x]
       expect place is :outside
       place = if span.zone is :interior { :inside } else { :on_outline }
-      expect cutout.picture.rows[span.y][x] == source.rows[bounds.top + span.y][bounds.left + x]
+      expect cutout.picture.color(x, span.y) == source.color(bounds.left + x, bounds.top + span.y)
     }
   }
 

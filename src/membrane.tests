@@ -23,7 +23,7 @@ fn largest_error(
 ) -> F64 {
   cutout = Cutout.new(source, shape)
   membrane = Membrane.new(cutout.border, point => {
-    cutout.seam_color(point).difference_from(background.rows[point.pixel.y][point.pixel.x])
+    cutout.seam_color(point).difference_from(background.color(point.pixel.x, point.pixel.y))
   })
 
   at = Point { x: 0, y: 0 }

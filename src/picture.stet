@@ -3,11 +3,43 @@
 // The color channels aren't multiplied by `alpha`.
 pub data Color { red: u8, green: u8, blue: u8, alpha: u8 = 255 }
 
+// Returns pixel number `x` of `levels`, which has the red, green and blue of each in turn.
+pub inline fn Color.at(levels: [u8], x: Int) -> Color {
+  Color { red: levels[3 * x], green: levels[3 * x + 1], blue: levels[3 * x + 2] }
+}
+
 // A width or a height, within PNG's limits.
 pub type Length = Int where 1 <= it < 1 << 31
 
-pub data Picture { width: Length, rows: List<List<Color>> }
-  where 1 <= rows.size < 1 << 31, every row in rows { row.size == width }
+// A run of pixels. `levels` has the red, green and blue of each in turn. `alphas` is empty just if
+// they're all opaque, as most are.
+pub data Row { levels: List<u8>, alphas: List<u8> = [] }
+
+pub fn Row.of(colors: [Color]) -> Row {
+  var levels = List.filled(3 * colors.size, u8(0))
+  for x, color in colors {
+    (levels[3 * x], levels[3 * x + 1], levels[3 * x + 2]) = (color.red, color.green, color.blue)
+  }
+
+  if colors.all(color => color.alpha == 255) { return Row { levels } }
+  Row { levels, alphas: colors.map(color => color.alpha) }
+}
+
+pub fn Row.is_opaque(self) -> Bool { @alphas.is_empty() }
+
+pub inline fn Row.color(self, x: Int) -> Color {
+  Color { ..Color.at(@levels, x), alpha: if @is_opaque() { 255 } else { @alphas[x] } }
+}
+
+// Returns the pixels from `left` up to `end`.
+pub fn Row.part(self, left: Size, end: Size) -> Row {
+  levels = copy @levels[3 * left..3 * end]
+  if @is_opaque() or @alphas[left..end].all(alpha => alpha == 255) { return Row { levels } }
+  Row { levels, alphas: @alphas[left..end] }
+}
+
+pub data Picture { width: Length, rows: List<Row> }
+  where 1 <= rows.size < 1 << 31, every row in rows { row.levels.size == 3 * width }
 
 // Returns the picture whose pixel at x, y is `color_at(x, y)`.
 pub fn Picture.filled_by(
@@ -15,10 +47,13 @@ pub fn Picture.filled_by(
   height: Length,
   color_at: fn(Int, Int) -> Color,
 ) -> Picture {
-  Picture { width, rows: List.filled_by(height, y => List.filled_by(width, x => color_at(x, y))) }
+  rows = List.filled_by(height, y => Row.of(List.filled_by(width, x => color_at(x, y))))
+  Picture { width, rows }
 }
 
 pub fn Picture.height(self) -> Length { @rows.size }
+
+pub fn Picture.color(self, x: Int, y: Int) -> Color { @rows[y].color(x) }
 
 // Returns how far each of red, green and blue would have to move to match `under`.
 pub inline fn Color.opaque_difference_from(self, under: Color) -> [i32; 3] {

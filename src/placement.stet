@@ -21,16 +21,18 @@ inline fn squared_length(difference: [i32; 3]) -> i32 {
 }
 
 // Adds one border point's cost to each of a row of placements, which put it over `under`.
-simd fn add_costs(color: Color, under: [Color], edit costs: [Int]) {
-  require under.size == costs.size
+simd fn add_costs(color: Color, under: [u8], edit costs: [Int]) {
+  require under.size == 3 * costs.size
 
   // Most sources are opaque, and then there's no need to multiply and divide by the opacity.
   if color.alpha == 255 {
     for i in 0..costs.size {
-      costs[i] += squared_length(color.opaque_difference_from(under[i]))
+      costs[i] += squared_length(color.opaque_difference_from(Color.at(under, i)))
     }
   } else {
-    for i in 0..costs.size { costs[i] += squared_length(color.difference_from(under[i])) }
+    for i in 0..costs.size {
+      costs[i] += squared_length(color.difference_from(Color.at(under, i)))
+    }
   }
 }
 
@@ -39,7 +41,7 @@ fn row_costs(background: Picture, cutout: Cutout, first: Point, count: Size) -> 
   var costs = List.filled(count, 0)
   for point in cutout.border {
     x = first.x + point.pixel.x
-    under = background.rows[first.y + point.pixel.y][x..x + count]
+    under = background.rows[first.y + point.pixel.y].levels[3 * x..3 * (x + count)]
     add_costs(cutout.seam_color(point), under, edit costs)
   }
 

@@ -53,7 +53,8 @@ test "the whole cutout has to fit" {
 fn plain_cost(paste: plain.Paste, titles: [Rect]) -> Int? {
   (right, down) = paste.shift()
   for corner in paste.corners {
-    _ = try paste.background.rows.get(corner.point.y + down)?.get(corner.point.x + right)
+    (x, y) = (corner.point.x + right, corner.point.y + down)
+    if not (0 <= x < paste.background.width and 0 <= y < paste.background.height()) { return none }
   }
 
   for title in titles {

@@ -37,8 +37,8 @@ pub fn Paste.shift(self) -> (Int, Int) {
 // The color under the source's pixel x, y, and the color of that pixel pasted over it.
 fn Paste.colors(self, x: Int, y: Int) -> (List<Int>, List<Int>) {
   (right, down) = @shift()
-  under = channels(@background.rows[y + down][x + right])
-  top = @source.rows[y][x]
+  under = channels(@background.color(x + right, y + down))
+  top = @source.color(x, y)
   (under, List.filled_by(3, c => under[c] + (channels(top)[c] - under[c]) * top.alpha / 255))
 }
 
@@ -89,15 +89,16 @@ pub fn Paste.expect_result(self, blended: Picture) {
   border = @border()
   (right, down) = @shift()
   for y, row in blended.rows {
-    for x, color in row {
+    for x in 0..blended.width {
+      color = row.color(x)
       if place_of(@corners, x - right, y - down) is :outside {
-        expect (x, y, color) == (x, y, @background.rows[y][x])
+        expect (x, y, color) == (x, y, @background.color(x, y))
         continue
       }
 
       (_, pasted) = @colors(x - right, y - down)
       correction = correction_at(border, F64(x - right), F64(y - down))
-      expect color.alpha == @background.rows[y][x].alpha
+      expect color.alpha == @background.color(x, y).alpha
       for c, level in channels(color) {
         expected = (F64(pasted[c]) + correction[c]).round().to_int_clamped(0, 255)
         expect correction[c].is_finite() and (level - expected).abs() <= 1

@@ -3,7 +3,7 @@ part png_read, png_write
 
 import crc
 import gzip
-import ./picture { Color, Length, Picture }
+import ./picture { Color, Length, Picture, Row }
 
 const signature: [u8; 8] = [0x89, 'P', 'N', 'G', '\r', '\n', 0x1a, '\n']
 

@@ -19,24 +19,27 @@ fn gray(level: u8, alpha: u8 = 255) -> Color {
   Color { red: level, green: level, blue: level, alpha }
 }
 
-fn levels(file: [u8]) -> List<List<u8>> {
-  decode(file).picture.rows.map(row => row.map(color => color.red))
+fn colors(file: [u8]) -> List<List<Color>> {
+  picture = decode(file).picture
+  picture.rows.map(row => List.filled_by(picture.width, x => row.color(x)))
 }
 
+fn levels(file: [u8]) -> List<List<u8>> { colors(file).map(row => row.map(color => color.red)) }
+
 test "reads each type of color" {
-  expect decode(png_file(header_body(1, 1, 8, 6), [0, 1, 2, 3, 4])).picture.rows
+  expect colors(png_file(header_body(1, 1, 8, 6), [0, 1, 2, 3, 4]))
     == [[Color { red: 1, green: 2, blue: 3, alpha: 4 }]]
-  expect decode(png_file(header_body(1, 1, 8, 4), [0, 9, 7])).picture.rows == [[gray(9, 7)]]
+  expect colors(png_file(header_body(1, 1, 8, 4), [0, 9, 7])) == [[gray(9, 7)]]
 
   keyed =
     png_file(header_body(2, 1, 8, 2), [0, 1, 2, 3, 5, 5, 5], chunk("tRNS", [0, 5, 0, 5, 0, 5]))
-  expect decode(keyed).picture.rows == [[Color { red: 1, green: 2, blue: 3 }, gray(5, 0)]]
+  expect colors(keyed) == [[Color { red: 1, green: 2, blue: 3 }, gray(5, 0)]]
 
   packed = png_file(header_body(3, 1, 2, 0), [0, 0b11_01_10_00], chunk("tRNS", [0, 1]))
-  expect decode(packed).picture.rows == [[gray(255), gray(85, 0), gray(170)]]
+  expect colors(packed) == [[gray(255), gray(85, 0), gray(170)]]
 
   palette = chunk("PLTE", [7, 7, 7, 1, 2, 3]) + chunk("tRNS", [40])
-  expect decode(png_file(header_body(2, 1, 4, 3), [0, 0x10], palette)).picture.rows
+  expect colors(png_file(header_body(2, 1, 4, 3), [0, 0x10], palette))
     == [[Color { red: 1, green: 2, blue: 3 }, gray(7, 40)]]
 }
 

@@ -185,7 +185,7 @@ fn read_pixels(header: Header, take bytes: List<u8>, palette: [u8], transparency
   }
 
   // allow(slow-guard): the rows' sizes are checked once for each file.
-  Picture { width: header.width, rows }
+  Picture { width: header.width, rows: rows.map(row => Row.of(row)) }
 }
 
 pub fn decode(file: [u8]) -> Png {

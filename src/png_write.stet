@@ -11,12 +11,12 @@ fn add_chunk(edit file: List<u8>, name: [u8], body: [u8]) {
 }
 
 // Returns the row's bytes after one black pixel, which is what filters see left of the picture.
-fn padded_bytes(row: [Color], channels: Size) -> List<u8> {
-  var bytes = List.filled(channels * (row.size + 1), u8(0))
-  for x, color in row {
-    at = channels * (x + 1)
-    (bytes[at], bytes[at + 1], bytes[at + 2]) = (color.red, color.green, color.blue)
-    if channels == 4 { bytes[at + 3] = color.alpha }
+fn padded_bytes(row: Row, channels: Size) -> List<u8> {
+  var bytes = List.filled(channels, u8(0))
+  if channels == 3 { return bytes + row.levels }
+  for x in 0..row.levels.size / 3 {
+    color = row.color(x)
+    bytes.extend([color.red, color.green, color.blue, color.alpha])
   }
 
   bytes
@@ -52,7 +52,7 @@ fn filter_rows(picture: Picture, channels: Size) -> List<u8> {
 
 pub fn encode(png: Png) -> List<u8> {
   picture = png.picture
-  is_opaque = picture.rows.all(row => row.all(color => color.alpha == 255))
+  is_opaque = picture.rows.all(row => row.is_opaque())
   kind: ColorType = if is_opaque { :rgb } else { :rgb_alpha }
   size = concat([u32(picture.width).be_bytes(), u32(picture.height()).be_bytes()])
   compressed = gzip.compress(filter_rows(picture, kind.channels), format: :zlib)
