@@ -1,5 +1,4 @@
 // Pastes a cutout into a background, with its colors corrected to hide the seam.
-import parallel
 import ./cutout { Cutout, Span }
 import ./geometry { Point }
 import ./membrane { Correction, Membrane, tile_size }
@@ -20,37 +19,21 @@ fn paste(top: Color, correction: Correction, edit levels: [u8]) {
 }
 
 // On the outline, a pixel is a border point, and takes just that point's correction.
-fn span_levels(span: Span, top: Row, under: [u8], membrane: Membrane) -> List<u8> {
-  var levels = copy under
-  size = span.right - span.left + 1
+fn blend_span(span: Span, y: Int, top: Row, membrane: Membrane, edit levels: [u8]) {
   match span.zone {
     :blended_edge => {}
-    :crisp_edge => for i in 0..size {
-      paste(top.color(span.left + i), [0.0; 3], edit levels.chunk(i, 3))
+    :crisp_edge => for x in span.left..=span.right {
+      paste(top.color(x), [0.0; 3], edit levels.chunk(x, 3))
     }
-    :interior => for first in 0..size by tile_size {
-      tile = Point { x: span.left + first, y: span.y }
-      for k, correction in membrane.corrections(tile, min(tile_size, size - first)) {
-        paste(top.color(tile.x + k), correction, edit levels.chunk(first + k, 3))
+    :interior => for x in span.left..=span.right by tile_size {
+      for k, correction in membrane.corrections(
+        Point { x, y },
+        min(tile_size, span.right + 1 - x),
+      ) {
+        paste(top.color(x + k), correction, edit levels.chunk(x + k, 3))
       }
     }
   }
-
-  levels
-}
-
-// Returns the new levels for each of the cutout's spans.
-fn blended_spans(background: Picture, cutout: Cutout, at: Point) -> List<List<u8>> {
-  membrane = Membrane.new(cutout.border, point => {
-    under = background.color(at.x + point.pixel.x, at.y + point.pixel.y)
-    cutout.seam_color(point).difference_from(under)
-  })
-
-  parallel.map(cutout.spans, span => {
-    row = background.rows[at.y + span.y]
-    under = row.levels[3 * (at.x + span.left)..3 * (at.x + span.right + 1)]
-    span_levels(span, cutout.picture.rows[span.y], under, membrane)
-  })
 }
 
 // Returns the background with the cutout blended in, with its top left at `at`.
@@ -62,13 +45,17 @@ fn blend(background: Picture, cutout: Cutout, at: Point) -> Picture {
     }
   }
 
-  levels = blended_spans(background, cutout, at)
+  membrane = Membrane.new(cutout.border, point => {
+    under = background.color(at.x + point.pixel.x, at.y + point.pixel.y)
+    cutout.seam_color(point).difference_from(under)
+  })
+
   var rows = copy background.rows
-  for i, span in cutout.spans {
-    rows[at.y + span.y].levels[3 * (at.x + span.left)..3 * (at.x + span.right + 1)].copy_from(
-      levels[i]
-    )
-  }
+  rows[at.y..at.y + cutout.spans.size].parallel_each((y, edit row) => {
+    for span in cutout.spans[y] {
+      blend_span(span, y, cutout.picture.rows[y], membrane, edit row.levels[3 * at.x..])
+    }
+  })
 
   Picture { width: background.width, rows }
 }

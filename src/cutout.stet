@@ -1,4 +1,5 @@
 // The part of the source picture that an outline encloses, and the points around its border.
+import parallel
 import ./geometry { Coordinate, Point, Rect, Segment }
 import ./outline { Outline }
 import ./picture { Color, Picture }
@@ -11,14 +12,14 @@ pub data BorderPoint { pixel: Point, offset_x: F64, offset_y: F64, is_crisp: Boo
 pub type Zone = interior | blended_edge | crisp_edge
 
 // A run of pixels in one row, which includes both ends.
-pub data Span { y: Coordinate, left: Coordinate, right: Coordinate, zone: Zone } where left <= right
+pub data Span { left: Coordinate, right: Coordinate, zone: Zone } where left <= right
 
 // `picture` is the source cropped to the outline's bounds, and every position is within it.
 pub type Cutout {
   pub readonly picture: Picture,
   pub readonly border: List<BorderPoint>,  // in order around the outline
-  pub readonly spans: List<Span>,
-} where every span in spans { span.right < picture.width and span.y < picture.rows.size }
+  pub readonly spans: List<List<Span>>,    // for each row, from left to right
+}
 
 pub type OutsideSource { bounds: Rect }
 
@@ -68,40 +69,58 @@ fn find_crossings(outline: Outline, bounds: Rect) -> List<List<Int>> {
     }
   }
 
-  for edit row in crossings { row.sort() }
   crossings
 }
 
-// Returns each pixel's zone, or none for a pixel that's outside the outline.
-fn find_zones(outline: Outline, bounds: Rect, border: [BorderPoint]) -> List<List<Zone?>> {
-  var zones = find_crossings(outline, bounds).map(crossings => {
-    var row = List<Zone?>.filled(bounds.right - bounds.left + 1, none)
-    for pair in crossings.chunks(2) { row[pair[0]..pair[1]].fill(:interior) }
-    row
-  })
-
-  // Every pixel whose center is on the outline is a border point.
-  for point in border {
-    if point.offset_x == 0.0 and point.offset_y == 0.0 {
-      zones[point.pixel.y][point.pixel.x] = if point.is_crisp { :crisp_edge } else { :blended_edge }
-    }
+// Adds a span to the right of the others, and joins it to the last if they make one run.
+fn add_span(edit spans: List<Span>, span: Span) {
+  if edit spans.last() is some(last) and last.zone == span.zone and last.right + 1 == span.left {
+    last = Span { ..last, right: span.right }
+  } else {
+    spans.push(span)
   }
-
-  zones
 }
 
-fn find_spans(zones: [List<Zone?>]) -> List<Span> {
-  var spans = List<Span>()
-  for y, row in zones {
-    var left = 0
-    for x, zone in row {
-      if x + 1 < row.size and row[x + 1] == zone { continue }
-      if zone is some(found) { spans.push(Span { y, left, right: x, zone: found }) }
-      left = x + 1
+// Returns a row's spans. Its interior is between pairs of crossings, apart from the `marks`, which
+// are the pixels that are on the outline. Both are in order.
+fn row_spans(crossings: [Int], marks: [Span]) -> List<Span> {
+  var spans = List<Span>(), next = 0
+  for pair in crossings.chunks(2) {
+    var left = pair[0]
+    while marks.get(next) is some(mark) and mark.left < pair[1] {
+      if left < mark.left {
+        spans.push(Span { left, right: mark.left - 1, zone: :interior })
+      }
+
+      add_span(edit spans, mark)
+      left = max(left, mark.right + 1)
+      next += 1
+    }
+
+    if left < pair[1] {
+      spans.push(Span { left, right: pair[1] - 1, zone: :interior })
     }
   }
 
+  for mark in marks[next..] { add_span(edit spans, mark) }
   spans
+}
+
+fn find_spans(outline: Outline, bounds: Rect, border: [BorderPoint]) -> List<List<Span>> {
+  crossings = find_crossings(outline, bounds)
+
+  // Every pixel whose center is on the outline is a border point.
+  var marks = List.filled(crossings.size, List<Span>())
+  for point in border {
+    if point.offset_x == 0.0 and point.offset_y == 0.0 {
+      zone: Zone = if point.is_crisp { :crisp_edge } else { :blended_edge }
+      marks[point.pixel.y].push(Span { left: point.pixel.x, right: point.pixel.x, zone })
+    }
+  }
+
+  parallel.filled_by(crossings.size, y => {
+    row_spans(crossings[y].sorted(), marks[y].sorted_by(mark => mark.left))
+  })
 }
 
 pub fn Cutout.new(source: Picture, outline: Outline) -> Cutout {
@@ -112,9 +131,7 @@ pub fn Cutout.new(source: Picture, outline: Outline) -> Cutout {
 
   rows = source.rows[bounds.top..=bounds.bottom].map(row => row.part(bounds.left, bounds.right + 1))
   border = trace_border(outline, bounds)
-  spans = find_spans(find_zones(outline, bounds, border))
-
-  // allow(slow-guard): the spans are checked once in a run.
+  spans = find_spans(outline, bounds, border)
   Cutout { picture: Picture { width: bounds.right - bounds.left + 1, rows }, border, spans }
 }
 
@@ -127,9 +144,8 @@ pub fn Cutout.seam_color(self, point: BorderPoint) -> Color {
 
 // Whether the cutout has the background's pixel at x, y when its top left is at `at`.
 pub spec fn Cutout.covers(self, at: Point, x: Int, y: Int) -> Bool {
-  any span in @spans {
-    y == at.y + span.y and at.x + span.left <= x <= at.x + span.right
-  }
+  0 <= y - at.y < @spans.size
+    and any span in @spans[y - at.y] { at.x + span.left <= x <= at.x + span.right }
 }
 
 // Whether the cutout, with its top left at `at`, has none of the area's pixels. This goes by its
@@ -140,12 +156,12 @@ pub fn Cutout.avoids(self, at: Point, area: Rect) -> Bool {
   }
 
   (left, right) = (area.left - at.x, area.right - at.x)
-  (top, bottom) = (area.top - at.y, area.bottom - at.y)
-  if right < 0 or bottom < 0 or left >= @picture.width or top >= @picture.height() { return true }
-  for span in @spans {
-    if top <= span.y <= bottom and span.left <= right and left <= span.right {
-      prove @covers(at, at.x + max(span.left, left), at.y + span.y)
-      return false
+  for y in max(area.top - at.y, 0)..min(area.bottom - at.y + 1, @spans.size) {
+    for span in @spans[y] {
+      if span.left <= right and left <= span.right {
+        prove @covers(at, at.x + max(span.left, left), at.y + y)
+        return false
+      }
     }
   }
 

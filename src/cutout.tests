@@ -6,14 +6,16 @@ import ./samples
 // Draws the cutout's zones, with the rows joined by slashes.
 fn Cutout.drawing(self) -> Text {
   var rows = List.filled(@picture.height(), List.filled(@picture.width, "."))
-  for span in @spans {
-    mark = match span.zone {
-      :interior => "i"
-      :blended_edge => "b"
-      :crisp_edge => "c"
-    }
+  for y, spans in @spans {
+    for span in spans {
+      mark = match span.zone {
+        :interior => "i"
+        :blended_edge => "b"
+        :crisp_edge => "c"
+      }
 
-    for x in span.left..=span.right { rows[span.y][x] = mark }
+      for x in span.left..=span.right { rows[y][x] = mark }
+    }
   }
 
   rows.map(row => row.join("")).join("/")
@@ -47,12 +49,14 @@ test "the spans have just the pixels that are inside the outline or on it" (seed
   bounds = shape.bounds()
 
   var places = List.filled(13, List.filled(17, plain.Place.outside))
-  for span in cutout.spans {
-    for x in span.left..=span.right {
-      edit place = places[bounds.top + span.y][bounds.left + x]
-      expect place is :outside
-      place = if span.zone is :interior { :inside } else { :on_outline }
-      expect cutout.picture.color(x, span.y) == source.color(bounds.left + x, bounds.top + span.y)
+  for y, spans in cutout.spans {
+    for span in spans {
+      for x in span.left..=span.right {
+        edit place = places[bounds.top + y][bounds.left + x]
+        expect place is :outside
+        place = if span.zone is :interior { :inside } else { :on_outline }
+        expect cutout.picture.color(x, y) == source.color(bounds.left + x, bounds.top + y)
+      }
     }
   }
 
