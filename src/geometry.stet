@@ -47,20 +47,22 @@ pub fn Rect.between(a: Point, b: Point) -> Rect {
   Rect { left: min(a.x, b.x), top: min(a.y, b.y), right: max(a.x, b.x), bottom: max(a.y, b.y) }
 }
 
+// Returns the smallest rectangle that has this one and the point.
+pub fn Rect.including(self, point: Point) -> Rect {
+  Rect {
+    left: min(@left, point.x),
+    top: min(@top, point.y),
+    right: max(@right, point.x),
+    bottom: max(@bottom, point.y),
+  }
+}
+
 // Returns the smallest rectangle that has all the points.
 pub fn Rect.around(points: [Point]) -> Rect {
   require points.size > 0
 
   var bounds = Rect.between(points[0], points[0])
-  for point in points {
-    bounds = Rect {
-      left: min(bounds.left, point.x),
-      top: min(bounds.top, point.y),
-      right: max(bounds.right, point.x),
-      bottom: max(bounds.bottom, point.y),
-    }
-  }
-
+  for point in points { bounds = bounds.including(point) }
   bounds
 }
 

@@ -1,0 +1,258 @@
+// Weighs short stretches of the border against many positions at once, one in each vector lane.
+//
+// A border point's weight is (tan(a / 2) + tan(b / 2)) / r, where r is its distance from the
+// position, and a and b are the signed angles that the segments on either side of it take up, as
+// seen from there.
+import ./cutout { BorderPoint }
+import ./geometry { Point, Rect }
+import ./grid { Lanes, tile_size }
+
+pub const segments_per_stretch = 8
+pub const lane_count = 2 * tile_size
+
+// The background's red, green and blue at a border point, less the cutout's.
+pub type Difference = [F32; 3]
+
+// A number for each of the positions that are weighed together.
+pub type Wide = [F32; lane_count]
+
+// The weighted sums of red, green and blue, and then the sum of the weights.
+pub type Sums = [Wide; 4]
+
+// A border point, placed relative to its stretch's origin.
+type Node {
+  x: F32,
+  y: F32,
+  half_step_x: F32,  // half of the way from the node before
+  half_step_y: F32,
+  // The same place in two parts, which keeps its precision beside a pixel that's a hair away.
+  pixel_x: F32,
+  pixel_y: F32,
+  offset_x: F32,
+  offset_y: F32,
+  difference: Difference,
+}
+
+// A short piece of the border. Its last node is also the next stretch's first.
+pub type Stretch {
+  origin: Point,
+  pub readonly bounds: Rect,  // around the nodes' nearest pixels
+  pub readonly length: F32,
+  nodes: [Node; segments_per_stretch + 1],
+}
+
+inline fn Node.new(
+  point: BorderPoint,
+  before: BorderPoint,
+  origin: Point,
+  difference: Difference,
+) -> Node {
+  (pixel_x, pixel_y) = (F64(point.pixel.x - origin.x), F64(point.pixel.y - origin.y))
+  Node {
+    x: F32(pixel_x + point.offset_x),
+    y: F32(pixel_y + point.offset_y),
+    half_step_x: F32(
+      (F64(point.pixel.x - before.pixel.x) + point.offset_x - before.offset_x) / 2.0
+    ),
+    half_step_y: F32(
+      (F64(point.pixel.y - before.pixel.y) + point.offset_y - before.offset_y) / 2.0
+    ),
+    pixel_x: F32(pixel_x),
+    pixel_y: F32(pixel_y),
+    offset_x: F32(point.offset_x),
+    offset_y: F32(point.offset_y),
+    difference,
+  }
+}
+
+// Returns the stretch that starts at the border's point number `first`. One that closes the loop
+// early is filled up with segments of no length.
+pub fn Stretch.new(border: [BorderPoint], differences: [Difference], first: Size) -> Stretch {
+  var before = border[first], length = F32(0)
+  origin = before.pixel
+  var bounds = Rect.between(origin, origin)
+  var nodes = [Node.new(before, before, origin, differences[first]); segments_per_stretch + 1]
+  for i in 1..=segments_per_stretch {
+    index = if first + i < border.size { first + i } else { 0 }
+    node = Node.new(border[index], before, origin, differences[index])
+    length += 2.0
+      * (node.half_step_x * node.half_step_x + node.half_step_y * node.half_step_y).sqrt()
+    before = border[index]
+    bounds = bounds.including(before.pixel)
+    nodes[i] = node
+  }
+
+  Stretch { origin, bounds, length, nodes }
+}
+
+// Makes a first guess from the float's bits, and corrects it with a cubic. It's off by less than
+// 1e-6 of the answer, and doesn't wait for the processor's slow divider.
+inline fn inverse_sqrt(x: F32) -> F32 {
+  guess = F32.from_bits(0x5f20_0000 -% (x.bits() >> 1))
+  ratio = x * guess * guess  // from 3/4 to 27/32
+  guess
+    * ratio.mul_add(-0.69369597, 2.32157968).mul_add(ratio, -3.08139165).mul_add(ratio, 2.45250820)
+}
+
+inline fn zeros() -> Wide { [F32(0); lane_count] }
+
+// A walk along the border, which stands at a node that has only half of its weight so far.
+type Walk { sums: Sums, inverse_distance: Wide, tangent: Wide, difference: Difference }
+
+inline fn Walk.new() -> Walk {
+  Walk { sums: [zeros(); 4], inverse_distance: zeros(), tangent: zeros(), difference: [F32(0); 3] }
+}
+
+// Moves on to the next node. `tangent` is for the segment that leads there, which completes the
+// weight of the node that's left. For a jump it's zero.
+inline fn Walk.step(edit self, tangent: Wide, inverse_distance: Wide, difference: Difference) {
+  for k in 0..lane_count {
+    weight = (@tangent[k] + tangent[k]) * @inverse_distance[k]
+    @sums[0][k] = weight.mul_add(@difference[0], @sums[0][k])
+    @sums[1][k] = weight.mul_add(@difference[1], @sums[1][k])
+    @sums[2][k] = weight.mul_add(@difference[2], @sums[2][k])
+    @sums[3][k] += weight
+  }
+
+  (@tangent, @inverse_distance, @difference) = (tangent, inverse_distance, difference)
+}
+
+inline fn Walk.finish(edit self) -> Sums {
+  @step(zeros(), zeros(), @difference)
+  @sums
+}
+
+// Weighs the chosen stretches against the positions that are `across, down` from `corner`. They
+// have to be at least 12 pixels apart, so that each segment takes up only a small angle.
+pub simd fn weigh_far(
+  stretches: [Stretch],
+  chosen: [Size],
+  corner: Point,
+  across: Lanes,
+  down: Wide,
+) -> Sums {
+  var walk = Walk.new(), following = -1
+  for index in chosen {
+    stretch = stretches[index]
+    (left, top) = (F32(stretch.origin.x - corner.x), F32(stretch.origin.y - corner.y))
+    var origin_x = [F32(0); tile_size], origin_y = zeros(), inverse_distance = zeros()
+    for k in 0..tile_size { origin_x[k] = left - across[k] }
+    for k in 0..lane_count { origin_y[k] = top - down[k] }
+    if index != following {
+      node = stretch.nodes[0]
+      for k in 0..lane_count {
+        (x, y) = (origin_x[k % tile_size] + node.x, origin_y[k] + node.y)
+        inverse_distance[k] = inverse_sqrt(y.mul_add(y, x * x))
+      }
+
+      walk.step(zeros(), inverse_distance, node.difference)
+    }
+
+    for node in stretch.nodes[1..] {
+      var tangent = zeros()
+      for k in 0..lane_count {
+        (x, y) = (origin_x[k % tile_size] + node.x, origin_y[k] + node.y)
+        inverse_distance[k] = inverse_sqrt(y.mul_add(y, x * x))
+        cross = (-y).mul_add(node.half_step_x, x * node.half_step_y)
+        half_sine = cross * walk.inverse_distance[k] * inverse_distance[k]
+        tangent[k] = (half_sine * half_sine).mul_add(half_sine, half_sine)  // a series
+      }
+
+      walk.step(tangent, inverse_distance, node.difference)
+    }
+
+    following = index + 1
+  }
+
+  walk.finish()
+}
+
+inline fn Node.seen_from(self, origin_x: F32, origin_y: F32) -> (F32, F32) {
+  (origin_x + @pixel_x + @offset_x, origin_y + @pixel_y + @offset_y)
+}
+
+// Weighs the chosen stretches against two rows of a tile's pixels, from `corner`, however close
+// they are. It also returns a limit on the total size of the weights. A pixel on the outline gets
+// no useful answer.
+//
+// An edge has a node in each column or row, so no segment takes up more than 135 degrees, and
+// sin / (1 + cos) gives tan(a / 2) without cancelling.
+pub simd fn weigh_near(stretches: [Stretch], chosen: [Size], corner: Point) -> (Sums, Wide) {
+  var walk = Walk.new(), limit = zeros(), from_x = zeros(), from_y = zeros(), following = -1
+  for index in chosen {
+    stretch = stretches[index]
+    (left, top) = (F32(stretch.origin.x - corner.x), F32(stretch.origin.y - corner.y))
+    var origin_x = [F32(0); tile_size], origin_y = zeros(), inverse_distance = zeros()
+    for k in 0..tile_size { origin_x[k] = left - F32(k) }
+    for k in 0..lane_count { origin_y[k] = top - F32(k / tile_size) }
+    if index != following {
+      node = stretch.nodes[0]
+      for k in 0..lane_count {
+        (x, y) = node.seen_from(origin_x[k % tile_size], origin_y[k])
+        (from_x[k], from_y[k], inverse_distance[k]) = (x, y, inverse_sqrt(y.mul_add(y, x * x)))
+      }
+
+      walk.step(zeros(), inverse_distance, node.difference)
+    }
+
+    for node in stretch.nodes[1..] {
+      var tangent = zeros()
+      for k in 0..lane_count {
+        (x, y) = node.seen_from(origin_x[k % tile_size], origin_y[k])
+        inverse_distance[k] = inverse_sqrt(y.mul_add(y, x * x))
+        scale = walk.inverse_distance[k] * inverse_distance[k]
+        cross = (-from_y[k]).mul_add(x, from_x[k] * y)
+        dot = from_y[k].mul_add(y, from_x[k] * x)
+        tangent[k] = cross * scale / dot.mul_add(scale, 1.0)
+
+        // A tangent that's nearly zero still has a rounding error, which the 0.01 stands for.
+        both = walk.inverse_distance[k] + inverse_distance[k]
+        limit[k] = (tangent[k].abs() + 0.01).mul_add(both, limit[k])
+        (from_x[k], from_y[k]) = (x, y)
+      }
+
+      walk.step(tangent, inverse_distance, node.difference)
+    }
+
+    following = index + 1
+  }
+
+  (walk.finish(), limit)
+}
+
+// Weighs the whole border against a row of a tile's pixels, from `first`, in double precision.
+pub simd fn weigh_precisely(
+  border: [BorderPoint],
+  differences: [Difference],
+  first: Point,
+) -> [[F64; tile_size]; 4] {
+  var sums = [[0.0; tile_size]; 4], from_x = [0.0; tile_size], from_y = 0.0
+  var distance = [0.0; tile_size], from_difference = [0.0; 3]
+  for i in 0..=border.size {
+    (to, [red, green, blue]) = (border[i % border.size], differences[i % border.size])
+    (left, to_y) = (F64(to.pixel.x - first.x), F64(to.pixel.y - first.y) + to.offset_y)
+    var to_x = [0.0; tile_size], to_distance = [0.0; tile_size]
+    for k in 0..tile_size {
+      to_x[k] = left - F64(i32(k)) + to.offset_x
+      to_distance[k] = (to_x[k] * to_x[k] + to_y * to_y).sqrt()
+    }
+
+    if i > 0 {
+      for k in 0..tile_size {
+        product = distance[k] * to_distance[k]
+        cross = from_x[k] * to_y - from_y * to_x[k]
+        share = cross / ((product + from_x[k] * to_x[k] + from_y * to_y) * product)
+        (from_weight, to_weight) = (share * to_distance[k], share * distance[k])
+        sums[0][k] += from_weight * from_difference[0] + to_weight * F64(red)
+        sums[1][k] += from_weight * from_difference[1] + to_weight * F64(green)
+        sums[2][k] += from_weight * from_difference[2] + to_weight * F64(blue)
+        sums[3][k] += from_weight + to_weight
+      }
+    }
+
+    (from_x, from_y, distance) = (to_x, to_y, to_distance)
+    from_difference = [F64(red), F64(green), F64(blue)]
+  }
+
+  sums
+}

@@ -1,0 +1,52 @@
+import random
+import ./cutout { Cutout }
+import ./outline
+import ./plain
+import ./samples
+
+test "the inverse square root is as accurate as the error budget assumes" {
+  // The relative error repeats with each factor of four.
+  for step in 0..30_000 {
+    x = F32(256.0 + 768.0 * F64(step) / 30_000.0)
+    expect (F64(inverse_sqrt(x)) * F64(x).sqrt() - 1.0).abs() < 1.0e-6
+  }
+}
+
+// Skipping between stretches and adding them up in two parts gives the same sums.
+test "each way of weighing matches the plain formula" {
+  var rng = random.new(3)
+  shape = outline.parse("3 0\n70 7\n60 30\n75 59\n0 55")
+  (background, source) = (samples.noise(edit rng, 76, 60), samples.noise(edit rng, 76, 60))
+  paste = plain.Paste { background, source, corners: shape.corners, at: Point { x: 0, y: 0 } }
+  plain_border = paste.border()
+  differences: List<Difference> = plain_border.map(sample => {
+    [F32(sample.difference[0]), F32(sample.difference[1]), F32(sample.difference[2])]
+  })
+
+  border = Cutout.new(source, shape).border
+  count = border.size.ceil_div(segments_per_stretch)
+  stretches = List.filled_by(count, i => Stretch.new(border, differences, i * segments_per_stretch))
+  indexes: List<Size> = List.filled_by(count, i => i)
+  parts = [indexes.filter(i => i % 3 == 0), indexes.filter(i => i % 3 != 0)]
+
+  corner = Point { x: 22, y: 28 }
+  var across = [F32(0); tile_size], down = zeros()
+  for k in 0..lane_count {
+    (across[k % tile_size], down[k]) = (F32(k % tile_size), F32(k / tile_size))
+  }
+
+  far = parts.map(part => weigh_far(stretches, part, corner, across, down))
+  near = parts.map(part => weigh_near(stretches, part, corner).0)
+  for k in 0..lane_count {
+    y = corner.y + k / tile_size
+    precise = weigh_precisely(border, differences, Point { ..corner, y })
+    expected = plain.correction_at(plain_border, F64(corner.x + k % tile_size), F64(y))
+    for c in 0..3 {
+      expect (precise[c][k % tile_size] / precise[3][k % tile_size]).is_near(expected[c], 1.0e-10)
+      for sums in [far, near] {
+        found = sums.sum(part => F64(part[c][k])) / sums.sum(part => F64(part[3][k]))
+        expect found.is_near(expected[c], 2.0e-4)
+      }
+    }
+  }
+}
