@@ -3,6 +3,11 @@
 ## Open questions
 SPEC.md leaves these open. Each says what the program does today.
 
+- **Must each pixel be computed against each border point separately?** Every border point is
+  weighed by its own angle and distance, with SIMD, and contributes to every interior pixel. Near
+  points are weighed at each pixel. A far point is weighed at 64 places in a square of pixels, and
+  interpolated between them, with the error checked at every pixel. Weighing every pair gives the
+  same picture to within one level, and takes over a hundred times as long.
 - **What does a crisp stretch do?** Its border points contribute a correction of zero, so the cutout
   keeps its own colors along it. The other reading drops those points from the weighted average,
   but in a concave outline the remaining weights can add up to zero.

@@ -1,234 +1,296 @@
 // Spreads the border's color differences inward with mean value coordinates.
 //
-// A pixel's correction is the weighted average of the differences at all the border points. A
-// point's weight is (tan(a / 2) + tan(b / 2)) / r, where r is its distance from the pixel, and a
-// and b are the signed angles that the segments on either side of it take up, as seen from the
-// pixel.
+// A pixel's correction is the weighted average of the differences at all the border points. No
+// point is skipped or merged with another. But a far point's weight changes smoothly from pixel to
+// pixel, so it's only computed at the samples of a square, and interpolated from those.
 //
-// The work is done for a tile of pixels at a time, one in each vector lane. Stretches of the border
-// that are near the tile are added in double precision, and the rest, which is nearly all of them,
-// in single precision with no square root or division.
-import ./cutout { BorderPoint }
-import ./geometry { Point, Rect }
+// The cutout starts as one square, which is quartered again and again down to tiles. Each square
+// inherits its parent's sums, and adds the stretches that are far for a square of its size. Those
+// that are still near a tile are weighed against each of its pixels.
+import masks
+import parallel
+import ./cutout { BorderPoint, Cutout }
+import ./geometry { Point }
+import ./grid { Half, Samples, Tile, samples_across, tile_size }
+import ./stretch { Difference, Stretch, lane_count, segments_per_stretch }
 
-pub const tile_size = 32
-const segments_per_stretch = 32
-
-// These two keep the result within one level of the plain formula's.
+// The error budget, which keeps the result within one level of the plain formula's.
 //
-// From `min_quick_distance` pixels away, a segment's two weights add up to at most its length over
-// its distance squared. `add_quickly` is off by less than 3e-5 of that limit: 1.4e-5 from its three
-// inverse square roots, 0.8e-5 from its series, and the rest from rounding. In a concave outline,
-// some weights are negative, so the total can be far smaller than the sum of those limits. If it's
-// smaller by at most `max_cancellation` times, a correction within ±255 is off by less than
-// 3e-5 * 48 * (255 + 255) = 0.74 levels, and a larger one is clamped anyway.
-const min_quick_distance = 16.0
-const max_cancellation = 48.0
+// Each square adds up a limit on the errors in its weights, with `far_error`, and each pixel adds
+// `near_error` of the size of its near weights. If that comes to E, a correction c is off by at
+// most E * (the largest difference + |c| + 1) / (the sum of the weights). In a concave outline,
+// some weights are negative, so that sum can be small. So it's checked at every pixel. A tile that
+// could be off by more than `max_error` levels is done again with `cautious_gap`, and a row that
+// still could is done in double precision.
+const max_error: F32 = 0.9
+const near_error: F32 = 3.0e-5
 
-// The amounts to add to red, green and blue.
-pub type Correction = [F64; 3]
+// A stretch is far once it's this many times a square's size away from it.
+const usual_gap: F32 = 0.8
+const cautious_gap: F32 = 2.5
 
-// A border point, placed relative to its stretch's origin.
-type Node { x: F64, y: F64, difference: Correction }
+// Sums in single precision run over at most this many stretches, so rounding errors can't pile up.
+const stretches_per_batch = 16
 
-// The same in single precision, with the step that leads to it from the node before.
-type QuickNode { x: F32, y: F32, step_x: F32, step_y: F32, difference: [F32; 3] }
-
-// A short piece of the border. Its last node is also the next stretch's first.
-type Stretch {
-  origin: Point,
-  nodes: List<Node>,
-  quick_nodes: List<QuickNode>,
-  bounds: Rect,  // around the nodes' nearest pixels
-  length: F64,
+// Returns a limit on the error in the weights of a stretch that's far from a square. The first term
+// is for interpolating, and the second for rounding.
+inline fn far_error(length: F32, squared_distance: F32, squared_size: F32) -> F32 {
+  inverse = 1.0 / squared_distance
+  closeness = squared_size * inverse
+  length * inverse * (7.0e-5 * closeness * closeness * closeness + 6.0e-5)
 }
 
-pub type Membrane { stretches: List<Stretch> }
-
-// For each pixel of a tile, the weighted sums of red, green and blue, and the sum of the weights.
-type Sums { red: Lanes, green: Lanes, blue: Lanes, weight: Lanes }
-type Lanes = [F64; tile_size]
-
-fn Sums.new() -> Sums {
-  zeros = [0.0; tile_size]
-  Sums { red: zeros, green: zeros, blue: zeros, weight: zeros }
+// Returns a lower bound on the squared distance between a stretch and a square. Both a node and the
+// square's edge may be half a pixel beyond a pixel's center.
+inline fn squared_gap(piece: Stretch, left: Size, top: Size, size: Size) -> F32 {
+  across = F32(max(max(piece.bounds.left - (left + size), left - piece.bounds.right - 1), 0))
+  down = F32(max(max(piece.bounds.top - (top + size), top - piece.bounds.bottom - 1), 0))
+  across * across + down * down
 }
 
-fn Stretch.new(points: [(BorderPoint, Correction)]) -> Stretch {
-  origin = points[0].0.pixel
-  nodes = points.map(((point, difference)) => Node {
-    x: F64(point.pixel.x - origin.x) + point.offset_x,
-    y: F64(point.pixel.y - origin.y) + point.offset_y,
-    difference,
-  })
+// The corrections are handed out for this many rows at a time.
+pub const band_height = 2 * tile_size
 
-  var quick_nodes = List<QuickNode>(), length = 0.0
-  for i, node in nodes {
-    before = if i == 0 { node } else { nodes[i - 1] }
-    (step_x, step_y) = (node.x - before.x, node.y - before.y)
-    [red, green, blue] = node.difference
-    length += step_x.hypot(step_y)
-    quick_nodes.push(QuickNode {
-      x: F32(node.x),
-      y: F32(node.y),
-      step_x: F32(step_x),
-      step_y: F32(step_y),
-      difference: [F32(red), F32(green), F32(blue)],
-    })
+// `sums` are for red, green, blue and the weights, over all the stretches but the `near` ones.
+type Square { left: Size, sums: [Samples; 4], error: F32, near: List<Size> }
+
+// The squares of one size, side by side, that have any interior pixels.
+type Strip { top: Size, size: Size, squares: List<Square> }
+
+pub type Membrane {
+  cutout: read Cutout,
+  differences: List<Difference>,
+  largest_difference: F32,
+  stretches: List<Stretch>,
+  strips: List<Strip> = [],  // each as high as two bands
+}
+
+// The amounts to add to red, green and blue in a tile. `interior` has a bit for each pixel that's
+// strictly inside the outline, and the other pixels' corrections may be anything.
+pub data Patch { corner: Point, interior: [u16; tile_size], corrections: [Tile; 3] }
+
+// Returns a square that has every stretch still to add.
+fn Membrane.empty_square(self, left: Size) -> Square {
+  sums = [[F32(0); samples_across * samples_across]; 4]
+  Square { left, sums, error: 0.0, near: List.filled_by(@stretches.size, i => i) }
+}
+
+// Takes the stretches that are far from the square out of `near`, and returns them.
+fn Membrane.take_far(self, edit square: Square, top: Size, size: Size, gap: F32) -> List<Size> {
+  squared_size = F32(size) * F32(size)
+  least = gap * gap * squared_size
+  var far = List<Size>.filled(square.near.size, 0), far_count = 0, near_count = 0, error = 0.0
+  for i in 0..square.near.size {
+    index = square.near[i]
+    distance = squared_gap(@stretches[index], square.left, top, size)
+    is_far = distance >= least
+    (far[far_count], square.near[near_count]) = (index, index)
+    far_count += Int(is_far)
+    near_count += Int(not is_far)
+    if is_far {
+      error += F64(far_error(@stretches[index].length, distance, squared_size))
+    }
   }
 
-  bounds = Rect.around(points.map(((point, _)) => point.pixel))
-  Stretch { origin, nodes, quick_nodes, bounds, length }
+  square.error += F32(error)
+  square.near.truncate(near_count)
+  far.truncate(far_count)
+  far
 }
 
-// Returns a lower bound on the squared distance from any pixel of the tile to any node. A node may
-// be half a pixel outside `bounds`.
-inline fn Stretch.squared_gap(self, tile: Point) -> F64 {
-  across = max(max(@bounds.left - (tile.x + tile_size - 1), tile.x - @bounds.right) - 1, 0)
-  down = max(max(@bounds.top - tile.y, tile.y - @bounds.bottom) - 1, 0)
-  F64(across * across + down * down)
+// Adds the stretches that are far from the square to its sums.
+simd fn Membrane.add_far(self, edit square: Square, top: Size, size: Size, gap: F32) {
+  far = @take_far(edit square, top, size, gap)
+  if far.is_empty() { return }
+
+  var offsets = [F32(0); samples_across], across = [F32(0); tile_size]
+  for i, position in grid.positions { offsets[i] = F32(F64(size) * (position + 1.0) / 2.0 - 0.5) }
+  for k in 0..tile_size { across[k] = offsets[k % samples_across] }
+
+  corner = Point { x: square.left, y: top }
+  for half in 0..2 {
+    var down = [F32(0); lane_count], totals = [[0.0; lane_count]; 4]
+    for k in 0..lane_count {
+      down[k] = offsets[half * samples_across / 2 + k / samples_across]
+    }
+
+    for batch in far.chunks(stretches_per_batch) {
+      sums = stretch.weigh_far(@stretches, batch, corner, across, down)
+      for c in 0..4 {
+        for k in 0..lane_count { totals[c][k] += F64(sums[c][k]) }
+      }
+    }
+
+    for c in 0..4 {
+      for k in 0..lane_count { square.sums[c][half * lane_count + k] += F32(totals[c][k]) }
+    }
+  }
 }
 
-pub fn Membrane.new(border: [BorderPoint], difference_at: fn(BorderPoint) -> [i32; 3]) -> Membrane {
-  require border.size > 0
+// Returns whether each square of a strip would have any interior pixels.
+fn Membrane.occupied(self, top: Size, size: Size) -> List<Bool> {
+  shift = size.trailing_zeros()
+  var occupied = List.filled((@cutout.picture.width >> shift) + 2, false)
+  for y in top..min(top + size, @cutout.spans.size) {
+    for span in @cutout.spans[y] {
+      if span.zone is :interior {
+        occupied[span.left >> shift..=span.right >> shift].fill(true)
+      }
+    }
+  }
 
-  var points = border.map(point => {
+  occupied
+}
+
+// Returns the upper or the lower half of a strip, in squares of half the size.
+fn Membrane.half_of(self, strip: Strip, half: Half) -> Strip {
+  size = strip.size / 2
+  top = strip.top + half * size
+  occupied = @occupied(top, size)
+  var squares = List<Square>()
+  squares.reserve_exact(occupied.count(is_occupied => is_occupied))
+  for parent in strip.squares {
+    var left = parent.sums, right = parent.sums
+    for c in 0..4 {
+      grid.split(parent.sums[c], half, edit left[c], edit right[c])
+    }
+
+    column = parent.left / size
+    if occupied[column] { squares.push(Square { ..parent, sums: left }) }
+    if occupied[column + 1] {
+      squares.push(Square { ..parent, left: parent.left + size, sums: right })
+    }
+  }
+
+  squares.parallel_each((_, edit square) => @add_far(edit square, top, size, usual_gap))
+  Strip { top, size, squares }
+}
+
+// Returns a membrane whose only strip is one square around the whole cutout.
+fn Membrane.undivided(cutout: Cutout, difference_at: fn(BorderPoint) -> [i32; 3]) -> Membrane {
+  var differences = List<Difference>(), largest: u32 = 0
+  differences.reserve_exact(cutout.border.size)
+  for point in cutout.border {
     [red, green, blue] = difference_at(point)
-    (point, [F64(red), F64(green), F64(blue)])
+    differences.push([F32(red), F32(green), F32(blue)])
+    largest = max(largest, max(red.abs(), max(green.abs(), blue.abs())))
+  }
+
+  stretches = parallel.filled_by(cutout.border.size.ceil_div(segments_per_stretch), i => {
+    Stretch.new(cutout.border, differences, i * segments_per_stretch)
   })
 
-  points.push(points[0])
-
-  var stretches = List<Stretch>()
-  for first in 0..border.size by segments_per_stretch {
-    stretches.push(Stretch.new(points[first..=min(first + segments_per_stretch, border.size)]))
-  }
-
-  Membrane { stretches }
+  var membrane = Membrane { cutout, differences, largest_difference: F32(largest), stretches }
+  var size = 2 * band_height
+  while size < max(cutout.picture.width, cutout.spans.size) { size *= 2 }
+  membrane.strips = [Strip { top: 0, size, squares: [membrane.empty_square(0)] }]
+  membrane
 }
 
-// Adds the stretch's share to the tile that starts at `tile`, in double precision. This is accurate
-// however close a pixel is to the border.
-simd fn Stretch.add_precisely(self, tile: Point, edit sums: Sums) {
-  origin_y = F64(@origin.y - tile.y)
-  var origin_x = [0.0; tile_size], distance = [0.0; tile_size]
-  for k in 0..tile_size { origin_x[k] = F64(@origin.x - tile.x) - F64(i32(k)) }
-  for k in 0..tile_size {
-    (x, y) = (origin_x[k] + @nodes[0].x, origin_y + @nodes[0].y)
-    distance[k] = (x * x + y * y).sqrt()
+pub fn Membrane.new(cutout: Cutout, difference_at: fn(BorderPoint) -> [i32; 3]) -> Membrane {
+  var membrane = Membrane.undivided(cutout, difference_at)
+  while membrane.strips[0].size > 2 * band_height {
+    count = cutout.spans.size.ceil_div(membrane.strips[0].size / 2)
+    membrane.strips =
+      parallel.filled_by(count, i => membrane.half_of(membrane.strips[i / 2], i % 2))
   }
 
-  for i in 1..@nodes.size {
-    (from, to) = (@nodes[i - 1], @nodes[i])
-    (from_y, to_y) = (origin_y + from.y, origin_y + to.y)
+  membrane
+}
+
+// Fills in the patch's corrections, and returns a bit for each row that could be too far off.
+simd fn Membrane.correct(self, square: Square, edit patch: Patch) -> u16 {
+  var sums = [[[F32(0); tile_size]; tile_size]; 4], errors = [[square.error; tile_size]; tile_size]
+  for c in 0..4 { grid.fill_tile(square.sums[c], edit sums[c]) }
+  for y in 0..tile_size by 2 {
+    if patch.interior[y] | patch.interior[y + 1] == 0 { continue }
+    for batch in square.near.chunks(stretches_per_batch) {
+      (near, limit) =
+        stretch.weigh_near(@stretches, batch, Point { ..patch.corner, y: patch.corner.y + y })
+      for row in 0..2 {
+        for c in 0..4 {
+          for k in 0..tile_size { sums[c][y + row][k] += near[c][row * tile_size + k] }
+        }
+
+        for k in 0..tile_size {
+          errors[y + row][k] += near_error * limit[row * tile_size + k]
+        }
+      }
+    }
+  }
+
+  var doubtful: u16 = 0
+  for y in 0..tile_size {
+    var scale = [F32(0); tile_size], reach = [@largest_difference + 1.0; tile_size]
+    var largest = [F32(0); tile_size]
+    for k in 0..tile_size { scale[k] = 1.0 / sums[3][y][k] }
+    for c in 0..3 {
+      for k in 0..tile_size {
+        correction = sums[c][y][k] * scale[k]
+        patch.corrections[c][y][k] = correction
+        largest[k] = if correction.abs() <= largest[k] { largest[k] } else { correction.abs() }
+      }
+    }
+
     for k in 0..tile_size {
-      (from_x, to_x) = (origin_x[k] + from.x, origin_x[k] + to.x)
-      to_distance = (to_x * to_x + to_y * to_y).sqrt()
-      product = distance[k] * to_distance
-      cross = from_x * to_y - from_y * to_x
-      dot = from_x * to_x + from_y * to_y
+      reach[k] = errors[y][k] * (reach[k] + largest[k]) * scale[k].abs()
+    }
 
-      // tan(a / 2) is both sin / (1 + cos) and (1 - cos) / sin. This picks the one that can't
-      // cancel.
-      numerator = if dot >= 0.0 { cross } else { product - dot }
-      denominator = if dot >= 0.0 { product + dot } else { cross }
-      share = numerator / (denominator * product)
-      (from_weight, to_weight) = (share * to_distance, share * distance[k])
-      sums.red[k] += from_weight * from.difference[0] + to_weight * to.difference[0]
-      sums.green[k] += from_weight * from.difference[1] + to_weight * to.difference[1]
-      sums.blue[k] += from_weight * from.difference[2] + to_weight * to.difference[2]
-      sums.weight[k] += from_weight + to_weight
-      distance[k] = to_distance
+    sure = masks.bitmask_x16(k => reach[k] <= max_error)
+    if patch.interior[y] & ~sure != 0 { doubtful |= u16(1) << y }
+  }
+
+  doubtful
+}
+
+// Fills in the patch's corrections. If the tile's square leaves any in doubt, it's done again
+// without the larger squares, and then in double precision where that isn't enough.
+fn Membrane.fill_patch(self, usual: Square, edit patch: Patch) {
+  if @correct(usual, edit patch) == 0 { return }
+
+  var square = @empty_square(patch.corner.x)
+  @add_far(edit square, patch.corner.y, tile_size, cautious_gap)
+  doubtful = @correct(square, edit patch)
+  for y in 0..tile_size {
+    if (doubtful >> y) & 1 == 0 { continue }
+    first = Point { ..patch.corner, y: patch.corner.y + y }
+    sums = stretch.weigh_precisely(@cutout.border, @differences, first)
+    for c in 0..3 {
+      for k in 0..tile_size { patch.corrections[c][y][k] = F32(sums[c][k] / sums[3][k]) }
     }
   }
 }
 
-// Makes a first guess from the float's bits, and refines it with two steps of Newton's method. It's
-// off by less than 5e-6 of the answer, and doesn't wait for the processor's slow divider.
-inline fn inverse_sqrt(x: F32) -> F32 {
-  minus_half = -0.5 * x
-  guess = F32.from_bits(0x5f37_5a86 -% (x.bits() >> 1))
-  better = guess * (minus_half * guess).mul_add(guess, 1.5)
-  better * (minus_half * better).mul_add(better, 1.5)
-}
-
-inline fn quick_zeros() -> [F32; tile_size] { [F32(0); tile_size] }
-
-// Does what `add_precisely` does, for a stretch that's at least `min_quick_distance` from the tile.
-// Sums in single precision only run over one stretch, so rounding errors can't pile up.
-inline fn Stretch.add_quickly(self, tile: Point, edit sums: Sums) {
-  var origin_x = quick_zeros(), inverse_distance = quick_zeros(), last_tangent = quick_zeros()
-  var red = quick_zeros(), green = quick_zeros(), blue = quick_zeros(), total = quick_zeros()
-  (first_x, origin_y) = (F32(@origin.x - tile.x), F32(@origin.y - tile.y))
-  var from = @quick_nodes[0]
-  for k in 0..tile_size {
-    origin_x[k] = first_x - F32(k)
-    (x, y) = (origin_x[k] + from.x, origin_y + from.y)
-    inverse_distance[k] = inverse_sqrt(x.mul_add(x, y * y))
-  }
-
-  // Each pass finds the angle of the segment that leaves `from`, which completes that node's
-  // weight.
-  for to in @quick_nodes[1..] {
-    y = origin_y + to.y
-    (y_squared, cross_y) = (y * y, -y * to.step_x)
-    for k in 0..tile_size {
-      x = origin_x[k] + to.x
-      to_inverse_distance = inverse_sqrt(x.mul_add(x, y_squared))
-      sine = x.mul_add(to.step_y, cross_y) * inverse_distance[k] * to_inverse_distance
-      tangent = sine * (sine * sine).mul_add(0.125, 0.5)  // the series for tan(asin(sine) / 2)
-      weight = (last_tangent[k] + tangent) * inverse_distance[k]
-      red[k] = weight.mul_add(from.difference[0], red[k])
-      green[k] = weight.mul_add(from.difference[1], green[k])
-      blue[k] = weight.mul_add(from.difference[2], blue[k])
-      total[k] += weight
-      inverse_distance[k] = to_inverse_distance
-      last_tangent[k] = tangent
-    }
-
-    from = to
-  }
-
-  // The last node gets the other half of its weight from the next stretch.
-  for k in 0..tile_size {
-    weight = last_tangent[k] * inverse_distance[k]
-    sums.red[k] += F64(weight.mul_add(from.difference[0], red[k]))
-    sums.green[k] += F64(weight.mul_add(from.difference[1], green[k]))
-    sums.blue[k] += F64(weight.mul_add(from.difference[2], blue[k]))
-    sums.weight[k] += F64(total[k] + weight)
-  }
-}
-
-// Adds every stretch, quickly where it can. Returns a limit on the total size of the quick weights.
-simd fn Membrane.add_all(self, tile: Point, edit sums: Sums) -> F64 {
-  var weight_limit = 0.0
-  for stretch in @stretches {
-    squared_gap = stretch.squared_gap(tile)
-    if squared_gap < min_quick_distance * min_quick_distance {
-      stretch.add_precisely(tile, edit sums)
-    } else {
-      stretch.add_quickly(tile, edit sums)
-      weight_limit += stretch.length / squared_gap
+// Returns the bits for the interior pixels of each tile in a strip.
+fn Membrane.interiors(self, top: Size) -> List<[u16; tile_size]> {
+  var tiles = List.filled(@cutout.picture.width.ceil_div(tile_size), [u16(0); tile_size])
+  for y in top..min(top + tile_size, @cutout.spans.size) {
+    for span in @cutout.spans[y] {
+      if span.zone is not :interior { continue }
+      for column in span.left / tile_size..=span.right / tile_size {
+        first = max(span.left - column * tile_size, 0)
+        end = min(span.right + 1 - column * tile_size, tile_size)
+        tiles[column][y - top] |= u16((1 << end) - (1 << first))
+      }
     }
   }
 
-  weight_limit
+  tiles
 }
 
-// Returns the corrections for `count` pixels from `tile` rightward, which must all be strictly
-// inside the outline. The other lanes may be on it, and hold anything.
-pub fn Membrane.corrections(self, tile: Point, count: Size) -> List<Correction> {
-  require count <= tile_size
-
-  var sums = Sums.new()
-  weight_limit = @add_all(tile, edit sums)
-  if sums.weight[..count].any(weight => weight.abs() * max_cancellation < weight_limit) {
-    sums = Sums.new()
-    for stretch in @stretches { stretch.add_precisely(tile, edit sums) }
+// Calls `visit` for each tile with interior pixels in the cutout's band number `band`.
+pub fn Membrane.for_each_patch(self, band: Size, visit: fn(Patch)) {
+  whole = @half_of(@strips[band / 2], band % 2)
+  corrections = [[[F32(0); tile_size]; tile_size]; 3]
+  var patch = Patch { corner: Point { x: 0, y: 0 }, interior: [0; tile_size], corrections }
+  for half in 0..2 {
+    strip = @half_of(whole, half)
+    interiors = @interiors(strip.top)
+    for square in strip.squares {
+      patch.corner = Point { x: square.left, y: strip.top }
+      patch.interior = interiors[square.left / tile_size]
+      @fill_patch(square, edit patch)
+      visit(patch)
+    }
   }
-
-  List.filled_by(count, k => {
-    weight = sums.weight[k]
-    [sums.red[k] / weight, sums.green[k] / weight, sums.blue[k] / weight]
-  })
 }

@@ -5,36 +5,52 @@ import ./picture { Picture }
 import ./plain
 import ./samples
 
-test "the inverse square root is as accurate as the error budget assumes" {
-  // The relative error repeats with each factor of four.
-  for step in 0..30_000 {
-    x = F32(256.0 + 768.0 * F64(step) / 30_000.0)
-    expect (F64(inverse_sqrt(x)) * F64(x).sqrt() - 1.0).abs() < 5.0e-6
-  }
+fn membrane_over(background: Picture, cutout: Cutout) -> Membrane {
+  Membrane.undivided(cutout, point => {
+    cutout.seam_color(point).difference_from(background.color(point.pixel.x, point.pixel.y))
+  })
 }
 
-// Returns the largest error in the corrections of the tiles that start at the given pixels. The
-// outline's box has to start at 0, 0.
+// Returns the corrections in the tile at `corner`, for just the `interior` pixels. It goes down to
+// that tile's square alone, since all the squares are slow with a long border.
+fn Membrane.patch_at(self, corner: Point, interior: [u16; tile_size]) -> Patch {
+  var strip = copy @strips[0]
+  loop {
+    strip.squares.retain(square => square.left <= corner.x < square.left + strip.size)
+    if strip.size == tile_size { break }
+    strip = @half_of(strip, Int(corner.y >= strip.top + strip.size / 2))
+  }
+
+  var patch = Patch { corner, interior, corrections: [[[F32(0); tile_size]; tile_size]; 3] }
+  @fill_patch(strip.squares[0], edit patch)
+  patch
+}
+
+// Returns the largest error in the corrections of the runs of pixels that start at the given ones.
+// The outline's box has to start at 0, 0.
 fn largest_error(
   background: Picture,
   source: Picture,
   shape: Outline,
-  tiles: [(Point, Int)],
+  runs: [(Point, Int)],
 ) -> F64 {
   cutout = Cutout.new(source, shape)
-  membrane = Membrane.new(cutout.border, point => {
-    cutout.seam_color(point).difference_from(background.color(point.pixel.x, point.pixel.y))
-  })
-
+  membrane = membrane_over(background, cutout)
   at = Point { x: 0, y: 0 }
   border = plain.Paste { background, source, corners: shape.corners, at }.border()
   var largest = 0.0
-  for (tile, count) in tiles {
-    for k, correction in membrane.corrections(tile, count) {
-      expect plain.place_of(shape.corners, tile.x + k, tile.y) is :inside
-      expected = plain.correction_at(border, F64(tile.x + k), F64(tile.y))
+  for (first, count) in runs {
+    for x in first.x..first.x + count {
+      expect plain.place_of(shape.corners, x, first.y) is :inside
+      (column, row) = (x % tile_size, first.y % tile_size)
+      corner = Point { x: x - column, y: first.y - row }
+      var interior = [u16(0); tile_size]
+      interior[row] = u16(1) << column
+      expect membrane.interiors(corner.y)[x / tile_size][row] & interior[row] != 0
+      patch = membrane.patch_at(corner, interior)
+      expected = plain.correction_at(border, F64(x), F64(first.y))
       for c in 0..3 {
-        error = (correction[c] - expected[c]).abs()
+        error = (F64(patch.corrections[c][row][column]) - expected[c]).abs()
         expect error.is_finite()
         largest = max(largest, error)
       }
@@ -54,19 +70,18 @@ fn error_on_noise(corners: Str, tiles: [(Point, Int)]) -> F64 {
 }
 
 test "near and far stretches together match the plain formula closely" {
-  tiles = List.filled_by(40, i => (Point { x: 10 + i, y: 8 + i }, tile_size))
+  tiles = List.filled_by(40, i => (Point { x: 10 + i, y: 8 + i }, 32))
   expect error_on_noise("3 0\n140 7\n90 50\n150 99\n0 95", tiles) < 0.01
 }
 
 test "a pixel that's a hair from a long edge" {
-  tiles = [(Point { x: 1, y: 1 }, tile_size), (Point { x: 3968, y: 1 }, tile_size)]
+  tiles = [(Point { x: 1, y: 1 }, 32), (Point { x: 3968, y: 1 }, 32)]
   expect error_on_noise("0 0\n4000 1\n4000 3\n0 3", tiles) < 0.01
 }
 
 test "a pixel beside a thin slit, whose two sides have huge weights that cancel" {
   corners = "0 0\n4001 0\n4001 2\n2 1\n4000 2\n4000 3\n0 3"
-  expect error_on_noise(corners, [(Point { x: 1, y: 1 }, 1), (Point { x: 3, y: 1 }, tile_size)])
-    < 0.01
+  expect error_on_noise(corners, [(Point { x: 1, y: 1 }, 1), (Point { x: 3, y: 1 }, 32)]) < 0.01
 }
 
 test "a room beside a comb, where far weights cancel, is done again in double precision" {
@@ -74,6 +89,48 @@ test "a room beside a comb, where far weights cancel, is done again in double pr
   for y in 600..1200 by 2 { corners.add("600 {y}\n1 {y}\n1 {y + 1}\n600 {y + 1}\n") }
   corners.add("600 1200\n0 1200")
 
-  // Single precision alone is off by far more than this.
-  expect error_on_noise(corners, [(Point { x: 300, y: 330 }, 1)]) < 1.0e-8
+  // This is just the rounding of the answer. Weights in single precision are off by far more.
+  expect error_on_noise(corners, [(Point { x: 300, y: 330 }, 1)]) < 1.0e-6
+}
+
+// The exact weight that a segment gives its first end, as seen from x, y.
+fn exact_weight(from: Point, to: Point, x: F64, y: F64) -> F64 {
+  (ax, ay, bx, by) = (F64(from.x) - x, F64(from.y) - y, F64(to.x) - x, F64(to.y) - y)
+  ((ax * by - ay * bx).atan2(ax * bx + ay * by) / 2.0).tan() / ax.hypot(ay)
+}
+
+// One segment has no neighbors to even out its error, and the nearest ones are the worst.
+test "a far segment's weights are within the error budget at every pixel" {
+  corner = 100
+  (gap, (step_x, step_y)) = (each(13, 16, 24, 40, 90), each((1, 0), (0, 1), (1, 1), (1, -1)))
+  var across = [F32(0); tile_size], offsets = grid.positions.map(at => F32(8.0 * at + 7.5))
+  for k in 0..tile_size { across[k] = offsets[k % samples_across] }
+  for (beside, below) in [(gap, -8), (gap, -5), (gap, -1), (gap * 3 / 4, gap * 3 / 4)] {
+    from = Point { x: corner + tile_size + beside, y: corner + tile_size + below }
+    to = Point { x: from.x + step_x, y: from.y + step_y }
+
+    // Only the stretch's last segment has any length.
+    points = [from].repeat(segments_per_stretch) + [to, to]
+    border =
+      points.map(pixel => BorderPoint { pixel, offset_x: 0.0, offset_y: 0.0, is_crisp: false })
+    piece = Stretch.new(border, border.map(_ => [F32(0); 3]), 0)
+    var weights = [F32(0); samples_across * samples_across]
+    for half in 0..2 {
+      var down = [F32(0); lane_count]
+      for k in 0..lane_count { down[k] = offsets[4 * half + k / samples_across] }
+      sums = stretch.weigh_far([piece], [0], Point { x: corner, y: corner }, across, down)
+      weights.chunk(half, lane_count).copy_from(sums[3])
+    }
+
+    var tile = [[F32(0); tile_size]; tile_size]
+    grid.fill_tile(weights, edit tile)
+    limit = far_error(piece.length, squared_gap(piece, corner, corner, tile_size), 256.0)
+    for row, found in tile {
+      for column, weight in found {
+        (x, y) = (F64(corner + column), F64(corner + row))
+        exact = exact_weight(from, to, x, y) - exact_weight(to, from, x, y)
+        expect F64(weight).is_near(exact, F64(limit))
+      }
+    }
+  }
 }
