@@ -150,20 +150,19 @@ pub spec fn Cutout.covers(self, at: Point, x: Int, y: Int) -> Bool {
 
 // Whether the cutout, with its top left at `at`, has none of the area's pixels. This goes by its
 // real shape, so an area may sit in a notch.
-pub fn Cutout.avoids(self, at: Point, area: Rect) -> Bool {
-  claim result == every x in area.left..=area.right {
+pub spec fn Cutout.avoids(self, at: Point, area: Rect) -> Bool {
+  every x in area.left..=area.right {
     every y in area.top..=area.bottom { not @covers(at, x, y) }
   }
+}
 
-  (left, right) = (area.left - at.x, area.right - at.x)
-  for y in max(area.top - at.y, 0)..min(area.bottom - at.y + 1, @spans.size) {
+// Marks the placements, from `first` rightward, at which the cutout has any of the area's pixels.
+pub fn Cutout.mark_overlaps(self, first: Point, area: Rect, edit marks: [Bool]) {
+  for y in max(area.top - first.y, 0)..min(area.bottom - first.y + 1, @spans.size) {
     for span in @spans[y] {
-      if span.left <= right and left <= span.right {
-        prove @covers(at, at.x + max(span.left, left), at.y + y)
-        return false
-      }
+      start = max(area.left - span.right - first.x, 0)
+      end = min(area.right - span.left - first.x + 1, marks.size)
+      if start < end { marks[start..end].fill(true) }
     }
   }
-
-  true
 }

@@ -1,8 +1,9 @@
 // Chooses where the cutout goes: the allowed placement whose border needs the least correction.
 import parallel
+import ./costs { Block, block_costs, block_size }
 import ./cutout { Cutout }
 import ./geometry { Point, Rect }
-import ./picture { Color, Picture }
+import ./picture { Picture }
 
 // The cutout's top left may be up to `radius` pixels from `wanted`, both across and down.
 pub data Search { wanted: Point, radius: Size, titles: List<Rect> = [] }
@@ -15,43 +16,11 @@ pub table Problem | message: LogLine {
   covers_title    | "every nearby placement covers a title area"
 }
 
-inline fn squared_length(difference: [i32; 3]) -> i32 {
-  [red, green, blue] = difference
-  red * red + green * green + blue * blue
-}
-
-// Adds one border point's cost to each of a row of placements, which put it over `under`.
-simd fn add_costs(color: Color, under: [u8], edit costs: [Int]) {
-  require under.size == 3 * costs.size
-
-  // Most sources are opaque, and then there's no need to multiply and divide by the opacity.
-  if color.alpha == 255 {
-    for i in 0..costs.size {
-      costs[i] += squared_length(color.opaque_difference_from(Color.at(under, i)))
-    }
-  } else {
-    for i in 0..costs.size {
-      costs[i] += squared_length(color.difference_from(Color.at(under, i)))
-    }
-  }
-}
-
-// Returns the costs of `count` placements, from `first` rightward.
-fn row_costs(background: Picture, cutout: Cutout, first: Point, count: Size) -> List<Int> {
-  var costs = List.filled(count, 0)
-  for point in cutout.border {
-    x = first.x + point.pixel.x
-    under = background.rows[first.y + point.pixel.y].levels[3 * x..3 * (x + count)]
-    add_costs(cutout.seam_color(point), under, edit costs)
-  }
-
-  costs
-}
-
-// Of two placements with the same cost, the one that's nearer to where the artist asked is better.
-fn Search.rank(self, placement: Placement) -> (Int, Int) {
+// Of two placements with the same cost, the one that's nearer to where the artist asked is better,
+// and then the one that's higher, or further left.
+fn Search.rank(self, placement: Placement) -> (Int, Int, Int, Int) {
   (across, down) = (placement.at.x - @wanted.x, placement.at.y - @wanted.y)
-  (placement.cost, across * across + down * down)
+  (placement.cost, across * across + down * down, down, across)
 }
 
 fn Search.would_improve(self, candidate: Placement, best: Placement?) -> Bool {
@@ -59,46 +28,68 @@ fn Search.would_improve(self, candidate: Placement, best: Placement?) -> Bool {
   @rank(candidate) < @rank(current)
 }
 
-fn Search.keeps_titles_clear(self, cutout: Cutout, at: Point) -> Bool {
-  @titles.all(title => cutout.avoids(at, title))
+spec fn Search.keeps_titles_clear(self, cutout: Cutout, at: Point) -> Bool {
+  every title in @titles { cutout.avoids(at, title) }
+}
+
+// Returns which of `count` placements, from `first` rightward, would cover some of a title.
+fn Search.blocked_in_row(self, cutout: Cutout, first: Point, count: Size) -> List<Bool> {
+  var blocked = List.filled(count, false)
+  for title in @titles { cutout.mark_overlaps(first, title, edit blocked) }
+  blocked
 }
 
 // `costs` are for the placements from `first` rightward.
 fn Search.best_in_row(self, cutout: Cutout, first: Point, costs: [Int]) -> Placement? {
-  claim if result is some(found) {
+  tested claim if result is some(found) {
     @keeps_titles_clear(cutout, found.at)
       and found.at.y == first.y
       and first.x <= found.at.x < first.x + costs.size
   }
 
   // No allowed placement in the row is missed, or costs less.
-  claim every i in 0..costs.size {
+  tested claim every i in 0..costs.size {
     if @keeps_titles_clear(cutout, Point { x: first.x + i, y: first.y }) {
       result is some(found) and found.cost <= costs[i]
     }
   }
 
+  blocked = @blocked_in_row(cutout, first, costs.size)
   var best: Placement? = none
   for i, cost in costs {
     candidate = Placement { at: Point { x: first.x + i, y: first.y }, cost }
-    if @would_improve(candidate, best) and @keeps_titles_clear(cutout, candidate.at) {
-      best = candidate
-    }
+    if not blocked[i] and @would_improve(candidate, best) { best = candidate }
   }
 
   best
 }
 
+fn Search.better(self, a: Placement?, b: Placement?) -> Placement? {
+  if a is some(candidate) and @would_improve(candidate, b) { a } else { b }
+}
+
+fn Search.best_in_block(self, background: Picture, cutout: Cutout, block: Block) -> Placement? {
+  costs = block_costs(background, cutout, block)
+  winners = parallel.filled_by(block.height, row => {
+    first = Point { x: block.first.x, y: block.first.y + row }
+    @best_in_row(cutout, first, costs[row * block_size..][..block.width])
+  })
+
+  var best: Placement? = none
+  for winner in winners { best = @better(winner, best) }
+  best
+}
+
 pub fn Search.best(self, background: Picture, cutout: Cutout) -> Placement {
-  claim if succeeds {
+  tested claim if succeeds {
     every title in @titles { cutout.avoids(result.at, title) }
   }
 
-  claim if succeeds {
+  tested claim if succeeds {
     (result.at.x - @wanted.x).abs() <= @radius and (result.at.y - @wanted.y).abs() <= @radius
   }
 
-  claim if succeeds {
+  tested claim if succeeds {
     result.at.x + cutout.picture.width <= background.width
       and result.at.y + cutout.picture.height() <= background.height()
   }
@@ -109,15 +100,19 @@ pub fn Search.best(self, background: Picture, cutout: Cutout) -> Placement {
   bottom = min(@wanted.y + @radius, background.height() - cutout.picture.height())
   if right < left or bottom < top { fail Problem.does_not_fit }
 
-  winners = parallel.filled_by(bottom - top + 1, row => {
-    first = Point { x: left, y: top + row }
-    @best_in_row(cutout, first, row_costs(background, cutout, first, right - left + 1))
+  winners = parallel.filled_by((bottom - top) / block_size + 1, band => {
+    y = top + band * block_size
+    height = min(bottom + 1 - y, block_size)
+    var winner: Placement? = none
+    for x in left..=right by block_size {
+      block = Block { first: Point { x, y }, width: min(right + 1 - x, block_size), height }
+      winner = @better(@best_in_block(background, cutout, block), winner)
+    }
+
+    winner
   })
 
   var best: Placement? = none
-  for winner in winners {
-    if winner is some(candidate) and @would_improve(candidate, best) { best = candidate }
-  }
-
+  for winner in winners { best = @better(winner, best) }
   best else fail Problem.covers_title
 }

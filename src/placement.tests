@@ -95,3 +95,14 @@ test "no allowed placement needs less correction" (seed: u32) {
     expect allowed.has(best) and allowed.all(other => best.cost <= other.cost)
   }
 }
+
+test "a search that's larger than a block finds the best in any of them, and breaks ties across them" {
+  spots = [(3, 150), (150, 3), (149, 149)]
+  background = Picture.filled_by(154, 154, (x, y) => {
+    gray(if spots.any(((left, top)) => 0 <= x - left <= 2 and 0 <= y - top <= 2) { 200 } else { 0 })
+  })
+
+  (wanted, at) = each((point(9, 9), point(150, 3)), (point(99, 99), point(149, 149)))
+  expect Search { wanted, radius: 200 }.best(background, flat_cutout(square))
+    == Placement { at, cost: 0 }
+}
