@@ -39,10 +39,6 @@ type GroupSums = [[i32; lanes]; group_vectors * group_height]
 // Where vector number `v` of a group starts, from the group's own start.
 inline fn vector_offset(v: Size) -> Size { v / group_vectors * stride + v % group_vectors * lanes }
 
-inline fn packed_levels(color: Color) -> u32 {
-  u32(color.red) | (u32(color.green) << 8) | (u32(color.blue) << 16)
-}
-
 // Returns the same four bytes for every lane.
 inline fn repeated(packed: u32) -> Pixels {
   var bytes = [u8(0); 4 * lanes]
@@ -53,7 +49,9 @@ inline fn repeated(packed: u32) -> Pixels {
 simd fn load_row(levels: [u8], edit pixels: [u8]) {
   require 4 * (levels.size / 3) <= pixels.size
 
-  for x in 0..levels.size / 3 { pixels.store_le32(4 * x, packed_levels(Color.at(levels, x))) }
+  for x in 0..levels.size / 3 {
+    pixels.store_le32(4 * x, Color.at(levels, x).packed_levels())
+  }
 }
 
 // Returns the sum of the products of lane k's four bytes, with the second ones read as signed.
@@ -107,7 +105,7 @@ inline fn add_opaque(window: Window, seams: [OpaqueSeam], start: Size, edit sums
 inline fn add_translucent(window: Window, seams: [Seam], start: Size, edit sums: GroupSums) {
   for seam in seams {
     at = Offset(start + seam.offset)
-    (levels, alpha) = (repeated(packed_levels(seam.color)), seam.color.alpha)
+    (levels, alpha) = (repeated(seam.color.packed_levels()), seam.color.alpha)
     for v in 0..group_vectors * group_height {
       var gaps = [u8(0); 4 * lanes], even = [i16(0); 2 * lanes], odd = [i16(0); 2 * lanes]
       for k in 0..4 * lanes {

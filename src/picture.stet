@@ -8,6 +8,11 @@ pub inline fn Color.at(levels: [u8], x: Int) -> Color {
   Color { red: levels[3 * x], green: levels[3 * x + 1], blue: levels[3 * x + 2] }
 }
 
+// Returns red in the lowest byte, then green and blue.
+pub inline fn Color.packed_levels(self) -> u32 {
+  u32(@red) | (u32(@green) << 8) | (u32(@blue) << 16)
+}
+
 // A width or a height, within PNG's limits.
 pub type Length = Int where 1 <= it < 1 << 31
 
@@ -52,6 +57,8 @@ pub fn Picture.filled_by(
 }
 
 pub fn Picture.height(self) -> Length { @rows.size }
+
+pub fn Picture.is_opaque(self) -> Bool { @rows.all(row => row.is_opaque()) }
 
 pub fn Picture.color(self, x: Int, y: Int) -> Color { @rows[y].color(x) }
 

@@ -3,6 +3,9 @@ part png_read, png_write
 
 import crc
 import gzip
+import parallel
+import ./adler { Adler }
+import ./deflate
 import ./picture { Color, Length, Picture, Row }
 
 const signature: [u8; 8] = [0x89, 'P', 'N', 'G', '\r', '\n', 0x1a, '\n']

@@ -35,3 +35,22 @@ pub fn random_outline(edit rng: random.Rng, width: Length, height: Length) -> Ou
     return Outline.new(corners) catch _ { continue }
   }
 }
+
+// At least `size` bytes, in parts that are noise, grain, runs, or repeats of what came before.
+pub fn mixed_bytes(edit rng: random.Rng, size: Size) -> List<u8> {
+  var bytes = rng.bytes(1)
+  while bytes.size < size {
+    count = 1 + rng.below(1 << rng.below(14))
+    match rng.below(4) {
+      0 => bytes.append(rng.bytes(count / 8))
+      1 => for byte in rng.bytes(count) { bytes.push((byte % 8) -% (byte / 32)) }
+      2 => bytes.grow_by(count, u8(rng.below(256)))
+      else => {
+        distance = 1 + rng.below(min(bytes.size, 1 << rng.below(16)))
+        for _ in 0..count { bytes.push(bytes[bytes.size - distance]) }
+      }
+    }
+  }
+
+  bytes
+}

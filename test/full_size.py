@@ -27,7 +27,7 @@ def write_png(path, rows):
 
 
 def read_png(path):
-    """Reads an RGB file whose rows all use the Paeth filter, as the program's do."""
+    """Reads an RGB file whose rows use the left, average and Paeth filters, as the program's do."""
     with open(path, "rb") as file:
         data = file.read()
     assert data.startswith(SIGNATURE)
@@ -45,12 +45,16 @@ def read_png(path):
     assert len(stored) == size * height
     rows, above = [], bytes(3 + 3 * width)
     for start in range(0, len(stored), size):
-        assert stored[start] == 4
+        kind = stored[start]
+        assert kind in (1, 3, 4)
         row = bytearray(3)
         for byte, b, c in zip(stored[start + 1:start + size], above[3:], above):
             a = row[-3]
-            from_a, from_b, from_c = abs(b - c), abs(a - c), abs(a + b - 2 * c)
-            guess = a if from_a <= from_b and from_a <= from_c else b if from_b <= from_c else c
+            if kind == 4:
+                from_a, from_b, from_c = abs(b - c), abs(a - c), abs(a + b - 2 * c)
+                guess = a if from_a <= from_b and from_a <= from_c else b if from_b <= from_c else c
+            else:
+                guess = a if kind == 1 else (a + b) // 2
             row.append((byte + guess) & 255)
         rows.append(bytes(row[3:]))
         above = row
