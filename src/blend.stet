@@ -1,121 +1,121 @@
-// Pastes a cutout into a background, with its colors corrected to hide the seam.
-import masks
-import ./cutout { Cutout }
-import ./geometry { Point }
-import ./grid { tile_size }
-import ./membrane { Membrane, Patch, band_height }
+// Pastes a cutout into a background, with its colors corrected to hide the seam. The result is made
+// a band of rows at a time, and is never in memory as a whole.
+import ./cutout { Cutout, Span }
+import ./geometry { Rect }
+import ./membrane { Membrane, band_height }
 import ./picture { Color, Picture, Row }
 import ./placement { Placement, Search }
 
+// A band of the result has at least this many pixels, if the picture does, so that it compresses
+// well by itself.
+const min_band_pixels = 32_768
+
 // A correction can take a color beyond black or white, so the level is clamped.
-inline fn corrected_level(level: i32, correction: F32) -> u8 {
-  u8((F32(level) + 0.5 + correction).to_int_clamped(0, 255))
-}
+inline fn corrected(level: i16, correction: i16) -> u8 { u8((level +% correction).clamp(0, 255)) }
 
-// Pastes `top` over pixel number `x` of `levels`, and corrects it.
-inline fn paste(top: Color, correction: [F32; 3], edit levels: [u8], x: Int) {
-  under = Color.at(levels, x)
-  [red, green, blue] = top.difference_from(under)
-  levels[3 * x] = corrected_level(i32(under.red) - red, correction[0])
-  levels[3 * x + 1] = corrected_level(i32(under.green) - green, correction[1])
-  levels[3 * x + 2] = corrected_level(i32(under.blue) - blue, correction[2])
-}
+// Pastes the pixels of `top` from `left` on over `levels`, and corrects them.
+simd fn paste(top: Row, left: Size, corrections: [i16], edit levels: [u8]) {
+  require corrections.size == levels.size
 
-// Pastes the interior pixels in row `y` of a patch. `top` is the cutout's row, and `levels` is the
-// background from the patch's left edge on.
-simd fn paste_interior(patch: Patch, y: Size, top: Row, edit levels: [u8]) {
-  require y < tile_size
-
-  [red, green, blue] = [patch.corrections[0][y], patch.corrections[1][y], patch.corrections[2][y]]
-  left = patch.corner.x
-  if patch.interior[y] != 0xffff {
-    var bits = u64(patch.interior[y])
-    while bits != 0 {
-      k = masks.first_set_bit(bits)
-      paste(top.color(left + k), [red[k], green[k], blue[k]], edit levels, k)
-      bits = masks.clear_first_set_bit(bits)
-    }
-
+  colors = top.levels[3 * left..][..levels.size]
+  if top.is_opaque() {
+    for i in 0..levels.size { levels[i] = corrected(colors[i], corrections[i]) }
     return
   }
 
-  // These loops are of a fixed length, so they become vector code.
-  colors = top.levels[3 * left..][..3 * tile_size]
-  edit under = levels[..3 * tile_size]
-  if top.is_opaque() {
-    for k in 0..tile_size {
-      paste(Color.at(colors, k), [red[k], green[k], blue[k]], edit under, k)
-    }
-  } else {
-    alphas = top.alphas[left..][..tile_size]
-    for k in 0..tile_size {
-      color = Color { ..Color.at(colors, k), alpha: alphas[k] }
-      paste(color, [red[k], green[k], blue[k]], edit under, k)
-    }
+  for x, alpha in top.alphas[left..][..levels.size / 3] {
+    under = Color.at(levels, x)
+    [red, green, blue] = Color { ..Color.at(colors, x), alpha }.difference_from(under)
+    levels[3 * x] = corrected(i16.wrap(under.red - red), corrections[3 * x])
+    levels[3 * x + 1] = corrected(i16.wrap(under.green - green), corrections[3 * x + 1])
+    levels[3 * x + 2] = corrected(i16.wrap(under.blue - blue), corrections[3 * x + 2])
   }
 }
 
-// Blends one band of the cutout into the background's `rows` that are under it. On the outline, a
-// pixel is a border point, and takes just that point's correction. So it stays as it is, unless
-// it's crisp.
-fn blend_band(cutout: Cutout, membrane: Membrane, band: Size, left: Size, edit rows: [Row]) {
-  first = band * band_height
-  for y, edit row in rows {
-    for span in cutout.spans[first + y] {
-      if span.zone is not :crisp_edge { continue }
-      for x in span.left..=span.right {
-        paste(cutout.picture.color(x, first + y), [0.0; 3], edit row.levels, left + x)
-      }
-    }
+// On the outline, a pixel is a border point, and takes just that point's correction.
+fn paste_span(span: Span, top: Row, corrections: [i16], edit levels: [u8]) {
+  match span.zone {
+    :blended_edge => {}
+    :crisp_edge => paste(top, span.left, List.filled(levels.size, 0), edit levels)
+    :interior => paste(top, span.left, corrections[3 * span.left..][..levels.size], edit levels)
   }
-
-  membrane.for_each_patch(band, patch => {
-    Point { x, y } = patch.corner
-    for line, bits in patch.interior {
-      if bits == 0 { continue }
-      edit levels = rows[y + line - first].levels[3 * (left + x)..]
-      paste_interior(patch, line, cutout.picture.rows[y + line], edit levels)
-    }
-  })
 }
 
-// Returns the background with the cutout blended in, with its top left at `at`.
-fn blend(background: Picture, cutout: Cutout, at: Point) -> Picture {
-  claim result.width == background.width and result.rows.size == background.rows.size
-  tested claim every y in 0..background.rows.size {
-    every x in 0..background.width {
-      cutout.covers(at, x, y) or result.color(x, y) == background.color(x, y)
-    }
+// Pastes row `y` of the cutout into a row of the background, from its column `left` on.
+fn paste_row(cutout: Cutout, y: Size, corrections: [i16], left: Size, edit row: Row) {
+  for span in cutout.spans[y] {
+    edit levels = row.levels[3 * (left + span.left)..3 * (left + span.right + 1)]
+    paste_span(span, cutout.picture.rows[y], corrections, edit levels)
   }
+}
 
+// A cutout at its place on a background, ready to be blended in.
+pub type Blend {
+  background: read Picture,
+  cutout: read Cutout,
+  titles: List<Rect>,
+  pub readonly placement: Placement,
+  membrane: Membrane,
+}
+
+// The rows from `top` up to `end`.
+pub data Band { top: Size, end: Size } where top < end
+
+fn Blend.at(background: Picture, cutout: Cutout, titles: [Rect], placement: Placement) -> Blend {
   membrane = Membrane.new(cutout, point => {
-    under = background.color(at.x + point.pixel.x, at.y + point.pixel.y)
+    under = background.color(placement.at.x + point.pixel.x, placement.at.y + point.pixel.y)
     cutout.seam_color(point).difference_from(under)
   })
 
-  var rows = copy background.rows
-  rows[at.y..at.y + cutout.spans.size].parallel_chunks(band_height, (first, edit band) => {
-    blend_band(cutout, membrane, first / band_height, at.x, edit band)
-  })
-
-  Picture { width: background.width, rows }
+  Blend { background, cutout, titles, placement, membrane }
 }
 
-pub data Blended { picture: Picture, placement: Placement }
+// Puts the cutout at the best placement that the search finds.
+pub fn Blend.new(background: Picture, cutout: Cutout, search: Search) -> Blend {
+  Blend.at(background, cutout, search.titles, search.best(background, cutout))
+}
 
-// Blends the cutout in at the best placement that the search finds.
-pub fn place_and_blend(background: Picture, cutout: Cutout, search: Search) -> Blended {
+// Divides the picture's rows into bands that line up with the membrane's, so no work is repeated.
+pub fn Blend.bands(self) -> List<Band> {
+  height = min_band_pixels.ceil_div(@background.width).round_up(band_height)
+  var bands = List<Band>()
+  for top in -(-@placement.at.y).floor_mod(height)..@background.height() by height {
+    bands.push(Band { top: max(top, 0), end: min(top + height, @background.height()) })
+  }
+
+  bands
+}
+
+// Returns the blended picture's rows in a band.
+pub fn Blend.rows(self, band: Band) -> List<Row> {
+  require band.end <= @background.rows.size
+  tested claim result.size == band.end - band.top
+  tested claim every y in band.top..band.end {
+    every x in 0..@background.width {
+      @cutout.covers(@placement.at, x, y)
+        or result[y - band.top].color(x) == @background.color(x, y)
+    }
+  }
+
   // Whatever the search chose, each protected pixel is as it was.
-  tested claim if succeeds {
-    every title in search.titles {
-      every y in title.top..min(title.bottom + 1, background.rows.size) {
-        every x in title.left..min(title.right + 1, background.width) {
-          result.picture.color(x, y) == background.color(x, y)
-        }
+  tested claim every title in @titles {
+    every y in max(title.top, band.top)..min(title.bottom + 1, band.end) {
+      every x in title.left..min(title.right + 1, @background.width) {
+        result[y - band.top].color(x) == @background.color(x, y)
       }
     }
   }
 
-  placement = search.best(background, cutout)
-  Blended { picture: blend(background, cutout, placement.at), placement }
+  at = @placement.at
+  var rows = copy @background.rows[band.top..band.end]
+  (first, end) = (max(band.top - at.y, 0), min(band.end - at.y, @cutout.spans.size))
+  if first >= end { return rows }
+
+  var corrections = @membrane.reader()
+  for y in first..end {
+    corrections.go_to(y)
+    paste_row(@cutout, y, corrections.row(y), at.x, edit rows[at.y + y - band.top])
+  }
+
+  rows
 }

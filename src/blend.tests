@@ -1,9 +1,16 @@
 import random
+import ./geometry { Point }
 import ./outline { Outline }
 import ./plain
 import ./samples { flat, gray }
 
 const origin = Point { x: 0, y: 0 }
+
+// Returns the whole picture, with the cutout's top left at `at`.
+fn blend(background: Picture, cutout: Cutout, at: Point) -> Picture {
+  blended = Blend.new(background, cutout, Search { wanted: at, radius: 0 })
+  Picture { width: background.width, rows: blended.bands().flat_map(band => blended.rows(band)) }
+}
 
 fn expect_plain_result(background: Picture, source: Picture, shape: Outline, at: Point) {
   paste = plain.Paste { background, source, corners: shape.corners, at }
@@ -60,4 +67,15 @@ test "matches the plain version where most of the border is far away" {
   shape = samples.random_outline(edit rng, 110, 70)
   (background, source) = (samples.noise(edit rng, 110, 70), samples.noise(edit rng, 110, 70))
   expect_plain_result(background, source, shape, origin)
+}
+
+test "the bands have each row once, and any other division gives the same rows" {
+  var rng = random.new(5)
+  (background, source) = (flat(1100, 75, 90), samples.noise(edit rng, 20, 50))
+  cutout = Cutout.new(source, outline.parse("0 0\n19 3\n17 49\n2 45"))
+  blended = Blend.new(background, cutout, Search { wanted: Point { x: 7, y: 5 }, radius: 0 })
+  expect blended.bands().map(band => (band.top, band.end)) == [(0, 5), (5, 37), (37, 69), (69, 75)]
+
+  both = blended.rows(Band { top: 5, end: 37 }) + blended.rows(Band { top: 37, end: 69 })
+  expect blended.rows(Band { top: 30, end: 40 }) == both[25..35]
 }

@@ -1,8 +1,12 @@
 // The command line, and all of the reading and writing.
 import cli
+import cores
+import file_changes { Writer }
 import io
+import parallel
 import system
-import ./blend
+import ./adler { Adler }
+import ./blend { Blend }
 import ./cutout { Cutout }
 import ./geometry { Point, Rect }
 import ./outline
@@ -66,6 +70,38 @@ fn summary(cutout: Cutout, chosen: Placement) -> Text {
   "placed at {chosen.at}, with a border correction of {root_mean_square.to_fixed(1)} levels"
 }
 
+type Output { file: Writer, checksum: Adler = Adler.new() }
+
+// Blends and compresses the bands on all cores, and writes each as soon as its turn comes.
+fn save_by_bands(out: Path, background: Png, blend: Blend) {
+  has_alpha = not background.picture.is_opaque()
+  file_changes.save_by_writer(out, (edit file) => {
+    file.add(png.opening(background))
+    Output { file: written, checksum } = cores.fold(
+      blend.bands(),
+      :in_order,
+      Output { file: file.take() },
+      band => png.encode_band(blend.rows(band), has_alpha),
+      (edit output, take band) => {
+        output.file.add(band.chunks)
+        output.checksum = output.checksum.then(band.checksum)
+      },
+    )
+
+    file = written
+    file.add(png.closing(checksum))
+  })
+}
+
+// A device, such as /dev/null, can only be given a whole file at once.
+fn save(out: Path, background: Png, blend: Blend) {
+  save_by_bands(out, background, blend) catch io.Error { reason: :invalid, .. } {
+    has_alpha = not background.picture.is_opaque()
+    bands = parallel.map(blend.bands(), band => png.encode_band(blend.rows(band), has_alpha))
+    io.save(out, png.join(background, bands))
+  }
+}
+
 fn run(options: Options) {
   (background_path, source_path) = (options.background.path(), options.source.path())
   (outline_path, out) = (options.outline.path(), options.out.path())
@@ -75,13 +111,12 @@ fn run(options: Options) {
 
   wanted = options.at else centered(background.picture, cutout)
   search = Search { wanted, radius: options.radius, titles: options.titles }
-  blended = blend.place_and_blend(background.picture, cutout, search) catch problem {
+  blend = Blend.new(background.picture, cutout, search) catch problem {
     fail Failure.refused("{problem.message}")
   }
 
-  file = png.encode(Png { picture: blended.picture, color_space: background.color_space })
-  io.save(out, file) catch e { fail Failure.write_failed("{e}") }
-  Console.print(summary(cutout, blended.placement))
+  save(out, background, blend) catch e { fail Failure.write_failed("{e}") }
+  Console.print(summary(cutout, blend.placement))
 }
 
 fn report(exit_code: u8, message: Str) -> u8 {

@@ -19,9 +19,9 @@ fn with_tool(scene: fn()) {
     ("wide", "0 0\n7 0\n0 4\n"),
   ]
   scenarios.run(main, autostart: false, files: files.map(z => (z.0, z.1.bytes)), () => {
-    write_file("sky", png.encode(Png { picture: flat(15, 15, 20), color_space: profile() }))
-    write_file("sun", png.encode(Png { picture: spotted(7, 100, (3, 3)) }))
-    write_file("tiny", png.encode(Png { picture: flat(2, 2, 0) }))
+    write_file("sky", samples.encode(Png { picture: flat(15, 15, 20), color_space: profile() }))
+    write_file("sun", samples.encode(Png { picture: spotted(7, 100, (3, 3)) }))
+    write_file("tiny", samples.encode(Png { picture: flat(2, 2, 0) }))
     scene()
   })
 }

@@ -48,7 +48,7 @@ inline fn squared_gap(piece: Stretch, left: Size, top: Size, size: Size) -> F32 
   across * across + down * down
 }
 
-// The corrections are handed out for this many rows at a time.
+// Bands of this many rows can be worked out apart from each other, with little repeated work.
 pub const band_height = 2 * tile_size
 
 // `sums` are for red, green, blue and the weights, over all the stretches but the `near` ones.
@@ -67,7 +67,7 @@ pub type Membrane {
 
 // The amounts to add to red, green and blue in a tile. `interior` has a bit for each pixel that's
 // strictly inside the outline, and the other pixels' corrections may be anything.
-pub data Patch { corner: Point, interior: [u16; tile_size], corrections: [Tile; 3] }
+data Patch { corner: Point, interior: [u16; tile_size], corrections: [Tile; 3] }
 
 // Returns a square that has every stretch still to add.
 fn Membrane.empty_square(self, left: Size) -> Square {
@@ -278,19 +278,62 @@ fn Membrane.interiors(self, top: Size) -> List<[u16; tile_size]> {
   tiles
 }
 
-// Calls `visit` for each tile with interior pixels in the cutout's band number `band`.
-pub fn Membrane.for_each_patch(self, band: Size, visit: fn(Patch)) {
-  whole = @half_of(@strips[band / 2], band % 2)
-  corrections = [[[F32(0); tile_size]; tile_size]; 3]
-  var patch = Patch { corner: Point { x: 0, y: 0 }, interior: [0; tile_size], corrections }
-  for half in 0..2 {
-    strip = @half_of(whole, half)
-    interiors = @interiors(strip.top)
-    for square in strip.squares {
-      patch.corner = Point { x: square.left, y: strip.top }
-      patch.interior = interiors[square.left / tile_size]
-      @fill_patch(square, edit patch)
-      visit(patch)
+// Hands out the corrections row by row, rounded to whole levels. It works them out for a strip of
+// tiles at a time, so it's quickest to go down through whole bands.
+pub type Reader {
+  membrane: read Membrane,
+  band: Strip? = none,  // the last one that was used
+  top: Size? = none,    // the first row in `corrections`
+  stride: Size,
+  corrections: List<i16>,
+}
+
+pub fn Membrane.reader(self) -> Reader {
+  stride = 3 * @cutout.picture.width.round_up(tile_size)
+  Reader { membrane: self, stride, corrections: List.filled(tile_size * stride, 0) }
+}
+
+// A correction of more than 255 levels has the same effect as one of 255.
+inline fn whole_levels(correction: F32) -> i16 {
+  i16((correction + 256.5).to_int_clamped(0, 512) - 256)
+}
+
+simd fn Reader.store(edit self, patch: Patch) {
+  for y in 0..tile_size {
+    edit row = @corrections[y * @stride + 3 * patch.corner.x..][..3 * tile_size]
+    for k in 0..tile_size {
+      row[3 * k] = whole_levels(patch.corrections[0][y][k])
+      row[3 * k + 1] = whole_levels(patch.corrections[1][y][k])
+      row[3 * k + 2] = whole_levels(patch.corrections[2][y][k])
     }
   }
+}
+
+// Works out the corrections of the cutout's row `y`, unless that's been done.
+pub fn Reader.go_to(edit self, y: Size) {
+  top = y.round_down(tile_size)
+  if @top == top { return }
+  if @band?.top != y.round_down(band_height) {
+    @band = @membrane.half_of(@membrane.strips[y / (2 * band_height)], y / band_height % 2)
+  }
+
+  strip = @membrane.half_of(@band else panic("it was just found"), y / tile_size % 2)
+  interiors = @membrane.interiors(top)
+  corrections = [[[F32(0); tile_size]; tile_size]; 3]
+  var patch = Patch { corner: Point { x: 0, y: top }, interior: [0; tile_size], corrections }
+  for square in strip.squares {
+    (patch.corner.x, patch.interior) = (square.left, interiors[square.left / tile_size])
+    @membrane.fill_patch(square, edit patch)
+    @store(patch)
+  }
+
+  @top = top
+}
+
+// Returns the amounts to add to the red, green and blue of each pixel in the row. Those that aren't
+// strictly inside the outline may have anything.
+pub fn Reader.row(self, y: Size) -> [i16] {
+  require @top == y.round_down(tile_size)
+
+  @corrections.chunk(y % tile_size, @stride)
 }

@@ -3,7 +3,6 @@ part png_read, png_write
 
 import crc
 import gzip
-import parallel
 import ./adler { Adler }
 import ./deflate
 import ./picture { Color, Length, Picture, Row }

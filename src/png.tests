@@ -1,4 +1,5 @@
 import random
+import ./samples
 
 fn chunk(name: Str, body: [u8]) -> List<u8> {
   checked = concat([name, body])
@@ -113,5 +114,5 @@ test "what's written reads back the same" (seed: u32, width: u8, height: u8, is_
   })
 
   png = Png { picture, color_space: [Chunk { name: "sRGB".bytes, body: [0] }] }
-  expect decode(encode(png)) == png
+  expect decode(samples.encode(png)) == png
 }

@@ -124,13 +124,10 @@ pub fn closing(checksum: Adler) -> List<u8> {
   file
 }
 
-pub fn encode(png: Png) -> List<u8> {
-  has_alpha = not png.picture.is_opaque()
+// Returns the whole file.
+pub fn join(png: Png, bands: [Band]) -> List<u8> {
   var file = opening(png), checksum = Adler.new()
-  for band in parallel.map(
-    png.picture.rows.chunks(32).list(),
-    rows => encode_band(rows, has_alpha),
-  ) {
+  for band in bands {
     file.extend(band.chunks)
     checksum = checksum.then(band.checksum)
   }

@@ -4,6 +4,7 @@ import random
 import ./geometry { Point }
 import ./outline { Corner, Outline }
 import ./picture { Color, Length, Picture }
+import ./png { Png }
 
 pub fn gray(level: u8) -> Color { Color { red: level, green: level, blue: level } }
 
@@ -53,4 +54,10 @@ pub fn mixed_bytes(edit rng: random.Rng, size: Size) -> List<u8> {
   }
 
   bytes
+}
+
+// Returns a whole PNG file, which is written in bands of three rows.
+pub fn encode(image: Png) -> List<u8> {
+  has_alpha = not image.picture.is_opaque()
+  png.join(image, image.picture.rows.chunks(3).map(rows => png.encode_band(rows, has_alpha)))
 }

@@ -141,5 +141,14 @@ def main():
     lasso = [(round(640 + r * math.cos(t)), round(360 + r * math.sin(t))) for r, t in zip(reaches, turns)]
     check("a lasso", background, source, lasso, (500, 30), (40, 40, 465, 640))
 
+    # A device can't be written a band at a time, and a pipe can't be read a piece at a time.
+    command = [os.environ["PROGRAM"], "/dev/stdin", "source.png", "outline.txt", "-o"]
+    with open("background.png", "rb") as file:
+        piped = file.read()
+    subprocess.run(command + ["out.png"], input=piped, check=True, stdout=subprocess.DEVNULL)
+    printed = subprocess.run(command + ["/dev/stdout"], input=piped, check=True, stdout=subprocess.PIPE).stdout
+    with open("out.png", "rb") as file:
+        assert printed.startswith(file.read())
+
 
 main()
