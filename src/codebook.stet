@@ -23,8 +23,8 @@ const max_symbols = 288
 // A prefix code. Its codes are in the order of `symbols`. Those of each length start at number
 // `starts[length]`, and when they're padded to 15 bits, they end at `limits[length]`.
 pub type Code {
-  pub readonly symbols: [u16; max_symbols],
-  pub readonly starts: [u16; max_code_length + 2],
+  symbols: [u16; max_symbols],
+  starts: [u16; max_code_length + 2],
   limits: [u16; max_code_length + 1],
 }
 
@@ -59,6 +59,11 @@ fn Code.new(lengths: [u8]) -> Code {
   }
 
   code
+}
+
+// Returns the symbols whose codes have this length, in order.
+pub inline fn Code.symbols_of(self, length: Int) -> [u16] {
+  @symbols[@starts[length]..@starts[length + 1]]
 }
 
 // Returns the code that's number `index` among those of its length, with its first bit lowest.
@@ -108,7 +113,7 @@ pub simd fn Codebook.read_header(input: [u8], edit at: Size) -> Codebook {
   var entries = [u8(0); 128]
   for length in 1..=7 {
     entries.copy_items(0, 1 << (length - 1), 1 << (length - 1))
-    for index, symbol in own.symbols[own.starts[length]..own.starts[length + 1]] {
+    for index, symbol in own.symbols_of(length) {
       entries[own.bits(length, index)] = u8(8 * symbol + length)
     }
   }

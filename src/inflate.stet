@@ -1,9 +1,11 @@
 // The first half of decompression, which turns a zlib stream into tokens as its bytes arrive.
-import ./codebook { Codebook, Invalid, peek, take_bits }
-import ./window { Token }
+import ./codebook { Codebook, Invalid, take_bits }
+import ./runners { Runners }
+import ./steps { Tables }
+import ./window { Token, Tokens }
 
-// No step reads this many bytes ahead, so there's one check for input in each.
-const lookahead = 16_384
+// No stage reads this many bytes ahead at a time, so the input is only checked between them.
+const lookahead = runners.reach
 
 // What comes next in the stream.
 type Stage = opening | header | stored(left: Size) | coded | checksum | ended(checksum: u32)
@@ -16,9 +18,16 @@ pub type Decoder {
   stage: Stage = :opening,
   is_last_block: Bool = false,
   book: Codebook = codebook.fixed,
+  tables: Box<Tables>,
+  has_fixed_tables: Bool = false,
+  runners: Box<Runners>,
+  block_bits: Size = 0,  // so far
+  last_block_bits: Size = 0,
 }
 
-pub fn Decoder.new() -> Decoder { Decoder {} }
+pub fn Decoder.new() -> Decoder {
+  Decoder { tables: Box.of(Tables.new()), runners: Box.of(Runners.new()) }
+}
 
 // Returns the checksum at the end of the stream, once that's been reached.
 pub fn Decoder.checksum(self) -> u32? {
@@ -52,6 +61,11 @@ fn Decoder.read_opening(edit self) {
   @stage = :header
 }
 
+fn Decoder.use_codes(edit self, book: Codebook, is_fixed: Bool) {
+  (@book, @has_fixed_tables) = (book, is_fixed)
+  @tables.fill(book)
+}
+
 fn Decoder.read_header(edit self) {
   @is_last_block = @take_bits(1) == 1
   @stage = :coded
@@ -62,8 +76,8 @@ fn Decoder.read_header(edit self) {
       if size ^ inverted != 0xffff { fail Invalid {} }
       @stage = :stored(size)
     }
-    1 => @book = codebook.fixed
-    2 => @book = Codebook.read_header(@input, edit @at)
+    1 => if not @has_fixed_tables { @use_codes(codebook.fixed, is_fixed: true) }
+    2 => @use_codes(Codebook.read_header(@input, edit @at), is_fixed: false)
     else => fail Invalid {}
   }
 }
@@ -72,30 +86,34 @@ fn Decoder.end_block(edit self) {
   @stage = if @is_last_block { :checksum } else { :header }
 }
 
-fn Decoder.read_stored(edit self, left: Size, edit tokens: List<Token>) {
+fn Decoder.read_stored(edit self, left: Size, edit tokens: Tokens) {
   size = min(left, lookahead / 2)
   bytes = @input[@at / 8..][..size]
-  for i in 0..size / 4 { tokens.push(Token.new(bytes.load_le32(4 * i), 4, 0, 0)) }
+  tokens.make_room(size / 4)
+  for i, edit token in tokens.spare()[..size / 4] {
+    token = Token.new(bytes.load_le32(4 * i), 4, 0, 0)
+  }
+
+  tokens.keep(size / 4)
   for byte in bytes.last_items(size % 4) { tokens.push(Token.new(byte, 1, 0, 0)) }
   @at += 8 * size
   if size == left { @end_block() } else { @stage = :stored(left - size) }
 }
 
-simd fn Decoder.read_coded(edit self, edit tokens: List<Token>) {
-  for _ in 0..1024 {
-    (meaning, bits) = @book.read(peek(@input, @at))
-    @at += bits
-    match meaning {
-      :literal(byte) => tokens.push(Token.new(byte, 1, 0, 0))
-      :repeat(size, distance) => tokens.push(Token.new(0, 0, size, distance))
-      :end => return @end_block()
-      :invalid => fail Invalid {}
-    }
+// Whatever is decoded beyond a block's end is wasted, so this expects it to be like the last one.
+fn Decoder.read_coded(edit self, edit tokens: Tokens) {
+  (start, expected) = (@at, @last_block_bits + @last_block_bits / 64)
+  wanted = if @block_bits < expected { expected - @block_bits } else { @block_bits - expected }
+  has_ended = @runners.decode(@input, edit @at, @tables, @book, wanted, edit tokens)
+  @block_bits += @at - start
+  if has_ended {
+    (@last_block_bits, @block_bits) = (@block_bits, 0)
+    @end_block()
   }
 }
 
 // Adds tokens until there are `wanted` or some more, the stream ends, or it needs more input.
-pub fn Decoder.decode(edit self, edit tokens: List<Token>, wanted: Size) {
+pub fn Decoder.decode(edit self, edit tokens: Tokens, wanted: Size) {
   while tokens.size < wanted and not @needs_input() {
     match @stage {
       :opening => @read_opening()

@@ -21,10 +21,10 @@ fn inflate(stream: [u8], piece_size: Size) -> List<u8>? {
       rest = rest[min(piece_size, rest.size)..]
     }
 
-    var tokens = List<Token>()
+    var tokens = Tokens.new()
     decoder.decode(edit tokens, 5000) catch _ { return none }
-    window.check(tokens) catch _ { return none }
-    expect window.expand(tokens, 1 << 40) == tokens.size
+    window.check(tokens.items()) catch _ { return none }
+    expect window.expand(tokens.items(), 1 << 40) == tokens.size
   }
 
   if decoder.checksum() == Adler.of(window.ready()).value() { copy window.ready() } else { none }
@@ -77,4 +77,16 @@ test "agrees with the library on a long stream that's damaged" (seed: u32) {
   var stream = gzip.compress(samples.mixed_bytes(edit rng, 20_000), format: :zlib)
   stream[rng.below(stream.size)] ^= u8(1) << rng.below(8)
   expect inflate(stream, 5000) == plain_inflate(stream)
+}
+
+// With 64 equally likely bytes, nearly every code has six bits, so a wrong guess stays wrong.
+test "reads codes that don't fall into step, and codes that are too long for the tables" {
+  var rng = random.new(1), stream: List<u8> = [0x78, 1]
+  even = rng.bytes(30_000).map(byte => byte % 64)
+  skewed =
+    List.filled_by(30_000, _ => u8(8 * (rng.next() | (1 << 30)).trailing_zeros() + rng.below(8)))
+  bytes = each(even, skewed)
+  deflate.add_piece(edit stream, bytes)
+  stream.append(concat([deflate.last_block, Adler.of(bytes).value().be_bytes()]))
+  expect inflate(stream, 9999) == bytes
 }

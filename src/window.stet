@@ -34,18 +34,43 @@ inline fn Token.size(self) -> Size {
   Int(@stored_size()) + if @marked_count() & slow == 0 { 0 } else { 3 }
 }
 
+// A list of tokens whose memory is reused without being cleared.
+pub type Tokens { room: List<Token> = [], pub readonly size: Size = 0 } where size <= room.size
+
+pub fn Tokens.new() -> Tokens { Tokens {} }
+pub fn Tokens.items(self) -> [Token] { @room[..@size] }
+pub fn Tokens.clear(edit self) { @size = 0 }
+
+// Makes sure that `spare` has at least this many.
+pub inline fn Tokens.make_room(edit self, count: Size) {
+  @room.grow_to(@size + count, Token { literals: 0, copying: 0 })
+}
+
+// The tokens after the list's end, which may be anything until they're written and kept.
+pub inline fn Tokens.spare(self) -> edit [Token] { @room[@size..] }
+pub inline fn Tokens.keep(edit self, count: Size) { @size += count }
+
+pub inline fn Tokens.push(edit self, token: Token) {
+  @make_room(1)
+  @spare()[0] = token
+  @keep(1)
+}
+
 // A copy reached back before the stream's first byte.
 pub type TooFarBack {}
 
 // One token writes less than this far ahead.
 const slack = max_match + 64
 
-// The bytes from `start` up to `end` haven't been taken yet. There are always `max_distance` bytes
+// No 16-bit distance reaches back this far, so a copy needs no check of its own.
+const margin = 1 << 16
+
+// The bytes from `start` up to `end` haven't been taken yet. There are always `margin` bytes
 // before `end`, which are zeros at first.
 pub type Window { bytes: List<u8>, start: Size, end: Size, history: Size = 0 }
 
 pub fn Window.new() -> Window {
-  Window { bytes: List.filled(max_distance, 0), start: max_distance, end: max_distance }
+  Window { bytes: List.filled(margin, 0), start: margin, end: margin }
 }
 
 // Checks the next tokens before they're expanded. Only a stream's first bytes need it.
@@ -71,6 +96,8 @@ inline fn copy_slowly(edit bytes: [u8], at: Int, distance: Int, size: Int) {
 // Expands tokens from `start` on, until the bytes are nearly full. Returns how many it used, and
 // where their bytes end.
 simd fn expand_into(edit bytes: [u8], start: Size, tokens: [Token]) -> (Size, Size) {
+  require start >= margin
+
   var at: Size = start
   for used, token in tokens {
     if at > bytes.size - slack { return (used, at) }
@@ -110,8 +137,9 @@ pub fn Window.skip(edit self, count: Size) {
   require count <= @end - @start
 
   @start += count
-  unneeded = min(@start, @end - max_distance)
-  if unneeded < 2 * max_distance { return }
-  @bytes.copy_items(unneeded, 0, @end - unneeded)
-  (@start, @end) = (@start - unneeded, @end - unneeded)
+  if @start < 2 * margin { return }
+  shift = @start - margin
+  kept = @start - max_distance
+  @bytes.copy_items(kept, kept - shift, @end - kept)
+  (@start, @end) = (margin, @end - shift)
 }
