@@ -41,6 +41,7 @@ pub fn Decoder.needs_input(self) -> Bool {
 pub fn Decoder.add_input(edit self, bytes: [u8]) {
   require @end is none
 
+  if @checksum() is not none { return }
   @input.remove_range(0, @at / 8)
   @at %= 8
   @input.extend(bytes)

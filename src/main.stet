@@ -7,9 +7,9 @@ import parallel
 import system
 import ./adler { Adler }
 import ./blend { Blend }
-import ./cutout { Cutout }
+import ./cutout { Cutout, OutsideSource }
 import ./geometry { Point, Rect }
-import ./outline
+import ./outline { Outline }
 import ./picture { Picture }
 import ./placement { Placement, Search }
 import ./png { Png }
@@ -38,16 +38,59 @@ Options is cli.Cli {
 // Each has the message for the user.
 type Failure = refused(Text) | unreadable(Text) | write_failed(Text)
 
-fn read_png(path: Path) -> Png {
-  bytes = io.read(path) catch e { fail Failure.unreadable("{e}") }
-  png.decode(bytes) catch problem { fail Failure.unreadable("{path}: {problem.message}") }
+// Small enough to stay in the cache while it's checked and decoded.
+const piece_size = 1 << 17
+
+// Anything but an ordinary file, such as a pipe, is read whole.
+fn decode_file(path: Path) -> Png {
+  if not (io.stat(path) is some(stat) and stat.kind is :file and stat.size > 0) {
+    return png.decode(io.read(path))
+  }
+
+  file = io.open(path)
+  size = file.size()
+  png.read(
+    offset => file.read_exact(offset, min(size - offset, piece_size)) else fail file.error(:changed)
+  )
 }
 
-fn read_cutout(source_path: Path, outline_path: Path) -> Cutout {
-  text = io.read_text(outline_path) catch e { fail Failure.unreadable("{e}") }
-  shape = outline.parse(text) catch e { fail Failure.refused("{e}") }
-  source = read_png(source_path)
-  Cutout.new(source.picture, shape) catch e { fail Failure.refused("{e}") }
+fn read_png(path: Path) -> Png {
+  decode_file(path) catch e {
+    fail Failure.unreadable(match e {
+      io.Error(error) => "{error}"
+      png.Problem(problem) => "{path}: {problem.message}"
+    })
+  }
+}
+
+fn read_outline(path: Path) -> Outline {
+  text = io.read_text(path) catch e { fail Failure.unreadable("{e}") }
+  outline.parse(text) catch e { fail Failure.refused("{e}") }
+}
+
+type Input = source(Path) | background(Path)
+type Loaded = cutout(Cutout) | background(Png) | failed(Failure)
+
+fn load(input: Input, shape: Outline) -> Loaded {
+  match input {
+    :source(path) => :cutout(Cutout.new(read_png(path).picture, shape) catch OutsideSource(e) {
+      fail Failure.refused("{e}")
+    })
+    :background(path) => :background(read_png(path))
+  }
+}
+
+// Reads both pictures at once. If both have a problem, it's always the source's that is reported.
+fn read_inputs(source: Path, shape: Outline, background: Path) -> (Cutout, Png) {
+  inputs: List<Input> = [:source(source), :background(background)]
+  var loaded =
+    cores.map(inputs, input => load(input, shape) catch failure { Loaded.failed(failure) })
+  second = loaded.remove(1)
+  match take (loaded.remove(0), second) {
+    (:cutout(cutout), :background(picture)) => (cutout, picture)
+    (:failed(failure), _) | (_, :failed(failure)) => fail failure
+    else => panic("the results are in the inputs' order")
+  }
 }
 
 fn check_output_is_no_input(out: Path, inputs: [Path]) {
@@ -106,8 +149,7 @@ fn run(options: Options) {
   (background_path, source_path) = (options.background.path(), options.source.path())
   (outline_path, out) = (options.outline.path(), options.out.path())
   check_output_is_no_input(out, [background_path, source_path, outline_path])
-  cutout = read_cutout(source_path, outline_path)
-  background = read_png(background_path)
+  (cutout, background) = read_inputs(source_path, read_outline(outline_path), background_path)
 
   wanted = options.at else centered(background.picture, cutout)
   search = Search { wanted, radius: options.radius, titles: options.titles }

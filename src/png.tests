@@ -1,3 +1,4 @@
+import gzip
 import random
 import ./samples
 
@@ -99,9 +100,13 @@ test "no header and pixels can make it panic" (
   palette: List<u8>,
 ) {
   header = header_body(width % 4, height % 4, u8(1) << (depth % 4), code % 7, u8(Int(interlace)))
-  for size in 0..=rows.size {
-    png = decode(png_file(header, rows[..size], chunk("PLTE", palette))) catch _ { continue }
-    expect (png.picture.width, png.picture.height()) == (Int(width % 4), Int(height % 4))
+
+  // Few of the generated rows start with a real filter, so they're also tried with those.
+  for bytes in [rows, rows.map(byte => byte % 5) + [0, 0, 0, 0]] {
+    for size in 0..=bytes.size {
+      png = decode(png_file(header, bytes[..size], chunk("PLTE", palette))) catch _ { continue }
+      expect (png.picture.width, png.picture.height()) == (Int(width % 4), Int(height % 4))
+    }
   }
 }
 
@@ -115,4 +120,102 @@ test "what's written reads back the same" (seed: u32, width: u8, height: u8, is_
 
   png = Png { picture, color_space: [Chunk { name: "sRGB".bytes, body: [0] }] }
   expect decode(samples.encode(png)) == png
+}
+
+// The plain version of the reader, for a file's lines. Its filters are written as the standard has
+// them, and it takes the samples out a bit at a time.
+fn plain_guess(filter: u8, left: Int, above: Int, corner: Int) -> Int {
+  estimate = left + above - corner
+  nearest =
+    [left, above, corner].min_by(each => (estimate - each).abs()) else panic("there are three")
+  [0, left, above, (left + above) / 2, nearest][filter]
+}
+
+fn plain_samples(header: Header, lines: [u8]) -> List<List<List<Int>>> {
+  var samples = List.filled(header.height, List.filled(header.width, List<Int>())), at = 0
+  channels = header.kind.channels
+  for pass in header.passes() {
+    var above = List.filled(channels + header.row_size(pass), 0)
+    for line in 0..pass.rows {
+      var row = List.filled(channels, 0)
+      for i, byte in lines[at + 1..][..header.row_size(pass)] {
+        row.push((byte + plain_guess(lines[at], row[i], above[i + channels], above[i])) % 256)
+      }
+
+      for number in 0..pass.columns * channels {
+        var sample = 0
+        for bit in number * header.depth..(number + 1) * header.depth {
+          sample = 2 * sample + ((row[channels + bit / 8] >> (7 - bit % 8)) & 1)
+        }
+
+        samples[pass.top + line * pass.step_y][pass.left + number / channels * pass.step_x].push(
+          sample
+        )
+      }
+
+      (above, at) = (row, at + 1 + header.row_size(pass))
+    }
+  }
+
+  samples
+}
+
+test "any kind of picture, with any filters and chunk sizes, reads as the plain version does" (
+  seed: u32,
+) {
+  var rng = random.new(seed)
+  kind = rng.choice(ColorType.all) else panic("there are five")
+  depth = if kind.channels == 1 { 1 << rng.below(4) } else { 8 }
+  (width, height) = (1 + rng.below(50), 1 + rng.below(40))
+  header = Header { width, height, depth, kind, is_interlaced: rng.chance(0.3) }
+  var lines = List<u8>()
+  for pass in header.passes() {
+    for _ in 0..pass.rows {
+      lines.append([u8(rng.below(5))] + rng.bytes(header.row_size(pass)))
+    }
+  }
+
+  // The palette comes last, which the standard doesn't allow, but which has always been read.
+  palette = rng.bytes(768)
+  body = header_body(u32(width), u32(height), u8(depth), kind.code, u8(Int(header.is_interlaced)))
+  pixels =
+    gzip.compress(lines, format: :zlib).chunks(1 + rng.below(300)).map(part => chunk("IDAT", part))
+  file = concat([
+    signature,
+    chunk("IHDR", body),
+    pixels.flatten(),
+    chunk("PLTE", palette),
+    chunk("IEND", []),
+  ])
+  piece_size = 1 + rng.below(200)
+  picture = read(offset => copy file[offset..].first_items(piece_size)).picture
+
+  samples = plain_samples(header, lines)
+  expect picture == Picture.filled_by(width, height, (x, y) => {
+    sample = samples[y][x].map(level => u8(level))
+    match kind {
+      :gray => gray(u8(Int(sample[0]) * 255 / ((1 << depth) - 1)))
+      :gray_alpha => gray(sample[0], sample[1])
+      :indexed => Color.at(palette, sample[0])
+      :rgb => Color.at(sample, 0)
+      :rgb_alpha => Color { ..Color.at(sample, 0), alpha: sample[3] }
+    }
+  })
+}
+
+test "a picture that takes several turns is read whole, and its checksum is checked" {
+  var rng = random.new(1), lines = List<u8>()
+  for _ in 0..300 { lines.append([u8(0)] + rng.bytes(3000)) }
+  header = header_body(1000, 300, 8, 2)
+  expect decode(png_file(header, lines)).picture.rows.map(row => [u8(0)] + row.levels).flatten()
+    == lines
+
+  var pixels = gzip.compress(lines, format: :zlib)
+  pixels[pixels.size - 9] ^= 1
+  expect decode(concat([
+    signature,
+    chunk("IHDR", header),
+    chunk("IDAT", pixels),
+    chunk("IEND", []),
+  ])) fails :damaged
 }

@@ -20,21 +20,8 @@ table ColorType | code: u8 | channels: Int | is_gray: Bool {
 type Depth = Int where 1 <= it <= 8
 type Header { width: Length, height: Length, depth: Depth, kind: ColorType, is_interlaced: Bool }
 
-// Splits the file into its chunks, up to IEND, and checks their checksums.
-fn read_chunks(file: [u8]) -> List<Chunk> {
-  var rest = file.strip_prefix(signature) else fail Problem.not_png
-  var chunks = List<Chunk>()
-  loop {
-    end = 8 + Int(rest.be32(0) else fail Problem.cut_short)
-    checksum = rest.be32(end) else fail Problem.cut_short
-    if checksum != crc.crc32(0, rest[4..end]) { fail Problem.damaged }
-    if rest[4..8] == "IEND" { return chunks }
-    chunks.push(Chunk { name: rest[4..8], body: rest[8..end] })
-    rest = rest[end + 4..]
-  }
-}
-
-fn read_header(chunk: Chunk) -> Header {
+fn read_header(chunks: [Chunk]) -> Header {
+  chunk = chunks.first() else fail Problem.damaged
   if chunk.name != "IHDR" or chunk.body.size != 13 { fail Problem.damaged }
   [depth, code, 0, 0, interlace] = chunk.body[8..] else fail Problem.damaged
   kind = ColorType.all.first_where(each => each.code == code) else fail Problem.damaged
@@ -81,41 +68,25 @@ fn Header.row_size(self, pass: Pass) -> Size {
   (pass.columns * @kind.channels * @depth).ceil_div(8)
 }
 
-// The size is checked against the data before anything is allocated from the header's numbers.
-fn decompress(header: Header, compressed: [u8]) -> List<u8> {
-  var total: i128 = 0
-  for pass in header.passes() { total += i128(pass.rows) * (1 + header.row_size(pass)) }
-  size = Size.of(total) else fail Problem.damaged
-  bytes = gzip.decompress(
-    compressed,
-    max_output: size,
-    format: :zlib,
-    allow_trailing_data: true,
-  ) catch _ {
-    fail Problem.damaged
+// Whether the file's rows are the picture's, with a byte for each channel.
+fn Header.is_plain(self) -> Bool { @kind is :rgb | :rgb_alpha and not @is_interlaced }
+
+// Returns a row of a picture that `is_plain`.
+simd fn plain_row(bytes: [u8], kind: ColorType) -> Row {
+  if kind is :rgb { return Row { levels: bytes } }
+
+  count = bytes.size / 4
+  var levels = List.filled(3 * count, u8(0)), lowest: u8 = 255
+  for x in 0..count {
+    (levels[3 * x], levels[3 * x + 1], levels[3 * x + 2]) =
+      (bytes[4 * x], bytes[4 * x + 1], bytes[4 * x + 2])
+    lowest = min(lowest, bytes[4 * x + 3])
   }
 
-  if bytes.size != size { fail Problem.damaged }
-  bytes
-}
-
-inline fn unfilter_by(filter: Filter, pixel_size: Size, above: [u8], edit row: [u8]) {
-  require 1 <= pixel_size <= row.size, above.size == row.size
-
-  for i in 0..pixel_size { row[i] = row[i] +% filter.predict(0, above[i], 0) }
-  for i in pixel_size..row.size {
-    row[i] = row[i] +% filter.predict(row[i - pixel_size], above[i], above[i - pixel_size])
-  }
-}
-
-// Each filter gets a loop of its own. A shared one would work out every prediction for each byte.
-fn unfilter(filter: Filter, pixel_size: Size, above: [u8], edit row: [u8]) {
-  match filter {
-    :unfiltered => {}
-    :left => unfilter_by(:left, pixel_size, above, edit row)
-    :above => unfilter_by(:above, pixel_size, above, edit row)
-    :average => unfilter_by(:average, pixel_size, above, edit row)
-    :paeth => unfilter_by(:paeth, pixel_size, above, edit row)
+  if lowest == 255 {
+    Row { levels }
+  } else {
+    Row { levels, alphas: List.filled_by(count, x => bytes[4 * x + 3]) }
   }
 }
 
@@ -162,49 +133,57 @@ inline fn Header.color_at(self, row: [u8], column: Int, colors: [Color], clear: 
   }
 }
 
-fn read_pixels(header: Header, take bytes: List<u8>, palette: [u8], transparency: [u8]) -> Picture {
-  colors = color_table(header, palette, transparency)
-  clear = clear_color(transparency)
-  black = Color { red: 0, green: 0, blue: 0 }
-  var rows = List.filled(header.height, List.filled(header.width, black)), at = 0
-  for pass in header.passes() {
-    size = header.row_size(pass)
-    var above = List.filled(size, u8(0))
-    for line in 0..pass.rows {
-      filter = Filter.all.get(bytes[at]) else fail Problem.damaged
-      edit stored = bytes[at + 1..at + 1 + size]
-      unfilter(filter, header.kind.channels, above, edit stored)
-      above.copy_from(stored)
-      at += 1 + size
+// What the chunks other than the header and the pixels say.
+type Extras { palette: List<u8> = [], transparency: List<u8> = [], color_space: List<Chunk> = [] }
 
-      edit row = rows[pass.top + line * pass.step_y]
-      for column in 0..pass.columns {
-        row[pass.left + column * pass.step_x] = header.color_at(above, column, colors, clear)
-      }
-    }
-  }
-
-  // allow(slow-guard): the rows' sizes are checked once for each file.
-  Picture { width: header.width, rows: rows.map(row => Row.of(row)) }
-}
-
-pub fn decode(file: [u8]) -> Png {
-  chunks = read_chunks(file)
-  header = read_header(chunks.first() else fail Problem.damaged)
-  var compressed = List<u8>(), palette = List<u8>(), transparency = List<u8>()
-  var color_space = List<Chunk>()
-  for chunk in chunks[1..] {
+fn read_extras(header: Header, chunks: [Chunk]) -> Extras {
+  var extras = Extras {}
+  for chunk in chunks {
     match chunk.name.utf8() else fail Problem.damaged {
-      "IDAT" => compressed.extend(chunk.body)
-      "PLTE" => palette = chunk.body
-      "tRNS" => transparency = chunk.body
-      "gAMA" | "cHRM" | "sRGB" | "cICP" => color_space.push(chunk)
+      "IDAT" => {}
+      "PLTE" => extras.palette = chunk.body
+      "tRNS" => extras.transparency = chunk.body
+      "gAMA" | "cHRM" | "sRGB" | "cICP" => extras.color_space.push(chunk)
       // A gray picture's profile wouldn't be valid for the colors that it's read as.
-      "iCCP" => if not header.kind.is_gray { color_space.push(chunk) }
+      "iCCP" => if not header.kind.is_gray { extras.color_space.push(chunk) }
       else => if chunk.name[0] is 'A'..='Z' { fail Problem.unknown_part }
     }
   }
 
-  picture = read_pixels(header, decompress(header, compressed), palette, transparency)
-  Png { picture, color_space }
+  extras
+}
+
+// Gathers row `y` from the passes that have any of its pixels.
+fn Header.gather_row(self, stored: Stored, y: Int, colors: [Color], clear: Color?) -> Row {
+  var row = List.filled(@width, Color { red: 0, green: 0, blue: 0 })
+  for i, pass in @passes() {
+    if y % pass.step_y != pass.top { continue }
+    bytes = stored.passes[i][y / pass.step_y]
+    for column in 0..pass.columns {
+      row[pass.left + column * pass.step_x] = @color_at(bytes, column, colors, clear)
+    }
+  }
+
+  Row.of(row)
+}
+
+fn to_picture(header: Header, extras: Extras, take stored: Stored) -> Picture {
+  colors = color_table(header, extras.palette, extras.transparency)
+  clear = clear_color(extras.transparency)
+  var rows = if header.is_plain() {
+    take stored.rows
+  } else {
+    parallel.filled_by(header.height, y => header.gather_row(stored, y, colors, clear))
+  }
+
+  if header.is_plain() and header.kind is :rgb and clear is not none {
+    rows.parallel_each((_, edit row) => {
+      row = Row.of(
+        List.filled_by(row.levels.size / 3, x => header.color_at(row.levels, x, colors, clear))
+      )
+    })
+  }
+
+  // allow(slow-guard): the rows' sizes are checked once for each file.
+  Picture { width: header.width, rows }
 }
