@@ -1,5 +1,6 @@
 // PNG's filters. A row of bytes is stored as a line, which has the number of a filter, and then the
 // row's difference from what that filter predicts.
+part wavefront
 
 pub type Filter = unfiltered | left | above | average | paeth
 
@@ -8,13 +9,14 @@ pub inline fn Filter.predict(self, left: u8, above: u8, above_left: u8) -> u8 {
     :unfiltered => 0
     :left => left
     :above => above
-    :average => u8((Int(left) + above) / 2)
+    :average => u8((Int(left) + above + 1) / 2) -% ((left ^ above) & 1)  // which stays in bytes
+    // This is the standard's choice of whichever is nearest to left + above - above_left, in a form
+    // that fits in bytes.
     :paeth => {
-      left_error = (i16(above) - above_left).abs()
-      above_error = (i16(left) - above_left).abs()
-      corner_error = (i16(left) + above - above_left - above_left).abs()
-      nearest = if above_error <= corner_error { above } else { above_left }
-      if left_error <= min(above_error, corner_error) { left } else { nearest }
+      (low, high) = (min(left, above), max(left, above))
+      (rise, fall) = (high.saturating_sub(above_left), above_left.saturating_sub(low))
+      lower = if rise <= fall.saturating_sub(rise) { low } else { above_left }
+      if fall <= rise.saturating_sub(fall) { high } else { lower }
     }
   }
 }
@@ -43,26 +45,45 @@ pub type UnknownFilter {}
 
 pub const rows_per_batch = 16
 
+// A whole batch reads and writes less than this many bytes beyond either end of a row.
+pub const padding = 192
+
 // Turns a picture's lines back into rows, a batch at a time. `rows` has the last row of the batch
-// before, and then this batch's `count`.
+// before, and then this batch's `count`, each with padding on both sides.
 pub type Unfilter { pixel_size: Size, row_size: Size, rows: List<u8> = [], count: Size = 0 }
 
 pub fn Unfilter.new(pixel_size: Size, row_size: Size) -> Unfilter {
   Unfilter { pixel_size, row_size }
 }
 
-pub fn Unfilter.row(self, y: Size) -> [u8] { @rows.chunk(y + 1, @row_size) }
+fn Unfilter.stride(self) -> Size { @row_size + 2 * padding }
 
-// Takes the next lines, of which there may be up to `rows_per_batch`.
-pub fn Unfilter.add(edit self, lines: [u8]) {
-  size = @row_size
-  count = lines.size / (1 + size)
-  @rows.grow_to((count + 1) * size, 0)
-  @rows.copy_items(@count * size, 0, size)
+pub fn Unfilter.row(self, y: Size) -> [u8] { @rows[(y + 1) * @stride() + padding..][..@row_size] }
+
+// Takes the next `count` lines, which have to be followed by `padding` bytes of anything.
+pub fn Unfilter.add(edit self, lines: [u8], count: Size) {
+  require count <= rows_per_batch
+
+  (size, stride) = (@row_size, @stride())
+  for y in 0..count {
+    if lines[y * (1 + size)] >= Filter.all.size { fail UnknownFilter {} }
+  }
+
+  @rows.grow_to((count + 1) * stride, 0)
+  @rows.copy_items(@count * stride, 0, stride)
   @count = count
-  for y, line in lines.chunks(1 + size) {
-    filter = Filter.all.get(line[0]) else fail UnknownFilter {}
-    at = (y + 1) * size
-    undo(filter, @pixel_size, line[1..], @rows[at - size..at], edit @rows[at..at + size])
+  if count == rows_per_batch and @pixel_size >= 3 {
+    return undo_batch(@pixel_size, size, lines, edit @rows)
+  }
+
+  for y in 0..count {
+    (line, at) = (lines.chunk(y, 1 + size), (y + 1) * stride + padding)
+    undo(
+      Filter.all[line[0]],
+      @pixel_size,
+      line[1..],
+      @rows[..at][at - stride..][..size],
+      edit @rows[at..][..size],
+    )
   }
 }

@@ -52,9 +52,9 @@ fn Back.new(header: Header) -> Back {
 
 // Takes `count` lines from the window, which has them ready.
 fn Back.take_lines(edit self, count: Size, size: Size) {
-  lines = @window.ready()[..size]
-  @checksum = @checksum.then(Adler.of(lines))
-  @unfilter.add(lines) catch _ { fail Invalid {} }
+  @checksum = @checksum.then(Adler.of(@window.ready()[..size]))
+  @window.pad(filters.padding)
+  @unfilter.add(@window.padded(), count) catch _ { fail Invalid {} }
   @window.skip(size)
   for y in 0..count {
     bytes = @unfilter.row(y)

@@ -132,6 +132,12 @@ pub fn Window.expand(edit self, tokens: [Token], wanted: Size) -> Size {
 
 pub fn Window.ready(self) -> [u8] { @bytes[@start..@end] }
 
+// Makes sure that `padded` has this many more bytes than are ready.
+pub fn Window.pad(edit self, count: Size) { @bytes.grow_to(@end + count, 0) }
+
+// The bytes that are ready, and then some that may be anything.
+pub fn Window.padded(self) -> [u8] { @bytes[@start..] }
+
 // Drops the first `count` of the bytes that are ready.
 pub fn Window.skip(edit self, count: Size) {
   require count <= @end - @start
