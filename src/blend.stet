@@ -3,7 +3,7 @@
 import ./cutout { Cutout, Span }
 import ./geometry { Rect }
 import ./membrane { Membrane, band_height }
-import ./picture { Color, Picture, Row }
+import ./picture { Color, Picture, Piece, Row }
 import ./placement { Placement, Search }
 
 // A band of the result has at least this many pixels, if the picture does, so that it compresses
@@ -33,11 +33,16 @@ simd fn paste(top: Row, left: Size, corrections: [i16], edit levels: [u8]) {
 }
 
 // On the outline, a pixel is a border point, and takes just that point's correction.
-fn paste_span(span: Span, top: Row, corrections: [i16], edit levels: [u8]) {
+fn paste_span(span: Span, top: Piece, corrections: [i16], edit levels: [u8]) {
   match span.zone {
     :blended_edge => {}
-    :crisp_edge => paste(top, span.left, List.filled(levels.size, 0), edit levels)
-    :interior => paste(top, span.left, corrections[3 * span.left..][..levels.size], edit levels)
+    :crisp_edge => paste(top.pixels, span.left - top.left, List.filled(levels.size, 0), edit levels)
+    :interior => paste(
+      top.pixels,
+      span.left - top.left,
+      corrections[3 * span.left..][..levels.size],
+      edit levels,
+    )
   }
 }
 
@@ -45,7 +50,7 @@ fn paste_span(span: Span, top: Row, corrections: [i16], edit levels: [u8]) {
 fn paste_row(cutout: Cutout, y: Size, corrections: [i16], left: Size, edit row: Row) {
   for span in cutout.spans[y] {
     edit levels = row.levels[3 * (left + span.left)..3 * (left + span.right + 1)]
-    paste_span(span, cutout.picture.rows[y], corrections, edit levels)
+    paste_span(span, cutout.rows[y], corrections, edit levels)
   }
 }
 

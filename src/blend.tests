@@ -14,11 +14,11 @@ fn blend(background: Picture, cutout: Cutout, at: Point) -> Picture {
 
 fn expect_plain_result(background: Picture, source: Picture, shape: Outline, at: Point) {
   paste = plain.Paste { background, source, corners: shape.corners, at }
-  paste.expect_result(blend(background, Cutout.new(source, shape), at))
+  paste.expect_result(blend(background, samples.cut(source, shape), at))
 }
 
 test "a flat cutout vanishes into a flat background" {
-  cutout = Cutout.new(flat(20, 20, 200), outline.parse("0 0\n19 2\n9 8\n17 19\n1 15"))
+  cutout = samples.cut(flat(20, 20, 200), outline.parse("0 0\n19 2\n9 8\n17 19\n1 15"))
   expect blend(flat(24, 24, 30), cutout, Point { x: 2, y: 3 }) == flat(24, 24, 30)
 }
 
@@ -26,7 +26,7 @@ test "a flat cutout vanishes into a flat background" {
 test "a cutout takes on the background's gradient, and keeps its own detail" {
   background = Picture.filled_by(40, 30, (x, y) => gray(u8(2 * x + 3 * y)))
   source = Picture.filled_by(40, 30, (x, y) => gray(if (x, y) == (5, 7) { 140 } else { 100 }))
-  cutout = Cutout.new(source, outline.parse("0 0\n39 0\n39 9\n12 9\n12 17\n0 29"))
+  cutout = samples.cut(source, outline.parse("0 0\n39 0\n39 9\n12 9\n12 17\n0 29"))
   expect blend(background, cutout, origin) == Picture.filled_by(
     40,
     30,
@@ -35,7 +35,7 @@ test "a cutout takes on the background's gradient, and keeps its own detail" {
 }
 
 test "the cutout keeps its own color along a crisp edge, and fades toward the others" {
-  cutout = Cutout.new(flat(31, 9, 200), outline.parse("0 0 crisp\n30 0\n30 8\n0 8"))
+  cutout = samples.cut(flat(31, 9, 200), outline.parse("0 0 crisp\n30 0\n30 8\n0 8"))
   column = blend(flat(31, 9, 40), cutout, origin).rows.map(row => row.color(15).red)
   expect (column[0], column[8]) == (200, 40)
   expect column.reversed().is_sorted() and column[1] > 170
@@ -43,13 +43,13 @@ test "the cutout keeps its own color along a crisp edge, and fades toward the ot
 
 test "an outline that's crisp all round is a plain paste, and clear pixels let the background show" {
   source = Picture.filled_by(3, 3, (x, _) => Color { ..gray(200), alpha: [u8(255), 51, 0][x] })
-  cutout = Cutout.new(source, outline.parse("0 0 crisp\n2 0 crisp\n2 2 crisp\n0 2 crisp"))
+  cutout = samples.cut(source, outline.parse("0 0 crisp\n2 0 crisp\n2 2 crisp\n0 2 crisp"))
   expect blend(flat(3, 3, 100), cutout, origin).rows[1] == Row.of([gray(200), gray(120), gray(100)])
 }
 
 test "a color that's corrected beyond white stays white" {
   source = Picture.filled_by(3, 3, (x, y) => gray(if (x, y) == (1, 1) { 250 } else { 0 }))
-  cutout = Cutout.new(source, outline.parse("0 0\n2 0\n2 2\n0 2"))
+  cutout = samples.cut(source, outline.parse("0 0\n2 0\n2 2\n0 2"))
   expect blend(flat(3, 3, 100), cutout, origin).color(1, 1) == gray(255)
 }
 
@@ -72,7 +72,7 @@ test "matches the plain version where most of the border is far away" {
 test "the bands have each row once, and any other division gives the same rows" {
   var rng = random.new(5)
   (background, source) = (flat(1100, 75, 90), samples.noise(edit rng, 20, 50))
-  cutout = Cutout.new(source, outline.parse("0 0\n19 3\n17 49\n2 45"))
+  cutout = samples.cut(source, outline.parse("0 0\n19 3\n17 49\n2 45"))
   blended = Blend.new(background, cutout, Search { wanted: Point { x: 7, y: 5 }, radius: 0 })
   expect blended.bands().map(band => (band.top, band.end)) == [(0, 5), (5, 37), (37, 69), (69, 75)]
 

@@ -2,7 +2,7 @@
 import parallel
 import ./geometry { Coordinate, Point, Rect, Segment }
 import ./outline { Outline }
-import ./picture { Color, Picture }
+import ./picture { Color, Excerpt, Length, Piece }
 
 // A point exactly on the outline. It's `offset_x, offset_y` from the center of the nearest pixel,
 // where its colors are measured.
@@ -14,12 +14,18 @@ pub type Zone = interior | blended_edge | crisp_edge
 // A run of pixels in one row, which includes both ends.
 pub data Span { left: Coordinate, right: Coordinate, zone: Zone } where left <= right
 
-// `picture` is the source cropped to the outline's bounds, and every position is within it.
+// Every position is from the top left of the outline's bounds. `rows` has as much of the source as
+// the border and the spans need.
 pub type Cutout {
-  pub readonly picture: Picture,
+  pub readonly width: Length,
+  pub readonly rows: List<Piece>,
   pub readonly border: List<BorderPoint>,  // in order around the outline
   pub readonly spans: List<List<Span>>,    // for each row, from left to right
 }
+
+pub fn Cutout.height(self) -> Size { @spans.size }
+
+pub fn Cutout.color(self, x: Int, y: Int) -> Color { @rows[y].pixels.color(x - @rows[y].left) }
 
 pub type OutsideSource { bounds: Rect }
 
@@ -123,22 +129,26 @@ fn find_spans(outline: Outline, bounds: Rect, border: [BorderPoint]) -> List<Lis
   })
 }
 
-pub fn Cutout.new(source: Picture, outline: Outline) -> Cutout {
+// The source has to have the outline's `columns`.
+pub fn Cutout.new(take source: Excerpt, outline: Outline) -> Cutout {
   bounds = outline.bounds()
-  if bounds.right >= source.width or bounds.bottom >= source.height() {
+  if bounds.right >= source.width or bounds.bottom >= source.rows.size {
     fail OutsideSource { bounds }
   }
 
-  rows = source.rows[bounds.top..=bounds.bottom].map(row => row.part(bounds.left, bounds.right + 1))
+  var rows = take source.rows
+  rows.truncate(bounds.bottom + 1)
+  rows.remove_range(0, bounds.top)
+  for edit row in rows { row.left -= bounds.left }
   border = trace_border(outline, bounds)
   spans = find_spans(outline, bounds, border)
-  Cutout { picture: Picture { width: bounds.right - bounds.left + 1, rows }, border, spans }
+  Cutout { width: bounds.right - bounds.left + 1, rows, border, spans }
 }
 
 // The color that a border point brings to the seam. A crisp point is made clear, so it never
 // differs from the background, and asks for no correction.
 pub fn Cutout.seam_color(self, point: BorderPoint) -> Color {
-  color = @picture.color(point.pixel.x, point.pixel.y)
+  color = @color(point.pixel.x, point.pixel.y)
   if point.is_crisp { Color { ..color, alpha: 0 } } else { color }
 }
 

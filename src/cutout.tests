@@ -5,7 +5,7 @@ import ./samples
 
 // Draws the cutout's zones, with the rows joined by slashes.
 fn Cutout.drawing(self) -> Text {
-  var rows = List.filled(@picture.height(), List.filled(@picture.width, "."))
+  var rows = List.filled(@height(), List.filled(@width, "."))
   for y, spans in @spans {
     for span in spans {
       mark = match span.zone {
@@ -22,13 +22,13 @@ fn Cutout.drawing(self) -> Text {
 }
 
 test "a crisp edge includes both of its corners" {
-  cutout = Cutout.new(samples.flat(9, 9, 0), outline.parse("1 2\n5 2\n5 5\n1 5 crisp"))
+  cutout = samples.cut(samples.flat(9, 9, 0), outline.parse("1 2\n5 2\n5 5\n1 5 crisp"))
   expect cutout.drawing() == "cbbbb/ciiib/ciiib/cbbbb"
   expect cutout.border.size == 14
 }
 
 test "border points on a slope lie between pixels" {
-  cutout = Cutout.new(samples.flat(9, 9, 0), outline.parse("0 0\n4 1\n0 3"))
+  cutout = samples.cut(samples.flat(9, 9, 0), outline.parse("0 0\n4 1\n0 3"))
   expect cutout.drawing() == "b..../biiib/bib../b...."
   expect cutout.border[..5].map(point => (point.pixel.x, point.pixel.y, point.offset_y))
     == [(0, 0, 0.0), (1, 0, 0.25), (2, 1, -0.5), (3, 1, -0.25), (4, 1, 0.0)]
@@ -36,16 +36,17 @@ test "border points on a slope lie between pixels" {
 
 test "the outline has to be within the source" {
   source = samples.flat(5, 4, 0)
-  expect Cutout.new(source, outline.parse("0 0\n4 0\n0 3")).picture == source
-  expect Cutout.new(source, outline.parse("0 0\n5 0\n0 3")) fails OutsideSource { .. }
-  expect Cutout.new(source, outline.parse("0 0\n4 0\n0 4")) fails OutsideSource { .. }
+  whole = samples.cut(source, outline.parse("0 0\n4 0\n0 3"))
+  expect (whole.width, whole.height()) == (5, 4)
+  expect samples.cut(source, outline.parse("0 0\n5 0\n0 3")) fails OutsideSource { .. }
+  expect samples.cut(source, outline.parse("0 0\n4 0\n0 4")) fails OutsideSource { .. }
 }
 
 test "the spans have just the pixels that are inside the outline or on it" (seed: u32) {
   var rng = random.new(seed)
   source = samples.noise(edit rng, 17, 13)
   shape = samples.random_outline(edit rng, 17, 13)
-  cutout = Cutout.new(source, shape)
+  cutout = samples.cut(source, shape)
   bounds = shape.bounds()
 
   var places = List.filled(13, List.filled(17, plain.Place.outside))
@@ -55,9 +56,14 @@ test "the spans have just the pixels that are inside the outline or on it" (seed
         edit place = places[bounds.top + y][bounds.left + x]
         expect place is :outside
         place = if span.zone is :interior { :inside } else { :on_outline }
-        expect cutout.picture.color(x, y) == source.color(bounds.left + x, bounds.top + y)
+        expect cutout.color(x, y) == source.color(bounds.left + x, bounds.top + y)
       }
     }
+  }
+
+  for point in cutout.border {
+    Point { x, y } = point.pixel
+    expect cutout.color(x, y) == source.color(bounds.left + x, bounds.top + y)
   }
 
   expect places

@@ -42,24 +42,23 @@ type Failure = refused(Text) | unreadable(Text) | write_failed(Text)
 const piece_size = 1 << 17
 
 // Anything but an ordinary file, such as a pipe, is read whole.
-fn decode_file(path: Path) -> Png {
-  if not (io.stat(path) is some(stat) and stat.kind is :file and stat.size > 0) {
-    return png.decode(io.read(path))
-  }
+type Contents = open(file: io.File, size: Size) | whole(List<u8>)
 
-  file = io.open(path)
-  size = file.size()
-  png.read(
-    offset => file.read_exact(offset, min(size - offset, piece_size)) else fail file.error(:changed)
-  )
+fn Contents.new(path: Path) -> Contents {
+  if io.stat(path) is some(stat) and stat.kind is :file and stat.size > 0 {
+    file = io.open(path)
+    size = file.size()
+    :open(file, size)
+  } else {
+    :whole(io.read(path))
+  }
 }
 
-fn read_png(path: Path) -> Png {
-  decode_file(path) catch e {
-    fail Failure.unreadable(match e {
-      io.Error(error) => "{error}"
-      png.Problem(problem) => "{path}: {problem.message}"
-    })
+fn Contents.piece_at(self, offset: Size) -> List<u8> {
+  match self {
+    :open(file, size) =>
+      file.read_exact(offset, min(size - offset, piece_size)) else fail file.error(:changed)
+    :whole(bytes) => bytes[offset..].first_items(piece_size)
   }
 }
 
@@ -72,19 +71,29 @@ type Input = source(Path) | background(Path)
 type Loaded = cutout(Cutout) | background(Png) | failed(Failure)
 
 fn load(input: Input, shape: Outline) -> Loaded {
-  match input {
-    :source(path) => :cutout(Cutout.new(read_png(path).picture, shape) catch OutsideSource(e) {
-      fail Failure.refused("{e}")
+  :source(path) | :background(path) = input
+  {
+    contents = Contents.new(path)
+    if input is :background(_) {
+      return :background(png.read(offset => contents.piece_at(offset)))
+    }
+
+    (source, _) =
+      png.read_excerpt((top, end) => shape.columns(top, end), offset => contents.piece_at(offset))
+    Loaded.cutout(Cutout.new(source, shape))
+  } catch e {
+    :failed(match e {
+      io.Error(error) => :unreadable("{error}")
+      png.Problem(problem) => :unreadable("{path}: {problem.message}")
+      OutsideSource(outside) => :refused("{outside}")
     })
-    :background(path) => :background(read_png(path))
   }
 }
 
 // Reads both pictures at once. If both have a problem, it's always the source's that is reported.
 fn read_inputs(source: Path, shape: Outline, background: Path) -> (Cutout, Png) {
   inputs: List<Input> = [:source(source), :background(background)]
-  var loaded =
-    cores.map(inputs, input => load(input, shape) catch failure { Loaded.failed(failure) })
+  var loaded = cores.map(inputs, input => load(input, shape))
   second = loaded.remove(1)
   match take (loaded.remove(0), second) {
     (:cutout(cutout), :background(picture)) => (cutout, picture)
@@ -103,8 +112,8 @@ fn check_output_is_no_input(out: Path, inputs: [Path]) {
 // A cutout that's too large for the background starts at its edge, and the search refuses it.
 fn centered(background: Picture, cutout: Cutout) -> Point {
   Point {
-    x: max(background.width - cutout.picture.width, 0) / 2,
-    y: max(background.height() - cutout.picture.height(), 0) / 2,
+    x: max(background.width - cutout.width, 0) / 2,
+    y: max(background.height() - cutout.height(), 0) / 2,
   }
 }
 

@@ -29,7 +29,7 @@ fn with_tool(scene: fn()) {
 fn expect_placed(options: Str, x: Int, y: Int) {
   expect run_command("sky sun box -o out{options}")
     == CommandResult { stdout: "placed at {x},{y}, with a border correction of 80.0 levels\n" }
-  expect png.decode(read_file_bytes("out") else panic("nothing was written"))
+  expect samples.decode(read_file_bytes("out") else panic("nothing was written"))
     == Png { picture: spotted(15, 20, (x + 2, y + 2)), color_space: profile() }
 }
 

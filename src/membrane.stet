@@ -130,8 +130,8 @@ simd fn Membrane.add_far(self, edit square: Square, top: Size, size: Size, gap: 
 // Returns whether each square of a strip would have any interior pixels.
 fn Membrane.occupied(self, top: Size, size: Size) -> List<Bool> {
   shift = size.trailing_zeros()
-  var occupied = List.filled((@cutout.picture.width >> shift) + 2, false)
-  for y in top..min(top + size, @cutout.spans.size) {
+  var occupied = List.filled((@cutout.width >> shift) + 2, false)
+  for y in top..min(top + size, @cutout.height()) {
     for span in @cutout.spans[y] {
       if span.zone is :interior {
         occupied[span.left >> shift..=span.right >> shift].fill(true)
@@ -182,7 +182,7 @@ fn Membrane.undivided(cutout: Cutout, difference_at: fn(BorderPoint) -> [i32; 3]
 
   var membrane = Membrane { cutout, differences, largest_difference: F32(largest), stretches }
   var size = 2 * band_height
-  while size < max(cutout.picture.width, cutout.spans.size) { size *= 2 }
+  while size < max(cutout.width, cutout.height()) { size *= 2 }
   membrane.strips = [Strip { top: 0, size, squares: [membrane.empty_square(0)] }]
   membrane
 }
@@ -190,7 +190,7 @@ fn Membrane.undivided(cutout: Cutout, difference_at: fn(BorderPoint) -> [i32; 3]
 pub fn Membrane.new(cutout: Cutout, difference_at: fn(BorderPoint) -> [i32; 3]) -> Membrane {
   var membrane = Membrane.undivided(cutout, difference_at)
   while membrane.strips[0].size > 2 * band_height {
-    count = cutout.spans.size.ceil_div(membrane.strips[0].size / 2)
+    count = cutout.height().ceil_div(membrane.strips[0].size / 2)
     membrane.strips =
       parallel.filled_by(count, i => membrane.half_of(membrane.strips[i / 2], i % 2))
   }
@@ -263,8 +263,8 @@ fn Membrane.fill_patch(self, usual: Square, edit patch: Patch) {
 
 // Returns the bits for the interior pixels of each tile in a strip.
 fn Membrane.interiors(self, top: Size) -> List<[u16; tile_size]> {
-  var tiles = List.filled(@cutout.picture.width.ceil_div(tile_size), [u16(0); tile_size])
-  for y in top..min(top + tile_size, @cutout.spans.size) {
+  var tiles = List.filled(@cutout.width.ceil_div(tile_size), [u16(0); tile_size])
+  for y in top..min(top + tile_size, @cutout.height()) {
     for span in @cutout.spans[y] {
       if span.zone is not :interior { continue }
       for column in span.left / tile_size..=span.right / tile_size {
@@ -289,7 +289,7 @@ pub type Reader {
 }
 
 pub fn Membrane.reader(self) -> Reader {
-  stride = 3 * @cutout.picture.width.round_up(tile_size)
+  stride = 3 * @cutout.width.round_up(tile_size)
   Reader { membrane: self, stride, corrections: List.filled(tile_size * stride, 0) }
 }
 

@@ -34,7 +34,7 @@ fn largest_error(
   shape: Outline,
   runs: [(Point, Int)],
 ) -> F64 {
-  cutout = Cutout.new(source, shape)
+  cutout = samples.cut(source, shape)
   membrane = membrane_over(background, cutout)
   at = Point { x: 0, y: 0 }
   border = plain.Paste { background, source, corners: shape.corners, at }.border()

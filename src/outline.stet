@@ -1,5 +1,6 @@
 // The artist's outline: a closed polygon that never crosses or touches itself.
 import ./geometry { Point, Rect, Segment, parse_coordinate }
+import ./picture { Columns }
 
 // `is_crisp` is about the edge from this corner to the next.
 pub data Corner { point: Point, is_crisp: Bool = false }
@@ -67,6 +68,32 @@ pub fn Outline.edge(self, index: Size) -> Segment {
 }
 
 pub fn Outline.bounds(self) -> Rect { Rect.around(@corners.map(corner => corner.point)) }
+
+// Returns columns that have every pixel in these rows that's inside the outline, on it, or nearest
+// to a point on it.
+pub fn Outline.columns(self, top: Int, end: Int) -> Columns {
+  var found: Columns? = none
+  for index in 0..@corners.size {
+    Segment { from, to } = @edge(index)
+    (high, low) = (max(min(from.y, to.y), top - 1), min(max(from.y, to.y), end))
+    if high > low { continue }
+    for (corner, y) in [(from, high), (to, low)] {
+      x = if from.y == to.y {
+        corner.x
+      } else {
+        from.x + ((to.x - from.x) * (y - from.y)).floor_div(to.y - from.y)
+      }
+
+      (left, right) = (x, min(x + 1, max(from.x, to.x)))
+      found = Columns {
+        left: min(left, found?.left else left),
+        end: max(right + 1, found?.end else 0),
+      }
+    }
+  }
+
+  found else Columns { left: 0, end: 0 }
+}
 
 fn parse_corner(words: [Str]) -> Corner? {
   [x, y, ..] = words else return none

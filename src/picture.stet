@@ -62,6 +62,19 @@ pub fn Picture.is_opaque(self) -> Bool { @rows.all(row => row.is_opaque()) }
 
 pub fn Picture.color(self, x: Int, y: Int) -> Color { @rows[y].color(x) }
 
+// The columns from `left` up to `end`.
+pub data Columns { left: Size, end: Size } where left <= end
+
+pub fn Columns.within(self, width: Size) -> Columns {
+  Columns { left: min(@left, width), end: min(@end, width) }
+}
+
+// The pixels of a picture's row, from column `left` on.
+pub data Piece { left: Size, pixels: Row }
+
+// A picture of which only a piece of each row has been kept.
+pub data Excerpt { width: Length, rows: List<Piece> }
+
 // Returns how far each of red, green and blue would have to move to match `under`.
 pub inline fn Color.opaque_difference_from(self, under: Color) -> [i32; 3] {
   [i32(under.red) - @red, i32(under.green) - @green, i32(under.blue) - @blue]

@@ -90,14 +90,14 @@ pub fn Search.best(self, background: Picture, cutout: Cutout) -> Placement {
   }
 
   tested claim if succeeds {
-    result.at.x + cutout.picture.width <= background.width
-      and result.at.y + cutout.picture.height() <= background.height()
+    result.at.x + cutout.width <= background.width
+      and result.at.y + cutout.height() <= background.height()
   }
 
   left = max(@wanted.x - @radius, 0)
   top = max(@wanted.y - @radius, 0)
-  right = min(@wanted.x + @radius, background.width - cutout.picture.width)
-  bottom = min(@wanted.y + @radius, background.height() - cutout.picture.height())
+  right = min(@wanted.x + @radius, background.width - cutout.width)
+  bottom = min(@wanted.y + @radius, background.height() - cutout.height())
   if right < left or bottom < top { fail Problem.does_not_fit }
 
   winners = parallel.filled_by((bottom - top) / block_size + 1, band => {

@@ -5,7 +5,7 @@ import ./samples { flat, gray }
 
 fn point(x: Int, y: Int) -> Point { Point { x, y } }
 
-fn flat_cutout(corners: Str) -> Cutout { Cutout.new(flat(9, 9, 200), outline.parse(corners)) }
+fn flat_cutout(corners: Str) -> Cutout { samples.cut(flat(9, 9, 200), outline.parse(corners)) }
 
 const square = "0 0\n2 0\n2 2\n0 2"
 
@@ -87,7 +87,7 @@ test "no allowed placement needs less correction" (seed: u32) {
     }
   }
 
-  cutout = Cutout.new(source, shape)
+  cutout = samples.cut(source, shape)
   if allowed.is_empty() {
     expect search.best(background, cutout) fails :does_not_fit | :covers_title
   } else {

@@ -8,7 +8,7 @@ import ./codebook { Invalid }
 import ./deflate
 import ./filters { Filter, Unfilter }
 import ./inflate { Decoder }
-import ./picture { Color, Length, Picture, Row }
+import ./picture { Color, Columns, Excerpt, Length, Picture, Piece, Row }
 import ./window { Token, Tokens, Window }
 
 const signature: [u8; 8] = [0x89, 'P', 'N', 'G', '\r', '\n', 0x1a, '\n']

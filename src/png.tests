@@ -1,6 +1,6 @@
 import gzip
 import random
-import ./samples
+import ./samples { decode }
 
 fn chunk(name: Str, body: [u8]) -> List<u8> {
   checked = concat([name, body])
@@ -201,6 +201,12 @@ test "any kind of picture, with any filters and chunk sizes, reads as the plain 
       :rgb_alpha => Color { ..Color.at(sample, 0), alpha: sample[3] }
     }
   })
+
+  left = rng.below(width)
+  (excerpt, _) =
+    read_excerpt((_, _) => Columns { left, end: left + 9 }, offset => copy file[offset..])
+  expect excerpt.rows
+    == picture.rows.map(row => Piece { left, pixels: row.part(left, min(left + 9, width)) })
 }
 
 test "a picture that takes several turns is read whole, and its checksum is checked" {

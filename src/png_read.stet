@@ -167,23 +167,31 @@ fn Header.gather_row(self, stored: Stored, y: Int, colors: [Color], clear: Color
   Row.of(row)
 }
 
-fn to_picture(header: Header, extras: Extras, take stored: Stored) -> Picture {
+fn to_excerpt(
+  header: Header,
+  extras: Extras,
+  take stored: Stored,
+  keep: pure fn(Int, Int) -> Columns,
+) -> Excerpt {
   colors = color_table(header, extras.palette, extras.transparency)
   clear = clear_color(extras.transparency)
-  var rows = if header.is_plain() {
-    take stored.rows
-  } else {
-    parallel.filled_by(header.height, y => header.gather_row(stored, y, colors, clear))
+  if not header.is_plain() {
+    rows = parallel.filled_by(header.height, y => {
+      Columns { left, end } = keep(y, y + 1).within(header.width)
+      Piece { left, pixels: header.gather_row(stored, y, colors, clear).part(left, end) }
+    })
+
+    return Excerpt { width: header.width, rows }
   }
 
-  if header.is_plain() and header.kind is :rgb and clear is not none {
+  var rows = take stored.rows
+  if header.kind is :rgb and clear is not none {
     rows.parallel_each((_, edit row) => {
-      row = Row.of(
-        List.filled_by(row.levels.size / 3, x => header.color_at(row.levels, x, colors, clear))
-      )
+      levels = row.pixels.levels
+      row.pixels =
+        Row.of(List.filled_by(levels.size / 3, x => header.color_at(levels, x, colors, clear)))
     })
   }
 
-  // allow(slow-guard): the rows' sizes are checked once for each file.
-  Picture { width: header.width, rows }
+  Excerpt { width: header.width, rows }
 }

@@ -30,7 +30,7 @@ fn Front.decode<E>(edit self, edit tokens: Tokens, read: nonblocking fn(Size) ->
 
 // The rows as the file has them. Those of a plain RGB or RGBA picture need no more work, while the
 // rest have to wait for the palette, or for the other passes.
-type Stored { rows: List<Row> = [], passes: List<List<List<u8>>> = [] }
+type Stored { rows: List<Piece> = [], passes: List<List<List<u8>>> = [] }
 
 // The second stage. It has done `line` lines of pass number `pass`.
 type Back {
@@ -51,18 +51,20 @@ fn Back.new(header: Header) -> Back {
 }
 
 // Takes `count` lines from the window, which has them ready.
-fn Back.take_lines(edit self, count: Size, size: Size) {
+fn Back.take_lines(edit self, count: Size, size: Size, keep: fn(Int, Int) -> Columns) {
   @checksum = @checksum.then(Adler.of(@window.ready()[..size]))
   @window.pad(filters.padding)
   @unfilter.add(@window.padded(), count) catch _ { fail Invalid {} }
   @window.skip(size)
-  for y in 0..count {
-    bytes = @unfilter.row(y)
-    if @header.is_plain() {
-      @stored.rows.push(plain_row(bytes, @header.kind))
-    } else {
-      @stored.passes[@pass].push(bytes)
+  if @header.is_plain() {
+    Columns { left, end } = keep(@line, @line + count).within(@header.width)
+    channels = @header.kind.channels
+    for y in 0..count {
+      bytes = @unfilter.row(y)[channels * left..channels * end]
+      @stored.rows.push(Piece { left, pixels: plain_row(bytes, @header.kind) })
     }
+  } else {
+    for y in 0..count { @stored.passes[@pass].push(@unfilter.row(y)) }
   }
 
   @line += count
@@ -73,7 +75,7 @@ fn Back.take_lines(edit self, count: Size, size: Size) {
   }
 }
 
-fn Back.add(edit self, tokens: [Token]) {
+fn Back.add(edit self, tokens: [Token], keep: fn(Int, Int) -> Columns) {
   @window.check(tokens) catch _ { fail Invalid {} }
   var used = 0
   while @pass < @passes.size {
@@ -81,7 +83,7 @@ fn Back.add(edit self, tokens: [Token]) {
     size = count * (1 + @header.row_size(@passes[@pass]))
     used += @window.expand(tokens[used..], size)
     if @window.ready().size < size { return }
-    @take_lines(count, size)
+    @take_lines(count, size, keep)
   }
 
   // There mustn't be more pixels than the header says.
@@ -92,16 +94,20 @@ fn Back.add(edit self, tokens: [Token]) {
 fn read_stored<E>(
   header: Header,
   edit front: Front,
+  keep: pure fn(Int, Int) -> Columns,
   read: nonblocking fn(Size) -> List<u8> fails E,
 ) -> Stored {
   var back = Back.new(header), ready = Tokens.new(), next = Tokens.new()
   front.decode(edit ready, read)
   while front.decoder.checksum() is none {
-    _ = parallel.both_complete(() => front.decode(edit next, read), () => back.add(ready.items()))
+    _ = parallel.both_complete(
+      () => front.decode(edit next, read),
+      () => back.add(ready.items(), keep),
+    )
     swap(edit ready, edit next)
   }
 
-  back.add(ready.items())
+  back.add(ready.items(), keep)
   if back.pass < back.passes.size or front.decoder.checksum() != back.checksum.value() {
     fail Invalid {}
   }
@@ -109,9 +115,15 @@ fn read_stored<E>(
   take back.stored
 }
 
-// `read` returns some of the file's bytes from an offset on, which are empty only at its end. A
-// problem with the chunks is reported before one with the pixels, wherever it is in the file.
-pub fn read<E>(read_at: nonblocking fn(Size) -> List<u8> fails E) -> Png {
+// Returns the part of the picture that `keep` asks for, and its color space. `keep` is given some
+// rows, from a top one up to an end. `read_at` returns some of the file's bytes from an offset on,
+// which are empty only at its end.
+//
+// A problem with the chunks is reported before one with the pixels, wherever it is in the file.
+pub fn read_excerpt<E>(
+  keep: pure fn(Int, Int) -> Columns,
+  read_at: nonblocking fn(Size) -> List<u8> fails E,
+) -> (Excerpt, List<Chunk>) {
   var front = Front {}
   while front.chunks.found.is_empty() and not front.chunks.has_ended() {
     front.read_piece(wanted: true, read_at)
@@ -119,15 +131,21 @@ pub fn read<E>(read_at: nonblocking fn(Size) -> List<u8> fails E) -> Png {
 
   var stored: Stored? = none
   if (read_header(front.chunks.found) catch _ { none }) is some(header) {
-    stored = read_stored(header, edit front, read_at) catch Invalid {} { none }
+    stored = read_stored(header, edit front, keep, read_at) catch Invalid {} { none }
   }
 
   while not front.chunks.has_ended() { front.read_piece(wanted: false, read_at) }
   header = read_header(front.chunks.found)
   extras = read_extras(header, front.chunks.found[1..])
-  picture = to_picture(header, extras, stored else fail Problem.damaged)
-  Png { picture, color_space: extras.color_space }
+  (to_excerpt(header, extras, stored else fail Problem.damaged, keep), extras.color_space)
 }
 
-// Reads a file that's in memory.
-pub fn decode(file: [u8]) -> Png { read(offset => copy file[offset..].first_items(1 << 17)) }
+pub fn read<E>(read_at: nonblocking fn(Size) -> List<u8> fails E) -> Png {
+  (excerpt, color_space) = read_excerpt((_, _) => Columns { left: 0, end: 1 << 31 }, read_at)
+  Excerpt { width, rows: pieces } = take excerpt
+  var rows = List<Row>()
+  for piece in take pieces { rows.push(take piece.pixels) }
+
+  // allow(slow-guard): the rows' sizes are checked once for each file.
+  Png { picture: Picture { width, rows }, color_space }
+}

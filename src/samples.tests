@@ -1,9 +1,10 @@
 // Pictures and outlines for the tests.
 import math { tau }
 import random
+import ./cutout { Cutout }
 import ./geometry { Point }
 import ./outline { Corner, Outline }
-import ./picture { Color, Length, Picture }
+import ./picture { Color, Columns, Excerpt, Length, Picture, Piece }
 import ./png { Png }
 
 pub fn gray(level: u8) -> Color { Color { red: level, green: level, blue: level } }
@@ -60,4 +61,16 @@ pub fn mixed_bytes(edit rng: random.Rng, size: Size) -> List<u8> {
 pub fn encode(image: Png) -> List<u8> {
   has_alpha = not image.picture.is_opaque()
   png.join(image, image.picture.rows.chunks(3).map(rows => png.encode_band(rows, has_alpha)))
+}
+
+pub fn decode(file: [u8]) -> Png { png.read(offset => copy file[offset..].first_items(1 << 17)) }
+
+// Cuts from a source of which it keeps as little as the outline allows.
+pub fn cut(source: Picture, shape: Outline) -> Cutout {
+  rows = List.filled_by(source.height(), y => {
+    Columns { left, end } = shape.columns(y, y + 1).within(source.width)
+    Piece { left, pixels: source.rows[y].part(left, end) }
+  })
+
+  Cutout.new(Excerpt { width: source.width, rows }, shape)
 }

@@ -1,5 +1,4 @@
 import random
-import ./cutout { Cutout }
 import ./outline
 import ./plain
 import ./samples
@@ -23,7 +22,7 @@ test "each way of weighing matches the plain formula" {
     [F32(sample.difference[0]), F32(sample.difference[1]), F32(sample.difference[2])]
   })
 
-  border = Cutout.new(source, shape).border
+  border = samples.cut(source, shape).border
   count = border.size.ceil_div(segments_per_stretch)
   stretches = List.filled_by(count, i => Stretch.new(border, differences, i * segments_per_stretch))
   indexes: List<Size> = List.filled_by(count, i => i)
