@@ -76,6 +76,14 @@ pub Segment is Shown {
   fn text(self) -> LogLine { "from {@from.x},{@from.y} to {@to.x},{@to.y}" }
 }
 
+pub spec fn Rect.has(self, point: Point) -> Bool {
+  @left <= point.x <= @right and @top <= point.y <= @bottom
+}
+
+pub spec fn Rect.has_segment(self, segment: Segment) -> Bool {
+  @has(segment.from) and @has(segment.to)
+}
+
 // Returns 1 or -1 for the two sides of the segment's line, and 0 for a point on that line.
 fn Segment.side(self, point: Point) -> Int {
   ((@to.x - @from.x) * (point.y - @from.y) - (@to.y - @from.y) * (point.x - @from.x)).sign()

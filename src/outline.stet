@@ -46,14 +46,39 @@ spec fn is_simple(corners: [Corner]) -> Bool {
   }
 }
 
+// Edges are first compared in groups of this many, most of which are nowhere near each other.
+const group_size = 32
+
+// Returns a rectangle that has the edges from `start` up to `end`.
+fn bounds_of_edges(corners: [Corner], start: Size, end: Size) -> Rect {
+  require start < end <= corners.size
+  claim every index in start..end { result.has_segment(edge(corners, index)) }
+
+  var bounds = Rect.between(corners[start].point, corners[start].point)
+  for index in start..end {
+    Segment { from, to } = edge(corners, index)
+    bounds = bounds.including(from).including(to)
+  }
+
+  bounds
+}
+
 pub fn Outline.new(take corners: List<Corner>) -> Outline {
   claim succeeds == (corners.size >= 3 and is_simple(corners))
 
   if corners.size < 3 { fail Problem.too_few_corners }
+  groups = List.filled_by(corners.size.ceil_div(group_size), group => {
+    bounds_of_edges(corners, group * group_size, min((group + 1) * group_size, corners.size))
+  })
+
   for second in 0..corners.size {
-    for first in 0..second {
-      if edges_clash(corners, first, second) {
-        fail Problem.crosses_itself(edge(corners, first), edge(corners, second))
+    Segment { from, to } = edge(corners, second)
+    for group in 0..second.ceil_div(group_size) {
+      if not groups[group].overlaps(Rect.between(from, to)) { continue }
+      for first in group * group_size..min((group + 1) * group_size, second) {
+        if edges_clash(corners, first, second) {
+          fail Problem.crosses_itself(edge(corners, first), edge(corners, second))
+        }
       }
     }
   }

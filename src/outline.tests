@@ -88,3 +88,33 @@ test "an outline is accepted just when its edges share nothing but their joints"
 
   expect accepted > 300
 }
+
+test "a long outline is refused for the first pair of edges that meet, wherever they are" (
+  seed: u32,
+) {
+  var rng = random.new(seed)
+  var corners = List.filled_by(100, i => if i < 50 {
+    corner(3 * i, i % 2)
+  } else {
+    corner(3 * (99 - i), 9 + i % 2)
+  })
+
+  expect Outline.new(corners).corners == corners
+
+  corners[rng.below(100)] = corner(rng.below(150), rng.below(12))
+  for second in 0..100 {
+    for first in 0..second {
+      if edges_clash(corners, first, second) {
+        expected = Problem.crosses_itself(edge(corners, first), edge(corners, second))
+        _ = Outline.new(corners) catch found {
+          expect found == expected
+          return
+        }
+
+        panic("it was accepted")
+      }
+    }
+  }
+
+  expect Outline.new(corners).corners == corners
+}
