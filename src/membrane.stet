@@ -11,33 +11,48 @@ import masks
 import parallel
 import ./cutout { BorderPoint, Cutout }
 import ./geometry { Point }
-import ./grid { Half, Samples, Tile, samples_across, tile_size }
-import ./stretch { Difference, Stretch, lane_count, segments_per_stretch }
+import ./grid { Half, Lanes, Samples, Tile, samples_across, tile_size }
+import ./stretch { Difference, Stretch, Sums, Wide, lane_count, segments_per_stretch }
 
 // The error budget, which keeps the result within one level of the plain formula's.
 //
 // Each square adds up a limit on the errors in its weights, with `far_error`, and each pixel adds
-// `near_error` of the size of its near weights. If that comes to E, a correction c is off by at
-// most E * (the largest difference + |c| + 1) / (the sum of the weights). In a concave outline,
-// some weights are negative, so that sum can be small. So it's checked at every pixel. A tile that
-// could be off by more than `max_error` levels is done again with `cautious_gap`, and a row that
-// still could is done in double precision.
+// `near_error` of the size of its near weights. The differences are measured from the middle of
+// their range. If the errors come to E, an average c of those is off by at most
+// E * (the largest difference + |c| + 1) / (the sum of the weights). In a concave outline, some
+// weights are negative, so that sum can be small. So it's checked at every pixel. A tile that could
+// be off by more than `max_error` levels is done again with `cautious_gap`, and a row that still
+// could is done in double precision.
 const max_error: F32 = 0.9
 const near_error: F32 = 3.0e-5
 
-// A stretch is far once it's this many times a square's size away from it.
-const usual_gap: F32 = 0.8
+// A stretch is far once its distance is some multiple of a square's size, which is called the gap.
+const min_gap: F32 = 0.65
 const cautious_gap: F32 = 2.5
+
+// Returns a gap at which a tile seldom has to be done again. The error falls with its sixth power,
+// and grows with the differences, and with how much border there is for the area that it encloses.
+// This only affects the speed.
+fn usual_gap(cutout: Cutout, largest_difference: F32) -> F32 {
+  area = cutout.spans.sum(spans => spans.sum(span => span.right - span.left + 1))
+  crowding = F32(cutout.border.size) / F32(area).sqrt()
+  (largest_difference * (crowding + 8.0) / 11_000.0).pow(1.0 / 6.0).clamp(min_gap, cautious_gap)
+}
 
 // Sums in single precision run over at most this many stretches, so rounding errors can't pile up.
 const stretches_per_batch = 16
 
-// Returns a limit on the error in the weights of a stretch that's far from a square. The first term
-// is for interpolating, and the second for rounding.
-inline fn far_error(length: F32, squared_distance: F32, squared_size: F32) -> F32 {
+// What's far from a square of this size is far enough for the quickest way of weighing it.
+const large_size = 64
+
+// Returns a limit on the error in the weights of a stretch that's far from a square.
+inline fn far_error(length: F32, squared_distance: F32, size: Size) -> F32 {
   inverse = 1.0 / squared_distance
-  closeness = squared_size * inverse
-  length * inverse * (7.0e-5 * closeness * closeness * closeness + 6.0e-5)
+  closeness = F32(size) * F32(size) * inverse
+  interpolating = 7.0e-5 * closeness * closeness * closeness
+  shortcuts: F32 = if size >= large_size { 0.8 * inverse } else { 0.0 }
+  rounding: F32 = 3.0e-5
+  length * inverse * (interpolating + shortcuts + rounding)
 }
 
 // Returns a lower bound on the squared distance between a stretch and a square. Both a node and the
@@ -59,8 +74,10 @@ type Strip { top: Size, size: Size, squares: List<Square> }
 
 pub type Membrane {
   cutout: read Cutout,
-  differences: List<Difference>,
+  middle: Difference,
+  differences: List<Difference>,  // from `middle`
   largest_difference: F32,
+  gap: F32,
   stretches: List<Stretch>,
   strips: List<Strip> = [],  // each as high as two bands
 }
@@ -77,8 +94,7 @@ fn Membrane.empty_square(self, left: Size) -> Square {
 
 // Takes the stretches that are far from the square out of `near`, and returns them.
 fn Membrane.take_far(self, edit square: Square, top: Size, size: Size, gap: F32) -> List<Size> {
-  squared_size = F32(size) * F32(size)
-  least = gap * gap * squared_size
+  least = (gap * F32(size)).powi(2)
   var far = List<Size>.filled(square.near.size, 0), far_count = 0, near_count = 0, error = 0.0
   for i in 0..square.near.size {
     index = square.near[i]
@@ -88,7 +104,7 @@ fn Membrane.take_far(self, edit square: Square, top: Size, size: Size, gap: F32)
     far_count += Int(is_far)
     near_count += Int(not is_far)
     if is_far {
-      error += F64(far_error(@stretches[index].length, distance, squared_size))
+      error += F64(far_error(@stretches[index].length, distance, size))
     }
   }
 
@@ -96,6 +112,21 @@ fn Membrane.take_far(self, edit square: Square, top: Size, size: Size, gap: F32)
   square.near.truncate(near_count)
   far.truncate(far_count)
   far
+}
+
+inline fn weigh_for_size(
+  size: Size,
+  stretches: [Stretch],
+  chosen: [Size],
+  corner: Point,
+  across: Lanes,
+  down: Wide,
+) -> Sums {
+  if size >= large_size {
+    stretch.weigh_very_far(stretches, chosen, corner, across, down)
+  } else {
+    stretch.weigh_far(stretches, chosen, corner, across, down)
+  }
 }
 
 // Adds the stretches that are far from the square to its sums.
@@ -115,7 +146,7 @@ simd fn Membrane.add_far(self, edit square: Square, top: Size, size: Size, gap: 
     }
 
     for batch in far.chunks(stretches_per_batch) {
-      sums = stretch.weigh_far(@stretches, batch, corner, across, down)
+      sums = weigh_for_size(size, @stretches, batch, corner, across, down)
       for c in 0..4 {
         for k in 0..lane_count { totals[c][k] += F64(sums[c][k]) }
       }
@@ -162,25 +193,38 @@ fn Membrane.half_of(self, strip: Strip, half: Half) -> Strip {
     }
   }
 
-  squares.parallel_each((_, edit square) => @add_far(edit square, top, size, usual_gap))
+  squares.parallel_each((_, edit square) => @add_far(edit square, top, size, @gap))
   Strip { top, size, squares }
 }
 
 // Returns a membrane whose only strip is one square around the whole cutout.
 fn Membrane.undivided(cutout: Cutout, difference_at: fn(BorderPoint) -> [i32; 3]) -> Membrane {
-  var differences = List<Difference>(), largest: u32 = 0
+  var differences = List<Difference>(), low = [i32(255); 3], high = [i32(-255); 3]
   differences.reserve_exact(cutout.border.size)
   for point in cutout.border {
-    [red, green, blue] = difference_at(point)
-    differences.push([F32(red), F32(green), F32(blue)])
-    largest = max(largest, max(red.abs(), max(green.abs(), blue.abs())))
+    found = difference_at(point)
+    differences.push([F32(found[0]), F32(found[1]), F32(found[2])])
+    for c in 0..3 {
+      (low[c], high[c]) = (min(low[c], found[c]), max(high[c], found[c]))
+    }
+  }
+
+  var middle = [F32(0); 3], largest_difference: F32 = 0.0
+  for c in 0..3 {
+    middle[c] = F32(low[c] + high[c]) / 2.0
+    largest_difference = max(largest_difference, F32(high[c]) - middle[c])
+  }
+
+  for edit difference in differences {
+    for c in 0..3 { difference[c] -= middle[c] }
   }
 
   stretches = parallel.filled_by(cutout.border.size.ceil_div(segments_per_stretch), i => {
     Stretch.new(cutout.border, differences, i * segments_per_stretch)
   })
 
-  var membrane = Membrane { cutout, differences, largest_difference: F32(largest), stretches }
+  gap = usual_gap(cutout, largest_difference)
+  var membrane = Membrane { cutout, middle, differences, largest_difference, gap, stretches }
   var size = 2 * band_height
   while size < max(cutout.width, cutout.height()) { size *= 2 }
   membrane.strips = [Strip { top: 0, size, squares: [membrane.empty_square(0)] }]
@@ -227,7 +271,7 @@ simd fn Membrane.correct(self, square: Square, edit patch: Patch) -> u16 {
     for c in 0..3 {
       for k in 0..tile_size {
         correction = sums[c][y][k] * scale[k]
-        patch.corrections[c][y][k] = correction
+        patch.corrections[c][y][k] = @middle[c] + correction
         largest[k] = if correction.abs() <= largest[k] { largest[k] } else { correction.abs() }
       }
     }
@@ -256,7 +300,9 @@ fn Membrane.fill_patch(self, usual: Square, edit patch: Patch) {
     first = Point { ..patch.corner, y: patch.corner.y + y }
     sums = stretch.weigh_precisely(@cutout.border, @differences, first)
     for c in 0..3 {
-      for k in 0..tile_size { patch.corrections[c][y][k] = F32(sums[c][k] / sums[3][k]) }
+      for k in 0..tile_size {
+        patch.corrections[c][y][k] = F32(@middle[c] + sums[c][k] / sums[3][k])
+      }
     }
   }
 }

@@ -84,13 +84,20 @@ test "a pixel beside a thin slit, whose two sides have huge weights that cancel"
   expect error_on_noise(corners, [(Point { x: 1, y: 1 }, 1), (Point { x: 3, y: 1 }, 32)]) < 0.01
 }
 
-test "a room beside a comb, where far weights cancel, is done again in double precision" {
+test "a room beside a comb, where far weights cancel" {
   var corners = "0 0\n600 0\n"
   for y in 600..1200 by 2 { corners.add("600 {y}\n1 {y}\n1 {y + 1}\n600 {y + 1}\n") }
   corners.add("600 1200\n0 1200")
+  expect error_on_noise(corners, [(Point { x: 300, y: 330 }, 1)]) < 1.0e-4
+}
+
+test "beside a finer comb, they cancel so much that it's done again in double precision" {
+  var corners = "0 0\n300 0\n"
+  for y in 300..600 { corners.add("300 {y}\n1 {y}\n") }
+  corners.add("300 600\n0 600")
 
   // This is just the rounding of the answer. Weights in single precision are off by far more.
-  expect error_on_noise(corners, [(Point { x: 300, y: 330 }, 1)]) < 1.0e-6
+  expect error_on_noise(corners, [(Point { x: 150, y: 240 }, 1)]) < 1.0e-6
 }
 
 // The exact weight that a segment gives its first end, as seen from x, y.
@@ -101,12 +108,20 @@ fn exact_weight(from: Point, to: Point, x: F64, y: F64) -> F64 {
 
 // One segment has no neighbors to even out its error, and the nearest ones are the worst.
 test "a far segment's weights are within the error budget at every pixel" {
-  corner = 100
-  (gap, (step_x, step_y)) = (each(13, 16, 24, 40, 90), each((1, 0), (0, 1), (1, 1), (1, -1)))
-  var across = [F32(0); tile_size], offsets = grid.positions.map(at => F32(8.0 * at + 7.5))
+  (corner, size) = (100, each(tile_size, large_size, 4 * large_size))
+  gap = (F64(size) * each(F64(min_gap), 0.8, 1.0, 1.5, 2.5, 6.0)).ceil().to_int_clamped()
+  (step_x, step_y) = each((1, 0), (0, 1), (1, 1), (1, -1))
+  offsets = grid.positions.map(at => F32(F64(size) * (at + 1.0) / 2.0 - 0.5))
+  var across = [F32(0); tile_size]
   for k in 0..tile_size { across[k] = offsets[k % samples_across] }
-  for (beside, below) in [(gap, -8), (gap, -5), (gap, -1), (gap * 3 / 4, gap * 3 / 4)] {
-    from = Point { x: corner + tile_size + beside, y: corner + tile_size + below }
+  for (beside, below) in [
+    (gap, -size / 2),
+    (gap, -size / 4),
+    (gap, -5),
+    (gap, -1),
+    (gap * 3 / 4, gap * 3 / 4),
+  ] {
+    from = Point { x: corner + size + beside, y: corner + size + below }
     to = Point { x: from.x + step_x, y: from.y + step_y }
 
     // Only the stretch's last segment has any length.
@@ -118,16 +133,23 @@ test "a far segment's weights are within the error budget at every pixel" {
     for half in 0..2 {
       var down = [F32(0); lane_count]
       for k in 0..lane_count { down[k] = offsets[4 * half + k / samples_across] }
-      sums = stretch.weigh_far([piece], [0], Point { x: corner, y: corner }, across, down)
+      sums = weigh_for_size(size, [piece], [0], Point { x: corner, y: corner }, across, down)
       weights.chunk(half, lane_count).copy_from(sums[3])
     }
 
+    // This goes down to the tile at the square's lower right, which is the nearest to a corner.
     var tile = [[F32(0); tile_size]; tile_size]
+    for _ in 0..(size / tile_size).trailing_zeros() {
+      var left = copy weights
+      grid.split(copy weights, 1, edit left, edit weights)
+    }
+
     grid.fill_tile(weights, edit tile)
-    limit = far_error(piece.length, squared_gap(piece, corner, corner, tile_size), 256.0)
+    limit = far_error(piece.length, squared_gap(piece, corner, corner, size), size)
+    first = corner + size - tile_size
     for row, found in tile {
       for column, weight in found {
-        (x, y) = (F64(corner + column), F64(corner + row))
+        (x, y) = (F64(first + column), F64(first + row))
         exact = exact_weight(from, to, x, y) - exact_weight(to, from, x, y)
         expect F64(weight).is_near(exact, F64(limit))
       }

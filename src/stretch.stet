@@ -3,6 +3,7 @@
 // A border point's weight is (tan(a / 2) + tan(b / 2)) / r, where r is its distance from the
 // position, and a and b are the signed angles that the segments on either side of it take up, as
 // seen from there.
+import hint
 import ./cutout { BorderPoint }
 import ./geometry { Point, Rect }
 import ./grid { Lanes, tile_size }
@@ -96,6 +97,15 @@ inline fn inverse_sqrt(x: F32) -> F32 {
 
 inline fn zeros() -> Wide { [F32(0); lane_count] }
 
+inline fn add_weighted(edit sums: Sums, weights: Wide, difference: Difference) {
+  for k in 0..lane_count {
+    sums[0][k] = weights[k].mul_add(difference[0], sums[0][k])
+    sums[1][k] = weights[k].mul_add(difference[1], sums[1][k])
+    sums[2][k] = weights[k].mul_add(difference[2], sums[2][k])
+    sums[3][k] += weights[k]
+  }
+}
+
 // A walk along the border, which stands at a node that has only half of its weight so far.
 type Walk { sums: Sums, inverse_distance: Wide, tangent: Wide, difference: Difference }
 
@@ -106,14 +116,12 @@ inline fn Walk.new() -> Walk {
 // Moves on to the next node. `tangent` is for the segment that leads there, which completes the
 // weight of the node that's left. For a jump it's zero.
 inline fn Walk.step(edit self, tangent: Wide, inverse_distance: Wide, difference: Difference) {
+  var weights = zeros()
   for k in 0..lane_count {
-    weight = (@tangent[k] + tangent[k]) * @inverse_distance[k]
-    @sums[0][k] = weight.mul_add(@difference[0], @sums[0][k])
-    @sums[1][k] = weight.mul_add(@difference[1], @sums[1][k])
-    @sums[2][k] = weight.mul_add(@difference[2], @sums[2][k])
-    @sums[3][k] += weight
+    weights[k] = (@tangent[k] + tangent[k]) * @inverse_distance[k]
   }
 
+  add_weighted(edit @sums, weights, @difference)
   (@tangent, @inverse_distance, @difference) = (tangent, inverse_distance, difference)
 }
 
@@ -123,7 +131,7 @@ inline fn Walk.finish(edit self) -> Sums {
 }
 
 // Weighs the chosen stretches against the positions that are `across, down` from `corner`. They
-// have to be at least 12 pixels apart, so that each segment takes up only a small angle.
+// have to be at least 10 pixels apart, so that each segment takes up only a small angle.
 pub simd fn weigh_far(
   stretches: [Stretch],
   chosen: [Size],
@@ -167,6 +175,63 @@ pub simd fn weigh_far(
   walk.finish()
 }
 
+// Does what `weigh_far` does in fewer operations, for positions that are at least 40 pixels away.
+// Each node's distance is nearly the last one's, which makes a good first guess, and the angles are
+// so small that tan(a / 2) is nearly sin(a) / 2.
+pub simd fn weigh_very_far(
+  stretches: [Stretch],
+  chosen: [Size],
+  corner: Point,
+  across: Lanes,
+  down: Wide,
+) -> Sums {
+  // `earlier` is the part of the weight, over its inverse distance squared, from the segment
+  // before.
+  var sums = [zeros(); 4]
+  var inverse = zeros()
+  var earlier = zeros()
+  var difference = [F32(0); 3]
+  var following = -1
+  for index in chosen {
+    stretch = stretches[index]
+    (left, top) = (F32(stretch.origin.x - corner.x), F32(stretch.origin.y - corner.y))
+    var origin_x = [F32(0); tile_size], origin_y = zeros(), weights = zeros()
+    for k in 0..tile_size { origin_x[k] = left - across[k] }
+    for k in 0..lane_count { origin_y[k] = top - down[k] }
+    if index != following {
+      node = stretch.nodes[0]
+      for k in 0..lane_count {
+        (x, y) = (origin_x[k % tile_size] + node.x, origin_y[k] + node.y)
+        weights[k] = inverse[k] * inverse[k] * earlier[k]
+        (inverse[k], earlier[k]) = (inverse_sqrt(y.mul_add(y, x * x)), 0.0)
+      }
+
+      add_weighted(edit sums, weights, replace(edit difference, node.difference))
+    }
+
+    for node in stretch.nodes[1..] {
+      for k in 0..lane_count {
+        (x, y) = (origin_x[k % tile_size] + node.x, origin_y[k] + node.y)
+        squared = inverse[k] * inverse[k]
+        change = y.mul_add(y, x * x).mul_add(squared, -1.0)
+        next = inverse[k] * change.mul_add(0.375, -0.5).mul_add(change, 1.0)  // a series
+        cross = (-y).mul_add(node.half_step_x, x * node.half_step_y)
+        weights[k] = squared * cross.mul_add(next, earlier[k])
+        (earlier[k], inverse[k]) = (cross * inverse[k], next)
+      }
+
+      add_weighted(edit sums, weights, replace(edit difference, node.difference))
+    }
+
+    following = index + 1
+  }
+
+  var weights = zeros()
+  for k in 0..lane_count { weights[k] = inverse[k] * inverse[k] * earlier[k] }
+  add_weighted(edit sums, weights, difference)
+  sums
+}
+
 inline fn Node.seen_from(self, origin_x: F32, origin_y: F32) -> (F32, F32) {
   (origin_x + @pixel_x + @offset_x, origin_y + @pixel_y + @offset_y)
 }
@@ -178,6 +243,7 @@ inline fn Node.seen_from(self, origin_x: F32, origin_y: F32) -> (F32, F32) {
 // An edge has a node in each column or row, so no segment takes up more than 135 degrees, and
 // sin / (1 + cos) gives tan(a / 2) without cancelling.
 pub simd fn weigh_near(stretches: [Stretch], chosen: [Size], corner: Point) -> (Sums, Wide) {
+  hint.no_inline()
   var walk = Walk.new(), limit = zeros(), from_x = zeros(), from_y = zeros(), following = -1
   for index in chosen {
     stretch = stretches[index]
