@@ -122,7 +122,17 @@ fn summary(cutout: Cutout, chosen: Placement) -> Text {
   "placed at {chosen.at}, with a border correction of {root_mean_square.to_fixed(1)} levels"
 }
 
+// The disk is set to work after every so many bytes, so that little is left for the last sync.
+const bytes_per_sync = 1 << 22
+
 type Output { file: Writer, checksum: Adler = Adler.new() }
+
+fn Output.add(edit self, band: png.Band) {
+  syncs = @file.position() / bytes_per_sync
+  @file.add(band.chunks)
+  @checksum = @checksum.then(band.checksum)
+  if @file.position() / bytes_per_sync > syncs { @file.sync() }
+}
 
 // Blends and compresses the bands on all cores, and writes each as soon as its turn comes.
 fn save_by_bands(out: Path, background: Png, blend: Blend) {
@@ -134,10 +144,7 @@ fn save_by_bands(out: Path, background: Png, blend: Blend) {
       :in_order,
       Output { file: file.take() },
       band => png.encode_band(blend.rows(band), has_alpha),
-      (edit output, take band) => {
-        output.file.add(band.chunks)
-        output.checksum = output.checksum.then(band.checksum)
-      },
+      (edit output, take band) => output.add(band),
     )
 
     file = written
