@@ -205,20 +205,37 @@ inline fn join_fours(code: LiteralCode, bytes: Row) -> ([u64; lanes / 4], [u64; 
 const literals_per_batch = 16 * lanes
 
 // Adds whole rows of literals. Their codes are joined in vectors, and then added a word at a time.
+// Eight codes usually fit in a word, and four always do.
 simd fn Bits.add_rows(edit self, code: LiteralCode, literals: [u8]) {
-  var words = [u64(0); literals_per_batch / 4], sizes = [u64(0); literals_per_batch / 4]
+  var fours = [u64(0); literals_per_batch / 4], four_sizes = [u64(0); literals_per_batch / 4]
+  var eights = [u64(0); literals_per_batch / 8], eight_sizes = [u64(0); literals_per_batch / 8]
   for batch in literals.chunks(literals_per_batch) {
     for i in 0..batch.size / lanes {
       var bytes = [u8(0); lanes]
       for k in 0..lanes { bytes[k] = batch[lanes * i + k] }
-      (fours, four_sizes) = join_fours(code, bytes)
-      for k in 0..lanes / 4 { words[lanes / 4 * i + k] = fours[k] }
-      for k in 0..lanes / 4 { sizes[lanes / 4 * i + k] = four_sizes[k] }
+      (words, sizes) = join_fours(code, bytes)
+      for k in 0..lanes / 4 { fours[lanes / 4 * i + k] = words[k] }
+      for k in 0..lanes / 4 { four_sizes[lanes / 4 * i + k] = sizes[k] }
+      for k in 0..lanes / 8 {
+        eights[lanes / 8 * i + k] = words[2 * k] | (words[2 * k + 1] <<% (sizes[2 * k] & 63))
+      }
+
+      for k in 0..lanes / 8 {
+        eight_sizes[lanes / 8 * i + k] = sizes[2 * k] +% sizes[2 * k + 1]
+      }
     }
 
     @make_room(batch.size)
     var out = Bits { ..self, bytes: @bytes.take() }
-    for i in 0..batch.size / 4 { out.add(words[i], sizes[i]) }
+    for i in 0..batch.size / 8 {
+      if eight_sizes[i] <= 56 {
+        out.add(eights[i], eight_sizes[i])
+      } else {
+        out.add(fours[2 * i], four_sizes[2 * i])
+        out.add(fours[2 * i + 1], four_sizes[2 * i + 1])
+      }
+    }
+
     self = out
   }
 }
