@@ -1,53 +1,15 @@
 // Compresses bytes into deflate blocks that stand alone, so that pieces of a stream can be
 // compressed side by side and then joined.
-//
-// Grain has few repeats that are worth copying, and drawings have long ones. So this only looks for
-// repeats of eight bytes or more, and hurries through the places where it finds none.
-import ./huffman { Range, end_of_block, first_length_symbol, max_distance, max_match }
+import ./huffman { Range, end_of_block, first_length_symbol, max_match }
+import ./repeats { Repeat, find_repeats }
 
 // An empty block that says it's the last. It ends a stream of pieces.
 pub const last_block: [u8; 2] = [3, 0]
 
 pub const max_piece_size = 1 << 20
-const min_match = 8
-const hash_bits = 13
 
 // Four literals, and the bits that are left over from before, fit in a word.
 const longest_code = 14
-
-// The bytes from `at` repeat those that are `distance` earlier.
-type Repeat { at: Size, size: Size, distance: Size }
-
-fn find_repeats(block: [u8]) -> List<Repeat> {
-  var repeats = List<Repeat>(), last_seen = [u32(0); 1 << hash_bits]
-  var at: Size = 1, done: Size = 0, misses: Size = 0
-  while at + min_match <= block.size {
-    word = block.load_le64(at)
-    slot = Int((word *% 0x9e37_79b1_85eb_ca87) >> (64 - hash_bits))
-    earlier = Int(replace(edit last_seen[slot], u32(at)))
-
-    // A run of one byte is the cheapest repeat to describe.
-    distance = if block.load_le64(at - 1) == word { 1 } else { at - earlier }
-    if distance > max_distance or block.load_le64(at - distance) != word {
-      misses += 1
-      at += min(1 + misses / 16, 61)
-      continue
-    }
-
-    end = at + block[at..].common_prefix(block[at - distance..]).size
-    while at > max(done, distance) and block[at - 1] == block[at - 1 - distance] { at -= 1 }
-    while at < end {
-      // The last part mustn't be too short to copy.
-      size = if end - at <= max_match { end - at } else { min(max_match, end - at - min_match) }
-      repeats.push(Repeat { at, size, distance })
-      at += size
-    }
-
-    (done, misses) = (end, 0)
-  }
-
-  repeats
-}
 
 // Returns the number of the range that has each length, counting from `first_length_symbol`.
 const length_indexes: List<u8> = List.filled_by(max_match + 1, size => {

@@ -30,7 +30,7 @@ test "a run of any length is split into copies that are long enough" {
 
 test "a repeat at the limit of the distance, or just beyond it" {
   var rng = random.new(1)
-  (start, gap) = (rng.bytes(40), max_distance - 40 + each(0, 1))
+  (start, gap) = (rng.bytes(40), huffman.max_distance - 40 + each(0, 1))
   expect_round_trip([concat([[9], start, List.filled(gap, u8(0)), start])])
 }
 
