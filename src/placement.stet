@@ -68,7 +68,26 @@ fn Search.better(self, a: Placement?, b: Placement?) -> Placement? {
   if a is some(candidate) and @would_improve(candidate, b) { a } else { b }
 }
 
-fn Search.best_in_block(self, background: Picture, cutout: Cutout, block: Block) -> Placement? {
+// Returns the smallest part of a block that has all of its allowed placements, if there are any.
+fn Search.allowed_part(self, cutout: Cutout, block: Block) -> Block? {
+  rows = parallel.filled_by(block.height, row => {
+    @blocked_in_row(cutout, Point { ..block.first, y: block.first.y + row }, block.width)
+  })
+
+  top = try rows.find_where(row => row.has(false))
+  bottom = try rows.find_last_where(row => row.has(false))
+  var left = block.width - 1, right = 0
+  for row in rows {
+    if row.find(false) is some(first) { left = min(left, first) }
+    if row.find_last(false) is some(last) { right = max(right, last) }
+  }
+
+  first = Point { x: block.first.x + left, y: block.first.y + top }
+  Block { first, width: right + 1 - left, height: bottom + 1 - top }
+}
+
+fn Search.best_in_block(self, background: Picture, cutout: Cutout, whole: Block) -> Placement? {
+  block = try @allowed_part(cutout, whole)
   costs = block_costs(background, cutout, block)
   winners = parallel.filled_by(block.height, row => {
     first = Point { x: block.first.x, y: block.first.y + row }
