@@ -182,6 +182,7 @@ fn report(exit_code: u8, message: Str) -> u8 {
 }
 
 fn main() -> u8 {
+  cores.use_huge_pages()
   options = cli.read<Options>("blend") catch e { return cli.report(e) }
   run(options) catch failure {
     return match failure {

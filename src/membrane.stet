@@ -110,6 +110,7 @@ fn Membrane.take_far(self, edit square: Square, top: Size, size: Size, gap: F32)
 
   square.error += F32(error)
   square.near.truncate(near_count)
+  if size > tile_size { square.near.shrink_to_fit() }
   far.truncate(far_count)
   far
 }

@@ -76,14 +76,9 @@ fn filter_rows(pixel_size: Size, rows: [[u8]]) -> List<u8> {
   lines
 }
 
-// Some rows, as the chunks that go in the file.
-pub data Band { chunks: List<u8>, checksum: Adler }
-
-// `has_alpha` has to be the same for the whole file.
-pub fn encode_band(rows: [Row], has_alpha: Bool) -> Band {
-  require rows.size > 0
-
-  lines = if has_alpha {
+// It takes the rows, so that their memory is free again before they're compressed.
+fn filter_band(take rows: List<Row>, has_alpha: Bool) -> List<u8> {
+  if has_alpha {
     row_size = rows[0].levels.size / 3 * 4
     var bytes = List.filled(row_size * rows.size, u8(0))
     for y, row in rows { interleave_alphas(row, edit bytes.chunk(y, row_size)) }
@@ -91,9 +86,18 @@ pub fn encode_band(rows: [Row], has_alpha: Bool) -> Band {
   } else {
     filter_rows(3, rows.map(row => row.levels[..]))
   }
+}
 
+// Some rows, as the chunks that go in the file.
+pub data Band { chunks: List<u8>, checksum: Adler }
+
+// `has_alpha` has to be the same for the whole file.
+pub fn encode_band(take rows: List<Row>, has_alpha: Bool) -> Band {
+  require rows.size > 0
+
+  lines = filter_band(rows, has_alpha)
   var chunks = List<u8>()
-  chunks.reserve(lines.size + 4096)
+  chunks.reserve(lines.size * 3 / 4)
   for piece in lines.chunks(deflate.max_piece_size) {
     add_chunk(edit chunks, "IDAT", (edit body) => deflate.add_piece(edit body, piece))
   }

@@ -38,6 +38,12 @@ inline fn Runners.step_at(self, place: Size) -> Step {
   Step { first: @firsts[place], second: @seconds[place], rest: @rests[place] }
 }
 
+// Keeps a step, and returns its size in bits.
+inline fn Runners.record(edit self, place: Size, step: Step) -> u32 {
+  (@firsts[place], @seconds[place], @rests[place]) = (step.first, step.second, step.rest)
+  step.bits()
+}
+
 inline fn Runners.advance(
   edit self,
   input: [u8],
@@ -46,9 +52,9 @@ inline fn Runners.advance(
   place: Size,
   at: Size,
 ) -> Int {
-  step = tables.step(book, input, at)
-  (@firsts[place], @seconds[place], @rests[place]) = (step.first, step.second, step.rest)
-  at + step.bits()
+  if tables.step(input, at) is some(step) { return at + @record(place, step) }
+  hint.cold_path()
+  at + @record(place, Step.single(book, input, at))
 }
 
 // Takes `count` steps from each of six places that are `gap` bits apart, and returns their ends.

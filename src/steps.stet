@@ -2,7 +2,6 @@
 //
 // The first lookup finds up to two symbols: literals, or a length that may follow a literal. The
 // second finds that length's distance, or else up to two more literals.
-import hint
 import ./codebook { Code, Codebook, peek }
 import ./huffman { end_of_block, first_length_symbol }
 import ./window { Token }
@@ -59,19 +58,15 @@ pub simd fn Step.single(book: Codebook, input: [u8], at: Size) -> Step {
   }
 }
 
-// Decodes the step at bit number `at`.
-pub inline fn Tables.step(self, book: Codebook, input: [u8], at: Size) -> Step {
+// Decodes the step at bit number `at`, or returns none if it's rare.
+pub inline fn Tables.step(self, input: [u8], at: Size) -> Step? {
   word = peek(input, at)
   first = @first[Int(word & (table_size - 1))]
   rest = word >> (first & 63)
   second = @second[Int((rest & (table_size - 1)) | (first & has_length))]
 
   // A rare first entry leads to a second of zero, so the flags can't add up.
-  if (first +% second) & is_rare != 0 {
-    hint.cold_path()
-    return Step.single(book, input, at)
-  }
-
+  if (first +% second) & is_rare != 0 { return none }
   Step { first, second, rest: u32.wrap(rest) }
 }
 
