@@ -48,6 +48,12 @@ fn paste_span(span: Span, top: Piece, corrections: [i16], edit levels: [u8]) {
 
 // Pastes row `y` of the cutout into a row of the background, from its column `left` on.
 fn paste_row(cutout: Cutout, y: Size, corrections: [i16], left: Size, edit row: Row) {
+  claim row.levels.size == old row.levels.size and row.alphas == old row.alphas
+  claim every i in 0..row.levels.size {
+    row.levels[i] == (old row.levels)[i]
+      or any span in cutout.spans[y] { 3 * (left + span.left) <= i < 3 * (left + span.right + 1) }
+  }
+
   for span in cutout.spans[y] {
     edit levels = row.levels[3 * (left + span.left)..3 * (left + span.right + 1)]
     paste_span(span, cutout.rows[y], corrections, edit levels)
@@ -62,11 +68,14 @@ pub type Blend {
   pub readonly placement: Placement,
   membrane: Membrane,
 }
+  claim every title in @titles { @cutout.avoids(@placement.at, title) }
 
 // The rows from `top` up to `end`.
 pub data Band { top: Size, end: Size } where top < end
 
 fn Blend.at(background: Picture, cutout: Cutout, titles: [Rect], placement: Placement) -> Blend {
+  proved require every title in titles { cutout.avoids(placement.at, title) }
+
   membrane = Membrane.new(cutout, point => {
     under = background.color(placement.at.x + point.pixel.x, placement.at.y + point.pixel.y)
     cutout.seam_color(point).difference_from(under)
@@ -94,8 +103,8 @@ pub fn Blend.bands(self) -> List<Band> {
 // Returns the blended picture's rows in a band.
 pub fn Blend.rows(self, band: Band) -> List<Row> {
   require band.end <= @background.rows.size
-  tested claim result.size == band.end - band.top
-  tested claim every y in band.top..band.end {
+  claim result.size == band.end - band.top
+  claim every y in band.top..band.end {
     every x in 0..@background.width {
       @cutout.covers(@placement.at, x, y)
         or result[y - band.top].color(x) == @background.color(x, y)
@@ -103,7 +112,7 @@ pub fn Blend.rows(self, band: Band) -> List<Row> {
   }
 
   // Whatever the search chose, each protected pixel is as it was.
-  tested claim every title in @titles {
+  claim every title in @titles {
     every y in max(title.top, band.top)..min(title.bottom + 1, band.end) {
       every x in title.left..min(title.right + 1, @background.width) {
         result[y - band.top].color(x) == @background.color(x, y)

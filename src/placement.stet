@@ -32,23 +32,45 @@ spec fn Search.keeps_titles_clear(self, cutout: Cutout, at: Point) -> Bool {
   every title in @titles { cutout.avoids(at, title) }
 }
 
+spec fn Search.allows(self, cutout: Cutout, area: Rect, found: Placement) -> Bool {
+  @keeps_titles_clear(cutout, found.at)
+    and area.left <= found.at.x <= area.right
+    and area.top <= found.at.y <= area.bottom
+}
+
 // Returns which of `count` placements, from `first` rightward, would cover some of a title.
 fn Search.blocked_in_row(self, cutout: Cutout, first: Point, count: Size) -> List<Bool> {
+  require first.x + count <= 1 << 31
+  claim result.size == count
+  claim every i in 0..count {
+    result[i] == not @keeps_titles_clear(cutout, Point { x: first.x + i, y: first.y })
+  }
+
   var blocked = List.filled(count, false)
-  for title in @titles { cutout.mark_overlaps(first, title, edit blocked) }
+  for done, title in @titles {
+    invariant blocked.size == count
+    invariant every i in 0..count {
+      blocked[i] == any k in 0..done {
+        not cutout.avoids(Point { x: first.x + i, y: first.y }, @titles[k])
+      }
+    }
+
+    cutout.mark_overlaps(first, title, edit blocked)
+  }
+
   blocked
 }
 
 // `costs` are for the placements from `first` rightward.
 fn Search.best_in_row(self, cutout: Cutout, first: Point, costs: [Int]) -> Placement? {
-  tested claim if result is some(found) {
+  claim if result is some(found) {
     @keeps_titles_clear(cutout, found.at)
       and found.at.y == first.y
       and first.x <= found.at.x < first.x + costs.size
   }
 
   // No allowed placement in the row is missed, or costs less.
-  tested claim every i in 0..costs.size {
+  claim every i in 0..costs.size {
     if @keeps_titles_clear(cutout, Point { x: first.x + i, y: first.y }) {
       result is some(found) and found.cost <= costs[i]
     }
@@ -65,11 +87,20 @@ fn Search.best_in_row(self, cutout: Cutout, first: Point, costs: [Int]) -> Place
 }
 
 fn Search.better(self, a: Placement?, b: Placement?) -> Placement? {
+  claim result == a or result == b
+
   if a is some(candidate) and @would_improve(candidate, b) { a } else { b }
 }
 
 // Returns the smallest part of a block that has all of its allowed placements, if there are any.
 fn Search.allowed_part(self, cutout: Cutout, block: Block) -> Block? {
+  claim if result is some(part) {
+    block.first.x <= part.first.x
+      and part.first.x + part.width <= block.first.x + block.width
+      and block.first.y <= part.first.y
+      and part.first.y + part.height <= block.first.y + block.height
+  }
+
   rows = parallel.filled_by(block.height, row => {
     @blocked_in_row(cutout, Point { ..block.first, y: block.first.y + row }, block.width)
   })
@@ -87,6 +118,12 @@ fn Search.allowed_part(self, cutout: Cutout, block: Block) -> Block? {
 }
 
 fn Search.best_in_block(self, background: Picture, cutout: Cutout, whole: Block) -> Placement? {
+  claim if result is some(found) {
+    @keeps_titles_clear(cutout, found.at)
+      and whole.first.x <= found.at.x < whole.first.x + whole.width
+      and whole.first.y <= found.at.y < whole.first.y + whole.height
+  }
+
   block = try @allowed_part(cutout, whole)
   costs = block_costs(background, cutout, block)
   winners = parallel.filled_by(block.height, row => {
@@ -99,16 +136,34 @@ fn Search.best_in_block(self, background: Picture, cutout: Cutout, whole: Block)
   best
 }
 
+// `band` is a rectangle of placements, no higher than a block.
+fn Search.best_in_band(self, background: Picture, cutout: Cutout, band: Rect) -> Placement? {
+  require band.bottom - band.top < block_size
+  claim if result is some(found) { @allows(cutout, band, found) }
+
+  height = band.bottom + 1 - band.top
+  var best: Placement? = none
+  for x in band.left..=band.right by block_size {
+    invariant if best is some(found) { @allows(cutout, band, found) }
+
+    width = min(band.right + 1 - x, block_size)
+    block = Block { first: Point { x, y: band.top }, width, height }
+    best = @better(@best_in_block(background, cutout, block), best)
+  }
+
+  best
+}
+
 pub fn Search.best(self, background: Picture, cutout: Cutout) -> Placement {
-  tested claim if succeeds {
+  claim if succeeds {
     every title in @titles { cutout.avoids(result.at, title) }
   }
 
-  tested claim if succeeds {
+  claim if succeeds {
     (result.at.x - @wanted.x).abs() <= @radius and (result.at.y - @wanted.y).abs() <= @radius
   }
 
-  tested claim if succeeds {
+  claim if succeeds {
     result.at.x + cutout.width <= background.width
       and result.at.y + cutout.height() <= background.height()
   }
@@ -121,14 +176,8 @@ pub fn Search.best(self, background: Picture, cutout: Cutout) -> Placement {
 
   winners = parallel.filled_by((bottom - top) / block_size + 1, band => {
     y = top + band * block_size
-    height = min(bottom + 1 - y, block_size)
-    var winner: Placement? = none
-    for x in left..=right by block_size {
-      block = Block { first: Point { x, y }, width: min(right + 1 - x, block_size), height }
-      winner = @better(@best_in_block(background, cutout, block), winner)
-    }
-
-    winner
+    area = Rect { left, top: y, right, bottom: min(y + block_size - 1, bottom) }
+    @best_in_band(background, cutout, area)
   })
 
   var best: Placement? = none
