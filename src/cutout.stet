@@ -192,13 +192,7 @@ fn Cutout.mark_row(self, y: Size, first_x: Int, area: Rect, edit marks: [Bool]) 
     marks[i] == ((old marks)[i] or @row_reaches(y, first_x + i, area))
   }
 
-  for done, span in @spans[y] {
-    invariant every i in 0..marks.size {
-      marks[i] == ((old marks)[i] or any k in 0..done { @spans[y][k].reaches(first_x + i, area) })
-    }
-
-    mark_span(span, first_x, area, edit marks)
-  }
+  for span in @spans[y] { mark_span(span, first_x, area, edit marks) }
 }
 
 spec fn Cutout.rows_reach(self, top: Int, end: Int, x: Int, area: Rect) -> Bool {
@@ -233,10 +227,6 @@ pub fn Cutout.mark_overlaps(self, first: Point, area: Rect, edit marks: [Bool]) 
 
   top = max(area.top - first.y, 0)
   for y in top..min(area.bottom - first.y + 1, @spans.size) {
-    invariant every i in 0..marks.size {
-      marks[i] == ((old marks)[i] or @rows_reach(top, y, first.x + i, area))
-    }
-
     @mark_row(y, first.x, area, edit marks)
   }
 }

@@ -153,5 +153,5 @@ proof fn reaches_the_line(a: Segment, b: Segment, along_a: Int, along_b: Int, pa
   first = run * (b.from.y - a.from.y) - rise * (b.from.x - a.from.x)
   last = run * (b.to.y - a.from.y) - rise * (b.to.x - a.from.x)
   prove first * (parts - along_b) + last * along_b == 0  // So they can't have the same sign.
-  stays_between(first, last, along_b, parts)
+  stays_between(first, last, along_b, parts)             // A mix of two numbers lies between them.
 }

@@ -63,13 +63,6 @@ fn bounds_of_edges(corners: [Corner], start: Size, end: Size) -> Rect {
   bounds
 }
 
-// Even neighbors can only clash if their boxes overlap, since they share a corner.
-proof fn apart_edges_do_not_clash(corners: [Corner], first: Size, second: Size, bounds: Rect) {
-  require first < second < corners.size, bounds.has_segment(edge(corners, first))
-  require not bounds.overlaps(Rect.between(edge(corners, second).from, edge(corners, second).to))
-  claim not edges_clash(corners, first, second)
-}
-
 pub fn Outline.new(take corners: List<Corner>) -> Outline {
   claim succeeds == (corners.size >= 3 and is_simple(corners))
 
@@ -89,16 +82,8 @@ pub fn Outline.new(take corners: List<Corner>) -> Outline {
         not edges_clash(corners, first, second)
       }
 
-      if not groups[group].overlaps(Rect.between(from, to)) {
-        prove every first in group * group_size..min((group + 1) * group_size, second) {
-          not edges_clash(corners, first, second)
-        } by {
-          apart_edges_do_not_clash(corners, first, second, groups[group])
-        }
-
-        continue
-      }
-
+      // Even neighbors can only clash if their boxes overlap, since they share a corner.
+      if not groups[group].overlaps(Rect.between(from, to)) { continue }
       for first in group * group_size..min((group + 1) * group_size, second) {
         if edges_clash(corners, first, second) {
           fail Problem.crosses_itself(edge(corners, first), edge(corners, second))

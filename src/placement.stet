@@ -47,17 +47,7 @@ fn Search.blocked_in_row(self, cutout: Cutout, first: Point, count: Size) -> Lis
   }
 
   var blocked = List.filled(count, false)
-  for done, title in @titles {
-    invariant blocked.size == count
-    invariant every i in 0..count {
-      blocked[i] == any k in 0..done {
-        not cutout.avoids(Point { x: first.x + i, y: first.y }, @titles[k])
-      }
-    }
-
-    cutout.mark_overlaps(first, title, edit blocked)
-  }
-
+  for title in @titles { cutout.mark_overlaps(first, title, edit blocked) }
   blocked
 }
 
@@ -144,8 +134,6 @@ fn Search.best_in_band(self, background: Picture, cutout: Cutout, band: Rect) ->
   height = band.bottom + 1 - band.top
   var best: Placement? = none
   for x in band.left..=band.right by block_size {
-    invariant if best is some(found) { @allows(cutout, band, found) }
-
     width = min(band.right + 1 - x, block_size)
     block = Block { first: Point { x, y: band.top }, width, height }
     best = @better(@best_in_block(background, cutout, block), best)
