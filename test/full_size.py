@@ -1,5 +1,5 @@
 #!/usr/bin/env python3
-"""Runs the built program, $PROGRAM, on full-size thumbnails.
+"""Runs the built program, $PROGRAM, on full-size thumbnails, up to 4K.
 
 The PNGs are written and read here with Python's zlib, and a sample of pixels is compared with the
 textbook formula, so nothing is shared with the program.
@@ -81,11 +81,17 @@ def angles(points, x, y):
     return found
 
 
-def check(name, background, source, corners, at, title):
+def check(name, background, source, corners, at, title, radius=16, crisp=()):
+    """Blends background.png and source.png, checks out.png and returns its rows.
+
+    `crisp` has the numbers of the edges that are crisp.
+    """
+    frame_width, frame_height = len(background[0]) // 3, len(background)
     with open("outline.txt", "w") as file:
-        file.writelines(f"{x} {y}\n" for x, y in corners)
+        for i, (x, y) in enumerate(corners):
+            file.write(f"{x} {y} crisp\n" if i in crisp else f"{x} {y}\n")
     command = [os.environ["PROGRAM"], "background.png", "source.png", "outline.txt", "-o", "out.png"]
-    command += ["--at", "%d,%d" % at, "--title", "%d,%d,%d,%d" % title]
+    command += ["--at", "%d,%d" % at, "--title", "%d,%d,%d,%d" % title, "--radius", str(radius)]
     start = time.monotonic()
     printed = subprocess.run(command, check=True, stdout=subprocess.PIPE, text=True).stdout
     print(f"{name}: {time.monotonic() - start:.2f} s, {printed}", end="")
@@ -98,22 +104,26 @@ def check(name, background, source, corners, at, title):
     placed_x, placed_y = map(int, printed.split()[2].split(",")[:2])
     right, down = placed_x - min(x for x, _ in corners), placed_y - min(y for _, y in corners)
     border, differences = [], []
-    for (ax, ay), (bx, by) in pairs(corners):
+    for i, ((ax, ay), (bx, by)) in enumerate(pairs(corners)):
         steps = max(abs(bx - ax), abs(by - ay))
         for step in range(steps):
             border.append((ax + (bx - ax) * step / steps, ay + (by - ay) * step / steps))
             x, y = (math.floor(n + 0.5) for n in border[-1])
             under = pixel(background, x + right, y + down)
-            differences.append([b - s for b, s in zip(under, pixel(source, x, y))])
+            is_crisp = i in crisp or (step == 0 and i - 1 in crisp)
+            differences.append([0 if is_crisp else b - s for b, s in zip(under, pixel(source, x, y))])
 
     # Half of the sample is right beside the border, where the weights are hardest to compute.
-    sample = [(rng.randrange(1280) - right, rng.randrange(720) - down) for _ in range(200)]
+    sample = [(rng.randrange(frame_width) - right, rng.randrange(frame_height) - down) for _ in range(200)]
     sample += [(round(x) + rng.randint(-1, 1), round(y)) for x, y in rng.sample(border, 200)]
     inside = 0
     for x, y in sample:
-        if not (0 <= x + right < 1280 and 0 <= y + down < 720):
+        if not (0 <= x + right < frame_width and 0 <= y + down < frame_height):
             continue
         actual, turns = pixel(result, x + right, y + down), angles(corners, x, y)
+        if turns is None and any(angles([corners[i], corners[i + 1]], x, y) is None for i in crisp):
+            assert actual == pixel(source, x, y), (name, x, y)
+            continue
         if turns is None or abs(sum(turns)) < 1:
             assert actual == pixel(background, x + right, y + down), (name, x, y)
             continue
@@ -126,9 +136,10 @@ def check(name, background, source, corners, at, title):
             expected = min(max(round(pixel(source, x, y)[c] + correction), 0), 255)
             assert abs(actual[c] - expected) <= 1, (name, x, y, actual[c], expected)
     assert inside >= 50
+    return result
 
 
-def main():
+def check_noise():
     background, source = ([rng.randbytes(3 * 1280) for _ in range(720)] for _ in range(2))
     write_png("background.png", background)
     write_png("source.png", source)
@@ -151,4 +162,32 @@ def main():
         assert printed.startswith(file.read())
 
 
-main()
+def grainy(width, height, level):
+    """Rows of grain, which get lighter toward the bottom."""
+    grain = [round(rng.gauss(0, 4)) for _ in range(256)]
+    tables = (bytes(level + y // 20 + offset for offset in grain) for y in range(height))
+    return [rng.randbytes(3 * width).translate(table) for table in tables]
+
+
+def around_4k_center(reaches):
+    turns = (math.tau * i / len(reaches) for i in range(len(reaches)))
+    return [(round(1920 + 1.5 * r * math.cos(t)), round(1080 + r * math.sin(t))) for r, t in zip(reaches, turns)]
+
+
+def check_4k():
+    background, source = grainy(3840, 2160, 30), grainy(3840, 2160, 110)
+    write_png("background.png", background)
+    write_png("source.png", source)
+
+    lasso = around_4k_center([800 + 50 * math.sin(17 * math.tau * i / 1500) for i in range(1500)])
+    title = (100, 100, 1000, 400)
+    blended = check("a 4K lasso", background, source, lasso, (650, 230), title, 64, range(200, 400))
+
+    # That result is the next background, so a large file with filtered rows is read too.
+    os.replace("out.png", "background.png")
+    explosion = around_4k_center([990, 500] * 40)
+    check("a 4K explosion", blended, source, explosion, (435, 90), (100, 100, 780, 300), 64, range(10, 16))
+
+
+check_noise()
+check_4k()
