@@ -86,6 +86,12 @@ fn Blend.at(background: Picture, cutout: Cutout, titles: [Rect], placement: Plac
 
 // Puts the cutout at the best placement that the search finds.
 pub fn Blend.new(background: Picture, cutout: Cutout, search: Search) -> Blend {
+  claim if succeeds { result.titles == search.titles }
+  claim if succeeds {
+    (result.placement.at.x - search.wanted.x).abs() <= search.radius
+      and (result.placement.at.y - search.wanted.y).abs() <= search.radius
+  }
+
   Blend.at(background, cutout, search.titles, search.best(background, cutout))
 }
 

@@ -44,7 +44,10 @@ pub fn Row.part(self, left: Size, end: Size) -> Row {
 }
 
 pub data Picture { width: Length, rows: List<Row> }
-  where 1 <= rows.size < 1 << 31, every row in rows { row.levels.size == 3 * width }
+  where 1 <= rows.size < 1 << 31,
+    every row in rows {
+      row.levels.size == 3 * width and (row.alphas.size == 0 or row.alphas.size == width)
+    }
 
 // Returns the picture whose pixel at x, y is `color_at(x, y)`.
 pub fn Picture.filled_by(
