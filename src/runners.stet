@@ -4,7 +4,6 @@
 // soon falls into step with itself. So where one runner stops, the next has nearly always started a
 // step at that very bit, and from there on its steps are right. A guess that fails only wastes
 // time.
-import hint
 import ./codebook { Codebook, Invalid }
 import ./steps { Step, Tables }
 import ./window { Token, Tokens }
@@ -53,7 +52,6 @@ inline fn Runners.advance(
   at: Size,
 ) -> Int {
   if tables.step(input, at) is some(step) { return at + @record(place, step) }
-  hint.cold_path()
   at + @record(place, Step.single(book, input, at))
 }
 
@@ -68,8 +66,6 @@ simd fn Runners.race(
   count: Size,
 ) -> [Int; runner_count] {
   require count <= max_steps, at < 8, gap <= 64 * max_steps, input.size == reach
-
-  hint.no_inline()
 
   // A loop over the runners wouldn't be unrolled, and would keep their places in memory.
   var a = at, b = at + gap, c = at + 2 * gap, d = at + 3 * gap, e = at + 4 * gap, f = at + 5 * gap

@@ -3,7 +3,6 @@
 // A border point's weight is (tan(a / 2) + tan(b / 2)) / r, where r is its distance from the
 // position, and a and b are the signed angles that the segments on either side of it take up, as
 // seen from there.
-import hint
 import ./cutout { BorderPoint }
 import ./geometry { Point, Rect }
 import ./grid { Lanes, tile_size }
@@ -243,7 +242,6 @@ inline fn Node.seen_from(self, origin_x: F32, origin_y: F32) -> (F32, F32) {
 // An edge has a node in each column or row, so no segment takes up more than 135 degrees, and
 // sin / (1 + cos) gives tan(a / 2) without cancelling.
 pub simd fn weigh_near(stretches: [Stretch], chosen: [Size], corner: Point) -> (Sums, Wide) {
-  hint.no_inline()
   var walk = Walk.new(), limit = zeros(), from_x = zeros(), from_y = zeros(), following = -1
   for index in chosen {
     stretch = stretches[index]
