@@ -25,6 +25,13 @@ pub type Cutout {
 
 pub fn Cutout.height(self) -> Size { @spans.size }
 
+// Whether the source's color at this pixel was kept. Asking for any other panics.
+pub spec fn Cutout.has_color(self, pixel: Point) -> Bool {
+  if pixel.y >= @rows.size { return false }
+  (x, row) = (pixel.x - @rows[pixel.y].left, @rows[pixel.y].pixels)
+  0 <= x < row.levels.size / 3 and (row.is_opaque() or x < row.alphas.size)
+}
+
 pub fn Cutout.color(self, x: Int, y: Int) -> Color { @rows[y].pixels.color(x - @rows[y].left) }
 
 pub type OutsideSource { bounds: Rect }

@@ -63,6 +63,8 @@ pub fn Picture.height(self) -> Length { @rows.size }
 
 pub fn Picture.is_opaque(self) -> Bool { @rows.all(row => row.is_opaque()) }
 
+pub spec fn Picture.has(self, x: Int, y: Int) -> Bool { 0 <= x < @width and 0 <= y < @rows.size }
+
 pub fn Picture.color(self, x: Int, y: Int) -> Color { @rows[y].color(x) }
 
 // The columns from `left` up to `end`.
