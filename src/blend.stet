@@ -1,10 +1,10 @@
 // Pastes a cutout into a background, with its colors corrected to hide the seam. The result is made
 // a band of rows at a time, and is never in memory as a whole.
 import ./cutout { Cutout, Span }
-import ./geometry { Rect }
+import ./geometry { Point, Rect }
 import ./membrane { Membrane, band_height }
 import ./picture { Color, Picture, Piece, Row }
-import ./placement { Placement, Search }
+import ./placement { Placement, Search, cost_at }
 
 // A band of the result has at least this many pixels, if the picture does, so that it compresses
 // well by itself.
@@ -88,8 +88,15 @@ fn Blend.at(background: Picture, cutout: Cutout, titles: [Rect], placement: Plac
 pub fn Blend.new(background: Picture, cutout: Cutout, search: Search) -> Blend {
   claim if succeeds { result.titles == search.titles }
   claim if succeeds {
-    (result.placement.at.x - search.wanted.x).abs() <= search.radius
-      and (result.placement.at.y - search.wanted.y).abs() <= search.radius
+    identical(result.background, background) and identical(result.cutout, cutout)
+  }
+
+  claim if succeeds { search.allows(background, cutout, result.placement.at) }
+  claim every at: Point {
+    if search.allows(background, cutout, at) {
+      succeeds
+        and cost_at(background, cutout, result.placement.at) <= cost_at(background, cutout, at)
+    }
   }
 
   Blend.at(background, cutout, search.titles, search.best(background, cutout))

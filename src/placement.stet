@@ -1,6 +1,6 @@
 // Chooses where the cutout goes: the allowed placement whose border needs the least correction.
 import parallel
-import ./costs { Block, block_costs, block_size }
+import ./costs { Block, block_costs, block_size, cost_around }
 import ./cutout { Cutout }
 import ./geometry { Point, Rect }
 import ./picture { Picture }
@@ -24,6 +24,8 @@ fn Search.rank(self, placement: Placement) -> (Int, Int, Int, Int) {
 }
 
 fn Search.would_improve(self, candidate: Placement, best: Placement?) -> Bool {
+  claim result == not (best is some(current) and @prefers(current, candidate.at, candidate.cost))
+
   current = best else return true
   @rank(candidate) < @rank(current)
 }
@@ -32,10 +34,70 @@ spec fn Search.keeps_titles_clear(self, cutout: Cutout, at: Point) -> Bool {
   every title in @titles { cutout.avoids(at, title) }
 }
 
-spec fn Search.allows(self, cutout: Cutout, area: Rect, found: Placement) -> Bool {
-  @keeps_titles_clear(cutout, found.at)
-    and area.left <= found.at.x <= area.right
-    and area.top <= found.at.y <= area.bottom
+spec fn Search.is_near(self, at: Point) -> Bool {
+  (at.x - @wanted.x).abs() <= @radius and (at.y - @wanted.y).abs() <= @radius
+}
+
+spec fn fits(background: Picture, cutout: Cutout, at: Point) -> Bool {
+  at.x + cutout.width <= background.width and at.y + cutout.spans.size <= background.rows.size
+}
+
+pub spec fn Search.allows(self, background: Picture, cutout: Cutout, at: Point) -> Bool {
+  @is_near(at) and fits(background, cutout, at) and @keeps_titles_clear(cutout, at)
+}
+
+// The correction that the border needs when the cutout's top left is at `at`.
+pub spec fn cost_at(background: Picture, cutout: Cutout, at: Point) -> Int {
+  cost_around(background, cutout, cutout.border, at.x, at.y)
+}
+
+spec fn Search.squared_distance(self, at: Point) -> Int {
+  opaque
+  (at.x - @wanted.x) * (at.x - @wanted.x) + (at.y - @wanted.y) * (at.y - @wanted.y)
+}
+
+// Whether `found` is at least as good as another placement, by the rule in NOTES.md.
+pub spec fn Search.prefers(self, found: Placement, at: Point, cost: Int) -> Bool {
+  if found.cost != cost { return found.cost < cost }
+  if @squared_distance(found.at) != @squared_distance(at) {
+    return @squared_distance(found.at) < @squared_distance(at)
+  }
+
+  if found.at.y != at.y { found.at.y < at.y } else { found.at.x <= at.x }
+}
+
+// The placements from `left, top` up to `end_x, end_y`. There may be none.
+spec data Area { left: Int, top: Int, end_x: Int, end_y: Int }
+
+spec fn Area.has(self, at: Point) -> Bool { @left <= at.x < @end_x and @top <= at.y < @end_y }
+
+spec fn area(left: Int, top: Int, end_x: Int, end_y: Int) -> Area {
+  Area { left, top, end_x, end_y }
+}
+
+spec fn area_of(block: Block) -> Area {
+  area(block.first.x, block.first.y, block.first.x + block.width, block.first.y + block.height)
+}
+
+// Whether `best` is the best placement in the area that keeps the titles clear, or none if none
+// does.
+spec fn Search.is_best_in(
+  self,
+  background: Picture,
+  cutout: Cutout,
+  area: Area,
+  best: Placement?,
+) -> Bool {
+  (if best is some(found) {
+    area.has(found.at)
+      and @keeps_titles_clear(cutout, found.at)
+      and found.cost == cost_at(background, cutout, found.at)
+  })
+    and every at: Point {
+      if area.has(at) and @keeps_titles_clear(cutout, at) {
+        best is some(found) and @prefers(found, at, cost_at(background, cutout, at))
+      }
+    }
 }
 
 // Returns which of `count` placements, from `first` rightward, would cover some of a title.
@@ -57,18 +119,34 @@ fn Search.best_in_row(self, cutout: Cutout, first: Point, costs: [Int]) -> Place
     @keeps_titles_clear(cutout, found.at)
       and found.at.y == first.y
       and first.x <= found.at.x < first.x + costs.size
+      and found.cost == costs[found.at.x - first.x]
   }
 
-  // No allowed placement in the row is missed, or costs less.
-  claim every i in 0..costs.size {
-    if @keeps_titles_clear(cutout, Point { x: first.x + i, y: first.y }) {
-      result is some(found) and found.cost <= costs[i]
+  // No allowed placement in the row is missed, or is better.
+  claim every at: Point {
+    if at.y == first.y
+        and first.x <= at.x < first.x + costs.size
+        and @keeps_titles_clear(cutout, at) {
+      result is some(found) and @prefers(found, at, costs[at.x - first.x])
     }
   }
 
   blocked = @blocked_in_row(cutout, first, costs.size)
   var best: Placement? = none
   for i, cost in costs {
+    invariant if best is some(found) {
+      @keeps_titles_clear(cutout, found.at)
+        and found.at.y == first.y
+        and first.x <= found.at.x < first.x + i
+        and found.cost == costs[found.at.x - first.x]
+    }
+
+    invariant every at: Point {
+      if at.y == first.y and first.x <= at.x < first.x + i and @keeps_titles_clear(cutout, at) {
+        best is some(found) and @prefers(found, at, costs[at.x - first.x])
+      }
+    }
+
     candidate = Placement { at: Point { x: first.x + i, y: first.y }, cost }
     if not blocked[i] and @would_improve(candidate, best) { best = candidate }
   }
@@ -78,8 +156,42 @@ fn Search.best_in_row(self, cutout: Cutout, first: Point, costs: [Int]) -> Place
 
 fn Search.better(self, a: Placement?, b: Placement?) -> Placement? {
   claim result == a or result == b
+  claim if a is some(other) {
+    result is some(found) and @prefers(found, other.at, other.cost)
+  }
+
+  claim if b is some(other) {
+    result is some(found) and @prefers(found, other.at, other.cost)
+  }
 
   if a is some(candidate) and @would_improve(candidate, b) { a } else { b }
+}
+
+// The better of two areas' best placements is the best of both.
+proof fn best_of_both(
+  search: Search,
+  background: Picture,
+  cutout: Cutout,
+  whole: Area,
+  a: Area,
+  b: Area,
+  in_a: Placement?,
+  in_b: Placement?,
+  best: Placement?,
+) {
+  require every at: Point { whole.has(at) == (a.has(at) or b.has(at)) }
+  require search.is_best_in(background, cutout, a, in_a),
+    search.is_best_in(background, cutout, b, in_b)
+  require best == in_a or best == in_b
+  require if in_a is some(other) {
+    best is some(found) and search.prefers(found, other.at, other.cost)
+  }
+
+  require if in_b is some(other) {
+    best is some(found) and search.prefers(found, other.at, other.cost)
+  }
+
+  claim search.is_best_in(background, cutout, whole, best)
 }
 
 // Returns the smallest part of a block that has all of its allowed placements, if there are any.
@@ -91,14 +203,33 @@ fn Search.allowed_part(self, cutout: Cutout, block: Block) -> Block? {
       and part.first.y + part.height <= block.first.y + block.height
   }
 
+  claim every at: Point {
+    if area_of(block).has(at) and @keeps_titles_clear(cutout, at) {
+      result is some(part) and area_of(part).has(at)
+    }
+  }
+
   rows = parallel.filled_by(block.height, row => {
     @blocked_in_row(cutout, Point { ..block.first, y: block.first.y + row }, block.width)
   })
 
+  prove every at: Point {
+    if area_of(block).has(at) and @keeps_titles_clear(cutout, at) {
+      rows[at.y - block.first.y].size == block.width
+        and not rows[at.y - block.first.y][at.x - block.first.x]
+        and rows[at.y - block.first.y].has(false)
+    }
+  }
+
   top = try rows.find_where(row => row.has(false))
   bottom = try rows.find_last_where(row => row.has(false))
   var left = block.width - 1, right = 0
-  for row in rows {
+  for done, row in rows {
+    invariant 0 <= left and right < block.width
+    invariant every y in 0..done {
+      every x in 0..rows[y].size { rows[y][x] or left <= x <= right }
+    }
+
     if row.find(false) is some(first) { left = min(left, first) }
     if row.find_last(false) is some(last) { right = max(right, last) }
   }
@@ -108,11 +239,7 @@ fn Search.allowed_part(self, cutout: Cutout, block: Block) -> Block? {
 }
 
 fn Search.best_in_block(self, background: Picture, cutout: Cutout, whole: Block) -> Placement? {
-  claim if result is some(found) {
-    @keeps_titles_clear(cutout, found.at)
-      and whole.first.x <= found.at.x < whole.first.x + whole.width
-      and whole.first.y <= found.at.y < whole.first.y + whole.height
-  }
+  claim @is_best_in(background, cutout, area_of(whole), result)
 
   block = try @allowed_part(cutout, whole)
   costs = block_costs(background, cutout, block)
@@ -121,39 +248,89 @@ fn Search.best_in_block(self, background: Picture, cutout: Cutout, whole: Block)
     @best_in_row(cutout, first, costs[row * block_size..][..block.width])
   })
 
+  spec all = area_of(block)
   var best: Placement? = none
-  for winner in winners { best = @better(winner, best) }
+  for row, winner in winners {
+    invariant @is_best_in(background, cutout, Area { ..all, end_y: all.top + row }, best)
+
+    spec (before, y) = (best, all.top + row)
+    prove every at: Point {
+      if at.y == y and all.has(at) {
+        costs[row * block_size..][..block.width][at.x - all.left] == cost_at(background, cutout, at)
+      }
+    }
+
+    prove @is_best_in(background, cutout, Area { ..all, top: y, end_y: y + 1 }, winner)
+    best = @better(winner, best)
+    proof best_of_both(
+      self,
+      background,
+      cutout,
+      Area { ..all, end_y: y + 1 },
+      Area { ..all, top: y, end_y: y + 1 },
+      Area { ..all, end_y: y },
+      winner,
+      before,
+      best,
+    )
+  }
+
   best
 }
 
 // `band` is a rectangle of placements, no higher than a block.
 fn Search.best_in_band(self, background: Picture, cutout: Cutout, band: Rect) -> Placement? {
   require band.bottom - band.top < block_size
-  claim if result is some(found) { @allows(cutout, band, found) }
+  claim @is_best_in(
+    background,
+    cutout,
+    area(band.left, band.top, band.right + 1, band.bottom + 1),
+    result,
+  )
 
   height = band.bottom + 1 - band.top
+  spec all = area(band.left, band.top, band.right + 1, band.bottom + 1)
   var best: Placement? = none
   for x in band.left..=band.right by block_size {
+    invariant @is_best_in(background, cutout, Area { ..all, end_x: x }, best)
+
     width = min(band.right + 1 - x, block_size)
     block = Block { first: Point { x, y: band.top }, width, height }
-    best = @better(@best_in_block(background, cutout, block), best)
+    winner = @best_in_block(background, cutout, block)
+    spec before = best
+    best = @better(winner, best)
+    proof best_of_both(
+      self,
+      background,
+      cutout,
+      Area { ..all, end_x: x + width },
+      area_of(block),
+      Area { ..all, end_x: x },
+      winner,
+      before,
+      best,
+    )
   }
 
   best
 }
 
 pub fn Search.best(self, background: Picture, cutout: Cutout) -> Placement {
-  claim if succeeds {
-    every title in @titles { cutout.avoids(result.at, title) }
+  claim if succeeds { @allows(background, cutout, result.at) }
+  claim if succeeds { result.cost == cost_at(background, cutout, result.at) }
+
+  // If any placement is allowed, one is found, and no other needs less correction or wins a tie.
+  claim every at: Point {
+    if @allows(background, cutout, at) {
+      succeeds
+        and result.cost <= cost_at(background, cutout, at)
+        and @prefers(result, at, cost_at(background, cutout, at))
+    }
   }
 
-  claim if succeeds {
-    (result.at.x - @wanted.x).abs() <= @radius and (result.at.y - @wanted.y).abs() <= @radius
-  }
-
-  claim if succeeds {
-    result.at.x + cutout.width <= background.width
-      and result.at.y + cutout.height() <= background.height()
+  // It's only said not to fit if that's so.
+  claim every at: Point {
+    if @is_near(at) and fits(background, cutout, at) { never fails :does_not_fit }
   }
 
   left = max(@wanted.x - @radius, 0)
@@ -164,11 +341,39 @@ pub fn Search.best(self, background: Picture, cutout: Cutout) -> Placement {
 
   winners = parallel.filled_by((bottom - top) / block_size + 1, band => {
     y = top + band * block_size
-    area = Rect { left, top: y, right, bottom: min(y + block_size - 1, bottom) }
-    @best_in_band(background, cutout, area)
+    @best_in_band(background, cutout, Rect {
+      left,
+      top: y,
+      right,
+      bottom: min(y + block_size - 1, bottom),
+    })
   })
 
+  spec all = area(left, top, right + 1, bottom + 1)
   var best: Placement? = none
-  for winner in winners { best = @better(winner, best) }
+  for band, winner in winners {
+    invariant @is_best_in(
+      background,
+      cutout,
+      Area { ..all, end_y: min(top + band * block_size, bottom + 1) },
+      best,
+    )
+
+    spec (before, y) = (best, top + band * block_size)
+    spec end_y = min(y + block_size, bottom + 1)
+    best = @better(winner, best)
+    proof best_of_both(
+      self,
+      background,
+      cutout,
+      Area { ..all, end_y },
+      Area { ..all, top: y, end_y },
+      Area { ..all, end_y: y },
+      winner,
+      before,
+      best,
+    )
+  }
+
   best else fail Problem.covers_title
 }
