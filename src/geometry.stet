@@ -1,4 +1,5 @@
 // Points, rectangles and line segments on the pixel grid, in exact integer arithmetic.
+part proofs/geometry
 
 // A column or a row, counted from the top left. PNG allows up to 2^31 - 1 of each.
 pub type Coordinate = Int where 0 <= it < 1 << 31
@@ -108,50 +109,34 @@ pub fn Segment.is_retraced_by(self, next: Point) -> Bool {
     and (@from.x - @to.x) * (next.x - @to.x) + (@from.y - @to.y) * (next.y - @to.y) >= 0
 }
 
-// Whether the point that's `along_a / parts` of the way along one segment is also `along_b / parts`
-// of the way along the other.
-spec fn share_a_point(a: Segment, b: Segment, along_a: Int, along_b: Int, parts: Int) -> Bool {
-  (rest_a, rest_b) = (parts - along_a, parts - along_b)
-  parts > 0
-    and 0 <= along_a <= parts
-    and 0 <= along_b <= parts
-    and a.from.x * rest_a + a.to.x * along_a == b.from.x * rest_b + b.to.x * along_b
-    and a.from.y * rest_a + a.to.y * along_a == b.from.y * rest_b + b.to.y * along_b
+// Twice the signed area between the segment and the point x, y. It's zero on the segment's line.
+pub spec fn Segment.cross(self, x: Int, y: Int) -> Int {
+  (@to.x - @from.x) * (y - @from.y) - (@to.y - @from.y) * (x - @from.x)
 }
 
-// No crossing is missed, wherever it falls between pixels.
-pub proof fn a_shared_point_is_found(
-  a: Segment,
-  b: Segment,
-  along_a: Int,
-  along_b: Int,
-  parts: Int,
-) {
-  require share_a_point(a, b, along_a, along_b, parts)
-  claim a.meets(b)
+// The point that's `along_a / parts` of the way along one segment, and the one that's
+// `along_b / parts` of the way along another. These numbers can be any size.
+spec data Meeting { along_a: Int, along_b: Int, parts: Int }
 
-  // Each segment reaches the other's line, and the point is in both of their boxes.
-  reaches_the_line(a, b, along_a, along_b, parts)
-  reaches_the_line(b, a, along_b, along_a, parts)
-  stays_between(a.from.x, a.to.x, along_a, parts)
-  stays_between(a.from.y, a.to.y, along_a, parts)
-  stays_between(b.from.x, b.to.x, along_b, parts)
-  stays_between(b.from.y, b.to.y, along_b, parts)
+// Whether those are the same point.
+spec fn Meeting.is_shared_by(self, a: Segment, b: Segment) -> Bool {
+  (rest_a, rest_b) = (@parts - @along_a, @parts - @along_b)
+  @parts > 0
+    and 0 <= @along_a <= @parts
+    and 0 <= @along_b <= @parts
+    and a.from.x * rest_a + a.to.x * @along_a == b.from.x * rest_b + b.to.x * @along_b
+    and a.from.y * rest_a + a.to.y * @along_a == b.from.y * rest_b + b.to.y * @along_b
 }
 
-proof fn stays_between(from: Int, to: Int, along: Int, parts: Int) {
-  require 0 <= along <= parts
-  claim min(from, to) * parts <= from * (parts - along) + to * along <= max(from, to) * parts
+spec fn Meeting.is_the_joint(self) -> Bool { @along_a == @parts and @along_b == 0 }
+
+pub spec fn Segment.shares_a_point(self, other: Segment) -> Bool {
+  opaque
+  any at: Meeting { at.is_shared_by(self, other) }
 }
 
-// The shared point is on a's line, so a mix of how far b's ends are from that line is zero.
-proof fn reaches_the_line(a: Segment, b: Segment, along_a: Int, along_b: Int, parts: Int) {
-  require share_a_point(a, b, along_a, along_b, parts)
-  claim not a.has_on_one_side(b)
-
-  (run, rise) = (a.to.x - a.from.x, a.to.y - a.from.y)
-  first = run * (b.from.y - a.from.y) - rise * (b.from.x - a.from.x)
-  last = run * (b.to.y - a.from.y) - rise * (b.to.x - a.from.x)
-  prove first * (parts - along_b) + last * along_b == 0  // So they can't have the same sign.
-  stays_between(first, last, along_b, parts)             // A mix of two numbers lies between them.
+// Whether a path along this segment, and then along the next, is ever at the same point twice.
+pub spec fn Segment.shares_more_than_the_joint(self, next: Segment) -> Bool {
+  opaque
+  any at: Meeting { at.is_shared_by(self, next) and not at.is_the_joint() }
 }

@@ -32,18 +32,55 @@ fn edge(corners: [Corner], index: Size) -> Segment {
 // Whether two edges share any point other than a corner that joins them.
 fn edges_clash(corners: [Corner], first: Size, second: Size) -> Bool {
   require first < second < corners.size
+  claim result == edges_touch(corners, first, second)
 
   a = edge(corners, first)
   b = edge(corners, second)
+  proof geometry.meeting_is_sharing(a, b)
+  proof if a.to == b.from { geometry.retracing_is_overlapping(a, b) }
+  proof if b.to == a.from { geometry.retracing_is_overlapping(b, a) }
   if second == first + 1 { return a.is_retraced_by(b.to) }
   if first == 0 and second == corners.size - 1 { return b.is_retraced_by(a.to) }
   a.meets(b)
 }
 
+// The edge from a corner to the next, for claims.
+pub spec fn edge_from(corners: [Corner], index: Int) -> Segment {
+  if not (0 <= index < corners.size) {
+    return Segment { from: Point { x: 0, y: 0 }, to: Point { x: 0, y: 0 } }
+  }
+
+  Segment {
+    from: corners[index].point,
+    to: corners[if index == corners.size - 1 { 0 } else { index + 1 }].point,
+  }
+}
+
+// Whether the walk around the outline is at the same point on both edges, other than by going from
+// one straight on to the other.
+spec fn edges_touch(corners: [Corner], first: Int, second: Int) -> Bool {
+  (a, b) = (edge_from(corners, first), edge_from(corners, second))
+  if second == first + 1 { return a.shares_more_than_the_joint(b) }
+  if first == 0 and second == corners.size - 1 { return b.shares_more_than_the_joint(a) }
+  a.shares_a_point(b)
+}
+
+// This goes by the points that edges share, and by none of the code's tests.
 spec fn is_simple(corners: [Corner]) -> Bool {
   every second in 0..corners.size {
-    every first in 0..second { not edges_clash(corners, first, second) }
+    every first in 0..second { not edges_touch(corners, first, second) }
   }
+}
+
+// Even neighbors can only touch if their boxes overlap, since they share a corner.
+proof fn far_edges_do_not_touch(corners: [Corner], first: Int, second: Int, group: Rect) {
+  require 0 <= first < second < corners.size, group.has_segment(edge_from(corners, first))
+  require not group.overlaps(
+    Rect.between(edge_from(corners, second).from, edge_from(corners, second).to)
+  )
+  claim not edges_touch(corners, first, second)
+
+  geometry.meeting_is_sharing(edge_from(corners, first), edge_from(corners, second))
 }
 
 // Edges are first compared in groups of this many, most of which are nowhere near each other.
@@ -52,7 +89,7 @@ const group_size = 32
 // Returns a rectangle that has the edges from `start` up to `end`.
 fn bounds_of_edges(corners: [Corner], start: Size, end: Size) -> Rect {
   require start < end <= corners.size
-  claim every index in start..end { result.has_segment(edge(corners, index)) }
+  claim every index in start..end { result.has_segment(edge_from(corners, index)) }
 
   var bounds = Rect.between(corners[start].point, corners[start].point)
   for index in start..end {
@@ -65,6 +102,8 @@ fn bounds_of_edges(corners: [Corner], start: Size, end: Size) -> Rect {
 
 pub fn Outline.new(take corners: List<Corner>) -> Outline {
   claim succeeds == (corners.size >= 3 and is_simple(corners))
+  claim if succeeds { result.corners == corners }
+  claim if corners.size >= 3 and not is_simple(corners) { fails :crosses_itself(_, _) }
 
   if corners.size < 3 { fail Problem.too_few_corners }
   groups = List.filled_by(corners.size.ceil_div(group_size), group => {
@@ -73,17 +112,25 @@ pub fn Outline.new(take corners: List<Corner>) -> Outline {
 
   for second in 0..corners.size {
     invariant every later in 0..second {
-      every first in 0..later { not edges_clash(corners, first, later) }
+      every first in 0..later { not edges_touch(corners, first, later) }
     }
 
     Segment { from, to } = edge(corners, second)
     for group in 0..second.ceil_div(group_size) {
       invariant every first in 0..min(group * group_size, second) {
-        not edges_clash(corners, first, second)
+        not edges_touch(corners, first, second)
       }
 
-      // Even neighbors can only clash if their boxes overlap, since they share a corner.
-      if not groups[group].overlaps(Rect.between(from, to)) { continue }
+      if not groups[group].overlaps(Rect.between(from, to)) {
+        prove every first in group * group_size..min((group + 1) * group_size, second) {
+          not edges_touch(corners, first, second)
+        } by {
+          far_edges_do_not_touch(corners, first, second, groups[group])
+        }
+
+        continue
+      }
+
       for first in group * group_size..min((group + 1) * group_size, second) {
         if edges_clash(corners, first, second) {
           fail Problem.crosses_itself(edge(corners, first), edge(corners, second))
