@@ -1,10 +1,11 @@
 // Pastes a cutout into a background, with its colors corrected to hide the seam. The result is made
 // a band of rows at a time, and is never in memory as a whole.
 import ./cutout { Cutout, Span }
-import ./geometry { Point, Rect }
+import ./geometry { Coordinate, Point, Rect }
 import ./membrane { Membrane, band_height }
-import ./picture { Color, Picture, Piece, Row }
+import ./picture { Color, Excerpt, Picture, Piece, Row }
 import ./placement { Placement, Search, cost_at }
+import ./outline
 
 // A band of the result has at least this many pixels, if the picture does, so that it compresses
 // well by itself.
@@ -73,6 +74,15 @@ pub type Blend {
 // The rows from `top` up to `end`.
 pub data Band { top: Size, end: Size } where top < end
 
+// Whether the bands have each of the first `height` rows once, and in order.
+spec fn divides_rows(bands: [Band], height: Int) -> Bool {
+  if bands.size == 0 { return height == 0 }
+  bands[0].top == 0
+    and bands[bands.size - 1].end == height
+    and (every i in 1..bands.size { bands[i].top == bands[i - 1].end })
+    and every band in bands { band.end <= height }
+}
+
 fn Blend.at(background: Picture, cutout: Cutout, titles: [Rect], placement: Placement) -> Blend {
   proved require every title in titles { cutout.avoids(placement.at, title) }
 
@@ -104,9 +114,13 @@ pub fn Blend.new(background: Picture, cutout: Cutout, search: Search) -> Blend {
 
 // Divides the picture's rows into bands that line up with the membrane's, so no work is repeated.
 pub fn Blend.bands(self) -> List<Band> {
+  claim divides_rows(result, @background.rows.size)
+
   height = min_band_pixels.ceil_div(@background.width).round_up(band_height)
   var bands = List<Band>()
   for top in -(-@placement.at.y).floor_mod(height)..@background.height() by height {
+    invariant divides_rows(bands, min(max(top, 0), @background.rows.size))
+
     bands.push(Band { top: max(top, 0), end: min(top + height, @background.height()) })
   }
 
@@ -117,6 +131,11 @@ pub fn Blend.bands(self) -> List<Band> {
 pub fn Blend.rows(self, band: Band) -> List<Row> {
   require band.end <= @background.rows.size
   claim result.size == band.end - band.top
+  claim every y in band.top..band.end {
+    (row, under) = (result[y - band.top], @background.rows[y])
+    row.levels.size == under.levels.size and row.alphas == under.alphas
+  }
+
   claim every y in band.top..band.end {
     every x in 0..@background.width {
       @cutout.covers(@placement.at, x, y)
@@ -145,4 +164,75 @@ pub fn Blend.rows(self, band: Band) -> List<Row> {
   }
 
   rows
+}
+
+// Returns the whole picture: each band's rows, in turn. The command writes those same rows without
+// ever holding them all, so this is for claims and tests.
+pub fn Blend.picture(self) -> Picture {
+  claim result.width == @background.width and result.rows.size == @background.rows.size
+  claim every y in 0..result.rows.size { @keeps_background(y, result.rows[y]) }
+
+  var rows = List<Row>()
+  bands = @bands()
+  for i, band in bands {
+    invariant rows.size == if i == 0 { 0 } else { bands[i - 1].end }
+    invariant rows.size <= @background.rows.size
+      and every y in 0..rows.size { @keeps_background(y, rows[y]) }
+
+    rows.append(@rows(band))
+  }
+
+  Picture { width: @background.width, rows }
+}
+
+spec fn Blend.keeps_background(self, y: Int, row: Row) -> Bool {
+  0 <= y < @background.rows.size
+    and row.levels.size == @background.rows[y].levels.size
+    and row.alphas == @background.rows[y].alphas
+    and every x in 0..@background.width {
+      @cutout.covers(@placement.at, x, y) or row.color(x) == @background.color(x, y)
+    }
+}
+
+// The rules on pixels, from the artist's outline to the whole picture.
+pub proof fn only_the_enclosed_pixels_change(
+  background: Picture,
+  source: Excerpt,
+  outline: outline.Outline,
+  search: Search,
+) {
+  claim if Cutout.new(source, outline) returns cutout {
+    if Blend.new(background, cutout, search) returns blend {
+      if blend.picture() returns blended {
+        at = blend.placement.at
+        every y in 0..background.rows.size {
+          every x in 0..background.width {
+            is_unchanged = blended.color(x, y) == background.color(x, y)
+            is_enclosed = outline.encloses_when_at(at, x, y)
+            (is_enclosed or is_unchanged) and every title in search.titles {
+              if title.has(Point { x, y }) { not is_enclosed }
+            }
+          }
+        }
+      }
+    }
+  }
+}
+
+// None of what the outline encloses hangs off the background.
+pub proof fn the_outline_is_on_the_background(
+  background: Picture,
+  source: Excerpt,
+  outline: outline.Outline,
+  search: Search,
+) {
+  claim if Cutout.new(source, outline) returns cutout {
+    if search.best(background, cutout) returns chosen {
+      every x: Coordinate {
+        every y: Coordinate {
+          if outline.encloses_when_at(chosen.at, x, y) { background.has(x, y) }
+        }
+      }
+    }
+  }
 }

@@ -8,8 +8,7 @@ const origin = Point { x: 0, y: 0 }
 
 // Returns the whole picture, with the cutout's top left at `at`.
 fn blend(background: Picture, cutout: Cutout, at: Point) -> Picture {
-  blended = Blend.new(background, cutout, Search { wanted: at, radius: 0 })
-  Picture { width: background.width, rows: blended.bands().flat_map(band => blended.rows(band)) }
+  Blend.new(background, cutout, Search { wanted: at, radius: 0 }).picture()
 }
 
 fn expect_plain_result(background: Picture, source: Picture, shape: Outline, at: Point) {
