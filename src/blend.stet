@@ -3,9 +3,9 @@
 import ./cutout { Cutout, Span }
 import ./geometry { Coordinate, Point, Rect }
 import ./membrane { Membrane, band_height }
+import ./outline { Outline }
 import ./picture { Color, Excerpt, Picture, Piece, Row }
 import ./placement { Placement, Search, cost_at }
-import ./outline
 
 // A band of the result has at least this many pixels, if the picture does, so that it compresses
 // well by itself.
@@ -198,7 +198,7 @@ spec fn Blend.keeps_background(self, y: Int, row: Row) -> Bool {
 pub proof fn only_the_enclosed_pixels_change(
   background: Picture,
   source: Excerpt,
-  outline: outline.Outline,
+  outline: Outline,
   search: Search,
 ) {
   claim if Cutout.new(source, outline) returns cutout {
@@ -223,7 +223,7 @@ pub proof fn only_the_enclosed_pixels_change(
 pub proof fn the_outline_is_on_the_background(
   background: Picture,
   source: Excerpt,
-  outline: outline.Outline,
+  outline: Outline,
   search: Search,
 ) {
   claim if Cutout.new(source, outline) returns cutout {

@@ -14,6 +14,9 @@ import ./picture { Picture }
 import ./placement { Placement, Search }
 import ./png { Png }
 
+// Only `save` writes a file, and only to a path that has been found not to be one of the inputs.
+claim never uses files except [files.read, save]
+
 // Blends a cutout from SOURCE into BACKGROUND, so that the seam doesn't show.
 data Options {
   background: cli.File,  // the PNG to paste into
@@ -103,6 +106,10 @@ fn read_inputs(source: Path, shape: Outline, background: Path) -> (Cutout, Png) 
 }
 
 fn check_output_is_no_input(out: Path, inputs: [Path]) {
+  claim if succeeds {
+    every input in inputs { io.is_same_file(out, input) returned false }
+  }
+
   for input in inputs {
     is_input = io.is_same_file(out, input) catch e { fail Failure.unreadable("{e}") }
     if is_input { fail Failure.refused("--out would overwrite {input}") }
@@ -162,6 +169,16 @@ fn save(out: Path, background: Png, blend: Blend) {
 }
 
 fn run(options: Options) {
+  claim before save(path, _, _) {
+    every input in [options.background, options.source, options.outline] {
+      io.is_same_file(path, input.path()) returned false
+    }
+  }
+
+  // A run that's refused writes nothing, and one that succeeds has saved its result.
+  claim if fails :refused(_) | :unreadable(_) { save never called }
+  claim if succeeds { save returned _ }
+
   (background_path, source_path) = (options.background.path(), options.source.path())
   (outline_path, out) = (options.outline.path(), options.out.path())
   check_output_is_no_input(out, [background_path, source_path, outline_path])
