@@ -132,13 +132,34 @@ fn summary(cutout: Cutout, chosen: Placement) -> Text {
 // The disk is set to work after every so many bytes, so that little is left for the last sync.
 const bytes_per_sync = 1 << 22
 
-type Output { file: Writer, checksum: Adler = Adler.new() }
+// `added` has the bands that have gone into the file.
+type Output {
+  file: Writer,
+  checksum: Adler = Adler.new(),
+  added: ProofOnly<List<png.Band>> = proof_only([]),
+}
 
 fn Output.add(edit self, band: png.Band) {
   syncs = @file.position() / bytes_per_sync
   @file.add(band.chunks)
+  @added = proof_only(@added + [band])
   @checksum = @checksum.then(band.checksum)
   if @file.position() / bytes_per_sync > syncs { @file.sync() }
+}
+
+// Whether these are all of the blend's bands, in order.
+spec fn are_bands_of(encoded: [png.Band], blend: Blend) -> Bool {
+  encoded.size == blend.bands().size
+    and every i, band in blend.bands() { encoded[i].rows == blend.rows(band) }
+}
+
+// Ends the file, which has to have the whole picture.
+fn Output.finish(take self, _blend: Blend) -> Writer {
+  proved require are_bands_of(@added, _blend)
+
+  var file = take @file
+  file.add(png.closing(@checksum))
+  file
 }
 
 // Blends and compresses the bands on all cores, and writes each as soon as its turn comes.
@@ -146,7 +167,7 @@ fn save_by_bands(out: Path, background: Png, blend: Blend) {
   has_alpha = not background.picture.is_opaque()
   file_changes.save_by_writer(out, (edit file) => {
     file.add(png.opening(background))
-    Output { file: written, checksum } = cores.fold(
+    written = cores.fold(
       blend.bands(),
       :in_order,
       Output { file: file.take() },
@@ -154,13 +175,14 @@ fn save_by_bands(out: Path, background: Png, blend: Blend) {
       (edit output, take band) => output.add(band),
     )
 
-    file = written
-    file.add(png.closing(checksum))
+    file = written.finish(blend)
   })
 }
 
 // A device, such as /dev/null, can only be given a whole file at once.
 fn save(out: Path, background: Png, blend: Blend) {
+  claim before png.join(_, bands) { are_bands_of(bands, blend) }
+
   save_by_bands(out, background, blend) catch io.Error { reason: :invalid, .. } {
     has_alpha = not background.picture.is_opaque()
     bands = parallel.map(blend.bands(), band => png.encode_band(blend.rows(band), has_alpha))

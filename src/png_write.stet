@@ -89,12 +89,14 @@ fn filter_band(take rows: List<Row>, has_alpha: Bool) -> List<u8> {
 }
 
 // Some rows, as the chunks that go in the file.
-pub data Band { chunks: List<u8>, checksum: Adler }
+pub data Band { chunks: List<u8>, checksum: Adler, rows: ProofOnly<List<Row>> }
 
 // `has_alpha` has to be the same for the whole file.
 pub fn encode_band(take rows: List<Row>, has_alpha: Bool) -> Band {
   require rows.size > 0
+  claim result.rows == old rows
 
+  spec encoded = rows
   lines = filter_band(rows, has_alpha)
   var chunks = List<u8>()
   chunks.reserve(lines.size * 3 / 4)
@@ -102,7 +104,7 @@ pub fn encode_band(take rows: List<Row>, has_alpha: Bool) -> Band {
     add_chunk(edit chunks, "IDAT", (edit body) => deflate.add_piece(edit body, piece))
   }
 
-  Band { chunks, checksum: Adler.of(lines) }
+  Band { chunks, checksum: Adler.of(lines), rows: proof_only(encoded) }
 }
 
 // Returns what goes before the bands of a picture that has this one's size and opacity.
