@@ -100,6 +100,43 @@ test "beside a finer comb, they cancel so much that it's done again in double pr
   expect error_on_noise(corners, [(Point { x: 150, y: 240 }, 1)]) < 1.0e-6
 }
 
+// Real errors are far below their limits, so no picture shows whether the budget adds up. Here the
+// largest square gets the worst error that it admits to: a stray weight, on the largest difference.
+test "whatever error a square admits to, each pixel of its tiles is within one level" {
+  background = Picture.filled_by(40, 36, (x, _) => samples.gray(if x < 20 { 0 } else { 255 }))
+  source = Picture.filled_by(40, 36, (x, _) => samples.gray(if x < 20 { 255 } else { 0 }))
+  shape = outline.parse("0 0\n39 1\n38 35\n1 34")
+  cutout = samples.cut(source, shape)
+  border =
+    plain.Paste { background, source, corners: shape.corners, at: Point { x: 0, y: 0 } }.border()
+  expected = List.filled_by(tile_size, y => List.filled_by(tile_size, x => {
+    plain.correction_at(border, F64(tile_size + x), F64(tile_size + y))[0]
+  }))
+
+  sign = each(1.0, -1.0)
+  var largest = 0.0
+  for step in 0..60 {
+    weight = F32(sign * 1.0e-4 * 1.2.powi(step))
+    var membrane = membrane_over(background, cutout)
+    edit square = membrane.strips[0].squares[0]
+    square.error = weight.abs()
+    square.sums[0] = [-255.0 * weight; samples_across * samples_across]
+    square.sums[3] = [weight; samples_across * samples_across]
+
+    patch = membrane.patch_at(Point { x: tile_size, y: tile_size }, [0xffff; tile_size])
+    for y, row in patch.corrections[0] {
+      for x, correction in row {
+        error = (F64(correction) - expected[y][x]).abs()
+        expect error < 1.0
+        largest = max(largest, error)
+      }
+    }
+  }
+
+  // Errors that fit in the budget did get through, so it isn't met by redoing every tile.
+  expect largest > 0.5
+}
+
 // The exact weight that a segment gives its first end, as seen from x, y.
 fn exact_weight(from: Point, to: Point, x: F64, y: F64) -> F64 {
   (ax, ay, bx, by) = (F64(from.x) - x, F64(from.y) - y, F64(to.x) - x, F64(to.y) - y)
