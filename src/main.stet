@@ -135,16 +135,17 @@ const bytes_per_sync = 1 << 22
 // `added` has the bands that have gone into the file.
 type Output {
   file: Writer,
+  sync_size: Size,
   checksum: Adler = Adler.new(),
   added: ProofOnly<List<png.Band>> = proof_only([]),
 }
 
 fn Output.add(edit self, band: png.Band) {
-  syncs = @file.position() / bytes_per_sync
+  syncs = @file.position() / @sync_size
   @file.add(band.chunks)
   @added = proof_only(@added + [band])
   @checksum = @checksum.then(band.checksum)
-  if @file.position() / bytes_per_sync > syncs { @file.sync() }
+  if @file.position() / @sync_size > syncs { @file.sync() }
 }
 
 // Whether these are all of the blend's bands, in order.
@@ -163,14 +164,14 @@ fn Output.finish(take self, _blend: Blend) -> Writer {
 }
 
 // Blends and compresses the bands on all cores, and writes each as soon as its turn comes.
-fn save_by_bands(out: Path, background: Png, blend: Blend) {
+fn save_by_bands(out: Path, background: Png, blend: Blend, sync_size: Size = bytes_per_sync) {
   has_alpha = not background.picture.is_opaque()
   file_changes.save_by_writer(out, (edit file) => {
     file.add(png.opening(background))
     written = cores.fold(
       blend.bands(),
       :in_order,
-      Output { file: file.take() },
+      Output { file: file.take(), sync_size },
       band => png.encode_band(blend.rows(band), has_alpha),
       (edit output, take band) => output.add(band),
     )

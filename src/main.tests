@@ -2,6 +2,8 @@
 import server/scenarios {
   CommandResult, check_all_or_nothing, read_file_bytes, run_command, write_file,
 }
+import random
+import ./plain
 import ./png { Chunk }
 import ./samples { flat, gray }
 
@@ -95,4 +97,80 @@ test "refuses a bad option" with scenarios {
 
 test "whatever fails, the output is whole or missing" with scenarios {
   with_tool(() => check_all_or_nothing("sky sun box -o out"))
+}
+
+// The cutout's top row starts a band, so even this picture has two.
+test "the result is the same however the tasks take turns" with scenarios {
+  with_tool(() => simulate(only: [], () => expect_placed("", 5, 5)))
+}
+
+const tall_outline = "0 0\n8 2 crisp\n7 34\n1 30"
+
+// A picture that's wide enough for three bands, and noisy enough to need several writes.
+fn wide_paste() -> plain.Paste {
+  var rng = random.new(1)
+  (background, source) = (samples.noise(edit rng, 1024, 38), samples.noise(edit rng, 9, 35))
+  corners = outline.parse(tall_outline).corners
+  plain.Paste { background, source, corners, at: Point { x: 500, y: 3 } }
+}
+
+const wide_command = "wide strip tall -o out --at 500,3 --radius 0"
+
+fn with_wide_picture(scene: fn(plain.Paste)) {
+  paste = wide_paste()
+  with_tool(() => {
+    write_file("wide", samples.encode(Png { picture: paste.background }))
+    write_file("strip", samples.encode(Png { picture: paste.source }))
+    write_file("tall", tall_outline)
+    scene(paste)
+  })
+}
+
+test "a picture of several bands matches the plain version" with scenarios {
+  with_wide_picture(paste => {
+    expect run_command(wide_command).exit_code == 0
+    paste.expect_result(
+      samples.decode(read_file_bytes("out") else panic("nothing was written")).picture
+    )
+  })
+}
+
+test "whatever fails, a picture of several bands replaces the old output whole or not at all"
+    with scenarios {
+  with_wide_picture(_ => {
+    write_file("out", "an earlier result")
+    check_all_or_nothing(wide_command)
+  })
+}
+
+// The command syncs after every 4 MB. This syncs after each of a small picture's two bands.
+fn save_with_syncs() -> u8 {
+  background = flat(15, 15, 20)
+  {
+    cutout = samples.cut(spotted(7, 100, (3, 3)), outline.parse("1 1\n5 1\n5 5\n1 5"))
+    blend = Blend.new(background, cutout, Search { wanted: Point { x: 5, y: 5 }, radius: 0 })
+    save_by_bands("out", Png { picture: background }, blend, sync_size: 1)
+  } catch _ {
+    return 3
+  }
+
+  0
+}
+
+test "whatever fails, bands that were synced never show as a part of the output" with scenarios {
+  scenarios.run(save_with_syncs, autostart: false, files: [("out", "an earlier result")], () => {
+    check_all_or_nothing("")
+    expect run_command("").exit_code == 0
+    expect samples.decode(read_file_bytes("out") else []).picture == spotted(15, 20, (7, 7))
+  })
+}
+
+test "a refused run leaves an earlier output as it was" with scenarios {
+  with_tool(() => {
+    write_file("out", "an earlier result")
+    for inputs in ["sky sun bow", "sky sun wide", "tiny sun box", "sky sun box --title 0,0,15,15"] {
+      expect run_command("{inputs} -o out").exit_code == 1
+      expect read_file_bytes("out") == "an earlier result".bytes
+    }
+  })
 }

@@ -162,6 +162,22 @@ def check_noise():
         assert printed.startswith(file.read())
 
 
+def check_links():
+    """An input isn't overwritten under another name either."""
+    inputs = ["background.png", "source.png", "outline.txt"]
+    for name in inputs:
+        with open(name, "rb") as file:
+            before = file.read()
+        for link in (os.symlink, os.link):
+            link(name, "alias")
+            for arguments in (inputs + ["-o", "alias"], ["alias" if n == name else n for n in inputs] + ["-o", name]):
+                ran = subprocess.run([os.environ["PROGRAM"], *arguments], capture_output=True, text=True)
+                assert ran.returncode == 1 and "would overwrite" in ran.stderr, (arguments, ran)
+            os.remove("alias")
+        with open(name, "rb") as file:
+            assert file.read() == before
+
+
 def grainy(width, height, level):
     """Rows of grain, which get lighter toward the bottom."""
     grain = [round(rng.gauss(0, 4)) for _ in range(256)]
@@ -190,4 +206,5 @@ def check_4k():
 
 
 check_noise()
+check_links()
 check_4k()
