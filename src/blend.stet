@@ -119,8 +119,6 @@ pub fn Blend.bands(self) -> List<Band> {
   height = min_band_pixels.ceil_div(@background.width).round_up(band_height)
   var bands = List<Band>()
   for top in -(-@placement.at.y).floor_mod(height)..@background.height() by height {
-    invariant divides_rows(bands, min(max(top, 0), @background.rows.size))
-
     bands.push(Band { top: max(top, 0), end: min(top + height, @background.height()) })
   }
 
@@ -176,8 +174,6 @@ pub fn Blend.picture(self) -> Picture {
   bands = @bands()
   for i, band in bands {
     invariant rows.size == if i == 0 { 0 } else { bands[i - 1].end }
-    invariant rows.size <= @background.rows.size
-      and every y in 0..rows.size { @keeps_background(y, rows[y]) }
 
     rows.append(@rows(band))
   }

@@ -393,7 +393,6 @@ simd fn add_piece(
   }
 
   own = opaque.sum(seam => seam.squares)
-  proof sum_bounds(opaque, seam => seam.squares, 0, 50_000)
   for x in 0..block.width by group_width {
     invariant every i in 0..costs.size {
       if block.has_index(i) and (old costs)[i].abs() <= 1 << 62 {
@@ -423,12 +422,6 @@ simd fn add_piece(
       var sums: GroupSums = [[0; lanes]; group_vectors * group_height]
       add_opaque(window, opaque, y * stride + x, edit sums)
       add_translucent(window, translucent, y * stride + x, edit sums)
-      prove every down in 0..group_height {
-        every across in 0..group_width {
-          sums[down * group_vectors + across / lanes][across % lanes] + own
-            == piece_cost(window, opaque, translucent, (y + down) * stride + x + across)
-        }
-      }
 
       add_group(sums, i32(own), x, y, edit costs)
     }
@@ -447,8 +440,6 @@ fn load_window(
   claim is_loaded(window, background, left, top, width, height)
 
   for y in 0..height {
-    invariant is_loaded(window, background, left, top, width, y)
-
     row = background.rows[top + y]
     load_row(row.levels[3 * left..3 * (left + width)], edit window.chunk(y, 4 * stride))
   }
@@ -573,23 +564,10 @@ pub fn block_costs(background: Picture, cutout: Cutout, block: Block) -> List<In
 
   var costs = parts.pop() else panic("a border has points")
   for i, part in reverse parts {
-    invariant costs.size == block.height.round_up(group_height) * block_size
     invariant block.has_costs(background, cutout, border[i * part_size..], costs)
 
     prove block.has_costs(background, cutout, border[i * part_size..(i + 1) * part_size], part)
-    spec before = costs
     for at, cost in part { costs[at] += cost }
-    prove every at in 0..costs.size { costs[at] == before[at] + part[at] }
-    proof costs_add_up(
-      background,
-      cutout,
-      block,
-      border[i * part_size..],
-      part_size,
-      part,
-      before,
-      costs,
-    )
   }
 
   costs

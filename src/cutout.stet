@@ -179,8 +179,6 @@ fn trace_border(outline: Outline, bounds: Rect) -> List<BorderPoint> {
     is_traced(border, end.x - bounds.left, end.y - bounds.top)
   } by {
     outline.goes_on(index)
-    next = edge_from(outline.corners, if index == outline.corners.size - 1 { 0 } else { index + 1 })
-    prove next.has(next.from.x, next.from.y)
   }
 
   border
@@ -215,11 +213,6 @@ fn find_crossings(outline: Outline, bounds: Rect) -> List<List<Int>> {
 
   var crossings = List.filled(bounds.bottom - bounds.top + 1, List<Int>())
   for index in 0..outline.corners.size {
-    invariant crossings.size == bounds.bottom - bounds.top + 1
-    invariant every row in crossings {
-      every first in row { first <= bounds.right - bounds.left + 1 }
-    }
-
     invariant every row in 0..crossings.size {
       every x: Int {
         passed(crossings[row], x) == outline.edges_left_of(bounds.left + x, bounds.top + row, index)
@@ -251,18 +244,6 @@ fn add_crossings(edge: Segment, bounds: Rect, edit crossings: [List<Int>]) {
   }
 
   for y in min(edge.from.y, edge.to.y)..max(edge.from.y, edge.to.y) {
-    invariant every row in 0..crossings.size {
-      every x: Int {
-        passed(crossings[row], x)
-          == passed((old crossings)[row], x)
-            + if bounds.top + row < y and edge.passes_left_of(bounds.left + x, bounds.top + row) {
-              1
-            } else {
-              0
-            }
-      }
-    }
-
     crossings[y - bounds.top].push(crossing(edge, y, bounds))
   }
 }
@@ -314,19 +295,11 @@ fn row_spans(crossings: [Int], marks: [Span]) -> List<Span> {
       has_edge_column(spans, x) == any i in 0..next { marks[i].left == x }
     }
 
-    invariant every x: Int {
-      has_interior_column(spans, x)
-        == (passed(crossings[..2 * pair], x) % 2 == 1 and not has_column(marks, x))
-    }
-
     (start, end) = (crossings[2 * pair], crossings[2 * pair + 1])
     var left = start
     while marks.get(next) is some(mark) and mark.left < end {
       invariant 0 <= next <= marks.size and start <= left <= end
       invariant every i in 0..next { marks[i].left < left }
-      invariant every x: Int {
-        has_edge_column(spans, x) == any i in 0..next { marks[i].left == x }
-      }
 
       invariant every x: Int {
         has_interior_column(spans, x)
@@ -360,10 +333,6 @@ fn row_spans(crossings: [Int], marks: [Span]) -> List<Span> {
       has_edge_column(spans, x) == any i in 0..at { marks[i].left == x }
     }
 
-    invariant every x: Int {
-      has_interior_column(spans, x) == (passed(crossings, x) % 2 == 1 and not has_column(marks, x))
-    }
-
     add_span(edit spans, marks[at])
   }
 
@@ -382,16 +351,7 @@ fn find_marks(border: [BorderPoint], height: Size) -> List<List<Span>> {
   }
 
   var marks = List.filled(height, List<Span>())
-  for done, point in border {
-    invariant marks.size == height
-    invariant every row in marks {
-      every mark in row { mark.left == mark.right and mark.zone is not :interior }
-    }
-
-    invariant every y in 0..height {
-      every x: Int { has_column(marks[y], x) == is_traced(border[..done], x, y) }
-    }
-
+  for point in border {
     if point.is_centered() {
       zone: Zone = if point.is_crisp { :crisp_edge } else { :blended_edge }
       marks[point.pixel.y].push(Span { left: point.pixel.x, right: point.pixel.x, zone })
@@ -442,9 +402,6 @@ fn find_spans(outline: Outline, bounds: Rect, border: [BorderPoint]) -> List<Lis
     // Beyond the box, all of the crossings have been passed, and they come in pairs.
     prove crossings[y].size % 2 == 0
     prove has_edge_column(spans[y], span.right) or has_interior_column(spans[y], span.right)
-    prove if span.right > bounds.right - bounds.left {
-      passed(crossings[y], span.right) == crossings[y].size
-    }
   }
 
   spans

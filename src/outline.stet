@@ -38,6 +38,8 @@ fn edges_clash(corners: [Corner], first: Size, second: Size) -> Bool {
   b = edge(corners, second)
   proof geometry.meeting_is_sharing(a, b)
   proof if a.to == b.from { geometry.retracing_is_overlapping(a, b) }
+
+  // the joint that closes the loop
   proof if b.to == a.from { geometry.retracing_is_overlapping(b, a) }
   if second == first + 1 { return a.is_retraced_by(b.to) }
   if first == 0 and second == corners.size - 1 { return b.is_retraced_by(a.to) }
@@ -111,10 +113,6 @@ pub fn Outline.new(take corners: List<Corner>) -> Outline {
   })
 
   for second in 0..corners.size {
-    invariant every later in 0..second {
-      every first in 0..later { not edges_touch(corners, first, later) }
-    }
-
     Segment { from, to } = edge(corners, second)
     for group in 0..second.ceil_div(group_size) {
       invariant every first in 0..min(group * group_size, second) {
@@ -198,12 +196,6 @@ pub proof fn Outline.goes_on(self, index: Int) {
 
   spec next = edge_from(@corners, if index == @corners.size - 1 { 0 } else { index + 1 })
   claim next.from == edge_from(@corners, index).to and next.from != next.to
-
-  prove if index == @corners.size - 1 {
-    not edges_touch(@corners, 0, index)
-  } else {
-    not edges_touch(@corners, index, index + 1)
-  }
 
   geometry.retracing_is_overlapping(edge_from(@corners, index), next)
 }

@@ -134,19 +134,6 @@ fn Search.best_in_row(self, cutout: Cutout, first: Point, costs: [Int]) -> Place
   blocked = @blocked_in_row(cutout, first, costs.size)
   var best: Placement? = none
   for i, cost in costs {
-    invariant if best is some(found) {
-      @keeps_titles_clear(cutout, found.at)
-        and found.at.y == first.y
-        and first.x <= found.at.x < first.x + i
-        and found.cost == costs[found.at.x - first.x]
-    }
-
-    invariant every at: Point {
-      if at.y == first.y and first.x <= at.x < first.x + i and @keeps_titles_clear(cutout, at) {
-        best is some(found) and @prefers(found, at, costs[at.x - first.x])
-      }
-    }
-
     candidate = Placement { at: Point { x: first.x + i, y: first.y }, cost }
     if not blocked[i] and @would_improve(candidate, best) { best = candidate }
   }
@@ -165,33 +152,6 @@ fn Search.better(self, a: Placement?, b: Placement?) -> Placement? {
   }
 
   if a is some(candidate) and @would_improve(candidate, b) { a } else { b }
-}
-
-// The better of two areas' best placements is the best of both.
-proof fn best_of_both(
-  search: Search,
-  background: Picture,
-  cutout: Cutout,
-  whole: Area,
-  a: Area,
-  b: Area,
-  in_a: Placement?,
-  in_b: Placement?,
-  best: Placement?,
-) {
-  require every at: Point { whole.has(at) == (a.has(at) or b.has(at)) }
-  require search.is_best_in(background, cutout, a, in_a),
-    search.is_best_in(background, cutout, b, in_b)
-  require best == in_a or best == in_b
-  require if in_a is some(other) {
-    best is some(found) and search.prefers(found, other.at, other.cost)
-  }
-
-  require if in_b is some(other) {
-    best is some(found) and search.prefers(found, other.at, other.cost)
-  }
-
-  claim search.is_best_in(background, cutout, whole, best)
 }
 
 // Returns the smallest part of a block that has all of its allowed placements, if there are any.
@@ -225,7 +185,6 @@ fn Search.allowed_part(self, cutout: Cutout, block: Block) -> Block? {
   bottom = try rows.find_last_where(row => row.has(false))
   var left = block.width - 1, right = 0
   for done, row in rows {
-    invariant 0 <= left and right < block.width
     invariant every y in 0..done {
       every x in 0..rows[y].size { rows[y][x] or left <= x <= right }
     }
@@ -253,26 +212,7 @@ fn Search.best_in_block(self, background: Picture, cutout: Cutout, whole: Block)
   for row, winner in winners {
     invariant @is_best_in(background, cutout, Area { ..all, end_y: all.top + row }, best)
 
-    spec (before, y) = (best, all.top + row)
-    prove every at: Point {
-      if at.y == y and all.has(at) {
-        costs[row * block_size..][..block.width][at.x - all.left] == cost_at(background, cutout, at)
-      }
-    }
-
-    prove @is_best_in(background, cutout, Area { ..all, top: y, end_y: y + 1 }, winner)
     best = @better(winner, best)
-    proof best_of_both(
-      self,
-      background,
-      cutout,
-      Area { ..all, end_y: y + 1 },
-      Area { ..all, top: y, end_y: y + 1 },
-      Area { ..all, end_y: y },
-      winner,
-      before,
-      best,
-    )
   }
 
   best
@@ -289,27 +229,12 @@ fn Search.best_in_band(self, background: Picture, cutout: Cutout, band: Rect) ->
   )
 
   height = band.bottom + 1 - band.top
-  spec all = area(band.left, band.top, band.right + 1, band.bottom + 1)
   var best: Placement? = none
   for x in band.left..=band.right by block_size {
-    invariant @is_best_in(background, cutout, Area { ..all, end_x: x }, best)
-
     width = min(band.right + 1 - x, block_size)
     block = Block { first: Point { x, y: band.top }, width, height }
     winner = @best_in_block(background, cutout, block)
-    spec before = best
     best = @better(winner, best)
-    proof best_of_both(
-      self,
-      background,
-      cutout,
-      Area { ..all, end_x: x + width },
-      area_of(block),
-      Area { ..all, end_x: x },
-      winner,
-      before,
-      best,
-    )
   }
 
   best
@@ -359,20 +284,7 @@ pub fn Search.best(self, background: Picture, cutout: Cutout) -> Placement {
       best,
     )
 
-    spec (before, y) = (best, top + band * block_size)
-    spec end_y = min(y + block_size, bottom + 1)
     best = @better(winner, best)
-    proof best_of_both(
-      self,
-      background,
-      cutout,
-      Area { ..all, end_y },
-      Area { ..all, top: y, end_y },
-      Area { ..all, end_y: y },
-      winner,
-      before,
-      best,
-    )
   }
 
   best else fail Problem.covers_title

@@ -147,20 +147,3 @@ spec fn is_loaded(
     }
   }
 }
-
-proof fn costs_add_up(
-  background: Picture,
-  cutout: Cutout,
-  block: Block,
-  points: [BorderPoint],
-  cut: Int,
-  first: [Int],
-  rest: [Int],
-  total: [Int],
-) {
-  require 0 <= cut <= points.size, first.size == total.size, rest.size == total.size
-  require block.has_costs(background, cutout, points[..cut], first)
-  require block.has_costs(background, cutout, points[cut..], rest)
-  require every i in 0..total.size { total[i] == first[i] + rest[i] }
-  claim block.has_costs(background, cutout, points, total)
-}

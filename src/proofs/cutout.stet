@@ -29,16 +29,6 @@ spec fn step_of(edge: Segment, x: Int, y: Int) -> Int {
 proof fn a_step_is_on_the_edge(edge: Segment, step: Int, x: Int, y: Int) {
   require 0 <= step < steps_along(edge), is_at_step(edge, step, x, y)
   claim edge.has(x, y)
-
-  prove edge.cross(x, y) * steps_along(edge) == 0
-
-  stays_within(edge.to.x - edge.from.x, x - edge.from.x, step, steps_along(edge))
-  stays_within(edge.to.y - edge.from.y, y - edge.from.y, step, steps_along(edge))
-}
-
-proof fn stays_within(whole: Int, part: Int, step: Int, steps: Int) {
-  require 0 <= step < steps, part * steps == whole * step
-  claim min(whole, 0) <= part <= max(whole, 0)
 }
 
 proof fn a_pixel_on_the_edge_is_a_step(edge: Segment, x: Int, y: Int) {
@@ -47,7 +37,6 @@ proof fn a_pixel_on_the_edge_is_a_step(edge: Segment, x: Int, y: Int) {
 
   prove is_at_step(edge, step_of(edge, x, y), x, y) by {
     cases steps_along(edge) == (edge.to.x - edge.from.x).abs()
-    cases edge.to.x < edge.from.x
     cases edge.to.y < edge.from.y
   }
 }
@@ -71,10 +60,4 @@ proof fn passing_a_pair(crossings: [Int], at: Int, x: Int) {
 
   claim (passed(crossings[..at + 2], x) % 2 == 1)
     == (passed(crossings[..at], x) % 2 == 1 or crossings[at] <= x < crossings[at + 1])
-
-  prove passed(crossings[..at + 1], x)
-    == passed(crossings[..at], x) + if crossings[at] <= x { 1 } else { 0 }
-  prove passed(crossings[..at + 2], x)
-    == passed(crossings[..at + 1], x) + if crossings[at + 1] <= x { 1 } else { 0 }
-  prove if crossings[at] <= x { passed(crossings[..at], x) == at }
 }

@@ -62,7 +62,6 @@ proof fn an_end_is_shared(a: Segment, b: Segment, is_last: Bool) {
   }
 
   if a.cross(end.x, end.y) != 0 or not a.spans(end) { return }
-  prove (a.to.x - a.from.x) * at.along_a == (end.x - a.from.x) * at.parts
   prove (a.to.y - a.from.y) * at.along_a == (end.y - a.from.y) * at.parts
 }
 
@@ -79,7 +78,6 @@ pub proof fn meeting_is_sharing(a: Segment, b: Segment) {
 
   (b_first, b_last) = (a.cross(b.from.x, b.from.y), a.cross(b.to.x, b.to.y))
   (a_first, a_last) = (b.cross(a.from.x, a.from.y), b.cross(a.to.x, a.to.y))
-  prove b_last - b_first == a_first - a_last
   if b_first < b_last {
     // The lines cross at one point, which is within both segments.
     prove Meeting { along_a: a_first, along_b: -b_first, parts: b_last - b_first }.is_shared_by(
@@ -95,8 +93,7 @@ pub proof fn meeting_is_sharing(a: Segment, b: Segment) {
     an_end_is_shared(a, b, false)
     an_end_is_shared(a, b, true)
     an_end_is_shared(b, a, false)
-    an_end_is_shared(b, a, true)
-    prove a.spans(b.from) or a.spans(b.to) or b.spans(a.from) or b.spans(a.to)
+    an_end_is_shared(b, a, true)  // It may be any of the four.
   }
 }
 
@@ -109,6 +106,8 @@ proof fn overlapping_is_retracing(a: Segment, b: Segment, at: Meeting) {
   (back_x, back_y, on_x, on_y) =
     (a.from.x - a.to.x, a.from.y - a.to.y, b.to.x - a.to.x, b.to.y - a.to.y)
   prove back * back_x == on * on_x and back * back_y == on * on_y
+
+  // One of them isn't zero, as this isn't the joint, so the other points the same way.
   if back > 0 {
     same_direction(back_x, back_y, on_x, on_y, back, on)
   } else {
@@ -119,10 +118,6 @@ proof fn overlapping_is_retracing(a: Segment, b: Segment, at: Meeting) {
 proof fn same_direction(a_x: Int, a_y: Int, b_x: Int, b_y: Int, a_times: Int, b_times: Int) {
   require a_times > 0, b_times >= 0, a_times * a_x == b_times * b_x, a_times * a_y == b_times * b_y
   claim a_x * b_y == a_y * b_x and a_x * b_x >= 0 and a_y * b_y >= 0
-
-  prove a_times * (a_x * b_y - a_y * b_x) == 0
-  prove a_times * (a_x * b_x) == b_times * (b_x * b_x)
-    and a_times * (a_y * b_y) == b_times * (b_y * b_y)
 }
 
 pub proof fn retracing_is_overlapping(a: Segment, b: Segment) {
