@@ -16,6 +16,7 @@ import ./png { Png }
 
 // Only `save` writes a file, and only to a path that has been found not to be one of the inputs.
 claim never uses files except [files.read, save]
+claim never uses save except [run]
 
 // Blends a cutout from SOURCE into BACKGROUND, so that the seam doesn't show.
 data Options {
@@ -201,6 +202,11 @@ fn run(options: Options) {
   // A run that's refused writes nothing, and one that succeeds has saved its result.
   claim if fails :refused(_) | :unreadable(_) { save never called }
   claim if succeeds { save returned _ }
+
+  // The search is told of every title area.
+  claim before Blend.new(_, _, search) {
+    search.titles == options.titles and search.radius == options.radius
+  }
 
   (background_path, source_path) = (options.background.path(), options.source.path())
   (outline_path, out) = (options.outline.path(), options.out.path())
