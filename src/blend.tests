@@ -46,6 +46,16 @@ test "an outline that's crisp all round is a plain paste, and clear pixels let t
   expect blend(flat(3, 3, 100), cutout, origin).rows[1] == Row.of([gray(200), gray(120), gray(100)])
 }
 
+// Pasted, the border is 128.996 and the middle is 1.004, which is corrected to 0.008.
+test "the fractions of a level that translucent pixels leave aren't lost" {
+  source = Picture.filled_by(3, 3, (x, y) => {
+    if (x, y) == (1, 1) { Color { ..gray(0), alpha: 253 } } else { Color { ..gray(255), alpha: 2 } }
+  })
+
+  cutout = samples.cut(source, outline.parse("0 0\n2 0\n2 2\n0 2"))
+  expect blend(flat(3, 3, 128), cutout, origin).color(1, 1) == gray(0)
+}
+
 test "a color that's corrected beyond white stays white" {
   source = Picture.filled_by(3, 3, (x, y) => gray(if (x, y) == (1, 1) { 250 } else { 0 }))
   cutout = samples.cut(source, outline.parse("0 0\n2 0\n2 2\n0 2"))

@@ -1,5 +1,6 @@
 import random
 import ./outline
+import ./picture { Color }
 import ./plain
 import ./samples { flat, gray }
 
@@ -18,6 +19,14 @@ test "moves to where the border matches, if that's within the radius" {
   expect Search { wanted: point(4, 3), radius: 2 }.best(background, cutout).at == point(6, 1)
   expect Search { wanted: point(4, 3), radius: 0 }.best(background, cutout)
     == Placement { at: point(4, 3), cost: 8 * 3 * 200 * 200 }
+}
+
+test "a translucent border moves to where it needs no correction, from where it needs a little" {
+  background = Picture.filled_by(6, 3, (x, _) => gray(if x < 3 { 202 } else { 200 }))
+  source = Picture.filled_by(3, 3, (_, _) => Color { ..gray(200), alpha: 127 })
+  cutout = samples.cut(source, outline.parse(square))
+  expect Search { wanted: point(0, 0), radius: 3 }.best(background, cutout)
+    == Placement { at: point(3, 0), cost: 0 }
 }
 
 test "in a tie it stays nearest to where it was asked, and then goes up and left" {
