@@ -71,6 +71,13 @@ test "matches the plain version" (seed: u32) {
   expect_plain_result(background, source, shape, Point { x: rng.below(4), y: rng.below(4) })
 }
 
+test "matches the plain version at any opacity" (seed: u32, alpha: u8) {
+  var rng = random.new(seed)
+  shape = samples.random_outline(edit rng, 12, 9)
+  source = Picture.filled_by(12, 9, (_, _) => Color { ..Color.at(rng.bytes(3), 0), alpha })
+  expect_plain_result(flat(12, 9, u8(rng.below(256))), source, shape, origin)
+}
+
 test "matches the plain version where most of the border is far away" {
   var rng = random.new(each(1, 2, 3))
   shape = samples.random_outline(edit rng, 110, 70)

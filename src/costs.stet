@@ -10,12 +10,11 @@ import ./cutout { BorderPoint, Cutout }
 import ./geometry { Point, Rect }
 import ./picture { Color, Picture }
 
-// The squared difference in one channel, between the background and the cutout pasted over it.
+// The squared difference in one channel, between the background and the cutout pasted over it. The
+// difference is in 255ths of a level, so nothing is rounded.
 spec fn level_cost(under: u8, level: u8, alpha: u8) -> Int {
-  claim 0 <= result <= 255 * 255
-
-  gap = (Int(under) - Int(level)).abs() * alpha / 255
-  gap * gap
+  pasted = Int(alpha) * level + (255 - Int(alpha)) * under
+  (255 * Int(under) - pasted) * (255 * Int(under) - pasted)
 }
 
 spec fn color_cost(under: Color, color: Color) -> Int {
@@ -24,9 +23,11 @@ spec fn color_cost(under: Color, color: Color) -> Int {
     + level_cost(under.blue, color.blue, color.alpha)
 }
 
+const max_point_cost = 3 * 255 * 255 * 255 * 255
+
 // What one border point costs when the cutout's top left is at x, y. A crisp one costs nothing.
 spec fn point_cost(background: Picture, cutout: Cutout, point: BorderPoint, x: Int, y: Int) -> Int {
-  claim 0 <= result <= 3 * 255 * 255
+  claim 0 <= result <= max_point_cost
 
   (under_x, under_y) = (x + point.pixel.x, y + point.pixel.y)
   if point.is_crisp or not cutout.has_color(point.pixel) or not background.has(under_x, under_y) {
@@ -43,7 +44,7 @@ pub spec fn cost_around(
   x: Int,
   y: Int,
 ) -> Int {
-  claim 0 <= result <= 3 * 255 * 255 * points.size
+  claim 0 <= result <= max_point_cost * points.size
 
   points.sum(point => point_cost(background, cutout, point, x, y))
 }

@@ -29,5 +29,5 @@ test "a long border, with the largest differences and a whole diagonal in each p
   block = Block { first: Point { x: 0, y: 0 }, width: block_size, height: 1 }
   costs = block_costs(samples.flat(300 + block_size, 301, under), cutout, block)
   expect cutout.border.size > 1024
-  expect costs[..block_size].all(cost => cost == cutout.border.size * 3 * 255 * 255)
+  expect costs[..block_size].all(cost => cost == cutout.border.size * 3 * (255 * 255).pow(2))
 }

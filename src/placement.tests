@@ -18,7 +18,7 @@ test "moves to where the border matches, if that's within the radius" {
     == Placement { at: point(7, 0), cost: 0 }
   expect Search { wanted: point(4, 3), radius: 2 }.best(background, cutout).at == point(6, 1)
   expect Search { wanted: point(4, 3), radius: 0 }.best(background, cutout)
-    == Placement { at: point(4, 3), cost: 8 * 3 * 200 * 200 }
+    == Placement { at: point(4, 3), cost: 8 * 3 * (200 * 255).pow(2) }
 }
 
 test "a translucent border moves to where it needs no correction, from where it needs a little" {

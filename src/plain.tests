@@ -23,6 +23,7 @@ pub fn place_of(corners: [Corner], x: Int, y: Int) -> Place {
 pub data Paste { background: Picture, source: Picture, corners: List<Corner>, at: Point }
 
 // A border point, in the source's coordinates, with the background's color less the cutout's.
+// That's in 255ths of a level, so it's exact at any opacity.
 pub data Sample { x: F64, y: F64, difference: List<Int> }
 
 fn channels(color: Color) -> List<Int> { [Int(color.red), Int(color.green), Int(color.blue)] }
@@ -34,12 +35,14 @@ pub fn Paste.shift(self) -> (Int, Int) {
   (@at.x - left, @at.y - top)
 }
 
-// The color under the source's pixel x, y, and the color of that pixel pasted over it.
+// The color under the source's pixel x, y, and the color of that pixel pasted over it, as the PNG
+// standard has it. Both are in 255ths of a level.
 fn Paste.colors(self, x: Int, y: Int) -> (List<Int>, List<Int>) {
   (right, down) = @shift()
   under = channels(@background.color(x + right, y + down))
   top = @source.color(x, y)
-  (under, List.filled_by(3, c => under[c] + (channels(top)[c] - under[c]) * top.alpha / 255))
+  pasted = List.filled_by(3, c => top.alpha * channels(top)[c] + (255 - top.alpha) * under[c])
+  (under.map(level => 255 * level), pasted)
 }
 
 pub fn Paste.border(self) -> List<Sample> {
@@ -66,12 +69,12 @@ fn angle_between(a: Sample, b: Sample, x: F64, y: F64) -> F64 {
   (ax * by - ay * bx).atan2(ax * bx + ay * by)
 }
 
-// The textbook formula for mean value coordinates.
+// The textbook formula for mean value coordinates. It returns levels.
 pub fn correction_at(border: [Sample], x: F64, y: F64) -> List<F64> {
   var sums = [0.0; 3], total = 0.0
   for i, sample in border {
     distance = (sample.x - x).hypot(sample.y - y)
-    if distance == 0.0 { return sample.difference.map(level => F64(level)) }
+    if distance == 0.0 { return sample.difference.map(amount => F64(amount) / 255.0) }
     before = angle_between(border[(i + border.size - 1) % border.size], sample, x, y)
     after = angle_between(sample, border[(i + 1) % border.size], x, y)
     weight = ((before / 2.0).tan() + (after / 2.0).tan()) / distance
@@ -79,7 +82,7 @@ pub fn correction_at(border: [Sample], x: F64, y: F64) -> List<F64> {
     total += weight
   }
 
-  sums.map(sum => sum / total)
+  sums.map(sum => sum / total / 255.0)
 }
 
 // Expects that `blended` is the background outside the outline, and within one level of the plain
@@ -100,7 +103,7 @@ pub fn Paste.expect_result(self, blended: Picture) {
       correction = correction_at(border, F64(x - right), F64(y - down))
       expect color.alpha == @background.color(x, y).alpha
       for c, level in channels(color) {
-        expected = (F64(pasted[c]) + correction[c]).round().to_int_clamped(0, 255)
+        expected = (F64(pasted[c]) / 255.0 + correction[c]).round().to_int_clamped(0, 255)
         expect correction[c].is_finite() and (level - expected).abs() <= 1
       }
     }

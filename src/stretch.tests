@@ -41,10 +41,13 @@ test "each way of weighing matches the plain formula" {
     precise = weigh_precisely(border, differences, Point { ..corner, y })
     expected = plain.correction_at(plain_border, F64(corner.x + k % tile_size), F64(y))
     for c in 0..3 {
-      expect (precise[c][k % tile_size] / precise[3][k % tile_size]).is_near(expected[c], 1.0e-10)
+      expect (precise[c][k % tile_size] / precise[3][k % tile_size] / 255.0).is_near(
+        expected[c],
+        1.0e-10,
+      )
       for sums in [far, near] {
         found = sums.sum(part => F64(part[c][k])) / sums.sum(part => F64(part[3][k]))
-        expect found.is_near(expected[c], 2.0e-4)
+        expect (found / 255.0).is_near(expected[c], 2.0e-4)
       }
     }
   }
