@@ -2,17 +2,29 @@
 // a band of rows at a time, and is never in memory as a whole.
 import ./cutout { Cutout, Span }
 import ./geometry { Coordinate, Point, Rect }
-import ./membrane { Membrane, band_height }
+import ./membrane { Membrane, band_height, steps_per_level }
 import ./outline { Outline }
-import ./picture { Color, Excerpt, Picture, Piece, Row }
+import ./picture { Color, Excerpt, Picture, Piece, Row, parts_per_level }
 import ./placement { Placement, Search, cost_at }
 
 // A band of the result has at least this many pixels, if the picture does, so that it compresses
 // well by itself.
 const min_band_pixels = 32_768
 
-// A correction can take a color beyond black or white, so the level is clamped.
-inline fn corrected(level: i16, correction: i16) -> u8 { u8((level +% correction).clamp(0, 255)) }
+// Returns the nearest level. A correction can take a color beyond black or white, so it's clamped.
+inline fn corrected(level: u8, correction: i16) -> u8 {
+  steps = i16(level) * steps_per_level +% correction
+  u8(((steps +% steps_per_level / 2) / steps_per_level).clamp(0, 255))
+}
+
+// The same for a translucent pixel that's `difference` parts below the level under it. It's rounded
+// just once, or the errors would add up to more than a level.
+inline fn corrected_over(under: u8, difference: i32, correction: i16) -> u8 {
+  whole = parts_per_level * steps_per_level
+  pasted = Int(under) * parts_per_level - difference
+  exact = pasted * steps_per_level + Int(correction) * parts_per_level
+  u8(((exact + whole / 2) / whole).clamp(0, 255))
+}
 
 // Pastes the pixels of `top` from `left` on over `levels`, and corrects them.
 simd fn paste(top: Row, left: Size, corrections: [i16], edit levels: [u8]) {
@@ -27,9 +39,9 @@ simd fn paste(top: Row, left: Size, corrections: [i16], edit levels: [u8]) {
   for x, alpha in top.alphas[left..][..levels.size / 3] {
     under = Color.at(levels, x)
     [red, green, blue] = Color { ..Color.at(colors, x), alpha }.difference_from(under)
-    levels[3 * x] = corrected(i16.wrap(under.red - red), corrections[3 * x])
-    levels[3 * x + 1] = corrected(i16.wrap(under.green - green), corrections[3 * x + 1])
-    levels[3 * x + 2] = corrected(i16.wrap(under.blue - blue), corrections[3 * x + 2])
+    levels[3 * x] = corrected_over(under.red, red, corrections[3 * x])
+    levels[3 * x + 1] = corrected_over(under.green, green, corrections[3 * x + 1])
+    levels[3 * x + 2] = corrected_over(under.blue, blue, corrections[3 * x + 2])
   }
 }
 

@@ -12,17 +12,25 @@ import parallel
 import ./cutout { BorderPoint, Cutout }
 import ./geometry { Point }
 import ./grid { Half, Lanes, Samples, Tile, samples_across, tile_size }
+import ./picture { parts_per_level }
 import ./stretch { Difference, Stretch, Sums, Wide, lane_count, segments_per_stretch }
+
+// Differences are whole parts of a level, so single precision holds them exactly.
+const one_level = F32(parts_per_level)
+
+// Corrections are handed out in this many steps to a level, so that a pixel is only rounded once.
+// A level and a correction still add up within 16 bits.
+pub const steps_per_level = 64
 
 // The error budget, which keeps the result within one level of the plain formula's.
 //
 // Each square adds up a limit on the errors in its weights, with `far_error`, and each pixel adds
 // `near_error` of the size of its near weights. The differences are measured from the middle of
 // their range. If the errors come to E, an average c of those is off by at most
-// E * (the largest difference + |c| + 1) / (the sum of the weights). In a concave outline, some
-// weights are negative, so that sum can be small. So it's checked at every pixel. A tile that could
-// be off by more than `max_error` levels is done again with `cautious_gap`, and a row that still
-// could is done in double precision.
+// E * (the largest difference + |c| + one level) / (the sum of the weights). In a concave outline,
+// some weights are negative, so that sum can be small. So it's checked at every pixel. A tile that
+// could be off by more than `max_error` levels is done again with `cautious_gap`, and a row that
+// still could is done in double precision.
 const max_error: F32 = 0.9
 const near_error: F32 = 3.0e-5
 
@@ -36,7 +44,8 @@ const cautious_gap: F32 = 2.5
 fn usual_gap(cutout: Cutout, largest_difference: F32) -> F32 {
   area = cutout.spans.sum(spans => spans.sum(span => span.right - span.left + 1))
   crowding = F32(cutout.border.size) / F32(area).sqrt()
-  (largest_difference * (crowding + 8.0) / 11_000.0).pow(1.0 / 6.0).clamp(min_gap, cautious_gap)
+  (largest_difference / one_level * (crowding + 8.0) / 11_000.0).pow(1.0 / 6.0)
+    .clamp(min_gap, cautious_gap)
 }
 
 // Sums in single precision run over at most this many stretches, so rounding errors can't pile up.
@@ -82,7 +91,7 @@ pub type Membrane {
   strips: List<Strip> = [],  // each as high as two bands
 }
 
-// The amounts to add to red, green and blue in a tile. `interior` has a bit for each pixel that's
+// The levels to add to red, green and blue in a tile. `interior` has a bit for each pixel that's
 // strictly inside the outline, and the other pixels' corrections may be anything.
 data Patch { corner: Point, interior: [u16; tile_size], corrections: [Tile; 3] }
 
@@ -200,7 +209,7 @@ fn Membrane.half_of(self, strip: Strip, half: Half) -> Strip {
 
 // Returns a membrane whose only strip is one square around the whole cutout.
 fn Membrane.undivided(cutout: Cutout, difference_at: fn(BorderPoint) -> [i32; 3]) -> Membrane {
-  var differences = List<Difference>(), low = [i32(255); 3], high = [i32(-255); 3]
+  var differences = List<Difference>(), low = [i32.max_value(); 3], high = [i32.min_value(); 3]
   differences.reserve_exact(cutout.border.size)
   for point in cutout.border {
     found = difference_at(point)
@@ -266,13 +275,13 @@ simd fn Membrane.correct(self, square: Square, edit patch: Patch) -> u16 {
 
   var doubtful: u16 = 0
   for y in 0..tile_size {
-    var scale = [F32(0); tile_size], reach = [@largest_difference + 1.0; tile_size]
+    var scale = [F32(0); tile_size], reach = [@largest_difference + one_level; tile_size]
     var largest = [F32(0); tile_size]
     for k in 0..tile_size { scale[k] = 1.0 / sums[3][y][k] }
     for c in 0..3 {
       for k in 0..tile_size {
         correction = sums[c][y][k] * scale[k]
-        patch.corrections[c][y][k] = @middle[c] + correction
+        patch.corrections[c][y][k] = (@middle[c] + correction) * (1.0 / one_level)
         largest[k] = if correction.abs() <= largest[k] { largest[k] } else { correction.abs() }
       }
     }
@@ -281,7 +290,7 @@ simd fn Membrane.correct(self, square: Square, edit patch: Patch) -> u16 {
       reach[k] = errors[y][k] * (reach[k] + largest[k]) * scale[k].abs()
     }
 
-    sure = masks.bitmask_x16(k => reach[k] <= max_error)
+    sure = masks.bitmask_x16(k => reach[k] <= max_error * one_level)
     if patch.interior[y] & ~sure != 0 { doubtful |= u16(1) << y }
   }
 
@@ -302,7 +311,7 @@ fn Membrane.fill_patch(self, usual: Square, edit patch: Patch) {
     sums = stretch.weigh_precisely(@cutout.border, @differences, first)
     for c in 0..3 {
       for k in 0..tile_size {
-        patch.corrections[c][y][k] = F32(@middle[c] + sums[c][k] / sums[3][k])
+        patch.corrections[c][y][k] = F32((@middle[c] + sums[c][k] / sums[3][k]) / one_level)
       }
     }
   }
@@ -325,7 +334,7 @@ fn Membrane.interiors(self, top: Size) -> List<[u16; tile_size]> {
   tiles
 }
 
-// Hands out the corrections row by row, rounded to whole levels. It works them out for a strip of
+// Hands out the corrections row by row, rounded to whole steps. It works them out for a strip of
 // tiles at a time, so it's quickest to go down through whole bands.
 pub type Reader {
   membrane: read Membrane,
@@ -341,17 +350,18 @@ pub fn Membrane.reader(self) -> Reader {
 }
 
 // A correction of more than 255 levels has the same effect as one of 255.
-inline fn whole_levels(correction: F32) -> i16 {
-  i16((correction + 256.5).to_int_clamped(0, 512) - 256)
+inline fn whole_steps(correction: F32) -> i16 {
+  limit = 256 * steps_per_level
+  i16((correction * F32(steps_per_level) + (F32(limit) + 0.5)).to_int_clamped(0, 2 * limit) - limit)
 }
 
 simd fn Reader.store(edit self, patch: Patch) {
   for y in 0..tile_size {
     edit row = @corrections[y * @stride + 3 * patch.corner.x..][..3 * tile_size]
     for k in 0..tile_size {
-      row[3 * k] = whole_levels(patch.corrections[0][y][k])
-      row[3 * k + 1] = whole_levels(patch.corrections[1][y][k])
-      row[3 * k + 2] = whole_levels(patch.corrections[2][y][k])
+      row[3 * k] = whole_steps(patch.corrections[0][y][k])
+      row[3 * k + 1] = whole_steps(patch.corrections[1][y][k])
+      row[3 * k + 2] = whole_steps(patch.corrections[2][y][k])
     }
   }
 }
@@ -377,7 +387,7 @@ pub fn Reader.go_to(edit self, y: Size) {
   @top = top
 }
 
-// Returns the amounts to add to the red, green and blue of each pixel in the row. Those that aren't
+// Returns the steps to add to the red, green and blue of each pixel in the row. Those that aren't
 // strictly inside the outline may have anything.
 pub fn Reader.row(self, y: Size) -> [i16] {
   require @top == y.round_down(tile_size)

@@ -120,7 +120,7 @@ test "whatever error a square admits to, each pixel of its tiles is within one l
     var membrane = membrane_over(background, cutout)
     edit square = membrane.strips[0].squares[0]
     square.error = weight.abs()
-    square.sums[0] = [-255.0 * weight; samples_across * samples_across]
+    square.sums[0] = [-255.0 * one_level * weight; samples_across * samples_across]
     square.sums[3] = [weight; samples_across * samples_across]
 
     patch = membrane.patch_at(Point { x: tile_size, y: tile_size }, [0xffff; tile_size])

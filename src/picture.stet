@@ -80,13 +80,15 @@ pub data Piece { left: Size, pixels: Row }
 // A picture of which only a piece of each row has been kept.
 pub data Excerpt { width: Length, rows: List<Piece> }
 
-// Returns how far each of red, green and blue would have to move to match `under`.
-pub inline fn Color.opaque_difference_from(self, under: Color) -> [i32; 3] {
-  [i32(under.red) - @red, i32(under.green) - @green, i32(under.blue) - @blue]
-}
+// A difference is measured in this many parts of a level, which makes it whole at any opacity.
+pub const parts_per_level = 255
 
-// The same for this color once it's pasted over `under`. The clearer it is, the less it differs.
+// Returns how many parts each of red, green and blue would have to move to match `under`, once this
+// color is pasted over it. The clearer it is, the less it differs.
 pub inline fn Color.difference_from(self, under: Color) -> [i32; 3] {
-  [red, green, blue] = @opaque_difference_from(under)
-  [red * @alpha / 255, green * @alpha / 255, blue * @alpha / 255]
+  [
+    (i32(under.red) - @red) * @alpha,
+    (i32(under.green) - @green) * @alpha,
+    (i32(under.blue) - @blue) * @alpha,
+  ]
 }

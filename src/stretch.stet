@@ -10,7 +10,7 @@ import ./grid { Lanes, tile_size }
 pub const segments_per_stretch = 8
 pub const lane_count = 2 * tile_size
 
-// The background's red, green and blue at a border point, less the cutout's.
+// The background's red, green and blue at a border point, less the cutout's, in parts of a level.
 pub type Difference = [F32; 3]
 
 // A number for each of the positions that are weighed together.
