@@ -3,6 +3,9 @@
 // For a background level u and a cutout's level c, (u - c)² is u(u - 128) + 2u(64 - c) + c². Both
 // products are of a byte and a signed byte, of which the processor adds four at a time. Where c is
 // too bright for that, both levels are inverted, which keeps their difference.
+//
+// A point's opacity scales its differences. So neighbors that have the same opacity are added up as
+// a run, whose sum is then weighted by the square of that opacity.
 part proofs/costs
 
 import parallel
@@ -13,6 +16,8 @@ import ./picture { Color, Picture }
 // The squared difference in one channel, between the background and the cutout pasted over it. The
 // difference is in 255ths of a level, so nothing is rounded.
 spec fn level_cost(under: u8, level: u8, alpha: u8) -> Int {
+  claim 0 <= result <= 255 * 255 * 255 * 255
+
   pasted = Int(alpha) * level + (255 - Int(alpha)) * under
   (255 * Int(under) - pasted) * (255 * Int(under) - pasted)
 }
@@ -95,7 +100,6 @@ type Offset = Int where 0 <= it <= window_size - (group_height - 1) * stride - g
 type Window = [u8; 4 * window_size]
 type Pixels = [u8; 4 * lanes]
 
-type Seam { offset: Size, color: Color }
 type Lanes = [i32; lanes]
 type GroupSums = [Lanes; group_vectors * group_height]
 
@@ -128,13 +132,13 @@ inline fn dot(a: Pixels, b: Pixels, k: Size) -> i32 {
     + i32(a[4 * k + 3]) * i8.wrap(b[4 * k + 3])
 }
 
-// An opaque border point. Each of `inverted` and `factors` has a byte for each channel.
-type OpaqueSeam { offset: Size, inverted: u32, factors: u32, squares: i32 }
+// A border point. Each of `inverted` and `factors` has a byte for each channel.
+type Seam { offset: Size, inverted: u32, factors: u32, squares: i32 }
 
-fn OpaqueSeam.new(offset: Size, color: Color) -> OpaqueSeam {
+fn Seam.new(offset: Size, color: Color) -> Seam {
   claim result.offset == offset and result.stands_for(color) and 0 <= result.squares <= 50_000
 
-  var seam = OpaqueSeam { offset, inverted: 0, factors: 0, squares: 0 }
+  var seam = Seam { offset, inverted: 0, factors: 0, squares: 0 }
   for c, given in [color.red, color.green, color.blue] {
     inverted: u8 = if given >= 128 { 255 } else { 0 }
     level = i32(given ^ inverted)
@@ -154,7 +158,7 @@ inline fn add_products(
   factors: Pixels,
   edit sums: Lanes,
   edit halves: Lanes,
-  seam: OpaqueSeam,
+  seam: Seam,
 ) {
   proved require is_repeated(inverted, seam.inverted) and is_repeated(factors, seam.factors)
   proved require every k in 0..lanes { sums[k].abs() <= 1 << 24 and halves[k].abs() <= 1 << 24 }
@@ -175,7 +179,7 @@ inline fn add_products(
 }
 
 // Adds all but the seams' own squares.
-inline fn add_opaque(window: Window, seams: [OpaqueSeam], start: Size, edit sums: GroupSums) {
+inline fn sum_products(window: Window, seams: [Seam], start: Size, edit sums: GroupSums) {
   proved require seams.size <= points_per_piece
   proved require every v in 0..group_vectors * group_height {
     every k in 0..lanes { sums[v][k] == 0 }
@@ -183,7 +187,7 @@ inline fn add_opaque(window: Window, seams: [OpaqueSeam], start: Size, edit sums
 
   claim every v in 0..group_vectors * group_height {
     every k in 0..lanes {
-      sums[v][k] == opaque_sum(window, seams, start + vector_offset(v) + k)
+      sums[v][k] == products_sum(window, seams, start + vector_offset(v) + k)
         and sums[v][k].abs() <= 1 << 24
     }
   }
@@ -193,7 +197,7 @@ inline fn add_opaque(window: Window, seams: [OpaqueSeam], start: Size, edit sums
     invariant every v in 0..group_vectors * group_height {
       every k in 0..lanes {
         sums[v][k] + 2 * halves[v][k]
-            == opaque_sum(window, seams[..done], start + vector_offset(v) + k)
+            == products_sum(window, seams[..done], start + vector_offset(v) + k)
           and sums[v][k].abs() <= 131_000 * done
           and halves[v][k].abs() <= 131_000 * done
       }
@@ -206,7 +210,7 @@ inline fn add_opaque(window: Window, seams: [OpaqueSeam], start: Size, edit sums
         every k in 0..lanes {
           count = if w < v { done + 1 } else { done }
           sums[w][k] + 2 * halves[w][k]
-              == opaque_sum(window, seams[..count], start + vector_offset(w) + k)
+              == products_sum(window, seams[..count], start + vector_offset(w) + k)
             and sums[w][k].abs() <= 131_000 * count
             and halves[w][k].abs() <= 131_000 * count
         }
@@ -236,113 +240,24 @@ inline fn add_opaque(window: Window, seams: [OpaqueSeam], start: Size, edit sums
   }
 }
 
-// A difference that's scaled by opacity is rounded before it's squared, so there's no shortcut.
-inline fn add_squares(window: Window, at: Size, levels: Pixels, seam: Seam, edit sums: Lanes) {
-  proved require is_repeated(levels, seam.color.packed_levels())
-  proved require every k in 0..lanes { sums[k].abs() <= 1 << 26 }
-  claim every k in 0..lanes {
-    sums[k] == (old sums)[k] + seam.cost(window, at - seam.offset + k)
-  }
-
-  alpha = seam.color.alpha
-  prove byte_of(seam.color.packed_levels(), 0) == seam.color.red
-    and byte_of(seam.color.packed_levels(), 1) == seam.color.green
-  prove byte_of(seam.color.packed_levels(), 2) == seam.color.blue
-    and byte_of(seam.color.packed_levels(), 3) == 0
-  var gaps = [u8(0); 4 * lanes], even = [i16(0); 2 * lanes], odd = [i16(0); 2 * lanes]
-  for k in 0..4 * lanes {
-    under = window[4 * at + k]
-    gaps[k] = max(under, levels[k]) - min(under, levels[k])
-  }
-
-  for k in 0..2 * lanes { even[k] = i16(u16(gaps[2 * k]) * alpha / 255) }
-  for k in 0..2 * lanes { odd[k] = i16(u16(gaps[2 * k + 1]) * alpha / 255) }
-  prove every k in 0..lanes {
-    Int(even[2 * k]) * even[2 * k] == level_cost(byte_at(window, at + k, 0), seam.color.red, alpha)
-  }
-
-  prove every k in 0..lanes {
-    Int(odd[2 * k]) * odd[2 * k] == level_cost(byte_at(window, at + k, 1), seam.color.green, alpha)
-  }
-
-  prove every k in 0..lanes {
-    Int(even[2 * k + 1]) * even[2 * k + 1]
-      == level_cost(byte_at(window, at + k, 2), seam.color.blue, alpha)
-  }
-
-  prove every k in 0..lanes {
-    Int(odd[2 * k + 1]) * odd[2 * k + 1] == level_cost(byte_at(window, at + k, 3), 0, alpha)
-  }
-
-  prove every k in 0..lanes {
-    Int(squared_pair(even, k)) + squared_pair(odd, k) == seam.cost(window, at - seam.offset + k)
-  }
-
-  for k in 0..lanes {
-    sums[k] = sums[k] +% squared_pair(even, k) +% squared_pair(odd, k)
-  }
-}
-
-inline fn add_translucent(window: Window, seams: [Seam], start: Size, edit sums: GroupSums) {
-  proved require seams.size <= points_per_piece
-  proved require every v in 0..group_vectors * group_height {
-    every k in 0..lanes { sums[v][k].abs() <= 1 << 24 }
-  }
-
-  claim every v in 0..group_vectors * group_height {
-    every k in 0..lanes {
-      sums[v][k] == (old sums)[v][k] + translucent_sum(window, seams, start + vector_offset(v) + k)
-        and sums[v][k].abs() <= 1 << 26
-    }
-  }
-
-  for done, seam in seams {
-    invariant every v in 0..group_vectors * group_height {
-      every k in 0..lanes {
-        sums[v][k]
-            == (old sums)[v][k]
-              + translucent_sum(window, seams[..done], start + vector_offset(v) + k)
-          and sums[v][k].abs() <= (1 << 24) + 300_000 * done
-      }
-    }
-
-    at = Offset(start + seam.offset)
-    levels = repeated(seam.color.packed_levels())
-    for v in 0..group_vectors * group_height {
-      invariant every w in 0..group_vectors * group_height {
-        every k in 0..lanes {
-          count = if w < v { done + 1 } else { done }
-          sums[w][k]
-              == (old sums)[w][k]
-                + translucent_sum(window, seams[..count], start + vector_offset(w) + k)
-            and sums[w][k].abs() <= (1 << 24) + 300_000 * count
-        }
-      }
-
-      add_squares(window, at + vector_offset(v), levels, seam, edit sums[v])
-    }
-  }
-}
-
-inline fn squared_pair(gaps: [i16; 2 * lanes], k: Size) -> i32 {
-  i32(gaps[2 * k]) *% gaps[2 * k] +% i32(gaps[2 * k + 1]) *% gaps[2 * k + 1]
-}
-
-inline fn add_lanes(sums: Lanes, own: i32, edit costs: [Int]) {
+inline fn add_lanes(sums: Lanes, own: i32, alpha: u8, edit costs: [Int]) {
   require costs.size == lanes
-  proved require own.abs() <= 1 << 24 and every k in 0..lanes { sums[k].abs() <= 1 << 26 }
+  proved require own.abs() <= 1 << 24 and every k in 0..lanes { sums[k].abs() <= 1 << 24 }
   claim every k in 0..lanes {
-    if (old costs)[k].abs() <= 1 << 62 { costs[k] == (old costs)[k] + sums[k] + own }
+    if (old costs)[k].abs() <= 1 << 62 {
+      costs[k] == (old costs)[k] + weighted(sums[k] + own, alpha)
+    }
   }
 
-  for k in 0..lanes { costs[k] = costs[k] +% Int(sums[k] +% own) }
+  weight = i32(alpha) * alpha
+  for k in 0..lanes { costs[k] = costs[k] +% Int(sums[k] +% own) * weight }
 }
 
 // Adds a group's sums to the costs of its placements, which start at `x, y`.
-inline fn add_group(sums: GroupSums, own: i32, x: Size, y: Size, edit costs: [Int]) {
+inline fn add_group(sums: GroupSums, own: i32, alpha: u8, x: Size, y: Size, edit costs: [Int]) {
   proved require x + group_width <= block_size and own.abs() <= 1 << 24
   proved require every v in 0..group_vectors * group_height {
-    every k in 0..lanes { sums[v][k].abs() <= 1 << 26 }
+    every k in 0..lanes { sums[v][k].abs() <= 1 << 24 }
   }
 
   claim every i in 0..costs.size {
@@ -350,7 +265,8 @@ inline fn add_group(sums: GroupSums, own: i32, x: Size, y: Size, edit costs: [In
     if 0 <= across < group_width and 0 <= down < group_height {
       if (old costs)[i].abs() <= 1 << 62 {
         costs[i]
-          == (old costs)[i] + sums[down * group_vectors + across / lanes][across % lanes] + own
+          == (old costs)[i]
+            + weighted(sums[down * group_vectors + across / lanes][across % lanes] + own, alpha)
       }
     } else {
       costs[i] == (old costs)[i]
@@ -363,7 +279,8 @@ inline fn add_group(sums: GroupSums, own: i32, x: Size, y: Size, edit costs: [In
       if 0 <= across < group_width and 0 <= down and down * group_vectors + across / lanes < v {
         if (old costs)[i].abs() <= 1 << 62 {
           costs[i]
-            == (old costs)[i] + sums[down * group_vectors + across / lanes][across % lanes] + own
+            == (old costs)[i]
+              + weighted(sums[down * group_vectors + across / lanes][across % lanes] + own, alpha)
         }
       } else {
         costs[i] == (old costs)[i]
@@ -371,36 +288,30 @@ inline fn add_group(sums: GroupSums, own: i32, x: Size, y: Size, edit costs: [In
     }
 
     at = (y + v / group_vectors) * block_size + x + v % group_vectors * lanes
-    add_lanes(sums[v], own, edit costs[at..at + lanes])
+    add_lanes(sums[v], own, alpha, edit costs[at..at + lanes])
   }
 }
 
-// A piece's sums are within 32 * 3 * 255², so none of the wrapping operators ever wraps.
-simd fn add_piece(
-  window: Window,
-  opaque: [OpaqueSeam],
-  translucent: [Seam],
-  block: Block,
-  edit costs: [Int],
-) {
-  proved require opaque.size <= points_per_piece and translucent.size <= points_per_piece
-  proved require every seam in opaque { 0 <= seam.squares <= 50_000 }
+// A run's sums are within 32 * 3 * 255², so none of the wrapping operators ever wraps.
+simd fn add_seams(window: Window, seams: [Seam], alpha: u8, block: Block, edit costs: [Int]) {
+  proved require seams.size <= points_per_piece
+  proved require every seam in seams { 0 <= seam.squares <= 50_000 }
   claim every i in 0..costs.size {
     if block.has_index(i) and (old costs)[i].abs() <= 1 << 62 {
       costs[i]
         == (old costs)[i]
-          + piece_cost(window, opaque, translucent, i / block_size * stride + i % block_size)
+          + seams_cost(window, seams, alpha, i / block_size * stride + i % block_size)
     }
   }
 
-  own = opaque.sum(seam => seam.squares)
+  own = seams.sum(seam => seam.squares)
   for x in 0..block.width by group_width {
     invariant every i in 0..costs.size {
       if block.has_index(i) and (old costs)[i].abs() <= 1 << 62 {
         costs[i]
           == (old costs)[i]
             + if i % block_size < x {
-              piece_cost(window, opaque, translucent, i / block_size * stride + i % block_size)
+              seams_cost(window, seams, alpha, i / block_size * stride + i % block_size)
             } else {
               0
             }
@@ -413,7 +324,7 @@ simd fn add_piece(
           costs[i]
             == (old costs)[i]
               + if i % block_size < x or (i % block_size < x + group_width and i / block_size < y) {
-                piece_cost(window, opaque, translucent, i / block_size * stride + i % block_size)
+                seams_cost(window, seams, alpha, i / block_size * stride + i % block_size)
               } else {
                 0
               }
@@ -421,10 +332,8 @@ simd fn add_piece(
       }
 
       var sums: GroupSums = [[0; lanes]; group_vectors * group_height]
-      add_opaque(window, opaque, y * stride + x, edit sums)
-      add_translucent(window, translucent, y * stride + x, edit sums)
-
-      add_group(sums, i32(own), x, y, edit costs)
+      sum_products(window, seams, y * stride + x, edit sums)
+      add_group(sums, i32(own), alpha, x, y, edit costs)
     }
   }
 }
@@ -446,36 +355,109 @@ fn load_window(
   }
 }
 
-// Puts a border point with the others of its kind. A clear one costs nothing, and is left out.
-inline fn add_seam(
-  offset: Size,
-  color: Color,
-  edit opaque: List<OpaqueSeam>,
-  edit translucent: List<Seam>,
-) {
-  proved require every seam in opaque { 0 <= seam.squares <= 50_000 }
-  claim every seam in opaque { 0 <= seam.squares <= 50_000 }
-  claim opaque.size <= old opaque.size + 1 and translucent.size <= old translucent.size + 1
+inline fn push_seam(offset: Size, color: Color, edit seams: List<Seam>) {
+  proved require every seam in seams { 0 <= seam.squares <= 50_000 }
+  claim every seam in seams { 0 <= seam.squares <= 50_000 }
+  claim seams.size == old seams.size + 1
   claim every window: Window {
     every pixel in 0..window_size {
       every under: Color {
         if shows(window, pixel + offset, under) {
-          piece_cost(window, opaque, translucent, pixel)
-            == piece_cost(window, old opaque, old translucent, pixel) + color_cost(under, color)
+          seams_cost(window, seams, color.alpha, pixel)
+            == seams_cost(window, old seams, color.alpha, pixel) + color_cost(under, color)
         }
       }
     }
   } by {
-    if color.alpha == 255 {
-      opaque_seam_cost(opaque[opaque.size - 1], color, window, pixel, under)
+    one_more_seam(old seams, seams[seams.size - 1], color, window, pixel, under)
+  }
+
+  seams.push(Seam.new(offset, color))
+}
+
+// Adds the costs of points that all have the same opacity. The window has the background that's
+// under `bounds`, at each of the block's placements.
+fn add_run(
+  _background: Picture,
+  cutout: Cutout,
+  block: Block,
+  window: Window,
+  bounds: Rect,
+  run: [BorderPoint],
+  alpha: u8,
+  edit costs: [Int],
+) {
+  proved require run.size <= points_per_piece
+  proved require is_loaded(
+    window,
+    _background,
+    block.first.x + bounds.left,
+    block.first.y + bounds.top,
+    bounds.right - bounds.left + block.width,
+    bounds.bottom - bounds.top + block.height,
+  )
+  proved require every point in run {
+    bounds.has(point.pixel) and seam_alpha(cutout, point) == alpha
+  }
+
+  claim every y in 0..block.height {
+    every x in 0..block.width {
+      i = y * block_size + x
+      if i < costs.size and (old costs)[i].abs() <= 1 << 62 {
+        costs[i]
+          == (old costs)[i]
+            + cost_around(_background, cutout, run, block.first.x + x, block.first.y + y)
+      }
     }
   }
 
-  if color.alpha == 255 {
-    opaque.push(OpaqueSeam.new(offset, color))
-  } else if color.alpha > 0 {
-    translucent.push(Seam { offset, color })
+  if alpha == 0 { return }
+  spec (left, top) = (block.first.x + bounds.left, block.first.y + bounds.top)
+  var seams = List<Seam>()
+  for done, point in run {
+    invariant seams.size == done
+    invariant every seam in seams { 0 <= seam.squares <= 50_000 }
+    invariant every y in 0..block.height {
+      every x in 0..block.width {
+        seams_cost(window, seams, alpha, y * stride + x)
+          == cost_around(_background, cutout, run[..done], block.first.x + x, block.first.y + y)
+      }
+    }
+
+    offset = (point.pixel.y - bounds.top) * stride + point.pixel.x - bounds.left
+    color = cutout.seam_color(point)
+    spec before = seams
+    push_seam(offset, color, edit seams)
+    prove bounds.has(point.pixel) and color.alpha == alpha
+    prove every y in 0..block.height {
+      every x in 0..block.width {
+        seams_cost(window, seams, alpha, y * stride + x)
+          == seams_cost(window, before, alpha, y * stride + x)
+            + point_cost(_background, cutout, point, block.first.x + x, block.first.y + y)
+      }
+    } by {
+      (across, down) = (point.pixel.x - bounds.left + x, point.pixel.y - bounds.top + y)
+      prove _background.has(left + across, top + down)
+        and shows(window, down * stride + across, _background.color(left + across, top + down))
+      prove shows(window, y * stride + x + offset, _background.color(left + across, top + down))
+      prove point_cost(_background, cutout, point, block.first.x + x, block.first.y + y)
+        == color_cost(_background.color(left + across, top + down), color)
+    }
   }
+
+  add_seams(window, seams, alpha, block, edit costs)
+}
+
+// Returns the first points, for as long as their opacity stays the same, and that opacity.
+fn first_run(cutout: Cutout, points: [BorderPoint]) -> ([BorderPoint], u8) {
+  require points.size > 0
+  claim 1 <= result.0.size <= points.size and identical(result.0, points[..result.0.size])
+  claim every point in result.0 { seam_alpha(cutout, point) == result.1 }
+
+  alpha = cutout.seam_color(points[0]).alpha
+  var end = 1
+  while end < points.size and cutout.seam_color(points[end]).alpha == alpha { end += 1 }
+  (points[..end], alpha)
 }
 
 // Returns the block's costs around just these points.
@@ -485,14 +467,13 @@ fn part_costs(
   block: Block,
   points: [BorderPoint],
 ) -> List<Int> {
-  // That's more than memory holds, and keeps the sums within an Int.
-  require points.size <= 1 << 40
+  // This keeps the sums within an Int. So many points would fill tens of gigabytes.
+  require points.size <= 1 << 28
   claim result.size == block.height.round_up(group_height) * block_size
   claim block.has_costs(background, cutout, points, result)
 
   var costs = List.filled(block.height.round_up(group_height) * block_size, 0)
   var window: Window = [0; 4 * window_size]
-  var opaque = List<OpaqueSeam>(), translucent = List<Seam>()
   for start in 0..points.size by points_per_piece {
     invariant costs.size == block.height.round_up(group_height) * block_size
     invariant block.has_costs(background, cutout, points[..start], costs)
@@ -508,40 +489,17 @@ fn part_costs(
     (width, height) =
       (bounds.right - bounds.left + block.width, bounds.bottom - bounds.top + block.height)
     load_window(background, left, top, width, height, edit window)
-    opaque.clear()
-    translucent.clear()
-    for done, point in piece {
-      invariant opaque.size <= done and translucent.size <= done
-      invariant every seam in opaque { 0 <= seam.squares <= 50_000 }
-      invariant every y in 0..block.height {
-        every x in 0..block.width {
-          piece_cost(window, opaque, translucent, y * stride + x)
-            == cost_around(background, cutout, piece[..done], block.first.x + x, block.first.y + y)
-        }
-      }
+    var done = 0
+    while done < piece.size {
+      invariant 0 <= done <= piece.size
+        and costs.size == block.height.round_up(group_height) * block_size
+      invariant block.has_costs(background, cutout, points[..start + done], costs)
 
-      offset = (point.pixel.y - bounds.top) * stride + point.pixel.x - bounds.left
-      color = cutout.seam_color(point)
-      spec (opaque_before, translucent_before) = (opaque, translucent)
-      add_seam(offset, color, edit opaque, edit translucent)
-      prove bounds.has(point.pixel)
-      prove every y in 0..block.height {
-        every x in 0..block.width {
-          piece_cost(window, opaque, translucent, y * stride + x)
-            == piece_cost(window, opaque_before, translucent_before, y * stride + x)
-              + point_cost(background, cutout, point, block.first.x + x, block.first.y + y)
-        }
-      } by {
-        (across, down) = (point.pixel.x - bounds.left + x, point.pixel.y - bounds.top + y)
-        prove background.has(left + across, top + down)
-          and shows(window, down * stride + across, background.color(left + across, top + down))
-        prove shows(window, y * stride + x + offset, background.color(left + across, top + down))
-        prove point_cost(background, cutout, point, block.first.x + x, block.first.y + y)
-          == color_cost(background.color(left + across, top + down), color)
-      }
+      (run, alpha) = first_run(cutout, piece[done..])
+      add_run(background, cutout, block, window, bounds, run, alpha, edit costs)
+      prove identical(points[..start + done + run.size], points[..start + done] + run)
+      done += run.size
     }
-
-    add_piece(window, opaque, translucent, block, edit costs)
   }
 
   costs

@@ -10,7 +10,7 @@ import ./blend { Blend }
 import ./cutout { Cutout, OutsideSource }
 import ./geometry { Point, Rect }
 import ./outline { Outline }
-import ./picture { Picture }
+import ./picture { Picture, parts_per_level }
 import ./placement { Placement, Search }
 import ./png { Png }
 
@@ -126,7 +126,7 @@ fn centered(background: Picture, cutout: Cutout) -> Point {
 }
 
 fn summary(cutout: Cutout, chosen: Placement) -> Text {
-  root_mean_square = (F64(chosen.cost) / F64(3 * cutout.border.size)).sqrt()
+  root_mean_square = (F64(chosen.cost) / F64(3 * cutout.border.size)).sqrt() / F64(parts_per_level)
   "placed at {chosen.at}, with a border correction of {root_mean_square.to_fixed(1)} levels"
 }
 

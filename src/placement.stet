@@ -8,7 +8,8 @@ import ./picture { Picture }
 // The cutout's top left may be up to `radius` pixels from `wanted`, both across and down.
 pub data Search { wanted: Point, radius: Size, titles: List<Rect> = [] }
 
-// `cost` is the sum of the squared differences in red, green and blue at the border points.
+// `cost` is the sum of the squared differences in red, green and blue at the border points. The
+// differences are in parts of a level.
 pub data Placement { at: Point, cost: Int }
 
 pub table Problem | message: LogLine {

@@ -43,7 +43,7 @@ spec fn products(byte: u8, inverted: u8, factor: u8) -> Int {
   signed_product(under, under ^ 128) + 2 * signed_product(under, factor)
 }
 
-spec fn OpaqueSeam.products(self, window: Window, pixel: Int) -> Int {
+spec fn Seam.products(self, window: Window, pixel: Int) -> Int {
   opaque
   products(byte_at(window, pixel + @offset, 0), byte_of(@inverted, 0), byte_of(@factors, 0))
     + products(byte_at(window, pixel + @offset, 1), byte_of(@inverted, 1), byte_of(@factors, 1))
@@ -51,32 +51,26 @@ spec fn OpaqueSeam.products(self, window: Window, pixel: Int) -> Int {
     + products(byte_at(window, pixel + @offset, 3), byte_of(@inverted, 3), byte_of(@factors, 3))
 }
 
-spec fn Seam.cost(self, window: Window, pixel: Int) -> Int {
-  opaque
-
-  claim 0 <= result <= 4 * 255 * 255
-
-  level_cost(byte_at(window, pixel + @offset, 0), @color.red, @color.alpha)
-    + level_cost(byte_at(window, pixel + @offset, 1), @color.green, @color.alpha)
-    + level_cost(byte_at(window, pixel + @offset, 2), @color.blue, @color.alpha)
-    + level_cost(byte_at(window, pixel + @offset, 3), 0, @color.alpha)
-}
-
-spec fn opaque_sum(window: Window, seams: [OpaqueSeam], pixel: Int) -> Int {
+spec fn products_sum(window: Window, seams: [Seam], pixel: Int) -> Int {
   seams.sum(seam => seam.products(window, pixel))
 }
 
-spec fn translucent_sum(window: Window, seams: [Seam], pixel: Int) -> Int {
-  seams.sum(seam => seam.cost(window, pixel))
+spec fn weighted(squares: Int, alpha: u8) -> Int {
+  opaque
+  squares * (Int(alpha) * alpha)
 }
 
-spec fn piece_cost(window: Window, opaque: [OpaqueSeam], translucent: [Seam], pixel: Int) -> Int {
-  opaque_sum(window, opaque, pixel)
-    + opaque.sum(seam => seam.squares)
-    + translucent_sum(window, translucent, pixel)
+// The opacity of a point's seam color, or none if the source's color there wasn't kept.
+spec fn seam_alpha(cutout: Cutout, point: BorderPoint) -> u8? {
+  if not cutout.has_color(point.pixel) { return none }
+  if point.is_crisp { 0 } else { cutout.color(point.pixel.x, point.pixel.y).alpha }
 }
 
-// Whether a byte of an opaque seam stands for this level.
+spec fn seams_cost(window: Window, seams: [Seam], alpha: u8, pixel: Int) -> Int {
+  weighted(products_sum(window, seams, pixel) + seams.sum(seam => seam.squares), alpha)
+}
+
+// Whether a byte of a seam stands for this level.
 spec fn stands_for(inverted: u8, factor: u8, level: u8) -> Bool {
   inverted == (if level >= 128 { 255 } else { 0 }) and i8.wrap(factor) == 64 - folded(level)
 }
@@ -85,7 +79,7 @@ spec fn folded(level: u8) -> Int {
   if level >= 128 { 255 - Int(level) } else { Int(level) }
 }
 
-spec fn OpaqueSeam.stands_for(self, color: Color) -> Bool {
+spec fn Seam.stands_for(self, color: Color) -> Bool {
   stands_for(byte_of(@inverted, 0), byte_of(@factors, 0), color.red)
     and stands_for(byte_of(@inverted, 1), byte_of(@factors, 1), color.green)
     and stands_for(byte_of(@inverted, 2), byte_of(@factors, 2), color.blue)
@@ -96,39 +90,64 @@ spec fn OpaqueSeam.stands_for(self, color: Color) -> Bool {
         + folded(color.blue) * folded(color.blue)
 }
 
-proof fn products_make_a_square(byte: u8, inverted: u8, factor: u8, level: u8) {
+proof fn products_make_a_square(byte: u8, inverted: u8, factor: u8, level: u8, alpha: u8) {
   require stands_for(inverted, factor, level)
-  claim products(byte, inverted, factor) + folded(level) * folded(level)
-    == level_cost(byte, level, 255)
+  claim weighted(products(byte, inverted, factor) + folded(level) * folded(level), alpha)
+    == level_cost(byte, level, alpha)
 
   under = byte ^ inverted
   prove under == if level >= 128 { 255 - byte } else { byte }
   prove Int(i8.wrap(under ^ 128)) == Int(under) - 128
+  gap = Int(byte) - level
+  prove products(byte, inverted, factor) + folded(level) * folded(level) == gap * gap
+  prove weighted(gap * gap, alpha) == level_cost(byte, level, alpha)
 }
 
-proof fn opaque_seam_cost(
-  seam: OpaqueSeam,
+proof fn seam_cost(seam: Seam, color: Color, window: Window, pixel: Int, under: Color) {
+  require seam.stands_for(color), shows(window, pixel + seam.offset, under)
+  claim weighted(seam.products(window, pixel) + seam.squares, color.alpha)
+    == color_cost(under, color)
+
+  (inverted_red, factor_red) = (byte_of(seam.inverted, 0), byte_of(seam.factors, 0))
+  products_make_a_square(under.red, inverted_red, factor_red, color.red, color.alpha)
+  red = products(under.red, inverted_red, factor_red) + folded(color.red) * folded(color.red)
+
+  (inverted_green, factor_green) = (byte_of(seam.inverted, 1), byte_of(seam.factors, 1))
+  products_make_a_square(under.green, inverted_green, factor_green, color.green, color.alpha)
+  green =
+    products(under.green, inverted_green, factor_green) + folded(color.green) * folded(color.green)
+
+  (inverted_blue, factor_blue) = (byte_of(seam.inverted, 2), byte_of(seam.factors, 2))
+  products_make_a_square(under.blue, inverted_blue, factor_blue, color.blue, color.alpha)
+  blue = products(under.blue, inverted_blue, factor_blue) + folded(color.blue) * folded(color.blue)
+
+  prove seam.products(window, pixel) + seam.squares == red + green + blue
+  weighting_adds_up(red, green, color.alpha)
+  weighting_adds_up(red + green, blue, color.alpha)
+}
+
+proof fn one_more_seam(
+  seams: [Seam],
+  seam: Seam,
   color: Color,
   window: Window,
   pixel: Int,
   under: Color,
 ) {
-  require seam.stands_for(color), color.alpha == 255, shows(window, pixel + seam.offset, under)
-  claim seam.products(window, pixel) + seam.squares == color_cost(under, color)
+  require seam.stands_for(color), shows(window, pixel + seam.offset, under)
+  claim seams_cost(window, seams + [seam], color.alpha, pixel)
+    == seams_cost(window, seams, color.alpha, pixel) + color_cost(under, color)
 
-  products_make_a_square(under.red, byte_of(seam.inverted, 0), byte_of(seam.factors, 0), color.red)
-  products_make_a_square(
-    under.green,
-    byte_of(seam.inverted, 1),
-    byte_of(seam.factors, 1),
-    color.green,
+  seam_cost(seam, color, window, pixel, under)
+  weighting_adds_up(
+    products_sum(window, seams, pixel) + seams.sum(each => each.squares),
+    seam.products(window, pixel) + seam.squares,
+    color.alpha,
   )
-  products_make_a_square(
-    under.blue,
-    byte_of(seam.inverted, 2),
-    byte_of(seam.factors, 2),
-    color.blue,
-  )
+}
+
+proof fn weighting_adds_up(a: Int, b: Int, alpha: u8) {
+  claim weighted(a + b, alpha) == weighted(a, alpha) + weighted(b, alpha)
 }
 
 // Whether the window has so many of the background's columns and rows, from `left, top` on.
