@@ -334,7 +334,7 @@ fn Membrane.interiors(self, top: Size) -> List<[u16; tile_size]> {
   tiles
 }
 
-// Hands out the corrections row by row, rounded to whole steps. It works them out for a strip of
+// Hands out the corrections row by row, in whole steps. It works them out for a strip of
 // tiles at a time, so it's quickest to go down through whole bands.
 pub type Reader {
   membrane: read Membrane,
@@ -349,10 +349,11 @@ pub fn Membrane.reader(self) -> Reader {
   Reader { membrane: self, stride, corrections: List.filled(tile_size * stride, 0) }
 }
 
-// A correction of more than 255 levels has the same effect as one of 255.
+// A correction of more than 255 levels has the same effect as one of 255. It's rounded down,
+// which never takes it past a half, so an opaque pixel still comes out at the nearest level.
 inline fn whole_steps(correction: F32) -> i16 {
   limit = 256 * steps_per_level
-  i16((correction * F32(steps_per_level) + (F32(limit) + 0.5)).to_int_clamped(0, 2 * limit) - limit)
+  i16((correction * F32(steps_per_level) + F32(limit)).to_int_clamped(0, 2 * limit) - limit)
 }
 
 simd fn Reader.store(edit self, patch: Patch) {
