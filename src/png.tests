@@ -45,6 +45,14 @@ test "reads each type of color" {
     == [[Color { red: 1, green: 2, blue: 3 }, gray(7, 40)]]
 }
 
+test "a clear color's bits beyond the picture's depth don't count" {
+  white = png_file(header_body(2, 1, 1, 0), [0, 0b1000_0000], chunk("tRNS", [0, 255]))
+  expect colors(white) == [[gray(255, 0), gray(0)]]
+
+  keyed = png_file(header_body(1, 1, 8, 2), [0, 5, 5, 5], chunk("tRNS", [5; 6]))
+  expect colors(keyed) == [[gray(5, 0)]]
+}
+
 test "undoes each filter" {
   rows: List<u8> = [0, 10, 200, 1, 100, 200, 2, 1, 2, 3, 5, 5, 4, 1, 1]
   expect levels(png_file(header_body(2, 5, 8, 0), rows))
