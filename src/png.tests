@@ -168,7 +168,7 @@ fn plain_samples(header: Header, lines: [u8]) -> List<List<List<Int>>> {
   samples
 }
 
-test "any kind of picture, with any filters and chunk sizes, reads as the plain version does" (
+test "any kind of picture, with any filters, chunk sizes and transparency, reads as the plain version does" (
   seed: u32,
 ) {
   var rng = random.new(seed)
@@ -183,6 +183,16 @@ test "any kind of picture, with any filters and chunk sizes, reads as the plain 
     }
   }
 
+  // A clear color is some pixel's, in the lowest bits of 16. The other bits may be anything.
+  samples = plain_samples(header, lines)
+  has_key = kind is :gray | :rgb and rng.chance(0.5)
+  key = if has_key { copy samples[rng.below(height)][rng.below(width)] } else { List<Int>() }
+  transparency = if kind is :indexed {
+    rng.bytes(rng.below(257))
+  } else {
+    key.flat_map(sample => u16(sample + (rng.below(1 << (16 - depth)) << depth)).be_bytes())
+  }
+
   // The palette comes last, which the standard doesn't allow, but which has always been read.
   palette = rng.bytes(768)
   body = header_body(u32(width), u32(height), u8(depth), kind.code, u8(Int(header.is_interlaced)))
@@ -193,19 +203,23 @@ test "any kind of picture, with any filters and chunk sizes, reads as the plain 
     chunk("IHDR", body),
     pixels.flatten(),
     chunk("PLTE", palette),
+    if transparency.is_empty() { [] } else { chunk("tRNS", transparency) },
     chunk("IEND", []),
   ])
   piece_size = 1 + rng.below(200)
   picture = read(offset => copy file[offset..].first_items(piece_size)).picture
 
-  samples = plain_samples(header, lines)
   expect picture == Picture.filled_by(width, height, (x, y) => {
     sample = samples[y][x].map(level => u8(level))
+    alpha: u8 = if samples[y][x] == key { 0 } else { 255 }
     match kind {
-      :gray => gray(u8(Int(sample[0]) * 255 / ((1 << depth) - 1)))
+      :gray => gray(u8(Int(sample[0]) * 255 / ((1 << depth) - 1)), alpha)
       :gray_alpha => gray(sample[0], sample[1])
-      :indexed => Color.at(palette, sample[0])
-      :rgb => Color.at(sample, 0)
+      :indexed => Color {
+        ..Color.at(palette, sample[0]),
+        alpha: transparency.get(sample[0]) else 255,
+      }
+      :rgb => Color { ..Color.at(sample, 0), alpha }
       :rgb_alpha => Color { ..Color.at(sample, 0), alpha: sample[3] }
     }
   })
