@@ -90,7 +90,8 @@ simd fn plain_row(bytes: [u8], kind: ColorType) -> Row {
   }
 }
 
-// Returns the color for each sample of a picture that has only one channel.
+// Returns the color for each sample of a picture that has only one channel. A clear color's samples
+// are stored in 16 bits, of which only as many count as the picture has.
 fn color_table(header: Header, palette: [u8], transparency: [u8]) -> List<Color> {
   if header.kind is :indexed {
     if palette.size % 3 != 0 { fail Problem.damaged }
@@ -105,14 +106,19 @@ fn color_table(header: Header, palette: [u8], transparency: [u8]) -> List<Color>
   brightest = (1 << header.depth) - 1
   List.filled_by(brightest + 1, sample => {
     level = u8(sample * 255 / brightest)
-    alpha: u8 = if transparency == u16(sample).be_bytes() { 0 } else { 255 }
+    alpha: u8 = if transparency is [_, clear] and Int(clear) & brightest == sample {
+      0
+    } else {
+      255
+    }
+
     Color { red: level, green: level, blue: level, alpha }
   })
 }
 
 // Returns the one color that an RGB picture treats as clear, if it has one.
 fn clear_color(transparency: [u8]) -> Color? {
-  [0, red, 0, green, 0, blue] = transparency else return none
+  [_, red, _, green, _, blue] = transparency else return none
   Color { red, green, blue }
 }
 
