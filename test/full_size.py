@@ -159,7 +159,7 @@ def check_noise():
     subprocess.run(command + ["out.png"], input=piped, check=True, stdout=subprocess.DEVNULL)
     printed = subprocess.run(command + ["/dev/stdout"], input=piped, check=True, stdout=subprocess.PIPE).stdout
     with open("out.png", "rb") as file:
-        assert printed.startswith(file.read())
+        assert printed == file.read()
 
 
 def check_links():
