@@ -162,6 +162,29 @@ def check_noise():
         assert printed == file.read()
 
 
+def check_standard_output():
+    """Under any name, and whether it's a pipe or a file, standard output gets the PNG alone."""
+    command = [os.environ["PROGRAM"], "background.png", "source.png", "outline.txt", "-o"]
+    summary = subprocess.run(command + ["out.png"], check=True, capture_output=True).stdout
+    assert summary.startswith(b"placed at ")
+    with open("out.png", "rb") as file:
+        expected = file.read()
+    for name in ("/dev/stdout", "/dev/fd/1"):
+        piped = subprocess.run(command + [name], check=True, capture_output=True)
+        assert piped.stdout == expected and piped.stderr == summary, name
+    for name in ("/dev/stdout", "/dev/fd/1", "redirected"):
+        with open("redirected", "wb") as file:
+            ran = subprocess.run(command + [name], check=True, stdout=file, stderr=subprocess.PIPE)
+        with open("redirected", "rb") as file:
+            assert file.read() == expected and ran.stderr == summary, name
+
+    # Any other output leaves the summary on standard output, even if that's a file.
+    with open("redirected", "wb") as file:
+        subprocess.run(command + ["/dev/null"], check=True, stdout=file)
+    with open("redirected", "rb") as file:
+        assert file.read() == summary
+
+
 def check_links():
     """An input isn't overwritten under another name either."""
     inputs = ["background.png", "source.png", "outline.txt"]
@@ -206,5 +229,6 @@ def check_4k():
 
 
 check_noise()
+check_standard_output()
 check_links()
 check_4k()
