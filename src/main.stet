@@ -192,6 +192,11 @@ fn save(out: Path, background: Png, blend: Blend) {
   }
 }
 
+// If standard output can't be looked at, then neither could an `out` that leads there.
+fn is_standard_output(out: Path) -> Bool {
+  io.is_same_file(out, "/dev/stdout") catch _ { false }
+}
+
 fn run(options: Options) {
   claim before save(path, _, _) {
     every input in [options.background, options.source, options.outline] {
@@ -211,6 +216,7 @@ fn run(options: Options) {
   (background_path, source_path) = (options.background.path(), options.source.path())
   (outline_path, out) = (options.outline.path(), options.out.path())
   check_output_is_no_input(out, [background_path, source_path, outline_path])
+  is_printed = is_standard_output(out)
   (cutout, background) = read_inputs(source_path, read_outline(outline_path), background_path)
 
   wanted = options.at else centered(background.picture, cutout)
@@ -220,7 +226,8 @@ fn run(options: Options) {
   }
 
   save(out, background, blend) catch e { fail Failure.write_failed("{e}") }
-  Console.print(summary(cutout, blend.placement))
+  line = summary(cutout, blend.placement)
+  if is_printed { io.print_error(line) } else { Console.print(line) }
 }
 
 fn report(exit_code: u8, message: Str) -> u8 {
