@@ -75,6 +75,13 @@ test "refuses what it can't blend, and writes nothing" with scenarios {
   })
 }
 
+test "an output that can't even be looked at is a failure to write" with scenarios {
+  with_tool(() => {
+    result = run_command("sky sun box -o {"a".repeat(300)}")
+    expect result.exit_code == 3
+  })
+}
+
 test "never overwrites an input" with scenarios {
   with_tool(() => {
     for input in ["sky", "sun", "box"] {
