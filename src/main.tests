@@ -1,6 +1,6 @@
 // These tests run the real main on a simulated machine.
 import server/scenarios {
-  CommandResult, check_all_or_nothing, read_file_bytes, run_command, write_file,
+  CommandResult, check_all_or_nothing, main_host, read_file_bytes, run_command, write_file,
 }
 import random
 import ./plain
@@ -75,10 +75,23 @@ test "refuses what it can't blend, and writes nothing" with scenarios {
   })
 }
 
-test "an output that can't even be looked at is a failure to write" with scenarios {
+test "a path that can't be used exits with 2 for any input, and with 3 for the output"
+    with scenarios {
   with_tool(() => {
-    result = run_command("sky sun box -o {"a".repeat(300)}")
-    expect result.exit_code == 3
+    main_host().edit_disk(disk => {
+      disk.write_file("folder/file", [])
+      disk.denied = ["locked"]
+    })
+
+    for bad in ["a".repeat(300), "locked", "folder", "nowhere/file", "sky/file"] {
+      for place in 0..4 {
+        var paths: List<Text> = ["sky", "sun", "box", "out"]
+        paths[place] = bad
+        result = run_command("{paths[..3].join(" ")} -o {paths[3]}")
+        expect (bad, place, result.exit_code) == (bad, place, if place == 3 { 3 } else { 2 })
+        expect result.stderr.contains(bad) and read_file_bytes("out") is none
+      }
+    }
   })
 }
 
