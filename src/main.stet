@@ -111,6 +111,8 @@ fn check_output_is_no_input(out: Path, inputs: [Path]) {
     every input in inputs { io.is_same_file(out, input) returned false }
   }
 
+  // `is_same_file` doesn't say which of its two paths it failed on.
+  _ = io.stat(out) catch e { fail Failure.write_failed("{e}") }
   for input in inputs {
     is_input = io.is_same_file(out, input) catch e { fail Failure.unreadable("{e}") }
     if is_input { fail Failure.refused("--out would overwrite {input}") }
