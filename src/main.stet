@@ -210,9 +210,11 @@ fn run(options: Options) {
   claim if fails :refused(_) | :unreadable(_) { save never called }
   claim if succeeds { save returned _ }
 
-  // The search is told of every title area.
+  // The search is told of every title area, and of where the artist wants the cutout.
   claim before Blend.new(_, _, search) {
-    search.titles == options.titles and search.radius == options.radius
+    search.titles == options.titles
+      and search.radius == options.radius
+      and if options.at is some(at) { search.wanted == at }
   }
 
   (background_path, source_path) = (options.background.path(), options.source.path())
