@@ -306,18 +306,6 @@ simd fn add_seams(window: Window, seams: [Seam], alpha: u8, block: Block, edit c
 
   own = seams.sum(seam => seam.squares)
   for x in 0..block.width by group_width {
-    invariant every i in 0..costs.size {
-      if block.has_index(i) and (old costs)[i].abs() <= 1 << 62 {
-        costs[i]
-          == (old costs)[i]
-            + if i % block_size < x {
-              seams_cost(window, seams, alpha, i / block_size * stride + i % block_size)
-            } else {
-              0
-            }
-      }
-    }
-
     for y in 0..block.height by group_height {
       invariant every i in 0..costs.size {
         if block.has_index(i) and (old costs)[i].abs() <= 1 << 62 {

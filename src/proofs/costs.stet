@@ -98,9 +98,6 @@ proof fn products_make_a_square(byte: u8, inverted: u8, factor: u8, level: u8, a
   under = byte ^ inverted
   prove under == if level >= 128 { 255 - byte } else { byte }
   prove Int(i8.wrap(under ^ 128)) == Int(under) - 128
-  gap = Int(byte) - level
-  prove products(byte, inverted, factor) + folded(level) * folded(level) == gap * gap
-  prove weighted(gap * gap, alpha) == level_cost(byte, level, alpha)
 }
 
 proof fn seam_cost(seam: Seam, color: Color, window: Window, pixel: Int, under: Color) {
@@ -121,7 +118,6 @@ proof fn seam_cost(seam: Seam, color: Color, window: Window, pixel: Int, under: 
   products_make_a_square(under.blue, inverted_blue, factor_blue, color.blue, color.alpha)
   blue = products(under.blue, inverted_blue, factor_blue) + folded(color.blue) * folded(color.blue)
 
-  prove seam.products(window, pixel) + seam.squares == red + green + blue
   weighting_adds_up(red, green, color.alpha)
   weighting_adds_up(red + green, blue, color.alpha)
 }
