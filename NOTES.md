@@ -15,6 +15,14 @@ SPEC.md leaves these open. Each says what the program does today.
   leaving out crisp stretches. It isn't summed over the interior, which would take a whole blend
   for each placement.
 - **May a cutout hang off the background?** No. Every border point needs a color under it.
+- **Should a cutout show over a clear part of the background?** It doesn't, since the background's
+  opacity never changes, and the colors that are hidden there count at the border. The other reading
+  makes those pixels opaque, and leaves the hidden colors out.
+- **If a corner is repeated, and only one of its lines says `crisp`, which counts?** The line that
+  starts the next real edge: the last of the repeats, or the first corner for one that closes the
+  loop. The other reading makes that edge crisp if any of the lines says so.
+- **May the output be a named pipe, or `>(command)`?** It's refused, with exit code 3. `/dev/stdout`
+  works, even into a pipe. The alternative is to write to any pipe.
 
 ## Rules that must always hold
 1. Every pixel outside my outline is exactly what it was in the background.
@@ -37,7 +45,8 @@ SPEC.md leaves these open. Each says what the program does today.
   then the leftmost. `--at` itself needn't be allowed.
 - The printed correction is the root mean square over all the border points and the three channels.
 - The source's transparent pixels let the background show through, and the two are corrected
-  together. The background's own opacity never changes.
+  together, with no rounding in between. The search goes by those unrounded differences too. The
+  background's own opacity never changes.
 - Colors are blended as they're stored, with no conversion between color spaces, and are clamped to
   0 to 255. The output keeps the background's color space, apart from a gray picture's ICC profile,
   and drops its other metadata.
