@@ -1,7 +1,7 @@
 // Pastes a cutout into a background, with its colors corrected to hide the seam. The result is made
 // a band of rows at a time, and is never in memory as a whole.
 import ./cutout { Cutout, Span }
-import ./geometry { Coordinate, Point, Rect }
+import ./geometry { Coordinate, Point, Position, Rect }
 import ./membrane { Membrane, band_height, steps_per_level }
 import ./outline { Outline }
 import ./picture { Color, Excerpt, Picture, Piece, Row, parts_per_level }
@@ -114,7 +114,7 @@ pub fn Blend.new(background: Picture, cutout: Cutout, search: Search) -> Blend {
   }
 
   claim if succeeds { search.allows(background, cutout, result.placement.at) }
-  claim every at: Point {
+  claim every at: Position {
     if search.allows(background, cutout, at) {
       succeeds
         and cost_at(background, cutout, result.placement.at) <= cost_at(background, cutout, at)

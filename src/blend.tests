@@ -1,24 +1,24 @@
 import random
-import ./geometry { Point }
+import ./geometry { Position }
 import ./outline { Outline }
 import ./plain
 import ./samples { flat, gray }
 
-const origin = Point { x: 0, y: 0 }
+const origin = Position { x: 0, y: 0 }
 
 // Returns the whole picture, with the cutout's top left at `at`.
-fn blend(background: Picture, cutout: Cutout, at: Point) -> Picture {
+fn blend(background: Picture, cutout: Cutout, at: Position) -> Picture {
   Blend.new(background, cutout, Search { wanted: at, radius: 0 }).picture()
 }
 
-fn expect_plain_result(background: Picture, source: Picture, shape: Outline, at: Point) {
+fn expect_plain_result(background: Picture, source: Picture, shape: Outline, at: Position) {
   paste = plain.Paste { background, source, corners: shape.corners, at }
   paste.expect_result(blend(background, samples.cut(source, shape), at))
 }
 
 test "a flat cutout vanishes into a flat background" {
   cutout = samples.cut(flat(20, 20, 200), outline.parse("0 0\n19 2\n9 8\n17 19\n1 15"))
-  expect blend(flat(24, 24, 30), cutout, Point { x: 2, y: 3 }) == flat(24, 24, 30)
+  expect blend(flat(24, 24, 30), cutout, Position { x: 2, y: 3 }) == flat(24, 24, 30)
 }
 
 // Mean value coordinates reproduce any linear function, whatever the outline's shape.
@@ -68,7 +68,7 @@ test "matches the plain version" (seed: u32) {
   shape = samples.random_outline(edit rng, width, height)
   source = samples.noise(edit rng, width, height)
   background = samples.noise(edit rng, width + 3, height + 3)
-  expect_plain_result(background, source, shape, Point { x: rng.below(4), y: rng.below(4) })
+  expect_plain_result(background, source, shape, Position { x: rng.below(4), y: rng.below(4) })
 }
 
 test "matches the plain version at any opacity" (seed: u32, alpha: u8) {
@@ -89,7 +89,7 @@ test "the bands have each row once, and any other division gives the same rows" 
   var rng = random.new(5)
   (background, source) = (flat(1100, 75, 90), samples.noise(edit rng, 20, 50))
   cutout = samples.cut(source, outline.parse("0 0\n19 3\n17 49\n2 45"))
-  blended = Blend.new(background, cutout, Search { wanted: Point { x: 7, y: 5 }, radius: 0 })
+  blended = Blend.new(background, cutout, Search { wanted: Position { x: 7, y: 5 }, radius: 0 })
   expect blended.bands().map(band => (band.top, band.end)) == [(0, 5), (5, 37), (37, 69), (69, 75)]
 
   both = blended.rows(Band { top: 5, end: 37 }) + blended.rows(Band { top: 37, end: 69 })

@@ -10,7 +10,7 @@ part proofs/costs
 
 import parallel
 import ./cutout { BorderPoint, Cutout }
-import ./geometry { Point, Rect }
+import ./geometry { Position, Rect }
 import ./picture { Color, Picture }
 
 // The squared difference in one channel, between the background and the cutout pasted over it. The
@@ -68,7 +68,7 @@ const stride = block_size + points_per_piece
 const window_size = stride * stride
 
 // The placements from `first`, rightward and down.
-pub data Block { first: Point, width: Size, height: Size }
+pub data Block { first: Position, width: Size, height: Size }
   where 1 <= width <= block_size, 1 <= height <= block_size
 
 spec fn Block.has_index(self, i: Int) -> Bool {

@@ -2,7 +2,7 @@
 part proofs/cutout
 
 import parallel
-import ./geometry { Coordinate, Point, Rect, Segment }
+import ./geometry { Coordinate, Point, Position, Rect, Segment }
 import ./outline { Outline, edge_from }
 import ./picture { Color, Excerpt, Length, Piece }
 
@@ -411,7 +411,7 @@ fn find_spans(outline: Outline, bounds: Rect, border: [BorderPoint]) -> List<Lis
 pub fn Cutout.new(take source: Excerpt, outline: Outline) -> Cutout {
   // The cutout has just the pixels that the outline encloses, wherever it's put.
   claim if succeeds {
-    every at: Point {
+    every at: Position {
       every x: Coordinate {
         every y: Coordinate {
           result.covers(at, x, y) == outline.encloses_when_at(at, x, y)
@@ -464,14 +464,14 @@ pub fn Cutout.seam_color(self, point: BorderPoint) -> Color {
 }
 
 // Whether the cutout has the background's pixel at x, y when its top left is at `at`.
-pub spec fn Cutout.covers(self, at: Point, x: Int, y: Int) -> Bool {
+pub spec fn Cutout.covers(self, at: Position, x: Int, y: Int) -> Bool {
   0 <= y - at.y < @spans.size
     and any span in @spans[y - at.y] { at.x + span.left <= x <= at.x + span.right }
 }
 
 // Whether the cutout, with its top left at `at`, has none of the area's pixels. This goes by its
 // real shape, so an area may sit in a notch.
-pub spec fn Cutout.avoids(self, at: Point, area: Rect) -> Bool {
+pub spec fn Cutout.avoids(self, at: Position, area: Rect) -> Bool {
   every x in area.left..=area.right {
     every y in area.top..=area.bottom { not @covers(at, x, y) }
   }
@@ -510,7 +510,7 @@ spec fn Cutout.rows_reach(self, top: Int, end: Int, x: Int, area: Rect) -> Bool 
   any y in top..end { 0 <= y < @spans.size and @row_reaches(y, x, area) }
 }
 
-proof fn reaching_is_covering(cutout: Cutout, at: Point, area: Rect) {
+proof fn reaching_is_covering(cutout: Cutout, at: Position, area: Rect) {
   claim cutout.avoids(at, area) == not cutout.rows_reach(
     max(area.top - at.y, 0),
     min(area.bottom - at.y + 1, cutout.spans.size),
@@ -528,12 +528,12 @@ proof fn reaching_is_covering(cutout: Cutout, at: Point, area: Rect) {
 }
 
 // Marks the placements, from `first` rightward, at which the cutout has any of the area's pixels.
-pub fn Cutout.mark_overlaps(self, first: Point, area: Rect, edit marks: [Bool]) {
+pub fn Cutout.mark_overlaps(self, first: Position, area: Rect, edit marks: [Bool]) {
   require first.x + marks.size <= 1 << 31
   claim every i in 0..marks.size {
-    marks[i] == ((old marks)[i] or not @avoids(Point { x: first.x + i, y: first.y }, area))
+    marks[i] == ((old marks)[i] or not @avoids(Position { x: first.x + i, y: first.y }, area))
   } by {
-    reaching_is_covering(self, Point { x: first.x + i, y: first.y }, area)
+    reaching_is_covering(self, Position { x: first.x + i, y: first.y }, area)
   }
 
   top = max(area.top - first.y, 0)

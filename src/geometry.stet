@@ -9,16 +9,27 @@ pub fn parse_coordinate(word: Str) -> Coordinate? { Coordinate.of(try word.parse
 // The center of a pixel.
 pub data Point { x: Coordinate, y: Coordinate }
 
-pub Point is Shown {
+// A column or a row that may be left of the picture, or above it.
+pub type SignedCoordinate = Int where -(1 << 31) < it < 1 << 31
+
+fn parse_signed(word: Str) -> SignedCoordinate? {
+  digits = word.strip_prefix("-") else return try parse_coordinate(word)
+  SignedCoordinate(-(try parse_coordinate(digits)))
+}
+
+// Where the top left of a cutout's box goes, in the background's pixels.
+pub data Position { x: SignedCoordinate, y: SignedCoordinate }
+
+pub Position is Shown {
   fn text(self) -> Text { "{@x},{@y}" }
 }
 
-pub Point is FromText {
-  misfit = "must be X,Y in whole pixels from 0"
+pub Position is FromText {
+  misfit = "must be X,Y in whole pixels"
 
-  fn read(text: Str) -> Point? {
+  fn read(text: Str) -> Position? {
     [x, y] = text.split(',').list() else return none
-    Point { x: try parse_coordinate(x), y: try parse_coordinate(y) }
+    Position { x: try parse_signed(x), y: try parse_signed(y) }
   }
 }
 

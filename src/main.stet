@@ -8,7 +8,7 @@ import system
 import ./adler { Adler }
 import ./blend { Blend }
 import ./cutout { Cutout, OutsideSource }
-import ./geometry { Point, Rect }
+import ./geometry { Position, Rect }
 import ./outline { Outline }
 import ./picture { Picture, parts_per_level }
 import ./placement { Placement, Search }
@@ -24,7 +24,7 @@ data Options {
   source: cli.File,      // the PNG to cut from
   outline: cli.File,     // a corner on each line: X Y, or X Y crisp to keep the next edge crisp
   out: cli.File,         // the PNG to write
-  at: Point?,            // where the top left of the outline's box should go, if not centered
+  at: Position?,         // where the top left of the outline's box should go, if not centered
   radius: Size = 16,     // how many pixels it may move from there, across and down
   titles: List<Rect>,    // an area that mustn't be covered, which may be repeated
 }
@@ -120,8 +120,8 @@ fn check_output_is_no_input(out: Path, inputs: [Path]) {
 }
 
 // A cutout that's too large for the background starts at its edge, and the search refuses it.
-fn centered(background: Picture, cutout: Cutout) -> Point {
-  Point {
+fn centered(background: Picture, cutout: Cutout) -> Position {
+  Position {
     x: max(background.width - cutout.width, 0) / 2,
     y: max(background.height() - cutout.height(), 0) / 2,
   }

@@ -45,6 +45,8 @@ test "writes the blend, and says where it went" with scenarios {
     expect_placed("", 5, 5)
     expect_placed(" --at 1,8", 1, 8)
     expect_placed(" --at 13,0", 10, 0)
+    expect_placed(" --at -3,4", 0, 4)
+    expect_placed(" --at -2147483647,-2147483647 --radius 9999999999", 0, 0)
     expect_placed(" --title 0,0,15,7", 5, 7)
     expect_placed(" --title 0,0,15,7 --title 9,0,100,100", 4, 7)
   })
@@ -107,7 +109,10 @@ test "never overwrites an input" with scenarios {
 
 test "refuses a bad option" with scenarios {
   with_tool(() => {
-    for option in ["--at 1", "--at=-1,2", "--title 1,1,0,4", "--title 1,1,4", "--radius=-1"] {
+    for option in [
+      "--at 1", "--at=--1,2", "--at=-,2", "--title=-1,1,4,4", "--title 1,1,0,4", "--title 1,1,4",
+      "--radius=-1",
+    ] {
       result = run_command("sky sun box -o out {option}")
       expect result.exit_code == 2 and result.stderr.contains(option[..4])
       expect read_file_bytes("out") is none
@@ -131,7 +136,7 @@ fn wide_paste() -> plain.Paste {
   var rng = random.new(1)
   (background, source) = (samples.noise(edit rng, 1024, 38), samples.noise(edit rng, 9, 35))
   corners = outline.parse(tall_outline).corners
-  plain.Paste { background, source, corners, at: Point { x: 500, y: 3 } }
+  plain.Paste { background, source, corners, at: Position { x: 500, y: 3 } }
 }
 
 const wide_command = "wide strip tall -o out --at 500,3 --radius 0"
@@ -168,7 +173,7 @@ fn save_with_syncs() -> u8 {
   background = flat(15, 15, 20)
   {
     cutout = samples.cut(spotted(7, 100, (3, 3)), outline.parse("1 1\n5 1\n5 5\n1 5"))
-    blend = Blend.new(background, cutout, Search { wanted: Point { x: 5, y: 5 }, radius: 0 })
+    blend = Blend.new(background, cutout, Search { wanted: Position { x: 5, y: 5 }, radius: 0 })
     save_by_bands("out", Png { picture: background }, blend, sync_size: 1)
   } catch _ {
     return 3

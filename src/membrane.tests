@@ -1,5 +1,6 @@
 import random
 import ./cutout { Cutout }
+import ./geometry { Position }
 import ./outline { Outline }
 import ./picture { Picture }
 import ./plain
@@ -36,7 +37,7 @@ fn largest_error(
 ) -> F64 {
   cutout = samples.cut(source, shape)
   membrane = membrane_over(background, cutout)
-  at = Point { x: 0, y: 0 }
+  at = Position { x: 0, y: 0 }
   border = plain.Paste { background, source, corners: shape.corners, at }.border()
   var largest = 0.0
   for (first, count) in runs {
@@ -108,7 +109,7 @@ test "whatever error a square admits to, each pixel of its tiles is within one l
   shape = outline.parse("0 0\n39 1\n38 35\n1 34")
   cutout = samples.cut(source, shape)
   border =
-    plain.Paste { background, source, corners: shape.corners, at: Point { x: 0, y: 0 } }.border()
+    plain.Paste { background, source, corners: shape.corners, at: Position { x: 0, y: 0 } }.border()
   expected = List.filled_by(tile_size, y => List.filled_by(tile_size, x => {
     plain.correction_at(border, F64(tile_size + x), F64(tile_size + y))[0]
   }))

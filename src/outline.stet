@@ -1,5 +1,5 @@
 // The artist's outline: a closed polygon that never crosses or touches itself.
-import ./geometry { Point, Rect, Segment, parse_coordinate }
+import ./geometry { Point, Position, Rect, Segment, parse_coordinate }
 import ./picture { Columns }
 
 // `is_crisp` is about the edge from this corner to the next.
@@ -181,7 +181,7 @@ pub spec fn Outline.encloses(self, x: Int, y: Int) -> Bool {
 }
 
 // Whether it encloses the background's pixel x, y when the top left of its box is put at `at`.
-pub spec fn Outline.encloses_when_at(self, at: Point, x: Int, y: Int) -> Bool {
+pub spec fn Outline.encloses_when_at(self, at: Position, x: Int, y: Int) -> Bool {
   @encloses(@bounds().left + x - at.x, @bounds().top + y - at.y)
 }
 

@@ -2,15 +2,15 @@
 import parallel
 import ./costs { Block, block_costs, block_size, cost_around }
 import ./cutout { Cutout }
-import ./geometry { Point, Rect }
+import ./geometry { Position, Rect }
 import ./picture { Picture }
 
 // The cutout's top left may be up to `radius` pixels from `wanted`, both across and down.
-pub data Search { wanted: Point, radius: Size, titles: List<Rect> = [] }
+pub data Search { wanted: Position, radius: Size, titles: List<Rect> = [] }
 
 // `cost` is the sum of the squared differences in red, green and blue at the border points. The
 // differences are in parts of a level.
-pub data Placement { at: Point, cost: Int }
+pub data Placement { at: Position, cost: Int }
 
 pub table Problem | message: LogLine {
   does_not_fit    | "the cutout doesn't fit within the background at any nearby placement"
@@ -19,9 +19,9 @@ pub table Problem | message: LogLine {
 
 // Of two placements with the same cost, the one that's nearer to where the artist asked is better,
 // and then the one that's higher, or further left.
-fn Search.rank(self, placement: Placement) -> (Int, Int, Int, Int) {
+fn Search.rank(self, placement: Placement) -> (Int, i128, Int, Int) {
   (across, down) = (placement.at.x - @wanted.x, placement.at.y - @wanted.y)
-  (placement.cost, across * across + down * down, down, across)
+  (placement.cost, i128(across) * across + i128(down) * down, down, across)
 }
 
 fn Search.would_improve(self, candidate: Placement, best: Placement?) -> Bool {
@@ -31,34 +31,35 @@ fn Search.would_improve(self, candidate: Placement, best: Placement?) -> Bool {
   @rank(candidate) < @rank(current)
 }
 
-spec fn Search.keeps_titles_clear(self, cutout: Cutout, at: Point) -> Bool {
+spec fn Search.keeps_titles_clear(self, cutout: Cutout, at: Position) -> Bool {
   every title in @titles { cutout.avoids(at, title) }
 }
 
-spec fn Search.is_near(self, at: Point) -> Bool {
+spec fn Search.is_near(self, at: Position) -> Bool {
   (at.x - @wanted.x).abs() <= @radius and (at.y - @wanted.y).abs() <= @radius
 }
 
-spec fn fits(background: Picture, cutout: Cutout, at: Point) -> Bool {
-  at.x + cutout.width <= background.width and at.y + cutout.spans.size <= background.rows.size
+spec fn fits(background: Picture, cutout: Cutout, at: Position) -> Bool {
+  0 <= at.x <= background.width - cutout.width
+    and 0 <= at.y <= background.rows.size - cutout.spans.size
 }
 
-pub spec fn Search.allows(self, background: Picture, cutout: Cutout, at: Point) -> Bool {
+pub spec fn Search.allows(self, background: Picture, cutout: Cutout, at: Position) -> Bool {
   @is_near(at) and fits(background, cutout, at) and @keeps_titles_clear(cutout, at)
 }
 
 // The correction that the border needs when the cutout's top left is at `at`.
-pub spec fn cost_at(background: Picture, cutout: Cutout, at: Point) -> Int {
+pub spec fn cost_at(background: Picture, cutout: Cutout, at: Position) -> Int {
   cost_around(background, cutout, cutout.border, at.x, at.y)
 }
 
-spec fn Search.squared_distance(self, at: Point) -> Int {
+spec fn Search.squared_distance(self, at: Position) -> Int {
   opaque
   (at.x - @wanted.x) * (at.x - @wanted.x) + (at.y - @wanted.y) * (at.y - @wanted.y)
 }
 
 // Whether `found` is at least as good as another placement, by the rule in NOTES.md.
-pub spec fn Search.prefers(self, found: Placement, at: Point, cost: Int) -> Bool {
+pub spec fn Search.prefers(self, found: Placement, at: Position, cost: Int) -> Bool {
   if found.cost != cost { return found.cost < cost }
   if @squared_distance(found.at) != @squared_distance(at) {
     return @squared_distance(found.at) < @squared_distance(at)
@@ -70,7 +71,7 @@ pub spec fn Search.prefers(self, found: Placement, at: Point, cost: Int) -> Bool
 // The placements from `left, top` up to `end_x, end_y`. There may be none.
 spec data Area { left: Int, top: Int, end_x: Int, end_y: Int }
 
-spec fn Area.has(self, at: Point) -> Bool { @left <= at.x < @end_x and @top <= at.y < @end_y }
+spec fn Area.has(self, at: Position) -> Bool { @left <= at.x < @end_x and @top <= at.y < @end_y }
 
 spec fn area(left: Int, top: Int, end_x: Int, end_y: Int) -> Area {
   Area { left, top, end_x, end_y }
@@ -94,7 +95,7 @@ spec fn Search.is_best_in(
       and @keeps_titles_clear(cutout, found.at)
       and found.cost == cost_at(background, cutout, found.at)
   })
-    and every at: Point {
+    and every at: Position {
       if area.has(at) and @keeps_titles_clear(cutout, at) {
         best is some(found) and @prefers(found, at, cost_at(background, cutout, at))
       }
@@ -102,11 +103,11 @@ spec fn Search.is_best_in(
 }
 
 // Returns which of `count` placements, from `first` rightward, would cover some of a title.
-fn Search.blocked_in_row(self, cutout: Cutout, first: Point, count: Size) -> List<Bool> {
+fn Search.blocked_in_row(self, cutout: Cutout, first: Position, count: Size) -> List<Bool> {
   require first.x + count <= 1 << 31
   claim result.size == count
   claim every i in 0..count {
-    result[i] == not @keeps_titles_clear(cutout, Point { x: first.x + i, y: first.y })
+    result[i] == not @keeps_titles_clear(cutout, Position { x: first.x + i, y: first.y })
   }
 
   var blocked = List.filled(count, false)
@@ -115,7 +116,7 @@ fn Search.blocked_in_row(self, cutout: Cutout, first: Point, count: Size) -> Lis
 }
 
 // `costs` are for the placements from `first` rightward.
-fn Search.best_in_row(self, cutout: Cutout, first: Point, costs: [Int]) -> Placement? {
+fn Search.best_in_row(self, cutout: Cutout, first: Position, costs: [Int]) -> Placement? {
   claim if result is some(found) {
     @keeps_titles_clear(cutout, found.at)
       and found.at.y == first.y
@@ -124,7 +125,7 @@ fn Search.best_in_row(self, cutout: Cutout, first: Point, costs: [Int]) -> Place
   }
 
   // No allowed placement in the row is missed, or is better.
-  claim every at: Point {
+  claim every at: Position {
     if at.y == first.y
         and first.x <= at.x < first.x + costs.size
         and @keeps_titles_clear(cutout, at) {
@@ -135,7 +136,7 @@ fn Search.best_in_row(self, cutout: Cutout, first: Point, costs: [Int]) -> Place
   blocked = @blocked_in_row(cutout, first, costs.size)
   var best: Placement? = none
   for i, cost in costs {
-    candidate = Placement { at: Point { x: first.x + i, y: first.y }, cost }
+    candidate = Placement { at: Position { x: first.x + i, y: first.y }, cost }
     if not blocked[i] and @would_improve(candidate, best) { best = candidate }
   }
 
@@ -164,17 +165,17 @@ fn Search.allowed_part(self, cutout: Cutout, block: Block) -> Block? {
       and part.first.y + part.height <= block.first.y + block.height
   }
 
-  claim every at: Point {
+  claim every at: Position {
     if area_of(block).has(at) and @keeps_titles_clear(cutout, at) {
       result is some(part) and area_of(part).has(at)
     }
   }
 
   rows = parallel.filled_by(block.height, row => {
-    @blocked_in_row(cutout, Point { ..block.first, y: block.first.y + row }, block.width)
+    @blocked_in_row(cutout, Position { ..block.first, y: block.first.y + row }, block.width)
   })
 
-  prove every at: Point {
+  prove every at: Position {
     if area_of(block).has(at) and @keeps_titles_clear(cutout, at) {
       rows[at.y - block.first.y].size == block.width
         and not rows[at.y - block.first.y][at.x - block.first.x]
@@ -194,7 +195,7 @@ fn Search.allowed_part(self, cutout: Cutout, block: Block) -> Block? {
     if row.find_last(false) is some(last) { right = max(right, last) }
   }
 
-  first = Point { x: block.first.x + left, y: block.first.y + top }
+  first = Position { x: block.first.x + left, y: block.first.y + top }
   Block { first, width: right + 1 - left, height: bottom + 1 - top }
 }
 
@@ -204,7 +205,7 @@ fn Search.best_in_block(self, background: Picture, cutout: Cutout, whole: Block)
   block = try @allowed_part(cutout, whole)
   costs = block_costs(background, cutout, block)
   winners = parallel.filled_by(block.height, row => {
-    first = Point { x: block.first.x, y: block.first.y + row }
+    first = Position { x: block.first.x, y: block.first.y + row }
     @best_in_row(cutout, first, costs[row * block_size..][..block.width])
   })
 
@@ -233,7 +234,7 @@ fn Search.best_in_band(self, background: Picture, cutout: Cutout, band: Rect) ->
   var best: Placement? = none
   for x in band.left..=band.right by block_size {
     width = min(band.right + 1 - x, block_size)
-    block = Block { first: Point { x, y: band.top }, width, height }
+    block = Block { first: Position { x, y: band.top }, width, height }
     winner = @best_in_block(background, cutout, block)
     best = @better(winner, best)
   }
@@ -246,7 +247,7 @@ pub fn Search.best(self, background: Picture, cutout: Cutout) -> Placement {
   claim if succeeds { result.cost == cost_at(background, cutout, result.at) }
 
   // If any placement is allowed, one is found, and no other needs less correction or wins a tie.
-  claim every at: Point {
+  claim every at: Position {
     if @allows(background, cutout, at) {
       succeeds
         and result.cost <= cost_at(background, cutout, at)
@@ -255,7 +256,7 @@ pub fn Search.best(self, background: Picture, cutout: Cutout) -> Placement {
   }
 
   // It's only said not to fit if that's so.
-  claim every at: Point {
+  claim every at: Position {
     if @is_near(at) and fits(background, cutout, at) { never fails :does_not_fit }
   }
 

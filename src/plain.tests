@@ -1,5 +1,5 @@
 // The plain version: slow and obvious, and written apart from the code that it checks.
-import ./geometry { Point }
+import ./geometry { Position }
 import ./outline { Corner }
 import ./picture { Color, Picture }
 
@@ -20,7 +20,7 @@ pub fn place_of(corners: [Corner], x: Int, y: Int) -> Place {
 }
 
 // The top left of the outline's box is put at `at` in the background.
-pub data Paste { background: Picture, source: Picture, corners: List<Corner>, at: Point }
+pub data Paste { background: Picture, source: Picture, corners: List<Corner>, at: Position }
 
 // A border point, in the source's coordinates, with the background's color less the cutout's.
 // That's in 255ths of a level, so it's exact at any opacity.

@@ -1,4 +1,5 @@
 import random
+import ./geometry { Position }
 import ./outline
 import ./plain
 import ./samples
@@ -16,7 +17,7 @@ test "each way of weighing matches the plain formula" {
   var rng = random.new(3)
   shape = outline.parse("3 0\n70 7\n60 30\n75 59\n0 55")
   (background, source) = (samples.noise(edit rng, 76, 60), samples.noise(edit rng, 76, 60))
-  paste = plain.Paste { background, source, corners: shape.corners, at: Point { x: 0, y: 0 } }
+  paste = plain.Paste { background, source, corners: shape.corners, at: Position { x: 0, y: 0 } }
   plain_border = paste.border()
   differences: List<Difference> = plain_border.map(sample => {
     [F32(sample.difference[0]), F32(sample.difference[1]), F32(sample.difference[2])]
