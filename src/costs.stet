@@ -34,12 +34,9 @@ const max_point_cost = 3 * 255 * 255 * 255 * 255
 spec fn point_cost(background: Picture, cutout: Cutout, point: BorderPoint, x: Int, y: Int) -> Int {
   claim 0 <= result <= max_point_cost
 
-  (under_x, under_y) = (x + point.pixel.x, y + point.pixel.y)
-  if point.is_crisp or not cutout.has_color(point.pixel) or not background.has(under_x, under_y) {
-    return 0
-  }
-
-  color_cost(background.color(under_x, under_y), cutout.color(point.pixel.x, point.pixel.y))
+  if point.is_crisp or not cutout.has_color(point.pixel) { return 0 }
+  under = background.color_around(x + point.pixel.x, y + point.pixel.y)
+  color_cost(under, cutout.color(point.pixel.x, point.pixel.y))
 }
 
 pub spec fn cost_around(
@@ -121,6 +118,15 @@ simd fn load_row(levels: [u8], edit pixels: [u8]) {
 
   for x in 0..levels.size / 3 {
     pixels.store_le32(4 * x, Color.at(levels, x).packed_levels())
+  }
+}
+
+fn load_overhanging_row(background: Picture, left: Int, y: Int, width: Size, edit pixels: [u8]) {
+  require 4 * width <= pixels.size
+  claim every x in 0..width { shows(pixels, x, background.color_around(left + x, y)) }
+
+  for x in 0..width {
+    pixels.store_le32(4 * x, background.nearest_color(left + x, y).packed_levels())
   }
 }
 
@@ -326,11 +332,12 @@ simd fn add_seams(window: Window, seams: [Seam], alpha: u8, block: Block, edit c
   }
 }
 
-// Loads so many of the background's columns and rows, from `left, top` on.
+// Loads so many of the background's columns and rows, from `left, top` on. Beyond the frame, each
+// pixel is the nearest one within it.
 fn load_window(
   background: Picture,
-  left: Size,
-  top: Size,
+  left: Int,
+  top: Int,
   width: Size,
   height: Size,
   edit window: Window,
@@ -338,8 +345,12 @@ fn load_window(
   claim is_loaded(window, background, left, top, width, height)
 
   for y in 0..height {
-    row = background.rows[top + y]
-    load_row(row.levels[3 * left..3 * (left + width)], edit window.chunk(y, 4 * stride))
+    if 0 <= left <= background.width - width {
+      row = background.rows[(top + y).clamp(0, background.height() - 1)]
+      load_row(row.levels[3 * left..3 * (left + width)], edit window.chunk(y, 4 * stride))
+    } else {
+      load_overhanging_row(background, left, top + y, width, edit window.chunk(y, 4 * stride))
+    }
   }
 }
 
@@ -425,11 +436,18 @@ fn add_run(
       }
     } by {
       (across, down) = (point.pixel.x - bounds.left + x, point.pixel.y - bounds.top + y)
-      prove _background.has(left + across, top + down)
-        and shows(window, down * stride + across, _background.color(left + across, top + down))
-      prove shows(window, y * stride + x + offset, _background.color(left + across, top + down))
+      prove shows(
+        window,
+        down * stride + across,
+        _background.color_around(left + across, top + down),
+      )
+      prove shows(
+        window,
+        y * stride + x + offset,
+        _background.color_around(left + across, top + down),
+      )
       prove point_cost(_background, cutout, point, block.first.x + x, block.first.y + y)
-        == color_cost(_background.color(left + across, top + down), color)
+        == color_cost(_background.color_around(left + across, top + down), color)
     }
   }
 

@@ -67,6 +67,20 @@ pub spec fn Picture.has(self, x: Int, y: Int) -> Bool { 0 <= x < @width and 0 <=
 
 pub fn Picture.color(self, x: Int, y: Int) -> Color { @rows[y].color(x) }
 
+// Returns the color at x, y, or that of the nearest pixel if that's beyond the frame.
+pub fn Picture.nearest_color(self, x: Int, y: Int) -> Color {
+  claim result == @color_around(x, y)
+
+  @color(x.clamp(0, @width - 1), y.clamp(0, @height() - 1))
+}
+
+// The same, for claims.
+pub spec fn Picture.color_around(self, x: Int, y: Int) -> Color {
+  column = if x < 0 { 0 } else if x >= @width { @width - 1 } else { x }
+  row = if y < 0 { 0 } else if y >= @rows.size { @rows.size - 1 } else { y }
+  @color(column, row)
+}
+
 // The columns from `left` up to `end`.
 pub data Columns { left: Size, end: Size } where left <= end
 

@@ -36,10 +36,11 @@ pub fn Paste.shift(self) -> (Int, Int) {
 }
 
 // The color under the source's pixel x, y, and the color of that pixel pasted over it, as the PNG
-// standard has it. Both are in 255ths of a level.
+// standard has it. Both are in 255ths of a level. Beyond the frame, the nearest pixel is under it.
 fn Paste.colors(self, x: Int, y: Int) -> (List<Int>, List<Int>) {
   (right, down) = @shift()
-  under = channels(@background.color(x + right, y + down))
+  (last_x, last_y) = (@background.width - 1, @background.height() - 1)
+  under = channels(@background.color(min(max(x + right, 0), last_x), min(max(y + down, 0), last_y)))
   top = @source.color(x, y)
   pasted = List.filled_by(3, c => top.alpha * channels(top)[c] + (255 - top.alpha) * under[c])
   (under.map(level => 255 * level), pasted)

@@ -157,8 +157,7 @@ spec fn is_loaded(
 ) -> Bool {
   every y in 0..height {
     every x in 0..width {
-      background.has(left + x, top + y)
-        and shows(window, y * stride + x, background.color(left + x, top + y))
+      shows(window, y * stride + x, background.color_around(left + x, top + y))
     }
   }
 }
