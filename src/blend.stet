@@ -59,17 +59,21 @@ fn paste_span(span: Span, top: Piece, corrections: [i16], edit levels: [u8]) {
   }
 }
 
-// Pastes row `y` of the cutout into a row of the background, from its column `left` on.
-fn paste_row(cutout: Cutout, y: Size, corrections: [i16], left: Size, edit row: Row) {
+// Pastes row `y` of the cutout into a row of the background, from its column `left` on. What's
+// beyond either end is dropped.
+fn paste_row(cutout: Cutout, y: Size, corrections: [i16], left: Int, edit row: Row) {
   claim row.levels.size == old row.levels.size and row.alphas == old row.alphas
   claim every i in 0..row.levels.size {
     row.levels[i] == (old row.levels)[i]
       or any span in cutout.spans[y] { 3 * (left + span.left) <= i < 3 * (left + span.right + 1) }
   }
 
+  width = row.levels.size / 3
   for span in cutout.spans[y] {
-    edit levels = row.levels[3 * (left + span.left)..3 * (left + span.right + 1)]
-    paste_span(span, cutout.rows[y], corrections, edit levels)
+    (first, last) = (max(span.left, -left), min(span.right, width - 1 - left))
+    if first > last { continue }
+    edit levels = row.levels[3 * (left + first)..3 * (left + last + 1)]
+    paste_span(Span { ..span, left: first, right: last }, cutout.rows[y], corrections, edit levels)
   }
 }
 
@@ -98,8 +102,16 @@ spec fn divides_rows(bands: [Band], height: Int) -> Bool {
 fn Blend.at(background: Picture, cutout: Cutout, titles: [Rect], placement: Placement) -> Blend {
   proved require every title in titles { cutout.avoids(placement.at, title) }
 
-  membrane = Membrane.new(cutout, point => {
-    under = background.color(placement.at.x + point.pixel.x, placement.at.y + point.pixel.y)
+  at = placement.at
+  visible = Rect {
+    left: max(-at.x, 0),
+    top: max(-at.y, 0),
+    right: min(background.width - at.x, cutout.width) - 1,
+    bottom: min(background.height() - at.y, cutout.height()) - 1,
+  }
+
+  membrane = Membrane.new(cutout, visible, point => {
+    under = background.nearest_color(at.x + point.pixel.x, at.y + point.pixel.y)
     cutout.seam_color(point).difference_from(under)
   })
 

@@ -85,6 +85,28 @@ test "matches the plain version where most of the border is far away" {
   expect_plain_result(background, source, shape, origin)
 }
 
+fn expect_plain_overhang(background: Picture, source: Picture, shape: Outline, at: Position) {
+  cutout = samples.cut(source, shape)
+  paste = plain.Paste { background, source, corners: shape.corners, at }
+  paste.expect_result(Blend.at(background, cutout, [], Placement { at, cost: 0 }).picture())
+}
+
+test "matches the plain version when it hangs off any of the sides" (seed: u32) {
+  var rng = random.new(seed)
+  (source, background) = (samples.noise(edit rng, 30, 20), samples.noise(edit rng, 12, 9))
+  shape = samples.random_outline(edit rng, 30, 20)
+  Rect { left, top, right, bottom } = shape.bounds()
+  at = Position { x: rng.between(left - right, 11), y: rng.between(top - bottom, 8) }
+  expect_plain_overhang(background, source, shape, at)
+}
+
+test "a border that's wholly beyond the frame still corrects what's within it" {
+  var rng = random.new(4)
+  (source, background) = (samples.noise(edit rng, 300, 200), samples.noise(edit rng, 40, 45))
+  shape = outline.parse("0 0\n299 7\n280 199\n5 190")
+  expect_plain_overhang(background, source, shape, Position { x: -110, y: each(-64, -101) })
+}
+
 test "the bands have each row once, and any other division gives the same rows" {
   var rng = random.new(5)
   (background, source) = (flat(1100, 75, 90), samples.noise(edit rng, 20, 50))

@@ -10,7 +10,7 @@
 import masks
 import parallel
 import ./cutout { BorderPoint, Cutout }
-import ./geometry { Point }
+import ./geometry { Point, Rect }
 import ./grid { Half, Lanes, Samples, Tile, samples_across, tile_size }
 import ./picture { parts_per_level }
 import ./stretch { Difference, Stretch, Sums, Wide, lane_count, segments_per_stretch }
@@ -78,11 +78,12 @@ pub const band_height = 2 * tile_size
 // `sums` are for red, green, blue and the weights, over all the stretches but the `near` ones.
 type Square { left: Size, sums: [Samples; 4], error: F32, near: List<Size> }
 
-// The squares of one size, side by side, that have any interior pixels.
+// The squares of one size, side by side, that have any visible interior pixels.
 type Strip { top: Size, size: Size, squares: List<Square> }
 
 pub type Membrane {
   cutout: read Cutout,
+  visible: Rect,  // the only pixels whose corrections are wanted, though the whole border counts
   middle: Difference,
   differences: List<Difference>,  // from `middle`
   largest_difference: F32,
@@ -168,14 +169,15 @@ simd fn Membrane.add_far(self, edit square: Square, top: Size, size: Size, gap: 
   }
 }
 
-// Returns whether each square of a strip would have any interior pixels.
+// Returns whether each square of a strip would have any visible interior pixels.
 fn Membrane.occupied(self, top: Size, size: Size) -> List<Bool> {
   shift = size.trailing_zeros()
   var occupied = List.filled((@cutout.width >> shift) + 2, false)
-  for y in top..min(top + size, @cutout.height()) {
+  for y in max(top, @visible.top)..min(top + size, @visible.bottom + 1) {
     for span in @cutout.spans[y] {
-      if span.zone is :interior {
-        occupied[span.left >> shift..=span.right >> shift].fill(true)
+      (left, right) = (max(span.left, @visible.left), min(span.right, @visible.right))
+      if span.zone is :interior and left <= right {
+        occupied[left >> shift..=right >> shift].fill(true)
       }
     }
   }
@@ -208,7 +210,11 @@ fn Membrane.half_of(self, strip: Strip, half: Half) -> Strip {
 }
 
 // Returns a membrane whose only strip is one square around the whole cutout.
-fn Membrane.undivided(cutout: Cutout, difference_at: fn(BorderPoint) -> [i32; 3]) -> Membrane {
+fn Membrane.undivided(
+  cutout: Cutout,
+  visible: Rect,
+  difference_at: fn(BorderPoint) -> [i32; 3],
+) -> Membrane {
   var differences = List<Difference>(), low = [i32.max_value(); 3], high = [i32.min_value(); 3]
   differences.reserve_exact(cutout.border.size)
   for point in cutout.border {
@@ -234,15 +240,28 @@ fn Membrane.undivided(cutout: Cutout, difference_at: fn(BorderPoint) -> [i32; 3]
   })
 
   gap = usual_gap(cutout, largest_difference)
-  var membrane = Membrane { cutout, middle, differences, largest_difference, gap, stretches }
+  var membrane = Membrane {
+    cutout,
+    visible,
+    middle,
+    differences,
+    largest_difference,
+    gap,
+    stretches,
+  }
+
   var size = 2 * band_height
   while size < max(cutout.width, cutout.height()) { size *= 2 }
   membrane.strips = [Strip { top: 0, size, squares: [membrane.empty_square(0)] }]
   membrane
 }
 
-pub fn Membrane.new(cutout: Cutout, difference_at: fn(BorderPoint) -> [i32; 3]) -> Membrane {
-  var membrane = Membrane.undivided(cutout, difference_at)
+pub fn Membrane.new(
+  cutout: Cutout,
+  visible: Rect,
+  difference_at: fn(BorderPoint) -> [i32; 3],
+) -> Membrane {
+  var membrane = Membrane.undivided(cutout, visible, difference_at)
   while membrane.strips[0].size > 2 * band_height {
     count = cutout.height().ceil_div(membrane.strips[0].size / 2)
     membrane.strips =
@@ -389,7 +408,7 @@ pub fn Reader.go_to(edit self, y: Size) {
 }
 
 // Returns the steps to add to the red, green and blue of each pixel in the row. Those that aren't
-// strictly inside the outline may have anything.
+// visible, or strictly inside the outline, may have anything.
 pub fn Reader.row(self, y: Size) -> [i16] {
   require @top == y.round_down(tile_size)
 
