@@ -1,11 +1,11 @@
 // Pastes a cutout into a background, with its colors corrected to hide the seam. The result is made
 // a band of rows at a time, and is never in memory as a whole.
 import ./cutout { Cutout, Span }
-import ./geometry { Coordinate, Point, Position, Rect }
+import ./geometry { Point, Position, Rect }
 import ./membrane { Membrane, band_height, steps_per_level }
 import ./outline { Outline }
 import ./picture { Color, Excerpt, Picture, Piece, Row, parts_per_level }
-import ./placement { Placement, Search, cost_at }
+import ./placement { Placement, Search, cost_at, keeps_clear }
 
 // A band of the result has at least this many pixels, if the picture does, so that it compresses
 // well by itself.
@@ -85,7 +85,7 @@ pub type Blend {
   pub readonly placement: Placement,
   membrane: Membrane,
 }
-  claim every title in @titles { @cutout.avoids(@placement.at, title) }
+  claim every title in @titles { keeps_clear(@background, @cutout, @placement.at, title) }
 
 // The rows from `top` up to `end`.
 pub data Band { top: Size, end: Size } where top < end
@@ -100,7 +100,7 @@ spec fn divides_rows(bands: [Band], height: Int) -> Bool {
 }
 
 fn Blend.at(background: Picture, cutout: Cutout, titles: [Rect], placement: Placement) -> Blend {
-  proved require every title in titles { cutout.avoids(placement.at, title) }
+  proved require every title in titles { keeps_clear(background, cutout, placement.at, title) }
 
   at = placement.at
   visible = Rect {
@@ -239,8 +239,8 @@ pub proof fn only_the_enclosed_pixels_change(
   }
 }
 
-// None of what the outline encloses hangs off the background.
-pub proof fn the_outline_is_on_the_background(
+// Some of what the outline encloses is on the background, and none is beyond the overhang.
+pub proof fn the_outline_stays_within_the_overhang(
   background: Picture,
   source: Excerpt,
   outline: Outline,
@@ -248,11 +248,17 @@ pub proof fn the_outline_is_on_the_background(
 ) {
   claim if Cutout.new(source, outline) returns cutout {
     if search.best(background, cutout) returns chosen {
-      every x: Coordinate {
-        every y: Coordinate {
-          if outline.encloses_when_at(chosen.at, x, y) { background.has(x, y) }
+      (any x in 0..background.width {
+        any y in 0..background.rows.size { outline.encloses_when_at(chosen.at, x, y) }
+      })
+        and every x: Int {
+          every y: Int {
+            if outline.encloses_when_at(chosen.at, x, y) {
+              -search.overhang <= x < background.width + search.overhang
+                and -search.overhang <= y < background.rows.size + search.overhang
+            }
+          }
         }
-      }
     }
   }
 }

@@ -412,8 +412,8 @@ pub fn Cutout.new(take source: Excerpt, outline: Outline) -> Cutout {
   // The cutout has just the pixels that the outline encloses, wherever it's put.
   claim if succeeds {
     every at: Position {
-      every x: Coordinate {
-        every y: Coordinate {
+      every x: Int {
+        every y: Int {
           result.covers(at, x, y) == outline.encloses_when_at(at, x, y)
         }
       }
@@ -538,6 +538,7 @@ pub fn Cutout.mark_overlaps(self, first: Position, area: Rect, edit marks: [Bool
 
   top = max(area.top - first.y, 0)
   for y in top..min(area.bottom - first.y + 1, @spans.size) {
+    if not marks.has(false) { break }
     @mark_row(y, first.x, area, edit marks)
   }
 }

@@ -87,6 +87,16 @@ pub fn Rect.overlaps(self, other: Rect) -> Bool {
   @left <= other.right and other.left <= @right and @top <= other.bottom and other.top <= @bottom
 }
 
+pub fn Rect.intersection(self, other: Rect) -> Rect? {
+  if not @overlaps(other) { return none }
+  Rect {
+    left: max(@left, other.left),
+    top: max(@top, other.top),
+    right: min(@right, other.right),
+    bottom: min(@bottom, other.bottom),
+  }
+}
+
 pub data Segment { from: Point, to: Point }
 
 pub Segment is Shown {

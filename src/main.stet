@@ -26,6 +26,7 @@ data Options {
   out: cli.File,         // the PNG to write
   at: Position?,         // where the top left of the outline's box should go, if not centered
   radius: Size = 16,     // how many pixels it may move from there, across and down
+  overhang: Size = 0,    // how many pixels its box may reach beyond each side of the background
   titles: List<Rect>,    // an area that mustn't be covered, which may be repeated
 }
 
@@ -36,6 +37,7 @@ Options is cli.Cli {
   out as "-o --out FILE",
   at as "--at X,Y",
   radius as "--radius PIXELS",
+  overhang as "--overhang PIXELS",
   titles as "--title X,Y,WIDTH,HEIGHT"
 }
 
@@ -119,11 +121,11 @@ fn check_output_is_no_input(out: Path, inputs: [Path]) {
   }
 }
 
-// A cutout that's too large for the background starts at its edge, and the search refuses it.
+// It rounds toward the top left, even for a cutout that's larger than the background.
 fn centered(background: Picture, cutout: Cutout) -> Position {
   Position {
-    x: max(background.width - cutout.width, 0) / 2,
-    y: max(background.height() - cutout.height(), 0) / 2,
+    x: (background.width - cutout.width).floor_div(2),
+    y: (background.height() - cutout.height()).floor_div(2),
   }
 }
 
@@ -214,6 +216,7 @@ fn run(options: Options) {
   claim before Blend.new(_, _, search) {
     search.titles == options.titles
       and search.radius == options.radius
+      and search.overhang == options.overhang
       and if options.at is some(at) { search.wanted == at }
   }
 
@@ -224,7 +227,13 @@ fn run(options: Options) {
   (cutout, background) = read_inputs(source_path, read_outline(outline_path), background_path)
 
   wanted = options.at else centered(background.picture, cutout)
-  search = Search { wanted, radius: options.radius, titles: options.titles }
+  search = Search {
+    wanted,
+    radius: options.radius,
+    titles: options.titles,
+    overhang: options.overhang,
+  }
+
   blend = Blend.new(background.picture, cutout, search) catch problem {
     fail Failure.refused("{problem.message}")
   }

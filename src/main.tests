@@ -52,6 +52,16 @@ test "writes the blend, and says where it went" with scenarios {
   })
 }
 
+test "hangs off the frame as far as it's allowed to" with scenarios {
+  with_tool(() => {
+    expect_placed(" --at -2,13 --overhang 3", -2, 13)
+    expect_placed(" --at -40,13 --overhang 1 --radius 50", -1, 11)
+    expect run_command("tiny sun box -o out --overhang 2")
+      == CommandResult { stdout: "placed at -2,-2, with a border correction of 100.0 levels\n" }
+    expect samples.decode(read_file_bytes("out") else []).picture == spotted(2, 0, (0, 0))
+  })
+}
+
 test "refuses what it can't blend, and writes nothing" with scenarios {
   with_tool(() => {
     crossing = "the edge from 0,0 to 4,4 meets the one from 4,0 to 0,4"
@@ -70,6 +80,11 @@ test "refuses what it can't blend, and writes nothing" with scenarios {
       "sky sun box -o out --title 0,0,15,7 --radius 1",
       1,
       "every nearby placement covers a title area",
+    )
+    expect_failure(
+      "sky sun box -o out --at -40,0 --overhang 99",
+      1,
+      "none of the cutout's pixels lands on the background at any nearby placement",
     )
     expect_failure("box sun box -o out", 2, "box: it isn't a PNG file")
     expect_failure("sky moon box -o out", 2, "\"moon\": no such file or folder")
@@ -112,6 +127,8 @@ test "refuses a bad option" with scenarios {
     for option in [
       "--at 1", "--at=--1,2", "--at=-,2", "--title=-1,1,4,4", "--title 1,1,0,4", "--title 1,1,4",
       "--radius=-1",
+      "--overhang -1",
+      "--overhang 1.5",
     ] {
       result = run_command("sky sun box -o out {option}")
       expect result.exit_code == 2 and result.stderr.contains(option[..4])

@@ -2,11 +2,12 @@
 import parallel
 import ./costs { Block, block_costs, block_size, cost_around }
 import ./cutout { Cutout }
-import ./geometry { Position, Rect }
+import ./geometry { Position, Rect, SignedCoordinate }
 import ./picture { Picture }
 
-// The cutout's top left may be up to `radius` pixels from `wanted`, both across and down.
-pub data Search { wanted: Position, radius: Size, titles: List<Rect> = [] }
+// The cutout's top left may be up to `radius` pixels from `wanted`, both across and down. Its box
+// may reach `overhang` pixels beyond each side of the background.
+pub data Search { wanted: Position, radius: Size, titles: List<Rect> = [], overhang: Size = 0 }
 
 // `cost` is the sum of the squared differences in red, green and blue at the border points. The
 // differences are in parts of a level.
@@ -14,6 +15,7 @@ pub data Placement { at: Position, cost: Int }
 
 pub table Problem | message: LogLine {
   does_not_fit    | "the cutout doesn't fit within the background at any nearby placement"
+  misses_frame    | "none of the cutout's pixels lands on the background at any nearby placement"
   covers_title    | "every nearby placement covers a title area"
 }
 
@@ -31,21 +33,41 @@ fn Search.would_improve(self, candidate: Placement, best: Placement?) -> Bool {
   @rank(candidate) < @rank(current)
 }
 
-spec fn Search.keeps_titles_clear(self, cutout: Cutout, at: Position) -> Bool {
-  every title in @titles { cutout.avoids(at, title) }
+fn frame(background: Picture) -> Rect {
+  Rect { left: 0, top: 0, right: background.width - 1, bottom: background.height() - 1 }
+}
+
+// Whether at least one of the cutout's pixels is on the background.
+spec fn lands(background: Picture, cutout: Cutout, at: Position) -> Bool {
+  not cutout.avoids(at, frame(background))
+}
+
+// Whether the cutout has none of the title's pixels that are on the background.
+pub spec fn keeps_clear(background: Picture, cutout: Cutout, at: Position, title: Rect) -> Bool {
+  every x in title.left..min(title.right + 1, background.width) {
+    every y in title.top..min(title.bottom + 1, background.rows.size) {
+      not cutout.covers(at, x, y)
+    }
+  }
+}
+
+// Whether the cutout lands on the background, and covers no title there.
+spec fn Search.is_free(self, background: Picture, cutout: Cutout, at: Position) -> Bool {
+  lands(background, cutout, at)
+    and every title in @titles { keeps_clear(background, cutout, at, title) }
 }
 
 spec fn Search.is_near(self, at: Position) -> Bool {
   (at.x - @wanted.x).abs() <= @radius and (at.y - @wanted.y).abs() <= @radius
 }
 
-spec fn fits(background: Picture, cutout: Cutout, at: Position) -> Bool {
-  0 <= at.x <= background.width - cutout.width
-    and 0 <= at.y <= background.rows.size - cutout.spans.size
+spec fn Search.fits(self, background: Picture, cutout: Cutout, at: Position) -> Bool {
+  -@overhang <= at.x <= background.width + @overhang - cutout.width
+    and -@overhang <= at.y <= background.rows.size + @overhang - cutout.spans.size
 }
 
 pub spec fn Search.allows(self, background: Picture, cutout: Cutout, at: Position) -> Bool {
-  @is_near(at) and fits(background, cutout, at) and @keeps_titles_clear(cutout, at)
+  @is_near(at) and @fits(background, cutout, at) and @is_free(background, cutout, at)
 }
 
 // The correction that the border needs when the cutout's top left is at `at`.
@@ -81,8 +103,7 @@ spec fn area_of(block: Block) -> Area {
   area(block.first.x, block.first.y, block.first.x + block.width, block.first.y + block.height)
 }
 
-// Whether `best` is the best placement in the area that keeps the titles clear, or none if none
-// does.
+// Whether `best` is the best free placement in the area, or none if none is free.
 spec fn Search.is_best_in(
   self,
   background: Picture,
@@ -92,33 +113,63 @@ spec fn Search.is_best_in(
 ) -> Bool {
   (if best is some(found) {
     area.has(found.at)
-      and @keeps_titles_clear(cutout, found.at)
+      and @is_free(background, cutout, found.at)
       and found.cost == cost_at(background, cutout, found.at)
   })
     and every at: Position {
-      if area.has(at) and @keeps_titles_clear(cutout, at) {
+      if area.has(at) and @is_free(background, cutout, at) {
         best is some(found) and @prefers(found, at, cost_at(background, cutout, at))
       }
     }
 }
 
-// Returns which of `count` placements, from `first` rightward, would cover some of a title.
-fn Search.blocked_in_row(self, cutout: Cutout, first: Position, count: Size) -> List<Bool> {
+// Returns which of `count` placements, from `first` rightward, put any pixel on the background.
+fn landing_in_row(background: Picture, cutout: Cutout, first: Position, count: Size) -> List<Bool> {
   require first.x + count <= 1 << 31
   claim result.size == count
   claim every i in 0..count {
-    result[i] == not @keeps_titles_clear(cutout, Position { x: first.x + i, y: first.y })
+    result[i] == lands(background, cutout, Position { x: first.x + i, y: first.y })
   }
 
-  var blocked = List.filled(count, false)
-  for title in @titles { cutout.mark_overlaps(first, title, edit blocked) }
+  var landing = List.filled(count, false)
+  cutout.mark_overlaps(first, frame(background), edit landing)
+  landing
+}
+
+// Returns which of those would miss the background, or cover some of a title.
+fn Search.blocked_in_row(
+  self,
+  background: Picture,
+  cutout: Cutout,
+  first: Position,
+  count: Size,
+) -> List<Bool> {
+  require first.x + count <= 1 << 31
+  claim result.size == count
+  claim every i in 0..count {
+    result[i] == not @is_free(background, cutout, Position { x: first.x + i, y: first.y })
+  }
+
+  var blocked = landing_in_row(background, cutout, first, count).map(is_landing => not is_landing)
+  for title in @titles {
+    if title.intersection(frame(background)) is some(part) {
+      cutout.mark_overlaps(first, part, edit blocked)
+    }
+  }
+
   blocked
 }
 
 // `costs` are for the placements from `first` rightward.
-fn Search.best_in_row(self, cutout: Cutout, first: Position, costs: [Int]) -> Placement? {
+fn Search.best_in_row(
+  self,
+  background: Picture,
+  cutout: Cutout,
+  first: Position,
+  costs: [Int],
+) -> Placement? {
   claim if result is some(found) {
-    @keeps_titles_clear(cutout, found.at)
+    @is_free(background, cutout, found.at)
       and found.at.y == first.y
       and first.x <= found.at.x < first.x + costs.size
       and found.cost == costs[found.at.x - first.x]
@@ -128,12 +179,12 @@ fn Search.best_in_row(self, cutout: Cutout, first: Position, costs: [Int]) -> Pl
   claim every at: Position {
     if at.y == first.y
         and first.x <= at.x < first.x + costs.size
-        and @keeps_titles_clear(cutout, at) {
+        and @is_free(background, cutout, at) {
       result is some(found) and @prefers(found, at, costs[at.x - first.x])
     }
   }
 
-  blocked = @blocked_in_row(cutout, first, costs.size)
+  blocked = @blocked_in_row(background, cutout, first, costs.size)
   var best: Placement? = none
   for i, cost in costs {
     candidate = Placement { at: Position { x: first.x + i, y: first.y }, cost }
@@ -157,7 +208,7 @@ fn Search.better(self, a: Placement?, b: Placement?) -> Placement? {
 }
 
 // Returns the smallest part of a block that has all of its allowed placements, if there are any.
-fn Search.allowed_part(self, cutout: Cutout, block: Block) -> Block? {
+fn Search.allowed_part(self, background: Picture, cutout: Cutout, block: Block) -> Block? {
   claim if result is some(part) {
     block.first.x <= part.first.x
       and part.first.x + part.width <= block.first.x + block.width
@@ -166,17 +217,22 @@ fn Search.allowed_part(self, cutout: Cutout, block: Block) -> Block? {
   }
 
   claim every at: Position {
-    if area_of(block).has(at) and @keeps_titles_clear(cutout, at) {
+    if area_of(block).has(at) and @is_free(background, cutout, at) {
       result is some(part) and area_of(part).has(at)
     }
   }
 
   rows = parallel.filled_by(block.height, row => {
-    @blocked_in_row(cutout, Position { ..block.first, y: block.first.y + row }, block.width)
+    @blocked_in_row(
+      background,
+      cutout,
+      Position { ..block.first, y: block.first.y + row },
+      block.width,
+    )
   })
 
   prove every at: Position {
-    if area_of(block).has(at) and @keeps_titles_clear(cutout, at) {
+    if area_of(block).has(at) and @is_free(background, cutout, at) {
       rows[at.y - block.first.y].size == block.width
         and not rows[at.y - block.first.y][at.x - block.first.x]
         and rows[at.y - block.first.y].has(false)
@@ -202,11 +258,11 @@ fn Search.allowed_part(self, cutout: Cutout, block: Block) -> Block? {
 fn Search.best_in_block(self, background: Picture, cutout: Cutout, whole: Block) -> Placement? {
   claim @is_best_in(background, cutout, area_of(whole), result)
 
-  block = try @allowed_part(cutout, whole)
+  block = try @allowed_part(background, cutout, whole)
   costs = block_costs(background, cutout, block)
   winners = parallel.filled_by(block.height, row => {
     first = Position { x: block.first.x, y: block.first.y + row }
-    @best_in_row(cutout, first, costs[row * block_size..][..block.width])
+    @best_in_row(background, cutout, first, costs[row * block_size..][..block.width])
   })
 
   spec all = area_of(block)
@@ -220,26 +276,35 @@ fn Search.best_in_block(self, background: Picture, cutout: Cutout, whole: Block)
   best
 }
 
-// `band` is a rectangle of placements, no higher than a block.
-fn Search.best_in_band(self, background: Picture, cutout: Cutout, band: Rect) -> Placement? {
-  require band.bottom - band.top < block_size
-  claim @is_best_in(
-    background,
-    cutout,
-    area(band.left, band.top, band.right + 1, band.bottom + 1),
-    result,
-  )
+// A band has the placements from `first` to the column `right`, and is no higher than a block.
+fn Search.best_in_band(
+  self,
+  background: Picture,
+  cutout: Cutout,
+  first: Position,
+  right: SignedCoordinate,
+  height: Size,
+) -> Placement? {
+  require first.x <= right, 1 <= height <= block_size
+  claim @is_best_in(background, cutout, area(first.x, first.y, right + 1, first.y + height), result)
 
-  height = band.bottom + 1 - band.top
   var best: Placement? = none
-  for x in band.left..=band.right by block_size {
-    width = min(band.right + 1 - x, block_size)
-    block = Block { first: Position { x, y: band.top }, width, height }
+  for x in first.x..=right by block_size {
+    width = min(right + 1 - x, block_size)
+    block = Block { first: Position { ..first, x }, width, height }
     winner = @best_in_block(background, cutout, block)
     best = @better(winner, best)
   }
 
   best
+}
+
+// Returns the first and the last place, across or down, at which a box of this size is near enough
+// and fits the room.
+fn Search.range(self, wanted: SignedCoordinate, size: Size, room: Size) -> (Int, Int)? {
+  (first, last) =
+    (max(wanted - @radius, -@overhang), min(wanted + @radius, room + @overhang - size))
+  if first <= last { (first, last) } else { none }
 }
 
 pub fn Search.best(self, background: Picture, cutout: Cutout) -> Placement {
@@ -257,23 +322,21 @@ pub fn Search.best(self, background: Picture, cutout: Cutout) -> Placement {
 
   // It's only said not to fit if that's so.
   claim every at: Position {
-    if @is_near(at) and fits(background, cutout, at) { never fails :does_not_fit }
+    if @is_near(at) and @fits(background, cutout, at) { never fails :does_not_fit }
   }
 
-  left = max(@wanted.x - @radius, 0)
-  top = max(@wanted.y - @radius, 0)
-  right = min(@wanted.x + @radius, background.width - cutout.width)
-  bottom = min(@wanted.y + @radius, background.height() - cutout.height())
-  if right < left or bottom < top { fail Problem.does_not_fit }
+  across = @range(@wanted.x, cutout.width, background.width) else fail Problem.does_not_fit
+  down = @range(@wanted.y, cutout.height(), background.height()) else fail Problem.does_not_fit
+
+  // Any further out, even the box misses the frame.
+  (left, right) = (max(across.0, 1 - cutout.width), min(across.1, background.width - 1))
+  (top, bottom) = (max(down.0, 1 - cutout.height()), min(down.1, background.height() - 1))
+  if right < left or bottom < top { fail Problem.misses_frame }
 
   winners = parallel.filled_by((bottom - top) / block_size + 1, band => {
     y = top + band * block_size
-    @best_in_band(background, cutout, Rect {
-      left,
-      top: y,
-      right,
-      bottom: min(y + block_size - 1, bottom),
-    })
+    height = min(bottom + 1 - y, block_size)
+    @best_in_band(background, cutout, Position { x: left, y }, right, height)
   })
 
   spec all = area(left, top, right + 1, bottom + 1)
@@ -289,5 +352,11 @@ pub fn Search.best(self, background: Picture, cutout: Cutout) -> Placement {
     best = @better(winner, best)
   }
 
-  best else fail Problem.covers_title
+  best else {
+    can_land = any y in top..=bottom {
+      landing_in_row(background, cutout, Position { x: left, y }, right + 1 - left).has(true)
+    }
+
+    fail if can_land { Problem.covers_title } else { Problem.misses_frame }
+  }
 }

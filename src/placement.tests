@@ -65,27 +65,64 @@ test "the whole cutout has to fit" {
     == position(6, 0)
 }
 
+test "the box may reach as far as the overhang, while a pixel is left on the background" {
+  cutout = flat_cutout(square)
+  (wanted, overhang, at) = each(
+    (position(-9, 20), 1, position(-1, 7)),
+    (position(20, -9), 2, position(8, -2)),
+    (position(-9, 20), 1 << 56, position(-2, 8)),
+  )
+
+  expect Search { wanted, radius: 1 << 56, overhang }.best(flat(9, 9, 0), cutout).at == at
+}
+
+test "it isn't enough for the box to be on the background" {
+  cutout = flat_cutout("0 0\n8 0\n8 2\n2 2\n2 8\n0 8")
+  search = Search { wanted: position(-4, -4), radius: 1, overhang: 99 }
+  expect search.best(flat(9, 9, 0), cutout) fails :misses_frame
+  expect Search { ..search, wanted: position(50, 0) }.best(
+    flat(9, 9, 0),
+    cutout,
+  ) fails :misses_frame
+  expect Search { ..search, radius: 2 }.best(flat(9, 9, 0), cutout).at == position(-2, -4)
+}
+
+test "what's beyond the frame covers no title" {
+  cutout = flat_cutout("0 0\n8 0\n8 8\n6 8\n6 2\n0 2")
+  titles: List<Rect> = [
+    Rect { left: 0, top: 3, right: 99, bottom: 99 },
+    Rect { left: 6, top: 0, right: 7, bottom: 1 },
+  ]
+  search = Search { wanted: position(0, 0), radius: 0, titles, overhang: 3 }
+  expect search.best(flat(6, 9, 0), cutout).at == position(0, 0)
+  expect search.best(flat(7, 9, 0), cutout) fails :covers_title
+}
+
 // Returns the placement's cost, or none if it isn't allowed.
-fn plain_cost(paste: plain.Paste, titles: [Rect]) -> Int? {
+fn plain_cost(paste: plain.Paste, search: Search) -> Int? {
   (right, down) = paste.shift()
+  (width, height) = (paste.background.width, paste.background.height())
   for corner in paste.corners {
     (x, y) = (corner.point.x + right, corner.point.y + down)
-    if not (0 <= x < paste.background.width and 0 <= y < paste.background.height()) { return none }
+    if max(max(-x, x + 1 - width), max(-y, y + 1 - height)) > search.overhang { return none }
   }
 
-  for title in titles {
-    for y in title.top..=title.bottom {
-      for x in title.left..=title.right {
-        if plain.place_of(paste.corners, x - right, y - down) is not :outside { return none }
+  var has_landed = false
+  for y in 0..height {
+    for x in 0..width {
+      if plain.place_of(paste.corners, x - right, y - down) is :outside { continue }
+      has_landed = true
+      for title in search.titles {
+        if title.left <= x <= title.right and title.top <= y <= title.bottom { return none }
       }
     }
   }
 
+  if not has_landed { return none }
   paste.border().sum(sample => sample.difference.sum(level => level * level))
 }
 
-test "no allowed placement needs less correction" (seed: u32) {
-  var rng = random.new(seed)
+fn expect_least_correction(edit rng: random.Rng, wanted: Position, overhang: Size) {
   (source, background) = (samples.noise(edit rng, 7, 6), samples.noise(edit rng, 13, 11))
   shape = samples.random_outline(edit rng, 7, 6)
   titles = List.filled_by(rng.below(3), _ => {
@@ -93,23 +130,36 @@ test "no allowed placement needs less correction" (seed: u32) {
     Rect { left: x, top: y, right: x + rng.below(3), bottom: y + rng.below(3) }
   })
 
-  search = Search { wanted: position(rng.below(9), rng.below(8)), radius: rng.below(4), titles }
+  search = Search { wanted, radius: rng.below(4), titles, overhang }
   var allowed = List<Placement>()
-  for y in 0..11 {
-    for x in 0..13 {
-      if max((x - search.wanted.x).abs(), (y - search.wanted.y).abs()) > search.radius { continue }
+  for y in wanted.y - search.radius..=wanted.y + search.radius {
+    for x in wanted.x - search.radius..=wanted.x + search.radius {
       paste = plain.Paste { background, source, corners: shape.corners, at: position(x, y) }
-      if plain_cost(paste, titles) is some(cost) { allowed.push(Placement { at: paste.at, cost }) }
+      if plain_cost(paste, search) is some(cost) { allowed.push(Placement { at: paste.at, cost }) }
     }
   }
 
   cutout = samples.cut(source, shape)
-  if allowed.is_empty() {
+  if allowed.is_empty() and overhang == 0 {
     expect search.best(background, cutout) fails :does_not_fit | :covers_title
+  } else if allowed.is_empty() {
+    expect search.best(background, cutout) fails :does_not_fit | :misses_frame | :covers_title
   } else {
     best = search.best(background, cutout)
     expect allowed.has(best) and allowed.all(other => best.cost <= other.cost)
   }
+}
+
+test "no allowed placement needs less correction" (seed: u32) {
+  var rng = random.new(seed)
+  wanted = position(rng.below(9), rng.below(8))
+  expect_least_correction(edit rng, wanted, 0)
+}
+
+test "nor does one that hangs off" (seed: u32) {
+  var rng = random.new(seed)
+  (wanted, overhang) = (position(rng.between(-8, 14), rng.between(-7, 12)), rng.between(1, 9))
+  expect_least_correction(edit rng, wanted, overhang)
 }
 
 test "a search that's larger than a block finds the best in any of them, and breaks ties across them" {
