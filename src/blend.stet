@@ -68,12 +68,18 @@ fn paste_row(cutout: Cutout, y: Size, corrections: [i16], left: Int, edit row: R
       or any span in cutout.spans[y] { 3 * (left + span.left) <= i < 3 * (left + span.right + 1) }
   }
 
-  width = row.levels.size / 3
-  for span in cutout.spans[y] {
-    (first, last) = (max(span.left, -left), min(span.right, width - 1 - left))
+  spans = cutout.spans[y]
+  if spans.is_empty() { return }
+  start = max(spans[0].left, -left)
+  end = min(spans[spans.size - 1].right + 1, row.levels.size / 3 - left)
+  if start >= end { return }
+
+  top = Piece { left: start, pixels: cutout.view.row(y, start, end) }
+  for span in spans {
+    (first, last) = (max(span.left, start), min(span.right, end - 1))
     if first > last { continue }
     edit levels = row.levels[3 * (left + first)..3 * (left + last + 1)]
-    paste_span(Span { ..span, left: first, right: last }, cutout.rows[y], corrections, edit levels)
+    paste_span(Span { ..span, left: first, right: last }, top, corrections, edit levels)
   }
 }
 
@@ -112,7 +118,7 @@ fn Blend.at(background: Picture, cutout: Cutout, titles: [Rect], placement: Plac
 
   membrane = Membrane.new(cutout, visible, point => {
     under = background.nearest_color(at.x + point.pixel.x, at.y + point.pixel.y)
-    cutout.seam_color(point).difference_from(under)
+    point.seam_color().difference_from(under)
   })
 
   Blend { background, cutout, titles, placement, membrane }

@@ -9,7 +9,7 @@
 part proofs/costs
 
 import parallel
-import ./cutout { BorderPoint, Cutout }
+import ./cutout { BorderPoint }
 import ./geometry { Position, Rect }
 import ./picture { Color, Picture }
 
@@ -31,24 +31,18 @@ spec fn color_cost(under: Color, color: Color) -> Int {
 const max_point_cost = 3 * 255 * 255 * 255 * 255
 
 // What one border point costs when the cutout's top left is at x, y. A crisp one costs nothing.
-spec fn point_cost(background: Picture, cutout: Cutout, point: BorderPoint, x: Int, y: Int) -> Int {
+spec fn point_cost(background: Picture, point: BorderPoint, x: Int, y: Int) -> Int {
   claim 0 <= result <= max_point_cost
 
-  if point.is_crisp or not cutout.has_color(point.pixel) { return 0 }
+  if point.is_crisp { return 0 }
   under = background.color_around(x + point.pixel.x, y + point.pixel.y)
-  color_cost(under, cutout.color(point.pixel.x, point.pixel.y))
+  color_cost(under, point.color)
 }
 
-pub spec fn cost_around(
-  background: Picture,
-  cutout: Cutout,
-  points: [BorderPoint],
-  x: Int,
-  y: Int,
-) -> Int {
+pub spec fn cost_around(background: Picture, points: [BorderPoint], x: Int, y: Int) -> Int {
   claim 0 <= result <= max_point_cost * points.size
 
-  points.sum(point => point_cost(background, cutout, point, x, y))
+  points.sum(point => point_cost(background, point, x, y))
 }
 
 // A block is done in groups of placements whose sums stay in registers.
@@ -77,14 +71,12 @@ spec fn Block.has_index(self, i: Int) -> Bool {
 pub spec fn Block.has_costs(
   self,
   background: Picture,
-  cutout: Cutout,
   points: [BorderPoint],
   costs: [Int],
 ) -> Bool {
   costs.size >= @height * block_size and every y in 0..@height {
     every x in 0..@width {
-      costs[y * block_size + x]
-        == cost_around(background, cutout, points, @first.x + x, @first.y + y)
+      costs[y * block_size + x] == cost_around(background, points, @first.x + x, @first.y + y)
     }
   }
 }
@@ -378,7 +370,6 @@ inline fn push_seam(offset: Size, color: Color, edit seams: List<Seam>) {
 // under `bounds`, at each of the block's placements.
 fn add_run(
   _background: Picture,
-  cutout: Cutout,
   block: Block,
   window: Window,
   bounds: Rect,
@@ -396,7 +387,7 @@ fn add_run(
     bounds.bottom - bounds.top + block.height,
   )
   proved require every point in run {
-    bounds.has(point.pixel) and seam_alpha(cutout, point) == alpha
+    bounds.has(point.pixel) and point.seam_color().alpha == alpha
   }
 
   claim every y in 0..block.height {
@@ -404,8 +395,7 @@ fn add_run(
       i = y * block_size + x
       if i < costs.size and (old costs)[i].abs() <= 1 << 62 {
         costs[i]
-          == (old costs)[i]
-            + cost_around(_background, cutout, run, block.first.x + x, block.first.y + y)
+          == (old costs)[i] + cost_around(_background, run, block.first.x + x, block.first.y + y)
       }
     }
   }
@@ -419,12 +409,12 @@ fn add_run(
     invariant every y in 0..block.height {
       every x in 0..block.width {
         seams_cost(window, seams, alpha, y * stride + x)
-          == cost_around(_background, cutout, run[..done], block.first.x + x, block.first.y + y)
+          == cost_around(_background, run[..done], block.first.x + x, block.first.y + y)
       }
     }
 
     offset = (point.pixel.y - bounds.top) * stride + point.pixel.x - bounds.left
-    color = cutout.seam_color(point)
+    color = point.seam_color()
     spec before = seams
     push_seam(offset, color, edit seams)
     prove bounds.has(point.pixel) and color.alpha == alpha
@@ -432,7 +422,7 @@ fn add_run(
       every x in 0..block.width {
         seams_cost(window, seams, alpha, y * stride + x)
           == seams_cost(window, before, alpha, y * stride + x)
-            + point_cost(_background, cutout, point, block.first.x + x, block.first.y + y)
+            + point_cost(_background, point, block.first.x + x, block.first.y + y)
       }
     } by {
       (across, down) = (point.pixel.x - bounds.left + x, point.pixel.y - bounds.top + y)
@@ -446,7 +436,7 @@ fn add_run(
         y * stride + x + offset,
         _background.color_around(left + across, top + down),
       )
-      prove point_cost(_background, cutout, point, block.first.x + x, block.first.y + y)
+      prove point_cost(_background, point, block.first.x + x, block.first.y + y)
         == color_cost(_background.color_around(left + across, top + down), color)
     }
   }
@@ -455,37 +445,32 @@ fn add_run(
 }
 
 // Returns the first points, for as long as their opacity stays the same, and that opacity.
-fn first_run(cutout: Cutout, points: [BorderPoint]) -> ([BorderPoint], u8) {
+fn first_run(points: [BorderPoint]) -> ([BorderPoint], u8) {
   require points.size > 0
   claim 1 <= result.0.size <= points.size and identical(result.0, points[..result.0.size])
-  claim every point in result.0 { seam_alpha(cutout, point) == result.1 }
+  claim every point in result.0 { point.seam_color().alpha == result.1 }
 
-  alpha = cutout.seam_color(points[0]).alpha
+  alpha = points[0].seam_color().alpha
   var end = 1
-  while end < points.size and cutout.seam_color(points[end]).alpha == alpha { end += 1 }
+  while end < points.size and points[end].seam_color().alpha == alpha { end += 1 }
   (points[..end], alpha)
 }
 
 // Returns the block's costs around just these points.
-fn part_costs(
-  background: Picture,
-  cutout: Cutout,
-  block: Block,
-  points: [BorderPoint],
-) -> List<Int> {
+fn part_costs(background: Picture, block: Block, points: [BorderPoint]) -> List<Int> {
   // This keeps the sums within an Int. So many points would fill tens of gigabytes.
   require points.size <= 1 << 28
   claim result.size == block.height.round_up(group_height) * block_size
-  claim block.has_costs(background, cutout, points, result)
+  claim block.has_costs(background, points, result)
 
   var costs = List.filled(block.height.round_up(group_height) * block_size, 0)
   var window: Window = [0; 4 * window_size]
   for start in 0..points.size by points_per_piece {
     invariant costs.size == block.height.round_up(group_height) * block_size
-    invariant block.has_costs(background, cutout, points[..start], costs)
+    invariant block.has_costs(background, points[..start], costs)
 
     piece = points[start..min(start + points_per_piece, points.size)]
-    if piece.all(point => cutout.seam_color(point).alpha == 0) { continue }
+    if piece.all(point => point.seam_color().alpha == 0) { continue }
 
     // Each point is at most a pixel from the one before, so the piece fits in the window.
     var bounds = Rect.between(piece[0].pixel, piece[0].pixel)
@@ -499,10 +484,10 @@ fn part_costs(
     while done < piece.size {
       invariant 0 <= done <= piece.size
         and costs.size == block.height.round_up(group_height) * block_size
-      invariant block.has_costs(background, cutout, points[..start + done], costs)
+      invariant block.has_costs(background, points[..start + done], costs)
 
-      (run, alpha) = first_run(cutout, piece[done..])
-      add_run(background, cutout, block, window, bounds, run, alpha, edit costs)
+      (run, alpha) = first_run(piece[done..])
+      add_run(background, block, window, bounds, run, alpha, edit costs)
       prove identical(points[..start + done + run.size], points[..start + done] + run)
       done += run.size
     }
@@ -513,25 +498,19 @@ fn part_costs(
 
 // Returns the cost of each placement in the block, in rows of `block_size`. Those beyond its width
 // or its height may be anything.
-pub fn block_costs(background: Picture, cutout: Cutout, block: Block) -> List<Int> {
-  claim block.has_costs(background, cutout, cutout.border, result)
+pub fn block_costs(background: Picture, border: [BorderPoint], block: Block) -> List<Int> {
+  claim block.has_costs(background, border, result)
 
-  part_size = max(cutout.border.size.ceil_div(8), 1024).round_up(points_per_piece)
-  border = cutout.border
+  part_size = max(border.size.ceil_div(8), 1024).round_up(points_per_piece)
   var parts = parallel.filled_by(border.size.ceil_div(part_size), i => {
-    part_costs(
-      background,
-      cutout,
-      block,
-      border[i * part_size..min((i + 1) * part_size, border.size)],
-    )
+    part_costs(background, block, border[i * part_size..min((i + 1) * part_size, border.size)])
   })
 
   var costs = parts.pop() else panic("a border has points")
   for i, part in reverse parts {
-    invariant block.has_costs(background, cutout, border[i * part_size..], costs)
+    invariant block.has_costs(background, border[i * part_size..], costs)
 
-    prove block.has_costs(background, cutout, border[i * part_size..(i + 1) * part_size], part)
+    prove block.has_costs(background, border[i * part_size..(i + 1) * part_size], part)
     for at, cost in part { costs[at] += cost }
   }
 

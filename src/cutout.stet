@@ -4,11 +4,24 @@ part proofs/cutout
 import parallel
 import ./geometry { Coordinate, Point, Position, Rect, Segment }
 import ./outline { Outline, edge_from }
-import ./picture { Color, Excerpt, Length, Piece }
+import ./picture { Color, Excerpt, Length }
+import ./view { View }
 
 // A point exactly on the outline. It's `offset_x, offset_y` from the center of the nearest pixel,
 // where its colors are measured.
-pub data BorderPoint { pixel: Point, offset_x: F64, offset_y: F64, is_crisp: Bool }
+pub data BorderPoint {
+  pixel: Point,
+  offset_x: F64,
+  offset_y: F64,
+  is_crisp: Bool,
+  color: Color = Color { red: 0, green: 0, blue: 0 },  // the cutout's, once the border is traced
+}
+
+// The color that a border point brings to the seam. A crisp point is made clear, so it never
+// differs from the background, and asks for no correction.
+pub fn BorderPoint.seam_color(self) -> Color {
+  if @is_crisp { Color { ..@color, alpha: 0 } } else { @color }
+}
 
 fn BorderPoint.is_centered(self) -> Bool { @offset_x == 0.0 and @offset_y == 0.0 }
 
@@ -22,11 +35,11 @@ spec fn has_interior_column(spans: [Span], x: Int) -> Bool {
   any span in spans { span.left <= x <= span.right and span.zone is :interior }
 }
 
-// Every position is from the top left of the outline's bounds. `rows` has as much of the source as
+// Every position is from the top left of the outline's bounds. `view` has as much of the source as
 // the border and the spans need.
 pub type Cutout {
   pub readonly width: Length,
-  pub readonly rows: List<Piece>,
+  pub readonly view: View,
   pub readonly border: List<BorderPoint>,  // in order around the outline
   pub readonly spans: List<List<Span>>,    // for each row, from left to right
 }
@@ -37,15 +50,6 @@ pub type Cutout {
   claim every point in @border { point.pixel.x < @width and point.pixel.y < @spans.size }
 
 pub fn Cutout.height(self) -> Size { @spans.size }
-
-// Whether the source's color at this pixel was kept. Asking for any other panics.
-pub spec fn Cutout.has_color(self, pixel: Point) -> Bool {
-  if pixel.y >= @rows.size { return false }
-  (x, row) = (pixel.x - @rows[pixel.y].left, @rows[pixel.y].pixels)
-  0 <= x < row.levels.size / 3 and (row.is_opaque() or x < row.alphas.size)
-}
-
-pub fn Cutout.color(self, x: Int, y: Int) -> Color { @rows[y].pixels.color(x - @rows[y].left) }
 
 pub type OutsideSource { bounds: Rect }
 
@@ -438,12 +442,13 @@ pub fn Cutout.new(take source: Excerpt, outline: Outline) -> Cutout {
     fail OutsideSource { bounds }
   }
 
-  var rows = take source.rows
-  rows.truncate(bounds.bottom + 1)
-  rows.remove_range(0, bounds.top)
-  for edit row in rows { row.left -= bounds.left }
-  border = trace_border(outline, bounds)
+  view = View { source, bounds }
+  var border = trace_border(outline, bounds)
   spans = find_spans(outline, bounds, border)
+  border.parallel_each((_, edit point) => {
+    point.color = view.color(point.pixel.x, point.pixel.y)
+  })
+
   prove every x: Int {
     every y: Int {
       outline.encloses(bounds.left + x, bounds.top + y)
@@ -453,14 +458,7 @@ pub fn Cutout.new(take source: Excerpt, outline: Outline) -> Cutout {
     outline.stays_within(bounds, bounds.left + x, bounds.top + y)
   }
 
-  Cutout { width: bounds.right - bounds.left + 1, rows, border, spans }
-}
-
-// The color that a border point brings to the seam. A crisp point is made clear, so it never
-// differs from the background, and asks for no correction.
-pub fn Cutout.seam_color(self, point: BorderPoint) -> Color {
-  color = @color(point.pixel.x, point.pixel.y)
-  if point.is_crisp { Color { ..color, alpha: 0 } } else { color }
+  Cutout { width: bounds.right - bounds.left + 1, view, border, spans }
 }
 
 // Whether the cutout has the background's pixel at x, y when its top left is at `at`.

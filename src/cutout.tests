@@ -56,14 +56,14 @@ test "the spans have just the pixels that are inside the outline or on it" (seed
         edit place = places[bounds.top + y][bounds.left + x]
         expect place is :outside
         place = if span.zone is :interior { :inside } else { :on_outline }
-        expect cutout.color(x, y) == source.color(bounds.left + x, bounds.top + y)
+        expect cutout.view.color(x, y) == source.color(bounds.left + x, bounds.top + y)
       }
     }
   }
 
   for point in cutout.border {
     Point { x, y } = point.pixel
-    expect cutout.color(x, y) == source.color(bounds.left + x, bounds.top + y)
+    expect point.color == source.color(bounds.left + x, bounds.top + y)
   }
 
   expect places

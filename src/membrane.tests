@@ -9,7 +9,7 @@ import ./samples
 fn membrane_over(background: Picture, cutout: Cutout) -> Membrane {
   whole = Rect { left: 0, top: 0, right: cutout.width - 1, bottom: cutout.height() - 1 }
   Membrane.undivided(cutout, whole, point => {
-    cutout.seam_color(point).difference_from(background.color(point.pixel.x, point.pixel.y))
+    point.seam_color().difference_from(background.color(point.pixel.x, point.pixel.y))
   })
 }
 

@@ -94,6 +94,10 @@ pub data Piece { left: Size, pixels: Row }
 // A picture of which only a piece of each row has been kept.
 pub data Excerpt { width: Length, rows: List<Piece> }
 
+pub inline fn Excerpt.color(self, x: Int, y: Int) -> Color {
+  @rows[y].pixels.color(x - @rows[y].left)
+}
+
 // A difference is measured in this many parts of a level, which makes it whole at any opacity.
 pub const parts_per_level = 255
 

@@ -72,7 +72,7 @@ pub spec fn Search.allows(self, background: Picture, cutout: Cutout, at: Positio
 
 // The correction that the border needs when the cutout's top left is at `at`.
 pub spec fn cost_at(background: Picture, cutout: Cutout, at: Position) -> Int {
-  cost_around(background, cutout, cutout.border, at.x, at.y)
+  cost_around(background, cutout.border, at.x, at.y)
 }
 
 spec fn Search.squared_distance(self, at: Position) -> Int {
@@ -259,7 +259,7 @@ fn Search.best_in_block(self, background: Picture, cutout: Cutout, whole: Block)
   claim @is_best_in(background, cutout, area_of(whole), result)
 
   block = try @allowed_part(background, cutout, whole)
-  costs = block_costs(background, cutout, block)
+  costs = block_costs(background, cutout.border, block)
   winners = parallel.filled_by(block.height, row => {
     first = Position { x: block.first.x, y: block.first.y + row }
     @best_in_row(background, cutout, first, costs[row * block_size..][..block.width])

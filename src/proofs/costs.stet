@@ -60,12 +60,6 @@ spec fn weighted(squares: Int, alpha: u8) -> Int {
   squares * (Int(alpha) * alpha)
 }
 
-// The opacity of a point's seam color, or none if the source's color there wasn't kept.
-spec fn seam_alpha(cutout: Cutout, point: BorderPoint) -> u8? {
-  if not cutout.has_color(point.pixel) { return none }
-  if point.is_crisp { 0 } else { cutout.color(point.pixel.x, point.pixel.y).alpha }
-}
-
 spec fn seams_cost(window: Window, seams: [Seam], alpha: u8, pixel: Int) -> Int {
   weighted(products_sum(window, seams, pixel) + seams.sum(seam => seam.squares), alpha)
 }
