@@ -5,6 +5,7 @@ import parallel
 import ./geometry { Coordinate, Point, Position, Rect, Segment }
 import ./outline { Outline, edge_from }
 import ./picture { Color, Excerpt, Length }
+import ./transform { Transform }
 import ./view { View }
 
 // A point exactly on the outline. It's `offset_x, offset_y` from the center of the nearest pixel,
@@ -442,7 +443,7 @@ pub fn Cutout.new(take source: Excerpt, outline: Outline) -> Cutout {
     fail OutsideSource { bounds }
   }
 
-  view = View { source, bounds }
+  view = View { source, bounds, transform: Transform {} }
   var border = trace_border(outline, bounds)
   spans = find_spans(outline, bounds, border)
   border.parallel_each((_, edit point) => {

@@ -19,6 +19,43 @@ pub fn place_of(corners: [Corner], x: Int, y: Int) -> Place {
   if turn.abs() > 1.0 { :inside } else { :outside }
 }
 
+pub fn mirror(source: Picture) -> Picture {
+  Picture.filled_by(source.width, source.height(), (x, y) => source.color(source.width - 1 - x, y))
+}
+
+// How much of a source pixel, `away` from the center of the resizing, is in the square of resized
+// pixel number `at`. Lengths are multiplied by twice the scale, which is in thousandths.
+fn overlap(away: Int, at: Int, scale: Int) -> Int {
+  side = max(2000, 2 * scale)
+  low = max(2000 * at - side / 2, (2 * away - 1) * scale)
+  high = min(2000 * at + side / 2, (2 * away + 1) * scale)
+  max(high - low, 0)
+}
+
+fn rounded(numerator: Int, denominator: Int) -> Int {
+  numerator / denominator + if 2 * (numerator % denominator) >= denominator { 1 } else { 0 }
+}
+
+// Pixel x, y of the source, once that's resized about its pixel `left, top`.
+pub fn resized_color(source: Picture, left: Int, top: Int, scale: Int, x: Int, y: Int) -> Color {
+  var area = 0, opacity = 0, sums = [0; 3]
+  for row in 0..source.height() {
+    height = overlap(row - top, y, scale)
+    if height == 0 { continue }
+    for column in 0..source.width {
+      shared = overlap(column - left, x, scale) * height
+      if shared == 0 { continue }
+      color = source.color(column, row)
+      area += shared
+      opacity += shared * color.alpha
+      for c, level in channels(color) { sums[c] += shared * color.alpha * level }
+    }
+  }
+
+  levels = sums.map(sum => if opacity == 0 { u8(0) } else { u8(rounded(sum, opacity)) })
+  Color { ..Color.at(levels, 0), alpha: u8(rounded(opacity, area)) }
+}
+
 // The top left of the outline's box is put at `at` in the background.
 pub data Paste { background: Picture, source: Picture, corners: List<Corner>, at: Position }
 
