@@ -1,3 +1,4 @@
+import math { tau }
 import random
 import ./cutout { Cutout }
 import ./geometry { Position }
@@ -193,5 +194,34 @@ test "a far segment's weights are within the error budget at every pixel" {
         expect F64(weight).is_near(exact, F64(limit))
       }
     }
+  }
+}
+
+// The pixel's own error doesn't matter if this weight dominates, but a slit's other side may cancel
+// it.
+test "a near segment's weights are within the error budget, however close it passes" {
+  var rng = random.new(2)
+  pixel = Point { x: 1, y: 1 }
+  for _ in 0..2000 {
+    (turn, along) = (rng.float() * tau, 0.02 + 0.46 * rng.float())
+    beside = 0.01 * 0.1.pow(7.0 * rng.float())
+    [from, to] = [-along, 0.49 - along].map(distance => BorderPoint {
+      pixel,
+      offset_x: distance * turn.cos() - beside * turn.sin(),
+      offset_y: distance * turn.sin() + beside * turn.cos(),
+      is_crisp: false,
+    }) else panic("there are two")
+
+    border = [from].repeat(segments_per_stretch) + [to, to]
+    piece = Stretch.new(border, border.map(_ => [F32(0); 3]), 0)
+    (sums, limit) = stretch.weigh_near([piece], [0], pixel)
+    (first, second) = (along.hypot(beside), (0.49 - along).hypot(beside))
+    half_angle = (beside.atan2(along) + beside.atan2(0.49 - along)) / 2.0
+    exact = -(1.0 / first + 1.0 / second) / half_angle.tan()
+
+    // A weight that admits to being all error, or isn't a number, leaves its pixel in doubt.
+    (weight, error) = (F64(sums[3][0]), F64(near_error * limit[0]))
+    if error < weight.abs() { expect weight.is_near(exact, error) }
+    if beside > 1.0e-4 { expect error < 0.002 * weight.abs() }
   }
 }

@@ -235,12 +235,17 @@ inline fn Node.seen_from(self, origin_x: F32, origin_y: F32) -> (F32, F32) {
   (origin_x + @pixel_x + @offset_x, origin_y + @pixel_y + @offset_y)
 }
 
+// sin / (1 + cos) gives tan(a / 2) without cancelling until the cosine is this low, and then
+// (1 - cos) / sin does. Only a resized outline passes close enough to a pixel for that, since at
+// full size an edge has a node in each column or row, and no segment takes up over 135 degrees.
+const wide_cosine = -0.75
+
+// Beyond this, a tangent's error grows with its square, as it comes from dividing by a tiny sine.
+const steep_tangent: F32 = 64.0
+
 // Weighs the chosen stretches against two rows of a tile's pixels, from `corner`, however close
-// they are. It also returns a limit on the total size of the weights. A pixel on the outline gets
-// no useful answer.
-//
-// An edge has a node in each column or row, so no segment takes up more than 135 degrees, and
-// sin / (1 + cos) gives tan(a / 2) without cancelling.
+// they are. It also returns a limit on the total size of the weights, in which the less precise
+// ones count for more. A pixel on the outline gets no useful answer.
 pub simd fn weigh_near(stretches: [Stretch], chosen: [Size], corner: Point) -> (Sums, Wide) {
   var walk = Walk.new(), limit = zeros(), from_x = zeros(), from_y = zeros(), following = -1
   for index in chosen {
@@ -267,11 +272,16 @@ pub simd fn weigh_near(stretches: [Stretch], chosen: [Size], corner: Point) -> (
         scale = walk.inverse_distance[k] * inverse_distance[k]
         cross = (-from_y[k]).mul_add(x, from_x[k] * y)
         dot = from_y[k].mul_add(y, from_x[k] * x)
-        tangent[k] = cross * scale / dot.mul_add(scale, 1.0)
+        (sine, one_plus_cosine) = (cross * scale, dot.mul_add(scale, 1.0))
+        is_wide = one_plus_cosine < F32(1.0 + wide_cosine)
+        numerator = if is_wide { 2.0 - one_plus_cosine } else { sine }
+        tangent[k] = numerator / if is_wide { sine } else { one_plus_cosine }
 
         // A tangent that's nearly zero still has a rounding error, which the 0.01 stands for.
         both = walk.inverse_distance[k] + inverse_distance[k]
-        limit[k] = (tangent[k].abs() + 0.01).mul_add(both, limit[k])
+        steepness = tangent[k].abs() * (1.0 / steep_tangent)
+        size = tangent[k].abs() * if steepness > 1.0 { steepness } else { 1.0 }
+        limit[k] = (size + 0.01).mul_add(both, limit[k])
         (from_x[k], from_y[k]) = (x, y)
       }
 
@@ -305,7 +315,10 @@ pub simd fn weigh_precisely(
       for k in 0..tile_size {
         product = distance[k] * to_distance[k]
         cross = from_x[k] * to_y - from_y * to_x[k]
-        share = cross / ((product + from_x[k] * to_x[k] + from_y * to_y) * product)
+        dot = from_x[k] * to_x[k] + from_y * to_y
+        is_wide = dot < wide_cosine * product
+        numerator = if is_wide { product - dot } else { cross }
+        share = numerator / (product * if is_wide { cross } else { product + dot })
         (from_weight, to_weight) = (share * to_distance[k], share * distance[k])
         sums[0][k] += from_weight * from_difference[0] + to_weight * F64(red)
         sums[1][k] += from_weight * from_difference[1] + to_weight * F64(green)
