@@ -1,0 +1,90 @@
+// An outline once it's mirrored and resized. Its corners are exact, so it can't have come to cross
+// itself. Positions are from the center of the top left pixel of its box.
+import ./geometry { Point, Rect }
+import ./outline { Outline }
+import ./picture { Length }
+import ./transform { Transform, parts_per_pixel }
+
+// A position, in parts of a pixel.
+pub data Spot { x: Parts, y: Parts }
+pub type Parts = Int where 0 <= it < (1 << 31) * parts_per_pixel
+
+pub data Edge { from: Spot, to: Spot, is_crisp: Bool } where from != to
+
+// The box is `width` by `height` pixels.
+pub type Shape {
+  pub readonly edges: List<Edge>,
+  pub readonly width: Length,
+  pub readonly height: Length,
+}
+  claim @edges.size >= 3
+  claim every edge in @edges { edge.is_within(@width, @height) }
+  claim every i, edge in @edges {
+    edge.to == @edges[if i == @edges.size - 1 { 0 } else { i + 1 }].from
+  }
+
+pub type TooLarge {}
+
+pub TooLarge is Shown {
+  fn text(self) -> LogLine { "the resized cutout would be larger than any PNG can be" }
+}
+
+// Returns how many columns or rows there are, up to the one that's nearest to this many parts.
+fn pixels_up_to(parts: Int) -> Length {
+  Length.of((parts + parts_per_pixel / 2) / parts_per_pixel + 1) else fail TooLarge {}
+}
+
+fn spot_of(corner: Point, bounds: Rect, transform: Transform) -> Spot {
+  across = if transform.is_flipped { bounds.right - corner.x } else { corner.x - bounds.left }
+  Spot { x: across * transform.scale.parts, y: (corner.y - bounds.top) * transform.scale.parts }
+}
+
+pub fn Shape.new(outline: Outline, transform: Transform) -> Shape {
+  claim if succeeds { result.is_made_from(outline, transform) }
+
+  // Only a cutout that's over two billion pixels across or down is refused.
+  claim if fails {
+    box = outline.bounds()
+    max(box.right - box.left, box.bottom - box.top) * transform.scale.parts > 2_000_000_000_000
+  }
+
+  bounds = outline.bounds()
+  width = pixels_up_to((bounds.right - bounds.left) * transform.scale.parts)
+  height = pixels_up_to((bounds.bottom - bounds.top) * transform.scale.parts)
+  edges = List.filled_by(outline.corners.size, index => Edge {
+    from: spot_of(outline.edge(index).from, bounds, transform),
+    to: spot_of(outline.edge(index).to, bounds, transform),
+    is_crisp: outline.corners[index].is_crisp,
+  })
+
+  Shape { edges, width, height }
+}
+
+// Whether each edge starts where mirroring and then resizing puts the outline's corner, and the box
+// ends at the column and the row that are nearest to the furthest of those.
+pub spec fn Shape.is_made_from(self, outline: Outline, transform: Transform) -> Bool {
+  (box, scale) = (outline.bounds(), transform.scale.parts)
+  @edges.size == outline.corners.size
+    and -500 < (@width - 1) * 1000 - (box.right - box.left) * scale <= 500
+    and -500 < (@height - 1) * 1000 - (box.bottom - box.top) * scale <= 500
+    and every i, corner in outline.corners {
+      x = if transform.is_flipped { box.left + box.right - corner.point.x } else { corner.point.x }
+      @edges[i].from.x == (x - box.left) * scale
+        and @edges[i].from.y == (corner.point.y - box.top) * scale
+        and @edges[i].is_crisp == corner.is_crisp
+    }
+}
+
+// Whether the pixels that are nearest to its ends are in a box of this size.
+pub spec fn Edge.is_within(self, width: Int, height: Int) -> Bool {
+  max(@from.x, @to.x) + parts_per_pixel / 2 < width * parts_per_pixel
+    and max(@from.y, @to.y) + parts_per_pixel / 2 < height * parts_per_pixel
+}
+
+// Returns the distance across or the one down, whichever is longer.
+pub fn Spot.distance_to(self, other: Spot) -> Parts {
+  max((other.x - @x).abs(), (other.y - @y).abs())
+}
+
+// Returns the fewest steps along the edge that go at most one pixel across and one down.
+pub fn Edge.steps(self) -> Length { @from.distance_to(@to).ceil_div(parts_per_pixel) }
