@@ -6,6 +6,8 @@ import ./membrane { Membrane, band_height, steps_per_level }
 import ./outline { Outline }
 import ./picture { Color, Excerpt, Picture, Piece, Row, parts_per_level }
 import ./placement { Placement, Search, cost_at, keeps_clear }
+import ./shape { Shape }
+import ./transform { Transform }
 
 // A band of the result has at least this many pixels, if the picture does, so that it compresses
 // well by itself.
@@ -45,12 +47,12 @@ simd fn paste(top: Row, left: Size, corrections: [i16], edit levels: [u8]) {
   }
 }
 
-// On the outline, a pixel is a border point, and takes just that point's correction.
+// A pixel that's a border point takes just that point's correction.
 fn paste_span(span: Span, top: Piece, corrections: [i16], edit levels: [u8]) {
   match span.zone {
     :blended_edge => {}
     :crisp_edge => paste(top.pixels, span.left - top.left, List.filled(levels.size, 0), edit levels)
-    :interior => paste(
+    :interior | :after_point(_) => paste(
       top.pixels,
       span.left - top.left,
       corrections[3 * span.left..][..levels.size],
@@ -225,16 +227,18 @@ pub proof fn only_the_enclosed_pixels_change(
   background: Picture,
   source: Excerpt,
   outline: Outline,
+  transform: Transform,
   search: Search,
 ) {
-  claim if Cutout.new(source, outline) returns cutout {
+  claim if Cutout.new(source, outline, transform) returns cutout
+      and Shape.new(outline, transform) returns shape {
     if Blend.new(background, cutout, search) returns blend {
       if blend.picture() returns blended {
         at = blend.placement.at
         every y in 0..background.rows.size {
           every x in 0..background.width {
             is_unchanged = blended.color(x, y) == background.color(x, y)
-            is_enclosed = outline.encloses_when_at(at, x, y)
+            is_enclosed = shape.encloses_when_at(at, x, y)
             (is_enclosed or is_unchanged) and every title in search.titles {
               if title.has(Point { x, y }) { not is_enclosed }
             }
@@ -250,16 +254,18 @@ pub proof fn the_outline_stays_within_the_overhang(
   background: Picture,
   source: Excerpt,
   outline: Outline,
+  transform: Transform,
   search: Search,
 ) {
-  claim if Cutout.new(source, outline) returns cutout {
+  claim if Cutout.new(source, outline, transform) returns cutout
+      and Shape.new(outline, transform) returns shape {
     if search.best(background, cutout) returns chosen {
       (any x in 0..background.width {
-        any y in 0..background.rows.size { outline.encloses_when_at(chosen.at, x, y) }
+        any y in 0..background.rows.size { shape.encloses_when_at(chosen.at, x, y) }
       })
         and every x: Int {
           every y: Int {
-            if outline.encloses_when_at(chosen.at, x, y) {
+            if shape.encloses_when_at(chosen.at, x, y) {
               -search.overhang <= x < background.width + search.overhang
                 and -search.overhang <= y < background.rows.size + search.overhang
             }

@@ -3,6 +3,7 @@ import ./geometry { Position }
 import ./outline { Outline }
 import ./plain
 import ./samples { flat, gray }
+import ./transform { Scale }
 
 const origin = Position { x: 0, y: 0 }
 
@@ -105,6 +106,38 @@ test "a border that's wholly beyond the frame still corrects what's within it" {
   (source, background) = (samples.noise(edit rng, 300, 200), samples.noise(edit rng, 40, 45))
   shape = outline.parse("0 0\n299 7\n280 199\n5 190")
   expect_plain_overhang(background, source, shape, Position { x: -110, y: each(-64, -101) })
+}
+
+// The top edge has points at 5/6 and 10/6, which differ by 40 and 80, so pixel 1 is a fifth of the
+// way.
+test "a pixel on an edge between two border points takes a mix of their corrections" {
+  background = Picture.filled_by(4, 4, (x, _) => gray([u8(0), 140, 180, 0][x]))
+  transform = Transform { scale: Scale { parts: 500 } }
+  cutout = samples.cut(flat(6, 6, 100), outline.parse("0 0\n5 0\n5 5\n0 5"), transform)
+  expect cutout.spans[0][1].zone == :after_point(1)
+  expect blend(background, cutout, origin).color(1, 0) == gray(148)
+}
+
+test "a crisp edge keeps the cutout's color at any size" (transform: Transform) {
+  cutout = samples.cut(flat(10, 8, 200), outline.parse("0 0 crisp\n9 0\n9 7\n0 7"), transform)
+  top = blend(flat(37, 29, 40), cutout, origin).rows[0]
+  for x in 0..=9 * transform.scale.parts / 1000 { expect top.color(x) == gray(200) }
+}
+
+test "matches the plain version however it's mirrored, resized and hanging off" (seed: u32) {
+  var rng = random.new(seed)
+  transform = samples.random_transform(edit rng)
+  size = (12_000 / transform.scale.parts).clamp(5, 70)
+  (source, background) = (samples.noise(edit rng, size + 3, size), samples.noise(edit rng, 14, 11))
+  shape = samples.random_outline(edit rng, size + 3, size)
+  cutout = samples.cut(source, shape, transform)
+  at = Position {
+    x: rng.between(1 - cutout.width, 13) / 2,
+    y: rng.between(1 - cutout.height(), 10) / 2,
+  }
+
+  plain.Paste { background, source, corners: shape.corners, at }.transformed(transform)
+    .expect_result(Blend.at(background, cutout, [], Placement { at, cost: 0 }).picture())
 }
 
 test "the bands have each row once, and any other division gives the same rows" {

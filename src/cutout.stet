@@ -2,10 +2,11 @@
 part proofs/cutout
 
 import parallel
-import ./geometry { Coordinate, Point, Position, Rect, Segment }
-import ./outline { Outline, edge_from }
+import ./geometry { Coordinate, Point, Position, Rect }
+import ./outline { Outline }
 import ./picture { Color, Excerpt, Length }
-import ./transform { Transform }
+import ./shape { Edge, Parts, Shape, Spot }
+import ./transform { Transform, parts_per_pixel }
 import ./view { View }
 
 // A point exactly on the outline. It's `offset_x, offset_y` from the center of the nearest pixel,
@@ -26,8 +27,13 @@ pub fn BorderPoint.seam_color(self) -> Color {
 
 fn BorderPoint.is_centered(self) -> Bool { @offset_x == 0.0 and @offset_y == 0.0 }
 
-// Where a pixel's center is: strictly inside the outline, or exactly on it.
-pub type Zone = interior | blended_edge | crisp_edge
+pub fn BorderPoint.distance_to(self, x: Int, y: Int) -> F64 {
+  (F64(@pixel.x - x) + @offset_x).hypot(F64(@pixel.y - y) + @offset_y)
+}
+
+// Where a pixel's center is: strictly inside the outline, or exactly on it. One that's on it is a
+// border point, unless resizing has put it between the point with this number and the next.
+pub type Zone = interior | blended_edge | crisp_edge | after_point(Size)
 
 // A run of pixels in one row, which includes both ends.
 pub data Span { left: Coordinate, right: Coordinate, zone: Zone } where left <= right
@@ -36,8 +42,8 @@ spec fn has_interior_column(spans: [Span], x: Int) -> Bool {
   any span in spans { span.left <= x <= span.right and span.zone is :interior }
 }
 
-// Every position is from the top left of the outline's bounds. `view` has as much of the source as
-// the border and the spans need.
+// Every position is from the top left of the resized outline's box. `view` has as much of the
+// source as the border and the spans need.
 pub type Cutout {
   pub readonly width: Length,
   pub readonly view: View,
@@ -60,196 +66,109 @@ pub OutsideSource is Shown {
   }
 }
 
-// Returns the whole number that's nearest to `numerator / steps`, and the fraction that's left.
-fn nearest(numerator: Int, steps: Int) -> (Coordinate, F64) {
-  require numerator >= 0, 1 <= steps < 1 << 31
-  claim (result.1 == 0.0) == (result.0 * steps == numerator)
-  claim 2 * (numerator - result.0 * steps).abs() <= steps
+// Returns the column or the row that's nearest to a point so many steps from `from` to `to`, and
+// the fraction of a pixel that's left.
+fn nearest(from: Parts, to: Parts, step: Size, steps: Length) -> (Coordinate, F64) {
+  require step < steps
+  claim 2 * result.0 * parts_per_pixel <= 2 * max(from, to) + parts_per_pixel
 
-  whole = (numerator + steps / 2) / steps
-  rest = numerator - whole * steps
-  prove rest.abs() <= 1 << 31
-  prove if rest >= 1 { F64(rest) >= 1.0 and F64(rest) / F64(steps) >= 1.0e-10 }
-  prove if rest <= -1 { F64(rest) <= -1.0 and F64(rest) / F64(steps) <= -1.0e-10 }
-  (whole, F64(rest) / F64(steps))
+  (exact, pixel) = (i128(from) * (steps - step) + i128(to) * step, steps * parts_per_pixel)
+  whole = Coordinate((exact + pixel / 2) / pixel)
+  (whole, F64(Int(exact - i128(whole) * pixel)) / F64(pixel))
 }
 
-// Returns the border point that's `step / steps` of the way along an edge.
-fn point_along(edge: Segment, step: Int, steps: Int, bounds: Rect, is_crisp: Bool) -> BorderPoint {
-  proved require steps == steps_along(edge) and 0 <= step < steps and bounds.has_segment(edge)
-  claim result.pixel.x <= bounds.right - bounds.left
-    and result.pixel.y <= bounds.bottom - bounds.top
-  claim every x: Coordinate {
-    every y: Coordinate {
-      is_at_step(edge, step, x, y)
-        == (result.is_centered()
-          and result.pixel.x == x - bounds.left
-          and result.pixel.y == y - bounds.top)
-    }
-  }
+// Divides an edge evenly, with a point at the start of each step. Its end is left to the next edge.
+// A crisp edge includes the corners at both of its ends.
+fn trace_edge(edge: Edge, was_crisp: Bool) -> List<BorderPoint> {
+  claim result.size == edge.steps()
+  claim every point in result { is_within_reach(edge, point.pixel) }
 
-  Segment { from, to } = edge
-  (x, offset_x) = nearest((from.x - bounds.left) * steps + (to.x - from.x) * step, steps)
-  (y, offset_y) = nearest((from.y - bounds.top) * steps + (to.y - from.y) * step, steps)
-  BorderPoint { pixel: Point { x, y }, offset_x, offset_y, is_crisp }
+  steps = edge.steps()
+  List.filled_by(steps, step => {
+    (x, offset_x) = nearest(edge.from.x, edge.to.x, step, steps)
+    (y, offset_y) = nearest(edge.from.y, edge.to.y, step, steps)
+    is_crisp = edge.is_crisp or (step == 0 and was_crisp)
+    BorderPoint { pixel: Point { x, y }, offset_x, offset_y, is_crisp }
+  })
 }
 
-// Divides an edge evenly, with a point in each column or row along its longer direction. Its end is
-// left to the next edge. A crisp edge includes the corners at both of its ends.
-fn trace_edge(edge: Segment, bounds: Rect, is_crisp: Bool, was_crisp: Bool) -> List<BorderPoint> {
-  proved require bounds.has_segment(edge)
-  claim every point in result {
-    point.pixel.x <= bounds.right - bounds.left
-      and point.pixel.y <= bounds.bottom - bounds.top
-      and if point.is_centered() {
-        edge.has(bounds.left + point.pixel.x, bounds.top + point.pixel.y)
-      }
-  }
+fn trace_border(shape: Shape) -> List<BorderPoint> {
+  claim every point in result { point.pixel.x < shape.width and point.pixel.y < shape.height }
 
-  claim every x: Coordinate {
-    every y: Coordinate {
-      if edge.has(x, y) and Point { x, y } != edge.to {
-        is_traced(result, x - bounds.left, y - bounds.top)
-      }
-    }
-  }
-
-  steps = max((edge.to.x - edge.from.x).abs(), (edge.to.y - edge.from.y).abs())
-  points = List.filled_by(
-    steps,
-    step => point_along(edge, step, steps, bounds, is_crisp or (step == 0 and was_crisp)),
-  )
-  prove every step, point in points {
-    if point.is_centered() {
-      edge.has(bounds.left + point.pixel.x, bounds.top + point.pixel.y)
-    }
-  } by {
-    a_step_is_on_the_edge(edge, step, bounds.left + point.pixel.x, bounds.top + point.pixel.y)
-  }
-
-  prove every x: Coordinate {
-    every y: Coordinate {
-      if edge.has(x, y) and Point { x, y } != edge.to {
-        is_traced(points, x - bounds.left, y - bounds.top)
-      }
-    }
-  } by {
-    a_pixel_on_the_edge_is_a_step(edge, x, y)
-    prove points[step_of(edge, x, y)].is_centered()
-  }
-
-  points
-}
-
-fn trace_border(outline: Outline, bounds: Rect) -> List<BorderPoint> {
-  proved require outline.is_within(bounds)
-  claim every point in result {
-    point.pixel.x <= bounds.right - bounds.left and point.pixel.y <= bounds.bottom - bounds.top
-  }
-
-  claim every x: Int {
-    every y: Int {
-      is_traced(result, x, y) == outline.passes_through(bounds.left + x, bounds.top + y)
-    }
-  }
-
-  var border = List<BorderPoint>()
-  var was_crisp = outline.corners[outline.corners.size - 1].is_crisp
-  for index, corner in outline.corners {
-    invariant every point in border {
-      point.pixel.x <= bounds.right - bounds.left
-        and point.pixel.y <= bounds.bottom - bounds.top
-        and if point.is_centered() {
-          outline.passes_through(bounds.left + point.pixel.x, bounds.top + point.pixel.y)
-        }
-    }
-
-    invariant every done in 0..index {
-      every x: Coordinate {
-        every y: Coordinate {
-          if edge_from(outline.corners, done).has(x, y)
-              and Point { x, y } != edge_from(outline.corners, done).to {
-            is_traced(border, x - bounds.left, y - bounds.top)
-          }
-        }
-      }
-    }
-
-    border.append(trace_edge(outline.edge(index), bounds, corner.is_crisp, was_crisp))
-    was_crisp = corner.is_crisp
-  }
-
-  prove every index in 0..outline.corners.size {
-    end = edge_from(outline.corners, index).to
-    is_traced(border, end.x - bounds.left, end.y - bounds.top)
-  } by {
-    outline.goes_on(index)
+  var border = List<BorderPoint>(), was_crisp = shape.edges[shape.edges.size - 1].is_crisp
+  for edge in shape.edges {
+    border.append(trace_edge(edge, was_crisp))
+    was_crisp = edge.is_crisp
   }
 
   border
 }
 
-// Returns the first column to the right of an edge, in a row that it crosses.
-fn crossing(edge: Segment, y: Int, bounds: Rect) -> Int {
-  proved require min(edge.from.y, edge.to.y) <= y < max(edge.from.y, edge.to.y)
-    and bounds.has_segment(edge)
-  claim every x: Int { (result <= x) == edge.passes_left_of(bounds.left + x, y) }
-  claim result <= bounds.right - bounds.left + 1
+// Returns the last column that isn't to the right of an edge, in a row that it reaches. It also
+// says whether that pixel's center is exactly on the edge.
+fn crossing(edge: Edge, y: Int) -> (Int, Bool) {
+  proved require edge.from.y != edge.to.y
+    and min(edge.from.y, edge.to.y) <= y * parts_per_pixel <= max(edge.from.y, edge.to.y)
+  claim if y * parts_per_pixel < max(edge.from.y, edge.to.y) {
+    every x: Int { (result.0 < x) == edge.passes_left_of(x, y) }
+  }
 
-  Segment { from, to } = edge
-  from.x + ((to.x - from.x) * (y - from.y)).floor_div(to.y - from.y) + 1 - bounds.left
+  claim every x: Int { edge.has(x, y) == (result.1 and x == result.0) }
+  claim result.0 * parts_per_pixel <= max(edge.from.x, edge.to.x)
+
+  Edge { from, to, .. } = edge
+  (gone, left) = ((y * parts_per_pixel - from.y).abs(), (to.y - y * parts_per_pixel).abs())
+  (exact, pixel) = (i128(from.x) * left + i128(to.x) * gone, (gone + left) * parts_per_pixel)
+  column = Int(exact / pixel)
+  (column, i128(column) * pixel == exact)
 }
 
 // Lists, for each row, the first column to the right of each edge that crosses it. An edge has its
 // top row but not its bottom one, so a corner counts once just if the outline passes through it.
-fn find_crossings(outline: Outline, bounds: Rect) -> List<List<Int>> {
-  proved require outline.is_within(bounds)
-  claim result.size == bounds.bottom - bounds.top + 1
+fn find_crossings(shape: Shape) -> List<List<Int>> {
+  claim result.size == shape.height
   claim every row in result {
-    every first in row { first <= bounds.right - bounds.left + 1 }
+    every first in row { first <= shape.width }
   }
 
-  claim every row in 0..result.size {
+  claim every y in 0..result.size {
     every x: Int {
-      passed(result[row], x)
-        == outline.edges_left_of(bounds.left + x, bounds.top + row, outline.corners.size)
+      passed(result[y], x) == shape.edges_left_of(x, y, shape.edges.size)
     }
   }
 
-  var crossings = List.filled(bounds.bottom - bounds.top + 1, List<Int>())
-  for index in 0..outline.corners.size {
-    invariant every row in 0..crossings.size {
-      every x: Int {
-        passed(crossings[row], x) == outline.edges_left_of(bounds.left + x, bounds.top + row, index)
-      }
+  var crossings = List.filled(shape.height, List<Int>())
+  for index, edge in shape.edges {
+    invariant every y in 0..crossings.size {
+      every x: Int { passed(crossings[y], x) == shape.edges_left_of(x, y, index) }
     }
 
-    add_crossings(outline.edge(index), bounds, edit crossings)
+    add_crossings(edge, shape.width, edit crossings)
   }
 
   crossings
 }
 
-fn add_crossings(edge: Segment, bounds: Rect, edit crossings: [List<Int>]) {
-  proved require bounds.has_segment(edge)
+fn add_crossings(edge: Edge, _width: Size, edit crossings: [List<Int>]) {
+  proved require edge.is_within(_width, crossings.size)
   proved require every row in crossings {
-    every first in row { first <= bounds.right - bounds.left + 1 }
+    every first in row { first <= _width }
   }
 
   claim every row in crossings {
-    every first in row { first <= bounds.right - bounds.left + 1 }
+    every first in row { first <= _width }
   }
 
-  claim every row in 0..crossings.size {
+  claim every y in 0..crossings.size {
     every x: Int {
-      passed(crossings[row], x)
-        == passed((old crossings)[row], x)
-          + if edge.passes_left_of(bounds.left + x, bounds.top + row) { 1 } else { 0 }
+      passed(crossings[y], x)
+        == passed((old crossings)[y], x) + if edge.passes_left_of(x, y) { 1 } else { 0 }
     }
   }
 
-  for y in min(edge.from.y, edge.to.y)..max(edge.from.y, edge.to.y) {
-    crossings[y - bounds.top].push(crossing(edge, y, bounds))
+  (top, bottom) = (min(edge.from.y, edge.to.y), max(edge.from.y, edge.to.y))
+  for y in top.ceil_div(parts_per_pixel)..bottom.ceil_div(parts_per_pixel) {
+    crossings[y].push(crossing(edge, y).0 + 1)
   }
 }
 
@@ -344,23 +263,64 @@ fn row_spans(crossings: [Int], marks: [Span]) -> List<Span> {
   spans
 }
 
-// Lists, for each row, the pixels whose centers are on the outline. They're all border points.
-fn find_marks(border: [BorderPoint], height: Size) -> List<List<Span>> {
-  claim result.size == height
+// Returns the pixels whose centers are on an edge, with both of its ends.
+fn pixels_on(edge: Edge) -> List<Point> {
+  claim every pixel in result { edge.has(pixel.x, pixel.y) }
+  claim every x: Int {
+    every y: Int {
+      if edge.has(x, y) {
+        any pixel in result { pixel.x == x and pixel.y == y }
+      }
+    }
+  }
+
+  Edge { from, to, .. } = edge
+  var pixels = List<Point>()
+  for y in min(from.y, to.y).ceil_div(parts_per_pixel)..max(from.y, to.y) / parts_per_pixel + 1 {
+    if from.y == to.y {
+      for x in min(from.x, to.x).ceil_div(parts_per_pixel)
+          ..max(from.x, to.x) / parts_per_pixel + 1 {
+        pixels.push(Point { x, y })
+      }
+    } else if crossing(edge, y) is (x, true) {
+      pixels.push(Point { x, y })
+    }
+  }
+
+  pixels
+}
+
+// Returns the zone of a pixel on an edge, whose border points start at number `first`.
+fn zone_on(edge: Edge, pixel: Point, border: [BorderPoint], first: Size) -> Zone {
+  claim result is not :interior
+
+  along = i128(edge.from.distance_to(Spot.center_of(pixel))) * edge.steps()
+  index = first + Int(along / edge.from.distance_to(edge.to))
+  if not border[index].is_centered() { return :after_point(index) }
+  if border[index].is_crisp { :crisp_edge } else { :blended_edge }
+}
+
+// Lists, for each row, the pixels whose centers are on the outline. An edge's end is left to the
+// next edge, so that each is listed once.
+fn find_marks(shape: Shape, border: [BorderPoint]) -> List<List<Span>> {
+  claim result.size == shape.height
   claim every row in result {
     every mark in row { mark.left == mark.right and mark.zone is not :interior }
   }
 
-  claim every y in 0..height {
-    every x: Int { has_column(result[y], x) == is_traced(border, x, y) }
+  claim every y in 0..result.size {
+    every x: Int { has_column(result[y], x) == shape.passes_through(x, y) }
   }
 
-  var marks = List.filled(height, List<Span>())
-  for point in border {
-    if point.is_centered() {
-      zone: Zone = if point.is_crisp { :crisp_edge } else { :blended_edge }
-      marks[point.pixel.y].push(Span { left: point.pixel.x, right: point.pixel.x, zone })
+  var marks = List.filled(shape.height, List<Span>()), first = 0
+  for edge in shape.edges {
+    for pixel in pixels_on(edge) {
+      if Spot.center_of(pixel) == edge.to { continue }
+      zone = zone_on(edge, pixel, border, first)
+      marks[pixel.y].push(Span { left: pixel.x, right: pixel.x, zone })
     }
+
+    first += edge.steps()
   }
 
   marks
@@ -378,31 +338,24 @@ fn sorted_row_spans(crossings: [Int], marks: [Span]) -> List<Span> {
   row_spans(crossings.sorted(), marks.sorted_by(mark => mark.left))
 }
 
-fn find_spans(outline: Outline, bounds: Rect, border: [BorderPoint]) -> List<List<Span>> {
-  proved require outline.is_within(bounds)
-  proved require every x: Int {
-    every y: Int {
-      is_traced(border, x, y) == outline.passes_through(bounds.left + x, bounds.top + y)
-    }
-  }
-
-  claim result.size == bounds.bottom - bounds.top + 1
+fn find_spans(shape: Shape, border: [BorderPoint]) -> List<List<Span>> {
+  claim result.size == shape.height
   claim every row in result {
-    every span in row { span.right <= bounds.right - bounds.left }
+    every span in row { span.right < shape.width }
   }
 
   claim every y in 0..result.size {
     every x: Int {
-      has_edge_column(result[y], x) == outline.passes_through(bounds.left + x, bounds.top + y)
-        and has_interior_column(result[y], x) == outline.surrounds(bounds.left + x, bounds.top + y)
+      has_edge_column(result[y], x) == shape.passes_through(x, y)
+        and has_interior_column(result[y], x) == shape.surrounds(x, y)
     }
   }
 
-  crossings = find_crossings(outline, bounds)
-  marks = find_marks(border, crossings.size)
+  crossings = find_crossings(shape)
+  marks = find_marks(shape, border)
   spans = parallel.filled_by(crossings.size, y => sorted_row_spans(crossings[y], marks[y]))
   prove every y in 0..spans.size {
-    every span in spans[y] { span.right <= bounds.right - bounds.left }
+    every span in spans[y] { span.right < shape.width }
   } by {
     // Beyond the box, all of the crossings have been passed, and they come in pairs.
     prove crossings[y].size % 2 == 0
@@ -412,54 +365,54 @@ fn find_spans(outline: Outline, bounds: Rect, border: [BorderPoint]) -> List<Lis
   spans
 }
 
-// The source has to have the outline's `columns`.
-pub fn Cutout.new(take source: Excerpt, outline: Outline) -> Cutout {
-  // The cutout has just the pixels that the outline encloses, wherever it's put.
+// The source has to have the columns that a view of the outline needs.
+pub fn Cutout.new(take source: Excerpt, outline: Outline, transform: Transform) -> Cutout {
+  // The cutout has just the pixels that the resized outline encloses, wherever it's put.
   claim if succeeds {
-    every at: Position {
-      every x: Int {
-        every y: Int {
-          result.covers(at, x, y) == outline.encloses_when_at(at, x, y)
+    Shape.new(outline, transform) returns shape
+      and result.width == shape.width
+      and result.spans.size == shape.height
+      and every at: Position {
+        every x: Int {
+          every y: Int { result.covers(at, x, y) == shape.encloses_when_at(at, x, y) }
         }
       }
-    }
   }
 
   // Its interior is just those that aren't on the outline.
   claim if succeeds {
-    every y, row in result.spans {
-      every x: Int {
-        has_interior_column(row, x)
-          == outline.surrounds(outline.bounds().left + x, outline.bounds().top + y)
-      }
+    Shape.new(outline, transform) returns shape and every y, row in result.spans {
+      every x: Int { has_interior_column(row, x) == shape.surrounds(x, y) }
     }
   }
 
   claim fails
-    == (outline.bounds().right >= source.width or outline.bounds().bottom >= source.rows.size)
+    == (outline.bounds().right >= source.width
+      or outline.bounds().bottom >= source.rows.size
+      or not (Shape.new(outline, transform) returns _))
 
   bounds = outline.bounds()
   if bounds.right >= source.width or bounds.bottom >= source.rows.size {
     fail OutsideSource { bounds }
   }
 
-  view = View { source, bounds, transform: Transform {} }
-  var border = trace_border(outline, bounds)
-  spans = find_spans(outline, bounds, border)
+  shape = Shape.new(outline, transform)
+  var border = trace_border(shape)
+  spans = find_spans(shape, border)
+  prove every x: Int {
+    every y: Int {
+      shape.encloses(x, y) == (0 <= y < spans.size and has_column(spans[y], x))
+    }
+  } by {
+    shape.stays_within(x, y)
+  }
+
+  view = View { source, bounds, transform }
   border.parallel_each((_, edit point) => {
     point.color = view.color(point.pixel.x, point.pixel.y)
   })
 
-  prove every x: Int {
-    every y: Int {
-      outline.encloses(bounds.left + x, bounds.top + y)
-        == (0 <= y < spans.size and has_column(spans[y], x))
-    }
-  } by {
-    outline.stays_within(bounds, bounds.left + x, bounds.top + y)
-  }
-
-  Cutout { width: bounds.right - bounds.left + 1, view, border, spans }
+  Cutout { width: shape.width, view, border, spans }
 }
 
 // Whether the cutout has the background's pixel at x, y when its top left is at `at`.

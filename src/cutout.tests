@@ -2,6 +2,7 @@ import random
 import ./outline
 import ./plain
 import ./samples
+import ./transform { Scale }
 
 // Draws the cutout's zones, with the rows joined by slashes.
 fn Cutout.drawing(self) -> Text {
@@ -12,6 +13,7 @@ fn Cutout.drawing(self) -> Text {
         :interior => "i"
         :blended_edge => "b"
         :crisp_edge => "c"
+        :after_point(_) => "a"
       }
 
       for x in span.left..=span.right { rows[y][x] = mark }
@@ -68,4 +70,40 @@ test "the spans have just the pixels that are inside the outline or on it" (seed
 
   expect places
     == List.filled_by(13, y => List.filled_by(17, x => plain.place_of(shape.corners, x, y)))
+}
+
+test "a resized edge has the fewest steps, so a pixel on it may be between two border points" {
+  transform = Transform { scale: Scale { parts: 625 } }
+  cutout = samples.cut(samples.flat(9, 9, 0), outline.parse("1 1\n5 1\n5 5\n1 5"), transform)
+  expect cutout.drawing() == "baa./aii./aii./...."
+  expect cutout.spans[..3].map(spans => spans[0].zone)
+    == [:blended_edge, :after_point(10), :after_point(9)]
+  expect cutout.border.map(point => (Int(point.pixel.x), Int(point.pixel.y)))[..5]
+    == [(0, 0), (1, 0), (2, 0), (3, 0), (3, 1)]
+  expect cutout.border.size == 12
+}
+
+test "at any size, the spans have just the pixels that are inside or on it" (seed: u32) {
+  var rng = random.new(seed)
+  source = samples.flat(9, 7, 0)
+  shape = samples.random_outline(edit rng, 9, 7)
+  transform = samples.random_transform(edit rng)
+  cutout = samples.cut(source, shape, transform)
+  paste = plain.Paste {
+    background: source,
+    source,
+    corners: shape.corners,
+    at: Position { x: 0, y: 0 },
+  }.transformed(transform)
+
+  for y in 0..cutout.height() + 1 {
+    for x in 0..cutout.width + 1 {
+      spans = if y < cutout.height() { cutout.spans[y] } else { [] }
+      places = spans
+        .filter(span => span.left <= x <= span.right)
+        .map(span => if span.zone is :interior { plain.Place.inside } else { :on_outline })
+      expected = paste.place_of(x, y)
+      expect places == if expected is :outside { [] } else { [expected] }
+    }
+  }
 }

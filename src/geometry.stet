@@ -136,20 +136,8 @@ pub fn Segment.is_retraced_by(self, next: Point) -> Bool {
 }
 
 // Twice the signed area between the segment and the point x, y. It's zero on the segment's line.
-pub spec fn Segment.cross(self, x: Int, y: Int) -> Int {
+spec fn Segment.cross(self, x: Int, y: Int) -> Int {
   (@to.x - @from.x) * (y - @from.y) - (@to.y - @from.y) * (x - @from.x)
-}
-
-pub spec fn Segment.has(self, x: Int, y: Int) -> Bool {
-  @cross(x, y) == 0
-    and min(@from.x, @to.x) <= x <= max(@from.x, @to.x)
-    and min(@from.y, @to.y) <= y <= max(@from.y, @to.y)
-}
-
-// Whether the segment crosses a ray that goes left from the point x, y. The ray is a hair below
-// that row, so it never hits a corner.
-pub spec fn Segment.passes_left_of(self, x: Int, y: Int) -> Bool {
-  (@from.y <= y < @to.y and @cross(x, y) < 0) or (@to.y <= y < @from.y and @cross(x, y) > 0)
 }
 
 // The point that's `along_a / parts` of the way along one segment, and the one that's

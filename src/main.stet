@@ -13,6 +13,8 @@ import ./outline { Outline }
 import ./picture { Picture, parts_per_level }
 import ./placement { Placement, Search }
 import ./png { Png }
+import ./shape { TooLarge }
+import ./transform { Transform }
 
 // Only `save` writes a file, and only to a path that has been found not to be one of the inputs.
 claim never uses files except [files.read, save]
@@ -86,12 +88,13 @@ fn load(input: Input, shape: Outline) -> Loaded {
 
     (source, _) =
       png.read_excerpt((top, end) => shape.columns(top, end), offset => contents.piece_at(offset))
-    Loaded.cutout(Cutout.new(source, shape))
+    Loaded.cutout(Cutout.new(source, shape, Transform {}))
   } catch e {
     :failed(match e {
       io.Error(error) => :unreadable("{error}")
       png.Problem(problem) => :unreadable("{path}: {problem.message}")
       OutsideSource(outside) => :refused("{outside}")
+      TooLarge(large) => :refused("{large}")
     })
   }
 }

@@ -386,6 +386,29 @@ simd fn Reader.store(edit self, patch: Patch) {
   }
 }
 
+// Returns the correction of a pixel that's on the segment after border point number `index`. There
+// the two ends have all of the weight, and the nearer one has more.
+fn Membrane.on_segment(self, index: Size, x: Size, y: Size) -> [i16; 3] {
+  next = (index + 1) % @differences.size
+  (gone, left) = (@cutout.border[index].distance_to(x, y), @cutout.border[next].distance_to(x, y))
+  share = F32(gone / (gone + left))
+  var steps = [i16(0); 3]
+  for c in 0..3 {
+    (from, to) = (@differences[index][c], @differences[next][c])
+    steps[c] = whole_steps((@middle[c] + from + share * (to - from)) / one_level)
+  }
+
+  steps
+}
+
+fn Reader.store_edge_pixels(edit self, y: Size) {
+  edit row = @corrections.chunk(y % tile_size, @stride)
+  for span in @membrane.cutout.spans[y] {
+    :after_point(index) = span.zone else continue
+    for x in span.left..=span.right { row.chunk(x, 3).copy_from(@membrane.on_segment(index, x, y)) }
+  }
+}
+
 // Works out the corrections of the cutout's row `y`, unless that's been done.
 pub fn Reader.go_to(edit self, y: Size) {
   top = y.round_down(tile_size)
@@ -404,11 +427,12 @@ pub fn Reader.go_to(edit self, y: Size) {
     @store(patch)
   }
 
+  for row in top..min(top + tile_size, @membrane.cutout.height()) { @store_edge_pixels(row) }
   @top = top
 }
 
-// Returns the steps to add to the red, green and blue of each pixel in the row. Those that aren't
-// visible, or strictly inside the outline, may have anything.
+// Returns the steps to add to the red, green and blue of each pixel in the row. Those that are
+// beyond the frame, outside the outline or at a border point may have anything.
 pub fn Reader.row(self, y: Size) -> [i16] {
   require @top == y.round_down(tile_size)
 

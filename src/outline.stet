@@ -1,5 +1,5 @@
 // The artist's outline: a closed polygon that never crosses or touches itself.
-import ./geometry { Point, Position, Rect, Segment, parse_coordinate }
+import ./geometry { Point, Rect, Segment, parse_coordinate }
 import ./picture { Columns }
 
 // `is_crisp` is about the edge from this corner to the next.
@@ -47,7 +47,7 @@ fn edges_clash(corners: [Corner], first: Size, second: Size) -> Bool {
 }
 
 // The edge from a corner to the next, for claims.
-pub spec fn edge_from(corners: [Corner], index: Int) -> Segment {
+spec fn edge_from(corners: [Corner], index: Int) -> Segment {
   if not (0 <= index < corners.size) {
     return Segment { from: Point { x: 0, y: 0 }, to: Point { x: 0, y: 0 } }
   }
@@ -159,45 +159,6 @@ pub fn Outline.bounds(self) -> Rect {
 
 pub spec fn Outline.is_within(self, area: Rect) -> Bool {
   every corner in @corners { area.has(corner.point) }
-}
-
-// Whether the center of the source's pixel x, y is exactly on the outline.
-pub spec fn Outline.passes_through(self, x: Int, y: Int) -> Bool {
-  any index in 0..@corners.size { edge_from(@corners, index).has(x, y) }
-}
-
-// How many of the first `count` edges are crossed on the way left from that pixel.
-pub spec fn Outline.edges_left_of(self, x: Int, y: Int, count: Int) -> Int {
-  range_list(0, count).count(index => edge_from(@corners, index).passes_left_of(x, y))
-}
-
-// Whether that pixel is strictly inside the outline, by the even-odd rule.
-pub spec fn Outline.surrounds(self, x: Int, y: Int) -> Bool {
-  @edges_left_of(x, y, @corners.size) % 2 == 1 and not @passes_through(x, y)
-}
-
-pub spec fn Outline.encloses(self, x: Int, y: Int) -> Bool {
-  @surrounds(x, y) or @passes_through(x, y)
-}
-
-// Whether it encloses the background's pixel x, y when the top left of its box is put at `at`.
-pub spec fn Outline.encloses_when_at(self, at: Position, x: Int, y: Int) -> Bool {
-  @encloses(@bounds().left + x - at.x, @bounds().top + y - at.y)
-}
-
-pub proof fn Outline.stays_within(self, area: Rect, x: Int, y: Int) {
-  require @is_within(area)
-  claim if y < area.top or y > area.bottom { not @encloses(x, y) }
-}
-
-// The next edge starts where this one ends, and doesn't end there too.
-pub proof fn Outline.goes_on(self, index: Int) {
-  require 0 <= index < @corners.size
-
-  spec next = edge_from(@corners, if index == @corners.size - 1 { 0 } else { index + 1 })
-  claim next.from == edge_from(@corners, index).to and next.from != next.to
-
-  geometry.retracing_is_overlapping(edge_from(@corners, index), next)
 }
 
 // Returns columns that have every pixel in these rows that's inside the outline, on it, or nearest

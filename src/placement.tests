@@ -3,6 +3,7 @@ import ./outline
 import ./picture { Color }
 import ./plain
 import ./samples { flat, gray }
+import ./transform { Scale, Transform }
 
 fn position(x: Int, y: Int) -> Position { Position { x, y } }
 
@@ -100,17 +101,17 @@ test "what's beyond the frame covers no title" {
 
 // Returns the placement's cost, or none if it isn't allowed.
 fn plain_cost(paste: plain.Paste, search: Search) -> Int? {
-  (right, down) = paste.shift()
   (width, height) = (paste.background.width, paste.background.height())
-  for corner in paste.corners {
-    (x, y) = (corner.point.x + right, corner.point.y + down)
+  for corner in paste.resized_corners() {
+    (x, y) =
+      (paste.at.x + (corner.point.x + 500) / 1000, paste.at.y + (corner.point.y + 500) / 1000)
     if max(max(-x, x + 1 - width), max(-y, y + 1 - height)) > search.overhang { return none }
   }
 
   var has_landed = false
   for y in 0..height {
     for x in 0..width {
-      if plain.place_of(paste.corners, x - right, y - down) is :outside { continue }
+      if paste.place_of(x, y) is :outside { continue }
       has_landed = true
       for title in search.titles {
         if title.left <= x <= title.right and title.top <= y <= title.bottom { return none }
@@ -122,7 +123,12 @@ fn plain_cost(paste: plain.Paste, search: Search) -> Int? {
   paste.border().sum(sample => sample.difference.sum(level => level * level))
 }
 
-fn expect_least_correction(edit rng: random.Rng, wanted: Position, overhang: Size) {
+fn expect_least_correction(
+  edit rng: random.Rng,
+  wanted: Position,
+  overhang: Size,
+  transform: Transform = Transform {},
+) {
   (source, background) = (samples.noise(edit rng, 7, 6), samples.noise(edit rng, 13, 11))
   shape = samples.random_outline(edit rng, 7, 6)
   titles = List.filled_by(rng.below(3), _ => {
@@ -134,13 +140,19 @@ fn expect_least_correction(edit rng: random.Rng, wanted: Position, overhang: Siz
   var allowed = List<Placement>()
   for y in wanted.y - search.radius..=wanted.y + search.radius {
     for x in wanted.x - search.radius..=wanted.x + search.radius {
-      paste = plain.Paste { background, source, corners: shape.corners, at: position(x, y) }
+      paste = plain.Paste {
+        background,
+        source,
+        corners: shape.corners,
+        at: position(x, y),
+      }.transformed(transform)
+
       if plain_cost(paste, search) is some(cost) { allowed.push(Placement { at: paste.at, cost }) }
     }
   }
 
-  cutout = samples.cut(source, shape)
-  if allowed.is_empty() and overhang == 0 {
+  cutout = samples.cut(source, shape, transform)
+  if allowed.is_empty() and overhang == 0 and transform == Transform {} {
     expect search.best(background, cutout) fails :does_not_fit | :covers_title
   } else if allowed.is_empty() {
     expect search.best(background, cutout) fails :does_not_fit | :misses_frame | :covers_title
@@ -160,6 +172,22 @@ test "nor does one that hangs off" (seed: u32) {
   var rng = random.new(seed)
   (wanted, overhang) = (position(rng.between(-8, 14), rng.between(-7, 12)), rng.between(1, 9))
   expect_least_correction(edit rng, wanted, overhang)
+}
+
+test "nor does one of a mirrored or resized cutout" (seed: u32) {
+  var rng = random.new(seed)
+  (wanted, overhang) = (position(rng.between(-4, 9), rng.between(-4, 8)), rng.below(12))
+  transform = samples.random_transform(edit rng)
+  expect_least_correction(edit rng, wanted, overhang, transform)
+}
+
+test "a cutout that's too small to have any pixel can't be placed" {
+  transform = Transform { scale: Scale { parts: 100 } }
+  cutout = samples.cut(flat(9, 9, 0), outline.parse("4 0\n8 4\n4 8\n0 4"), transform)
+  expect Search { wanted: position(4, 4), radius: 3 }.best(
+    flat(9, 9, 0),
+    cutout,
+  ) fails :misses_frame
 }
 
 test "a search that's larger than a block finds the best in any of them, and breaks ties across them" {

@@ -1,7 +1,8 @@
 // The plain version: slow and obvious, and written apart from the code that it checks.
-import ./geometry { Position }
+import ./geometry { Point, Position }
 import ./outline { Corner }
 import ./picture { Color, Picture }
+import ./transform { Transform }
 
 pub type Place = outside | inside | on_outline
 
@@ -56,46 +57,88 @@ pub fn resized_color(source: Picture, left: Int, top: Int, scale: Int, x: Int, y
   Color { ..Color.at(levels, 0), alpha: u8(rounded(opacity, area)) }
 }
 
-// The top left of the outline's box is put at `at` in the background.
-pub data Paste { background: Picture, source: Picture, corners: List<Corner>, at: Position }
+// The source and the outline are resized by `scale` thousandths, and the top left of the outline's
+// box is put at `at` in the background.
+pub data Paste {
+  background: Picture,
+  source: Picture,
+  corners: List<Corner>,
+  at: Position,
+  scale: Int = 1000,
+}
 
-// A border point, in the source's coordinates, with the background's color less the cutout's.
+// A border point, from the top left of the box, with the background's color less the cutout's.
 // That's in 255ths of a level, so it's exact at any opacity.
 pub data Sample { x: F64, y: F64, difference: List<Int> }
 
 fn channels(color: Color) -> List<Int> { [Int(color.red), Int(color.green), Int(color.blue)] }
 
-// Returns how far the source's pixels move.
-pub fn Paste.shift(self) -> (Int, Int) {
-  left = @corners.map(corner => corner.point.x).min() else panic("no corners")
-  top = @corners.map(corner => corner.point.y).min() else panic("no corners")
-  (@at.x - left, @at.y - top)
+// A flip is done by mirroring the source and the outline beforehand.
+pub fn Paste.transformed(self, transform: Transform) -> Paste {
+  if not transform.is_flipped { return Paste { ..self, scale: transform.scale.parts } }
+  corners = @corners.map(corner => {
+    Corner { ..corner, point: Point { ..corner.point, x: @source.width - 1 - corner.point.x } }
+  })
+
+  Paste { ..self, source: mirror(@source), corners, scale: transform.scale.parts }
 }
 
-// The color under the source's pixel x, y, and the color of that pixel pasted over it, as the PNG
+fn Paste.top_left(self) -> (Int, Int) {
+  left = @corners.map(corner => corner.point.x).min() else panic("no corners")
+  top = @corners.map(corner => corner.point.y).min() else panic("no corners")
+  (left, top)
+}
+
+// Returns the resized corners, in thousandths of a pixel from the top left of the box.
+pub fn Paste.resized_corners(self) -> List<Corner> {
+  (left, top) = @top_left()
+  @corners.map(corner => {
+    point = Point { x: (corner.point.x - left) * @scale, y: (corner.point.y - top) * @scale }
+    Corner { ..corner, point }
+  })
+}
+
+// The place of the background's pixel x, y.
+pub fn Paste.place_of(self, x: Int, y: Int) -> Place {
+  place_of(@resized_corners(), 1000 * (x - @at.x), 1000 * (y - @at.y))
+}
+
+// The color under the box's pixel x, y, and the color of that pixel pasted over it, as the PNG
 // standard has it. Both are in 255ths of a level. Beyond the frame, the nearest pixel is under it.
 fn Paste.colors(self, x: Int, y: Int) -> (List<Int>, List<Int>) {
-  (right, down) = @shift()
   (last_x, last_y) = (@background.width - 1, @background.height() - 1)
-  under = channels(@background.color(min(max(x + right, 0), last_x), min(max(y + down, 0), last_y)))
-  top = @source.color(x, y)
+  under =
+    channels(@background.color(min(max(x + @at.x, 0), last_x), min(max(y + @at.y, 0), last_y)))
+  (first_x, first_y) = @top_left()
+  top = if @scale == 1000 {
+    @source.color(first_x + x, first_y + y)
+  } else {
+    resized_color(@source, first_x, first_y, @scale, x, y)
+  }
+
   pasted = List.filled_by(3, c => top.alpha * channels(top)[c] + (255 - top.alpha) * under[c])
   (under.map(level => 255 * level), pasted)
 }
 
 pub fn Paste.border(self) -> List<Sample> {
   var samples = List<Sample>()
-  for i, corner in @corners {
-    (from, to) = (corner.point, @corners[(i + 1) % @corners.size].point)
-    before = @corners[(i + @corners.size - 1) % @corners.size]
-    steps = max((to.x - from.x).abs(), (to.y - from.y).abs())
+  corners = @resized_corners()
+  for i, corner in corners {
+    (from, to) = (corner.point, corners[(i + 1) % corners.size].point)
+    before = corners[(i + corners.size - 1) % corners.size]
+    var steps = 1
+    while max((to.x - from.x).abs(), (to.y - from.y).abs()) > 1000 * steps { steps += 1 }
     for step in 0..steps {
-      x = F64(from.x * (steps - step) + to.x * step) / F64(steps)
-      y = F64(from.y * (steps - step) + to.y * step) / F64(steps)
-      (under, pasted) = @colors(x.round().to_int_clamped(), y.round().to_int_clamped())
+      x = from.x * (steps - step) + to.x * step
+      y = from.y * (steps - step) + to.y * step
+      (under, pasted) = @colors(rounded(x, 1000 * steps), rounded(y, 1000 * steps))
       is_crisp = corner.is_crisp or (step == 0 and before.is_crisp)
       difference = List.filled_by(3, c => if is_crisp { 0 } else { under[c] - pasted[c] })
-      samples.push(Sample { x, y, difference })
+      samples.push(Sample {
+        x: F64(x) / F64(1000 * steps),
+        y: F64(y) / F64(1000 * steps),
+        difference,
+      })
     }
   }
 
@@ -128,17 +171,16 @@ pub fn correction_at(border: [Sample], x: F64, y: F64) -> List<F64> {
 pub fn Paste.expect_result(self, blended: Picture) {
   expect (blended.width, blended.height()) == (@background.width, @background.height())
   border = @border()
-  (right, down) = @shift()
   for y, row in blended.rows {
     for x in 0..blended.width {
       color = row.color(x)
-      if place_of(@corners, x - right, y - down) is :outside {
+      if @place_of(x, y) is :outside {
         expect (x, y, color) == (x, y, @background.color(x, y))
         continue
       }
 
-      (_, pasted) = @colors(x - right, y - down)
-      correction = correction_at(border, F64(x - right), F64(y - down))
+      (_, pasted) = @colors(x - @at.x, y - @at.y)
+      correction = correction_at(border, F64(x - @at.x), F64(y - @at.y))
       expect color.alpha == @background.color(x, y).alpha
       for c, level in channels(color) {
         expected = (F64(pasted[c]) / 255.0 + correction[c]).round().to_int_clamped(0, 255)

@@ -6,6 +6,8 @@ import ./geometry { Point }
 import ./outline { Corner, Outline }
 import ./picture { Color, Columns, Excerpt, Length, Picture, Piece }
 import ./png { Png }
+import ./transform { Scale, Transform }
+import ./view
 
 pub fn gray(level: u8) -> Color { Color { red: level, green: level, blue: level } }
 
@@ -38,6 +40,17 @@ pub fn random_outline(edit rng: random.Rng, width: Length, height: Length) -> Ou
   }
 }
 
+// Half of the scales are round ones, which put many pixels exactly on an edge, or make ties.
+pub fn random_transform(edit rng: random.Rng) -> Transform {
+  parts = if rng.chance(0.5) {
+    125 * rng.between(1, 32)
+  } else {
+    rng.between(10, 10 << rng.between(3, 8))
+  }
+
+  Transform { is_flipped: rng.chance(0.5), scale: Scale { parts } }
+}
+
 // At least `size` bytes, in parts that are noise, grain, runs, or repeats of what came before.
 pub fn mixed_bytes(edit rng: random.Rng, size: Size) -> List<u8> {
   var bytes = rng.bytes(1)
@@ -66,11 +79,11 @@ pub fn encode(image: Png) -> List<u8> {
 pub fn decode(file: [u8]) -> Png { png.read(offset => copy file[offset..].first_items(1 << 17)) }
 
 // Cuts from a source of which it keeps as little as the outline allows.
-pub fn cut(source: Picture, shape: Outline) -> Cutout {
+pub fn cut(source: Picture, shape: Outline, transform: Transform = Transform {}) -> Cutout {
   rows = List.filled_by(source.height(), y => {
-    Columns { left, end } = shape.columns(y, y + 1).within(source.width)
+    Columns { left, end } = view.columns(shape, transform.scale, y, y + 1).within(source.width)
     Piece { left, pixels: source.rows[y].part(left, end) }
   })
 
-  Cutout.new(Excerpt { width: source.width, rows }, shape)
+  Cutout.new(Excerpt { width: source.width, rows }, shape, transform)
 }

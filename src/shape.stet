@@ -1,6 +1,6 @@
 // An outline once it's mirrored and resized. Its corners are exact, so it can't have come to cross
 // itself. Positions are from the center of the top left pixel of its box.
-import ./geometry { Point, Rect }
+import ./geometry { Point, Position, Rect }
 import ./outline { Outline }
 import ./picture { Length }
 import ./transform { Transform, parts_per_pixel }
@@ -8,6 +8,10 @@ import ./transform { Transform, parts_per_pixel }
 // A position, in parts of a pixel.
 pub data Spot { x: Parts, y: Parts }
 pub type Parts = Int where 0 <= it < (1 << 31) * parts_per_pixel
+
+pub fn Spot.center_of(pixel: Point) -> Spot {
+  Spot { x: pixel.x * parts_per_pixel, y: pixel.y * parts_per_pixel }
+}
 
 pub data Edge { from: Spot, to: Spot, is_crisp: Bool } where from != to
 
@@ -88,3 +92,52 @@ pub fn Spot.distance_to(self, other: Spot) -> Parts {
 
 // Returns the fewest steps along the edge that go at most one pixel across and one down.
 pub fn Edge.steps(self) -> Length { @from.distance_to(@to).ceil_div(parts_per_pixel) }
+
+// Twice the signed area between the edge and the center of pixel x, y. It's zero on the edge's
+// line.
+pub spec fn Edge.cross(self, x: Int, y: Int) -> Int {
+  (@to.x - @from.x) * (y * parts_per_pixel - @from.y)
+    - (@to.y - @from.y) * (x * parts_per_pixel - @from.x)
+}
+
+pub spec fn Edge.has(self, x: Int, y: Int) -> Bool {
+  @cross(x, y) == 0
+    and min(@from.x, @to.x) <= x * parts_per_pixel <= max(@from.x, @to.x)
+    and min(@from.y, @to.y) <= y * parts_per_pixel <= max(@from.y, @to.y)
+}
+
+// Whether the edge crosses a ray that goes left from the center of pixel x, y. The ray is a hair
+// below that row, so it never hits a corner.
+pub spec fn Edge.passes_left_of(self, x: Int, y: Int) -> Bool {
+  (@from.y <= y * parts_per_pixel < @to.y and @cross(x, y) < 0)
+    or (@to.y <= y * parts_per_pixel < @from.y and @cross(x, y) > 0)
+}
+
+// Whether the center of pixel x, y is exactly on the outline.
+pub spec fn Shape.passes_through(self, x: Int, y: Int) -> Bool {
+  any edge in @edges { edge.has(x, y) }
+}
+
+// How many of the first `count` edges are crossed on the way left from that pixel.
+pub spec fn Shape.edges_left_of(self, x: Int, y: Int, count: Int) -> Int {
+  range_list(0, count)
+    .count(index => 0 <= index < @edges.size and @edges[index].passes_left_of(x, y))
+}
+
+// Whether that pixel is strictly inside the outline, by the even-odd rule.
+pub spec fn Shape.surrounds(self, x: Int, y: Int) -> Bool {
+  @edges_left_of(x, y, @edges.size) % 2 == 1 and not @passes_through(x, y)
+}
+
+pub spec fn Shape.encloses(self, x: Int, y: Int) -> Bool {
+  @surrounds(x, y) or @passes_through(x, y)
+}
+
+// Whether it encloses the background's pixel x, y when the top left of its box is put at `at`.
+pub spec fn Shape.encloses_when_at(self, at: Position, x: Int, y: Int) -> Bool {
+  @encloses(x - at.x, y - at.y)
+}
+
+pub proof fn Shape.stays_within(self, x: Int, y: Int) {
+  claim if y < 0 or y >= @height { not @encloses(x, y) }
+}
