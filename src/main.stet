@@ -14,7 +14,8 @@ import ./picture { Picture, parts_per_level }
 import ./placement { Placement, Search }
 import ./png { Png }
 import ./shape { TooLarge }
-import ./transform { Transform }
+import ./transform { Scale, Transform, full_size }
+import ./view
 
 // Only `save` writes a file, and only to a path that has been found not to be one of the inputs.
 claim never uses files except [files.read, save]
@@ -22,14 +23,16 @@ claim never uses save except [run]
 
 // Blends a cutout from SOURCE into BACKGROUND, so that the seam doesn't show.
 data Options {
-  background: cli.File,  // the PNG to paste into
-  source: cli.File,      // the PNG to cut from
-  outline: cli.File,     // a corner on each line: X Y, or X Y crisp to keep the next edge crisp
-  out: cli.File,         // the PNG to write
-  at: Position?,         // where the top left of the outline's box should go, if not centered
-  radius: Size = 16,     // how many pixels it may move from there, across and down
-  overhang: Size = 0,    // how many pixels its box may reach beyond each side of the background
-  titles: List<Rect>,    // an area that mustn't be covered, which may be repeated
+  background: cli.File,      // the PNG to paste into
+  source: cli.File,          // the PNG to cut from
+  outline: cli.File,         // a corner on each line: X Y, or X Y crisp to keep the next edge crisp
+  out: cli.File,             // the PNG to write
+  flip: Bool,                // mirror the cutout, left to right
+  scale: Scale = full_size,  // resize it, from 1 to 400 percent
+  at: Position?,             // where the top left of the outline's box should go, if not centered
+  radius: Size = 16,         // how many pixels it may move from there, across and down
+  overhang: Size = 0,        // how many pixels its box may reach beyond each side of the background
+  titles: List<Rect>,        // an area that mustn't be covered, which may be repeated
 }
 
 Options is cli.Cli {
@@ -37,6 +40,7 @@ Options is cli.Cli {
   source as "SOURCE",
   outline as "OUTLINE",
   out as "-o --out FILE",
+  scale as "--scale PERCENT",
   at as "--at X,Y",
   radius as "--radius PIXELS",
   overhang as "--overhang PIXELS",
@@ -78,7 +82,7 @@ fn read_outline(path: Path) -> Outline {
 type Input = source(Path) | background(Path)
 type Loaded = cutout(Cutout) | background(Png) | failed(Failure)
 
-fn load(input: Input, shape: Outline) -> Loaded {
+fn load(input: Input, shape: Outline, transform: Transform) -> Loaded {
   :source(path) | :background(path) = input
   {
     contents = Contents.new(path)
@@ -86,9 +90,11 @@ fn load(input: Input, shape: Outline) -> Loaded {
       return :background(png.read(offset => contents.piece_at(offset)))
     }
 
-    (source, _) =
-      png.read_excerpt((top, end) => shape.columns(top, end), offset => contents.piece_at(offset))
-    Loaded.cutout(Cutout.new(source, shape, Transform {}))
+    (source, _) = png.read_excerpt(
+      (top, end) => view.columns(shape, transform.scale, top, end),
+      offset => contents.piece_at(offset),
+    )
+    Loaded.cutout(Cutout.new(source, shape, transform))
   } catch e {
     :failed(match e {
       io.Error(error) => :unreadable("{error}")
@@ -100,9 +106,14 @@ fn load(input: Input, shape: Outline) -> Loaded {
 }
 
 // Reads both pictures at once. If both have a problem, it's always the source's that is reported.
-fn read_inputs(source: Path, shape: Outline, background: Path) -> (Cutout, Png) {
+fn read_inputs(
+  source: Path,
+  shape: Outline,
+  transform: Transform,
+  background: Path,
+) -> (Cutout, Png) {
   inputs: List<Input> = [:source(source), :background(background)]
-  var loaded = cores.map(inputs, input => load(input, shape))
+  var loaded = cores.map(inputs, input => load(input, shape, transform))
   second = loaded.remove(1)
   match take (loaded.remove(0), second) {
     (:cutout(cutout), :background(picture)) => (cutout, picture)
@@ -223,11 +234,17 @@ fn run(options: Options) {
       and if options.at is some(at) { search.wanted == at }
   }
 
+  claim before read_inputs(_, _, asked, _) {
+    asked.is_flipped == options.flip and asked.scale == options.scale
+  }
+
   (background_path, source_path) = (options.background.path(), options.source.path())
   (outline_path, out) = (options.outline.path(), options.out.path())
   check_output_is_no_input(out, [background_path, source_path, outline_path])
   is_printed = is_standard_output(out)
-  (cutout, background) = read_inputs(source_path, read_outline(outline_path), background_path)
+  transform = Transform { is_flipped: options.flip, scale: options.scale }
+  (cutout, background) =
+    read_inputs(source_path, read_outline(outline_path), transform, background_path)
 
   wanted = options.at else centered(background.picture, cutout)
   search = Search {

@@ -129,11 +129,83 @@ test "refuses a bad option" with scenarios {
       "--radius=-1",
       "--overhang -1",
       "--overhang 1.5",
+      "--scale 0.9",
+      "--scale 400.1",
+      "--scale 62.55",
     ] {
       result = run_command("sky sun box -o out {option}")
       expect result.exit_code == 2 and result.stderr.contains(option[..4])
       expect read_file_bytes("out") is none
     }
+  })
+}
+
+test "an outline is judged as it was written, before the pictures, at any size and mirrored or not"
+    with scenarios {
+  with_tool(() => {
+    write_file("back", "not a picture\n")
+    write_file("photo", "not a picture\n")
+    write_file("crossed", "10 20\n410 320\n390 30\n25 300\n")
+    write_file("slit", "0 0\n400 0\n400 250\n401 250\n401 0\n800 0\n800 300\n0 300\n")
+    write_file("huge", "0 0\n2147483647 0\n0 60\n")
+    crossing = "the edge from 10,20 to 410,320 meets the one from 390,30 to 25,300"
+    for options in [
+      "--scale 1 --flip",
+      "--scale 1.5",
+      "--at -40,-10 --overhang 50 --scale 400 --flip",
+    ] {
+      expect_failure(
+        "back photo crossed -o out {options}",
+        1,
+        "the outline crosses itself: {crossing}",
+      )
+      for simple in ["slit", "box", "huge"] {
+        expect_failure("back photo {simple} -o out {options}", 2, "photo: it isn't a PNG file")
+      }
+
+      expect_failure("back photo box -o photo {options}", 1, "--out would overwrite photo")
+      expect_failure(
+        "sky sun wide -o out {options}",
+        1,
+        "the outline reaches column 7 and row 4, outside the source picture",
+      )
+    }
+  })
+}
+
+fn write_paste(paste: plain.Paste) {
+  write_file("back", samples.encode(Png { picture: paste.background }))
+  write_file("photo", samples.encode(Png { picture: paste.source }))
+  write_file(
+    "lasso",
+    paste.corners
+      .map(corner => {
+        "{corner.point.x} {corner.point.y} {if corner.is_crisp { "crisp" } else { "" }}\n"
+      })
+      .join(""),
+  )
+}
+
+test "--flip gives just what mirroring beforehand does, and --scale what the plain version does"
+    with scenarios {
+  (percent, parts) = each(("100", 1000), ("37.5", 375), ("150", 1500), ("9.3", 93))
+  var rng = random.new(6)
+  paste = plain.Paste {
+    background: samples.noise(edit rng, 24, 20),
+    source: samples.noise(edit rng, 60, 50),
+    corners: outline.parse("13 14\n45 14\n40 22 crisp\n47 41\n13 36").corners,
+    at: Position { x: -2, y: 1 },
+  }
+
+  mirrored = paste.transformed(Transform { is_flipped: true, scale: Scale { parts } })
+  command = "back photo lasso -o out --at -2,1 --radius 0 --overhang 40 --scale {percent}"
+  with_tool(() => {
+    write_paste(paste)
+    flipped =
+      (run_command("{command} --flip"), read_file_bytes("out") else panic("nothing was written"))
+    mirrored.expect_result(samples.decode(flipped.1).picture)
+    write_paste(mirrored)
+    expect (run_command(command), read_file_bytes("out") else []) == flipped
   })
 }
 
