@@ -21,14 +21,15 @@ data Sample { x: F64, y: F64, heading: (Int, Int), difference: Levels = [0; 3] }
 
 fn Sample.pixel(self) -> (Int, Int) { (@x.round().to_int_clamped(), @y.round().to_int_clamped()) }
 
-fn trace(corners: [Corner]) -> List<Sample> {
+// The corners are in units of which a pixel has `unit`.
+fn trace(corners: [Corner], unit: Int = 1) -> List<Sample> {
   var border = List<Sample>()
   for i, (from_x, from_y) in corners {
     (to_x, to_y) = corners[(i + 1) % corners.size]
-    steps = max((to_x - from_x).abs(), (to_y - from_y).abs())
+    steps = max((to_x - from_x).abs(), (to_y - from_y).abs()).ceil_div(unit)
     for step in 0..steps {
-      x = F64(from_x * (steps - step) + to_x * step) / F64(steps)
-      y = F64(from_y * (steps - step) + to_y * step) / F64(steps)
+      x = F64(from_x * (steps - step) + to_x * step) / F64(steps * unit)
+      y = F64(from_y * (steps - step) + to_y * step) / F64(steps * unit)
       border.push(Sample { x, y, heading: (to_x - from_x, to_y - from_y) })
     }
   }
@@ -36,28 +37,37 @@ fn trace(corners: [Corner]) -> List<Sample> {
   border
 }
 
-// Whether the outline winds around a pixel's center, and doesn't pass through it.
-fn is_inside(corners: [Corner], x: Int, y: Int) -> Bool {
+type Place = outside | inside | on_outline
+
+// A point is inside if the outline winds around it, and doesn't pass through it.
+fn place_of(corners: [Corner], x: Int, y: Int) -> Place {
   var turn = 0.0
   for i, (from_x, from_y) in corners {
     (to_x, to_y) = corners[(i + 1) % corners.size]
     cross = (from_x - x) * (to_y - y) - (from_y - y) * (to_x - x)
     dot = (from_x - x) * (to_x - x) + (from_y - y) * (to_y - y)
-    if cross == 0 and dot <= 0 { return false }
+    if cross == 0 and dot <= 0 { return :on_outline }
     turn += F64(cross).atan2(F64(dot))
   }
 
-  turn.abs() > 1.0
+  if turn.abs() > 1.0 { :inside } else { :outside }
 }
 
-// Mean value coordinates, with tan(a / 2) as sin(a) / (1 + cos(a)).
+// Mean value coordinates, with tan(a / 2) as sin(a) / (1 + cos(a)), or from a itself if it's wide.
 fn correction_at(border: [Sample], x: F64, y: F64) -> [F64; 3] {
   var sums = [0.0; 3], total = 0.0, from = border[border.size - 1]
   var from_distance = (from.x - x).hypot(from.y - y)
   for to in border {
     (ax, ay, bx, by) = (from.x - x, from.y - y, to.x - x, to.y - y)
     to_distance = (bx * bx + by * by).sqrt()
-    tangent = (ax * by - ay * bx) / (from_distance * to_distance + ax * bx + ay * by)
+    if to_distance == 0.0 { return arrays.map(to.difference, amount => F64(amount)) }
+    (cross, dot) = (ax * by - ay * bx, ax * bx + ay * by)
+    tangent = if dot < 0.0 {
+      (cross.atan2(dot) / 2.0).tan()
+    } else {
+      cross / (from_distance * to_distance + dot)
+    }
+
     (from_weight, to_weight) = (tangent / from_distance, tangent / to_distance)
     for c in 0..3 {
       sums[c] += from_weight * F64(from.difference[c]) + to_weight * F64(to.difference[c])
@@ -92,23 +102,37 @@ fn save(path: Path, levels: [List<Levels>]) {
 }
 
 // The outline's box has to start at 0, 0.
-fn blend(corners: [Corner], background: [List<Levels>], source: [List<Levels>]) -> Picture {
+fn blend(
+  corners: [Corner],
+  background: [List<Levels>],
+  source: [List<Levels>],
+  percent: Int = 100,
+  overhang: Int = 0,
+) -> Picture {
   save("background.png", background)
   save("source.png", source)
   io.save("outline.txt", corners.map(((x, y)) => "{x} {y}\n").join(""))
   program = Env.get("PROGRAM") else fail error.other("PROGRAM isn't set")
-  _ = exec.output("{program} background.png source.png outline.txt -o out.png", timeout: 60s)
+  _ = exec.output(
+    "{program} background.png source.png outline.txt -o out.png --scale {percent} --overhang {overhang} --radius 0",
+    timeout: 60s,
+  )
   file = io.read("out.png")
   png.read(offset => copy file[offset..].first_items(1 << 17)).picture
 }
 
-fn check(name: Str, given: [Corner]) {
+// Returns the corners from the top left of their box, and its width and height.
+fn boxed(given: [Corner]) -> (List<Corner>, Int, Int) {
   (left, top) =
     (given.map(corner => corner.0).min() else 0, given.map(corner => corner.1).min() else 0)
   corners = given.map(((x, y)) => (x - left, y - top))
   width = (corners.map(corner => corner.0).max() else 0) + 1
   height = (corners.map(corner => corner.1).max() else 0) + 1
+  (corners, width, height)
+}
 
+fn check(name: Str, given: [Corner]) {
+  (corners, width, height) = boxed(given)
   var rng = random.new(1), border = trace(corners)
   var background = List.filled_by(height, _ => List.filled_by(width, _ => [rng.below(256); 3]))
   var source = List.filled(height, List.filled(width, [0; 3]))
@@ -126,7 +150,11 @@ fn check(name: Str, given: [Corner]) {
   }
 
   corrections = parallel.filled_by(height, y => List.filled_by(width, x => {
-    if is_inside(corners, x, y) { some(correction_at(border, F64(x), F64(y))) } else { none }
+    if place_of(corners, x, y) is :inside {
+      some(correction_at(border, F64(x), F64(y)))
+    } else {
+      none
+    }
   }))
 
   // Clamping would hide an error, so the source's colors are chosen to come out near mid gray.
@@ -139,6 +167,54 @@ fn check(name: Str, given: [Corner]) {
   }
 
   blended = blend(corners, background, source)
+  compare(name, blended, background, source, corrections, border.size)
+}
+
+// The source is mid gray, which resizing leaves as it is. The box hangs off every side.
+fn check_resized(name: Str, given: [Corner], percent: Int, overhang: Int) {
+  (corners, source_width, source_height) = boxed(given)
+  width = ((source_width - 1) * percent + 50) / 100 + 1 - 2 * overhang
+  height = ((source_height - 1) * percent + 50) / 100 + 1 - 2 * overhang
+  resized = corners.map(((x, y)) => (x * percent, y * percent))
+
+  var border = trace(resized, 100), background = List.filled(height, List.filled(width, [77; 3]))
+  under = border.map(point => {
+    (x, y) = point.pixel()
+    ((x - overhang).clamp(0, width - 1), (y - overhang).clamp(0, height - 1))
+  })
+
+  for number, (x, y) in under {
+    background[y][x] = background_at(border[number], number, width)
+  }
+
+  for number, (x, y) in under {
+    border[number].difference = arrays.map(background[y][x], level => level - 128)
+  }
+
+  corrections = parallel.filled_by(height, row => List.filled_by(width, column => {
+    (x, y) = (column + overhang, row + overhang)
+    if place_of(resized, 100 * x, 100 * y) is :outside {
+      none
+    } else {
+      some(correction_at(border, F64(x), F64(y)))
+    }
+  }))
+
+  source = List.filled(source_height, List.filled(source_width, [128; 3]))
+  blended = blend(corners, background, source, percent, overhang)
+  gray = List.filled(height, List.filled(width, [128; 3]))
+  compare("{name} at {percent}%", blended, background, gray, corrections, border.size)
+}
+
+// A pixel that has no correction has to be the background's.
+fn compare(
+  name: Str,
+  blended: Picture,
+  background: [List<Levels>],
+  source: [List<Levels>],
+  corrections: [List<[F64; 3]?>],
+  border_size: Size,
+) {
   var worst = 0.0, inside = 0
   for y, row in corrections {
     for x, found in row {
@@ -165,7 +241,7 @@ fn check(name: Str, given: [Corner]) {
   }
 
   Console.print(
-    "{name}: {inside} pixels, {border.size} border points, off by at most {worst.to_fixed(3)}"
+    "{name}: {inside} pixels, {border_size} border points, off by at most {worst.to_fixed(3)}"
   )
 }
 
@@ -218,6 +294,7 @@ fn main() {
     check("a 1080p explosion", explosion(540.0, 40))
     check("a large room beside a comb", room_beside_comb(400, 2))
     check("a large room beside a finer comb", room_beside_comb(300, 1))
+    check_resized("a 1080p explosion", explosion(400.0, 40), 137, 60)
     return
   }
 
@@ -229,4 +306,24 @@ fn main() {
   check("a room beside a finer comb", room_beside_comb(100, 1))
   check("a thin slit", [(0, 0), (2101, 0), (2101, 6), (2, 5), (2100, 6), (2100, 11), (0, 11)])
   check("a long strip", [(0, 0), (3839, 1), (3839, 6), (0, 5)])
+
+  check_resized("a lasso", lasso(50.0, 60), 399, 70)
+  check_resized("thin spikes", explosion(200.0, 100), 37, 9)
+  check_resized("a room beside a finer comb", room_beside_comb(200, 1), 23, 0)
+  check_resized("a room beside a comb", room_beside_comb(1000, 2), 2, 0)
+
+  // Each has edges that run a hair from a whole row of pixels, or right through it.
+  check_resized(
+    "a thin slit",
+    [(0, 0), (2101, 0), (2101, 6), (2, 5), (2100, 6), (2100, 11), (0, 11)],
+    99,
+    0,
+  )
+  check_resized(
+    "a thinner slit",
+    [(0, 0), (8001, 0), (8001, 100), (2, 99), (8000, 101), (8000, 300), (0, 300)],
+    3,
+    0,
+  )
+  check_resized("a long strip", [(0, 0), (9001, 0), (9000, 101), (0, 99)], 11, 0)
 }
