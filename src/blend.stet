@@ -1,7 +1,7 @@
 // Pastes a cutout into a background, with its colors corrected to hide the seam. The result is made
 // a band of rows at a time, and is never in memory as a whole.
 import ./cutout { Cutout, Span }
-import ./geometry { Point, Position, Rect }
+import ./geometry { PlacedCoordinate, Point, Position, Rect }
 import ./membrane { Membrane, band_height, steps_per_level }
 import ./outline { Outline }
 import ./picture { Color, Excerpt, Picture, Piece, Row, parts_per_level }
@@ -263,8 +263,8 @@ pub proof fn the_outline_stays_within_the_overhang(
       (any x in 0..background.width {
         any y in 0..background.rows.size { shape.encloses_when_at(chosen.at, x, y) }
       })
-        and every x: Int {
-          every y: Int {
+        and every x: PlacedCoordinate {
+          every y: PlacedCoordinate {
             if shape.encloses_when_at(chosen.at, x, y) {
               -search.overhang <= x < background.width + search.overhang
                 and -search.overhang <= y < background.rows.size + search.overhang

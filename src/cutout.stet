@@ -2,7 +2,7 @@
 part proofs/cutout
 
 import parallel
-import ./geometry { Coordinate, Point, Position, Rect }
+import ./geometry { Coordinate, PlacedCoordinate, Point, Position, Rect }
 import ./outline { Outline }
 import ./picture { Color, Excerpt, Length }
 import ./shape { Edge, Parts, Shape, Spot }
@@ -204,7 +204,7 @@ fn row_spans(crossings: [Int], marks: [Span]) -> List<Span> {
     every i in 0..j { marks[i].left <= marks[j].left }
   }
 
-  proved require every mark in marks { mark.left == mark.right and mark.zone is not :interior }
+  proved require are_marks(marks)
   claim crossings.size % 2 == 0
   claim every x: Int { has_edge_column(result, x) == has_column(marks, x) }
   claim every x: Int {
@@ -263,31 +263,18 @@ fn row_spans(crossings: [Int], marks: [Span]) -> List<Span> {
   spans
 }
 
-// Returns the pixels whose centers are on an edge, with both of its ends.
-fn pixels_on(edge: Edge) -> List<Point> {
-  claim every pixel in result { edge.has(pixel.x, pixel.y) }
-  claim every x: Int {
-    every y: Int {
-      if edge.has(x, y) {
-        any pixel in result { pixel.x == x and pixel.y == y }
-      }
-    }
-  }
+// Returns the columns, from a first up to an end, of a row's pixels whose centers are on an edge.
+fn columns_on(edge: Edge, y: Int) -> (Int, Int) {
+  proved require min(edge.from.y, edge.to.y) <= y * parts_per_pixel <= max(edge.from.y, edge.to.y)
+  claim every x: Int { edge.has(x, y) == (result.0 <= x < result.1) }
 
   Edge { from, to, .. } = edge
-  var pixels = List<Point>()
-  for y in min(from.y, to.y).ceil_div(parts_per_pixel)..max(from.y, to.y) / parts_per_pixel + 1 {
-    if from.y == to.y {
-      for x in min(from.x, to.x).ceil_div(parts_per_pixel)
-          ..max(from.x, to.x) / parts_per_pixel + 1 {
-        pixels.push(Point { x, y })
-      }
-    } else if crossing(edge, y) is (x, true) {
-      pixels.push(Point { x, y })
-    }
+  if from.y == to.y {
+    return (min(from.x, to.x).ceil_div(parts_per_pixel), max(from.x, to.x) / parts_per_pixel + 1)
   }
 
-  pixels
+  (column, is_on_edge) = crossing(edge, y)
+  (column, column + Int(is_on_edge))
 }
 
 // Returns the zone of a pixel on an edge, whose border points start at number `first`.
@@ -300,26 +287,63 @@ fn zone_on(edge: Edge, pixel: Point, border: [BorderPoint], first: Size) -> Zone
   if border[index].is_crisp { :crisp_edge } else { :blended_edge }
 }
 
-// Lists, for each row, the pixels whose centers are on the outline. An edge's end is left to the
-// next edge, so that each is listed once.
-fn find_marks(shape: Shape, border: [BorderPoint]) -> List<List<Span>> {
-  claim result.size == shape.height
-  claim every row in result {
-    every mark in row { mark.left == mark.right and mark.zone is not :interior }
+// Adds the pixels of a row whose centers are on an edge. Its end is left to the next edge.
+fn add_row_marks(edge: Edge, y: Int, border: [BorderPoint], first: Size, edit marks: List<Span>) {
+  proved require min(edge.from.y, edge.to.y) <= y * parts_per_pixel <= max(edge.from.y, edge.to.y)
+  proved require are_marks(marks)
+  claim are_marks(marks)
+  claim every x: Int {
+    has_column(marks, x) == (has_column(old marks, x) or owns(edge, x, y))
   }
 
+  (left, end) = columns_on(edge, y)
+  for x in left..end {
+    invariant are_marks(marks)
+    invariant every done: Int {
+      has_column(marks, done) == (has_column(old marks, done) or (done < x and owns(edge, done, y)))
+    }
+
+    pixel = Point { x, y }
+    if Spot.center_of(pixel) != edge.to {
+      marks.push(Span { left: x, right: x, zone: zone_on(edge, pixel, border, first) })
+    }
+  }
+}
+
+fn add_marks(edge: Edge, border: [BorderPoint], first: Size, edit marks: [List<Span>]) {
+  proved require every row in marks { are_marks(row) }
+  claim every row in marks { are_marks(row) }
+  claim every y in 0..marks.size {
+    every x: Int {
+      has_column(marks[y], x) == (has_column((old marks)[y], x) or owns(edge, x, y))
+    }
+  }
+
+  (top, bottom) = (min(edge.from.y, edge.to.y), max(edge.from.y, edge.to.y))
+  for y in top.ceil_div(parts_per_pixel)..bottom / parts_per_pixel + 1 {
+    add_row_marks(edge, y, border, first, edit marks[y])
+  }
+}
+
+// Lists, for each row, the pixels whose centers are on the outline.
+fn find_marks(shape: Shape, border: [BorderPoint]) -> List<List<Span>> {
+  claim result.size == shape.height
+  claim every row in result { are_marks(row) }
   claim every y in 0..result.size {
     every x: Int { has_column(result[y], x) == shape.passes_through(x, y) }
+  } by {
+    some_edge_owns_each_pixel(shape, x, y)
   }
 
   var marks = List.filled(shape.height, List<Span>()), first = 0
-  for edge in shape.edges {
-    for pixel in pixels_on(edge) {
-      if Spot.center_of(pixel) == edge.to { continue }
-      zone = zone_on(edge, pixel, border, first)
-      marks[pixel.y].push(Span { left: pixel.x, right: pixel.x, zone })
+  for index, edge in shape.edges {
+    invariant every y in 0..marks.size {
+      every x: Int {
+        has_column(marks[y], x) == any done in 0..index { owns(shape.edges[done], x, y) }
+      }
     }
 
+    add_marks(edge, border, first, edit marks)
     first += edge.steps()
   }
 
@@ -328,7 +352,7 @@ fn find_marks(shape: Shape, border: [BorderPoint]) -> List<List<Span>> {
 
 // The same as `row_spans`, for crossings and marks in any order.
 fn sorted_row_spans(crossings: [Int], marks: [Span]) -> List<Span> {
-  proved require every mark in marks { mark.left == mark.right and mark.zone is not :interior }
+  proved require are_marks(marks)
   claim crossings.size % 2 == 0
   claim every x: Int { has_edge_column(result, x) == has_column(marks, x) }
   claim every x: Int {
@@ -373,8 +397,8 @@ pub fn Cutout.new(take source: Excerpt, outline: Outline, transform: Transform) 
       and result.width == shape.width
       and result.spans.size == shape.height
       and every at: Position {
-        every x: Int {
-          every y: Int { result.covers(at, x, y) == shape.encloses_when_at(at, x, y) }
+        every x: PlacedCoordinate {
+          every y: PlacedCoordinate { result.covers(at, x, y) == shape.encloses_when_at(at, x, y) }
         }
       }
   }
@@ -383,6 +407,13 @@ pub fn Cutout.new(take source: Excerpt, outline: Outline, transform: Transform) 
   claim if succeeds {
     Shape.new(outline, transform) returns shape and every y, row in result.spans {
       every x: Int { has_interior_column(row, x) == shape.surrounds(x, y) }
+    }
+  }
+
+  // Each border point has the color of its nearest pixel.
+  claim if succeeds {
+    every point in result.border {
+      point.color == result.view.color(point.pixel.x, point.pixel.y)
     }
   }
 
@@ -490,6 +521,10 @@ pub fn Cutout.mark_overlaps(self, first: Position, area: Rect, edit marks: [Bool
 
   top = max(area.top - first.y, 0)
   for y in top..min(area.bottom - first.y + 1, @spans.size) {
+    invariant every i in 0..marks.size {
+      marks[i] == ((old marks)[i] or @rows_reach(top, y, first.x + i, area))
+    }
+
     if not marks.has(false) { break }
     @mark_row(y, first.x, area, edit marks)
   }

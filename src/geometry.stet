@@ -12,6 +12,9 @@ pub data Point { x: Coordinate, y: Coordinate }
 // A column or a row that may be left of the picture, or above it.
 pub type SignedCoordinate = Int where -(1 << 31) < it < 1 << 31
 
+// For claims: any column or row that a cutout can reach, wherever it's put.
+pub type PlacedCoordinate = Int where -(1 << 32) < it < 1 << 32
+
 fn parse_signed(word: Str) -> SignedCoordinate? {
   digits = word.strip_prefix("-") else return try parse_coordinate(word)
   SignedCoordinate(-(try parse_coordinate(digits)))

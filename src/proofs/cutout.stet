@@ -7,6 +7,26 @@ spec fn is_within_reach(edge: Edge, pixel: Point) -> Bool {
     and pixel.y * parts_per_pixel <= max(edge.from.y, edge.to.y) + parts_per_pixel / 2
 }
 
+// Whether each is a single pixel on the outline.
+spec fn are_marks(spans: [Span]) -> Bool {
+  every mark in spans { mark.left == mark.right and mark.zone is not :interior }
+}
+
+// Whether the center of pixel x, y is on the edge, and isn't its end.
+spec fn owns(edge: Edge, x: Int, y: Int) -> Bool {
+  edge.has(x, y) and (x * parts_per_pixel != edge.to.x or y * parts_per_pixel != edge.to.y)
+}
+
+proof fn some_edge_owns_each_pixel(shape: Shape, x: Int, y: Int) {
+  claim shape.passes_through(x, y) == any i in 0..shape.edges.size { owns(shape.edges[i], x, y) }
+
+  prove every i, edge in shape.edges {
+    if edge.has(x, y) and not owns(edge, x, y) {
+      owns(shape.edges[if i == shape.edges.size - 1 { 0 } else { i + 1 }], x, y)
+    }
+  }
+}
+
 // How many of a row's crossings are to the left of pixel x.
 spec fn passed(crossings: [Int], x: Int) -> Int { crossings.count(first => first <= x) }
 
