@@ -466,7 +466,6 @@ fn part_costs(background: Picture, block: Block, points: [BorderPoint]) -> List<
   var costs = List.filled(block.height.round_up(group_height) * block_size, 0)
   var window: Window = [0; 4 * window_size]
   for start in 0..points.size by points_per_piece {
-    invariant costs.size == block.height.round_up(group_height) * block_size
     invariant block.has_costs(background, points[..start], costs)
 
     piece = points[start..min(start + points_per_piece, points.size)]

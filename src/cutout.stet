@@ -214,7 +214,6 @@ fn row_spans(crossings: [Int], marks: [Span]) -> List<Span> {
   var spans = List<Span>(), next = 0
   for pair in 0..crossings.size.ceil_div(2) {
     invariant 0 <= next <= marks.size and 2 * pair <= crossings.size
-    invariant every i in 0..next { pair > 0 and marks[i].left < crossings[2 * pair - 1] }
     invariant every x: Int {
       has_edge_column(spans, x) == any i in 0..next { marks[i].left == x }
     }
@@ -252,13 +251,7 @@ fn row_spans(crossings: [Int], marks: [Span]) -> List<Span> {
     }
   }
 
-  for at in next..marks.size {
-    invariant every x: Int {
-      has_edge_column(spans, x) == any i in 0..at { marks[i].left == x }
-    }
-
-    add_span(edit spans, marks[at])
-  }
+  for at in next..marks.size { add_span(edit spans, marks[at]) }
 
   spans
 }
@@ -298,11 +291,6 @@ fn add_row_marks(edge: Edge, y: Int, border: [BorderPoint], first: Size, edit ma
 
   (left, end) = columns_on(edge, y)
   for x in left..end {
-    invariant are_marks(marks)
-    invariant every done: Int {
-      has_column(marks, done) == (has_column(old marks, done) or (done < x and owns(edge, done, y)))
-    }
-
     pixel = Point { x, y }
     if Spot.center_of(pixel) != edge.to {
       marks.push(Span { left: x, right: x, zone: zone_on(edge, pixel, border, first) })

@@ -20,6 +20,7 @@ spec fn owns(edge: Edge, x: Int, y: Int) -> Bool {
 proof fn some_edge_owns_each_pixel(shape: Shape, x: Int, y: Int) {
   claim shape.passes_through(x, y) == any i in 0..shape.edges.size { owns(shape.edges[i], x, y) }
 
+  // An edge's end is where the next one starts, and that one doesn't end there too.
   prove every i, edge in shape.edges {
     if edge.has(x, y) and not owns(edge, x, y) {
       owns(shape.edges[if i == shape.edges.size - 1 { 0 } else { i + 1 }], x, y)
