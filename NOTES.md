@@ -37,6 +37,7 @@ Resizing, in all of which halves round up:
   square's side is 100/PERCENT source pixels, but at least one. Each source pixel counts by the area
   that it shares with the square, leaving out what's beyond the source. Opacity is averaged that
   way, and colors are also weighted by opacity. Each is rounded to the nearest level.
+- A cutout that would be wider or higher than a PNG can be, which is 2^31 - 1 pixels, is refused.
 
 The border:
 - The cutout has the pixels whose centers are inside the resized outline or exactly on it.
