@@ -1,6 +1,6 @@
 #!/bin/sh
 # Compares every pixel of a 4K lasso, and of other large cutouts, with the plain formula. It takes
-# about five minutes on four cores, so the gate leaves it out. Run it from the project's top.
+# about seven minutes on four cores, so the gate leaves it out. Run it from the project's top.
 set -e
 folder=$(mktemp -d)
 trap 'rm -rf "$folder"' EXIT

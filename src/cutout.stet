@@ -72,9 +72,18 @@ fn nearest(from: Parts, to: Parts, step: Size, steps: Length) -> (Coordinate, F6
   require step < steps
   claim 2 * result.0 * parts_per_pixel <= 2 * max(from, to) + parts_per_pixel
 
+  // It's within half a pixel, halves round up, and nothing is left just if it's exact.
+  spec beyond = from * steps + (to - from) * step - result.0 * parts_per_pixel * steps
+  claim -steps * parts_per_pixel <= 2 * beyond < steps * parts_per_pixel
+  claim (result.1 == 0.0) == (beyond == 0)
+
   (exact, pixel) = (i128(from) * (steps - step) + i128(to) * step, steps * parts_per_pixel)
   whole = Coordinate((exact + pixel / 2) / pixel)
-  (whole, F64(Int(exact - i128(whole) * pixel)) / F64(pixel))
+  rest = Int(exact - i128(whole) * pixel)
+  prove rest.abs() <= 1 << 41
+  prove if rest >= 1 { F64(rest) >= 1.0 and F64(rest) / F64(pixel) >= 1.0e-13 }
+  prove if rest <= -1 { F64(rest) <= -1.0 and F64(rest) / F64(pixel) <= -1.0e-13 }
+  (whole, F64(rest) / F64(pixel))
 }
 
 // Divides an edge evenly, with a point at the start of each step. Its end is left to the next edge.
