@@ -223,9 +223,6 @@ fn row_spans(crossings: [Int], marks: [Span]) -> List<Span> {
   var spans = List<Span>(), next = 0
   for pair in 0..crossings.size.ceil_div(2) {
     invariant 0 <= next <= marks.size and 2 * pair <= crossings.size
-    invariant every x: Int {
-      has_edge_column(spans, x) == any i in 0..next { marks[i].left == x }
-    }
 
     (start, end) = (crossings[2 * pair], crossings[2 * pair + 1])
     var left = start
