@@ -1,12 +1,7 @@
 # Notes
 
 ## Open questions
-This says what the program does today.
-
-- **What color is a pixel that's exactly on a resized outline, but between two border points?** It
-  takes what the plain formula gives there, which is the corrections of those two points, mixed by
-  how near each is. So it may differ from the background, which at 100% it only does on a crisp
-  edge. The other reading keeps the background's color there too, but that breaks rule 2.
+There are none.
 
 ## Rules that must always hold
 These hold however the cutout is resized, mirrored or hanging off the frame.
@@ -19,6 +14,9 @@ These hold however the cutout is resized, mirrored or hanging off the frame.
    never depends on its size or mirroring, however close its corners come.
 5. Of the nearby placements that are allowed, I get one that needs the least correction.
 6. My input files are never overwritten, and a run that's refused writes nothing.
+7. The layer shows just the placed cutout, so laying it over an opaque background gives exactly the
+   result.
+8. When a run with `--layer` succeeds, its result and printed line are the same as without it.
 
 ## Other rules
 The outline:
@@ -44,6 +42,8 @@ The border:
 - Each edge is divided evenly into the fewest steps that go at most one pixel across and one down.
   Each step starts at a border point, whose colors come from the nearest pixel. A pixel whose center
   is a border point keeps the background's color, unless that point is crisp.
+- A pixel that's exactly on the outline, but between two border points, takes their corrections,
+  mixed by how near each is. So it may differ from the background.
 - A crisp edge's border points contribute a correction of zero. It includes the corners at both of
   its ends.
 - A border point beyond the frame takes its background color from the nearest pixel within it. It
@@ -74,3 +74,13 @@ Colors and files:
   The same goes for the source, which is read in the same way.
 - An existing output file is replaced. A named pipe, or `>(command)`, is refused as the output, with
   exit code 3. `/dev/stdout` works, even into a pipe.
+
+The layer:
+- Each of the cutout's pixels that lands on the background has the result's color and opacity, even
+  where the source or the background is clear. Every other pixel has all four channels 0.
+- It always has an alpha channel, even if the cutout fills the frame.
+- It's named after `-o` as that was written, even if that's a link. `.png` alone gives `-cutout.png`.
+- If its file is one of the inputs, under any name, the run is refused with exit code 1.
+- It's saved after the result, and in the same way, so a link at its name is followed. If a link
+  makes the two one file, that keeps the result, and the run exits with 3.
+- If its file is standard output, the `placed at` line goes to standard error, as for the result.
