@@ -85,6 +85,25 @@ fn paste_row(cutout: Cutout, y: Size, corrections: [i16], left: Int, edit row: R
   }
 }
 
+// Keeps the pixels of a row that the spans have, when they're counted from its column `left`, and
+// makes the others clear black.
+fn keep_spans(row: Row, spans: [Span], left: Int) -> Row {
+  width = row.levels.size / 3
+  var levels = List.filled(3 * width, u8(0)), alphas = List.filled(width, u8(0))
+  for span in spans {
+    (start, end) = (max(left + span.left, 0), min(left + span.right + 1, width))
+    if start >= end { continue }
+    levels[3 * start..3 * end].copy_from(row.levels[3 * start..3 * end])
+    if row.is_opaque() {
+      alphas[start..end].fill(255)
+    } else {
+      alphas[start..end].copy_from(row.alphas[start..end])
+    }
+  }
+
+  if alphas.all(alpha => alpha == 255) { Row { levels } } else { Row { levels, alphas } }
+}
+
 // A cutout at its place on a background, ready to be blended in.
 pub type Blend {
   background: read Picture,
@@ -191,6 +210,21 @@ pub fn Blend.rows(self, band: Band) -> List<Row> {
   for y in first..end {
     corrections.go_to(y)
     paste_row(@cutout, y, corrections.row(y), at.x, edit rows[at.y + y - band.top])
+  }
+
+  rows
+}
+
+// Returns the layer's rows in a band. They have the blended cutout, and nothing around it.
+pub fn Blend.layer_rows(self, band: Band) -> List<Row> {
+  require band.end <= @background.rows.size
+
+  at = @placement.at
+  var rows = @rows(band)
+  for i in 0..rows.size {
+    y = band.top + i - at.y
+    spans: [Span] = if 0 <= y < @cutout.height() { @cutout.spans[y] } else { [] }
+    rows[i] = keep_spans(rows[i], spans, at.x)
   }
 
   rows

@@ -124,6 +124,10 @@ test "a crisp edge keeps the cutout's color at any size" (transform: Transform) 
   for x in 0..=9 * transform.scale.parts / 1000 { expect top.color(x) == gray(200) }
 }
 
+fn Blend.layer(self) -> Picture {
+  Picture { width: @background.width, rows: @bands().flat_map(band => @layer_rows(band)) }
+}
+
 test "matches the plain version however it's mirrored, resized and hanging off" (seed: u32) {
   var rng = random.new(seed)
   transform = samples.random_transform(edit rng)
@@ -136,8 +140,33 @@ test "matches the plain version however it's mirrored, resized and hanging off" 
     y: rng.between(1 - cutout.height(), 10) / 2,
   }
 
-  plain.Paste { background, source, corners: shape.corners, at }.transformed(transform)
-    .expect_result(Blend.at(background, cutout, [], Placement { at, cost: 0 }).picture())
+  paste = plain.Paste { background, source, corners: shape.corners, at }.transformed(transform)
+  blended = Blend.at(background, cutout, [], Placement { at, cost: 0 })
+  paste.expect_result(blended.picture())
+  paste.expect_layer(blended.picture(), blended.layer())
+}
+
+fn layer_of(background: Picture, source: Picture, corners: Str) -> Picture {
+  cutout = samples.cut(source, outline.parse(corners))
+  Blend.new(background, cutout, Search { wanted: origin, radius: 0 }).layer()
+}
+
+test "the layer has the pixels on the outline, and those that match the background" {
+  alpha = each(u8(0), 90, 255)
+  source = Picture.filled_by(3, 3, (_, _) => Color { ..gray(200), alpha })
+  (kept, clear) = (gray(30), Color { ..gray(0), alpha: 0 })
+  expect layer_of(flat(3, 4, 30), source, "0 0\n2 0\n0 2").rows == [
+    Row.of([kept, kept, kept]),
+    Row.of([kept, kept, clear]),
+    Row.of([kept, clear, clear]),
+    Row.of([clear, clear, clear]),
+  ]
+}
+
+test "the layer has the background's opacity, and keeps its colors where that's clear" {
+  background = Picture.filled_by(4, 2, (x, _) => Color { ..gray(30), alpha: u8(85 * x) })
+  expect layer_of(background, flat(3, 2, 200), "0 0\n2 0\n2 1\n0 1").rows[0]
+    == Row { levels: [30, 30, 30, 30, 30, 30, 30, 30, 30, 0, 0, 0], alphas: [0, 85, 170, 0] }
 }
 
 test "the bands have each row once, and any other division gives the same rows" {

@@ -189,3 +189,20 @@ pub fn Paste.expect_result(self, blended: Picture) {
     }
   }
 }
+
+// Expects that `layer` is `blended` inside the outline and on it, and clear black elsewhere.
+pub fn Paste.expect_layer(self, blended: Picture, layer: Picture) {
+  expect (layer.width, layer.height()) == (@background.width, @background.height())
+  for y in 0..layer.height() {
+    for x in 0..layer.width {
+      is_outside = @place_of(x, y) is :outside
+      expected = if is_outside {
+        Color { red: 0, green: 0, blue: 0, alpha: 0 }
+      } else {
+        blended.color(x, y)
+      }
+
+      expect (x, y, layer.color(x, y)) == (x, y, expected)
+    }
+  }
+}
