@@ -4,13 +4,13 @@ import cores
 import file_changes { Writer }
 import io
 import parallel
-import system
+import system { Setting }
 import ./adler { Adler }
-import ./blend { Blend }
+import ./blend { Band, Blend }
 import ./cutout { Cutout, OutsideSource }
 import ./geometry { Position, Rect }
 import ./outline { Outline }
-import ./picture { Picture, parts_per_level }
+import ./picture { Picture, Row, parts_per_level }
 import ./placement { Placement, Search }
 import ./png { Png }
 import ./shape { TooLarge }
@@ -27,13 +27,14 @@ data Options {
   source: cli.File,          // the PNG to cut from
   outline: cli.File,         // a corner on each line: X Y, or X Y crisp to keep the next edge crisp
   out: cli.File,             // the PNG to write
+  layer: Bool,               // also write just the blended cutout, with -cutout before FILE's .png
   flip: Bool,                // mirror the cutout, left to right
   scale: Scale = full_size,  // resize it, from 1 to 400 percent
   at: Position?,             // where the top left of the outline's box should go, if not centered
   radius: Size = 16,         // how many pixels it may move from there, across and down
   overhang: Size = 0,        // how many pixels its box may reach beyond each side of the background
   titles: List<Rect>,        // an area that mustn't be covered, which may be repeated
-}
+} where not layer or ends_in_png(out.text()), "with --layer, -o has to end in .png"
 
 Options is cli.Cli {
   background as "BACKGROUND",
@@ -45,6 +46,17 @@ Options is cli.Cli {
   radius as "--radius PIXELS",
   overhang as "--overhang PIXELS",
   titles as "--title X,Y,WIDTH,HEIGHT"
+}
+
+fn ends_in_png(name: Str) -> Bool { name.bytes.last_items(4).equals_no_case_ascii(".png") }
+
+// Puts -cutout before the last dot, and keeps the rest as it was written.
+fn layer_path(out: Setting) -> Path {
+  parts = out.split_settings(".")
+  var stem = parts[0]
+  for part in parts[1..parts.size - 1] { stem = "{stem}.{part}" }
+  name: Setting = "{stem}-cutout.{parts[parts.size - 1]}"  // A Path can't start with an empty stem.
+  "{name}"
 }
 
 // Each has the message for the user.
@@ -122,7 +134,7 @@ fn read_inputs(
   }
 }
 
-fn check_output_is_no_input(out: Path, inputs: [Path]) {
+fn check_output_is_no_input(option: Str, out: Path, inputs: [Path]) {
   claim if succeeds {
     every input in inputs { io.is_same_file(out, input) returned false }
   }
@@ -131,7 +143,7 @@ fn check_output_is_no_input(out: Path, inputs: [Path]) {
   _ = io.stat(out) catch e { fail Failure.write_failed("{e}") }
   for input in inputs {
     is_input = io.is_same_file(out, input) catch e { fail Failure.unreadable("{e}") }
-    if is_input { fail Failure.refused("--out would overwrite {input}") }
+    if is_input { fail Failure.refused("{option} would overwrite {input}") }
   }
 }
 
@@ -146,6 +158,20 @@ fn centered(background: Picture, cutout: Cutout) -> Position {
 fn summary(cutout: Cutout, chosen: Placement) -> Text {
   root_mean_square = (F64(chosen.cost) / F64(3 * cutout.border.size)).sqrt() / F64(parts_per_level)
   "placed at {chosen.at}, with a border correction of {root_mean_square.to_fixed(1)} levels"
+}
+
+// What a file shows: the background with the cutout blended in, or just that cutout.
+type Export = flat | layer
+
+fn Export.rows(self, blend: Blend, band: Band) -> List<Row> {
+  match self {
+    :flat => blend.rows(band)
+    :layer => blend.layer_rows(band)
+  }
+}
+
+fn Export.has_alpha(self, background: Picture) -> Bool {
+  self is :layer or not background.is_opaque()
 }
 
 // The disk is set to work after every so many bytes, so that little is left for the last sync.
@@ -167,15 +193,15 @@ fn Output.add(edit self, band: png.Band) {
   if @file.position() / @sync_size > syncs { @file.sync() }
 }
 
-// Whether these are all of the blend's bands, in order.
-spec fn are_bands_of(encoded: [png.Band], blend: Blend) -> Bool {
+// Whether these are all of the export's bands, in order.
+spec fn are_bands_of(encoded: [png.Band], blend: Blend, export: Export) -> Bool {
   encoded.size == blend.bands().size
-    and every i, band in blend.bands() { encoded[i].rows == blend.rows(band) }
+    and every i, band in blend.bands() { encoded[i].rows == export.rows(blend, band) }
 }
 
 // Ends the file, which has to have the whole picture.
-fn Output.finish(take self, _blend: Blend) -> Writer {
-  proved require are_bands_of(@added, _blend)
+fn Output.finish(take self, _blend: Blend, _export: Export) -> Writer {
+  proved require are_bands_of(@added, _blend, _export)
 
   var file = take @file
   file.add(png.closing(@checksum))
@@ -183,30 +209,45 @@ fn Output.finish(take self, _blend: Blend) -> Writer {
 }
 
 // Blends and compresses the bands on all cores, and writes each as soon as its turn comes.
-fn save_by_bands(out: Path, background: Png, blend: Blend, sync_size: Size = bytes_per_sync) {
-  has_alpha = not background.picture.is_opaque()
+fn save_by_bands(
+  out: Path,
+  background: Png,
+  blend: Blend,
+  export: Export,
+  sync_size: Size = bytes_per_sync,
+) {
+  has_alpha = export.has_alpha(background.picture)
   file_changes.save_by_writer(out, (edit file) => {
-    file.add(png.opening(background))
+    file.add(png.opening(background, has_alpha))
     written = cores.fold(
       blend.bands(),
       :in_order,
       Output { file: file.take(), sync_size },
-      band => png.encode_band(blend.rows(band), has_alpha),
+      band => png.encode_band(export.rows(blend, band), has_alpha),
       (edit output, take band) => output.add(band),
     )
 
-    file = written.finish(blend)
+    file = written.finish(blend, export)
   })
 }
 
 // A device, such as /dev/null, can only be given a whole file at once.
-fn save(out: Path, background: Png, blend: Blend) {
-  claim before png.join(_, bands) { are_bands_of(bands, blend) }
+fn save(out: Path, background: Png, blend: Blend, export: Export) {
+  claim before png.join(_, bands, _) { are_bands_of(bands, blend, export) }
 
-  save_by_bands(out, background, blend) catch io.Error { reason: :invalid, .. } {
-    has_alpha = not background.picture.is_opaque()
-    bands = parallel.map(blend.bands(), band => png.encode_band(blend.rows(band), has_alpha))
-    io.save(out, png.join(background, bands))
+  save_by_bands(out, background, blend, export) catch io.Error { reason: :invalid, .. } {
+    has_alpha = export.has_alpha(background.picture)
+    bands =
+      parallel.map(blend.bands(), band => png.encode_band(export.rows(blend, band), has_alpha))
+    io.save(out, png.join(background, bands, has_alpha))
+  }
+}
+
+// A link can make the layer's file the result's, which only shows for sure once that's been saved.
+fn check_layer_is_not_result(layer: Path, out: Path) {
+  is_result = io.is_same_file(layer, out) catch e { fail Failure.write_failed("{e}") }
+  if is_result {
+    fail Failure.write_failed("{layer}: it's the same file as {out}")
   }
 }
 
@@ -216,7 +257,7 @@ fn is_standard_output(out: Path) -> Bool {
 }
 
 fn run(options: Options) {
-  claim before save(path, _, _) {
+  claim before save(path, _, _, _) {
     every input in [options.background, options.source, options.outline] {
       io.is_same_file(path, input.path()) returned false
     }
@@ -240,8 +281,11 @@ fn run(options: Options) {
 
   (background_path, source_path) = (options.background.path(), options.source.path())
   (outline_path, out) = (options.outline.path(), options.out.path())
-  check_output_is_no_input(out, [background_path, source_path, outline_path])
-  is_printed = is_standard_output(out)
+  layer: Path? = if options.layer { layer_path(options.out.setting()) } else { none }
+  inputs = [background_path, source_path, outline_path]
+  check_output_is_no_input("--out", out, inputs)
+  if layer is some(path) { check_output_is_no_input("--layer", path, inputs) }
+  is_printed = is_standard_output(out) or (layer is some(path) and is_standard_output(path))
   transform = Transform { is_flipped: options.flip, scale: options.scale }
   (cutout, background) =
     read_inputs(source_path, read_outline(outline_path), transform, background_path)
@@ -258,7 +302,12 @@ fn run(options: Options) {
     fail Failure.refused("{problem.message}")
   }
 
-  save(out, background, blend) catch e { fail Failure.write_failed("{e}") }
+  save(out, background, blend, :flat) catch e { fail Failure.write_failed("{e}") }
+  if layer is some(path) {
+    check_layer_is_not_result(path, out)
+    save(path, background, blend, :layer) catch e { fail Failure.write_failed("{e}") }
+  }
+
   line = summary(cutout, blend.placement)
   if is_printed { io.print_error(line) } else { Console.print(line) }
 }

@@ -3,6 +3,7 @@ import server/scenarios {
   CommandResult, check_all_or_nothing, main_host, read_file_bytes, run_command, write_file,
 }
 import random
+import ./picture { Color }
 import ./plain
 import ./png { Chunk }
 import ./samples { flat, gray }
@@ -263,7 +264,7 @@ fn save_with_syncs() -> u8 {
   {
     cutout = samples.cut(spotted(7, 100, (3, 3)), outline.parse("1 1\n5 1\n5 5\n1 5"))
     blend = Blend.new(background, cutout, Search { wanted: Position { x: 5, y: 5 }, radius: 0 })
-    save_by_bands("out", Png { picture: background }, blend, sync_size: 1)
+    save_by_bands("out", Png { picture: background }, blend, :flat, sync_size: 1)
   } catch _ {
     return 3
   }
@@ -285,6 +286,121 @@ test "a refused run leaves an earlier output as it was" with scenarios {
     for inputs in ["sky sun bow", "sky sun wide", "tiny sun box", "sky sun box --title 0,0,15,15"] {
       expect run_command("{inputs} -o out").exit_code == 1
       expect read_file_bytes("out") == "an earlier result".bytes
+    }
+  })
+}
+
+fn read_png(path: Str) -> Png {
+  samples.decode(read_file_bytes(path) else panic("no {path}"))
+}
+
+const placed_in_middle = "placed at 5,5, with a border correction of 80.0 levels\n"
+
+// The layer for the sun's box, in the middle of the sky.
+fn sun_layer() -> Png {
+  picture = Picture.filled_by(15, 15, (x, y) => {
+    if not (5 <= x <= 9 and 5 <= y <= 9) { return Color { ..gray(0), alpha: 0 } }
+    gray(if (x, y) == (7, 7) { 70 } else { 20 })
+  })
+
+  Png { picture, color_space: profile() }
+}
+
+test "--layer saves the cutout beside the result, and replaces an earlier layer" with scenarios {
+  with_tool(() => {
+    write_file("art.png/notes", "a folder")
+    for (out, layer) in [
+      ("out.png", "out-cutout.png"),
+      ("art.png/ep.12.PNG", "art.png/ep.12-cutout.PNG"),
+      ("./art.png/../a.png.pNg", "a.png-cutout.pNg"),
+      ("été..png", "été.-cutout.png"),
+      (".png", "-cutout.png"),
+      ("art.png/.png", "art.png/-cutout.png"),
+    ] {
+      write_file(layer, "an earlier layer")
+      expect run_command("sky sun box -o {out}").exit_code == 0
+      expect read_file_bytes(layer) == "an earlier layer".bytes
+      expect run_command("sky sun box --layer -o {out}")
+        == CommandResult { stdout: placed_in_middle }
+      expect read_png(layer) == sun_layer()
+    }
+  })
+}
+
+test "a layer of several bands matches the plain version, and changes nothing else" with scenarios {
+  with_wide_picture(paste => {
+    without = run_command(wide_command)
+    expect run_command("wide strip tall -o out.png --at 500,3 --radius 0 --layer") == without
+    expect read_file_bytes("out.png") == read_file_bytes("out")
+    paste.expect_layer(read_png("out").picture, read_png("out-cutout.png").picture)
+  })
+}
+
+test "a cutout that fills the frame has a layer that's the whole result" with scenarios {
+  with_tool(() => {
+    expect run_command("tiny sun box -o out.png --overhang 2 --layer").exit_code == 0
+    expect read_png("out-cutout.png") == Png { picture: spotted(2, 0, (0, 0)) }
+  })
+}
+
+test "--layer needs an -o that ends in .png, which is checked before any file" with scenarios {
+  with_tool(() => {
+    write_file("back.png", "not a picture\n")
+    write_file("photo.png", "not a picture\n")
+    write_file("art/notes.txt", "a folder\n")
+    write_file("art.png/notes.txt", "a folder\n")
+    write_file("simple", "0 0\n90 0\n0 60\n")
+    write_file("crossed", "10 20\n410 320\n390 30\n25 300\n")
+    for (arguments, exit_code, named) in [
+      ("simple -o out.jpg --layer", 2, "--layer"),
+      ("simple -o /dev/stdout --layer", 2, "--layer"),
+      ("simple --layer -o art.png/out", 2, "--layer"),
+      ("simple --layer -o art.png/", 2, "--layer"),
+      ("simple --layer -o png", 2, "--layer"),
+      ("simple -o out.png --layer=yes", 2, "--layer"),
+      ("crossed -o out.png.bak --layer", 2, "--layer"),
+      ("simple -o art/ep.12.PNG --layer", 2, "photo.png"),
+      ("crossed --layer -o out.png --scale 50 --flip", 1, "410,320"),
+      ("simple -o out.jpg", 2, "photo.png"),
+    ] {
+      result = run_command("back.png photo.png {arguments}")
+      expect (arguments, Int(result.exit_code), result.stdout) == (arguments, exit_code, "")
+      expect result.stderr.contains(named)
+      expect read_file_bytes("out.png") is none and read_file_bytes("out-cutout.png") is none
+    }
+  })
+}
+
+test "the layer never overwrites an input, and that run writes nothing" with scenarios {
+  with_tool(() => {
+    for place in 0..3 {
+      var inputs: List<Text> = ["sky", "sun", "box"]
+      before = read_file_bytes(inputs[place]) else panic("it's one of the tool's files")
+      write_file("out-cutout.png", before)
+      inputs[place] = "./out-cutout.png"
+      expect run_command("{inputs.join(" ")} -o out.png --layer") == CommandResult {
+        exit_code: 1,
+        stderr: "blend: --layer would overwrite ./out-cutout.png\n",
+      }
+
+      expect read_file_bytes("out-cutout.png") == before and read_file_bytes("out.png") is none
+    }
+  })
+}
+
+test "a layer that can't be written exits with 3, and is named in place of the placement"
+    with scenarios {
+  with_tool(() => {
+    main_host().edit_disk(disk => {
+      disk.write_file("folder-cutout.png/file", [])
+      disk.denied = ["locked-cutout.png"]
+    })
+
+    // Only the layer's name is too long.
+    for stem in ["folder", "locked", "a".repeat(250)] {
+      result = run_command("sky sun box -o {stem}.png --layer")
+      expect (stem, result.exit_code, result.stdout) == (stem, 3, "")
+      expect result.stderr.contains("{stem}-cutout.png")
     }
   })
 }

@@ -1,5 +1,5 @@
-// Writes a PNG as RGB, or as RGBA if any pixel isn't opaque. Its bands of rows are encoded apart
-// from each other, so that they can be done side by side.
+// Writes a PNG as RGB or RGBA. Its bands of rows are encoded apart from each other, so that they
+// can be done side by side.
 part of png
 
 // Adds a chunk whose body is what `fill` adds.
@@ -107,9 +107,9 @@ pub fn encode_band(take rows: List<Row>, has_alpha: Bool) -> Band {
   Band { chunks, checksum: Adler.of(lines), rows: proof_only(encoded) }
 }
 
-// Returns what goes before the bands of a picture that has this one's size and opacity.
-pub fn opening(png: Png) -> List<u8> {
-  kind: ColorType = if png.picture.is_opaque() { :rgb } else { :rgb_alpha }
+// Returns what goes before the bands of a picture that has this one's size and color space.
+pub fn opening(png: Png, has_alpha: Bool) -> List<u8> {
+  kind: ColorType = if has_alpha { :rgb_alpha } else { :rgb }
   size = concat([u32(png.picture.width).be_bytes(), u32(png.picture.height()).be_bytes()])
   var file = copy signature[..]
   add_chunk(edit file, "IHDR", (edit body) => body.append(size + [8, kind.code, 0, 0, 0]))
@@ -131,8 +131,8 @@ pub fn closing(checksum: Adler) -> List<u8> {
 }
 
 // Returns the whole file.
-pub fn join(png: Png, bands: [Band]) -> List<u8> {
-  var file = opening(png), checksum = Adler.new()
+pub fn join(png: Png, bands: [Band], has_alpha: Bool) -> List<u8> {
+  var file = opening(png, has_alpha), checksum = Adler.new()
   for band in bands {
     file.extend(band.chunks)
     checksum = checksum.then(band.checksum)

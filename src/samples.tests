@@ -73,7 +73,8 @@ pub fn mixed_bytes(edit rng: random.Rng, size: Size) -> List<u8> {
 // Returns a whole PNG file, which is written in bands of three rows.
 pub fn encode(image: Png) -> List<u8> {
   has_alpha = not image.picture.is_opaque()
-  png.join(image, image.picture.rows.chunks(3).map(rows => png.encode_band(rows, has_alpha)))
+  bands = image.picture.rows.chunks(3).map(rows => png.encode_band(rows, has_alpha))
+  png.join(image, bands, has_alpha)
 }
 
 pub fn decode(file: [u8]) -> Png { png.read(offset => copy file[offset..].first_items(1 << 17)) }

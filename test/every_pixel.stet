@@ -98,7 +98,7 @@ fn save(path: Path, levels: [List<Levels>]) {
     Color { red: u8(red), green: u8(green), blue: u8(blue) }
   })
 
-  io.save(path, png.join(Png { picture }, [png.encode_band(picture.rows, false)]))
+  io.save(path, png.join(Png { picture }, [png.encode_band(picture.rows, false)], false))
 }
 
 // The outline's box has to start at 0, 0.
