@@ -245,7 +245,10 @@ fn save(out: Path, background: Png, blend: Blend, export: Export) {
 
 // A link can make the layer's file the result's, which only shows for sure once that's been saved.
 fn check_layer_is_not_result(layer: Path, out: Path) {
-  is_result = io.is_same_file(layer, out) catch e { fail Failure.write_failed("{e}") }
+  is_result = io.is_same_file(layer, out) catch e {
+    fail Failure.write_failed("{layer}: couldn't check that it isn't the result: {e}")
+  }
+
   if is_result {
     fail Failure.write_failed("{layer}: it's the same file as {out}")
   }

@@ -3,6 +3,7 @@ import server/scenarios {
   CommandResult, check_all_or_nothing, main_host, read_file_bytes, run_command, write_file,
 }
 import random
+import system { FakeDisk }
 import ./picture { Color }
 import ./plain
 import ./png { Chunk }
@@ -403,4 +404,50 @@ test "a layer that can't be written exits with 3, and is named in place of the p
       expect result.stderr.contains("{stem}-cutout.png")
     }
   })
+}
+
+test "whatever fails, neither file is half written, and the line is only printed after both"
+    with scenarios {
+  with_tool(() => {
+    command = "sky sun box --layer -o"
+    expect run_command("{command} whole.png").exit_code == 0
+    earlier = "from an earlier run".bytes
+    write_file("out.png", earlier)
+    write_file("out-cutout.png", earlier)
+
+    ran = simulate(() => run_command("{command} out.png"))
+    (result, layer) = (read_file_bytes("out.png"), read_file_bytes("out-cutout.png"))
+    has_result = result == read_file_bytes("whole.png")
+    has_layer = layer == read_file_bytes("whole-cutout.png")
+    expect (has_result or result == earlier) and (has_layer or layer == earlier)
+    if ran.exit_code == 0 or ran.stdout != "" {
+      expect has_result and has_layer and ran.stdout == placed_in_middle
+    }
+
+    // The result's own save can fail even once it's in place, and then the layer isn't tried.
+    if ran.exit_code == 3 {
+      expect ran.stderr.contains("out-cutout.png")
+        or (ran.stderr.contains("out.png") and not has_layer)
+    }
+  })
+}
+
+test "a disk that fills up after the result has no layer, and says so" with scenarios {
+  with_tool(() => {
+    expect_placed("", 5, 5)
+    result = read_file_bytes("out") else []
+    main_host().edit_disk(disk => { disk.free_bytes = result.size + 10 })
+    expect run_command("sky sun box -o out.png --layer")
+      == CommandResult { exit_code: 3, stderr: "blend: \"out-cutout.png\": the disk is full\n" }
+    expect read_file_bytes("out.png") == result and read_file_bytes("out-cutout.png") is none
+  })
+}
+
+test "the layer is named even if it's the result that can't be looked at"
+    with Fs, Disk, FileInfo, FileControl = FakeDisk.new() {
+  for name in ["out.png", "out-cutout.png"] { io.save("./{name}", name) }
+  Fs.denied = ["out.png"]
+  expect check_layer_is_not_result("out-cutout.png", "out.png") fails :write_failed(
+    "out-cutout.png: couldn't check that it isn't the result: \"out.png\": access is denied"
+  )
 }
