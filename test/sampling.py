@@ -25,13 +25,13 @@ def write_png(path, rows):
         file.write(SIGNATURE + chunk(b"IHDR", header) + chunk(b"IDAT", pixels) + chunk(b"IEND", b""))
 
 
-def read_png(path):
-    """Reads an RGB file whose rows use the left, average and Paeth filters, as the program's do."""
+def read_png(path, channels=3):
+    """Reads an RGB or RGBA file whose rows use the left, average and Paeth filters, as the program's do."""
     with open(path, "rb") as file:
         data = file.read()
     assert data.startswith(SIGNATURE)
     width, height, depth, kind = struct.unpack(">IIBB", data[16:26])
-    assert (depth, kind) == (8, 2)
+    assert (depth, kind) == (8, {3: 2, 4: 6}[channels])
     at, compressed = 8, b""
     while at < len(data):
         end = at + 8 + int.from_bytes(data[at:at + 4], "big")
@@ -40,22 +40,22 @@ def read_png(path):
             compressed += data[at + 8:end]
         at = end + 4
 
-    stored, size = zlib.decompress(compressed), 1 + 3 * width
+    stored, size = zlib.decompress(compressed), 1 + channels * width
     assert len(stored) == size * height
-    rows, above = [], bytes(3 + 3 * width)
+    rows, above = [], bytes(channels * (1 + width))
     for start in range(0, len(stored), size):
         kind = stored[start]
         assert kind in (1, 3, 4)
-        row = bytearray(3)
-        for byte, b, c in zip(stored[start + 1:start + size], above[3:], above):
-            a = row[-3]
+        row = bytearray(channels)
+        for byte, b, c in zip(stored[start + 1:start + size], above[channels:], above):
+            a = row[-channels]
             if kind == 4:
                 from_a, from_b, from_c = abs(b - c), abs(a - c), abs(a + b - 2 * c)
                 guess = a if from_a <= from_b and from_a <= from_c else b if from_b <= from_c else c
             else:
                 guess = a if kind == 1 else (a + b) // 2
             row.append((byte + guess) & 255)
-        rows.append(bytes(row[3:]))
+        rows.append(bytes(row[channels:]))
         above = row
     return rows
 
