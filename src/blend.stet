@@ -85,9 +85,22 @@ fn paste_row(cutout: Cutout, y: Size, corrections: [i16], left: Int, edit row: R
   }
 }
 
+spec fn is_clear_black(color: Color) -> Bool {
+  color.red == 0 and color.green == 0 and color.blue == 0 and color.alpha == 0
+}
+
 // Keeps the pixels of a row that the spans have, when they're counted from its column `left`, and
 // makes the others clear black.
 fn keep_spans(row: Row, spans: [Span], left: Int) -> Row {
+  claim result.has_width(row.levels.size / 3)
+  claim every x in 0..row.levels.size / 3 {
+    if any span in spans { left + span.left <= x <= left + span.right } {
+      result.color(x) == row.color(x)
+    } else {
+      is_clear_black(result.color(x))
+    }
+  }
+
   width = row.levels.size / 3
   var levels = List.filled(3 * width, u8(0)), alphas = List.filled(width, u8(0))
   for span in spans {
@@ -218,6 +231,17 @@ pub fn Blend.rows(self, band: Band) -> List<Row> {
 // Returns the layer's rows in a band. They have the blended cutout, and nothing around it.
 pub fn Blend.layer_rows(self, band: Band) -> List<Row> {
   require band.end <= @background.rows.size
+  claim result.size == band.end - band.top
+  claim every row in result { row.has_width(@background.width) }
+  claim every y in band.top..band.end {
+    every x in 0..@background.width {
+      if @cutout.covers(@placement.at, x, y) {
+        result[y - band.top].color(x) == @rows(band)[y - band.top].color(x)
+      } else {
+        is_clear_black(result[y - band.top].color(x))
+      }
+    }
+  }
 
   at = @placement.at
   var rows = @rows(band)
@@ -277,6 +301,58 @@ pub proof fn only_the_enclosed_pixels_change(
               if title.has(Point { x, y }) { not is_enclosed }
             }
           }
+        }
+      }
+    }
+  }
+}
+
+// The layer has the result's pixels where the artist's outline encloses them, and nothing
+// elsewhere.
+pub proof fn the_layer_shows_just_the_enclosed_pixels(
+  background: Picture,
+  source: Excerpt,
+  outline: Outline,
+  transform: Transform,
+  search: Search,
+  band: Band,
+) {
+  require band.end <= background.rows.size
+  claim if Cutout.new(source, outline, transform) returns cutout
+      and Shape.new(outline, transform) returns shape {
+    if Blend.new(background, cutout, search) returns blend {
+      if blend.rows(band) returns blended and blend.layer_rows(band) returns layer {
+        every y in band.top..band.end {
+          every x in 0..background.width {
+            if shape.encloses_when_at(blend.placement.at, x, y) {
+              layer[y - band.top].color(x) == blended[y - band.top].color(x)
+            } else {
+              is_clear_black(layer[y - band.top].color(x))
+            }
+          }
+        }
+      }
+    }
+  }
+}
+
+// Whether laying `top` over an opaque color gives exactly `seen`, as the PNG standard has it.
+spec fn shows_as(top: Color, under: Color, seen: Color) -> Bool {
+  seen.alpha == 255
+    and top.alpha * top.red + (255 - top.alpha) * under.red == 255 * seen.red
+    and top.alpha * top.green + (255 - top.alpha) * under.green == 255 * seen.green
+    and top.alpha * top.blue + (255 - top.alpha) * under.blue == 255 * seen.blue
+}
+
+// Wherever the background is opaque, an editor that lays the layer over it shows the result.
+pub proof fn the_layer_over_the_background_is_the_result(blend: Blend, band: Band) {
+  require band.end <= blend.background.rows.size
+  claim if blend.rows(band) returns blended and blend.layer_rows(band) returns layer {
+    every y in band.top..band.end {
+      every x in 0..blend.background.width {
+        under = blend.background.color(x, y)
+        if under.alpha == 255 {
+          shows_as(layer[y - band.top].color(x), under, blended[y - band.top].color(x))
         }
       }
     }

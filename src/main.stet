@@ -164,6 +164,9 @@ fn summary(cutout: Cutout, chosen: Placement) -> Text {
 type Export = flat | layer
 
 fn Export.rows(self, blend: Blend, band: Band) -> List<Row> {
+  claim if self is :flat { result == blend.rows(band) }
+  claim if self is :layer { result == blend.layer_rows(band) }
+
   match self {
     :flat => blend.rows(band)
     :layer => blend.layer_rows(band)
@@ -266,9 +269,31 @@ fn run(options: Options) {
     }
   }
 
-  // A run that's refused writes nothing, and one that succeeds has saved its result.
+  // The limits allow any file, so this is what keeps it to those that were asked for.
+  claim before save(path, _, _, export) {
+    match export {
+      :flat => path == options.out.path()
+      :layer => options.layer and path == layer_path(options.out.setting())
+    }
+  }
+
+  // The layer is of the blend that was saved as the result, and doesn't replace that.
+  claim before save(path, picture, layered, export) {
+    if export is :layer {
+      (any save(_, saved_picture, saved, saved_export) returned _ {
+        saved_export is :flat and identical(saved, layered) and identical(saved_picture, picture)
+      }) and last io.is_same_file(path, options.out.path()) returned false
+    }
+  }
+
+  // A run that's refused writes nothing, and one that succeeds has saved all that was asked for.
   claim if fails :refused(_) | :unreadable(_) { save never called }
-  claim if succeeds { save returned _ }
+  claim if succeeds { save(export: :flat) returned _ }
+  claim if succeeds and options.layer { save(export: :layer) returned _ }
+
+  // Nothing is printed until then.
+  claim before save(_, _, _, _) { not Console.print called and not io.print_error called }
+  claim if fails { Console.print never called and io.print_error never called }
 
   // The search is told of every title area, and of where the artist wants the cutout.
   claim before Blend.new(_, _, search) {

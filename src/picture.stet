@@ -32,6 +32,10 @@ pub fn Row.of(colors: [Color]) -> Row {
 
 pub fn Row.is_opaque(self) -> Bool { @alphas.is_empty() }
 
+pub spec fn Row.has_width(self, width: Int) -> Bool {
+  @levels.size == 3 * width and (@alphas.size == 0 or @alphas.size == width)
+}
+
 pub inline fn Row.color(self, x: Int) -> Color {
   Color { ..Color.at(@levels, x), alpha: if @is_opaque() { 255 } else { @alphas[x] } }
 }
