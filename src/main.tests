@@ -341,6 +341,10 @@ test "a cutout that fills the frame has a layer that's the whole result" with sc
   with_tool(() => {
     expect run_command("tiny sun box -o out.png --overhang 2 --layer").exit_code == 0
     expect read_png("out-cutout.png") == Png { picture: spotted(2, 0, (0, 0)) }
+
+    // Byte 25 is the color type, which is 2 for RGB and 6 for RGBA.
+    expect (read_file_bytes("out.png") else [])[25] == 2
+    expect (read_file_bytes("out-cutout.png") else [])[25] == 6
   })
 }
 
