@@ -81,6 +81,6 @@ The layer:
 - It always has an alpha channel, even if the cutout fills the frame.
 - It's named after `-o` as that was written, even if that's a link. `.png` alone gives `-cutout.png`.
 - If its file is one of the inputs, under any name, the run is refused with exit code 1.
-- It's saved after the result, and in the same way, so a link at its name is followed. If a link
-  makes the two one file, that keeps the result, and the run exits with 3.
+- It's saved after the result, and in the same way, so a symbolic link at its name is followed. If
+  one makes the two the same file, that keeps the result, and the run exits with 3.
 - If its file is standard output, the `placed at` line goes to standard error, as for the result.
