@@ -75,3 +75,59 @@ Six slips were put into a scratch copy of src/main.stet, and `stet prove src/mai
 - The printed line has X and Y the wrong way round.
 
 The program has none of these faults, but those jobs are only tested.
+
+## 2027-01-07, at 6242947
+This looked where the review above didn't. It found one small new bug, in which error is reported.
+No run gave a wrong pixel or a panic.
+
+### The speed bug above is still open, and doesn't need strong contrast
+An outline like hair, with 900 upright strands that are 2 pixels wide, 4 apart and 200 to 700 long,
+took **243 s** on two smooth 4K pictures with light grain. With 300 strands it took 4 s, and with 100
+it took 0.3 s. A fix should be timed on such a comb too.
+
+### Small bug: trouble with a picture can be reported before a crossing outline
+    printf '10 20\n410 320\n390 30\n25 300\n' > crossed.txt
+    ln -s loop.png loop.png
+    touch out.png
+    main loop.png sunset.png crossed.txt -o out.png
+
+It should say that the outline crosses itself, and exit with 1, since NOTES.md says that's "reported
+before any trouble with the pictures". It does so if out.png isn't there. But as it is, it says
+`"loop.png": the path or the operation is invalid`, and exits with 2. Nothing is written either way.
+
+### For the owner to decide
+Each of these was seen, and may be what you want. NOTES.md gives the rules behind the first three.
+- **Colors that can't be seen change those that can.** Take a background that's gray 200 on the left
+  and clear on the right, and paste a gray 200 square across both. If the clear part hides black, as
+  in a layer from this program, the square falls to 106 near the clear part. If it hides gray 200, the
+  square stays at 200. The two backgrounds look the same.
+- **A clear hole in the source tints the background behind it.** A gray 160 square with a clear
+  middle, on a gray 200 background, leaves a patch of 240 where the hole is.
+- **The search may push nearly all of the cutout off the frame,** since one visible pixel is enough.
+  On the demo's pictures, `--at 1200,300 --overhang 700` shows 13,696 of its pixels with `--radius 0`,
+  and 793 with `--radius 100`.
+- **Two shapes in one outline file can be joined without a word.** Two squares, 100 pixels on a side
+  and 200 apart, with a blank line between them, were pasted as one long rectangle. It depends on
+  which corners they start at. When each ends on its first corner, they're refused as crossing.
+- **A gAMA chunk after the pixels is moved before them.** PNG forbids it there, so libpng ignores it
+  in the background, but heeds it in the result. With a gamma of 1.0, a pixel outside the outline
+  that read as 24,34,96 then reads as 87,102,164, though its stored value is the same.
+- **Some files that other programs read are refused,** with exit code 2: a PNG with a bad checksum
+  on only a text chunk, and an outline in UTF-16, or with a Latin-1 letter in a comment.
+
+### What was tried
+- A build with `--no-avx512`, on 1, 2, 3 or 7 cores, wrote the same bytes as the usual build in each
+  of 2,660 random runs, or refused them too. It was about as fast.
+- Those runs were meant to beat the error estimate, which README.md says is only tested. They had
+  combs, slits, zigzags, slivers, stars and spirals, at 1% to 400%, with each channel in black and
+  white stripes, checks or noise. The 2,177 with a placement were compared with a new plain version
+  in C, at 10 million pixels. No color was more than 0.52 of a level from the unrounded formula, and
+  the outside pixels, layers and printed corrections all matched.
+- Speed, on smooth pictures up to 48 megapixels: a search of the whole 4K frame, with any overhang,
+  a translucent border or 380 titles, and thin rings, snowflakes, ragged edges and outlines of up to
+  284,000 corners. Apart from the comb above, none took over 7 s or 540 MB.
+- PNGs with one-byte or empty IDAT chunks, a flush every 7 bytes, a PNG inside a chunk, 100 MB of
+  text, and animation frames. Outlines with other line ends and encodings, or written out twice.
+- Inputs from slow pipes and standard input, and output to a socket, a full non-blocking pipe and
+  other descriptors. Closed standard streams, low limits on memory, open files and file size,
+  interrupts during a save, and repeated or misspelled options.
