@@ -72,6 +72,17 @@ test "keeps only the chunks about the color space" {
   expect decode(png_file(header_body(1, 1, 8, 0), [0, 1], extra)).color_space.size == 1
 }
 
+test "a gAMA chunk after the pixels is left out" {
+  file = concat([
+    signature,
+    chunk("IHDR", header_body(1, 1, 8, 2)),
+    chunk("IDAT", gzip.compress([0, 24, 34, 96], format: :zlib)),
+    chunk("gAMA", u32(100_000).be_bytes()),
+    chunk("IEND", []),
+  ])
+  expect decode(file).color_space == []
+}
+
 test "says why a file can't be read" {
   header = header_body(1, 1, 8, 0)
   expect decode("GIF89a") fails :not_png
