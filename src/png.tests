@@ -83,6 +83,33 @@ test "a gAMA chunk after the pixels is left out" {
   expect decode(file).color_space == []
 }
 
+test "the color space is just what comes before the palette and the pixels" (seed: u32) {
+  var rng = random.new(seed)
+  kind = each(ColorType.all)
+  pixels = gzip.compress(List.filled(1 + kind.channels, u8(0)), format: :zlib)
+  cut = rng.below(3)
+  var required: List<List<u8>> = [chunk("IDAT", pixels[..cut]), chunk("IDAT", pixels[cut..])]
+  if kind is :indexed or rng.chance(0.5) { required.insert(rng.below(3), chunk("PLTE", [1, 2, 3])) }
+
+  names = ["gAMA", "cHRM", "sRGB", "cICP", "iCCP"]
+  var file = concat([signature, chunk("IHDR", header_body(1, 1, 8, kind.code))])
+  var heeded = List<Chunk>()
+  for name in names {
+    if rng.chance(0.5) or (name == "iCCP" and kind.is_gray) { continue }
+    file.append(chunk(name, "in time"))
+    heeded.push(Chunk { name: name.bytes, body: "in time".bytes })
+  }
+
+  for part in required {
+    file.extend(part)
+    for name in names {
+      if rng.chance(0.3) { file.append(chunk(name, "too late")) }
+    }
+  }
+
+  expect decode(file + chunk("IEND", [])).color_space == heeded
+}
+
 test "says why a file can't be read" {
   header = header_body(1, 1, 8, 0)
   expect decode("GIF89a") fails :not_png
