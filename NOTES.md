@@ -69,7 +69,8 @@ Colors and files:
   count at the border.
 - Colors are blended as they're stored, with no conversion between color spaces, and are clamped to
   0 to 255. The output keeps the background's color space, apart from a gray picture's ICC profile,
-  and drops its other metadata.
+  and drops its other metadata. A color-space chunk that comes after the background's palette or
+  pixels is left out of the result and the layer.
 - A PNG with 16 bits a channel is refused, since an 8-bit result couldn't leave its pixels unchanged.
   The same goes for the source, which is read in the same way.
 - An existing output file is replaced. A named pipe, or `>(command)`, is refused as the output, with

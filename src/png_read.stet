@@ -143,15 +143,16 @@ inline fn Header.color_at(self, row: [u8], column: Int, colors: [Color], clear: 
 type Extras { palette: List<u8> = [], transparency: List<u8> = [], color_space: List<Chunk> = [] }
 
 fn read_extras(header: Header, chunks: [Chunk]) -> Extras {
-  var extras = Extras {}
+  // Readers ignore a color space that comes after the palette or the pixels.
+  var extras = Extras {}, is_in_time = true
   for chunk in chunks {
     match chunk.name.utf8() else fail Problem.damaged {
-      "IDAT" => {}
-      "PLTE" => extras.palette = chunk.body
+      "IDAT" => is_in_time = false
+      "PLTE" => (extras.palette, is_in_time) = (chunk.body, false)
       "tRNS" => extras.transparency = chunk.body
-      "gAMA" | "cHRM" | "sRGB" | "cICP" => extras.color_space.push(chunk)
+      "gAMA" | "cHRM" | "sRGB" | "cICP" => if is_in_time { extras.color_space.push(chunk) }
       // A gray picture's profile wouldn't be valid for the colors that it's read as.
-      "iCCP" => if not header.kind.is_gray { extras.color_space.push(chunk) }
+      "iCCP" => if is_in_time and not header.kind.is_gray { extras.color_space.push(chunk) }
       else => if chunk.name[0] is 'A'..='Z' { fail Problem.unknown_part }
     }
   }
