@@ -98,6 +98,23 @@ def check_names():
     assert (ran.returncode, ran.stderr) == (0, summary) and Path("printed-cutout.png").read_bytes() == layer
 
 
+def check_late_links():
+    """Either name is made a link to the source while the background is still arriving."""
+    before = Path("sunset.png").read_bytes()
+    os.mkfifo("pipe")
+    for name in ("late.png", "late-cutout.png"):
+        command = [os.environ["PROGRAM"], "pipe", *DEMO_INPUTS[1:], "-o", "late.png", "--layer"]
+        with subprocess.Popen(command, stdout=subprocess.PIPE, stderr=subprocess.PIPE, text=True) as running:
+            with open("pipe", "wb") as pipe:  # This waits until the program opens it.
+                os.symlink("sunset.png", name)
+                pipe.write(Path("bay.png").read_bytes())
+            printed, message = running.communicate()
+        assert Path("sunset.png").read_bytes() == before, name
+        assert (running.returncode, printed) == (3, "") and name in message, (name, message)
+        os.remove(name)
+
+
 check_demo()
 check_names()
+check_late_links()
 check_4k()
