@@ -262,12 +262,24 @@ fn is_standard_output(out: Path) -> Bool {
   io.is_same_file(out, "/dev/stdout") catch _ { false }
 }
 
-fn run(options: Options) {
-  claim before save(path, _, _, _) {
-    every input in [options.background, options.source, options.outline] {
-      io.is_same_file(path, input.path()) returned false
-    }
+spec fn was_checked(path: Path, options: Options) -> Bool {
+  every input in [options.background, options.source, options.outline] {
+    io.is_same_file(path, input.path()) returned false
   }
+}
+
+spec fn was_just_checked(path: Path, options: Options) -> Bool {
+  (after Blend.new returned _ { was_checked(path, options) })
+    and after save returned _ { was_checked(path, options) }
+}
+
+fn run(options: Options) {
+  claim before save(path, _, _, _) { was_checked(path, options) }
+
+  // That's asked again as each file is begun, since the inputs may have been slow to arrive, and
+  // the result slow to blend.
+  claim before file_changes.save_by_writer(path, _, _) { was_just_checked(path, options) }
+  claim before io.save(path, _, _) { was_just_checked(path, options) }
 
   // The limits allow any file, so this is what keeps it to those that were asked for.
   claim before save(path, _, _, export) {

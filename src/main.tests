@@ -1,8 +1,11 @@
 // These tests run the real main on a simulated machine.
 import server/scenarios {
-  CommandResult, check_all_or_nothing, main_host, read_file_bytes, run_command, write_file,
+  CommandResult, check_all_or_nothing, main_host, read_file_bytes, remove_file, run_command,
+  write_file,
 }
+import file_details
 import random
+import sim
 import system { FakeDisk }
 import ./picture { Color }
 import ./plain
@@ -454,4 +457,74 @@ test "the layer is named even if it's the result that can't be looked at"
   expect check_layer_is_not_result("out-cutout.png", "out.png") fails :write_failed(
     "out-cutout.png: couldn't check that it isn't the result: \"out.png\": access is denied"
   )
+}
+
+// The ways in which another program can make a free name mean a file.
+type Alias = symbolic_link | hard_link | move | move_and_replace
+
+fn Alias.make(self, file: Path, name: Path) {
+  contents = read_file_bytes("{file}") else panic("it's one of the tool's files")
+  main_host().edit_disk(disk => with Fs, Disk, FileInfo, FileControl = edit disk {
+    match self {
+      :symbolic_link => file_details.make_symlink(file, name)
+      :hard_link => file_details.make_hard_link(file, name)
+      :move | :move_and_replace => expect Fs.rename(:path(file), :path(name)) is :done
+    }
+  })
+
+  if self is :move_and_replace { write_file("{file}", contents) }
+}
+
+// This follows links, and differs once the file has been written or replaced.
+fn stat_of(path: Path) -> io.Stat? {
+  main_host().edit_disk(disk => with Fs, Disk, FileInfo, FileControl = edit disk { io.stat(path) })
+}
+
+// Runs the command, and makes the alias just before one of its file operations. Returns the exit
+// code, or none if the output had been saved by then.
+fn exit_code_with_alias(alias: Alias, input: Path, output: Path, operation: Int) -> Int? {
+  before = stat_of(input)
+  (result, was_made) = sim.pause_at_file_operation(
+    operation,
+    1m,
+    () => run_command("sky sun box -o out.png --layer"),
+    _ => {
+      is_free = stat_of(output) is none
+      if is_free { alias.make(input, output) }
+      is_free
+    },
+  )
+
+  if was_made != true { return none }
+  if alias is :symbolic_link | :hard_link { expect stat_of(input) == before }
+  if result.exit_code != 0 { expect stat_of(output) == before and result.stdout == "" }
+  if result.exit_code == 3 { expect result.stderr.contains("{output}") }
+  result.exit_code
+}
+
+test "whenever an output's name comes to mean an input, the run stops and leaves it alone"
+    with scenarios {
+  (inputs, outputs): (List<Path>, List<Path>) =
+    (["sky", "sun", "box"], ["out.png", "out-cutout.png"])
+  (alias, input, output) = (each(Alias.all), inputs[each(0..3)], outputs[each(0..2)])
+  var codes = List<Int>()
+  loop {
+    var code: Int? = none
+    with_tool(() => {
+      code = exit_code_with_alias(alias, input, output, codes.size + 1)
+    })
+
+    codes.push(code else break)
+  }
+
+  // These are README.md's limits. The first six operations find and open the inputs, so a file
+  // that's replaced by then isn't one. The last two put the finished file in place.
+  covered = codes[if alias is :move_and_replace { 6 } else { 0 }..codes.size - 2]
+
+  // It's refused at the very start, and an input that's moved before it's read is missing.
+  expect covered.chunks_by(code => code).map(run => run[0]) == match alias {
+    :symbolic_link | :hard_link => [1, 3]
+    :move => [2, 3]
+    :move_and_replace => [3]
+  }
 }
