@@ -13,7 +13,8 @@ These hold however the cutout is resized, mirrored or hanging off the frame.
 4. An outline that crosses itself is refused, and one that doesn't is never refused for that. This
    never depends on its size or mirroring, however close its corners come.
 5. Of the nearby placements that are allowed, I get one that needs the least correction.
-6. My input files are never overwritten, and a run that's refused writes nothing.
+6. My input files are never overwritten, within the limit that README.md gives, and a run that's
+   refused writes nothing.
 7. The layer shows just the placed cutout, so laying it over an opaque background gives exactly the
    result.
 8. When a run with `--layer` succeeds, its result and printed line are the same as without it.
@@ -73,6 +74,10 @@ Colors and files:
   pixels is left out of the result and the layer.
 - A PNG with 16 bits a channel is refused, since an 8-bit result couldn't leave its pixels unchanged.
   The same goes for the source, which is read in the same way.
+- An input is whatever file its name leads to now, and also the one that it led to when the run
+  began or when it was about to be read, wherever that's been moved since. A hard link counts too.
+- If an output can't be compared with the inputs when it's to be saved, it isn't saved, and the run
+  exits with 3.
 - An existing output file is replaced. A named pipe, or `>(command)`, is refused as the output, with
   exit code 3. `/dev/stdout` works, even into a pipe.
 

@@ -9,6 +9,7 @@ import ./adler { Adler }
 import ./blend { Band, Blend }
 import ./cutout { Cutout, OutsideSource }
 import ./geometry { Position, Rect }
+import ./inputs { Inputs }
 import ./outline { Outline }
 import ./picture { Picture, Row, parts_per_level }
 import ./placement { Placement, Search }
@@ -124,8 +125,8 @@ fn read_inputs(
   transform: Transform,
   background: Path,
 ) -> (Cutout, Png) {
-  inputs: List<Input> = [:source(source), :background(background)]
-  var loaded = cores.map(inputs, input => load(input, shape, transform))
+  pictures: List<Input> = [:source(source), :background(background)]
+  var loaded = cores.map(pictures, input => load(input, shape, transform))
   second = loaded.remove(1)
   match take (loaded.remove(0), second) {
     (:cutout(cutout), :background(picture)) => (cutout, picture)
@@ -202,12 +203,13 @@ spec fn are_bands_of(encoded: [png.Band], blend: Blend, export: Export) -> Bool 
     and every i, band in blend.bands() { encoded[i].rows == export.rows(blend, band) }
 }
 
-// Ends the file, which has to have the whole picture.
+// Ends the file, which has to have the whole picture, and waits until that's on the disk.
 fn Output.finish(take self, _blend: Blend, _export: Export) -> Writer {
   proved require are_bands_of(@added, _blend, _export)
 
   var file = take @file
   file.add(png.closing(@checksum))
+  file.sync()
   file
 }
 
@@ -217,6 +219,7 @@ fn save_by_bands(
   background: Png,
   blend: Blend,
   export: Export,
+  protected: Inputs,
   sync_size: Size = bytes_per_sync,
 ) {
   has_alpha = export.has_alpha(background.picture)
@@ -231,19 +234,28 @@ fn save_by_bands(
     )
 
     file = written.finish(blend, export)
+    protected.check_output(out)
   })
 }
 
 // A device, such as /dev/null, can only be given a whole file at once.
-fn save(out: Path, background: Png, blend: Blend, export: Export) {
+fn save(out: Path, background: Png, blend: Blend, export: Export, protected: Inputs) {
   claim before png.join(_, bands, _) { are_bands_of(bands, blend, export) }
 
-  save_by_bands(out, background, blend, export) catch io.Error { reason: :invalid, .. } {
+  save_by_bands(out, background, blend, export, protected) catch io.Error { reason: :invalid, .. } {
     has_alpha = export.has_alpha(background.picture)
     bands =
       parallel.map(blend.bands(), band => png.encode_band(export.rows(blend, band), has_alpha))
-    io.save(out, png.join(background, bands, has_alpha))
+    whole = png.join(background, bands, has_alpha)
+    protected.check_output(out)
+    io.save(out, whole)
   }
+}
+
+// A save follows any link as it begins, and replaces whatever has the name as it ends. So this
+// comes just before `save`, which checks once more when all of its slow work is done.
+fn check_output_is_still_no_input(out: Path, protected: Inputs) {
+  protected.check_output(out) catch e { fail Failure.write_failed("{e}") }
 }
 
 // A link can make the layer's file the result's, which only shows for sure once that's been saved.
@@ -274,7 +286,7 @@ spec fn was_just_checked(path: Path, options: Options) -> Bool {
 }
 
 fn run(options: Options) {
-  claim before save(path, _, _, _) { was_checked(path, options) }
+  claim before save(path, _, _, _, _) { was_checked(path, options) }
 
   // That's asked again as each file is begun, since the inputs may have been slow to arrive, and
   // the result slow to blend.
@@ -282,7 +294,7 @@ fn run(options: Options) {
   claim before io.save(path, _, _) { was_just_checked(path, options) }
 
   // The limits allow any file, so this is what keeps it to those that were asked for.
-  claim before save(path, _, _, export) {
+  claim before save(path, _, _, export, _) {
     match export {
       :flat => path == options.out.path()
       :layer => options.layer and path == layer_path(options.out.setting())
@@ -290,9 +302,9 @@ fn run(options: Options) {
   }
 
   // The layer is of the blend that was saved as the result, and doesn't replace that.
-  claim before save(path, picture, layered, export) {
+  claim before save(path, picture, layered, export, _) {
     if export is :layer {
-      (any save(_, saved_picture, saved, saved_export) returned _ {
+      (any save(_, saved_picture, saved, saved_export, _) returned _ {
         saved_export is :flat and identical(saved, layered) and identical(saved_picture, picture)
       }) and last io.is_same_file(path, options.out.path()) returned false
     }
@@ -304,7 +316,7 @@ fn run(options: Options) {
   claim if succeeds and options.layer { save(export: :layer) returned _ }
 
   // Nothing is printed until then.
-  claim before save(_, _, _, _) { not Console.print called and not io.print_error called }
+  claim before save(_, _, _, _, _) { not Console.print called and not io.print_error called }
   claim if fails { Console.print never called and io.print_error never called }
 
   // The search is told of every title area, and of where the artist wants the cutout.
@@ -322,13 +334,14 @@ fn run(options: Options) {
   (background_path, source_path) = (options.background.path(), options.source.path())
   (outline_path, out) = (options.outline.path(), options.out.path())
   layer: Path? = if options.layer { layer_path(options.out.setting()) } else { none }
-  inputs = [background_path, source_path, outline_path]
-  check_output_is_no_input("--out", out, inputs)
-  if layer is some(path) { check_output_is_no_input("--layer", path, inputs) }
+  var protected = Inputs.new([background_path, source_path, outline_path])
+  check_output_is_no_input("--out", out, protected.paths)
+  if layer is some(path) { check_output_is_no_input("--layer", path, protected.paths) }
   is_printed = is_standard_output(out) or (layer is some(path) and is_standard_output(path))
   transform = Transform { is_flipped: options.flip, scale: options.scale }
-  (cutout, background) =
-    read_inputs(source_path, read_outline(outline_path), transform, background_path)
+  traced = read_outline(outline_path)
+  protected.remember_files()  // The pictures may have been replaced while the outline was arriving.
+  (cutout, background) = read_inputs(source_path, traced, transform, background_path)
 
   wanted = options.at else centered(background.picture, cutout)
   search = Search {
@@ -342,10 +355,12 @@ fn run(options: Options) {
     fail Failure.refused("{problem.message}")
   }
 
-  save(out, background, blend, :flat) catch e { fail Failure.write_failed("{e}") }
+  check_output_is_still_no_input(out, protected)
+  save(out, background, blend, :flat, protected) catch e { fail Failure.write_failed("{e}") }
   if layer is some(path) {
+    check_output_is_still_no_input(path, protected)
     check_layer_is_not_result(path, out)
-    save(path, background, blend, :layer) catch e { fail Failure.write_failed("{e}") }
+    save(path, background, blend, :layer, protected) catch e { fail Failure.write_failed("{e}") }
   }
 
   line = summary(cutout, blend.placement)

@@ -268,7 +268,7 @@ fn save_with_syncs() -> u8 {
   {
     cutout = samples.cut(spotted(7, 100, (3, 3)), outline.parse("1 1\n5 1\n5 5\n1 5"))
     blend = Blend.new(background, cutout, Search { wanted: Position { x: 5, y: 5 }, radius: 0 })
-    save_by_bands("out", Png { picture: background }, blend, :flat, sync_size: 1)
+    save_by_bands("out", Png { picture: background }, blend, :flat, Inputs.new([]), sync_size: 1)
   } catch _ {
     return 3
   }
