@@ -117,6 +117,29 @@ test "a path that can't be used exits with 2 for any input, and with 3 for the o
   })
 }
 
+test "an old result or layer doesn't bring up a picture's overlong name too early" with scenarios {
+  long = "{"x".repeat(297)}.png"
+  with_tool(() => {
+    for name in ["back.png", "photo.png"] { write_file(name, "not a picture\n") }
+    for name in ["out.png", "out-cutout.png"] { write_file(name, "from an earlier run\n") }
+    write_file("crossed", "10 20\n410 320\n390 30\n25 300\n")
+    write_file("line", "0 0\n90 0\n")
+    write_file("simple", "0 0\n90 0\n0 60\n")
+    for (arguments, exit_code, named) in [
+      ("LONG photo.png crossed -o out.png", 1, "410,320"),
+      ("back.png LONG crossed -o out.png --layer", 1, "410,320"),
+      ("LONG photo.png line -o out.png", 1, "three"),
+      ("LONG photo.png simple -o out.png", 2, "photo.png"),
+      ("back.png LONG simple -o out.png --layer", 2, "xxxxxxxx"),
+      ("back.png LONG simple -o back.png", 1, "overwrite"),
+    ] {
+      result = run_command(arguments.replace("LONG", long))
+      expect (arguments, result.exit_code, result.stdout) == (arguments, exit_code, "")
+      expect result.stderr.contains(named)
+    }
+  })
+}
+
 test "never overwrites an input" with scenarios {
   with_tool(() => {
     for input in ["sky", "sun", "box"] {
