@@ -140,6 +140,39 @@ test "an old result or layer doesn't bring up a picture's overlong name too earl
   })
 }
 
+test "whatever is wrong with the inputs, an old result or layer doesn't change what's reported"
+    with scenarios {
+  troubles: List<Text> = [
+    "a".repeat(300),
+    "loop",
+    "locked",
+    "folder",
+    "missing",
+    "sky/file",
+    "bow",
+    "wide",
+  ]
+  background = each(troubles + ["sky", "tiny"])
+  with_tool(() => {
+    main_host().edit_disk(disk => {
+      disk.write_file("folder/file", [])
+      disk.denied = ["locked"]
+      with Fs, Disk, FileInfo, FileControl = edit disk { file_details.make_symlink("loop", "loop") }
+    })
+
+    outputs = ["out.png", "out-cutout.png"]
+    for source in troubles + ["sun"] {
+      for corners in troubles + ["box"] {
+        command = "{background} {source} {corners} -o out.png --layer"
+        for name in outputs { write_file(name, "from an earlier run") }
+        with_old_files = run_command(command)
+        for name in outputs { remove_file(name) }
+        expect (command, with_old_files) == (command, run_command(command))
+      }
+    }
+  })
+}
+
 test "never overwrites an input" with scenarios {
   with_tool(() => {
     for input in ["sky", "sun", "box"] {
