@@ -78,6 +78,7 @@ Colors and files:
   began or when it was about to be read, wherever that's been moved since. A hard link counts too.
 - If an output can't be compared with the inputs when it's to be saved, it isn't saved, and the run
   exits with 3.
+- An old result or layer doesn't change which trouble with the inputs is reported.
 - An existing output file is replaced. A named pipe, or `>(command)`, is refused as the output, with
   exit code 3. `/dev/stdout` works, even into a pipe.
 

@@ -137,13 +137,16 @@ fn read_inputs(
 
 fn check_output_is_no_input(option: Str, out: Path, inputs: [Path]) {
   claim if succeeds {
-    every input in inputs { io.is_same_file(out, input) returned false }
+    every input in inputs {
+      io.is_same_file(out, input) returned false or io.is_same_file(out, input) failed
+    }
   }
 
   // `is_same_file` doesn't say which of its two paths it failed on.
   _ = io.stat(out) catch e { fail Failure.write_failed("{e}") }
   for input in inputs {
-    is_input = io.is_same_file(out, input) catch e { fail Failure.unreadable("{e}") }
+    // Trouble with an input is reported in its turn, when that's read.
+    is_input = io.is_same_file(out, input) catch _ { continue }
     if is_input { fail Failure.refused("{option} would overwrite {input}") }
   }
 }
