@@ -1,0 +1,59 @@
+#!/usr/bin/env python3
+"""Times the built program, $PROGRAM, on spiky outlines whose borders differ widely.
+
+Each is held to a multiple of the processor time that the same outline takes on matching pictures,
+where no pixel needs extra care. That hardly depends on the machine's speed or load.
+"""
+import math
+import os
+import resource
+import subprocess
+
+from sampling import rng, write_png
+
+
+def processor_time(background, source, limit=resource.RLIM_INFINITY):
+    command = [os.environ["PROGRAM"], background, source, "outline.txt", "-o", "out.png", "--radius", "0"]
+    before = sum(resource.getrusage(resource.RUSAGE_CHILDREN)[:2])
+    ran = subprocess.run(command, stdout=subprocess.DEVNULL,
+                         preexec_fn=lambda: resource.setrlimit(resource.RLIMIT_CPU, (limit, limit)))
+    taken = sum(resource.getrusage(resource.RUSAGE_CHILDREN)[:2]) - before
+    assert ran.returncode == 0, f"it ended with {ran.returncode} after {taken:.1f} s, with a limit of {limit}"
+    return taken
+
+
+def check_speed(name, background, source, corners):
+    with open("outline.txt", "w") as file:
+        file.writelines(f"{x} {y}\n" for x, y in corners)
+    matching = processor_time("gray.png", "gray.png")
+    print(f"{name}: {matching:.1f} s of processor time on matching pictures", end=", ", flush=True)
+    print(f"and {processor_time(background, source, math.ceil(30 * matching)):.1f} s on these")
+
+
+def write_pictures(width, height):
+    for name, top, bottom in [("day.png", 255, 0), ("night.png", 0, 255), ("gray.png", 128, 128)]:
+        write_png(name, [bytes([top if 2 * y < height else bottom]) * 3 * width for y in range(height)])
+    write_png("across.png", [bytes(i // 3 * 256 // width for i in range(3 * width))] * height)
+    write_png("down.png", [bytes([y * 256 // height]) * 3 * width for y in range(height)])
+
+
+def starburst(width, height, spikes, outer, inner):
+    places = [(inner if i % 2 else outer, math.pi * i / spikes) for i in range(2 * spikes)]
+    return [(round(width / 2 + 1.7 * r * math.cos(a)), round(height / 2 + r * math.sin(a))) for r, a in places]
+
+
+def comb(columns, thickness, lengths, root, bottom):
+    corners = []
+    for x in columns:
+        tip = root - rng.choice(lengths)
+        corners += [(x, root), (x, tip), (x + thickness, tip), (x + thickness, root)]
+    return corners + [(corners[-1][0], bottom), (columns[0], bottom)]
+
+
+def check_4k():
+    write_pictures(3840, 2160)
+    check_speed("400 spikes", "day.png", "night.png", starburst(3840, 2160, 400, 1050, 500))
+    check_speed("900 strands", "across.png", "down.png", comb(range(120, 3720, 4), 2, range(200, 701), 800, 2100))
+
+
+check_4k()
