@@ -56,4 +56,26 @@ def check_4k():
     check_speed("900 strands", "across.png", "down.png", comb(range(120, 3720, 4), 2, range(200, 701), 800, 2100))
 
 
+def random_outlines(width, height):
+    """Each has a long border beside a wide room, where its weights nearly cancel."""
+    right, bottom = width - 1, height - 1
+    depth, pitch = rng.randrange(height // 4, 3 * height // 4), rng.randrange(2, 6)
+    columns = range(1, right - pitch, pitch)
+    yield "a starburst", starburst(width, height, rng.randrange(150, 250), 350, rng.randrange(150, 250))
+    yield "a comb", comb(columns, 1, range(depth // 2, depth), depth, bottom)
+    yield "a zigzag", [(0, 0)] + [(x, y) for y in range(1, bottom) for x in (right, right - depth)] + [(0, bottom)]
+    slits = [corner for x in columns for corner in [(x, 2), (x + 1, depth), (x, 1)]]
+    yield "hairline slits", [(0, 0)] + slits + [(right, 0), (right, bottom), (0, bottom)]
+
+
+def check_random_outlines():
+    write_pictures(1280, 720)
+    for name in ("noise.png", "other.png"):
+        write_png(name, [rng.randbytes(3 * 1280) for _ in range(720)])
+    for background, source in [("day.png", "night.png"), ("across.png", "down.png"), ("noise.png", "other.png")]:
+        for name, corners in random_outlines(1280, 720):
+            check_speed(f"{name} from {source}", background, source, corners)
+
+
+check_random_outlines()
 check_4k()
