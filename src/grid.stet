@@ -2,6 +2,7 @@
 //
 // The samples are at Chebyshev points, which crowd toward the square's edges. The polynomial that
 // passes through them is then close to the function everywhere in the square.
+import arrays
 import math { pi }
 
 pub const samples_across = 8
@@ -21,20 +22,31 @@ pub const positions: List<F64> =
 // How much each of a line's samples counts toward each of 16 other positions on that line.
 type Basis = [Lanes; samples_across]
 
-fn lagrange_basis(targets: [F64]) -> Basis {
-  var basis = [[F32(0); tile_size]; samples_across]
-  for i, own in positions {
-    for k, target in targets {
-      var share = 1.0
-      for j, other in positions {
-        if j != i { share *= (target - other) / (own - other) }
-      }
+// Returns how far a position is from the center of the first pixel, on a side of `size` pixels.
+pub inline fn offset(at: F64, size: Size) -> F64 { F64(size) * (at + 1.0) / 2.0 - 0.5 }
 
-      basis[i][k] = F32(share)
+// The other way round.
+pub inline fn position(distance: F64, size: Size) -> F64 {
+  (2.0 * distance + 1.0) / F64(size) - 1.0
+}
+
+// Returns how much each of a line's samples counts toward each of the `targets` on that line.
+pub simd fn shares<n>(targets: [F64; n]) -> [[F64; n]; samples_across] {
+  var found = [[1.0; n]; samples_across]
+  for i, own in positions {
+    for j, other in positions {
+      if j == i { continue }
+      for k in 0..n { found[i][k] *= (targets[k] - other) / (own - other) }
     }
   }
 
-  basis
+  found
+}
+
+fn lagrange_basis(targets: [F64]) -> Basis {
+  var lanes = [0.0; tile_size]
+  lanes.copy_from(targets)
+  arrays.map(shares(lanes), row => arrays.map(row, share => F32(share)))
 }
 
 const to_halves: Basis =

@@ -7,6 +7,9 @@
 // The cutout starts as one square, which is quartered again and again down to tiles. Each square
 // inherits its parent's sums, and adds the stretches that are far for a square of its size. Those
 // that are still near a tile are weighed against each of its pixels.
+part membrane_precise
+
+import arrays
 import masks
 import parallel
 import ./cutout { BorderPoint, Cutout }
@@ -29,23 +32,29 @@ pub const steps_per_level = 64
 // their range. If the errors come to E, an average c of those is off by at most
 // E * (the largest difference + |c| + one level) / (the sum of the weights). In a concave outline,
 // some weights are negative, so that sum can be small. So it's checked at every pixel. A tile that
-// could be off by more than `max_error` levels is done again with `cautious_gap`, and a row that
-// still could is done in double precision.
+// could be off by more than `max_error` levels is doubtful, and is done again in double precision.
 const max_error: F32 = 0.9
 const near_error: F32 = 3.0e-5
 
 // A stretch is far once its distance is some multiple of a square's size, which is called the gap.
 const min_gap: F32 = 0.65
-const cautious_gap: F32 = 2.5
+const max_gap: F32 = 2.5
 
-// Returns a gap at which a tile seldom has to be done again. The error falls with its sixth power,
-// and grows with the differences, and with how much border there is for the area that it encloses.
-// This only affects the speed.
-fn usual_gap(cutout: Cutout, largest_difference: F32) -> F32 {
+// Returns how much border there is for the area that it encloses. A square has 4.
+fn crowding_of(cutout: Cutout) -> F32 {
   area = cutout.spans.sum(spans => spans.sum(span => span.right - span.left + 1))
-  crowding = F32(cutout.border.size) / F32(area).sqrt()
+  F32(cutout.border.size) / F32(area).sqrt()
+}
+
+// Doubtful tiles that are done together share most of their work. So an outline that's more crowded
+// than this has all of its tiles worked out at once, though that takes more memory.
+const max_ordinary_crowding: F32 = 40.0
+
+// Returns a gap at which interpolating seldom makes a tile doubtful. The error falls with its sixth
+// power, and grows with the differences and the crowding. This only affects the speed.
+fn usual_gap(crowding: F32, largest_difference: F32) -> F32 {
   (largest_difference / one_level * (crowding + 8.0) / 11_000.0).pow(1.0 / 6.0)
-    .clamp(min_gap, cautious_gap)
+    .clamp(min_gap, max_gap)
 }
 
 // Sums in single precision run over at most this many stretches, so rounding errors can't pile up.
@@ -64,11 +73,15 @@ inline fn far_error(length: F32, squared_distance: F32, size: Size) -> F32 {
   length * inverse * (interpolating + shortcuts + rounding)
 }
 
-// Returns a lower bound on the squared distance between a stretch and a square. Both a node and the
-// square's edge may be half a pixel beyond a pixel's center.
-inline fn squared_gap(piece: Stretch, left: Size, top: Size, size: Size) -> F32 {
-  across = F32(max(max(piece.bounds.left - (left + size), left - piece.bounds.right - 1), 0))
-  down = F32(max(max(piece.bounds.top - (top + size), top - piece.bounds.bottom - 1), 0))
+// The pixels that one grid of samples covers.
+data Area { left: Size, top: Size, width: Size, height: Size }
+
+// Returns a lower bound on the squared distance between a stretch and an area. Both a node and the
+// area's edge may be half a pixel beyond a pixel's center.
+inline fn squared_gap(piece: Stretch, area: Area) -> F32 {
+  Area { left, top, width, height } = area
+  across = F32(max(max(piece.bounds.left - (left + width), left - piece.bounds.right - 1), 0))
+  down = F32(max(max(piece.bounds.top - (top + height), top - piece.bounds.bottom - 1), 0))
   across * across + down * down
 }
 
@@ -87,28 +100,30 @@ pub type Membrane {
   middle: Difference,
   differences: List<Difference>,  // from `middle`
   largest_difference: F32,
+  is_crowded: Bool,
   gap: F32,
   stretches: List<Stretch>,
-  strips: List<Strip> = [],  // each as high as two bands
+  strips: List<Strip> = [],   // each as high as two bands
+  patches: List<Patch> = [],  // all of them, row by row, if it's crowded
 }
 
 // The levels to add to red, green and blue in a tile. `interior` has a bit for each pixel that's
 // strictly inside the outline, and the other pixels' corrections may be anything.
-data Patch { corner: Point, interior: [u16; tile_size], corrections: [Tile; 3] }
-
-// Returns a square that has every stretch still to add.
-fn Membrane.empty_square(self, left: Size) -> Square {
-  sums = [[F32(0); samples_across * samples_across]; 4]
-  Square { left, sums, error: 0.0, near: List.filled_by(@stretches.size, i => i) }
+data Patch {
+  corner: Point,
+  interior: [u16; tile_size],
+  corrections: List<Tile> = [],
+  is_doubtful: Bool = true,
 }
 
 // Takes the stretches that are far from the square out of `near`, and returns them.
-fn Membrane.take_far(self, edit square: Square, top: Size, size: Size, gap: F32) -> List<Size> {
-  least = (gap * F32(size)).powi(2)
+fn Membrane.take_far(self, edit square: Square, top: Size, size: Size) -> List<Size> {
+  area = Area { left: square.left, top, width: size, height: size }
+  least = (@gap * F32(size)).powi(2)
   var far = List<Size>.filled(square.near.size, 0), far_count = 0, near_count = 0, error = 0.0
   for i in 0..square.near.size {
     index = square.near[i]
-    distance = squared_gap(@stretches[index], square.left, top, size)
+    distance = squared_gap(@stretches[index], area)
     is_far = distance >= least
     (far[far_count], square.near[near_count]) = (index, index)
     far_count += Int(is_far)
@@ -141,12 +156,12 @@ inline fn weigh_for_size(
 }
 
 // Adds the stretches that are far from the square to its sums.
-simd fn Membrane.add_far(self, edit square: Square, top: Size, size: Size, gap: F32) {
-  far = @take_far(edit square, top, size, gap)
+simd fn Membrane.add_far(self, edit square: Square, top: Size, size: Size) {
+  far = @take_far(edit square, top, size)
   if far.is_empty() { return }
 
   var offsets = [F32(0); samples_across], across = [F32(0); tile_size]
-  for i, position in grid.positions { offsets[i] = F32(F64(size) * (position + 1.0) / 2.0 - 0.5) }
+  for i, position in grid.positions { offsets[i] = F32(grid.offset(position, size)) }
   for k in 0..tile_size { across[k] = offsets[k % samples_across] }
 
   corner = Point { x: square.left, y: top }
@@ -205,7 +220,7 @@ fn Membrane.half_of(self, strip: Strip, half: Half) -> Strip {
     }
   }
 
-  squares.parallel_each((_, edit square) => @add_far(edit square, top, size, @gap))
+  squares.parallel_each((_, edit square) => @add_far(edit square, top, size))
   Strip { top, size, squares }
 }
 
@@ -239,20 +254,23 @@ fn Membrane.undivided(
     Stretch.new(cutout.border, differences, i * segments_per_stretch)
   })
 
-  gap = usual_gap(cutout, largest_difference)
+  crowding = crowding_of(cutout)
   var membrane = Membrane {
     cutout,
     visible,
     middle,
     differences,
     largest_difference,
-    gap,
+    is_crowded: crowding > max_ordinary_crowding,
+    gap: usual_gap(crowding, largest_difference),
     stretches,
   }
 
   var size = 2 * band_height
   while size < max(cutout.width, cutout.height()) { size *= 2 }
-  membrane.strips = [Strip { top: 0, size, squares: [membrane.empty_square(0)] }]
+  sums = [[F32(0); samples_across * samples_across]; 4]
+  near: List<Size> = List.filled_by(membrane.stretches.size, i => i)
+  membrane.strips = [Strip { top: 0, size, squares: [Square { left: 0, sums, error: 0.0, near }] }]
   membrane
 }
 
@@ -268,11 +286,22 @@ pub fn Membrane.new(
       parallel.filled_by(count, i => membrane.half_of(membrane.strips[i / 2], i % 2))
   }
 
+  if membrane.is_crowded {
+    var patches = List<Patch>()
+    for found in take parallel.map(membrane.strips, strip => membrane.patches_in(strip)) {
+      patches.append(found)
+    }
+
+    membrane.strips.clear()
+    membrane.settle(edit patches)
+    membrane.patches = patches
+  }
+
   membrane
 }
 
-// Fills in the patch's corrections, and returns a bit for each row that could be too far off.
-simd fn Membrane.correct(self, square: Square, edit patch: Patch) -> u16 {
+// Fills in the patch's corrections from its tile's square.
+simd fn Membrane.correct(self, square: Square, edit patch: Patch) {
   var sums = [[[F32(0); tile_size]; tile_size]; 4], errors = [[square.error; tile_size]; tile_size]
   for c in 0..4 { grid.fill_tile(square.sums[c], edit sums[c]) }
   for y in 0..tile_size by 2 {
@@ -292,7 +321,12 @@ simd fn Membrane.correct(self, square: Square, edit patch: Patch) -> u16 {
     }
   }
 
-  var doubtful: u16 = 0
+  @divide(sums, errors, edit patch)
+}
+
+// Fills in the patch's corrections from the sums over the whole border, and checks their errors.
+simd fn Membrane.divide(self, sums: [Tile; 4], errors: Tile, edit patch: Patch) {
+  var corrections = List.filled(3, [[F32(0); tile_size]; tile_size]), doubtful: u16 = 0
   for y in 0..tile_size {
     var scale = [F32(0); tile_size], reach = [@largest_difference + one_level; tile_size]
     var largest = [F32(0); tile_size]
@@ -300,7 +334,7 @@ simd fn Membrane.correct(self, square: Square, edit patch: Patch) -> u16 {
     for c in 0..3 {
       for k in 0..tile_size {
         correction = sums[c][y][k] * scale[k]
-        patch.corrections[c][y][k] = (@middle[c] + correction) * (1.0 / one_level)
+        corrections[c][y][k] = (@middle[c] + correction) * (1.0 / one_level)
         largest[k] = if correction.abs() <= largest[k] { largest[k] } else { correction.abs() }
       }
     }
@@ -310,30 +344,10 @@ simd fn Membrane.correct(self, square: Square, edit patch: Patch) -> u16 {
     }
 
     sure = masks.bitmask_x16(k => reach[k] <= max_error * one_level)
-    if patch.interior[y] & ~sure != 0 { doubtful |= u16(1) << y }
+    doubtful |= patch.interior[y] & ~sure
   }
 
-  doubtful
-}
-
-// Fills in the patch's corrections. If the tile's square leaves any in doubt, it's done again
-// without the larger squares, and then in double precision where that isn't enough.
-fn Membrane.fill_patch(self, usual: Square, edit patch: Patch) {
-  if @correct(usual, edit patch) == 0 { return }
-
-  var square = @empty_square(patch.corner.x)
-  @add_far(edit square, patch.corner.y, tile_size, cautious_gap)
-  doubtful = @correct(square, edit patch)
-  for y in 0..tile_size {
-    if (doubtful >> y) & 1 == 0 { continue }
-    first = Point { ..patch.corner, y: patch.corner.y + y }
-    sums = stretch.weigh_precisely(@cutout.border, @differences, first)
-    for c in 0..3 {
-      for k in 0..tile_size {
-        patch.corrections[c][y][k] = F32((@middle[c] + sums[c][k] / sums[3][k]) / one_level)
-      }
-    }
-  }
+  (patch.corrections, patch.is_doubtful) = (corrections, doubtful != 0)
 }
 
 // Returns the bits for the interior pixels of each tile in a strip.
@@ -351,6 +365,21 @@ fn Membrane.interiors(self, top: Size) -> List<[u16; tile_size]> {
   }
 
   tiles
+}
+
+// Returns a strip's patches, row by row. Some may be doubtful.
+fn Membrane.patches_in(self, strip: Strip) -> List<Patch> {
+  if strip.size > tile_size {
+    return @patches_in(@half_of(strip, 0)) + @patches_in(@half_of(strip, 1))
+  }
+
+  interiors = @interiors(strip.top)
+  parallel.map(strip.squares, square => {
+    corner = Point { x: square.left, y: strip.top }
+    var patch = Patch { corner, interior: interiors[square.left / tile_size] }
+    @correct(square, edit patch)
+    patch
+  })
 }
 
 // Hands out the corrections row by row, in whole steps. It works them out for a strip of
@@ -409,22 +438,28 @@ fn Reader.store_edge_pixels(edit self, y: Size) {
   }
 }
 
+// Works out the patches whose first row is `top`.
+fn Reader.patches_at(edit self, top: Size) -> List<Patch> {
+  if @band?.top != top.round_down(band_height) {
+    @band = @membrane.half_of(@membrane.strips[top / (2 * band_height)], top / band_height % 2)
+  }
+
+  strip = @membrane.half_of(@band else panic("it was just found"), top / tile_size % 2)
+  var patches = @membrane.patches_in(strip)
+  @membrane.settle(edit patches)
+  patches
+}
+
 // Works out the corrections of the cutout's row `y`, unless that's been done.
 pub fn Reader.go_to(edit self, y: Size) {
   top = y.round_down(tile_size)
   if @top == top { return }
-  if @band?.top != y.round_down(band_height) {
-    @band = @membrane.half_of(@membrane.strips[y / (2 * band_height)], y / band_height % 2)
-  }
-
-  strip = @membrane.half_of(@band else panic("it was just found"), y / tile_size % 2)
-  interiors = @membrane.interiors(top)
-  corrections = [[[F32(0); tile_size]; tile_size]; 3]
-  var patch = Patch { corner: Point { x: 0, y: top }, interior: [0; tile_size], corrections }
-  for square in strip.squares {
-    (patch.corner.x, patch.interior) = (square.left, interiors[square.left / tile_size])
-    @membrane.fill_patch(square, edit patch)
-    @store(patch)
+  if @membrane.is_crowded {
+    all = @membrane.patches
+    first = all.partition_point(patch => patch.corner.y < top)
+    for patch in all[first..all.partition_point(patch => patch.corner.y <= top)] { @store(patch) }
+  } else {
+    for patch in @patches_at(top) { @store(patch) }
   }
 
   for row in top..min(top + tile_size, @membrane.cutout.height()) { @store_edge_pixels(row) }

@@ -24,9 +24,10 @@ fn Membrane.patch_at(self, corner: Point, interior: [u16; tile_size]) -> Patch {
     strip = @half_of(strip, Int(corner.y >= strip.top + strip.size / 2))
   }
 
-  var patch = Patch { corner, interior, corrections: [[[F32(0); tile_size]; tile_size]; 3] }
-  @fill_patch(strip.squares[0], edit patch)
-  patch
+  var patches = [Patch { corner, interior }]
+  @correct(strip.squares[0], edit patches[0])
+  @settle(edit patches)
+  patches[0]
 }
 
 // Returns the largest error in the corrections of the runs of pixels that start at the given ones.
@@ -146,6 +147,13 @@ fn exact_weight(from: Point, to: Point, x: F64, y: F64) -> F64 {
   ((ax * by - ay * bx).atan2(ax * bx + ay * by) / 2.0).tan() / ax.hypot(ay)
 }
 
+// Only the stretch's last segment has any length.
+fn lone_segment(from: Point, to: Point) -> Stretch {
+  points = [from].repeat(segments_per_stretch) + [to, to]
+  border = points.map(pixel => BorderPoint { pixel, offset_x: 0.0, offset_y: 0.0, is_crisp: false })
+  Stretch.new(border, border.map(_ => [F32(0); 3]), 0)
+}
+
 // One segment has no neighbors to even out its error, and the nearest ones are the worst.
 test "a far segment's weights are within the error budget at every pixel" {
   (corner, size) = (100, each(tile_size, large_size, 4 * large_size))
@@ -163,12 +171,7 @@ test "a far segment's weights are within the error budget at every pixel" {
   ] {
     from = Point { x: corner + size + beside, y: corner + size + below }
     to = Point { x: from.x + step_x, y: from.y + step_y }
-
-    // Only the stretch's last segment has any length.
-    points = [from].repeat(segments_per_stretch) + [to, to]
-    border =
-      points.map(pixel => BorderPoint { pixel, offset_x: 0.0, offset_y: 0.0, is_crisp: false })
-    piece = Stretch.new(border, border.map(_ => [F32(0); 3]), 0)
+    piece = lone_segment(from, to)
     var weights = [F32(0); samples_across * samples_across]
     for half in 0..2 {
       var down = [F32(0); lane_count]
@@ -185,13 +188,78 @@ test "a far segment's weights are within the error budget at every pixel" {
     }
 
     grid.fill_tile(weights, edit tile)
-    limit = far_error(piece.length, squared_gap(piece, corner, corner, size), size)
+    area = Area { left: corner, top: corner, width: size, height: size }
+    limit = far_error(piece.length, squared_gap(piece, area), size)
     first = corner + size - tile_size
     for row, found in tile {
       for column, weight in found {
         (x, y) = (F64(first + column), F64(first + row))
         exact = exact_weight(from, to, x, y) - exact_weight(to, from, x, y)
         expect F64(weight).is_near(exact, F64(limit))
+      }
+    }
+  }
+}
+
+test "in double precision, a far segment's weights are within the budget, in an area of any shape" {
+  (width, height) = each((16, 16), (32, 16), (16, 80), (256, 256), (1024, 16))
+  gap = (F64(max(width, height)) * each(0.8, 1.5, 3.0, 8.0)).ceil().to_int_clamped()
+  (step_x, step_y) = each((1, 0), (0, 1), (1, 1), (1, -1))
+  area = Area { left: 0, top: 0, width, height }
+  Positions { across, down, .. } = area.samples()
+  for (from, tile) in [
+    (Point { x: width + gap, y: height / 2 }, Point { x: width - tile_size, y: height / 2 - 8 }),
+    (Point { x: width / 2, y: height + gap }, Point { x: width / 2 - 8, y: height - tile_size }),
+    (Point { x: width + gap, y: height }, Point { x: width - tile_size, y: height - tile_size }),
+  ] {
+    to = Point { x: from.x + step_x, y: from.y + step_y }
+    var region = Region { area, near: [] }
+    for j, y in down {
+      for i, x in across {
+        region.sums[0][j][i] = exact_weight(from, to, x, y) - exact_weight(to, from, x, y)
+      }
+    }
+
+    piece = lone_segment(from, to)
+    limit = precise_error(piece.length, squared_gap(piece, area), area)
+    for row, found in region.sums_at(Patch { corner: tile, interior: [0; tile_size] }.pixels())[0] {
+      for column, weight in found {
+        (x, y) = (F64(tile.x + column), F64(tile.y + row))
+        expect weight.is_near(exact_weight(from, to, x, y) - exact_weight(to, from, x, y), limit)
+      }
+    }
+  }
+}
+
+// Each slit's sides have weights that nearly cancel, and differences that don't.
+test "doubtful tiles come within the budget however they're scattered, even from too small a gap" {
+  var rng = random.new(each(1, 2, 3)), corners = "0 0\n"
+  for x in 2..90 by 9 { corners.add("{x} 2\n{x + 1} 30\n{x} 1\n") }
+  shape = outline.parse("{corners}99 0\n99 79\n0 79")
+  (background, source) = (samples.noise(edit rng, 100, 80), samples.noise(edit rng, 100, 80))
+  cutout = samples.cut(source, shape)
+  var membrane = membrane_over(background, cutout), patches = List<Patch>()
+  membrane.gap = 0.1
+  for top in 0..80 by tile_size {
+    for column, interior in membrane.interiors(top) {
+      corner = Point { x: column * tile_size, y: top }
+      if rng.chance(0.5) { patches.push(Patch { corner, interior }) }
+    }
+  }
+
+  order = patches.map(patch => patch.corner)
+  membrane.settle(edit patches)
+  expect patches.map(patch => patch.corner) == order
+  border =
+    plain.Paste { background, source, corners: shape.corners, at: Position { x: 0, y: 0 } }.border()
+  for patch in patches {
+    expect not patch.is_doubtful
+    for y in 0..tile_size {
+      x = rng.below(tile_size)
+      if (patch.interior[y] >> x) & 1 == 0 { continue }
+      expected = plain.correction_at(border, F64(patch.corner.x + x), F64(patch.corner.y + y))
+      for c in 0..3 {
+        expect F64(patch.corrections[c][y][x]).is_near(expected[c], 0.05)
       }
     }
   }

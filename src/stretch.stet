@@ -294,41 +294,70 @@ pub simd fn weigh_near(stretches: [Stretch], chosen: [Size], corner: Point) -> (
   (walk.finish(), limit)
 }
 
-// Weighs the whole border against a row of a tile's pixels, from `first`, in double precision.
+// A number for each of the positions that are weighed together in double precision.
+pub type Precise = [F64; tile_size]
+
+inline fn add_precisely(edit sums: [Precise; 4], weights: Precise, difference: Difference) {
+  for c in 0..3 {
+    for k in 0..tile_size {
+      sums[c][k] = weights[k].mul_add(F64(difference[c]), sums[c][k])
+    }
+  }
+
+  for k in 0..tile_size { sums[3][k] += weights[k] }
+}
+
+// Weighs the chosen stretches of the border against the positions that are `across, down` from
+// `corner`, however close they are, in double precision.
 pub simd fn weigh_precisely(
   border: [BorderPoint],
   differences: [Difference],
-  first: Point,
-) -> [[F64; tile_size]; 4] {
-  var sums = [[0.0; tile_size]; 4], from_x = [0.0; tile_size], from_y = 0.0
-  var distance = [0.0; tile_size], from_difference = [0.0; 3]
-  for i in 0..=border.size {
-    (to, [red, green, blue]) = (border[i % border.size], differences[i % border.size])
-    (left, to_y) = (F64(to.pixel.x - first.x), F64(to.pixel.y - first.y) + to.offset_y)
-    var to_x = [0.0; tile_size], to_distance = [0.0; tile_size]
-    for k in 0..tile_size {
-      to_x[k] = left - F64(i32(k)) + to.offset_x
-      to_distance[k] = (to_x[k] * to_x[k] + to_y * to_y).sqrt()
-    }
+  chosen: [Size],
+  corner: Point,
+  across: Precise,
+  down: Precise,
+) -> [Precise; 4] {
+  var sums = [[0.0; tile_size]; 4], rest = chosen
+  while not rest.is_empty() {
+    var count = 1
+    while count < rest.size and rest[count] == rest[0] + count { count += 1 }
+    first = rest[0] * segments_per_stretch
+    last = min(first + count * segments_per_stretch, border.size)
+    rest = rest[count..]
 
-    if i > 0 {
+    // `earlier` is the part of a point's weight that's from the segment before it.
+    var from_x = [0.0; tile_size], from_y = [0.0; tile_size], distance = [0.0; tile_size]
+    var earlier = [0.0; tile_size], difference = differences[first]
+    for i in first..=last {
+      index = if i < border.size { i } else { 0 }
+      to = border[index]
+      (left, top) = (F64(to.pixel.x - corner.x), F64(to.pixel.y - corner.y))
+      var to_x = [0.0; tile_size], to_y = [0.0; tile_size], to_distance = [0.0; tile_size]
       for k in 0..tile_size {
-        product = distance[k] * to_distance[k]
-        cross = from_x[k] * to_y - from_y * to_x[k]
-        dot = from_x[k] * to_x[k] + from_y * to_y
-        is_wide = dot < wide_cosine * product
-        numerator = if is_wide { product - dot } else { cross }
-        share = numerator / (product * if is_wide { cross } else { product + dot })
-        (from_weight, to_weight) = (share * to_distance[k], share * distance[k])
-        sums[0][k] += from_weight * from_difference[0] + to_weight * F64(red)
-        sums[1][k] += from_weight * from_difference[1] + to_weight * F64(green)
-        sums[2][k] += from_weight * from_difference[2] + to_weight * F64(blue)
-        sums[3][k] += from_weight + to_weight
+        (to_x[k], to_y[k]) = (left - across[k] + to.offset_x, top - down[k] + to.offset_y)
+        to_distance[k] = to_y[k].mul_add(to_y[k], to_x[k] * to_x[k]).sqrt()
       }
+
+      if i > first {
+        var weights = [0.0; tile_size]
+        for k in 0..tile_size {
+          product = distance[k] * to_distance[k]
+          cross = (-from_y[k]).mul_add(to_x[k], from_x[k] * to_y[k])
+          dot = from_y[k].mul_add(to_y[k], from_x[k] * to_x[k])
+          is_wide = dot < wide_cosine * product
+          numerator = if is_wide { product - dot } else { cross }
+          share = numerator / (product * if is_wide { cross } else { product + dot })
+          (weights[k], earlier[k]) =
+            (share.mul_add(to_distance[k], earlier[k]), share * distance[k])
+        }
+
+        add_precisely(edit sums, weights, difference)
+      }
+
+      (from_x, from_y, distance, difference) = (to_x, to_y, to_distance, differences[index])
     }
 
-    (from_x, from_y, distance) = (to_x, to_y, to_distance)
-    from_difference = [F64(red), F64(green), F64(blue)]
+    add_precisely(edit sums, earlier, difference)
   }
 
   sums

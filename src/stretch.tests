@@ -1,3 +1,4 @@
+import arrays
 import random
 import ./geometry { Position }
 import ./outline
@@ -35,14 +36,19 @@ test "each way of weighing matches the plain formula" {
     (across[k % tile_size], down[k]) = (F32(k % tile_size), F32(k / tile_size))
   }
 
+  columns = arrays.map(across, x => F64(x))
   far = parts.map(part => weigh_far(stretches, part, corner, across, down))
   near = parts.map(part => weigh_near(stretches, part, corner).0)
   for k in 0..lane_count {
     y = corner.y + k / tile_size
-    precise = weigh_precisely(border, differences, Point { ..corner, y })
+    precise = parts.map(part => {
+      weigh_precisely(border, differences, part, Point { ..corner, y }, columns, [0.0; tile_size])
+    })
+
     expected = plain.correction_at(plain_border, F64(corner.x + k % tile_size), F64(y))
     for c in 0..3 {
-      expect (precise[c][k % tile_size] / precise[3][k % tile_size] / 255.0).is_near(
+      total = precise.sum(part => part[3][k % tile_size])
+      expect (precise.sum(part => part[c][k % tile_size]) / total / 255.0).is_near(
         expected[c],
         1.0e-10,
       )
@@ -66,6 +72,13 @@ test "in double precision, a pixel that's a hair from the middle of a segment ta
   )
 
   differences: List<Difference> = [[100.0; 3], [20.0; 3], [-200.0; 3]]
-  sums = weigh_precisely(border, differences, Point { x: 0, y: 0 })
+  sums = weigh_precisely(
+    border,
+    differences,
+    [0],
+    Point { x: 0, y: 0 },
+    [0.0; tile_size],
+    [0.0; tile_size],
+  )
   expect (sums[0][0] / sums[3][0]).is_near(80.0, 1000.0 * hair)
 }

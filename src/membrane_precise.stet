@@ -1,0 +1,162 @@
+// Does the doubtful tiles again, in double precision.
+//
+// It goes the same way as the first try, but starts from the box around just those tiles, and
+// halves that again and again. So neighbors share the work for what's far from them all, and a lone
+// tile goes round the border only once.
+part of membrane
+
+// The sums for red, green, blue and the weights, at n by n positions, row by row.
+type PreciseSums<n> = [[[F64; n]; n]; 4]
+
+// An area, with the sums at its samples over all the stretches but the `near` ones.
+type Region {
+  area: Area,
+  sums: PreciseSums<samples_across> = [[[0.0; samples_across]; samples_across]; 4],
+  error: F64 = 0.0,
+  near: List<Size>,
+}
+
+// Returns a limit on the error in the weights of a stretch that's far from an area.
+//
+// For each pixel of the stretch's length, their eighth derivative is at most 9! / distance^10. So
+// along a side, Chebyshev's formula gives 18 (side / 4)^8 / distance^10. The second direction's
+// error can be made 2.3 times larger by the first's interpolation. Rounding is too small to count.
+inline fn precise_error(length: F32, squared_distance: F32, area: Area) -> F64 {
+  (long, short) = (F64(max(area.width, area.height)), F64(min(area.width, area.height)))
+  sides = (long / 4.0).powi(8) + 2.3 * (short / 4.0).powi(8)
+  18.0 * F64(length) * sides / F64(squared_distance).powi(5)
+}
+
+fn Area.around(patches: [Patch]) -> Area {
+  Rect { left, top, right, bottom } = Rect.around(patches.map(patch => patch.corner))
+  Area { left, top, width: right - left + tile_size, height: bottom - top + tile_size }
+}
+
+// Rows and columns of positions, which are measured from `corner`.
+data Positions<n> { corner: Point, across: [F64; n], down: [F64; n] }
+
+fn Area.samples(self) -> Positions<samples_across> {
+  var across = [0.0; samples_across], down = [0.0; samples_across]
+  for i, position in grid.positions {
+    (across[i], down[i]) = (grid.offset(position, @width), grid.offset(position, @height))
+  }
+
+  Positions { corner: Point { x: @left, y: @top }, across, down }
+}
+
+fn Patch.pixels(self) -> Positions<tile_size> {
+  var steps = [0.0; tile_size]
+  for k in 0..tile_size { steps[k] = F64(k) }
+  Positions { corner: @corner, across: steps, down: steps }
+}
+
+// Returns the region's sums at other positions within it.
+simd fn Region.sums_at<n>(self, wanted: Positions<n>) -> PreciseSums<n> {
+  (left, top) = (F64(wanted.corner.x - @area.left), F64(wanted.corner.y - @area.top))
+  across = grid.shares(arrays.map(wanted.across, x => grid.position(left + x, @area.width)))
+  down = grid.shares(arrays.map(wanted.down, y => grid.position(top + y, @area.height)))
+  var sums = [[[0.0; n]; n]; 4]
+  for c, samples in @sums {
+    for j, row in samples {
+      var widened = [0.0; n]
+      for i, sample in row {
+        for x in 0..n { widened[x] = sample.mul_add(across[i][x], widened[x]) }
+      }
+
+      for y in 0..n {
+        for x in 0..n {
+          sums[c][y][x] = down[j][y].mul_add(widened[x], sums[c][y][x])
+        }
+      }
+    }
+  }
+
+  sums
+}
+
+fn Membrane.add_precisely<n>(
+  self,
+  chosen: [Size],
+  wanted: Positions<n>,
+  edit sums: PreciseSums<n>,
+) {
+  if chosen.is_empty() { return }
+
+  for y in 0..n by tile_size / n {
+    var across = [0.0; tile_size], down = [0.0; tile_size]
+    for k in 0..tile_size {
+      (across[k], down[k]) = (wanted.across[k % n], wanted.down[y + k / n])
+    }
+
+    found =
+      stretch.weigh_precisely(@cutout.border, @differences, chosen, wanted.corner, across, down)
+    for c, lanes in found {
+      for k, sum in lanes { sums[c][y + k / n][k % n] += sum }
+    }
+  }
+}
+
+// Returns the region for a part of `outer`, to which the stretches that are far from it are added.
+fn Membrane.narrow(self, outer: Region, area: Area, gap: F32) -> Region {
+  least = (gap * F32(max(area.width, area.height))).powi(2)
+  var region = Region { area, sums: outer.sums_at(area.samples()), error: outer.error, near: [] }
+  var far = List<Size>()
+  for index in outer.near {
+    distance = squared_gap(@stretches[index], area)
+    if distance >= least {
+      far.push(index)
+      region.error += precise_error(@stretches[index].length, distance, area)
+    } else {
+      region.near.push(index)
+    }
+  }
+
+  @add_precisely(far, area.samples(), edit region.sums)
+  region
+}
+
+// Fills in the corrections of some patches that are within `outer`. It changes their order.
+fn Membrane.redo(self, outer: Region, gap: F32, edit patches: [Patch]) {
+  area = Area.around(patches)
+  region = @narrow(outer, area, gap)
+  if patches.size == 1 {
+    var sums = region.sums_at(patches[0].pixels())
+    @add_precisely(region.near, patches[0].pixels(), edit sums)
+    rounded = arrays.map(sums, tile => arrays.map(tile, row => arrays.map(row, sum => F32(sum))))
+    @divide(rounded, [[F32(region.error); tile_size]; tile_size], edit patches[0])
+    return
+  }
+
+  patches.sort_by_int(patch => area.half_with(patch.corner))
+  middle = patches.count(patch => area.half_with(patch.corner) == 0)
+  parallel.parts(edit patches, [0, middle, patches.size], (_, edit half) => {
+    @redo(region, gap, edit half)
+  })
+}
+
+// The area's longer side is the one that's halved.
+fn Area.half_with(self, pixel: Point) -> Half {
+  if @width > @height {
+    Int(2 * (pixel.x - @left) >= @width)
+  } else {
+    Int(2 * (pixel.y - @top) >= @height)
+  }
+}
+
+// Does the doubtful patches again until none is left. They all come row by row, and are left so.
+// The gap doubles each time, so at worst nothing is far, and then it's just the plain formula.
+fn Membrane.settle(self, edit patches: [Patch]) {
+  var gap = 1.25 * @gap  // This seldom needs a second round.
+  loop {
+    count = patches.count(patch => patch.is_doubtful)
+    if count == 0 { return }
+
+    patches.sort_by_int(patch => Int(not patch.is_doubtful))
+    near: List<Size> = List.filled_by(@stretches.size, i => i)
+    @redo(Region { area: Area.around(patches[..count]), near }, gap, edit patches[..count])
+    patches.sort_by(patch => (patch.corner.y, patch.corner.x))
+    was_nothing_far = gap * F32(tile_size) > F32(@cutout.width + @cutout.height())
+    if was_nothing_far { return }
+    gap *= 2.0
+  }
+}
