@@ -57,6 +57,22 @@ test "the fractions of a level that translucent pixels leave aren't lost" {
   expect blend(flat(3, 3, 128), cutout, origin).color(1, 1) == gray(0)
 }
 
+test "a pixel that's less opaque than the border gets only that fraction of its correction" {
+  for (opacity, level, alpha, expected) in [
+    (255, 0, 0, 200),
+    (255, 100, 51, 188),
+    (102, 130, 51, 194),
+    (102, 100, 255, 116),
+  ] {
+    (square, middle) =
+      (Color { ..gray(160), alpha: u8(opacity) }, Color { ..gray(u8(level)), alpha: u8(alpha) })
+    source = Picture.filled_by(9, 9, (x, y) => if (x, y) == (4, 4) { middle } else { square })
+    cutout = samples.cut(source, outline.parse("0 0\n8 0\n8 8\n0 8"))
+    expect blend(flat(9, 9, 200), cutout, origin)
+      == Picture.filled_by(9, 9, (x, y) => gray(if (x, y) == (4, 4) { u8(expected) } else { 200 }))
+  }
+}
+
 test "a color that's corrected beyond white stays white" {
   source = Picture.filled_by(3, 3, (x, y) => gray(if (x, y) == (1, 1) { 250 } else { 0 }))
   cutout = samples.cut(source, outline.parse("0 0\n2 0\n2 2\n0 2"))
