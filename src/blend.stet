@@ -205,6 +205,16 @@ pub fn Blend.rows(self, band: Band) -> List<Row> {
     }
   }
 
+  // Where the mirrored and resized source is wholly clear, the background is as it was.
+  claim every y in band.top..band.end {
+    every x in 0..@background.width {
+      if @cutout.covers(@placement.at, x, y)
+          and @cutout.view.color(x - @placement.at.x, y - @placement.at.y) returns color {
+        color.alpha > 0 or result[y - band.top].color(x) == @background.color(x, y)
+      }
+    }
+  }
+
   // Whatever the search chose, each protected pixel is as it was.
   claim every title in @titles {
     every y in max(title.top, band.top)..min(title.bottom + 1, band.end) {

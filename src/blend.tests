@@ -162,6 +162,23 @@ test "matches the plain version however it's mirrored, resized and hanging off" 
   paste.expect_layer(blended.picture(), blended.layer())
 }
 
+test "matches the plain version where the source has clear, faint and opaque parts" (seed: u32) {
+  var rng = random.new(seed)
+  transform = if rng.chance(0.3) { Transform {} } else { samples.random_transform(edit rng) }
+  size = (12_000 / transform.scale.parts).clamp(5, 70)
+  alphas = List.filled_by(16, _ => [u8(0), 0, 1, 2, u8(rng.below(256)), 255, 255][rng.below(7)])
+  source = Picture.filled_by(size, size, (x, y) => {
+    Color { ..Color.at(rng.bytes(3), 0), alpha: alphas[4 * (4 * y / size) + 4 * x / size] }
+  })
+
+  (background, shape) =
+    (samples.noise(edit rng, 14, 11), samples.random_outline(edit rng, size, size))
+  cutout = samples.cut(source, shape, transform)
+  paste = plain.Paste { background, source, corners: shape.corners, at: origin }
+  blended = Blend.at(background, cutout, [], Placement { at: origin, cost: 0 })
+  paste.transformed(transform).expect_result(blended.picture())
+}
+
 fn layer_of(background: Picture, source: Picture, corners: Str) -> Picture {
   cutout = samples.cut(source, outline.parse(corners))
   Blend.new(background, cutout, Search { wanted: origin, radius: 0 }).layer()

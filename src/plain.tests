@@ -69,7 +69,7 @@ pub data Paste {
 
 // A border point, from the top left of the box, with the background's color less the cutout's.
 // That's in 255ths of a level, so it's exact at any opacity.
-pub data Sample { x: F64, y: F64, difference: List<Int> }
+pub data Sample { x: F64, y: F64, difference: List<Int>, opacity: Int }
 
 fn channels(color: Color) -> List<Int> { [Int(color.red), Int(color.green), Int(color.blue)] }
 
@@ -103,19 +103,23 @@ pub fn Paste.place_of(self, x: Int, y: Int) -> Place {
   place_of(@resized_corners(), 1000 * (x - @at.x), 1000 * (y - @at.y))
 }
 
+// The resized source's color at the box's pixel x, y.
+fn Paste.source_color(self, x: Int, y: Int) -> Color {
+  (first_x, first_y) = @top_left()
+  if @scale == 1000 {
+    @source.color(first_x + x, first_y + y)
+  } else {
+    resized_color(@source, first_x, first_y, @scale, x, y)
+  }
+}
+
 // The color under the box's pixel x, y, and the color of that pixel pasted over it, as the PNG
 // standard has it. Both are in 255ths of a level. Beyond the frame, the nearest pixel is under it.
 fn Paste.colors(self, x: Int, y: Int) -> (List<Int>, List<Int>) {
   (last_x, last_y) = (@background.width - 1, @background.height() - 1)
   under =
     channels(@background.color(min(max(x + @at.x, 0), last_x), min(max(y + @at.y, 0), last_y)))
-  (first_x, first_y) = @top_left()
-  top = if @scale == 1000 {
-    @source.color(first_x + x, first_y + y)
-  } else {
-    resized_color(@source, first_x, first_y, @scale, x, y)
-  }
-
+  top = @source_color(x, y)
   pasted = List.filled_by(3, c => top.alpha * channels(top)[c] + (255 - top.alpha) * under[c])
   (under.map(level => 255 * level), pasted)
 }
@@ -131,13 +135,15 @@ pub fn Paste.border(self) -> List<Sample> {
     for step in 0..steps {
       x = from.x * (steps - step) + to.x * step
       y = from.y * (steps - step) + to.y * step
-      (under, pasted) = @colors(rounded(x, 1000 * steps), rounded(y, 1000 * steps))
+      (column, row) = (rounded(x, 1000 * steps), rounded(y, 1000 * steps))
+      (under, pasted) = @colors(column, row)
       is_crisp = corner.is_crisp or (step == 0 and before.is_crisp)
       difference = List.filled_by(3, c => if is_crisp { 0 } else { under[c] - pasted[c] })
       samples.push(Sample {
         x: F64(x) / F64(1000 * steps),
         y: F64(y) / F64(1000 * steps),
         difference,
+        opacity: @source_color(column, row).alpha,
       })
     }
   }
@@ -150,40 +156,49 @@ fn angle_between(a: Sample, b: Sample, x: F64, y: F64) -> F64 {
   (ax * by - ay * bx).atan2(ax * bx + ay * by)
 }
 
-// The textbook formula for mean value coordinates. It returns levels.
+fn Sample.levels(self) -> List<F64> {
+  @difference.map(amount => F64(amount) / 255.0) + [F64(@opacity)]
+}
+
+// The textbook formula for mean value coordinates. It returns the levels to add to red, green and
+// blue, and then the border's opacity.
 pub fn correction_at(border: [Sample], x: F64, y: F64) -> List<F64> {
-  var sums = [0.0; 3], total = 0.0
+  var sums = [0.0; 4], total = 0.0
   for i, sample in border {
     distance = (sample.x - x).hypot(sample.y - y)
-    if distance == 0.0 { return sample.difference.map(amount => F64(amount) / 255.0) }
+    if distance == 0.0 { return sample.levels() }
     before = angle_between(border[(i + border.size - 1) % border.size], sample, x, y)
     after = angle_between(sample, border[(i + 1) % border.size], x, y)
     weight = ((before / 2.0).tan() + (after / 2.0).tan()) / distance
     for c in 0..3 { sums[c] += weight * F64(sample.difference[c]) }
+    sums[3] += weight * 255.0 * F64(sample.opacity)
     total += weight
   }
 
   sums.map(sum => sum / total / 255.0)
 }
 
-// Expects that `blended` is the background outside the outline, and within one level of the plain
-// blend elsewhere.
+// Expects that `blended` is the background outside the outline and where the source is clear, and
+// within one level of the plain blend elsewhere.
 pub fn Paste.expect_result(self, blended: Picture) {
   expect (blended.width, blended.height()) == (@background.width, @background.height())
   border = @border()
   for y, row in blended.rows {
     for x in 0..blended.width {
       color = row.color(x)
-      if @place_of(x, y) is :outside {
+      if @place_of(x, y) is :outside or @source_color(x - @at.x, y - @at.y).alpha == 0 {
         expect (x, y, color) == (x, y, @background.color(x, y))
         continue
       }
 
       (_, pasted) = @colors(x - @at.x, y - @at.y)
       correction = correction_at(border, F64(x - @at.x), F64(y - @at.y))
+      opacity = F64(@source_color(x - @at.x, y - @at.y).alpha)
+      fraction = if opacity < correction[3] { opacity / correction[3] } else { 1.0 }
       expect color.alpha == @background.color(x, y).alpha
       for c, level in channels(color) {
-        expected = (F64(pasted[c]) / 255.0 + correction[c]).round().to_int_clamped(0, 255)
+        expected =
+          (F64(pasted[c]) / 255.0 + fraction * correction[c]).round().to_int_clamped(0, 255)
         expect correction[c].is_finite() and (level - expected).abs() <= 1
       }
     }
