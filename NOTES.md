@@ -8,7 +8,7 @@ These hold however the cutout is resized, mirrored or hanging off the frame.
 
 1. Every pixel outside my placed outline is exactly what it was in the background.
 2. Every pixel is within one color level of what the plain mean value formula gives for the whole
-   resized outline, including what's beyond the frame.
+   resized outline, including what's beyond the frame, however spiky it is.
 3. The cutout never covers a pixel of a title area that I protected.
 4. An outline that crosses itself is refused, and one that doesn't is never refused for that. This
    never depends on its size or mirroring, however close its corners come.
@@ -18,6 +18,7 @@ These hold however the cutout is resized, mirrored or hanging off the frame.
 7. The layer shows just the placed cutout, so laying it over an opaque background gives exactly the
    result.
 8. When a run with `--layer` succeeds, its result and printed line are the same as without it.
+9. Where the resized source is wholly clear, the result is exactly the background.
 
 ## Other rules
 The outline:
@@ -66,6 +67,12 @@ Colors and files:
   interpolated, within rule 2.
 - The source's transparent pixels let the background show through, and the two are corrected
   together, with no rounding in between. The search goes by those unrounded differences too.
+- The plain formula spreads the border points' opacities inward just as it does their corrections,
+  and crisp points count too. A source pixel that's less opaque than that value gets only a fraction
+  of its correction: its opacity divided by the value. Opacities are those after resizing. This has
+  no part in the placement, the printed line or which pixels the layer has.
+- In a concave outline, the spread opacity can be above 255, and then even an opaque pixel gets a
+  fraction. It can also be 0 or less, and then any pixel that isn't wholly clear gets all of it.
 - The background's own opacity never changes, and the colors that are hidden in its clear parts
   count at the border.
 - Colors are blended as they're stored, with no conversion between color spaces, and are clamped to

@@ -39,6 +39,7 @@ simd fn paste(top: Row, left: Size, corrections: [i16], edit levels: [u8]) {
   }
 
   for x, alpha in top.alphas[left..][..levels.size / 3] {
+    if alpha == 0 { continue }
     under = Color.at(levels, x)
     [red, green, blue] = Color { ..Color.at(colors, x), alpha }.difference_from(under)
     levels[3 * x] = corrected_over(under.red, red, corrections[3 * x])
@@ -61,24 +62,28 @@ fn paste_span(span: Span, top: Piece, corrections: [i16], edit levels: [u8]) {
   }
 }
 
-// Pastes row `y` of the cutout into a row of the background, from its column `left` on. What's
-// beyond either end is dropped.
-fn paste_row(cutout: Cutout, y: Size, corrections: [i16], left: Int, edit row: Row) {
+// Returns the part of the cutout's row `y` that lands on a background this wide, from column
+// `left`.
+fn visible_piece(cutout: Cutout, y: Size, left: Int, width: Size) -> Piece {
+  spans = cutout.spans[y]
+  empty = Piece { left: 0, pixels: Row { levels: [] } }
+  if spans.is_empty() { return empty }
+  (start, end) = (max(spans[0].left, -left), min(spans[spans.size - 1].right + 1, width - left))
+  if start >= end { return empty }
+  Piece { left: start, pixels: cutout.view.row(y, start, end) }
+}
+
+// Pastes the spans' pixels into a row of the background, from its column `left` on. What's beyond
+// either end of `top` is dropped.
+fn paste_row(spans: [Span], top: Piece, corrections: [i16], left: Int, edit row: Row) {
   claim row.levels.size == old row.levels.size and row.alphas == old row.alphas
   claim every i in 0..row.levels.size {
     row.levels[i] == (old row.levels)[i]
-      or any span in cutout.spans[y] { 3 * (left + span.left) <= i < 3 * (left + span.right + 1) }
+      or any span in spans { 3 * (left + span.left) <= i < 3 * (left + span.right + 1) }
   }
 
-  spans = cutout.spans[y]
-  if spans.is_empty() { return }
-  start = max(spans[0].left, -left)
-  end = min(spans[spans.size - 1].right + 1, row.levels.size / 3 - left)
-  if start >= end { return }
-
-  top = Piece { left: start, pixels: cutout.view.row(y, start, end) }
   for span in spans {
-    (first, last) = (max(span.left, start), min(span.right, end - 1))
+    (first, last) = (max(span.left, top.left), min(span.right, top.end() - 1))
     if first > last { continue }
     edit levels = row.levels[3 * (left + first)..3 * (left + last + 1)]
     paste_span(Span { ..span, left: first, right: last }, top, corrections, edit levels)
@@ -229,10 +234,18 @@ pub fn Blend.rows(self, band: Band) -> List<Row> {
   (first, end) = (max(band.top - at.y, 0), min(band.end - at.y, @cutout.spans.size))
   if first >= end { return rows }
 
-  var corrections = @membrane.reader()
+  pieces =
+    List.filled_by(end - first, i => visible_piece(@cutout, first + i, at.x, @background.width))
+  var corrections = @membrane.reader(first, pieces)
   for y in first..end {
     corrections.go_to(y)
-    paste_row(@cutout, y, corrections.row(y), at.x, edit rows[at.y + y - band.top])
+    paste_row(
+      @cutout.spans[y],
+      pieces[y - first],
+      corrections.row(y),
+      at.x,
+      edit rows[at.y + y - band.top],
+    )
   }
 
   rows

@@ -4,6 +4,9 @@
 // point is skipped or merged with another. But a far point's weight changes smoothly from pixel to
 // pixel, so it's only computed at the samples of a square, and interpolated from those.
 //
+// The border's opacities are spread in the same way. A pixel that's less opaque than the value
+// that reaches it gets only that fraction of its correction.
+//
 // The cutout starts as one square, which is quartered again and again down to tiles. Each square
 // inherits its parent's sums, and adds the stretches that are far for a square of its size. Those
 // that are still near a tile are weighed against each of its pixels.
@@ -15,8 +18,11 @@ import parallel
 import ./cutout { BorderPoint, Cutout }
 import ./geometry { Point, Rect }
 import ./grid { Half, Lanes, Samples, Tile, samples_across, tile_size }
-import ./picture { parts_per_level }
-import ./stretch { Difference, Stretch, Sums, Wide, lane_count, segments_per_stretch }
+import ./picture { Piece, parts_per_level }
+import ./stretch {
+  Difference, Stretch, Sums, Wide, channel_count, lane_count, opacity_index, segments_per_stretch,
+  sum_count, weight_index,
+}
 
 // Differences are whole parts of a level, so single precision holds them exactly.
 const one_level = F32(parts_per_level)
@@ -33,6 +39,9 @@ pub const steps_per_level = 64
 // E * (the largest difference + |c| + one level) / (the sum of the weights). In a concave outline,
 // some weights are negative, so that sum can be small. So it's checked at every pixel. A tile that
 // could be off by more than `max_error` levels is doubtful, and is done again in double precision.
+//
+// The spread opacity a has such an error too. A pixel's own opacity is 0 or at least 1, so each
+// unit of that error moves its fraction of the correction by at most 1 / max(|a|, 1).
 const max_error: F32 = 0.9
 const near_error: F32 = 3.0e-5
 
@@ -88,8 +97,10 @@ inline fn squared_gap(piece: Stretch, area: Area) -> F32 {
 // Bands of this many rows can be worked out apart from each other, with little repeated work.
 pub const band_height = 2 * tile_size
 
-// `sums` are for red, green, blue and the weights, over all the stretches but the `near` ones.
-type Square { left: Size, sums: [Samples; 4], error: F32, near: List<Size> }
+// `sums` are for each channel and the weights, over all the stretches but the `near` ones.
+type Square { left: Size, sums: [Samples; sum_count], error: F32, near: List<Size> }
+
+const no_sums = [[F32(0); samples_across * samples_across]; sum_count]
 
 // The squares of one size, side by side, that have any visible interior pixels.
 type Strip { top: Size, size: Size, squares: List<Square> }
@@ -99,7 +110,8 @@ pub type Membrane {
   visible: Rect,  // the only pixels whose corrections are wanted, though the whole border counts
   middle: Difference,
   differences: List<Difference>,  // from `middle`
-  largest_difference: F32,
+  largest_difference: F32,        // of red, green or blue
+  opacity_reach: F32,             // the same for opacity
   is_crowded: Bool,
   gap: F32,
   stretches: List<Stretch>,
@@ -107,8 +119,8 @@ pub type Membrane {
   patches: List<Patch> = [],  // all of them, row by row, if it's crowded
 }
 
-// The levels to add to red, green and blue in a tile. `interior` has a bit for each pixel that's
-// strictly inside the outline, and the other pixels' corrections may be anything.
+// The levels to add to red, green and blue in a tile, and then the spread opacity. `interior` has a
+// bit for each pixel that's strictly inside the outline, and the other pixels may have anything.
 data Patch {
   corner: Point,
   interior: [u16; tile_size],
@@ -166,19 +178,19 @@ simd fn Membrane.add_far(self, edit square: Square, top: Size, size: Size) {
 
   corner = Point { x: square.left, y: top }
   for half in 0..2 {
-    var down = [F32(0); lane_count], totals = [[0.0; lane_count]; 4]
+    var down = [F32(0); lane_count], totals = [[0.0; lane_count]; sum_count]
     for k in 0..lane_count {
       down[k] = offsets[half * samples_across / 2 + k / samples_across]
     }
 
     for batch in far.chunks(stretches_per_batch) {
       sums = weigh_for_size(size, @stretches, batch, corner, across, down)
-      for c in 0..4 {
+      for c in 0..sum_count {
         for k in 0..lane_count { totals[c][k] += F64(sums[c][k]) }
       }
     }
 
-    for c in 0..4 {
+    for c in 0..sum_count {
       for k in 0..lane_count { square.sums[c][half * lane_count + k] += F32(totals[c][k]) }
     }
   }
@@ -207,9 +219,9 @@ fn Membrane.half_of(self, strip: Strip, half: Half) -> Strip {
   occupied = @occupied(top, size)
   var squares = List<Square>()
   squares.reserve_exact(occupied.count(is_occupied => is_occupied))
+  var left = no_sums, right = no_sums
   for parent in strip.squares {
-    var left = parent.sums, right = parent.sums
-    for c in 0..4 {
+    for c in 0..sum_count {
       grid.split(parent.sums[c], half, edit left[c], edit right[c])
     }
 
@@ -230,37 +242,41 @@ fn Membrane.undivided(
   visible: Rect,
   difference_at: fn(BorderPoint) -> [i32; 3],
 ) -> Membrane {
-  var differences = List<Difference>(), low = [i32.max_value(); 3], high = [i32.min_value(); 3]
+  var differences = List<Difference>()
+  var low = [i32.max_value(); channel_count]
+  var high = [i32.min_value(); channel_count]
   differences.reserve_exact(cutout.border.size)
   for point in cutout.border {
-    found = difference_at(point)
-    differences.push([F32(found[0]), F32(found[1]), F32(found[2])])
-    for c in 0..3 {
+    [red, green, blue] = difference_at(point)
+    found = [red, green, blue, i32(point.color.alpha)]
+    differences.push(arrays.map(found, amount => F32(amount)))
+    for c in 0..channel_count {
       (low[c], high[c]) = (min(low[c], found[c]), max(high[c], found[c]))
     }
   }
 
-  var middle = [F32(0); 3], largest_difference: F32 = 0.0
-  for c in 0..3 {
+  var middle = [F32(0); channel_count], reach = [F32(0); channel_count]
+  for c in 0..channel_count {
     middle[c] = F32(low[c] + high[c]) / 2.0
-    largest_difference = max(largest_difference, F32(high[c]) - middle[c])
+    reach[c] = F32(high[c]) - middle[c]
   }
 
   for edit difference in differences {
-    for c in 0..3 { difference[c] -= middle[c] }
+    for c in 0..channel_count { difference[c] -= middle[c] }
   }
 
   stretches = parallel.filled_by(cutout.border.size.ceil_div(segments_per_stretch), i => {
     Stretch.new(cutout.border, differences, i * segments_per_stretch)
   })
 
-  crowding = crowding_of(cutout)
+  (crowding, largest_difference) = (crowding_of(cutout), max(reach[0], max(reach[1], reach[2])))
   var membrane = Membrane {
     cutout,
     visible,
     middle,
     differences,
     largest_difference,
+    opacity_reach: reach[opacity_index],
     is_crowded: crowding > max_ordinary_crowding,
     gap: usual_gap(crowding, largest_difference),
     stretches,
@@ -268,9 +284,10 @@ fn Membrane.undivided(
 
   var size = 2 * band_height
   while size < max(cutout.width, cutout.height()) { size *= 2 }
-  sums = [[F32(0); samples_across * samples_across]; 4]
   near: List<Size> = List.filled_by(membrane.stretches.size, i => i)
-  membrane.strips = [Strip { top: 0, size, squares: [Square { left: 0, sums, error: 0.0, near }] }]
+  membrane.strips = [
+    Strip { top: 0, size, squares: [Square { left: 0, sums: no_sums, error: 0.0, near }] },
+  ]
   membrane
 }
 
@@ -286,31 +303,23 @@ pub fn Membrane.new(
       parallel.filled_by(count, i => membrane.half_of(membrane.strips[i / 2], i % 2))
   }
 
-  if membrane.is_crowded {
-    var patches = List<Patch>()
-    for found in take parallel.map(membrane.strips, strip => membrane.patches_in(strip)) {
-      patches.append(found)
-    }
-
-    membrane.strips.clear()
-    membrane.settle(edit patches)
-    membrane.patches = patches
-  }
+  if membrane.is_crowded { membrane.patches = membrane.settled_patches() }
 
   membrane
 }
 
 // Fills in the patch's corrections from its tile's square.
 simd fn Membrane.correct(self, square: Square, edit patch: Patch) {
-  var sums = [[[F32(0); tile_size]; tile_size]; 4], errors = [[square.error; tile_size]; tile_size]
-  for c in 0..4 { grid.fill_tile(square.sums[c], edit sums[c]) }
+  var sums = [[[F32(0); tile_size]; tile_size]; sum_count]
+  var errors = [[square.error; tile_size]; tile_size]
+  for c in 0..sum_count { grid.fill_tile(square.sums[c], edit sums[c]) }
   for y in 0..tile_size by 2 {
     if patch.interior[y] | patch.interior[y + 1] == 0 { continue }
     for batch in square.near.chunks(stretches_per_batch) {
       (near, limit) =
         stretch.weigh_near(@stretches, batch, Point { ..patch.corner, y: patch.corner.y + y })
       for row in 0..2 {
-        for c in 0..4 {
+        for c in 0..sum_count {
           for k in 0..tile_size { sums[c][y + row][k] += near[c][row * tile_size + k] }
         }
 
@@ -324,30 +333,41 @@ simd fn Membrane.correct(self, square: Square, edit patch: Patch) {
   @divide(sums, errors, edit patch)
 }
 
+inline fn at_least(least: F32, value: F32) -> F32 {
+  if least > value { least } else { value }
+}
+
 // Fills in the patch's corrections from the sums over the whole border, and checks their errors.
-simd fn Membrane.divide(self, sums: [Tile; 4], errors: Tile, edit patch: Patch) {
-  var corrections = List.filled(3, [[F32(0); tile_size]; tile_size]), doubtful: u16 = 0
+simd fn Membrane.divide(self, sums: [Tile; sum_count], errors: Tile, edit patch: Patch) {
+  var corrections = [[[F32(0); tile_size]; tile_size]; channel_count], doubtful: u16 = 0
   for y in 0..tile_size {
-    var scale = [F32(0); tile_size], reach = [@largest_difference + one_level; tile_size]
-    var largest = [F32(0); tile_size]
-    for k in 0..tile_size { scale[k] = 1.0 / sums[3][y][k] }
+    var scale = [F32(0); tile_size], reach = [F32(0); tile_size]
+    var largest_average = [F32(0); tile_size], largest_correction = [F32(0); tile_size]
+    for k in 0..tile_size { scale[k] = 1.0 / sums[weight_index][y][k] }
     for c in 0..3 {
       for k in 0..tile_size {
-        correction = sums[c][y][k] * scale[k]
-        corrections[c][y][k] = (@middle[c] + correction) * (1.0 / one_level)
-        largest[k] = if correction.abs() <= largest[k] { largest[k] } else { correction.abs() }
+        average = sums[c][y][k] * scale[k]
+        corrections[c][y][k] = (@middle[c] + average) * (1.0 / one_level)
+        largest_average[k] = at_least(largest_average[k], average.abs())
+        largest_correction[k] = at_least(largest_correction[k], (@middle[c] + average).abs())
       }
     }
 
     for k in 0..tile_size {
-      reach[k] = errors[y][k] * (reach[k] + largest[k]) * scale[k].abs()
+      average = sums[opacity_index][y][k] * scale[k]
+      opacity = @middle[opacity_index] + average
+      corrections[opacity_index][y][k] = opacity
+      by_color = @largest_difference + largest_average[k] + one_level
+      by_opacity =
+        largest_correction[k] * (@opacity_reach + average.abs()) / at_least(1.0, opacity.abs())
+      reach[k] = errors[y][k] * (by_color + by_opacity) * scale[k].abs()
     }
 
     sure = masks.bitmask_x16(k => reach[k] <= max_error * one_level)
     doubtful |= patch.interior[y] & ~sure
   }
 
-  (patch.corrections, patch.is_doubtful) = (corrections, doubtful != 0)
+  (patch.corrections, patch.is_doubtful) = (copy corrections[..], doubtful != 0)
 }
 
 // Returns the bits for the interior pixels of each tile in a strip.
@@ -367,34 +387,57 @@ fn Membrane.interiors(self, top: Size) -> List<[u16; tile_size]> {
   tiles
 }
 
-// Returns a strip's patches, row by row. Some may be doubtful.
-fn Membrane.patches_in(self, strip: Strip) -> List<Patch> {
+// Passes on each of a strip's patches, row by row. Some may be doubtful.
+fn Membrane.each_patch(self, strip: Strip, handle: fn(take Patch)) {
   if strip.size > tile_size {
-    return @patches_in(@half_of(strip, 0)) + @patches_in(@half_of(strip, 1))
+    for half in 0..2 { @each_patch(@half_of(strip, half), handle) }
+    return
   }
 
   interiors = @interiors(strip.top)
-  parallel.map(strip.squares, square => {
+  for square in strip.squares {
     corner = Point { x: square.left, y: strip.top }
     var patch = Patch { corner, interior: interiors[square.left / tile_size] }
     @correct(square, edit patch)
-    patch
+    handle(patch)
+  }
+}
+
+// Returns all of the patches, row by row.
+fn Membrane.settled_patches(self) -> List<Patch> {
+  by_strip = parallel.map(@strips, strip => {
+    var found = List<Patch>()
+    @each_patch(strip, (take patch) => found.push(patch))
+    found
   })
+
+  var patches = List<Patch>()
+  for found in take by_strip { patches.append(found) }
+  @settle(edit patches)
+  patches
 }
 
 // Hands out the corrections row by row, in whole steps. It works them out for a strip of
 // tiles at a time, so it's quickest to go down through whole bands.
 pub type Reader {
   membrane: read Membrane,
+  first: Size,
+  pieces: [Piece],      // the pixels to correct, in each row from `first` on
   band: Strip? = none,  // the last one that was used
   top: Size? = none,    // the first row in `corrections`
   stride: Size,
   corrections: List<i16>,
 }
 
-pub fn Membrane.reader(self) -> Reader {
+pub fn Membrane.reader(self, first: Size, pieces: [Piece]) -> Reader {
   stride = 3 * @cutout.width.round_up(tile_size)
-  Reader { membrane: self, stride, corrections: List.filled(tile_size * stride, 0) }
+  Reader { membrane: self, first, pieces, stride, corrections: List.filled(tile_size * stride, 0) }
+}
+
+// Returns how much of its correction a pixel gets, where the border's opacity has spread to
+// `spread`.
+inline fn fraction(alpha: u8, spread: F32) -> F32 {
+  if F32(alpha) < spread { F32(alpha) / spread } else { 1.0 }
 }
 
 // A correction of more than 255 levels has the same effect as one of 255. It's rounded down,
@@ -404,50 +447,78 @@ inline fn whole_steps(correction: F32) -> i16 {
   i16((correction * F32(steps_per_level) + F32(limit)).to_int_clamped(0, 2 * limit) - limit)
 }
 
+// Returns the opacities of a tile's row, from column `left`. Beyond the piece, they don't matter.
+inline fn alphas_at(piece: Piece, left: Size) -> [u8; tile_size] {
+  var found = [u8(255); tile_size]
+  (alphas, first) = (piece.pixels.alphas[..], left - piece.left)
+  if alphas.is_empty() { return found }
+  if 0 <= first <= alphas.size - tile_size {
+    found.copy_from(alphas[first..first + tile_size])
+  } else {
+    for k in max(-first, 0)..min(alphas.size - first, tile_size) { found[k] = alphas[first + k] }
+  }
+
+  found
+}
+
 simd fn Reader.store(edit self, patch: Patch) {
+  found = patch.corrections[..channel_count]
   for y in 0..tile_size {
+    if patch.interior[y] == 0 { continue }
+    piece = @pieces.get(patch.corner.y + y - @first) else continue
+    alphas = alphas_at(piece, patch.corner.x)
     edit row = @corrections[y * @stride + 3 * patch.corner.x..][..3 * tile_size]
     for k in 0..tile_size {
-      row[3 * k] = whole_steps(patch.corrections[0][y][k])
-      row[3 * k + 1] = whole_steps(patch.corrections[1][y][k])
-      row[3 * k + 2] = whole_steps(patch.corrections[2][y][k])
+      part = fraction(alphas[k], found[opacity_index][y][k])
+      row[3 * k] = whole_steps(part * found[0][y][k])
+      row[3 * k + 1] = whole_steps(part * found[1][y][k])
+      row[3 * k + 2] = whole_steps(part * found[2][y][k])
     }
   }
 }
 
 // Returns the correction of a pixel that's on the segment after border point number `index`. There
 // the two ends have all of the weight, and the nearer one has more.
-fn Membrane.on_segment(self, index: Size, x: Size, y: Size) -> [i16; 3] {
+fn Membrane.on_segment(self, index: Size, x: Size, y: Size, alpha: u8) -> [i16; 3] {
   next = (index + 1) % @differences.size
   (gone, left) = (@cutout.border[index].distance_to(x, y), @cutout.border[next].distance_to(x, y))
   share = F32(gone / (gone + left))
-  var steps = [i16(0); 3]
-  for c in 0..3 {
+  var mixed = [F32(0); channel_count]
+  for c in 0..channel_count {
     (from, to) = (@differences[index][c], @differences[next][c])
-    steps[c] = whole_steps((@middle[c] + from + share * (to - from)) / one_level)
+    mixed[c] = @middle[c] + from + share * (to - from)
   }
 
-  steps
+  [red, green, blue, opacity] = mixed
+  arrays.map([red, green, blue], parts => whole_steps(fraction(alpha, opacity) * parts / one_level))
 }
 
 fn Reader.store_edge_pixels(edit self, y: Size) {
+  piece = @pieces.get(y - @first) else return
   edit row = @corrections.chunk(y % tile_size, @stride)
   for span in @membrane.cutout.spans[y] {
     :after_point(index) = span.zone else continue
-    for x in span.left..=span.right { row.chunk(x, 3).copy_from(@membrane.on_segment(index, x, y)) }
+    for x in span.left..=span.right {
+      row.chunk(x, 3).copy_from(@membrane.on_segment(index, x, y, alphas_at(piece, x)[0]))
+    }
   }
 }
 
-// Works out the patches whose first row is `top`.
-fn Reader.patches_at(edit self, top: Size) -> List<Patch> {
+// Works out the patches whose first row is `top`. Most are stored while they're still in the cache.
+fn Reader.store_new_patches(edit self, top: Size) {
+  membrane = @membrane
   if @band?.top != top.round_down(band_height) {
-    @band = @membrane.half_of(@membrane.strips[top / (2 * band_height)], top / band_height % 2)
+    @band = membrane.half_of(membrane.strips[top / (2 * band_height)], top / band_height % 2)
   }
 
-  strip = @membrane.half_of(@band else panic("it was just found"), top / tile_size % 2)
-  var patches = @membrane.patches_in(strip)
-  @membrane.settle(edit patches)
-  patches
+  strip = membrane.half_of(@band else panic("it was just found"), top / tile_size % 2)
+  var doubtful = List<Patch>()
+  membrane.each_patch(strip, (take patch) => {
+    if patch.is_doubtful { doubtful.push(patch) } else { @store(patch) }
+  })
+
+  membrane.settle(edit doubtful)
+  for patch in doubtful { @store(patch) }
 }
 
 // Works out the corrections of the cutout's row `y`, unless that's been done.
@@ -459,15 +530,15 @@ pub fn Reader.go_to(edit self, y: Size) {
     first = all.partition_point(patch => patch.corner.y < top)
     for patch in all[first..all.partition_point(patch => patch.corner.y <= top)] { @store(patch) }
   } else {
-    for patch in @patches_at(top) { @store(patch) }
+    @store_new_patches(top)
   }
 
-  for row in top..min(top + tile_size, @membrane.cutout.height()) { @store_edge_pixels(row) }
+  for row in top..top + tile_size { @store_edge_pixels(row) }
   @top = top
 }
 
 // Returns the steps to add to the red, green and blue of each pixel in the row. Those that are
-// beyond the frame, outside the outline or at a border point may have anything.
+// wholly clear, beyond the frame, outside the outline or at a border point may have anything.
 pub fn Reader.row(self, y: Size) -> [i16] {
   require @top == y.round_down(tile_size)
 

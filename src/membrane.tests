@@ -3,7 +3,7 @@ import random
 import ./cutout { Cutout }
 import ./geometry { Position }
 import ./outline { Outline }
-import ./picture { Picture }
+import ./picture { Color, Picture }
 import ./plain
 import ./samples
 
@@ -125,7 +125,7 @@ test "whatever error a square admits to, each pixel of its tiles is within one l
     edit square = membrane.strips[0].squares[0]
     square.error = weight.abs()
     square.sums[0] = [-255.0 * one_level * weight; samples_across * samples_across]
-    square.sums[3] = [weight; samples_across * samples_across]
+    square.sums[weight_index] = [weight; samples_across * samples_across]
 
     patch = membrane.patch_at(Point { x: tile_size, y: tile_size }, [0xffff; tile_size])
     for y, row in patch.corrections[0] {
@@ -141,6 +141,35 @@ test "whatever error a square admits to, each pixel of its tiles is within one l
   expect largest > 0.5
 }
 
+// The same for a stray weight on the one opaque point, which needs no correction. The rest of the
+// border is so faint that a small error in the opacity is a large one in a faint pixel's fraction.
+test "whatever error a square admits to, a faint pixel's part of its correction is within one level" {
+  source = Picture.filled_by(40, 36, (x, y) => {
+    if (x, y) == (0, 0) { samples.gray(255) } else { Color { ..samples.gray(0), alpha: 8 } }
+  })
+
+  (background, shape) = (samples.flat(40, 36, 255), outline.parse("0 0\n39 1\n38 35\n1 34"))
+  cutout = samples.cut(source, shape)
+  border =
+    plain.Paste { background, source, corners: shape.corners, at: Position { x: 0, y: 0 } }.border()
+  [correction, _, _, opacity] = plain.correction_at(border, 16.0, 16.0) else panic("there are four")
+  var largest = 0.0
+  for step in 0..60 {
+    weight = F32(1.0e-5 * 1.2.powi(step))
+    var membrane = membrane_over(background, cutout)
+    edit square = membrane.strips[0].squares[0]
+    square.error = weight
+    for c, amount in membrane.differences[0] { square.sums[c].fill(amount * weight) }
+    square.sums[weight_index].fill(weight)
+
+    found = membrane.patch_at(Point { x: 16, y: 16 }, [1; tile_size]).corrections
+    part = fraction(8, found[opacity_index][0][0]) * found[0][0][0]
+    largest = max(largest, (F64(part) - correction * 8.0 / opacity).abs())
+  }
+
+  expect 0.5 < largest < 1.0
+}
+
 // The exact weight that a segment gives its first end, as seen from x, y.
 fn exact_weight(from: Point, to: Point, x: F64, y: F64) -> F64 {
   (ax, ay, bx, by) = (F64(from.x) - x, F64(from.y) - y, F64(to.x) - x, F64(to.y) - y)
@@ -151,7 +180,7 @@ fn exact_weight(from: Point, to: Point, x: F64, y: F64) -> F64 {
 fn lone_segment(from: Point, to: Point) -> Stretch {
   points = [from].repeat(segments_per_stretch) + [to, to]
   border = points.map(pixel => BorderPoint { pixel, offset_x: 0.0, offset_y: 0.0, is_crisp: false })
-  Stretch.new(border, border.map(_ => [F32(0); 3]), 0)
+  Stretch.new(border, border.map(_ => [F32(0); channel_count]), 0)
 }
 
 // One segment has no neighbors to even out its error, and the nearest ones are the worst.
@@ -177,7 +206,7 @@ test "a far segment's weights are within the error budget at every pixel" {
       var down = [F32(0); lane_count]
       for k in 0..lane_count { down[k] = offsets[4 * half + k / samples_across] }
       sums = weigh_for_size(size, [piece], [0], Point { x: corner, y: corner }, across, down)
-      weights.chunk(half, lane_count).copy_from(sums[3])
+      weights.chunk(half, lane_count).copy_from(sums[weight_index])
     }
 
     // This goes down to the tile at the square's lower right, which is the nearest to a corner.
@@ -281,14 +310,14 @@ test "a near segment's weights are within the error budget, however close it pas
     }) else panic("there are two")
 
     border = [from].repeat(segments_per_stretch) + [to, to]
-    piece = Stretch.new(border, border.map(_ => [F32(0); 3]), 0)
+    piece = Stretch.new(border, border.map(_ => [F32(0); channel_count]), 0)
     (sums, limit) = stretch.weigh_near([piece], [0], pixel)
     (first, second) = (along.hypot(beside), (0.49 - along).hypot(beside))
     half_angle = (beside.atan2(along) + beside.atan2(0.49 - along)) / 2.0
     exact = -(1.0 / first + 1.0 / second) / half_angle.tan()
 
     // A weight that admits to being all error, or isn't a number, leaves its pixel in doubt.
-    (weight, error) = (F64(sums[3][0]), F64(near_error * limit[0]))
+    (weight, error) = (F64(sums[weight_index][0]), F64(near_error * limit[0]))
     if error < weight.abs() { expect weight.is_near(exact, error) }
     if beside > 1.0e-4 { expect error < 0.002 * weight.abs() }
   }

@@ -5,13 +5,13 @@
 // tile goes round the border only once.
 part of membrane
 
-// The sums for red, green, blue and the weights, at n by n positions, row by row.
-type PreciseSums<n> = [[[F64; n]; n]; 4]
+// The sums for each channel and the weights, at n by n positions, row by row.
+type PreciseSums<n> = [[[F64; n]; n]; sum_count]
 
 // An area, with the sums at its samples over all the stretches but the `near` ones.
 type Region {
   area: Area,
-  sums: PreciseSums<samples_across> = [[[0.0; samples_across]; samples_across]; 4],
+  sums: PreciseSums<samples_across> = [[[0.0; samples_across]; samples_across]; sum_count],
   error: F64 = 0.0,
   near: List<Size>,
 }
@@ -55,7 +55,7 @@ simd fn Region.sums_at<n>(self, wanted: Positions<n>) -> PreciseSums<n> {
   (left, top) = (F64(wanted.corner.x - @area.left), F64(wanted.corner.y - @area.top))
   across = grid.shares(arrays.map(wanted.across, x => grid.position(left + x, @area.width)))
   down = grid.shares(arrays.map(wanted.down, y => grid.position(top + y, @area.height)))
-  var sums = [[[0.0; n]; n]; 4]
+  var sums = [[[0.0; n]; n]; sum_count]
   for c, samples in @sums {
     for j, row in samples {
       var widened = [0.0; n]

@@ -95,6 +95,8 @@ pub fn Columns.within(self, width: Size) -> Columns {
 // The pixels of a picture's row, from column `left` on.
 pub data Piece { left: Size, pixels: Row }
 
+pub fn Piece.end(self) -> Int { @left + @pixels.levels.size / 3 }
+
 // A picture of which only a piece of each row has been kept.
 pub data Excerpt { width: Length, rows: List<Piece> }
 

@@ -10,14 +10,21 @@ import ./grid { Lanes, tile_size }
 pub const segments_per_stretch = 8
 pub const lane_count = 2 * tile_size
 
+// Red, green, blue and opacity are summed, and then the weights themselves.
+pub const channel_count = 4
+pub const sum_count = channel_count + 1
+pub const opacity_index = 3
+pub const weight_index = channel_count
+
 // The background's red, green and blue at a border point, less the cutout's, in parts of a level.
-pub type Difference = [F32; 3]
+// Then comes the cutout's opacity there, which is spread inward in the same way.
+pub type Difference = [F32; channel_count]
 
 // A number for each of the positions that are weighed together.
 pub type Wide = [F32; lane_count]
 
-// The weighted sums of red, green and blue, and then the sum of the weights.
-pub type Sums = [Wide; 4]
+// The weighted sum of each channel, and then the sum of the weights.
+pub type Sums = [Wide; sum_count]
 
 // A border point, placed relative to its stretch's origin.
 type Node {
@@ -101,7 +108,14 @@ inline fn add_weighted(edit sums: Sums, weights: Wide, difference: Difference) {
     sums[0][k] = weights[k].mul_add(difference[0], sums[0][k])
     sums[1][k] = weights[k].mul_add(difference[1], sums[1][k])
     sums[2][k] = weights[k].mul_add(difference[2], sums[2][k])
-    sums[3][k] += weights[k]
+    sums[weight_index][k] += weights[k]
+  }
+
+  // Most borders have the same opacity all round, and that's measured from the middle of its range.
+  opacity = difference[opacity_index]
+  if opacity == 0.0 { return }
+  for k in 0..lane_count {
+    sums[opacity_index][k] = weights[k].mul_add(opacity, sums[opacity_index][k])
   }
 }
 
@@ -109,7 +123,12 @@ inline fn add_weighted(edit sums: Sums, weights: Wide, difference: Difference) {
 type Walk { sums: Sums, inverse_distance: Wide, tangent: Wide, difference: Difference }
 
 inline fn Walk.new() -> Walk {
-  Walk { sums: [zeros(); 4], inverse_distance: zeros(), tangent: zeros(), difference: [F32(0); 3] }
+  Walk {
+    sums: [zeros(); sum_count],
+    inverse_distance: zeros(),
+    tangent: zeros(),
+    difference: [F32(0); channel_count],
+  }
 }
 
 // Moves on to the next node. `tangent` is for the segment that leads there, which completes the
@@ -186,10 +205,10 @@ pub simd fn weigh_very_far(
 ) -> Sums {
   // `earlier` is the part of the weight, over its inverse distance squared, from the segment
   // before.
-  var sums = [zeros(); 4]
+  var sums = [zeros(); sum_count]
   var inverse = zeros()
   var earlier = zeros()
-  var difference = [F32(0); 3]
+  var difference = [F32(0); channel_count]
   var following = -1
   for index in chosen {
     stretch = stretches[index]
@@ -297,14 +316,14 @@ pub simd fn weigh_near(stretches: [Stretch], chosen: [Size], corner: Point) -> (
 // A number for each of the positions that are weighed together in double precision.
 pub type Precise = [F64; tile_size]
 
-inline fn add_precisely(edit sums: [Precise; 4], weights: Precise, difference: Difference) {
-  for c in 0..3 {
+inline fn add_precisely(edit sums: [Precise; sum_count], weights: Precise, difference: Difference) {
+  for c in 0..channel_count {
     for k in 0..tile_size {
       sums[c][k] = weights[k].mul_add(F64(difference[c]), sums[c][k])
     }
   }
 
-  for k in 0..tile_size { sums[3][k] += weights[k] }
+  for k in 0..tile_size { sums[weight_index][k] += weights[k] }
 }
 
 // Weighs the chosen stretches of the border against the positions that are `across, down` from
@@ -316,8 +335,8 @@ pub simd fn weigh_precisely(
   corner: Point,
   across: Precise,
   down: Precise,
-) -> [Precise; 4] {
-  var sums = [[0.0; tile_size]; 4], rest = chosen
+) -> [Precise; sum_count] {
+  var sums = [[0.0; tile_size]; sum_count], rest = chosen
   while not rest.is_empty() {
     var count = 1
     while count < rest.size and rest[count] == rest[0] + count { count += 1 }

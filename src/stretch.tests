@@ -21,7 +21,12 @@ test "each way of weighing matches the plain formula" {
   paste = plain.Paste { background, source, corners: shape.corners, at: Position { x: 0, y: 0 } }
   plain_border = paste.border()
   differences: List<Difference> = plain_border.map(sample => {
-    [F32(sample.difference[0]), F32(sample.difference[1]), F32(sample.difference[2])]
+    [
+      F32(sample.difference[0]),
+      F32(sample.difference[1]),
+      F32(sample.difference[2]),
+      F32(255 * sample.opacity),
+    ]
   })
 
   border = samples.cut(source, shape).border
@@ -46,14 +51,14 @@ test "each way of weighing matches the plain formula" {
     })
 
     expected = plain.correction_at(plain_border, F64(corner.x + k % tile_size), F64(y))
-    for c in 0..3 {
-      total = precise.sum(part => part[3][k % tile_size])
+    for c in 0..channel_count {
+      total = precise.sum(part => part[weight_index][k % tile_size])
       expect (precise.sum(part => part[c][k % tile_size]) / total / 255.0).is_near(
         expected[c],
         1.0e-10,
       )
       for sums in [far, near] {
-        found = sums.sum(part => F64(part[c][k])) / sums.sum(part => F64(part[3][k]))
+        found = sums.sum(part => F64(part[c][k])) / sums.sum(part => F64(part[weight_index][k]))
         expect (found / 255.0).is_near(expected[c], 2.0e-4)
       }
     }
@@ -71,7 +76,7 @@ test "in double precision, a pixel that's a hair from the middle of a segment ta
     }
   )
 
-  differences: List<Difference> = [[100.0; 3], [20.0; 3], [-200.0; 3]]
+  differences: List<Difference> = [[100.0; 4], [20.0; 4], [-200.0; 4]]
   sums = weigh_precisely(
     border,
     differences,
@@ -80,5 +85,5 @@ test "in double precision, a pixel that's a hair from the middle of a segment ta
     [0.0; tile_size],
     [0.0; tile_size],
   )
-  expect (sums[0][0] / sums[3][0]).is_near(80.0, 1000.0 * hair)
+  expect (sums[0][0] / sums[weight_index][0]).is_near(80.0, 1000.0 * hair)
 }
