@@ -31,6 +31,9 @@ inline fn corrected_over(under: u8, difference: i32, correction: i16) -> u8 {
 // Pastes the pixels of `top` from `left` on over `levels`, and corrects them.
 simd fn paste(top: Row, left: Size, corrections: [i16], edit levels: [u8]) {
   require corrections.size == levels.size
+  claim every i in 0..levels.size {
+    if top.is_clear_at(left + i / 3) { levels[i] == (old levels)[i] }
+  }
 
   colors = top.levels[3 * left..][..levels.size]
   if top.is_opaque() {
@@ -65,6 +68,12 @@ fn paste_span(span: Span, top: Piece, corrections: [i16], edit levels: [u8]) {
 // Returns the part of the cutout's row `y` that lands on a background this wide, from column
 // `left`.
 fn visible_piece(cutout: Cutout, y: Size, left: Int, width: Size) -> Piece {
+  claim every x in result.left..result.end() {
+    if cutout.view.color(x, y) returns color {
+      color.alpha > 0 or result.pixels.is_clear_at(x - result.left)
+    }
+  }
+
   spans = cutout.spans[y]
   empty = Piece { left: 0, pixels: Row { levels: [] } }
   if spans.is_empty() { return empty }
@@ -80,6 +89,13 @@ fn paste_row(spans: [Span], top: Piece, corrections: [i16], left: Int, edit row:
   claim every i in 0..row.levels.size {
     row.levels[i] == (old row.levels)[i]
       or any span in spans { 3 * (left + span.left) <= i < 3 * (left + span.right + 1) }
+  }
+
+  claim every i in 0..row.levels.size {
+    x = i / 3 - left
+    if not (top.left <= x < top.end()) or top.pixels.is_clear_at(x - top.left) {
+      row.levels[i] == (old row.levels)[i]
+    }
   }
 
   for span in spans {

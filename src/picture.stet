@@ -36,6 +36,8 @@ pub spec fn Row.has_width(self, width: Int) -> Bool {
   @levels.size == 3 * width and (@alphas.size == 0 or @alphas.size == width)
 }
 
+pub spec fn Row.is_clear_at(self, x: Int) -> Bool { 0 <= x < @alphas.size and @alphas[x] == 0 }
+
 pub inline fn Row.color(self, x: Int) -> Color {
   Color { ..Color.at(@levels, x), alpha: if @is_opaque() { 255 } else { @alphas[x] } }
 }

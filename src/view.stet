@@ -79,6 +79,11 @@ pub fn View.color(self, x: Int, y: Int) -> Color {
 // Returns the pixels of row `y` from `left` up to `end`, which have to be between two of the
 // cutout's.
 pub fn View.row(self, y: Size, left: Size, end: Size) -> Row {
+  claim result.has_width(end - left)
+  claim every x in left..end {
+    if @color(x, y) returns color { color.alpha > 0 or result.is_clear_at(x - left) }
+  }
+
   if @transform != Transform {} {
     return Row.of(List.filled_by(end - left, i => @color(left + i, y)))
   }
