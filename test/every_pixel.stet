@@ -92,13 +92,16 @@ fn background_at(point: Sample, number: Int, width: Int) -> Levels {
   arrays.map(is_white, is_on => if is_on { 255 } else { 0 })
 }
 
-fn save(path: Path, levels: [List<Levels>]) {
+// With no `alphas`, it's opaque.
+fn save(path: Path, levels: [List<Levels>], alphas: [List<u8>] = []) {
   picture = Picture.filled_by(levels[0].size, levels.size, (x, y) => {
     [red, green, blue] = levels[y][x]
-    Color { red: u8(red), green: u8(green), blue: u8(blue) }
+    alpha: u8 = if alphas.is_empty() { 255 } else { alphas[y][x] }
+    Color { red: u8(red), green: u8(green), blue: u8(blue), alpha }
   })
 
-  io.save(path, png.join(Png { picture }, [png.encode_band(picture.rows, false)], false))
+  has_alpha = not picture.is_opaque()
+  io.save(path, png.join(Png { picture }, [png.encode_band(picture.rows, has_alpha)], has_alpha))
 }
 
 // The outline's box has to start at 0, 0.
@@ -108,9 +111,10 @@ fn blend(
   source: [List<Levels>],
   percent: Int = 100,
   overhang: Int = 0,
+  alphas: [List<u8>] = [],
 ) -> Picture {
   save("background.png", background)
-  save("source.png", source)
+  save("source.png", source, alphas)
   io.save("outline.txt", corners.map(((x, y)) => "{x} {y}\n").join(""))
   program = Env.get("PROGRAM") else fail error.other("PROGRAM isn't set")
   _ = exec.output(
@@ -170,6 +174,56 @@ fn check(name: Str, given: [Corner]) {
   compare(name, blended, background, source, corrections, border.size)
 }
 
+// Compares one pixel in `rarity`. The source's opacity is drawn from `opacities` at each pixel, and
+// takes each of them in turn along the border.
+fn check_sample(name: Str, given: [Corner], opacities: [u8], rarity: Int = 1) {
+  (corners, width, height) = boxed(given)
+  var rng = random.new(1), border = trace(corners)
+  var background = List.filled(height, List.filled(width, [128; 3])), source = copy background
+  var alphas =
+    List.filled_by(height, _ => List.filled_by(width, _ => opacities[rng.below(opacities.size)]))
+  for number, point in border {
+    (x, y) = point.pixel()
+    background[y][x] = background_at(point, number, width)
+    source[y][x] = arrays.map(background[y][x], level => 255 - level)
+    alphas[y][x] = opacities[number / 101 % opacities.size]
+  }
+
+  // Here the differences are in 255ths of a level. The opacities are spread by the same formula.
+  var by_opacity = copy border
+  for number, edit point in border {
+    (x, y) = point.pixel()
+    for c in 0..3 {
+      point.difference[c] = (background[y][x][c] - source[y][x][c]) * alphas[y][x]
+    }
+
+    by_opacity[number].difference = [Int(alphas[y][x]); 3]
+  }
+
+  blended = blend(corners, background, source, alphas: alphas)
+  numbers = List.filled_by(width * height / rarity, i => i * rarity + rng.below(rarity))
+  errors = parallel.map(numbers, number => {
+    (x, y) = (number % width, number / width)
+    (under, alpha) = (background[y][x], F64(alphas[y][x]))
+    if alpha == 0.0 or place_of(corners, x, y) is :outside {
+      check_unchanged(name, blended, x, y, under)
+      return 0.0
+    }
+
+    spread = correction_at(by_opacity, F64(x), F64(y))[0]
+    fraction = if alpha < spread { alpha / spread } else { 1.0 }
+    var exact = correction_at(border, F64(x), F64(y))
+    for c in 0..3 {
+      exact[c] =
+        F64(under[c]) + (alpha * F64(source[y][x][c] - under[c]) + fraction * exact[c]) / 255.0
+    }
+
+    checked_error(name, blended, x, y, exact)
+  })
+
+  report(name, errors, border.size)
+}
+
 // The source is mid gray, which resizing leaves as it is. The box hangs off every side.
 fn check_resized(name: Str, given: [Corner], percent: Int, overhang: Int) {
   (corners, source_width, source_height) = boxed(given)
@@ -215,33 +269,49 @@ fn compare(
   corrections: [List<[F64; 3]?>],
   border_size: Size,
 ) {
-  var worst = 0.0, inside = 0
+  var errors = List<F64>()
   for y, row in corrections {
     for x, found in row {
-      color = blended.color(x, y)
-      levels: Levels = [Int(color.red), Int(color.green), Int(color.blue)]
-      correction = found else {
-        if levels != background[y][x] {
-          fail error.other("{name}: {x},{y} isn't inside, but changed")
-        }
-
+      var exact = found else {
+        check_unchanged(name, blended, x, y, background[y][x])
         continue
       }
 
-      inside += 1
-      for c, level in levels {
-        exact = (F64(source[y][x][c]) + correction[c]).clamp(0.0, 255.0)
-        if not ((F64(level) - exact.round()).abs() <= 1.0) {
-          fail error.other("{name}: {x},{y} has {level}, and should have {exact}")
-        }
-
-        worst = max(worst, (F64(level) - exact).abs())
-      }
+      for c in 0..3 { exact[c] += F64(source[y][x][c]) }
+      errors.push(checked_error(name, blended, x, y, exact))
     }
   }
 
+  report(name, errors, border_size)
+}
+
+fn levels_of(color: Color) -> Levels { [Int(color.red), Int(color.green), Int(color.blue)] }
+
+fn check_unchanged(name: Str, blended: Picture, x: Int, y: Int, under: Levels) {
+  if levels_of(blended.color(x, y)) != under {
+    fail error.other("{name}: {x},{y} should be the background's, but changed")
+  }
+}
+
+// Returns how far a pixel is from the unrounded levels. It has to be within one of the nearest.
+fn checked_error(name: Str, blended: Picture, x: Int, y: Int, unclamped: [F64; 3]) -> F64 {
+  var worst = 0.0
+  for c, level in levels_of(blended.color(x, y)) {
+    exact = unclamped[c].clamp(0.0, 255.0)
+    if not ((F64(level) - exact.round()).abs() <= 1.0) {
+      fail error.other("{name}: {x},{y} has {level}, and should have {exact}")
+    }
+
+    worst = max(worst, (F64(level) - exact).abs())
+  }
+
+  worst
+}
+
+fn report(name: Str, errors: [F64], border_size: Size) {
+  worst = errors.max_by(amount => amount) else panic("no pixel was compared")
   Console.print(
-    "{name}: {inside} pixels, {border_size} border points, off by at most {worst.to_fixed(3)}"
+    "{name}: {errors.size} pixels, {border_size} border points, off by at most {worst.to_fixed(3)}"
   )
 }
 
@@ -265,6 +335,24 @@ fn room_beside_comb(size: Int, pitch: Int) -> List<Corner> {
   }
 
   corners + [(size, 2 * size), (0, 2 * size)]
+}
+
+// A box that's cut by slits, whose two sides are never more than a hair apart.
+fn hairline_slits(width: Int, height: Int) -> List<Corner> {
+  var corners: List<Corner> = [(0, 0)]
+  for x in 2..width - 2 by 4 { corners.extend([(x, 2), (x + 1, height * 3 / 4), (x, 1)]) }
+  corners + [(width, 0), (width, height), (0, height)]
+}
+
+// Upright strands that are 2 pixels wide, 4 apart and 200 to 700 long, on a wide base.
+fn strands(count: Int) -> List<Corner> {
+  var rng = random.new(2), corners = List<Corner>()
+  for x in 0..4 * count by 4 {
+    tip = rng.between(0, 500)
+    corners.extend([(x, 700), (x, tip), (x + 2, tip), (x + 2, 700)])
+  }
+
+  corners + [(4 * count - 2, 2000), (0, 2000)]
 }
 
 // A corridor that winds inward, so that most of the border is seen through its walls.
@@ -306,6 +394,15 @@ fn main() {
   check("a room beside a finer comb", room_beside_comb(100, 1))
   check("a thin slit", [(0, 0), (2101, 0), (2101, 6), (2, 5), (2100, 6), (2100, 11), (0, 11)])
   check("a long strip", [(0, 0), (3839, 1), (3839, 6), (0, 5)])
+
+  mixed: [u8] = [255, 0, 1, 254, 2, 51]
+  check_sample("a translucent lasso", lasso(120.0, 100), mixed)
+  check_sample("translucent spikes", explosion(80.0, 100), mixed)
+  check_sample("a translucent room beside a finer comb", room_beside_comb(100, 1), mixed)
+  check_sample("translucent hairline slits", hairline_slits(200, 150), mixed)
+  check_sample("720p hairline slits", hairline_slits(1279, 719), [255], rarity: 2000)
+  check_sample("400 spikes at 4K", explosion(1050.0, 400), [255], rarity: 5000)
+  check_sample("900 translucent strands at 4K", strands(900), mixed, rarity: 10_000)
 
   check_resized("a lasso", lasso(50.0, 60), 399, 70)
   check_resized("thin spikes", explosion(200.0, 100), 37, 9)
