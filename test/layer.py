@@ -113,6 +113,19 @@ def check_late_links():
         assert (running.returncode, printed) == (3, "") and name in message, (name, message)
         os.remove(name)
 
+    # A source that only appears while the outline is arriving is protected too, wherever it's moved.
+    os.mkfifo("corners")
+    with subprocess.Popen([os.environ["PROGRAM"], "pipe", "new.png", "corners", "-o", "moved.png"]) as running:
+        with open("corners", "wb") as pipe:
+            Path("new.png").write_bytes(before)
+            pipe.write(DEMO_INPUTS[2].read_bytes())
+        with open("pipe", "wb") as pipe:
+            os.link("new.png", "moved.png")
+            Path("newer.png").write_bytes(before)
+            os.replace("newer.png", "new.png")
+            pipe.write(Path("bay.png").read_bytes())
+    assert running.returncode == 3 and Path("moved.png").read_bytes() == before
+
 
 check_demo()
 check_names()
