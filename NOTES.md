@@ -1,7 +1,9 @@
 # Notes
 
 ## Open questions
-There are none.
+- Should the spread opacity be held to 255? In a concave outline some weights are negative, so it can
+  be higher where the border's opacity varies. The rule is followed as written, so there even an
+  opaque pixel gets only a fraction of its correction.
 
 ## Rules that must always hold
 These hold however the cutout is resized, mirrored or hanging off the frame.
@@ -71,8 +73,6 @@ Colors and files:
   and crisp points count too. A source pixel that's less opaque than that value gets only a fraction
   of its correction: its opacity divided by the value. Opacities are those after resizing. This has
   no part in the placement, the printed line or which pixels the layer has.
-- In a concave outline, the spread opacity can be above 255, and then even an opaque pixel gets a
-  fraction. It can also be 0 or less, and then any pixel that isn't wholly clear gets all of it.
 - The background's own opacity never changes, and the colors that are hidden in its clear parts
   count at the border.
 - Colors are blended as they're stored, with no conversion between color spaces, and are clamped to
@@ -96,5 +96,6 @@ The layer:
 - It's named after `-o` as that was written, even if that's a link. `.png` alone gives `-cutout.png`.
 - If its file is one of the inputs, under any name, the run is refused with exit code 1.
 - It's saved after the result, and in the same way, so a symbolic link at its name is followed. If
-  one makes the two the same file, that keeps the result, and the run exits with 3.
+  one makes the two the same file, that keeps the result, and the run exits with 3. One that leads to
+  standard output is refused, as it is for the result.
 - If its file is standard output, the `placed at` line goes to standard error, as for the result.

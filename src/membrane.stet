@@ -304,7 +304,6 @@ pub fn Membrane.new(
   }
 
   if membrane.is_crowded { membrane.patches = membrane.settled_patches() }
-
   membrane
 }
 
@@ -333,6 +332,7 @@ simd fn Membrane.correct(self, square: Square, edit patch: Patch) {
   @divide(sums, errors, edit patch)
 }
 
+// If `value` isn't a number, then nor is the answer, which leaves its pixel in doubt.
 inline fn at_least(least: F32, value: F32) -> F32 {
   if least > value { least } else { value }
 }
