@@ -2,7 +2,6 @@
 //
 // The samples are at Chebyshev points, which crowd toward the square's edges. The polynomial that
 // passes through them is then close to the function everywhere in the square.
-import arrays
 import math { pi }
 
 pub const samples_across = 8
@@ -44,9 +43,13 @@ pub simd fn shares<n>(targets: [F64; n]) -> [[F64; n]; samples_across] {
 }
 
 fn lagrange_basis(targets: [F64]) -> Basis {
-  var lanes = [0.0; tile_size]
+  var lanes = [0.0; tile_size], basis = [[F32(0); tile_size]; samples_across]
   lanes.copy_from(targets)
-  arrays.map(shares(lanes), row => arrays.map(row, share => F32(share)))
+  for i, row in shares(lanes) {
+    for k, share in row { basis[i][k] = F32(share) }
+  }
+
+  basis
 }
 
 const to_halves: Basis =

@@ -12,7 +12,6 @@
 // that are still near a tile are weighed against each of its pixels.
 part membrane_precise
 
-import arrays
 import masks
 import parallel
 import ./cutout { BorderPoint, Cutout }
@@ -249,7 +248,7 @@ fn Membrane.undivided(
   for point in cutout.border {
     [red, green, blue] = difference_at(point)
     found = [red, green, blue, i32(point.color.alpha)]
-    differences.push(arrays.map(found, amount => F32(amount)))
+    differences.push([F32(found[0]), F32(found[1]), F32(found[2]), F32(found[3])])
     for c in 0..channel_count {
       (low[c], high[c]) = (min(low[c], found[c]), max(high[c], found[c]))
     }
@@ -489,8 +488,10 @@ fn Membrane.on_segment(self, index: Size, x: Size, y: Size, alpha: u8) -> [i16; 
     mixed[c] = @middle[c] + from + share * (to - from)
   }
 
-  [red, green, blue, opacity] = mixed
-  arrays.map([red, green, blue], parts => whole_steps(fraction(alpha, opacity) * parts / one_level))
+  part = fraction(alpha, mixed[opacity_index])
+  var steps = [i16(0); 3]
+  for c in 0..3 { steps[c] = whole_steps(part * mixed[c] / one_level) }
+  steps
 }
 
 fn Reader.store_edge_pixels(edit self, y: Size) {

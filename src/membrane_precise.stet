@@ -53,8 +53,13 @@ fn Patch.pixels(self) -> Positions<tile_size> {
 // Returns the region's sums at other positions within it.
 simd fn Region.sums_at<n>(self, wanted: Positions<n>) -> PreciseSums<n> {
   (left, top) = (F64(wanted.corner.x - @area.left), F64(wanted.corner.y - @area.top))
-  across = grid.shares(arrays.map(wanted.across, x => grid.position(left + x, @area.width)))
-  down = grid.shares(arrays.map(wanted.down, y => grid.position(top + y, @area.height)))
+  var columns = [0.0; n], rows = [0.0; n]
+  for k in 0..n {
+    columns[k] = grid.position(left + wanted.across[k], @area.width)
+    rows[k] = grid.position(top + wanted.down[k], @area.height)
+  }
+
+  (across, down) = (grid.shares(columns), grid.shares(rows))
   var sums = [[[0.0; n]; n]; sum_count]
   for c, samples in @sums {
     for j, row in samples {
@@ -115,6 +120,18 @@ fn Membrane.narrow(self, outer: Region, area: Area, gap: F32) -> Region {
   region
 }
 
+// Once the whole border is in the sums, nothing is left to cancel, so this loses little.
+simd fn in_single_precision(sums: PreciseSums<tile_size>) -> [Tile; sum_count] {
+  var rounded = [[[F32(0); tile_size]; tile_size]; sum_count]
+  for c in 0..sum_count {
+    for y in 0..tile_size {
+      for k in 0..tile_size { rounded[c][y][k] = F32(sums[c][y][k]) }
+    }
+  }
+
+  rounded
+}
+
 // Fills in the corrections of some patches that are within `outer`. It changes their order.
 fn Membrane.redo(self, outer: Region, gap: F32, edit patches: [Patch]) {
   area = Area.around(patches)
@@ -122,8 +139,7 @@ fn Membrane.redo(self, outer: Region, gap: F32, edit patches: [Patch]) {
   if patches.size == 1 {
     var sums = region.sums_at(patches[0].pixels())
     @add_precisely(region.near, patches[0].pixels(), edit sums)
-    rounded = arrays.map(sums, tile => arrays.map(tile, row => arrays.map(row, sum => F32(sum))))
-    @divide(rounded, [[F32(region.error); tile_size]; tile_size], edit patches[0])
+    @divide(in_single_precision(sums), [[F32(region.error); tile_size]; tile_size], edit patches[0])
     return
   }
 

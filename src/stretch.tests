@@ -1,4 +1,3 @@
-import arrays
 import random
 import ./geometry { Position }
 import ./outline
@@ -41,7 +40,8 @@ test "each way of weighing matches the plain formula" {
     (across[k % tile_size], down[k]) = (F32(k % tile_size), F32(k / tile_size))
   }
 
-  columns = arrays.map(across, x => F64(x))
+  var columns = [0.0; tile_size]
+  for k in 0..tile_size { columns[k] = F64(k) }
   far = parts.map(part => weigh_far(stretches, part, corner, across, down))
   near = parts.map(part => weigh_near(stretches, part, corner).0)
   for k in 0..lane_count {
