@@ -1,14 +1,10 @@
 # Notes
 
-## Open questions
-- Should the spread opacity be held to 255? In a concave outline some weights are negative, so it can
-  be higher where the border's opacity varies. The rule is followed as written, so there even an
-  opaque pixel gets only a fraction of its correction.
-
 ## Rules that must always hold
 These hold however the cutout is resized, mirrored or hanging off the frame.
 
-1. Every pixel outside my placed outline is exactly what it was in the background.
+1. Every pixel outside my placed outline, and every one where the resized source is wholly clear, is
+   exactly what it was in the background.
 2. Every pixel is within one color level of what the plain mean value formula gives for the whole
    resized outline, including what's beyond the frame, however spiky it is.
 3. The cutout never covers a pixel of a title area that I protected.
@@ -18,18 +14,17 @@ These hold however the cutout is resized, mirrored or hanging off the frame.
 6. My input files are never overwritten, within the limit that README.md gives, and a run that's
    refused writes nothing.
 7. The layer shows just the placed cutout, so laying it over an opaque background gives exactly the
-   result.
-8. When a run with `--layer` succeeds, its result and printed line are the same as without it.
-9. Where the resized source is wholly clear, the result is exactly the background.
+   result. When a run with `--layer` succeeds, its result and printed line are the same as without it.
 
 ## Other rules
 The outline:
-- Corners are at pixels' centers. An outline has to lie within the source picture.
-- An outline that only touches itself, or doubles back along an edge, counts as crossing itself.
-  That's reported before any trouble with the pictures, by the corners as they were written.
-- In an outline file, `#` starts a comment and a comma counts as a space. A corner that repeats the
-  one before it, or closes the loop, is counted once. The line that starts the next real edge says
-  whether that's crisp: the last of the repeats, or the first corner for one that closes the loop.
+- Corners are at pixels' centers.
+- A corner that repeats the one before it, or closes the loop, is counted once. The line that starts
+  the next real edge says whether that's crisp: the last of the repeats, or the first corner for one
+  that closes the loop.
+- In an outline file, `#` starts a comment and a comma counts as a space.
+- An outline that touches itself, or doubles back along an edge, is reported as crossing itself, by
+  the corners as they were written. That comes before any trouble with the pictures.
 
 Resizing, in all of which halves round up:
 - After any flip, the outline and the source are resized about the center of the top left pixel of
@@ -42,60 +37,45 @@ Resizing, in all of which halves round up:
 - A cutout that would be wider or higher than a PNG can be, which is 2^31 - 1 pixels, is refused.
 
 The border:
-- The cutout has the pixels whose centers are inside the resized outline or exactly on it.
 - Each edge is divided evenly into the fewest steps that go at most one pixel across and one down.
-  Each step starts at a border point, whose colors come from the nearest pixel. A pixel whose center
-  is a border point keeps the background's color, unless that point is crisp.
-- A pixel that's exactly on the outline, but between two border points, takes their corrections,
-  mixed by how near each is. So it may differ from the background.
-- A crisp edge's border points contribute a correction of zero. It includes the corners at both of
-  its ends.
-- A border point beyond the frame takes its background color from the nearest pixel within it. It
-  counts like any other in the search, the printed correction and the blend.
+  Each step starts at a border point, whose colors come from the nearest pixel.
+- A pixel whose center is a border point keeps the background's color, unless that point is crisp.
+  One that's exactly on the outline between two border points takes their corrections, mixed by how
+  near each is, so it may differ from the background.
+- A crisp edge includes the corners at both of its ends. Its border points count as having no
+  difference, in the search, the printed correction and the blend.
+- A border point beyond the frame takes its background color from the nearest pixel within it, and
+  then counts like any other.
 
 The placement:
-- A placement is allowed only if at least one of the cutout's pixels lands on the background. What's
-  beyond the frame is dropped, and covers no title.
-- The default placement centers the box, rounding toward the top left, even if it's larger than the
-  background.
-- The least correction is the least sum of squared color differences around the border, leaving out
-  crisp stretches. It isn't summed over the interior.
+- The default placement rounds toward the top left, even if the box is larger than the background.
 - Of placements that need the same correction, the nearest to `--at` wins, then the highest, and
   then the leftmost. `--at` itself needn't be allowed.
 - The printed correction is the root mean square over all the border points and the three channels.
 
-Colors and files:
-- Every border point contributes to every interior pixel, but a far point's weight may be
-  interpolated, within rule 2.
+Colors:
 - The source's transparent pixels let the background show through, and the two are corrected
   together, with no rounding in between. The search goes by those unrounded differences too.
-- The plain formula spreads the border points' opacities inward just as it does their corrections,
-  and crisp points count too. A source pixel that's less opaque than that value gets only a fraction
-  of its correction: its opacity divided by the value. Opacities are those after resizing. This has
-  no part in the placement, the printed line or which pixels the layer has.
-- The background's own opacity never changes, and the colors that are hidden in its clear parts
-  count at the border.
+- The plain formula spreads the border points' opacities just as it does their corrections, and crisp
+  points count too. A fainter pixel's fraction of its correction is its opacity divided by that spread
+  opacity. Both are taken after resizing.
+- The spread opacity isn't held to 255. It can be higher in a concave outline, where some weights are
+  negative, and then even an opaque pixel gets only a fraction. That's what lets a flat cutout vanish
+  there.
 - Colors are blended as they're stored, with no conversion between color spaces, and are clamped to
-  0 to 255. The output keeps the background's color space, apart from a gray picture's ICC profile,
-  and drops its other metadata. A color-space chunk that comes after the background's palette or
-  pixels is left out of the result and the layer.
-- A PNG with 16 bits a channel is refused, since an 8-bit result couldn't leave its pixels unchanged.
-  The same goes for the source, which is read in the same way.
+  0 to 255.
+- The result and the layer keep the background's color space, and drop its other metadata. They leave
+  out a gray picture's ICC profile, and a color-space chunk that comes after the palette or the pixels.
+
+Files:
 - An input is whatever file its name leads to now, and also the one that it led to when the run
   began or when it was about to be read, wherever that's been moved since. A hard link counts too.
 - If an output can't be compared with the inputs when it's to be saved, it isn't saved, and the run
   exits with 3.
-- An old result or layer doesn't change which trouble with the inputs is reported.
-- An existing output file is replaced. A named pipe, or `>(command)`, is refused as the output, with
-  exit code 3. `/dev/stdout` works, even into a pipe.
-
-The layer:
-- Each of the cutout's pixels that lands on the background has the result's color and opacity, even
-  where the source or the background is clear. Every other pixel has all four channels 0.
-- It always has an alpha channel, even if the cutout fills the frame.
-- It's named after `-o` as that was written, even if that's a link. `.png` alone gives `-cutout.png`.
-- If its file is one of the inputs, under any name, the run is refused with exit code 1.
-- It's saved after the result, and in the same way, so a symbolic link at its name is followed. If
-  one makes the two the same file, that keeps the result, and the run exits with 3. One that leads to
-  standard output is refused, as it is for the result.
-- If its file is standard output, the `placed at` line goes to standard error, as for the result.
+- An existing result is replaced. A named pipe, or `>(command)`, is refused as an output, with exit
+  code 3.
+- The layer is named after `-o` as that was written, even if that's a link, and `.png` alone gives
+  `-cutout.png`. If a symbolic link makes the two the same file, that keeps the result, and the run
+  exits with 3.
+- The layer always has an alpha channel, even if the cutout fills the frame.
+- If the layer's file is standard output, the `placed at` line goes to standard error.
