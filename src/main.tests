@@ -33,16 +33,36 @@ fn with_tool(scene: fn()) {
   })
 }
 
+// Adds files for the runs that stop before they've decoded a picture.
+fn with_bad_pictures(scene: fn()) {
+  with_tool(() => {
+    for name in ["back.png", "photo.png"] { write_file(name, "not a picture\n") }
+    write_file("simple", "0 0\n90 0\n0 60\n")
+    write_file("crossed", "10 20\n410 320\n390 30\n25 300\n")
+    scene()
+  })
+}
+
+fn bytes_of(path: Str) -> List<u8> { read_file_bytes(path) else panic("there's no {path}") }
+
+fn read_png(path: Str) -> Png { samples.decode(bytes_of(path)) }
+
 fn expect_placed(options: Str, x: Int, y: Int) {
   expect run_command("sky sun box -o out{options}")
     == CommandResult { stdout: "placed at {x},{y}, with a border correction of 80.0 levels\n" }
-  expect samples.decode(read_file_bytes("out") else panic("nothing was written"))
-    == Png { picture: spotted(15, 20, (x + 2, y + 2)), color_space: profile() }
+  expect read_png("out") == Png { picture: spotted(15, 20, (x + 2, y + 2)), color_space: profile() }
 }
 
 fn expect_failure(arguments: Str, exit_code: u8, message: Str) {
   expect run_command(arguments) == CommandResult { exit_code, stderr: "blend: {message}\n" }
   expect read_file_bytes("out") is none
+}
+
+// Expects a run that prints nothing but a message, which has `named` in it.
+fn expect_stopped(arguments: Str, exit_code: Int, named: Str) {
+  result = run_command(arguments)
+  expect (arguments, Int(result.exit_code), result.stdout) == (arguments, exit_code, "")
+  expect result.stderr.contains(named)
 }
 
 test "writes the blend, and says where it went" with scenarios {
@@ -63,7 +83,7 @@ test "hangs off the frame as far as it's allowed to" with scenarios {
     expect_placed(" --at -40,13 --overhang 1 --radius 50", -1, 11)
     expect run_command("tiny sun box -o out --overhang 2")
       == CommandResult { stdout: "placed at -2,-2, with a border correction of 100.0 levels\n" }
-    expect samples.decode(read_file_bytes("out") else []).picture == spotted(2, 0, (0, 0))
+    expect read_png("out").picture == spotted(2, 0, (0, 0))
   })
 }
 
@@ -119,12 +139,9 @@ test "a path that can't be used exits with 2 for any input, and with 3 for the o
 
 test "an old result or layer doesn't bring up a picture's overlong name too early" with scenarios {
   long = "{"x".repeat(297)}.png"
-  with_tool(() => {
-    for name in ["back.png", "photo.png"] { write_file(name, "not a picture\n") }
+  with_bad_pictures(() => {
     for name in ["out.png", "out-cutout.png"] { write_file(name, "from an earlier run\n") }
-    write_file("crossed", "10 20\n410 320\n390 30\n25 300\n")
     write_file("line", "0 0\n90 0\n")
-    write_file("simple", "0 0\n90 0\n0 60\n")
     for (arguments, exit_code, named) in [
       ("LONG photo.png crossed -o out.png", 1, "410,320"),
       ("back.png LONG crossed -o out.png --layer", 1, "410,320"),
@@ -133,9 +150,7 @@ test "an old result or layer doesn't bring up a picture's overlong name too earl
       ("back.png LONG simple -o out.png --layer", 2, "xxxxxxxx"),
       ("back.png LONG simple -o back.png", 1, "overwrite"),
     ] {
-      result = run_command(arguments.replace("LONG", long))
-      expect (arguments, result.exit_code, result.stdout) == (arguments, exit_code, "")
-      expect result.stderr.contains(named)
+      expect_stopped(arguments.replace("LONG", long), exit_code, named)
     }
   })
 }
@@ -203,10 +218,7 @@ test "refuses a bad option" with scenarios {
 
 test "an outline is judged as it was written, before the pictures, at any size and mirrored or not"
     with scenarios {
-  with_tool(() => {
-    write_file("back", "not a picture\n")
-    write_file("photo", "not a picture\n")
-    write_file("crossed", "10 20\n410 320\n390 30\n25 300\n")
+  with_bad_pictures(() => {
     write_file("slit", "0 0\n400 0\n400 250\n401 250\n401 0\n800 0\n800 300\n0 300\n")
     write_file("huge", "0 0\n2147483647 0\n0 60\n")
     crossing = "the edge from 10,20 to 410,320 meets the one from 390,30 to 25,300"
@@ -216,15 +228,23 @@ test "an outline is judged as it was written, before the pictures, at any size a
       "--at -40,-10 --overhang 50 --scale 400 --flip",
     ] {
       expect_failure(
-        "back photo crossed -o out {options}",
+        "back.png photo.png crossed -o out {options}",
         1,
         "the outline crosses itself: {crossing}",
       )
       for simple in ["slit", "box", "huge"] {
-        expect_failure("back photo {simple} -o out {options}", 2, "photo: it isn't a PNG file")
+        expect_failure(
+          "back.png photo.png {simple} -o out {options}",
+          2,
+          "photo.png: it isn't a PNG file",
+        )
       }
 
-      expect_failure("back photo box -o photo {options}", 1, "--out would overwrite photo")
+      expect_failure(
+        "back.png photo.png box -o photo.png {options}",
+        1,
+        "--out would overwrite photo.png",
+      )
       expect_failure(
         "sky sun wide -o out {options}",
         1,
@@ -262,11 +282,10 @@ test "--flip gives just what mirroring beforehand does, and --scale what the pla
   command = "back photo lasso -o out --at -2,1 --radius 0 --overhang 40 --scale {percent}"
   with_tool(() => {
     write_paste(paste)
-    flipped =
-      (run_command("{command} --flip"), read_file_bytes("out") else panic("nothing was written"))
-    mirrored.expect_result(samples.decode(flipped.1).picture)
+    flipped = (run_command("{command} --flip"), bytes_of("out"))
+    mirrored.expect_result(read_png("out").picture)
     write_paste(mirrored)
-    expect (run_command(command), read_file_bytes("out") else []) == flipped
+    expect (run_command(command), bytes_of("out")) == flipped
   })
 }
 
@@ -304,9 +323,7 @@ fn with_wide_picture(scene: fn(plain.Paste)) {
 test "a picture of several bands matches the plain version" with scenarios {
   with_wide_picture(paste => {
     expect run_command(wide_command).exit_code == 0
-    paste.expect_result(
-      samples.decode(read_file_bytes("out") else panic("nothing was written")).picture
-    )
+    paste.expect_result(read_png("out").picture)
   })
 }
 
@@ -336,7 +353,7 @@ test "whatever fails, bands that were synced never show as a part of the output"
   scenarios.run(save_with_syncs, autostart: false, files: [("out", "an earlier result")], () => {
     check_all_or_nothing("")
     expect run_command("").exit_code == 0
-    expect samples.decode(read_file_bytes("out") else []).picture == spotted(15, 20, (7, 7))
+    expect read_png("out").picture == spotted(15, 20, (7, 7))
   })
 }
 
@@ -348,10 +365,6 @@ test "a refused run leaves an earlier output as it was" with scenarios {
       expect read_file_bytes("out") == "an earlier result".bytes
     }
   })
-}
-
-fn read_png(path: Str) -> Png {
-  samples.decode(read_file_bytes(path) else panic("no {path}"))
 }
 
 const placed_in_middle = "placed at 5,5, with a border correction of 80.0 levels\n"
@@ -402,19 +415,15 @@ test "a cutout that fills the frame has a layer that's the whole result" with sc
     expect read_png("out-cutout.png") == Png { picture: spotted(2, 0, (0, 0)) }
 
     // Byte 25 is the color type, which is 2 for RGB and 6 for RGBA.
-    expect (read_file_bytes("out.png") else [])[25] == 2
-    expect (read_file_bytes("out-cutout.png") else [])[25] == 6
+    expect bytes_of("out.png")[25] == 2
+    expect bytes_of("out-cutout.png")[25] == 6
   })
 }
 
 test "--layer needs an -o that ends in .png, which is checked before any file" with scenarios {
-  with_tool(() => {
-    write_file("back.png", "not a picture\n")
-    write_file("photo.png", "not a picture\n")
+  with_bad_pictures(() => {
     write_file("art/notes.txt", "a folder\n")
     write_file("art.png/notes.txt", "a folder\n")
-    write_file("simple", "0 0\n90 0\n0 60\n")
-    write_file("crossed", "10 20\n410 320\n390 30\n25 300\n")
     for (arguments, exit_code, named) in [
       ("simple -o out.jpg --layer", 2, "--layer"),
       ("simple -o /dev/stdout --layer", 2, "--layer"),
@@ -427,9 +436,7 @@ test "--layer needs an -o that ends in .png, which is checked before any file" w
       ("crossed --layer -o out.png --scale 50 --flip", 1, "410,320"),
       ("simple -o out.jpg", 2, "photo.png"),
     ] {
-      result = run_command("back.png photo.png {arguments}")
-      expect (arguments, Int(result.exit_code), result.stdout) == (arguments, exit_code, "")
-      expect result.stderr.contains(named)
+      expect_stopped("back.png photo.png {arguments}", exit_code, named)
       expect read_file_bytes("out.png") is none and read_file_bytes("out-cutout.png") is none
     }
   })
@@ -439,7 +446,7 @@ test "the layer never overwrites an input, and that run writes nothing" with sce
   with_tool(() => {
     for place in 0..3 {
       var inputs: List<Text> = ["sky", "sun", "box"]
-      before = read_file_bytes(inputs[place]) else panic("it's one of the tool's files")
+      before = bytes_of(inputs[place])
       write_file("out-cutout.png", before)
       inputs[place] = "./out-cutout.png"
       expect run_command("{inputs.join(" ")} -o out.png --layer") == CommandResult {
@@ -462,9 +469,7 @@ test "a layer that can't be written exits with 3, and is named in place of the p
 
     // Only the layer's name is too long.
     for stem in ["folder", "locked", "a".repeat(250)] {
-      result = run_command("sky sun box -o {stem}.png --layer")
-      expect (stem, result.exit_code, result.stdout) == (stem, 3, "")
-      expect result.stderr.contains("{stem}-cutout.png")
+      expect_stopped("sky sun box -o {stem}.png --layer", 3, "{stem}-cutout.png")
     }
   })
 }
@@ -498,7 +503,7 @@ test "whatever fails, neither file is half written, and the line is only printed
 test "a disk that fills up after the result has no layer, and says so" with scenarios {
   with_tool(() => {
     expect_placed("", 5, 5)
-    result = read_file_bytes("out") else []
+    result = bytes_of("out")
     main_host().edit_disk(disk => { disk.free_bytes = result.size + 10 })
     expect run_command("sky sun box -o out.png --layer")
       == CommandResult { exit_code: 3, stderr: "blend: \"out-cutout.png\": the disk is full\n" }
@@ -519,7 +524,7 @@ test "the layer is named even if it's the result that can't be looked at"
 type Alias = symbolic_link | hard_link | move | move_and_replace
 
 fn Alias.make(self, file: Path, name: Path) {
-  contents = read_file_bytes("{file}") else panic("it's one of the tool's files")
+  contents = bytes_of("{file}")
   main_host().edit_disk(disk => with Fs, Disk, FileInfo, FileControl = edit disk {
     match self {
       :symbolic_link => file_details.make_symlink(file, name)
