@@ -254,6 +254,29 @@ test "an outline is judged as it was written, before the pictures, at any size a
   })
 }
 
+test "the options, the output's name and the outline are each judged before the pictures"
+    with scenarios {
+  command = "back.png photo.png outline.txt -o"
+  untidy = "# Commas, a repeat and a closing corner are all fine.\r\n0,0\r\n90, 0\r\n90 0 crisp # the horizon\r\n\r\n0 60\r\n0 0\r\n"
+  two_shapes = "0 0\n100 0\n100 100\n0 100\n0 0\n\n300 0\n400 0\n400 100\n300 100\n300 0\n"
+  with_bad_pictures(() => {
+    expect_stopped("{command} out.png", 2, "outline.txt")
+    for (corners, rest, exit_code, named) in [
+      ("# Comments and blank lines are counted.\n0 0\n\n90.5 0\n0 60\n", "out.png", 1, "line 4"),
+      ("0 0\n80 0\n80 60\n40 0\n0 60\n", "out.png", 1, "crosses"),
+      (untidy, "out.png", 2, "photo.png"),
+      ("0 0\n90 0\n90 0\n0 0\n", "out.png", 1, "three"),
+      (two_shapes, "out.png", 1, "crosses"),
+      ("0 0\n90 0\n0 60\n", "out.png --title 50,140,0,110", 2, "--title"),
+      ("10 20\n410 320\n390 30\n25 300\n", "./outline.txt", 1, "overwrite"),
+    ] {
+      write_file("outline.txt", corners)
+      expect_stopped("{command} {rest}", exit_code, named)
+      expect read_file_bytes("out.png") is none and bytes_of("outline.txt") == corners.bytes
+    }
+  })
+}
+
 fn write_paste(paste: plain.Paste) {
   write_file("back", samples.encode(Png { picture: paste.background }))
   write_file("photo", samples.encode(Png { picture: paste.source }))
