@@ -8,6 +8,7 @@ import system { Setting }
 import ./adler { Adler }
 import ./blend { Band, Blend }
 import ./cutout { Cutout, OutsideSource }
+import ./failure { Failure }
 import ./geometry { Position, Rect }
 import ./inputs { Inputs }
 import ./outline { Outline }
@@ -59,9 +60,6 @@ fn layer_path(out: Setting) -> Path {
   name: Setting = "{stem}-cutout.{parts[parts.size - 1]}"  // A Path can't start with an empty stem.
   "{name}"
 }
-
-// Each has the message for the user.
-type Failure = refused(Text) | unreadable(Text) | write_failed(Text)
 
 // Small enough to stay in the cache while it's checked and decoded.
 const piece_size = 1 << 17
@@ -132,22 +130,6 @@ fn read_inputs(
     (:cutout(cutout), :background(picture)) => (cutout, picture)
     (:failed(failure), _) | (_, :failed(failure)) => fail failure
     else => panic("the results are in the inputs' order")
-  }
-}
-
-fn check_output_is_no_input(option: Str, out: Path, inputs: [Path]) {
-  claim if succeeds {
-    every input in inputs {
-      io.is_same_file(out, input) returned false or io.is_same_file(out, input) failed
-    }
-  }
-
-  // `is_same_file` doesn't say which of its two paths it failed on.
-  _ = io.stat(out) catch e { fail Failure.write_failed("{e}") }
-  for input in inputs {
-    // Trouble with an input is reported in its turn, when that's read.
-    is_input = io.is_same_file(out, input) catch _ { continue }
-    if is_input { fail Failure.refused("{option} would overwrite {input}") }
   }
 }
 
@@ -222,7 +204,7 @@ fn save_by_bands(
   background: Png,
   blend: Blend,
   export: Export,
-  protected: Inputs,
+  inputs: Inputs,
   sync_size: Size = bytes_per_sync,
 ) {
   has_alpha = export.has_alpha(background.picture)
@@ -237,28 +219,34 @@ fn save_by_bands(
     )
 
     file = written.finish(blend, export)
-    protected.check_output(out)
+    inputs.check_at_save(out)
   })
 }
 
 // A device, such as /dev/null, can only be given a whole file at once.
-fn save(out: Path, background: Png, blend: Blend, export: Export, protected: Inputs) {
+fn save_whole(out: Path, background: Png, blend: Blend, export: Export, inputs: Inputs) {
   claim before png.join(_, bands, _) { are_bands_of(bands, blend, export) }
 
-  save_by_bands(out, background, blend, export, protected) catch io.Error { reason: :invalid, .. } {
-    has_alpha = export.has_alpha(background.picture)
-    bands =
-      parallel.map(blend.bands(), band => png.encode_band(export.rows(blend, band), has_alpha))
-    whole = png.join(background, bands, has_alpha)
-    protected.check_output(out)
-    io.save(out, whole)
-  }
+  has_alpha = export.has_alpha(background.picture)
+  bands = parallel.map(blend.bands(), band => png.encode_band(export.rows(blend, band), has_alpha))
+  whole = png.join(background, bands, has_alpha)
+  inputs.check_at_save(out)
+  io.save(out, whole)
 }
 
-// A save follows any link as it begins, and replaces whatever has the name as it ends. So this
-// comes just before `save`, which checks once more when all of its slow work is done.
-fn check_output_is_still_no_input(out: Path, protected: Inputs) {
-  protected.check_output(out) catch e { fail Failure.write_failed("{e}") }
+// The caller has just compared `out` with the inputs. That's done again when the file is finished.
+fn save(out: Path, background: Png, blend: Blend, export: Export, inputs: Inputs) {
+  claim before file_changes.save_by_writer(path, _, _) { path == out }
+  claim before io.save(path, _, _) { path == out }
+  claim never fails Failure.refused(_) | Failure.unreadable(_)
+
+  {
+    save_by_bands(out, background, blend, export, inputs) catch io.Error { reason: :invalid, .. } {
+      save_whole(out, background, blend, export, inputs)
+    }
+  } catch io.Error(e) {
+    fail Failure.write_failed("{e}")
+  }
 }
 
 // A link can make the layer's file the result's, which only shows for sure once that's been saved.
@@ -277,24 +265,20 @@ fn is_standard_output(out: Path) -> Bool {
   io.is_same_file(out, "/dev/stdout") catch _ { false }
 }
 
-spec fn was_checked(path: Path, options: Options) -> Bool {
+spec fn was_found_to_be_no_input(path: Path, options: Options) -> Bool {
   every input in [options.background, options.source, options.outline] {
     io.is_same_file(path, input.path()) returned false
   }
 }
 
-spec fn was_just_checked(path: Path, options: Options) -> Bool {
-  (after Blend.new returned _ { was_checked(path, options) })
-    and after save returned _ { was_checked(path, options) }
-}
-
 fn run(options: Options) {
-  claim before save(path, _, _, _, _) { was_checked(path, options) }
-
-  // That's asked again as each file is begun, since the inputs may have been slow to arrive, and
-  // the result slow to blend.
-  claim before file_changes.save_by_writer(path, _, _) { was_just_checked(path, options) }
-  claim before io.save(path, _, _) { was_just_checked(path, options) }
+  // Each file is compared with the inputs after all the slow work that comes before it, which is
+  // reading them, finding the placement and saving any earlier file.
+  claim before save(path, _, _, _, _) {
+    Blend.new returned _
+      and (after Blend.new returned _ { was_found_to_be_no_input(path, options) })
+      and after save returned _ { was_found_to_be_no_input(path, options) }
+  }
 
   // The limits allow any file, so this is what keeps it to those that were asked for.
   claim before save(path, _, _, export, _) {
@@ -337,13 +321,13 @@ fn run(options: Options) {
   (background_path, source_path) = (options.background.path(), options.source.path())
   (outline_path, out) = (options.outline.path(), options.out.path())
   layer: Path? = if options.layer { layer_path(options.out.setting()) } else { none }
-  var protected = Inputs.new([background_path, source_path, outline_path])
-  check_output_is_no_input("--out", out, protected.paths)
-  if layer is some(path) { check_output_is_no_input("--layer", path, protected.paths) }
+  var inputs = Inputs.new([background_path, source_path, outline_path])
+  inputs.check_at_start("--out", out)
+  if layer is some(path) { inputs.check_at_start("--layer", path) }
   is_printed = is_standard_output(out) or (layer is some(path) and is_standard_output(path))
   transform = Transform { is_flipped: options.flip, scale: options.scale }
   traced = read_outline(outline_path)
-  protected.remember_files()  // The pictures may have been replaced while the outline was arriving.
+  inputs.remember_files()  // The pictures may have been replaced while the outline was arriving.
   (cutout, background) = read_inputs(source_path, traced, transform, background_path)
 
   wanted = options.at else centered(background.picture, cutout)
@@ -358,12 +342,12 @@ fn run(options: Options) {
     fail Failure.refused("{problem.message}")
   }
 
-  check_output_is_still_no_input(out, protected)
-  save(out, background, blend, :flat, protected) catch e { fail Failure.write_failed("{e}") }
+  inputs.check_at_save(out)
+  save(out, background, blend, :flat, inputs)
   if layer is some(path) {
-    check_output_is_still_no_input(path, protected)
+    inputs.check_at_save(path)
     check_layer_is_not_result(path, out)
-    save(path, background, blend, :layer, protected) catch e { fail Failure.write_failed("{e}") }
+    save(path, background, blend, :layer, inputs)
   }
 
   line = summary(cutout, blend.placement)
