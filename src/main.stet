@@ -4,134 +4,23 @@ import cores
 import file_changes { Writer }
 import io
 import parallel
-import system { Setting }
+import system
 import ./adler { Adler }
 import ./blend { Band, Blend }
-import ./cutout { Cutout, OutsideSource }
+import ./cutout { Cutout }
 import ./failure { Failure }
-import ./geometry { Position, Rect }
+import ./geometry { Position }
 import ./inputs { Inputs }
-import ./outline { Outline }
+import ./loading { read_outline, read_pictures }
+import ./options { Options, layer_path }
 import ./picture { Picture, Row, parts_per_level }
 import ./placement { Placement, Search }
 import ./png { Png }
-import ./shape { TooLarge }
-import ./transform { Scale, Transform, full_size }
-import ./view
+import ./transform { Transform }
 
 // Only `save` writes a file, and only to a path that has been found not to be one of the inputs.
 claim never uses files except [files.read, save]
 claim never uses save except [run]
-
-// Blends a cutout from SOURCE into BACKGROUND, so that the seam doesn't show.
-data Options {
-  background: cli.File,      // the PNG to paste into
-  source: cli.File,          // the PNG to cut from
-  outline: cli.File,         // a corner on each line: X Y, or X Y crisp to keep the next edge crisp
-  out: cli.File,             // the PNG to write
-  layer: Bool,               // also write just the blended cutout, with -cutout before FILE's .png
-  flip: Bool,                // mirror the cutout, left to right
-  scale: Scale = full_size,  // resize it, from 1 to 400 percent
-  at: Position?,             // where the top left of the outline's box should go, if not centered
-  radius: Size = 16,         // how many pixels it may move from there, across and down
-  overhang: Size = 0,        // how many pixels its box may reach beyond each side of the background
-  titles: List<Rect>,        // an area that mustn't be covered, which may be repeated
-} where not layer or ends_in_png(out.text()), "with --layer, -o has to end in .png"
-
-Options is cli.Cli {
-  background as "BACKGROUND",
-  source as "SOURCE",
-  outline as "OUTLINE",
-  out as "-o --out FILE",
-  scale as "--scale PERCENT",
-  at as "--at X,Y",
-  radius as "--radius PIXELS",
-  overhang as "--overhang PIXELS",
-  titles as "--title X,Y,WIDTH,HEIGHT"
-}
-
-fn ends_in_png(name: Str) -> Bool { name.bytes.last_items(4).equals_no_case_ascii(".png") }
-
-// Puts -cutout before the last dot, and keeps the rest as it was written.
-fn layer_path(out: Setting) -> Path {
-  parts = out.split_settings(".")
-  var stem = parts[0]
-  for part in parts[1..parts.size - 1] { stem = "{stem}.{part}" }
-  name: Setting = "{stem}-cutout.{parts[parts.size - 1]}"  // A Path can't start with an empty stem.
-  "{name}"
-}
-
-// Small enough to stay in the cache while it's checked and decoded.
-const piece_size = 1 << 17
-
-// Anything but an ordinary file, such as a pipe, is read whole.
-type Contents = open(file: io.File, size: Size) | whole(List<u8>)
-
-fn Contents.new(path: Path) -> Contents {
-  if io.stat(path) is some(stat) and stat.kind is :file and stat.size > 0 {
-    file = io.open(path)
-    size = file.size()
-    :open(file, size)
-  } else {
-    :whole(io.read(path))
-  }
-}
-
-fn Contents.piece_at(self, offset: Size) -> List<u8> {
-  match self {
-    :open(file, size) =>
-      file.read_exact(offset, min(size - offset, piece_size)) else fail file.error(:changed)
-    :whole(bytes) => bytes[offset..].first_items(piece_size)
-  }
-}
-
-fn read_outline(path: Path) -> Outline {
-  text = io.read_text(path) catch e { fail Failure.unreadable("{e}") }
-  outline.parse(text) catch e { fail Failure.refused("{e}") }
-}
-
-type Input = source(Path) | background(Path)
-type Loaded = cutout(Cutout) | background(Png) | failed(Failure)
-
-fn load(input: Input, shape: Outline, transform: Transform) -> Loaded {
-  :source(path) | :background(path) = input
-  {
-    contents = Contents.new(path)
-    if input is :background(_) {
-      return :background(png.read(offset => contents.piece_at(offset)))
-    }
-
-    (source, _) = png.read_excerpt(
-      (top, end) => view.columns(shape, transform.scale, top, end),
-      offset => contents.piece_at(offset),
-    )
-    Loaded.cutout(Cutout.new(source, shape, transform))
-  } catch e {
-    :failed(match e {
-      io.Error(error) => :unreadable("{error}")
-      png.Problem(problem) => :unreadable("{path}: {problem.message}")
-      OutsideSource(outside) => :refused("{outside}")
-      TooLarge(large) => :refused("{large}")
-    })
-  }
-}
-
-// Reads both pictures at once. If both have a problem, it's always the source's that is reported.
-fn read_inputs(
-  source: Path,
-  shape: Outline,
-  transform: Transform,
-  background: Path,
-) -> (Cutout, Png) {
-  pictures: List<Input> = [:source(source), :background(background)]
-  var loaded = cores.map(pictures, input => load(input, shape, transform))
-  second = loaded.remove(1)
-  match take (loaded.remove(0), second) {
-    (:cutout(cutout), :background(picture)) => (cutout, picture)
-    (:failed(failure), _) | (_, :failed(failure)) => fail failure
-    else => panic("the results are in the inputs' order")
-  }
-}
 
 // It rounds toward the top left, even for a cutout that's larger than the background.
 fn centered(background: Picture, cutout: Cutout) -> Position {
@@ -314,7 +203,7 @@ fn run(options: Options) {
       and if options.at is some(at) { search.wanted == at }
   }
 
-  claim before read_inputs(_, _, asked, _) {
+  claim before read_pictures(_, _, asked, _) {
     asked.is_flipped == options.flip and asked.scale == options.scale
   }
 
@@ -328,7 +217,7 @@ fn run(options: Options) {
   transform = Transform { is_flipped: options.flip, scale: options.scale }
   traced = read_outline(outline_path)
   inputs.remember_files()  // The pictures may have been replaced while the outline was arriving.
-  (cutout, background) = read_inputs(source_path, traced, transform, background_path)
+  (cutout, background) = read_pictures(source_path, traced, transform, background_path)
 
   wanted = options.at else centered(background.picture, cutout)
   search = Search {

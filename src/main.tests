@@ -7,10 +7,12 @@ import file_details
 import random
 import sim
 import system { FakeDisk }
+import ./outline
 import ./picture { Color }
 import ./plain
 import ./png { Chunk }
 import ./samples { flat, gray }
+import ./transform { Scale }
 
 fn profile() -> List<Chunk> { [Chunk { name: "sRGB".bytes, body: [0] }] }
 
