@@ -1,21 +1,18 @@
-// The command line, and all of the reading and writing.
+// A run from start to finish, with the claims about which files it saves, and when.
 import cli
 import cores
-import file_changes { Writer }
 import io
-import parallel
 import system
-import ./adler { Adler }
-import ./blend { Band, Blend }
+import ./blend { Blend }
 import ./cutout { Cutout }
 import ./failure { Failure }
 import ./geometry { Position }
 import ./inputs { Inputs }
 import ./loading { read_outline, read_pictures }
 import ./options { Options, layer_path }
-import ./picture { Picture, Row, parts_per_level }
+import ./picture { Picture, parts_per_level }
 import ./placement { Placement, Search }
-import ./png { Png }
+import ./saving { save }
 import ./transform { Transform }
 
 // Only `save` writes a file, and only to a path that has been found not to be one of the inputs.
@@ -33,109 +30,6 @@ fn centered(background: Picture, cutout: Cutout) -> Position {
 fn summary(cutout: Cutout, chosen: Placement) -> Text {
   root_mean_square = (F64(chosen.cost) / F64(3 * cutout.border.size)).sqrt() / F64(parts_per_level)
   "placed at {chosen.at}, with a border correction of {root_mean_square.to_fixed(1)} levels"
-}
-
-// What a file shows: the background with the cutout blended in, or just that cutout.
-type Export = flat | layer
-
-fn Export.rows(self, blend: Blend, band: Band) -> List<Row> {
-  claim if self is :flat { result == blend.rows(band) }
-  claim if self is :layer { result == blend.layer_rows(band) }
-
-  match self {
-    :flat => blend.rows(band)
-    :layer => blend.layer_rows(band)
-  }
-}
-
-fn Export.has_alpha(self, background: Picture) -> Bool {
-  self is :layer or not background.is_opaque()
-}
-
-// The disk is set to work after every so many bytes, so that little is left for the last sync.
-const bytes_per_sync = 1 << 22
-
-// `added` has the bands that have gone into the file.
-type Output {
-  file: Writer,
-  sync_size: Size,
-  checksum: Adler = Adler.new(),
-  added: ProofOnly<List<png.Band>> = proof_only([]),
-}
-
-fn Output.add(edit self, band: png.Band) {
-  syncs = @file.position() / @sync_size
-  @file.add(band.chunks)
-  @added = proof_only(@added + [band])
-  @checksum = @checksum.then(band.checksum)
-  if @file.position() / @sync_size > syncs { @file.sync() }
-}
-
-// Whether these are all of the export's bands, in order.
-spec fn are_bands_of(encoded: [png.Band], blend: Blend, export: Export) -> Bool {
-  encoded.size == blend.bands().size
-    and every i, band in blend.bands() { encoded[i].rows == export.rows(blend, band) }
-}
-
-// Ends the file, which has to have the whole picture, and waits until that's on the disk.
-fn Output.finish(take self, _blend: Blend, _export: Export) -> Writer {
-  proved require are_bands_of(@added, _blend, _export)
-
-  var file = take @file
-  file.add(png.closing(@checksum))
-  file.sync()
-  file
-}
-
-// Blends and compresses the bands on all cores, and writes each as soon as its turn comes.
-fn save_by_bands(
-  out: Path,
-  background: Png,
-  blend: Blend,
-  export: Export,
-  inputs: Inputs,
-  sync_size: Size = bytes_per_sync,
-) {
-  has_alpha = export.has_alpha(background.picture)
-  file_changes.save_by_writer(out, (edit file) => {
-    file.add(png.opening(background, has_alpha))
-    written = cores.fold(
-      blend.bands(),
-      :in_order,
-      Output { file: file.take(), sync_size },
-      band => png.encode_band(export.rows(blend, band), has_alpha),
-      (edit output, take band) => output.add(band),
-    )
-
-    file = written.finish(blend, export)
-    inputs.check_at_save(out)
-  })
-}
-
-// A device, such as /dev/null, can only be given a whole file at once.
-fn save_whole(out: Path, background: Png, blend: Blend, export: Export, inputs: Inputs) {
-  claim before png.join(_, bands, _) { are_bands_of(bands, blend, export) }
-
-  has_alpha = export.has_alpha(background.picture)
-  bands = parallel.map(blend.bands(), band => png.encode_band(export.rows(blend, band), has_alpha))
-  whole = png.join(background, bands, has_alpha)
-  inputs.check_at_save(out)
-  io.save(out, whole)
-}
-
-// The caller has just compared `out` with the inputs. That's done again when the file is finished.
-fn save(out: Path, background: Png, blend: Blend, export: Export, inputs: Inputs) {
-  claim before file_changes.save_by_writer(path, _, _) { path == out }
-  claim before io.save(path, _, _) { path == out }
-  claim never fails Failure.refused(_) | Failure.unreadable(_)
-
-  {
-    save_by_bands(out, background, blend, export, inputs) catch io.Error { reason: :invalid, .. } {
-      save_whole(out, background, blend, export, inputs)
-    }
-  } catch io.Error(e) {
-    fail Failure.write_failed("{e}")
-  }
 }
 
 // A link can make the layer's file the result's, which only shows for sure once that's been saved.

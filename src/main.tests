@@ -10,16 +10,11 @@ import system { FakeDisk }
 import ./outline
 import ./picture { Color }
 import ./plain
-import ./png { Chunk }
-import ./samples { flat, gray }
+import ./png { Chunk, Png }
+import ./samples { flat, gray, spotted }
 import ./transform { Scale }
 
 fn profile() -> List<Chunk> { [Chunk { name: "sRGB".bytes, body: [0] }] }
-
-// A flat picture with one pixel that's 50 levels brighter.
-fn spotted(size: Int, level: u8, spot: (Int, Int)) -> Picture {
-  Picture.filled_by(size, size, (x, y) => gray(if (x, y) == spot { level + 50 } else { level }))
-}
 
 fn with_tool(scene: fn()) {
   files = [
@@ -357,28 +352,6 @@ test "whatever fails, a picture of several bands replaces the old output whole o
   with_wide_picture(_ => {
     write_file("out", "an earlier result")
     check_all_or_nothing(wide_command)
-  })
-}
-
-// The command syncs after every 4 MB. This syncs after each of a small picture's two bands.
-fn save_with_syncs() -> u8 {
-  background = flat(15, 15, 20)
-  {
-    cutout = samples.cut(spotted(7, 100, (3, 3)), outline.parse("1 1\n5 1\n5 5\n1 5"))
-    blend = Blend.new(background, cutout, Search { wanted: Position { x: 5, y: 5 }, radius: 0 })
-    save_by_bands("out", Png { picture: background }, blend, :flat, Inputs.new([]), sync_size: 1)
-  } catch _ {
-    return 3
-  }
-
-  0
-}
-
-test "whatever fails, bands that were synced never show as a part of the output" with scenarios {
-  scenarios.run(save_with_syncs, autostart: false, files: [("out", "an earlier result")], () => {
-    check_all_or_nothing("")
-    expect run_command("").exit_code == 0
-    expect read_png("out").picture == spotted(15, 20, (7, 7))
   })
 }
 

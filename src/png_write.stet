@@ -89,10 +89,10 @@ fn filter_band(take rows: List<Row>, has_alpha: Bool) -> List<u8> {
 }
 
 // Some rows, as the chunks that go in the file.
-pub data Band { chunks: List<u8>, checksum: Adler, rows: ProofOnly<List<Row>> }
+pub data EncodedBand { chunks: List<u8>, checksum: Adler, rows: ProofOnly<List<Row>> }
 
 // `has_alpha` has to be the same for the whole file.
-pub fn encode_band(take rows: List<Row>, has_alpha: Bool) -> Band {
+pub fn encode_band(take rows: List<Row>, has_alpha: Bool) -> EncodedBand {
   require rows.size > 0
   claim result.rows == old rows
 
@@ -104,7 +104,7 @@ pub fn encode_band(take rows: List<Row>, has_alpha: Bool) -> Band {
     add_chunk(edit chunks, "IDAT", (edit body) => deflate.add_piece(edit body, piece))
   }
 
-  Band { chunks, checksum: Adler.of(lines), rows: proof_only(encoded) }
+  EncodedBand { chunks, checksum: Adler.of(lines), rows: proof_only(encoded) }
 }
 
 // Returns what goes before the bands of a picture that has this one's size and color space.
@@ -131,7 +131,7 @@ pub fn closing(checksum: Adler) -> List<u8> {
 }
 
 // Returns the whole file.
-pub fn join(png: Png, bands: [Band], has_alpha: Bool) -> List<u8> {
+pub fn join(png: Png, bands: [EncodedBand], has_alpha: Bool) -> List<u8> {
   var file = opening(png, has_alpha), checksum = Adler.new()
   for band in bands {
     file.extend(band.chunks)

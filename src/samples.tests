@@ -15,6 +15,11 @@ pub fn flat(width: Length, height: Length, level: u8) -> Picture {
   Picture.filled_by(width, height, (_, _) => gray(level))
 }
 
+// A flat picture with one pixel that's 50 levels brighter.
+pub fn spotted(size: Int, level: u8, spot: (Int, Int)) -> Picture {
+  Picture.filled_by(size, size, (x, y) => gray(if (x, y) == spot { level + 50 } else { level }))
+}
+
 // Random colors, of which about a quarter aren't opaque.
 pub fn noise(edit rng: random.Rng, width: Length, height: Length) -> Picture {
   Picture.filled_by(width, height, (_, _) => {
