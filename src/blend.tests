@@ -12,9 +12,9 @@ fn blend(background: Picture, cutout: Cutout, at: Position) -> Picture {
   Blend.new(background, cutout, Search { wanted: at, radius: 0 }).picture()
 }
 
-fn expect_plain_result(background: Picture, source: Picture, shape: Outline, at: Position) {
-  paste = plain.Paste { background, source, corners: shape.corners, at }
-  paste.expect_result(blend(background, samples.cut(source, shape), at))
+fn expect_plain_result(background: Picture, source: Picture, traced: Outline, at: Position) {
+  paste = plain.Paste { background, source, corners: traced.corners, at }
+  paste.expect_result(blend(background, samples.cut(source, traced), at))
 }
 
 test "a flat cutout vanishes into a flat background" {
@@ -82,46 +82,46 @@ test "a color that's corrected beyond white stays white" {
 test "matches the plain version" (seed: u32) {
   var rng = random.new(seed)
   (width, height) = (rng.between(4, 40), rng.between(4, 14))
-  shape = samples.random_outline(edit rng, width, height)
+  traced = samples.random_outline(edit rng, width, height)
   source = samples.noise(edit rng, width, height)
   background = samples.noise(edit rng, width + 3, height + 3)
-  expect_plain_result(background, source, shape, Position { x: rng.below(4), y: rng.below(4) })
+  expect_plain_result(background, source, traced, Position { x: rng.below(4), y: rng.below(4) })
 }
 
 test "matches the plain version at any opacity" (seed: u32, alpha: u8) {
   var rng = random.new(seed)
-  shape = samples.random_outline(edit rng, 12, 9)
+  traced = samples.random_outline(edit rng, 12, 9)
   source = Picture.filled_by(12, 9, (_, _) => Color { ..Color.at(rng.bytes(3), 0), alpha })
-  expect_plain_result(flat(12, 9, u8(rng.below(256))), source, shape, origin)
+  expect_plain_result(flat(12, 9, u8(rng.below(256))), source, traced, origin)
 }
 
 test "matches the plain version where most of the border is far away" {
   var rng = random.new(each(1, 2, 3))
-  shape = samples.random_outline(edit rng, 110, 70)
+  traced = samples.random_outline(edit rng, 110, 70)
   (background, source) = (samples.noise(edit rng, 110, 70), samples.noise(edit rng, 110, 70))
-  expect_plain_result(background, source, shape, origin)
+  expect_plain_result(background, source, traced, origin)
 }
 
-fn expect_plain_overhang(background: Picture, source: Picture, shape: Outline, at: Position) {
-  cutout = samples.cut(source, shape)
-  paste = plain.Paste { background, source, corners: shape.corners, at }
+fn expect_plain_overhang(background: Picture, source: Picture, traced: Outline, at: Position) {
+  cutout = samples.cut(source, traced)
+  paste = plain.Paste { background, source, corners: traced.corners, at }
   paste.expect_result(Blend.at(background, cutout, [], Placement { at, cost: 0 }).picture())
 }
 
 test "matches the plain version when it hangs off any of the sides" (seed: u32) {
   var rng = random.new(seed)
   (source, background) = (samples.noise(edit rng, 30, 20), samples.noise(edit rng, 12, 9))
-  shape = samples.random_outline(edit rng, 30, 20)
-  Rect { left, top, right, bottom } = shape.bounds()
+  traced = samples.random_outline(edit rng, 30, 20)
+  Rect { left, top, right, bottom } = traced.bounds()
   at = Position { x: rng.between(left - right, 11), y: rng.between(top - bottom, 8) }
-  expect_plain_overhang(background, source, shape, at)
+  expect_plain_overhang(background, source, traced, at)
 }
 
 test "a border that's wholly beyond the frame still corrects what's within it" {
   var rng = random.new(4)
   (source, background) = (samples.noise(edit rng, 300, 200), samples.noise(edit rng, 40, 45))
-  shape = outline.parse("0 0\n299 7\n280 199\n5 190")
-  expect_plain_overhang(background, source, shape, Position { x: -110, y: each(-64, -101) })
+  traced = outline.parse("0 0\n299 7\n280 199\n5 190")
+  expect_plain_overhang(background, source, traced, Position { x: -110, y: each(-64, -101) })
 }
 
 // The top edge has points at 5/6 and 10/6, which differ by 40 and 80, so pixel 1 is a fifth of the
@@ -149,14 +149,14 @@ test "matches the plain version however it's mirrored, resized and hanging off" 
   transform = samples.random_transform(edit rng)
   size = (12_000 / transform.scale.parts).clamp(5, 70)
   (source, background) = (samples.noise(edit rng, size + 3, size), samples.noise(edit rng, 14, 11))
-  shape = samples.random_outline(edit rng, size + 3, size)
-  cutout = samples.cut(source, shape, transform)
+  traced = samples.random_outline(edit rng, size + 3, size)
+  cutout = samples.cut(source, traced, transform)
   at = Position {
     x: rng.between(1 - cutout.width, 13) / 2,
     y: rng.between(1 - cutout.height(), 10) / 2,
   }
 
-  paste = plain.Paste { background, source, corners: shape.corners, at }.transformed(transform)
+  paste = plain.Paste { background, source, corners: traced.corners, at }.transformed(transform)
   blended = Blend.at(background, cutout, [], Placement { at, cost: 0 })
   paste.expect_result(blended.picture())
   paste.expect_layer(blended.picture(), blended.layer())
@@ -171,10 +171,10 @@ test "matches the plain version where the source has clear, faint and opaque par
     Color { ..Color.at(rng.bytes(3), 0), alpha: alphas[4 * (4 * y / size) + 4 * x / size] }
   })
 
-  (background, shape) =
+  (background, traced) =
     (samples.noise(edit rng, 14, 11), samples.random_outline(edit rng, size, size))
-  cutout = samples.cut(source, shape, transform)
-  paste = plain.Paste { background, source, corners: shape.corners, at: origin }
+  cutout = samples.cut(source, traced, transform)
+  paste = plain.Paste { background, source, corners: traced.corners, at: origin }
   blended = Blend.at(background, cutout, [], Placement { at: origin, cost: 0 })
   paste.transformed(transform).expect_result(blended.picture())
 }

@@ -47,9 +47,9 @@ test "the outline has to be within the source" {
 test "the spans have just the pixels that are inside the outline or on it" (seed: u32) {
   var rng = random.new(seed)
   source = samples.noise(edit rng, 17, 13)
-  shape = samples.random_outline(edit rng, 17, 13)
-  cutout = samples.cut(source, shape)
-  bounds = shape.bounds()
+  traced = samples.random_outline(edit rng, 17, 13)
+  cutout = samples.cut(source, traced)
+  bounds = traced.bounds()
 
   var places = List.filled(13, List.filled(17, plain.Place.outside))
   for y, spans in cutout.spans {
@@ -69,7 +69,7 @@ test "the spans have just the pixels that are inside the outline or on it" (seed
   }
 
   expect places
-    == List.filled_by(13, y => List.filled_by(17, x => plain.place_of(shape.corners, x, y)))
+    == List.filled_by(13, y => List.filled_by(17, x => plain.place_of(traced.corners, x, y)))
 }
 
 test "a resized edge has the fewest steps, so a pixel on it may be between two border points" {
@@ -86,13 +86,13 @@ test "a resized edge has the fewest steps, so a pixel on it may be between two b
 test "at any size, the spans have just the pixels that are inside or on it" (seed: u32) {
   var rng = random.new(seed)
   source = samples.flat(9, 7, 0)
-  shape = samples.random_outline(edit rng, 9, 7)
+  traced = samples.random_outline(edit rng, 9, 7)
   transform = samples.random_transform(edit rng)
-  cutout = samples.cut(source, shape, transform)
+  cutout = samples.cut(source, traced, transform)
   paste = plain.Paste {
     background: source,
     source,
-    corners: shape.corners,
+    corners: traced.corners,
     at: Position { x: 0, y: 0 },
   }.transformed(transform)
 

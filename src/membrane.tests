@@ -35,17 +35,17 @@ fn Membrane.patch_at(self, corner: Point, interior: [u16; tile_size]) -> Patch {
 fn largest_error(
   background: Picture,
   source: Picture,
-  shape: Outline,
+  traced: Outline,
   runs: [(Point, Int)],
 ) -> F64 {
-  cutout = samples.cut(source, shape)
+  cutout = samples.cut(source, traced)
   membrane = membrane_over(background, cutout)
   at = Position { x: 0, y: 0 }
-  border = plain.Paste { background, source, corners: shape.corners, at }.border()
+  border = plain.Paste { background, source, corners: traced.corners, at }.border()
   var largest = 0.0
   for (first, count) in runs {
     for x in first.x..first.x + count {
-      expect plain.place_of(shape.corners, x, first.y) is :inside
+      expect plain.place_of(traced.corners, x, first.y) is :inside
       (column, row) = (x % tile_size, first.y % tile_size)
       corner = Point { x: x - column, y: first.y - row }
       var interior = [u16(0); tile_size]
@@ -66,11 +66,11 @@ fn largest_error(
 
 fn error_on_noise(corners: Str, tiles: [(Point, Int)]) -> F64 {
   var rng = random.new(7)
-  shape = outline.parse(corners)
-  (width, height) = (shape.bounds().right + 1, shape.bounds().bottom + 1)
+  traced = outline.parse(corners)
+  (width, height) = (traced.bounds().right + 1, traced.bounds().bottom + 1)
   (background, source) =
     (samples.noise(edit rng, width, height), samples.noise(edit rng, width, height))
-  largest_error(background, source, shape, tiles)
+  largest_error(background, source, traced, tiles)
 }
 
 test "near and far stretches together match the plain formula closely" {
@@ -109,10 +109,15 @@ test "beside a finer comb, they cancel so much that it's done again in double pr
 test "whatever error a square admits to, each pixel of its tiles is within one level" {
   background = Picture.filled_by(40, 36, (x, _) => samples.gray(if x < 20 { 0 } else { 255 }))
   source = Picture.filled_by(40, 36, (x, _) => samples.gray(if x < 20 { 255 } else { 0 }))
-  shape = outline.parse("0 0\n39 1\n38 35\n1 34")
-  cutout = samples.cut(source, shape)
-  border =
-    plain.Paste { background, source, corners: shape.corners, at: Position { x: 0, y: 0 } }.border()
+  traced = outline.parse("0 0\n39 1\n38 35\n1 34")
+  cutout = samples.cut(source, traced)
+  border = plain.Paste {
+    background,
+    source,
+    corners: traced.corners,
+    at: Position { x: 0, y: 0 },
+  }.border()
+
   expected = List.filled_by(tile_size, y => List.filled_by(tile_size, x => {
     plain.correction_at(border, F64(tile_size + x), F64(tile_size + y))[0]
   }))
@@ -148,10 +153,15 @@ test "whatever error a square admits to, a faint pixel's part of its correction 
     if (x, y) == (0, 0) { samples.gray(255) } else { Color { ..samples.gray(0), alpha: 8 } }
   })
 
-  (background, shape) = (samples.flat(40, 36, 255), outline.parse("0 0\n39 1\n38 35\n1 34"))
-  cutout = samples.cut(source, shape)
-  border =
-    plain.Paste { background, source, corners: shape.corners, at: Position { x: 0, y: 0 } }.border()
+  (background, traced) = (samples.flat(40, 36, 255), outline.parse("0 0\n39 1\n38 35\n1 34"))
+  cutout = samples.cut(source, traced)
+  border = plain.Paste {
+    background,
+    source,
+    corners: traced.corners,
+    at: Position { x: 0, y: 0 },
+  }.border()
+
   [correction, _, _, opacity] = plain.correction_at(border, 16.0, 16.0) else panic("there are four")
   var largest = 0.0
   for step in 0..60 {
@@ -264,9 +274,9 @@ test "in double precision, a far segment's weights are within the budget, in an 
 test "doubtful tiles come within the budget however they're scattered, even from too small a gap" {
   var rng = random.new(each(1, 2, 3)), corners = "0 0\n"
   for x in 2..90 by 9 { corners.add("{x} 2\n{x + 1} 30\n{x} 1\n") }
-  shape = outline.parse("{corners}99 0\n99 79\n0 79")
+  traced = outline.parse("{corners}99 0\n99 79\n0 79")
   (background, source) = (samples.noise(edit rng, 100, 80), samples.noise(edit rng, 100, 80))
-  cutout = samples.cut(source, shape)
+  cutout = samples.cut(source, traced)
   var membrane = membrane_over(background, cutout), patches = List<Patch>()
   membrane.gap = 0.1
   for top in 0..80 by tile_size {
@@ -279,8 +289,13 @@ test "doubtful tiles come within the budget however they're scattered, even from
   order = patches.map(patch => patch.corner)
   membrane.settle(edit patches)
   expect patches.map(patch => patch.corner) == order
-  border =
-    plain.Paste { background, source, corners: shape.corners, at: Position { x: 0, y: 0 } }.border()
+  border = plain.Paste {
+    background,
+    source,
+    corners: traced.corners,
+    at: Position { x: 0, y: 0 },
+  }.border()
+
   for patch in patches {
     expect not patch.is_doubtful
     for y in 0..tile_size {

@@ -91,33 +91,40 @@ pub spec fn Search.prefers(self, found: Placement, at: Position, cost: Int) -> B
 }
 
 // The placements from `left, top` up to `end_x, end_y`. There may be none.
-spec data Area { left: Int, top: Int, end_x: Int, end_y: Int }
+spec data Candidates { left: Int, top: Int, end_x: Int, end_y: Int }
 
-spec fn Area.has(self, at: Position) -> Bool { @left <= at.x < @end_x and @top <= at.y < @end_y }
-
-spec fn area(left: Int, top: Int, end_x: Int, end_y: Int) -> Area {
-  Area { left, top, end_x, end_y }
+spec fn Candidates.has(self, at: Position) -> Bool {
+  @left <= at.x < @end_x and @top <= at.y < @end_y
 }
 
-spec fn area_of(block: Block) -> Area {
-  area(block.first.x, block.first.y, block.first.x + block.width, block.first.y + block.height)
+spec fn candidates(left: Int, top: Int, end_x: Int, end_y: Int) -> Candidates {
+  Candidates { left, top, end_x, end_y }
 }
 
-// Whether `best` is the best free placement in the area, or none if none is free.
+spec fn candidates_in(block: Block) -> Candidates {
+  candidates(
+    block.first.x,
+    block.first.y,
+    block.first.x + block.width,
+    block.first.y + block.height,
+  )
+}
+
+// Whether `best` is the best free one of the candidates, or none if none is free.
 spec fn Search.is_best_in(
   self,
   background: Picture,
   cutout: Cutout,
-  area: Area,
+  among: Candidates,
   best: Placement?,
 ) -> Bool {
   (if best is some(found) {
-    area.has(found.at)
+    among.has(found.at)
       and @is_free(background, cutout, found.at)
       and found.cost == cost_at(background, cutout, found.at)
   })
     and every at: Position {
-      if area.has(at) and @is_free(background, cutout, at) {
+      if among.has(at) and @is_free(background, cutout, at) {
         best is some(found) and @prefers(found, at, cost_at(background, cutout, at))
       }
     }
@@ -217,8 +224,8 @@ fn Search.allowed_part(self, background: Picture, cutout: Cutout, block: Block) 
   }
 
   claim every at: Position {
-    if area_of(block).has(at) and @is_free(background, cutout, at) {
-      result is some(part) and area_of(part).has(at)
+    if candidates_in(block).has(at) and @is_free(background, cutout, at) {
+      result is some(part) and candidates_in(part).has(at)
     }
   }
 
@@ -232,7 +239,7 @@ fn Search.allowed_part(self, background: Picture, cutout: Cutout, block: Block) 
   })
 
   prove every at: Position {
-    if area_of(block).has(at) and @is_free(background, cutout, at) {
+    if candidates_in(block).has(at) and @is_free(background, cutout, at) {
       rows[at.y - block.first.y].size == block.width
         and not rows[at.y - block.first.y][at.x - block.first.x]
         and rows[at.y - block.first.y].has(false)
@@ -256,7 +263,7 @@ fn Search.allowed_part(self, background: Picture, cutout: Cutout, block: Block) 
 }
 
 fn Search.best_in_block(self, background: Picture, cutout: Cutout, whole: Block) -> Placement? {
-  claim @is_best_in(background, cutout, area_of(whole), result)
+  claim @is_best_in(background, cutout, candidates_in(whole), result)
 
   block = try @allowed_part(background, cutout, whole)
   costs = block_costs(background, cutout.border, block)
@@ -265,10 +272,10 @@ fn Search.best_in_block(self, background: Picture, cutout: Cutout, whole: Block)
     @best_in_row(background, cutout, first, costs[row * block_size..][..block.width])
   })
 
-  spec all = area_of(block)
+  spec all = candidates_in(block)
   var best: Placement? = none
   for row, winner in winners {
-    invariant @is_best_in(background, cutout, Area { ..all, end_y: all.top + row }, best)
+    invariant @is_best_in(background, cutout, Candidates { ..all, end_y: all.top + row }, best)
 
     best = @better(winner, best)
   }
@@ -276,8 +283,8 @@ fn Search.best_in_block(self, background: Picture, cutout: Cutout, whole: Block)
   best
 }
 
-// A band has the placements from `first` to the column `right`, and is no higher than a block.
-fn Search.best_in_band(
+// A row of blocks has the placements from `first` to the column `right`.
+fn Search.best_in_block_row(
   self,
   background: Picture,
   cutout: Cutout,
@@ -286,7 +293,12 @@ fn Search.best_in_band(
   height: Size,
 ) -> Placement? {
   require first.x <= right, 1 <= height <= block_size
-  claim @is_best_in(background, cutout, area(first.x, first.y, right + 1, first.y + height), result)
+  claim @is_best_in(
+    background,
+    cutout,
+    candidates(first.x, first.y, right + 1, first.y + height),
+    result,
+  )
 
   var best: Placement? = none
   for x in first.x..=right by block_size {
@@ -333,19 +345,19 @@ pub fn Search.best(self, background: Picture, cutout: Cutout) -> Placement {
   (top, bottom) = (max(down.0, 1 - cutout.height()), min(down.1, background.height() - 1))
   if right < left or bottom < top { fail Problem.misses_frame }
 
-  winners = parallel.filled_by((bottom - top) / block_size + 1, band => {
-    y = top + band * block_size
+  winners = parallel.filled_by((bottom - top) / block_size + 1, block_row => {
+    y = top + block_row * block_size
     height = min(bottom + 1 - y, block_size)
-    @best_in_band(background, cutout, Position { x: left, y }, right, height)
+    @best_in_block_row(background, cutout, Position { x: left, y }, right, height)
   })
 
-  spec all = area(left, top, right + 1, bottom + 1)
+  spec all = candidates(left, top, right + 1, bottom + 1)
   var best: Placement? = none
-  for band, winner in winners {
+  for block_row, winner in winners {
     invariant @is_best_in(
       background,
       cutout,
-      Area { ..all, end_y: min(top + band * block_size, bottom + 1) },
+      Candidates { ..all, end_y: min(top + block_row * block_size, bottom + 1) },
       best,
     )
 

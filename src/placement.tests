@@ -130,7 +130,7 @@ fn expect_least_correction(
   transform: Transform = Transform {},
 ) {
   (source, background) = (samples.noise(edit rng, 7, 6), samples.noise(edit rng, 13, 11))
-  shape = samples.random_outline(edit rng, 7, 6)
+  traced = samples.random_outline(edit rng, 7, 6)
   titles = List.filled_by(rng.below(3), _ => {
     (x, y) = (rng.below(13), rng.below(11))
     Rect { left: x, top: y, right: x + rng.below(3), bottom: y + rng.below(3) }
@@ -143,7 +143,7 @@ fn expect_least_correction(
       paste = plain.Paste {
         background,
         source,
-        corners: shape.corners,
+        corners: traced.corners,
         at: position(x, y),
       }.transformed(transform)
 
@@ -151,7 +151,7 @@ fn expect_least_correction(
     }
   }
 
-  cutout = samples.cut(source, shape, transform)
+  cutout = samples.cut(source, traced, transform)
   if allowed.is_empty() and overhang == 0 and transform == Transform {} {
     expect search.best(background, cutout) fails :does_not_fit | :covers_title
   } else if allowed.is_empty() {

@@ -85,11 +85,11 @@ pub fn encode(image: Png) -> List<u8> {
 pub fn decode(file: [u8]) -> Png { png.read(offset => copy file[offset..].first_items(1 << 17)) }
 
 // Cuts from a source of which it keeps as little as the outline allows.
-pub fn cut(source: Picture, shape: Outline, transform: Transform = Transform {}) -> Cutout {
+pub fn cut(source: Picture, traced: Outline, transform: Transform = Transform {}) -> Cutout {
   rows = List.filled_by(source.height(), y => {
-    Columns { left, end } = view.columns(shape, transform.scale, y, y + 1).within(source.width)
+    Columns { left, end } = view.columns(traced, transform.scale, y, y + 1).within(source.width)
     Piece { left, pixels: source.rows[y].part(left, end) }
   })
 
-  Cutout.new(Excerpt { width: source.width, rows }, shape, transform)
+  Cutout.new(Excerpt { width: source.width, rows }, traced, transform)
 }

@@ -15,9 +15,9 @@ test "the inverse square root is as accurate as the error budget assumes" {
 // Skipping between stretches and adding them up in two parts gives the same sums.
 test "each way of weighing matches the plain formula" {
   var rng = random.new(3)
-  shape = outline.parse("3 0\n70 7\n60 30\n75 59\n0 55")
+  traced = outline.parse("3 0\n70 7\n60 30\n75 59\n0 55")
   (background, source) = (samples.noise(edit rng, 76, 60), samples.noise(edit rng, 76, 60))
-  paste = plain.Paste { background, source, corners: shape.corners, at: Position { x: 0, y: 0 } }
+  paste = plain.Paste { background, source, corners: traced.corners, at: Position { x: 0, y: 0 } }
   plain_border = paste.border()
   differences: List<Difference> = plain_border.map(sample => {
     [
@@ -28,7 +28,7 @@ test "each way of weighing matches the plain formula" {
     ]
   })
 
-  border = samples.cut(source, shape).border
+  border = samples.cut(source, traced).border
   count = border.size.ceil_div(segments_per_stretch)
   stretches = List.filled_by(count, i => Stretch.new(border, differences, i * segments_per_stretch))
   indexes: List<Size> = List.filled_by(count, i => i)
