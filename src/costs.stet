@@ -130,25 +130,36 @@ inline fn dot(a: Pixels, b: Pixels, k: Size) -> i32 {
     + i32(a[4 * k + 3]) * i8.wrap(b[4 * k + 3])
 }
 
-// A border point. Each of `inverted` and `factors` has a byte for each channel.
-type Seam { offset: Size, inverted: u32, factors: u32, squares: i32 }
+// These limits show that a run's sums fit in 32 bits. A `dot` has four products, of a byte and a
+// signed byte. Once it's inverted, a cutout's level is at most 127 in each of the three channels.
+const max_dot = 4 * 255 * 128
+const max_squares = 3 * 127 * 127
 
-fn Seam.new(offset: Size, color: Color) -> Seam {
-  claim result.offset == offset and result.stands_for(color) and 0 <= result.squares <= 50_000
+// Each point adds at most three times `max_dot` to a run's products, or `max_squares` to its
+// squares.
+const max_run_sum = points_per_piece * 3 * max_dot
 
-  var seam = Seam { offset, inverted: 0, factors: 0, squares: 0 }
+// A border point, in the form that the vector lanes use. `offset` is its place in the window. Each
+// of `inverted` and `factors` has a byte for each channel, and `squares` is the sum of the three
+// c².
+type PackedPoint { offset: Size, inverted: u32, factors: u32, squares: i32 }
+
+fn PackedPoint.new(offset: Size, color: Color) -> PackedPoint {
+  claim result.offset == offset and result.stands_for(color) and 0 <= result.squares <= max_squares
+
+  var point = PackedPoint { offset, inverted: 0, factors: 0, squares: 0 }
   for c, given in [color.red, color.green, color.blue] {
     inverted: u8 = if given >= 128 { 255 } else { 0 }
     level = i32(given ^ inverted)
-    seam.inverted |= u32(inverted) << (8 * c)
-    seam.factors |= u32(u8.wrap(64 - level)) << (8 * c)
-    seam.squares += level * level
+    point.inverted |= u32(inverted) << (8 * c)
+    point.factors |= u32(u8.wrap(64 - level)) << (8 * c)
+    point.squares += level * level
   }
 
-  seam
+  point
 }
 
-// Adds one seam's products to a vector of placements, whose pixels in the window start at `at`.
+// Adds one point's products to a vector of placements, whose pixels in the window start at `at`.
 inline fn add_products(
   window: Window,
   at: Size,
@@ -156,17 +167,20 @@ inline fn add_products(
   factors: Pixels,
   edit sums: Lanes,
   edit halves: Lanes,
-  seam: Seam,
+  point: PackedPoint,
 ) {
-  proved require is_repeated(inverted, seam.inverted) and is_repeated(factors, seam.factors)
-  proved require every k in 0..lanes { sums[k].abs() <= 1 << 24 and halves[k].abs() <= 1 << 24 }
-  claim every k in 0..lanes {
-    sums[k] + 2 * halves[k]
-      == (old sums)[k] + 2 * (old halves)[k] + seam.products(window, at - seam.offset + k)
+  proved require is_repeated(inverted, point.inverted) and is_repeated(factors, point.factors)
+  proved require every k in 0..lanes {
+    sums[k].abs() <= max_run_sum and halves[k].abs() <= max_run_sum
   }
 
   claim every k in 0..lanes {
-    (sums[k] - (old sums)[k]).abs() <= 131_000 and (halves[k] - (old halves)[k]).abs() <= 131_000
+    sums[k] + 2 * halves[k]
+      == (old sums)[k] + 2 * (old halves)[k] + point.products(window, at - point.offset + k)
+  }
+
+  claim every k in 0..lanes {
+    (sums[k] - (old sums)[k]).abs() <= max_dot and (halves[k] - (old halves)[k]).abs() <= max_dot
   }
 
   var under = [u8(0); 4 * lanes], centered = [u8(0); 4 * lanes]
@@ -176,41 +190,41 @@ inline fn add_products(
   for k in 0..lanes { halves[k] = halves[k] +% dot(under, factors, k) }
 }
 
-// Adds all but the seams' own squares.
-inline fn sum_products(window: Window, seams: [Seam], start: Size, edit sums: GroupSums) {
-  proved require seams.size <= points_per_piece
+// Adds all but the points' own squares.
+inline fn sum_products(window: Window, packed: [PackedPoint], start: Size, edit sums: GroupSums) {
+  proved require packed.size <= points_per_piece
   proved require every v in 0..group_vectors * group_height {
     every k in 0..lanes { sums[v][k] == 0 }
   }
 
   claim every v in 0..group_vectors * group_height {
     every k in 0..lanes {
-      sums[v][k] == products_sum(window, seams, start + vector_offset(v) + k)
-        and sums[v][k].abs() <= 1 << 24
+      sums[v][k] == products_sum(window, packed, start + vector_offset(v) + k)
+        and sums[v][k].abs() <= max_run_sum
     }
   }
 
   var halves: GroupSums = [[0; lanes]; group_vectors * group_height]
-  for done, seam in seams {
+  for done, point in packed {
     invariant every v in 0..group_vectors * group_height {
       every k in 0..lanes {
         sums[v][k] + 2 * halves[v][k]
-            == products_sum(window, seams[..done], start + vector_offset(v) + k)
-          and sums[v][k].abs() <= 131_000 * done
-          and halves[v][k].abs() <= 131_000 * done
+            == products_sum(window, packed[..done], start + vector_offset(v) + k)
+          and sums[v][k].abs() <= max_dot * done
+          and halves[v][k].abs() <= max_dot * done
       }
     }
 
-    at = Offset(start + seam.offset)
-    (inverted, factors) = (repeated(seam.inverted), repeated(seam.factors))
+    at = Offset(start + point.offset)
+    (inverted, factors) = (repeated(point.inverted), repeated(point.factors))
     for v in 0..group_vectors * group_height {
       invariant every w in 0..group_vectors * group_height {
         every k in 0..lanes {
           count = if w < v { done + 1 } else { done }
           sums[w][k] + 2 * halves[w][k]
-              == products_sum(window, seams[..count], start + vector_offset(w) + k)
-            and sums[w][k].abs() <= 131_000 * count
-            and halves[w][k].abs() <= 131_000 * count
+              == products_sum(window, packed[..count], start + vector_offset(w) + k)
+            and sums[w][k].abs() <= max_dot * count
+            and halves[w][k].abs() <= max_dot * count
         }
       }
 
@@ -221,7 +235,7 @@ inline fn sum_products(window: Window, seams: [Seam], start: Size, edit sums: Gr
         factors,
         edit sums[v],
         edit halves[v],
-        seam,
+        point,
       )
     }
   }
@@ -240,7 +254,7 @@ inline fn sum_products(window: Window, seams: [Seam], start: Size, edit sums: Gr
 
 inline fn add_lanes(sums: Lanes, own: i32, alpha: u8, edit costs: [Int]) {
   require costs.size == lanes
-  proved require own.abs() <= 1 << 24 and every k in 0..lanes { sums[k].abs() <= 1 << 24 }
+  proved require own.abs() <= max_run_sum and every k in 0..lanes { sums[k].abs() <= max_run_sum }
   claim every k in 0..lanes {
     if (old costs)[k].abs() <= 1 << 62 {
       costs[k] == (old costs)[k] + weighted(sums[k] + own, alpha)
@@ -253,9 +267,9 @@ inline fn add_lanes(sums: Lanes, own: i32, alpha: u8, edit costs: [Int]) {
 
 // Adds a group's sums to the costs of its placements, which start at `x, y`.
 inline fn add_group(sums: GroupSums, own: i32, alpha: u8, x: Size, y: Size, edit costs: [Int]) {
-  proved require x + group_width <= block_size and own.abs() <= 1 << 24
+  proved require x + group_width <= block_size and own.abs() <= max_run_sum
   proved require every v in 0..group_vectors * group_height {
-    every k in 0..lanes { sums[v][k].abs() <= 1 << 24 }
+    every k in 0..lanes { sums[v][k].abs() <= max_run_sum }
   }
 
   claim every i in 0..costs.size {
@@ -291,18 +305,24 @@ inline fn add_group(sums: GroupSums, own: i32, alpha: u8, x: Size, y: Size, edit
 }
 
 // A run's sums are within 32 * 3 * 255², so none of the wrapping operators ever wraps.
-simd fn add_seams(window: Window, seams: [Seam], alpha: u8, block: Block, edit costs: [Int]) {
-  proved require seams.size <= points_per_piece
-  proved require every seam in seams { 0 <= seam.squares <= 50_000 }
+simd fn add_packed_run(
+  window: Window,
+  packed: [PackedPoint],
+  alpha: u8,
+  block: Block,
+  edit costs: [Int],
+) {
+  proved require packed.size <= points_per_piece
+  proved require have_small_squares(packed)
   claim every i in 0..costs.size {
     if block.has_index(i) and (old costs)[i].abs() <= 1 << 62 {
       costs[i]
         == (old costs)[i]
-          + seams_cost(window, seams, alpha, i / block_size * stride + i % block_size)
+          + run_cost(window, packed, alpha, i / block_size * stride + i % block_size)
     }
   }
 
-  own = seams.sum(seam => seam.squares)
+  own = packed.sum(point => point.squares)
   for x in 0..block.width by group_width {
     for y in 0..block.height by group_height {
       invariant every i in 0..costs.size {
@@ -310,7 +330,7 @@ simd fn add_seams(window: Window, seams: [Seam], alpha: u8, block: Block, edit c
           costs[i]
             == (old costs)[i]
               + if i % block_size < x or (i % block_size < x + group_width and i / block_size < y) {
-                seams_cost(window, seams, alpha, i / block_size * stride + i % block_size)
+                run_cost(window, packed, alpha, i / block_size * stride + i % block_size)
               } else {
                 0
               }
@@ -318,7 +338,7 @@ simd fn add_seams(window: Window, seams: [Seam], alpha: u8, block: Block, edit c
       }
 
       var sums: GroupSums = [[0; lanes]; group_vectors * group_height]
-      sum_products(window, seams, y * stride + x, edit sums)
+      sum_products(window, packed, y * stride + x, edit sums)
       add_group(sums, i32(own), alpha, x, y, edit costs)
     }
   }
@@ -346,24 +366,24 @@ fn load_window(
   }
 }
 
-inline fn push_seam(offset: Size, color: Color, edit seams: List<Seam>) {
-  proved require every seam in seams { 0 <= seam.squares <= 50_000 }
-  claim every seam in seams { 0 <= seam.squares <= 50_000 }
-  claim seams.size == old seams.size + 1
+inline fn push_packed(offset: Size, color: Color, edit packed: List<PackedPoint>) {
+  proved require have_small_squares(packed)
+  claim have_small_squares(packed)
+  claim packed.size == old packed.size + 1
   claim every window: Window {
     every pixel in 0..window_size {
       every under: Color {
         if shows(window, pixel + offset, under) {
-          seams_cost(window, seams, color.alpha, pixel)
-            == seams_cost(window, old seams, color.alpha, pixel) + color_cost(under, color)
+          run_cost(window, packed, color.alpha, pixel)
+            == run_cost(window, old packed, color.alpha, pixel) + color_cost(under, color)
         }
       }
     }
   } by {
-    one_more_seam(old seams, seams[seams.size - 1], color, window, pixel, under)
+    one_more_point(old packed, packed[packed.size - 1], color, window, pixel, under)
   }
 
-  seams.push(Seam.new(offset, color))
+  packed.push(PackedPoint.new(offset, color))
 }
 
 // Adds the costs of points that all have the same opacity. The window has the background that's
@@ -402,26 +422,26 @@ fn add_run(
 
   if alpha == 0 { return }
   spec (left, top) = (block.first.x + bounds.left, block.first.y + bounds.top)
-  var seams = List<Seam>()
+  var packed = List<PackedPoint>()
   for done, point in run {
-    invariant seams.size == done
-    invariant every seam in seams { 0 <= seam.squares <= 50_000 }
+    invariant packed.size == done
+    invariant have_small_squares(packed)
     invariant every y in 0..block.height {
       every x in 0..block.width {
-        seams_cost(window, seams, alpha, y * stride + x)
+        run_cost(window, packed, alpha, y * stride + x)
           == cost_around(_background, run[..done], block.first.x + x, block.first.y + y)
       }
     }
 
     offset = (point.pixel.y - bounds.top) * stride + point.pixel.x - bounds.left
     color = point.seam_color()
-    spec before = seams
-    push_seam(offset, color, edit seams)
+    spec before = packed
+    push_packed(offset, color, edit packed)
     prove bounds.has(point.pixel) and color.alpha == alpha
     prove every y in 0..block.height {
       every x in 0..block.width {
-        seams_cost(window, seams, alpha, y * stride + x)
-          == seams_cost(window, before, alpha, y * stride + x)
+        run_cost(window, packed, alpha, y * stride + x)
+          == run_cost(window, before, alpha, y * stride + x)
             + point_cost(_background, point, block.first.x + x, block.first.y + y)
       }
     } by {
@@ -441,7 +461,7 @@ fn add_run(
     }
   }
 
-  add_seams(window, seams, alpha, block, edit costs)
+  add_packed_run(window, packed, alpha, block, edit costs)
 }
 
 // Returns the first points, for as long as their opacity stays the same, and that opacity.

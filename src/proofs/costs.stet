@@ -43,7 +43,7 @@ spec fn products(byte: u8, inverted: u8, factor: u8) -> Int {
   signed_product(under, under ^ 128) + 2 * signed_product(under, factor)
 }
 
-spec fn Seam.products(self, window: Window, pixel: Int) -> Int {
+spec fn PackedPoint.products(self, window: Window, pixel: Int) -> Int {
   opaque
   products(byte_at(window, pixel + @offset, 0), byte_of(@inverted, 0), byte_of(@factors, 0))
     + products(byte_at(window, pixel + @offset, 1), byte_of(@inverted, 1), byte_of(@factors, 1))
@@ -51,8 +51,12 @@ spec fn Seam.products(self, window: Window, pixel: Int) -> Int {
     + products(byte_at(window, pixel + @offset, 3), byte_of(@inverted, 3), byte_of(@factors, 3))
 }
 
-spec fn products_sum(window: Window, seams: [Seam], pixel: Int) -> Int {
-  seams.sum(seam => seam.products(window, pixel))
+spec fn products_sum(window: Window, run: [PackedPoint], pixel: Int) -> Int {
+  run.sum(point => point.products(window, pixel))
+}
+
+spec fn have_small_squares(run: [PackedPoint]) -> Bool {
+  every point in run { 0 <= point.squares <= max_squares }
 }
 
 spec fn weighted(squares: Int, alpha: u8) -> Int {
@@ -60,11 +64,11 @@ spec fn weighted(squares: Int, alpha: u8) -> Int {
   squares * (Int(alpha) * alpha)
 }
 
-spec fn seams_cost(window: Window, seams: [Seam], alpha: u8, pixel: Int) -> Int {
-  weighted(products_sum(window, seams, pixel) + seams.sum(seam => seam.squares), alpha)
+spec fn run_cost(window: Window, run: [PackedPoint], alpha: u8, pixel: Int) -> Int {
+  weighted(products_sum(window, run, pixel) + run.sum(point => point.squares), alpha)
 }
 
-// Whether a byte of a seam stands for this level.
+// Whether a byte of a packed point stands for this level.
 spec fn stands_for(inverted: u8, factor: u8, level: u8) -> Bool {
   inverted == (if level >= 128 { 255 } else { 0 }) and i8.wrap(factor) == 64 - folded(level)
 }
@@ -73,7 +77,7 @@ spec fn folded(level: u8) -> Int {
   if level >= 128 { 255 - Int(level) } else { Int(level) }
 }
 
-spec fn Seam.stands_for(self, color: Color) -> Bool {
+spec fn PackedPoint.stands_for(self, color: Color) -> Bool {
   stands_for(byte_of(@inverted, 0), byte_of(@factors, 0), color.red)
     and stands_for(byte_of(@inverted, 1), byte_of(@factors, 1), color.green)
     and stands_for(byte_of(@inverted, 2), byte_of(@factors, 2), color.blue)
@@ -94,21 +98,21 @@ proof fn products_make_a_square(byte: u8, inverted: u8, factor: u8, level: u8, a
   prove Int(i8.wrap(under ^ 128)) == Int(under) - 128
 }
 
-proof fn seam_cost(seam: Seam, color: Color, window: Window, pixel: Int, under: Color) {
-  require seam.stands_for(color), shows(window, pixel + seam.offset, under)
-  claim weighted(seam.products(window, pixel) + seam.squares, color.alpha)
+proof fn packed_cost(point: PackedPoint, color: Color, window: Window, pixel: Int, under: Color) {
+  require point.stands_for(color), shows(window, pixel + point.offset, under)
+  claim weighted(point.products(window, pixel) + point.squares, color.alpha)
     == color_cost(under, color)
 
-  (inverted_red, factor_red) = (byte_of(seam.inverted, 0), byte_of(seam.factors, 0))
+  (inverted_red, factor_red) = (byte_of(point.inverted, 0), byte_of(point.factors, 0))
   products_make_a_square(under.red, inverted_red, factor_red, color.red, color.alpha)
   red = products(under.red, inverted_red, factor_red) + folded(color.red) * folded(color.red)
 
-  (inverted_green, factor_green) = (byte_of(seam.inverted, 1), byte_of(seam.factors, 1))
+  (inverted_green, factor_green) = (byte_of(point.inverted, 1), byte_of(point.factors, 1))
   products_make_a_square(under.green, inverted_green, factor_green, color.green, color.alpha)
   green =
     products(under.green, inverted_green, factor_green) + folded(color.green) * folded(color.green)
 
-  (inverted_blue, factor_blue) = (byte_of(seam.inverted, 2), byte_of(seam.factors, 2))
+  (inverted_blue, factor_blue) = (byte_of(point.inverted, 2), byte_of(point.factors, 2))
   products_make_a_square(under.blue, inverted_blue, factor_blue, color.blue, color.alpha)
   blue = products(under.blue, inverted_blue, factor_blue) + folded(color.blue) * folded(color.blue)
 
@@ -116,22 +120,22 @@ proof fn seam_cost(seam: Seam, color: Color, window: Window, pixel: Int, under: 
   weighting_adds_up(red + green, blue, color.alpha)
 }
 
-proof fn one_more_seam(
-  seams: [Seam],
-  seam: Seam,
+proof fn one_more_point(
+  run: [PackedPoint],
+  point: PackedPoint,
   color: Color,
   window: Window,
   pixel: Int,
   under: Color,
 ) {
-  require seam.stands_for(color), shows(window, pixel + seam.offset, under)
-  claim seams_cost(window, seams + [seam], color.alpha, pixel)
-    == seams_cost(window, seams, color.alpha, pixel) + color_cost(under, color)
+  require point.stands_for(color), shows(window, pixel + point.offset, under)
+  claim run_cost(window, run + [point], color.alpha, pixel)
+    == run_cost(window, run, color.alpha, pixel) + color_cost(under, color)
 
-  seam_cost(seam, color, window, pixel, under)
+  packed_cost(point, color, window, pixel, under)
   weighting_adds_up(
-    products_sum(window, seams, pixel) + seams.sum(each => each.squares),
-    seam.products(window, pixel) + seam.squares,
+    products_sum(window, run, pixel) + run.sum(each => each.squares),
+    point.products(window, pixel) + point.squares,
     color.alpha,
   )
 }
