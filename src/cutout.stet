@@ -445,81 +445,3 @@ pub spec fn Cutout.covers(self, at: Position, x: Int, y: Int) -> Bool {
   0 <= y - at.y < @spans.size
     and any span in @spans[y - at.y] { at.x + span.left <= x <= at.x + span.right }
 }
-
-// Whether the cutout, with its top left at `at`, has none of the area's pixels. This goes by its
-// real shape, so an area may sit in a notch.
-pub spec fn Cutout.avoids(self, at: Position, area: Rect) -> Bool {
-  every x in area.left..=area.right {
-    every y in area.top..=area.bottom { not @covers(at, x, y) }
-  }
-}
-
-// Whether a span, in a cutout whose left edge is at `x`, has any of the area's columns.
-spec fn Span.reaches(self, x: Int, area: Rect) -> Bool {
-  x + @left <= area.right and area.left <= x + @right
-}
-
-// Whether row `y` of the cutout, with its left edge at `x`, has any of the area's columns.
-spec fn Cutout.row_reaches(self, y: Int, x: Int, area: Rect) -> Bool {
-  any span in @spans[y] { span.reaches(x, area) }
-}
-
-fn mark_span(span: Span, first_x: Int, area: Rect, edit marks: [Bool]) {
-  claim every i in 0..marks.size {
-    marks[i] == ((old marks)[i] or span.reaches(first_x + i, area))
-  }
-
-  start = max(area.left - span.right - first_x, 0)
-  end = min(area.right - span.left - first_x + 1, marks.size)
-  if start < end { marks[start..end].fill(true) }
-}
-
-fn Cutout.mark_row(self, y: Size, first_x: Int, area: Rect, edit marks: [Bool]) {
-  require y < @spans.size
-  claim every i in 0..marks.size {
-    marks[i] == ((old marks)[i] or @row_reaches(y, first_x + i, area))
-  }
-
-  for span in @spans[y] { mark_span(span, first_x, area, edit marks) }
-}
-
-spec fn Cutout.rows_reach(self, top: Int, end: Int, x: Int, area: Rect) -> Bool {
-  any y in top..end { 0 <= y < @spans.size and @row_reaches(y, x, area) }
-}
-
-proof fn reaching_is_covering(cutout: Cutout, at: Position, area: Rect) {
-  claim cutout.avoids(at, area) == not cutout.rows_reach(
-    max(area.top - at.y, 0),
-    min(area.bottom - at.y + 1, cutout.spans.size),
-    at.x,
-    area,
-  )
-
-  prove every y in 0..cutout.spans.size {
-    every span in cutout.spans[y] {
-      if span.reaches(at.x, area) {
-        cutout.covers(at, max(at.x + span.left, area.left), at.y + y)
-      }
-    }
-  }
-}
-
-// Marks the placements, from `first` rightward, at which the cutout has any of the area's pixels.
-pub fn Cutout.mark_overlaps(self, first: Position, area: Rect, edit marks: [Bool]) {
-  require first.x + marks.size <= 1 << 31
-  claim every i in 0..marks.size {
-    marks[i] == ((old marks)[i] or not @avoids(Position { x: first.x + i, y: first.y }, area))
-  } by {
-    reaching_is_covering(self, Position { x: first.x + i, y: first.y }, area)
-  }
-
-  top = max(area.top - first.y, 0)
-  for y in top..min(area.bottom - first.y + 1, @spans.size) {
-    invariant every i in 0..marks.size {
-      marks[i] == ((old marks)[i] or @rows_reach(top, y, first.x + i, area))
-    }
-
-    if not marks.has(false) { break }
-    @mark_row(y, first.x, area, edit marks)
-  }
-}

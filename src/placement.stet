@@ -3,6 +3,7 @@ import parallel
 import ./costs { Block, block_costs, block_size, cost_around }
 import ./cutout { Cutout }
 import ./geometry { Position, Rect, SignedCoordinate }
+import ./overlap { avoids, flag_overlaps }
 import ./picture { Picture }
 
 // The cutout's top left may be up to `radius` pixels from `wanted`, both across and down. Its box
@@ -39,7 +40,7 @@ fn frame(background: Picture) -> Rect {
 
 // Whether at least one of the cutout's pixels is on the background.
 spec fn lands(background: Picture, cutout: Cutout, at: Position) -> Bool {
-  not cutout.avoids(at, frame(background))
+  not avoids(cutout, at, frame(background))
 }
 
 // Whether the cutout has none of the title's pixels that are on the background.
@@ -139,7 +140,7 @@ fn landing_in_row(background: Picture, cutout: Cutout, first: Position, count: S
   }
 
   var landing = List.filled(count, false)
-  cutout.mark_overlaps(first, frame(background), edit landing)
+  flag_overlaps(cutout, first, frame(background), edit landing)
   landing
 }
 
@@ -160,7 +161,7 @@ fn Search.blocked_in_row(
   var blocked = landing_in_row(background, cutout, first, count).map(is_landing => not is_landing)
   for title in @titles {
     if title.intersection(frame(background)) is some(part) {
-      cutout.mark_overlaps(first, part, edit blocked)
+      flag_overlaps(cutout, first, part, edit blocked)
     }
   }
 
