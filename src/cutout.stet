@@ -16,7 +16,7 @@ pub data BorderPoint {
   offset_x: F64,
   offset_y: F64,
   is_crisp: Bool,
-  color: Color = Color { red: 0, green: 0, blue: 0 },  // the cutout's, once the border is traced
+  color: Color,  // the cutout's
 }
 
 // The color that a border point brings to the seam. A crisp point is made clear, so it never
@@ -86,28 +86,36 @@ fn nearest(from: Parts, to: Parts, step: Size, steps: Length) -> (Coordinate, F6
   (whole, F64(rest) / F64(pixel))
 }
 
-// Divides an edge evenly, with a point at the start of each step. Its end is left to the next edge.
-// A crisp edge includes the corners at both of its ends.
-fn trace_edge(edge: Edge, was_crisp: Bool) -> List<BorderPoint> {
-  claim result.size == edge.steps()
-  claim every point in result { is_within_reach(edge, point.pixel) }
+// Divides edge number `index` evenly, with a point at the start of each step. Its end is left to
+// the next edge. A crisp edge includes the corners at both of its ends.
+fn trace_edge(shape: Shape, index: Size, view: View) -> List<BorderPoint> {
+  claim result.size == shape.edges[index].steps()
+  claim every point in result { is_within_reach(shape.edges[index], point.pixel) }
+  claim every point in result { point.color == view.color(point.pixel.x, point.pixel.y) }
 
+  edge = shape.edges[index]
+  was_crisp = shape.edges[(index - 1).floor_mod(shape.edges.size)].is_crisp
   steps = edge.steps()
   List.filled_by(steps, step => {
     (x, offset_x) = nearest(edge.from.x, edge.to.x, step, steps)
     (y, offset_y) = nearest(edge.from.y, edge.to.y, step, steps)
     is_crisp = edge.is_crisp or (step == 0 and was_crisp)
-    BorderPoint { pixel: Point { x, y }, offset_x, offset_y, is_crisp }
+    BorderPoint { pixel: Point { x, y }, offset_x, offset_y, is_crisp, color: view.color(x, y) }
   })
 }
 
-fn trace_border(shape: Shape) -> List<BorderPoint> {
-  claim every point in result { point.pixel.x < shape.width and point.pixel.y < shape.height }
+// Edges are traced on all cores, but only so many at once, or a long border would be held twice.
+const edges_per_batch = 128
 
-  var border = List<BorderPoint>(), was_crisp = shape.edges[shape.edges.size - 1].is_crisp
-  for edge in shape.edges {
-    border.append(trace_edge(edge, was_crisp))
-    was_crisp = edge.is_crisp
+fn trace_border(shape: Shape, view: View) -> List<BorderPoint> {
+  claim every point in result { point.pixel.x < shape.width and point.pixel.y < shape.height }
+  claim every point in result { point.color == view.color(point.pixel.x, point.pixel.y) }
+
+  var border = List<BorderPoint>()
+  for first in 0..shape.edges.size by edges_per_batch {
+    count = min(shape.edges.size - first, edges_per_batch)
+    by_edge = parallel.filled_by(count, i => trace_edge(shape, first + i, view))
+    for points in by_edge { border.extend(points) }
   }
 
   border
@@ -422,7 +430,8 @@ pub fn Cutout.new(take source: Excerpt, outline: Outline, transform: Transform) 
   }
 
   shape = Shape.new(outline, transform)
-  var border = trace_border(shape)
+  view = View { source, bounds, transform }
+  border = trace_border(shape, view)
   spans = find_spans(shape, border)
   prove every x: Int {
     every y: Int {
@@ -431,11 +440,6 @@ pub fn Cutout.new(take source: Excerpt, outline: Outline, transform: Transform) 
   } by {
     shape.stays_within(x, y)
   }
-
-  view = View { source, bounds, transform }
-  border.parallel_each((_, edit point) => {
-    point.color = view.color(point.pixel.x, point.pixel.y)
-  })
 
   Cutout { width: shape.width, view, border, spans }
 }

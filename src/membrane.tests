@@ -189,7 +189,7 @@ fn exact_weight(from: Point, to: Point, x: F64, y: F64) -> F64 {
 // Only the stretch's last segment has any length.
 fn lone_segment(from: Point, to: Point) -> Stretch {
   points = [from].repeat(segments_per_stretch) + [to, to]
-  border = points.map(pixel => BorderPoint { pixel, offset_x: 0.0, offset_y: 0.0, is_crisp: false })
+  border = points.map(pixel => samples.border_point(pixel))
   Stretch.new(border, border.map(_ => [F32(0); channel_count]), 0)
 }
 
@@ -317,12 +317,13 @@ test "a near segment's weights are within the error budget, however close it pas
   for _ in 0..2000 {
     (turn, along) = (rng.float() * tau, 0.02 + 0.46 * rng.float())
     beside = 0.01 * 0.1.pow(7.0 * rng.float())
-    [from, to] = [-along, 0.49 - along].map(distance => BorderPoint {
-      pixel,
-      offset_x: distance * turn.cos() - beside * turn.sin(),
-      offset_y: distance * turn.sin() + beside * turn.cos(),
-      is_crisp: false,
-    }) else panic("there are two")
+    [from, to] = [-along, 0.49 - along].map(
+      distance => samples.border_point(
+        pixel,
+        offset_x: distance * turn.cos() - beside * turn.sin(),
+        offset_y: distance * turn.sin() + beside * turn.cos(),
+      )
+    ) else panic("there are two")
 
     border = [from].repeat(segments_per_stretch) + [to, to]
     piece = Stretch.new(border, border.map(_ => [F32(0); channel_count]), 0)

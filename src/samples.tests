@@ -1,7 +1,7 @@
 // Pictures and outlines for the tests.
 import math { tau }
 import random
-import ./cutout { Cutout }
+import ./cutout { BorderPoint, Cutout }
 import ./geometry { Point }
 import ./outline { Corner, Outline }
 import ./picture { Color, Columns, Excerpt, Length, Picture, Piece }
@@ -43,6 +43,11 @@ pub fn random_outline(edit rng: random.Rng, width: Length, height: Length) -> Ou
     if rng.chance(0.5) { corners.reverse() }
     return Outline.new(corners) catch _ { continue }
   }
+}
+
+// For tests of the weights, in which only a point's place matters.
+pub fn border_point(pixel: Point, offset_x: F64 = 0.0, offset_y: F64 = 0.0) -> BorderPoint {
+  BorderPoint { pixel, offset_x, offset_y, is_crisp: false, color: gray(0) }
 }
 
 // Half of the scales are round ones, which put many pixels exactly on an edge, or make ties.

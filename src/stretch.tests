@@ -68,12 +68,7 @@ test "each way of weighing matches the plain formula" {
 test "in double precision, a pixel that's a hair from the middle of a segment takes its ends' mix" {
   hair = each(1.0e-6, 1.0e-9, 1.0e-13)
   border = [(0, -0.25, 0, -hair), (1, -0.25, 0, -hair), (0, 0.25, 1, 0.0)].map(
-    ((x, offset_x, y, offset_y)) => BorderPoint {
-      pixel: Point { x, y },
-      offset_x,
-      offset_y,
-      is_crisp: false,
-    }
+    ((x, offset_x, y, offset_y)) => samples.border_point(Point { x, y }, offset_x, offset_y)
   )
 
   differences: List<Difference> = [[100.0; 4], [20.0; 4], [-200.0; 4]]
