@@ -14,17 +14,12 @@ part membrane_precise
 
 import masks
 import parallel
+import ./channels { Channels, Range, channel_count, one_level, opacity_index }
 import ./cutout { BorderPoint, Cutout }
 import ./geometry { Point, Rect }
 import ./grid { Half, Lanes, Samples, Tile, samples_across, tile_size }
-import ./picture { Piece, parts_per_level }
-import ./stretch {
-  Difference, Stretch, Sums, Wide, channel_count, lane_count, opacity_index, segments_per_stretch,
-  sum_count, weight_index,
-}
-
-// Differences are whole parts of a level, so single precision holds them exactly.
-const one_level = F32(parts_per_level)
+import ./picture { Piece }
+import ./stretch { Stretch, Sums, Wide, lane_count, segments_per_stretch, sum_count, weight_index }
 
 // Corrections are handed out in this many steps to a level, so that a pixel is only rounded once.
 // A level and a correction still add up within 16 bits.
@@ -60,9 +55,8 @@ const max_ordinary_crowding: F32 = 40.0
 
 // Returns a gap at which interpolating seldom makes a tile doubtful. The error falls with its sixth
 // power, and grows with the differences and the crowding. This only affects the speed.
-fn usual_gap(crowding: F32, largest_difference: F32) -> F32 {
-  (largest_difference / one_level * (crowding + 8.0) / 11_000.0).pow(1.0 / 6.0)
-    .clamp(min_gap, max_gap)
+fn usual_gap(crowding: F32, color_reach: F32) -> F32 {
+  (color_reach / one_level * (crowding + 8.0) / 11_000.0).pow(1.0 / 6.0).clamp(min_gap, max_gap)
 }
 
 // Sums in single precision run over at most this many stretches, so rounding errors can't pile up.
@@ -107,10 +101,8 @@ type Strip { top: Size, size: Size, squares: List<Square> }
 pub type Membrane {
   cutout: read Cutout,
   visible: Rect,  // the only pixels whose corrections are wanted, though the whole border counts
-  middle: Difference,
-  differences: List<Difference>,  // from `middle`
-  largest_difference: F32,        // of red, green or blue
-  opacity_reach: F32,             // the same for opacity
+  range: Range,
+  values: List<Channels>,  // at each border point, from the middle of the range
   is_crowded: Bool,
   gap: F32,
   stretches: List<Stretch>,
@@ -118,14 +110,21 @@ pub type Membrane {
   patches: List<Patch> = [],  // all of them, row by row, if it's crowded
 }
 
-// The levels to add to red, green and blue in a tile, and then the spread opacity. `interior` has a
-// bit for each pixel that's strictly inside the outline, and the other pixels may have anything.
+// The border's channels, as they've spread to each pixel of a tile. `interior` has a bit for each
+// pixel that's strictly inside the outline, and the other pixels may have anything.
 data Patch {
   corner: Point,
   interior: [u16; tile_size],
-  corrections: List<Tile> = [],
+  values: List<Tile> = [],  // for each channel
   is_doubtful: Bool = true,
 }
+
+// Returns the levels to add to red, green or blue, for a pixel that gets all of its correction.
+inline fn Patch.correction(self, channel: Size, x: Size, y: Size) -> F32 {
+  @values[channel][y][x] * (1.0 / one_level)
+}
+
+inline fn Patch.opacity(self, x: Size, y: Size) -> F32 { @values[opacity_index][y][x] }
 
 // Takes the stretches that are far from the square out of `near`, and returns them.
 fn Membrane.take_far(self, edit square: Square, top: Size, size: Size) -> List<Size> {
@@ -241,43 +240,20 @@ fn Membrane.undivided(
   visible: Rect,
   difference_at: fn(BorderPoint) -> [i32; 3],
 ) -> Membrane {
-  var differences = List<Difference>()
-  var low = [i32.max_value(); channel_count]
-  var high = [i32.min_value(); channel_count]
-  differences.reserve_exact(cutout.border.size)
-  for point in cutout.border {
-    [red, green, blue] = difference_at(point)
-    found = [red, green, blue, i32(point.color.alpha)]
-    differences.push([F32(found[0]), F32(found[1]), F32(found[2]), F32(found[3])])
-    for c in 0..channel_count {
-      (low[c], high[c]) = (min(low[c], found[c]), max(high[c], found[c]))
-    }
-  }
-
-  var middle = [F32(0); channel_count], reach = [F32(0); channel_count]
-  for c in 0..channel_count {
-    middle[c] = F32(low[c] + high[c]) / 2.0
-    reach[c] = F32(high[c]) - middle[c]
-  }
-
-  for edit difference in differences {
-    for c in 0..channel_count { difference[c] -= middle[c] }
-  }
-
+  var values = cutout.border.map(point => channels.new(difference_at(point), point.color.alpha))
+  range = channels.center(edit values)
   stretches = parallel.filled_by(cutout.border.size.ceil_div(segments_per_stretch), i => {
-    Stretch.new(cutout.border, differences, i * segments_per_stretch)
+    Stretch.new(cutout.border, values, i * segments_per_stretch)
   })
 
-  (crowding, largest_difference) = (crowding_of(cutout), max(reach[0], max(reach[1], reach[2])))
+  crowding = crowding_of(cutout)
   var membrane = Membrane {
     cutout,
     visible,
-    middle,
-    differences,
-    largest_difference,
-    opacity_reach: reach[opacity_index],
+    range,
+    values,
     is_crowded: crowding > max_ordinary_crowding,
-    gap: usual_gap(crowding, largest_difference),
+    gap: usual_gap(crowding, range.color_reach()),
     stretches,
   }
 
@@ -306,7 +282,7 @@ pub fn Membrane.new(
   membrane
 }
 
-// Fills in the patch's corrections from its tile's square.
+// Fills in the patch's values from its tile's square.
 simd fn Membrane.correct(self, square: Square, edit patch: Patch) {
   var sums = [[[F32(0); tile_size]; tile_size]; sum_count]
   var errors = [[square.error; tile_size]; tile_size]
@@ -336,9 +312,9 @@ inline fn at_least(least: F32, value: F32) -> F32 {
   if least > value { least } else { value }
 }
 
-// Fills in the patch's corrections from the sums over the whole border, and checks their errors.
+// Fills in the patch's values from the sums over the whole border, and checks their errors.
 simd fn Membrane.divide(self, sums: [Tile; sum_count], errors: Tile, edit patch: Patch) {
-  var corrections = [[[F32(0); tile_size]; tile_size]; channel_count], doubtful: u16 = 0
+  var values = [[[F32(0); tile_size]; tile_size]; channel_count], doubtful: u16 = 0
   for y in 0..tile_size {
     var scale = [F32(0); tile_size], reach = [F32(0); tile_size]
     var largest_average = [F32(0); tile_size], largest_correction = [F32(0); tile_size]
@@ -346,19 +322,19 @@ simd fn Membrane.divide(self, sums: [Tile; sum_count], errors: Tile, edit patch:
     for c in 0..3 {
       for k in 0..tile_size {
         average = sums[c][y][k] * scale[k]
-        corrections[c][y][k] = (@middle[c] + average) * (1.0 / one_level)
+        values[c][y][k] = @range.middle[c] + average
         largest_average[k] = at_least(largest_average[k], average.abs())
-        largest_correction[k] = at_least(largest_correction[k], (@middle[c] + average).abs())
+        largest_correction[k] = at_least(largest_correction[k], (@range.middle[c] + average).abs())
       }
     }
 
     for k in 0..tile_size {
       average = sums[opacity_index][y][k] * scale[k]
-      opacity = @middle[opacity_index] + average
-      corrections[opacity_index][y][k] = opacity
-      by_color = @largest_difference + largest_average[k] + one_level
-      by_opacity =
-        largest_correction[k] * (@opacity_reach + average.abs()) / at_least(1.0, opacity.abs())
+      opacity = @range.middle[opacity_index] + average
+      values[opacity_index][y][k] = opacity
+      by_color = @range.color_reach() + largest_average[k] + one_level
+      by_opacity = largest_correction[k] * (@range.reach[opacity_index] + average.abs())
+        / at_least(1.0, opacity.abs())
       reach[k] = errors[y][k] * (by_color + by_opacity) * scale[k].abs()
     }
 
@@ -366,7 +342,7 @@ simd fn Membrane.divide(self, sums: [Tile; sum_count], errors: Tile, edit patch:
     doubtful |= patch.interior[y] & ~sure
   }
 
-  (patch.corrections, patch.is_doubtful) = (copy corrections[..], doubtful != 0)
+  (patch.values, patch.is_doubtful) = (copy values[..], doubtful != 0)
 }
 
 // Returns the bits for the interior pixels of each tile in a strip.
@@ -461,17 +437,18 @@ inline fn alphas_at(piece: Piece, left: Size) -> [u8; tile_size] {
 }
 
 simd fn Reader.store(edit self, patch: Patch) {
-  found = patch.corrections[..channel_count]
+  require patch.values.size == channel_count
+
   for y in 0..tile_size {
     if patch.interior[y] == 0 { continue }
     piece = @pieces.get(patch.corner.y + y - @first) else continue
     alphas = alphas_at(piece, patch.corner.x)
     edit row = @corrections[y * @stride + 3 * patch.corner.x..][..3 * tile_size]
     for k in 0..tile_size {
-      part = fraction(alphas[k], found[opacity_index][y][k])
-      row[3 * k] = whole_steps(part * found[0][y][k])
-      row[3 * k + 1] = whole_steps(part * found[1][y][k])
-      row[3 * k + 2] = whole_steps(part * found[2][y][k])
+      part = fraction(alphas[k], patch.opacity(k, y))
+      row[3 * k] = whole_steps(part * patch.correction(0, k, y))
+      row[3 * k + 1] = whole_steps(part * patch.correction(1, k, y))
+      row[3 * k + 2] = whole_steps(part * patch.correction(2, k, y))
     }
   }
 }
@@ -479,13 +456,13 @@ simd fn Reader.store(edit self, patch: Patch) {
 // Returns the correction of a pixel that's on the segment after border point number `index`. There
 // the two ends have all of the weight, and the nearer one has more.
 fn Membrane.on_segment(self, index: Size, x: Size, y: Size, alpha: u8) -> [i16; 3] {
-  next = (index + 1) % @differences.size
+  next = (index + 1) % @values.size
   (gone, left) = (@cutout.border[index].distance_to(x, y), @cutout.border[next].distance_to(x, y))
   share = F32(gone / (gone + left))
   var mixed = [F32(0); channel_count]
   for c in 0..channel_count {
-    (from, to) = (@differences[index][c], @differences[next][c])
-    mixed[c] = @middle[c] + from + share * (to - from)
+    (from, to) = (@values[index][c], @values[next][c])
+    mixed[c] = @range.middle[c] + from + share * (to - from)
   }
 
   part = fraction(alpha, mixed[opacity_index])

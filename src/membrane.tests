@@ -54,7 +54,7 @@ fn largest_error(
       patch = membrane.patch_at(corner, interior)
       expected = plain.correction_at(border, F64(x), F64(first.y))
       for c in 0..3 {
-        error = (F64(patch.corrections[c][row][column]) - expected[c]).abs()
+        error = (F64(patch.correction(c, column, row)) - expected[c]).abs()
         expect error.is_finite()
         largest = max(largest, error)
       }
@@ -133,9 +133,9 @@ test "whatever error a square admits to, each pixel of its tiles is within one l
     square.sums[weight_index] = [weight; samples_across * samples_across]
 
     patch = membrane.patch_at(Point { x: tile_size, y: tile_size }, [0xffff; tile_size])
-    for y, row in patch.corrections[0] {
+    for y, row in expected {
       for x, correction in row {
-        error = (F64(correction) - expected[y][x]).abs()
+        error = (F64(patch.correction(0, x, y)) - correction).abs()
         expect error < 1.0
         largest = max(largest, error)
       }
@@ -169,11 +169,11 @@ test "whatever error a square admits to, a faint pixel's part of its correction 
     var membrane = membrane_over(background, cutout)
     edit square = membrane.strips[0].squares[0]
     square.error = weight
-    for c, amount in membrane.differences[0] { square.sums[c].fill(amount * weight) }
+    for c, amount in membrane.values[0] { square.sums[c].fill(amount * weight) }
     square.sums[weight_index].fill(weight)
 
-    found = membrane.patch_at(Point { x: 16, y: 16 }, [1; tile_size]).corrections
-    part = fraction(8, found[opacity_index][0][0]) * found[0][0][0]
+    patch = membrane.patch_at(Point { x: 16, y: 16 }, [1; tile_size])
+    part = fraction(8, patch.opacity(0, 0)) * patch.correction(0, 0, 0)
     largest = max(largest, (F64(part) - correction * 8.0 / opacity).abs())
   }
 
@@ -303,7 +303,7 @@ test "doubtful tiles come within the budget however they're scattered, even from
       if (patch.interior[y] >> x) & 1 == 0 { continue }
       expected = plain.correction_at(border, F64(patch.corner.x + x), F64(patch.corner.y + y))
       for c in 0..3 {
-        expect F64(patch.corrections[c][y][x]).is_near(expected[c], 0.05)
+        expect F64(patch.correction(c, x, y)).is_near(expected[c], 0.05)
       }
     }
   }

@@ -93,8 +93,7 @@ fn Membrane.add_precisely<n>(
       (across[k], down[k]) = (wanted.across[k % n], wanted.down[y + k / n])
     }
 
-    found =
-      stretch.weigh_precisely(@cutout.border, @differences, chosen, wanted.corner, across, down)
+    found = stretch.weigh_precisely(@cutout.border, @values, chosen, wanted.corner, across, down)
     for c, lanes in found {
       for k, sum in lanes { sums[c][y + k / n][k % n] += sum }
     }
@@ -132,7 +131,7 @@ simd fn in_single_precision(sums: PreciseSums<tile_size>) -> [Tile; sum_count] {
   rounded
 }
 
-// Fills in the corrections of some patches that are within `outer`. It changes their order.
+// Fills in the values of some patches that are within `outer`. It changes their order.
 fn Membrane.redo(self, outer: Region, gap: F32, edit patches: [Patch]) {
   area = Area.around(patches)
   region = @narrow(outer, area, gap)

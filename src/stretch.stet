@@ -3,6 +3,7 @@
 // A border point's weight is (tan(a / 2) + tan(b / 2)) / r, where r is its distance from the
 // position, and a and b are the signed angles that the segments on either side of it take up, as
 // seen from there.
+import ./channels { Channels, channel_count, opacity_index }
 import ./cutout { BorderPoint }
 import ./geometry { Point, Rect }
 import ./grid { Lanes, tile_size }
@@ -10,15 +11,9 @@ import ./grid { Lanes, tile_size }
 pub const segments_per_stretch = 8
 pub const lane_count = 2 * tile_size
 
-// Red, green, blue and opacity are summed, and then the weights themselves.
-pub const channel_count = 4
+// Each channel is summed, and then the weights themselves.
 pub const sum_count = channel_count + 1
-pub const opacity_index = 3
 pub const weight_index = channel_count
-
-// The background's red, green and blue at a border point, less the cutout's, in parts of a level.
-// Then comes the cutout's opacity there, which is spread inward in the same way.
-pub type Difference = [F32; channel_count]
 
 // A number for each of the positions that are weighed together.
 pub type Wide = [F32; lane_count]
@@ -37,7 +32,7 @@ type Node {
   pixel_y: F32,
   offset_x: F32,
   offset_y: F32,
-  difference: Difference,
+  value: Channels,
 }
 
 // A short piece of the border. Its last node is also the next stretch's first.
@@ -52,7 +47,7 @@ inline fn Node.new(
   point: BorderPoint,
   before: BorderPoint,
   origin: Point,
-  difference: Difference,
+  value: Channels,
 ) -> Node {
   (pixel_x, pixel_y) = (F64(point.pixel.x - origin.x), F64(point.pixel.y - origin.y))
   Node {
@@ -68,20 +63,20 @@ inline fn Node.new(
     pixel_y: F32(pixel_y),
     offset_x: F32(point.offset_x),
     offset_y: F32(point.offset_y),
-    difference,
+    value,
   }
 }
 
 // Returns the stretch that starts at the border's point number `first`. One that closes the loop
 // early is filled up with segments of no length.
-pub fn Stretch.new(border: [BorderPoint], differences: [Difference], first: Size) -> Stretch {
+pub fn Stretch.new(border: [BorderPoint], values: [Channels], first: Size) -> Stretch {
   var before = border[first], length = F32(0)
   origin = before.pixel
   var bounds = Rect.between(origin, origin)
-  var nodes = [Node.new(before, before, origin, differences[first]); segments_per_stretch + 1]
+  var nodes = [Node.new(before, before, origin, values[first]); segments_per_stretch + 1]
   for i in 1..=segments_per_stretch {
     index = if first + i < border.size { first + i } else { 0 }
-    node = Node.new(border[index], before, origin, differences[index])
+    node = Node.new(border[index], before, origin, values[index])
     length += 2.0
       * (node.half_step_x * node.half_step_x + node.half_step_y * node.half_step_y).sqrt()
     before = border[index]
@@ -103,16 +98,16 @@ inline fn inverse_sqrt(x: F32) -> F32 {
 
 inline fn zeros() -> Wide { [F32(0); lane_count] }
 
-inline fn add_weighted(edit sums: Sums, weights: Wide, difference: Difference) {
+inline fn add_weighted(edit sums: Sums, weights: Wide, value: Channels) {
   for k in 0..lane_count {
-    sums[0][k] = weights[k].mul_add(difference[0], sums[0][k])
-    sums[1][k] = weights[k].mul_add(difference[1], sums[1][k])
-    sums[2][k] = weights[k].mul_add(difference[2], sums[2][k])
+    sums[0][k] = weights[k].mul_add(value[0], sums[0][k])
+    sums[1][k] = weights[k].mul_add(value[1], sums[1][k])
+    sums[2][k] = weights[k].mul_add(value[2], sums[2][k])
     sums[weight_index][k] += weights[k]
   }
 
   // Most borders have the same opacity all round, and that's measured from the middle of its range.
-  opacity = difference[opacity_index]
+  opacity = value[opacity_index]
   if opacity == 0.0 { return }
   for k in 0..lane_count {
     sums[opacity_index][k] = weights[k].mul_add(opacity, sums[opacity_index][k])
@@ -120,31 +115,31 @@ inline fn add_weighted(edit sums: Sums, weights: Wide, difference: Difference) {
 }
 
 // A walk along the border, which stands at a node that has only half of its weight so far.
-type Walk { sums: Sums, inverse_distance: Wide, tangent: Wide, difference: Difference }
+type Walk { sums: Sums, inverse_distance: Wide, tangent: Wide, value: Channels }
 
 inline fn Walk.new() -> Walk {
   Walk {
     sums: [zeros(); sum_count],
     inverse_distance: zeros(),
     tangent: zeros(),
-    difference: [F32(0); channel_count],
+    value: [F32(0); channel_count],
   }
 }
 
 // Moves on to the next node. `tangent` is for the segment that leads there, which completes the
 // weight of the node that's left. For a jump it's zero.
-inline fn Walk.step(edit self, tangent: Wide, inverse_distance: Wide, difference: Difference) {
+inline fn Walk.step(edit self, tangent: Wide, inverse_distance: Wide, value: Channels) {
   var weights = zeros()
   for k in 0..lane_count {
     weights[k] = (@tangent[k] + tangent[k]) * @inverse_distance[k]
   }
 
-  add_weighted(edit @sums, weights, @difference)
-  (@tangent, @inverse_distance, @difference) = (tangent, inverse_distance, difference)
+  add_weighted(edit @sums, weights, @value)
+  (@tangent, @inverse_distance, @value) = (tangent, inverse_distance, value)
 }
 
 inline fn Walk.finish(edit self) -> Sums {
-  @step(zeros(), zeros(), @difference)
+  @step(zeros(), zeros(), @value)
   @sums
 }
 
@@ -171,7 +166,7 @@ pub simd fn weigh_far(
         inverse_distance[k] = inverse_sqrt(y.mul_add(y, x * x))
       }
 
-      walk.step(zeros(), inverse_distance, node.difference)
+      walk.step(zeros(), inverse_distance, node.value)
     }
 
     for node in stretch.nodes[1..] {
@@ -184,7 +179,7 @@ pub simd fn weigh_far(
         tangent[k] = (half_sine * half_sine).mul_add(half_sine, half_sine)  // a series
       }
 
-      walk.step(tangent, inverse_distance, node.difference)
+      walk.step(tangent, inverse_distance, node.value)
     }
 
     following = index + 1
@@ -208,7 +203,7 @@ pub simd fn weigh_very_far(
   var sums = [zeros(); sum_count]
   var inverse = zeros()
   var earlier = zeros()
-  var difference = [F32(0); channel_count]
+  var value = [F32(0); channel_count]
   var following = -1
   for index in chosen {
     stretch = stretches[index]
@@ -224,7 +219,7 @@ pub simd fn weigh_very_far(
         (inverse[k], earlier[k]) = (inverse_sqrt(y.mul_add(y, x * x)), 0.0)
       }
 
-      add_weighted(edit sums, weights, replace(edit difference, node.difference))
+      add_weighted(edit sums, weights, replace(edit value, node.value))
     }
 
     for node in stretch.nodes[1..] {
@@ -238,7 +233,7 @@ pub simd fn weigh_very_far(
         (earlier[k], inverse[k]) = (cross * inverse[k], next)
       }
 
-      add_weighted(edit sums, weights, replace(edit difference, node.difference))
+      add_weighted(edit sums, weights, replace(edit value, node.value))
     }
 
     following = index + 1
@@ -246,7 +241,7 @@ pub simd fn weigh_very_far(
 
   var weights = zeros()
   for k in 0..lane_count { weights[k] = inverse[k] * inverse[k] * earlier[k] }
-  add_weighted(edit sums, weights, difference)
+  add_weighted(edit sums, weights, value)
   sums
 }
 
@@ -280,7 +275,7 @@ pub simd fn weigh_near(stretches: [Stretch], chosen: [Size], corner: Point) -> (
         (from_x[k], from_y[k], inverse_distance[k]) = (x, y, inverse_sqrt(y.mul_add(y, x * x)))
       }
 
-      walk.step(zeros(), inverse_distance, node.difference)
+      walk.step(zeros(), inverse_distance, node.value)
     }
 
     for node in stretch.nodes[1..] {
@@ -304,7 +299,7 @@ pub simd fn weigh_near(stretches: [Stretch], chosen: [Size], corner: Point) -> (
         (from_x[k], from_y[k]) = (x, y)
       }
 
-      walk.step(tangent, inverse_distance, node.difference)
+      walk.step(tangent, inverse_distance, node.value)
     }
 
     following = index + 1
@@ -316,11 +311,9 @@ pub simd fn weigh_near(stretches: [Stretch], chosen: [Size], corner: Point) -> (
 // A number for each of the positions that are weighed together in double precision.
 pub type Precise = [F64; tile_size]
 
-inline fn add_precisely(edit sums: [Precise; sum_count], weights: Precise, difference: Difference) {
+inline fn add_precisely(edit sums: [Precise; sum_count], weights: Precise, value: Channels) {
   for c in 0..channel_count {
-    for k in 0..tile_size {
-      sums[c][k] = weights[k].mul_add(F64(difference[c]), sums[c][k])
-    }
+    for k in 0..tile_size { sums[c][k] = weights[k].mul_add(F64(value[c]), sums[c][k]) }
   }
 
   for k in 0..tile_size { sums[weight_index][k] += weights[k] }
@@ -330,7 +323,7 @@ inline fn add_precisely(edit sums: [Precise; sum_count], weights: Precise, diffe
 // `corner`, however close they are, in double precision.
 pub simd fn weigh_precisely(
   border: [BorderPoint],
-  differences: [Difference],
+  values: [Channels],
   chosen: [Size],
   corner: Point,
   across: Precise,
@@ -346,7 +339,7 @@ pub simd fn weigh_precisely(
 
     // `earlier` is the part of a point's weight that's from the segment before it.
     var from_x = [0.0; tile_size], from_y = [0.0; tile_size], distance = [0.0; tile_size]
-    var earlier = [0.0; tile_size], difference = differences[first]
+    var earlier = [0.0; tile_size], value = values[first]
     for i in first..=last {
       index = if i < border.size { i } else { 0 }
       to = border[index]
@@ -370,13 +363,13 @@ pub simd fn weigh_precisely(
             (share.mul_add(to_distance[k], earlier[k]), share * distance[k])
         }
 
-        add_precisely(edit sums, weights, difference)
+        add_precisely(edit sums, weights, value)
       }
 
-      (from_x, from_y, distance, difference) = (to_x, to_y, to_distance, differences[index])
+      (from_x, from_y, distance, value) = (to_x, to_y, to_distance, values[index])
     }
 
-    add_precisely(edit sums, earlier, difference)
+    add_precisely(edit sums, earlier, value)
   }
 
   sums

@@ -19,7 +19,7 @@ test "each way of weighing matches the plain formula" {
   (background, source) = (samples.noise(edit rng, 76, 60), samples.noise(edit rng, 76, 60))
   paste = plain.Paste { background, source, corners: traced.corners, at: Position { x: 0, y: 0 } }
   plain_border = paste.border()
-  differences: List<Difference> = plain_border.map(sample => {
+  values: List<Channels> = plain_border.map(sample => {
     [
       F32(sample.difference[0]),
       F32(sample.difference[1]),
@@ -30,7 +30,7 @@ test "each way of weighing matches the plain formula" {
 
   border = samples.cut(source, traced).border
   count = border.size.ceil_div(segments_per_stretch)
-  stretches = List.filled_by(count, i => Stretch.new(border, differences, i * segments_per_stretch))
+  stretches = List.filled_by(count, i => Stretch.new(border, values, i * segments_per_stretch))
   indexes: List<Size> = List.filled_by(count, i => i)
   parts = [indexes.filter(i => i % 3 == 0), indexes.filter(i => i % 3 != 0)]
 
@@ -47,7 +47,7 @@ test "each way of weighing matches the plain formula" {
   for k in 0..lane_count {
     y = corner.y + k / tile_size
     precise = parts.map(part => {
-      weigh_precisely(border, differences, part, Point { ..corner, y }, columns, [0.0; tile_size])
+      weigh_precisely(border, values, part, Point { ..corner, y }, columns, [0.0; tile_size])
     })
 
     expected = plain.correction_at(plain_border, F64(corner.x + k % tile_size), F64(y))
@@ -71,14 +71,8 @@ test "in double precision, a pixel that's a hair from the middle of a segment ta
     ((x, offset_x, y, offset_y)) => samples.border_point(Point { x, y }, offset_x, offset_y)
   )
 
-  differences: List<Difference> = [[100.0; 4], [20.0; 4], [-200.0; 4]]
-  sums = weigh_precisely(
-    border,
-    differences,
-    [0],
-    Point { x: 0, y: 0 },
-    [0.0; tile_size],
-    [0.0; tile_size],
-  )
+  values: List<Channels> = [[100.0; 4], [20.0; 4], [-200.0; 4]]
+  sums =
+    weigh_precisely(border, values, [0], Point { x: 0, y: 0 }, [0.0; tile_size], [0.0; tile_size])
   expect (sums[0][0] / sums[weight_index][0]).is_near(80.0, 1000.0 * hair)
 }
