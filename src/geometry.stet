@@ -40,8 +40,12 @@ pub Position is FromText {
 pub data Rect { left: Coordinate, top: Coordinate, right: Coordinate, bottom: Coordinate }
   where left <= right, top <= bottom
 
+pub inline fn Rect.width(self) -> Size { @right - @left + 1 }
+
+pub inline fn Rect.height(self) -> Size { @bottom - @top + 1 }
+
 pub Rect is Shown {
-  fn text(self) -> Text { "{@left},{@top},{@right - @left + 1},{@bottom - @top + 1}" }
+  fn text(self) -> Text { "{@left},{@top},{@width()},{@height()}" }
 }
 
 pub Rect is FromText {
@@ -55,6 +59,10 @@ pub Rect is FromText {
     if right < left or bottom < top { return none }
     Rect { left, top, right, bottom }
   }
+}
+
+pub inline fn Rect.square(left: Coordinate, top: Coordinate, size: Size) -> Rect {
+  Rect { left, top, right: left + size - 1, bottom: top + size - 1 }
 }
 
 // Returns the smallest rectangle that has both points.

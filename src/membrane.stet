@@ -12,10 +12,10 @@
 // that are still near a tile are weighed against each of its pixels.
 part membrane_precise
 
-import masks
 import parallel
 import ./channels { Channels, Range, channel_count, one_level, opacity_index }
 import ./cutout { BorderPoint, Cutout }
+import ./error_budget { large_size, near_error, stretches_per_batch }
 import ./geometry { Point, Rect }
 import ./grid { Half, Lanes, Samples, Tile, samples_across, tile_size }
 import ./picture { Piece }
@@ -24,24 +24,6 @@ import ./stretch { Stretch, Sums, Wide, lane_count, segments_per_stretch, sum_co
 // Corrections are handed out in this many steps to a level, so that a pixel is only rounded once.
 // A level and a correction still add up within 16 bits.
 pub const steps_per_level = 64
-
-// The error budget, which keeps the result within one level of the plain formula's.
-//
-// Each square adds up a limit on the errors in its weights, with `far_error`, and each pixel adds
-// `near_error` of the size of its near weights. The differences are measured from the middle of
-// their range. If the errors come to E, an average c of those is off by at most
-// E * (the largest difference + |c| + one level) / (the sum of the weights). In a concave outline,
-// some weights are negative, so that sum can be small. So it's checked at every pixel. A tile that
-// could be off by more than `max_error` levels is doubtful, and is done again in double precision.
-//
-// The spread opacity a has such an error too. A pixel's own opacity is 0 or at least 1, so each
-// unit of that error moves its fraction of the correction by at most 1 / max(|a|, 1).
-const max_error: F32 = 0.9
-const near_error: F32 = 3.0e-5
-
-// A stretch is far once its distance is some multiple of a square's size, which is called the gap.
-const min_gap: F32 = 0.65
-const max_gap: F32 = 2.5
 
 // Returns how much border there is for the area that it encloses. A square has 4.
 fn crowding_of(cutout: Cutout) -> F32 {
@@ -53,37 +35,11 @@ fn crowding_of(cutout: Cutout) -> F32 {
 // than this has all of its tiles worked out at once, though that takes more memory.
 const max_ordinary_crowding: F32 = 40.0
 
-// Returns a gap at which interpolating seldom makes a tile doubtful. The error falls with its sixth
-// power, and grows with the differences and the crowding. This only affects the speed.
-fn usual_gap(crowding: F32, color_reach: F32) -> F32 {
-  (color_reach / one_level * (crowding + 8.0) / 11_000.0).pow(1.0 / 6.0).clamp(min_gap, max_gap)
-}
-
-// Sums in single precision run over at most this many stretches, so rounding errors can't pile up.
-const stretches_per_batch = 16
-
-// What's far from a square of this size is far enough for the quickest way of weighing it.
-const large_size = 64
-
-// Returns a limit on the error in the weights of a stretch that's far from a square.
-inline fn far_error(length: F32, squared_distance: F32, size: Size) -> F32 {
-  inverse = 1.0 / squared_distance
-  closeness = F32(size) * F32(size) * inverse
-  interpolating = 7.0e-5 * closeness * closeness * closeness
-  shortcuts: F32 = if size >= large_size { 0.8 * inverse } else { 0.0 }
-  rounding: F32 = 3.0e-5
-  length * inverse * (interpolating + shortcuts + rounding)
-}
-
-// The pixels that one grid of samples covers.
-data Area { left: Size, top: Size, width: Size, height: Size }
-
 // Returns a lower bound on the squared distance between a stretch and an area. Both a node and the
 // area's edge may be half a pixel beyond a pixel's center.
-inline fn squared_gap(piece: Stretch, area: Area) -> F32 {
-  Area { left, top, width, height } = area
-  across = F32(max(max(piece.bounds.left - (left + width), left - piece.bounds.right - 1), 0))
-  down = F32(max(max(piece.bounds.top - (top + height), top - piece.bounds.bottom - 1), 0))
+inline fn squared_gap(piece: Stretch, area: Rect) -> F32 {
+  across = F32(max(max(piece.bounds.left - area.right, area.left - piece.bounds.right) - 1, 0))
+  down = F32(max(max(piece.bounds.top - area.bottom, area.top - piece.bounds.bottom) - 1, 0))
   across * across + down * down
 }
 
@@ -128,7 +84,7 @@ inline fn Patch.opacity(self, x: Size, y: Size) -> F32 { @values[opacity_index][
 
 // Takes the stretches that are far from the square out of `near`, and returns them.
 fn Membrane.take_far(self, edit square: Square, top: Size, size: Size) -> List<Size> {
-  area = Area { left: square.left, top, width: size, height: size }
+  area = Rect.square(square.left, top, size)
   least = (@gap * F32(size)).powi(2)
   var far = List<Size>.filled(square.near.size, 0), far_count = 0, near_count = 0, error = 0.0
   for i in 0..square.near.size {
@@ -139,7 +95,7 @@ fn Membrane.take_far(self, edit square: Square, top: Size, size: Size) -> List<S
     far_count += Int(is_far)
     near_count += Int(not is_far)
     if is_far {
-      error += F64(far_error(@stretches[index].length, distance, size))
+      error += F64(error_budget.far_error(@stretches[index].length, distance, size))
     }
   }
 
@@ -253,7 +209,7 @@ fn Membrane.undivided(
     range,
     values,
     is_crowded: crowding > max_ordinary_crowding,
-    gap: usual_gap(crowding, range.color_reach()),
+    gap: error_budget.usual_gap(crowding, range),
     stretches,
   }
 
@@ -304,45 +260,32 @@ simd fn Membrane.correct(self, square: Square, edit patch: Patch) {
     }
   }
 
-  @divide(sums, errors, edit patch)
+  patch.fill(@range, sums, errors)
 }
 
-// If `value` isn't a number, then nor is the answer, which leaves its pixel in doubt.
-inline fn at_least(least: F32, value: F32) -> F32 {
-  if least > value { least } else { value }
-}
-
-// Fills in the patch's values from the sums over the whole border, and checks their errors.
-simd fn Membrane.divide(self, sums: [Tile; sum_count], errors: Tile, edit patch: Patch) {
-  var values = [[[F32(0); tile_size]; tile_size]; channel_count], doubtful: u16 = 0
-  for y in 0..tile_size {
-    var scale = [F32(0); tile_size], reach = [F32(0); tile_size]
-    var largest_average = [F32(0); tile_size], largest_correction = [F32(0); tile_size]
-    for k in 0..tile_size { scale[k] = 1.0 / sums[weight_index][y][k] }
-    for c in 0..3 {
-      for k in 0..tile_size {
-        average = sums[c][y][k] * scale[k]
-        values[c][y][k] = @range.middle[c] + average
-        largest_average[k] = at_least(largest_average[k], average.abs())
-        largest_correction[k] = at_least(largest_correction[k], (@range.middle[c] + average).abs())
-      }
-    }
-
-    for k in 0..tile_size {
-      average = sums[opacity_index][y][k] * scale[k]
-      opacity = @range.middle[opacity_index] + average
-      values[opacity_index][y][k] = opacity
-      by_color = @range.color_reach() + largest_average[k] + one_level
-      by_opacity = largest_correction[k] * (@range.reach[opacity_index] + average.abs())
-        / at_least(1.0, opacity.abs())
-      reach[k] = errors[y][k] * (by_color + by_opacity) * scale[k].abs()
-    }
-
-    sure = masks.bitmask_x16(k => reach[k] <= max_error * one_level)
-    doubtful |= patch.interior[y] & ~sure
+// Returns each channel's weighted average in row `y`, and one over the sum of the weights.
+inline fn average_row(sums: [Tile; sum_count], y: Size) -> ([Lanes; channel_count], Lanes) {
+  var averages = [[F32(0); tile_size]; channel_count], scale = [F32(0); tile_size]
+  for k in 0..tile_size { scale[k] = 1.0 / sums[weight_index][y][k] }
+  for c in 0..channel_count {
+    for k in 0..tile_size { averages[c][k] = sums[c][y][k] * scale[k] }
   }
 
-  (patch.values, patch.is_doubtful) = (copy values[..], doubtful != 0)
+  (averages, scale)
+}
+
+// Takes its values from the sums over the whole border, and asks the budget if they can be trusted.
+simd fn Patch.fill(edit self, range: Range, sums: [Tile; sum_count], errors: Tile) {
+  var values = [[[F32(0); tile_size]; tile_size]; channel_count], doubtful: u16 = 0
+  for y in 0..tile_size {
+    (averages, scale) = average_row(sums, y)
+    doubtful |= @interior[y] & ~error_budget.sure_pixels(range, averages, errors[y], scale)
+    for c in 0..channel_count {
+      for k in 0..tile_size { values[c][y][k] = range.middle[c] + averages[c][k] }
+    }
+  }
+
+  (@values, @is_doubtful) = (copy values[..], doubtful != 0)
 }
 
 // Returns the bits for the interior pixels of each tile in a strip.

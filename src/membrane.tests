@@ -196,7 +196,8 @@ fn lone_segment(from: Point, to: Point) -> Stretch {
 // One segment has no neighbors to even out its error, and the nearest ones are the worst.
 test "a far segment's weights are within the error budget at every pixel" {
   (corner, size) = (100, each(tile_size, large_size, 4 * large_size))
-  gap = (F64(size) * each(F64(min_gap), 0.8, 1.0, 1.5, 2.5, 6.0)).ceil().to_int_clamped()
+  gap = (F64(size) * each(F64(error_budget.min_gap), 0.8, 1.0, 1.5, 2.5, 6.0)).ceil()
+    .to_int_clamped()
   (step_x, step_y) = each((1, 0), (0, 1), (1, 1), (1, -1))
   offsets = grid.positions.map(at => F32(F64(size) * (at + 1.0) / 2.0 - 0.5))
   var across = [F32(0); tile_size]
@@ -227,8 +228,8 @@ test "a far segment's weights are within the error budget at every pixel" {
     }
 
     grid.fill_tile(weights, edit tile)
-    area = Area { left: corner, top: corner, width: size, height: size }
-    limit = far_error(piece.length, squared_gap(piece, area), size)
+    area = Rect.square(corner, corner, size)
+    limit = error_budget.far_error(piece.length, squared_gap(piece, area), size)
     first = corner + size - tile_size
     for row, found in tile {
       for column, weight in found {
@@ -244,8 +245,8 @@ test "in double precision, a far segment's weights are within the budget, in an 
   (width, height) = each((16, 16), (32, 16), (16, 80), (256, 256), (1024, 16))
   gap = (F64(max(width, height)) * each(0.8, 1.5, 3.0, 8.0)).ceil().to_int_clamped()
   (step_x, step_y) = each((1, 0), (0, 1), (1, 1), (1, -1))
-  area = Area { left: 0, top: 0, width, height }
-  Positions { across, down, .. } = area.samples()
+  area = Rect { left: 0, top: 0, right: width - 1, bottom: height - 1 }
+  Positions { across, down, .. } = samples_in(area)
   for (from, tile) in [
     (Point { x: width + gap, y: height / 2 }, Point { x: width - tile_size, y: height / 2 - 8 }),
     (Point { x: width / 2, y: height + gap }, Point { x: width / 2 - 8, y: height - tile_size }),
@@ -260,7 +261,7 @@ test "in double precision, a far segment's weights are within the budget, in an 
     }
 
     piece = lone_segment(from, to)
-    limit = precise_error(piece.length, squared_gap(piece, area), area)
+    limit = error_budget.precise_far_error(piece.length, squared_gap(piece, area), area)
     for row, found in region.sums_at(Patch { corner: tile, interior: [0; tile_size] }.pixels())[0] {
       for column, weight in found {
         (x, y) = (F64(tile.x + column), F64(tile.y + row))

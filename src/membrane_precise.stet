@@ -10,38 +10,28 @@ type PreciseSums<n> = [[[F64; n]; n]; sum_count]
 
 // An area, with the sums at its samples over all the stretches but the `near` ones.
 type Region {
-  area: Area,
+  area: Rect,
   sums: PreciseSums<samples_across> = [[[0.0; samples_across]; samples_across]; sum_count],
   error: F64 = 0.0,
   near: List<Size>,
 }
 
-// Returns a limit on the error in the weights of a stretch that's far from an area.
-//
-// For each pixel of the stretch's length, their eighth derivative is at most 9! / distance^10. So
-// along a side, Chebyshev's formula gives 18 (side / 4)^8 / distance^10. The second direction's
-// error can be made 2.3 times larger by the first's interpolation. Rounding is too small to count.
-inline fn precise_error(length: F32, squared_distance: F32, area: Area) -> F64 {
-  (long, short) = (F64(max(area.width, area.height)), F64(min(area.width, area.height)))
-  sides = (long / 4.0).powi(8) + 2.3 * (short / 4.0).powi(8)
-  18.0 * F64(length) * sides / F64(squared_distance).powi(5)
-}
-
-fn Area.around(patches: [Patch]) -> Area {
-  Rect { left, top, right, bottom } = Rect.around(patches.map(patch => patch.corner))
-  Area { left, top, width: right - left + tile_size, height: bottom - top + tile_size }
+fn area_of(patches: [Patch]) -> Rect {
+  corners = Rect.around(patches.map(patch => patch.corner))
+  Rect { ..corners, right: corners.right + tile_size - 1, bottom: corners.bottom + tile_size - 1 }
 }
 
 // Rows and columns of positions, which are measured from `corner`.
 data Positions<n> { corner: Point, across: [F64; n], down: [F64; n] }
 
-fn Area.samples(self) -> Positions<samples_across> {
+fn samples_in(area: Rect) -> Positions<samples_across> {
   var across = [0.0; samples_across], down = [0.0; samples_across]
   for i, position in grid.positions {
-    (across[i], down[i]) = (grid.offset(position, @width), grid.offset(position, @height))
+    (across[i], down[i]) =
+      (grid.offset(position, area.width()), grid.offset(position, area.height()))
   }
 
-  Positions { corner: Point { x: @left, y: @top }, across, down }
+  Positions { corner: Point { x: area.left, y: area.top }, across, down }
 }
 
 fn Patch.pixels(self) -> Positions<tile_size> {
@@ -55,8 +45,8 @@ simd fn Region.sums_at<n>(self, wanted: Positions<n>) -> PreciseSums<n> {
   (left, top) = (F64(wanted.corner.x - @area.left), F64(wanted.corner.y - @area.top))
   var columns = [0.0; n], rows = [0.0; n]
   for k in 0..n {
-    columns[k] = grid.position(left + wanted.across[k], @area.width)
-    rows[k] = grid.position(top + wanted.down[k], @area.height)
+    columns[k] = grid.position(left + wanted.across[k], @area.width())
+    rows[k] = grid.position(top + wanted.down[k], @area.height())
   }
 
   (across, down) = (grid.shares(columns), grid.shares(rows))
@@ -101,21 +91,21 @@ fn Membrane.add_precisely<n>(
 }
 
 // Returns the region for a part of `outer`, to which the stretches that are far from it are added.
-fn Membrane.narrow(self, outer: Region, area: Area, gap: F32) -> Region {
-  least = (gap * F32(max(area.width, area.height))).powi(2)
-  var region = Region { area, sums: outer.sums_at(area.samples()), error: outer.error, near: [] }
+fn Membrane.narrow(self, outer: Region, area: Rect, gap: F32) -> Region {
+  least = (gap * F32(max(area.width(), area.height()))).powi(2)
+  var region = Region { area, sums: outer.sums_at(samples_in(area)), error: outer.error, near: [] }
   var far = List<Size>()
   for index in outer.near {
     distance = squared_gap(@stretches[index], area)
     if distance >= least {
       far.push(index)
-      region.error += precise_error(@stretches[index].length, distance, area)
+      region.error += error_budget.precise_far_error(@stretches[index].length, distance, area)
     } else {
       region.near.push(index)
     }
   }
 
-  @add_precisely(far, area.samples(), edit region.sums)
+  @add_precisely(far, samples_in(area), edit region.sums)
   region
 }
 
@@ -133,28 +123,28 @@ simd fn in_single_precision(sums: PreciseSums<tile_size>) -> [Tile; sum_count] {
 
 // Fills in the values of some patches that are within `outer`. It changes their order.
 fn Membrane.redo(self, outer: Region, gap: F32, edit patches: [Patch]) {
-  area = Area.around(patches)
+  area = area_of(patches)
   region = @narrow(outer, area, gap)
   if patches.size == 1 {
     var sums = region.sums_at(patches[0].pixels())
     @add_precisely(region.near, patches[0].pixels(), edit sums)
-    @divide(in_single_precision(sums), [[F32(region.error); tile_size]; tile_size], edit patches[0])
+    patches[0].fill(@range, in_single_precision(sums), [[F32(region.error); tile_size]; tile_size])
     return
   }
 
-  patches.sort_by_int(patch => area.half_with(patch.corner))
-  middle = patches.count(patch => area.half_with(patch.corner) == 0)
+  patches.sort_by_int(patch => half_with(area, patch.corner))
+  middle = patches.count(patch => half_with(area, patch.corner) == 0)
   parallel.parts(edit patches, [0, middle, patches.size], (_, edit half) => {
     @redo(region, gap, edit half)
   })
 }
 
 // The area's longer side is the one that's halved.
-fn Area.half_with(self, pixel: Point) -> Half {
-  if @width > @height {
-    Int(2 * (pixel.x - @left) >= @width)
+fn half_with(area: Rect, pixel: Point) -> Half {
+  if area.width() > area.height() {
+    Int(2 * (pixel.x - area.left) >= area.width())
   } else {
-    Int(2 * (pixel.y - @top) >= @height)
+    Int(2 * (pixel.y - area.top) >= area.height())
   }
 }
 
@@ -168,7 +158,7 @@ fn Membrane.settle(self, edit patches: [Patch]) {
 
     patches.sort_by_int(patch => Int(not patch.is_doubtful))
     near: List<Size> = List.filled_by(@stretches.size, i => i)
-    @redo(Region { area: Area.around(patches[..count]), near }, gap, edit patches[..count])
+    @redo(Region { area: area_of(patches[..count]), near }, gap, edit patches[..count])
     patches.sort_by(patch => (patch.corner.y, patch.corner.x))
     was_nothing_far = gap * F32(tile_size) > F32(@cutout.width + @cutout.height())
     if was_nothing_far { return }
