@@ -2,15 +2,13 @@
 //
 // A pixel's correction is the weighted average of the differences at all the border points. No
 // point is skipped or merged with another. But a far point's weight changes smoothly from pixel to
-// pixel, so it's only computed at the samples of a square, and interpolated from those.
+// pixel, so it's only computed at the samples of a cell, and interpolated from those.
 //
 // The border's opacities are spread in the same way. A pixel that's less opaque than the value
 // that reaches it gets only that fraction of its correction.
 //
-// The cutout starts as one square, which is quartered again and again down to tiles. Each square
-// inherits its parent's sums, and adds the stretches that are far for a square of its size. Those
-// that are still near a tile are weighed against each of its pixels.
-part membrane_precise
+// The stretches that are still near a tile are weighed against each of its pixels.
+part membrane_cells, membrane_precise
 
 import parallel
 import ./channels { Channels, Range, channel_count, one_level, opacity_index }
@@ -35,24 +33,8 @@ fn crowding_of(cutout: Cutout) -> F32 {
 // than this has all of its tiles worked out at once, though that takes more memory.
 const max_ordinary_crowding: F32 = 40.0
 
-// Returns a lower bound on the squared distance between a stretch and an area. Both a node and the
-// area's edge may be half a pixel beyond a pixel's center.
-inline fn squared_gap(piece: Stretch, area: Rect) -> F32 {
-  across = F32(max(max(piece.bounds.left - area.right, area.left - piece.bounds.right) - 1, 0))
-  down = F32(max(max(piece.bounds.top - area.bottom, area.top - piece.bounds.bottom) - 1, 0))
-  across * across + down * down
-}
-
 // Bands of this many rows can be worked out apart from each other, with little repeated work.
 pub const band_height = 2 * tile_size
-
-// `sums` are for each channel and the weights, over all the stretches but the `near` ones.
-type Square { left: Size, sums: [Samples; sum_count], error: F32, near: List<Size> }
-
-const no_sums = [[F32(0); samples_across * samples_across]; sum_count]
-
-// The squares of one size, side by side, that have any visible interior pixels.
-type Strip { top: Size, size: Size, squares: List<Square> }
 
 pub type Membrane {
   cutout: read Cutout,
@@ -82,115 +64,7 @@ inline fn Patch.correction(self, channel: Size, x: Size, y: Size) -> F32 {
 
 inline fn Patch.opacity(self, x: Size, y: Size) -> F32 { @values[opacity_index][y][x] }
 
-// Takes the stretches that are far from the square out of `near`, and returns them.
-fn Membrane.take_far(self, edit square: Square, top: Size, size: Size) -> List<Size> {
-  area = Rect.square(square.left, top, size)
-  least = (@gap * F32(size)).powi(2)
-  var far = List<Size>.filled(square.near.size, 0), far_count = 0, near_count = 0, error = 0.0
-  for i in 0..square.near.size {
-    index = square.near[i]
-    distance = squared_gap(@stretches[index], area)
-    is_far = distance >= least
-    (far[far_count], square.near[near_count]) = (index, index)
-    far_count += Int(is_far)
-    near_count += Int(not is_far)
-    if is_far {
-      error += F64(error_budget.far_error(@stretches[index].length, distance, size))
-    }
-  }
-
-  square.error += F32(error)
-  square.near.truncate(near_count)
-  if size > tile_size { square.near.shrink_to_fit() }
-  far.truncate(far_count)
-  far
-}
-
-inline fn weigh_for_size(
-  size: Size,
-  stretches: [Stretch],
-  chosen: [Size],
-  corner: Point,
-  across: Lanes,
-  down: Wide,
-) -> Sums {
-  if size >= large_size {
-    stretch.weigh_very_far(stretches, chosen, corner, across, down)
-  } else {
-    stretch.weigh_far(stretches, chosen, corner, across, down)
-  }
-}
-
-// Adds the stretches that are far from the square to its sums.
-simd fn Membrane.add_far(self, edit square: Square, top: Size, size: Size) {
-  far = @take_far(edit square, top, size)
-  if far.is_empty() { return }
-
-  var offsets = [F32(0); samples_across], across = [F32(0); tile_size]
-  for i, position in grid.positions { offsets[i] = F32(grid.offset(position, size)) }
-  for k in 0..tile_size { across[k] = offsets[k % samples_across] }
-
-  corner = Point { x: square.left, y: top }
-  for half in 0..2 {
-    var down = [F32(0); lane_count], totals = [[0.0; lane_count]; sum_count]
-    for k in 0..lane_count {
-      down[k] = offsets[half * samples_across / 2 + k / samples_across]
-    }
-
-    for batch in far.chunks(stretches_per_batch) {
-      sums = weigh_for_size(size, @stretches, batch, corner, across, down)
-      for c in 0..sum_count {
-        for k in 0..lane_count { totals[c][k] += F64(sums[c][k]) }
-      }
-    }
-
-    for c in 0..sum_count {
-      for k in 0..lane_count { square.sums[c][half * lane_count + k] += F32(totals[c][k]) }
-    }
-  }
-}
-
-// Returns whether each square of a strip would have any visible interior pixels.
-fn Membrane.occupied(self, top: Size, size: Size) -> List<Bool> {
-  shift = size.trailing_zeros()
-  var occupied = List.filled((@cutout.width >> shift) + 2, false)
-  for y in max(top, @visible.top)..min(top + size, @visible.bottom + 1) {
-    for span in @cutout.spans[y] {
-      (left, right) = (max(span.left, @visible.left), min(span.right, @visible.right))
-      if span.zone is :interior and left <= right {
-        occupied[left >> shift..=right >> shift].fill(true)
-      }
-    }
-  }
-
-  occupied
-}
-
-// Returns the upper or the lower half of a strip, in squares of half the size.
-fn Membrane.half_of(self, strip: Strip, half: Half) -> Strip {
-  size = strip.size / 2
-  top = strip.top + half * size
-  occupied = @occupied(top, size)
-  var squares = List<Square>()
-  squares.reserve_exact(occupied.count(is_occupied => is_occupied))
-  var left = no_sums, right = no_sums
-  for parent in strip.squares {
-    for c in 0..sum_count {
-      grid.split(parent.sums[c], half, edit left[c], edit right[c])
-    }
-
-    column = parent.left / size
-    if occupied[column] { squares.push(Square { ..parent, sums: left }) }
-    if occupied[column + 1] {
-      squares.push(Square { ..parent, left: parent.left + size, sums: right })
-    }
-  }
-
-  squares.parallel_each((_, edit square) => @add_far(edit square, top, size))
-  Strip { top, size, squares }
-}
-
-// Returns a membrane whose only strip is one square around the whole cutout.
+// Returns a membrane whose only strip is one cell around the whole cutout.
 fn Membrane.undivided(
   cutout: Cutout,
   visible: Rect,
@@ -215,10 +89,8 @@ fn Membrane.undivided(
 
   var size = 2 * band_height
   while size < max(cutout.width, cutout.height()) { size *= 2 }
-  near: List<Size> = List.filled_by(membrane.stretches.size, i => i)
-  membrane.strips = [
-    Strip { top: 0, size, squares: [Square { left: 0, sums: no_sums, error: 0.0, near }] },
-  ]
+  whole = Cell { area: Rect.square(0, 0, size), near: membrane.every_stretch() }
+  membrane.strips = [Strip { top: 0, size, cells: [whole] }]
   membrane
 }
 
@@ -238,14 +110,14 @@ pub fn Membrane.new(
   membrane
 }
 
-// Fills in the patch's values from its tile's square.
-simd fn Membrane.correct(self, square: Square, edit patch: Patch) {
+// Fills in the patch's values from its tile's cell.
+simd fn Membrane.correct(self, cell: Cell, edit patch: Patch) {
   var sums = [[[F32(0); tile_size]; tile_size]; sum_count]
-  var errors = [[square.error; tile_size]; tile_size]
-  for c in 0..sum_count { grid.fill_tile(square.sums[c], edit sums[c]) }
+  var errors = [[cell.error; tile_size]; tile_size]
+  for c in 0..sum_count { grid.fill_tile(cell.sums[c], edit sums[c]) }
   for y in 0..tile_size by 2 {
     if patch.interior[y] | patch.interior[y + 1] == 0 { continue }
-    for batch in square.near.chunks(stretches_per_batch) {
+    for batch in cell.near.chunks(stretches_per_batch) {
       (near, limit) =
         stretch.weigh_near(@stretches, batch, Point { ..patch.corner, y: patch.corner.y + y })
       for row in 0..2 {
@@ -313,10 +185,10 @@ fn Membrane.each_patch(self, strip: Strip, handle: fn(take Patch)) {
   }
 
   interiors = @interiors(strip.top)
-  for square in strip.squares {
-    corner = Point { x: square.left, y: strip.top }
-    var patch = Patch { corner, interior: interiors[square.left / tile_size] }
-    @correct(square, edit patch)
+  for cell in strip.cells {
+    corner = Point { x: cell.area.left, y: strip.top }
+    var patch = Patch { corner, interior: interiors[cell.area.left / tile_size] }
+    @correct(cell, edit patch)
     handle(patch)
   }
 }

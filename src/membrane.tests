@@ -15,17 +15,17 @@ fn membrane_over(background: Picture, cutout: Cutout) -> Membrane {
 }
 
 // Returns the corrections in the tile at `corner`, for just the `interior` pixels. It goes down to
-// that tile's square alone, since all the squares are slow with a long border.
+// that tile's cell alone, since all the cells are slow with a long border.
 fn Membrane.patch_at(self, corner: Point, interior: [u16; tile_size]) -> Patch {
   var strip = copy @strips[0]
   loop {
-    strip.squares.retain(square => square.left <= corner.x < square.left + strip.size)
+    strip.cells.retain(cell => cell.area.left <= corner.x <= cell.area.right)
     if strip.size == tile_size { break }
     strip = @half_of(strip, Int(corner.y >= strip.top + strip.size / 2))
   }
 
   var patches = [Patch { corner, interior }]
-  @correct(strip.squares[0], edit patches[0])
+  @correct(strip.cells[0], edit patches[0])
   @settle(edit patches)
   patches[0]
 }
@@ -105,7 +105,7 @@ test "beside a finer comb, they cancel so much that it's done again in double pr
 }
 
 // Real errors are far below their limits, so no picture shows whether the budget adds up. Here the
-// largest square gets the worst error that it admits to: a stray weight, on the largest difference.
+// largest cell gets the worst error that it admits to: a stray weight, on the largest difference.
 test "whatever error a square admits to, each pixel of its tiles is within one level" {
   background = Picture.filled_by(40, 36, (x, _) => samples.gray(if x < 20 { 0 } else { 255 }))
   source = Picture.filled_by(40, 36, (x, _) => samples.gray(if x < 20 { 255 } else { 0 }))
@@ -127,10 +127,10 @@ test "whatever error a square admits to, each pixel of its tiles is within one l
   for step in 0..60 {
     weight = F32(sign * 1.0e-4 * 1.2.powi(step))
     var membrane = membrane_over(background, cutout)
-    edit square = membrane.strips[0].squares[0]
-    square.error = weight.abs()
-    square.sums[0] = [-255.0 * one_level * weight; samples_across * samples_across]
-    square.sums[weight_index] = [weight; samples_across * samples_across]
+    edit cell = membrane.strips[0].cells[0]
+    cell.error = weight.abs()
+    cell.sums[0] = [-255.0 * one_level * weight; samples_across * samples_across]
+    cell.sums[weight_index] = [weight; samples_across * samples_across]
 
     patch = membrane.patch_at(Point { x: tile_size, y: tile_size }, [0xffff; tile_size])
     for y, row in expected {
@@ -167,10 +167,10 @@ test "whatever error a square admits to, a faint pixel's part of its correction 
   for step in 0..60 {
     weight = F32(1.0e-5 * 1.2.powi(step))
     var membrane = membrane_over(background, cutout)
-    edit square = membrane.strips[0].squares[0]
-    square.error = weight
-    for c, amount in membrane.values[0] { square.sums[c].fill(amount * weight) }
-    square.sums[weight_index].fill(weight)
+    edit cell = membrane.strips[0].cells[0]
+    cell.error = weight
+    for c, amount in membrane.values[0] { cell.sums[c].fill(amount * weight) }
+    cell.sums[weight_index].fill(weight)
 
     patch = membrane.patch_at(Point { x: 16, y: 16 }, [1; tile_size])
     part = fraction(8, patch.opacity(0, 0)) * patch.correction(0, 0, 0)
@@ -229,7 +229,7 @@ test "a far segment's weights are within the error budget at every pixel" {
 
     grid.fill_tile(weights, edit tile)
     area = Rect.square(corner, corner, size)
-    limit = error_budget.far_error(piece.length, squared_gap(piece, area), size)
+    limit = error_budget.far_error(piece.length, squared_distance(piece, area), size)
     first = corner + size - tile_size
     for row, found in tile {
       for column, weight in found {
@@ -253,16 +253,16 @@ test "in double precision, a far segment's weights are within the budget, in an 
     (Point { x: width + gap, y: height }, Point { x: width - tile_size, y: height - tile_size }),
   ] {
     to = Point { x: from.x + step_x, y: from.y + step_y }
-    var region = Region { area, near: [] }
+    var cell = PreciseCell { area, near: [] }
     for j, y in down {
       for i, x in across {
-        region.sums[0][j][i] = exact_weight(from, to, x, y) - exact_weight(to, from, x, y)
+        cell.sums[0][j][i] = exact_weight(from, to, x, y) - exact_weight(to, from, x, y)
       }
     }
 
     piece = lone_segment(from, to)
-    limit = error_budget.precise_far_error(piece.length, squared_gap(piece, area), area)
-    for row, found in region.sums_at(Patch { corner: tile, interior: [0; tile_size] }.pixels())[0] {
+    limit = error_budget.precise_far_error(piece.length, squared_distance(piece, area), area)
+    for row, found in cell.sums_at(Patch { corner: tile, interior: [0; tile_size] }.pixels())[0] {
       for column, weight in found {
         (x, y) = (F64(tile.x + column), F64(tile.y + row))
         expect weight.is_near(exact_weight(from, to, x, y) - exact_weight(to, from, x, y), limit)

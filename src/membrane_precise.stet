@@ -8,8 +8,8 @@ part of membrane
 // The sums for each channel and the weights, at n by n positions, row by row.
 type PreciseSums<n> = [[[F64; n]; n]; sum_count]
 
-// An area, with the sums at its samples over all the stretches but the `near` ones.
-type Region {
+// A `Cell` in double precision, whose area needn't be square.
+type PreciseCell {
   area: Rect,
   sums: PreciseSums<samples_across> = [[[0.0; samples_across]; samples_across]; sum_count],
   error: F64 = 0.0,
@@ -40,8 +40,8 @@ fn Patch.pixels(self) -> Positions<tile_size> {
   Positions { corner: @corner, across: steps, down: steps }
 }
 
-// Returns the region's sums at other positions within it.
-simd fn Region.sums_at<n>(self, wanted: Positions<n>) -> PreciseSums<n> {
+// Returns the cell's sums at other positions within it.
+simd fn PreciseCell.sums_at<n>(self, wanted: Positions<n>) -> PreciseSums<n> {
   (left, top) = (F64(wanted.corner.x - @area.left), F64(wanted.corner.y - @area.top))
   var columns = [0.0; n], rows = [0.0; n]
   for k in 0..n {
@@ -90,23 +90,21 @@ fn Membrane.add_precisely<n>(
   }
 }
 
-// Returns the region for a part of `outer`, to which the stretches that are far from it are added.
-fn Membrane.narrow(self, outer: Region, area: Rect, gap: F32) -> Region {
-  least = (gap * F32(max(area.width(), area.height()))).powi(2)
-  var region = Region { area, sums: outer.sums_at(samples_in(area)), error: outer.error, near: [] }
-  var far = List<Size>()
-  for index in outer.near {
-    distance = squared_gap(@stretches[index], area)
-    if distance >= least {
-      far.push(index)
-      region.error += error_budget.precise_far_error(@stretches[index].length, distance, area)
-    } else {
-      region.near.push(index)
-    }
-  }
+// Returns the cell for a part of this one's area, which inherits all that this one has.
+fn PreciseCell.child(self, area: Rect) -> PreciseCell {
+  PreciseCell { ..self, area, sums: @sums_at(samples_in(area)) }
+}
 
-  @add_precisely(far, samples_in(area), edit region.sums)
-  region
+// Does for a precise cell what `add_far` does for an ordinary one.
+fn Membrane.add_far_precisely(self, edit cell: PreciseCell, gap: F32) {
+  area = cell.area
+  var error = cell.error
+  far = @take_far(edit cell.near, area, gap, (length, distance) => {
+    error += error_budget.precise_far_error(length, distance, area)
+  })
+
+  cell.error = error
+  @add_precisely(far, samples_in(area), edit cell.sums)
 }
 
 // Once the whole border is in the sums, nothing is left to cancel, so this loses little.
@@ -121,21 +119,22 @@ simd fn in_single_precision(sums: PreciseSums<tile_size>) -> [Tile; sum_count] {
   rounded
 }
 
-// Fills in the values of some patches that are within `outer`. It changes their order.
-fn Membrane.redo(self, outer: Region, gap: F32, edit patches: [Patch]) {
+// Fills in the values of some patches that are within `parent`. It changes their order.
+fn Membrane.redo(self, parent: PreciseCell, gap: F32, edit patches: [Patch]) {
   area = area_of(patches)
-  region = @narrow(outer, area, gap)
+  var cell = parent.child(area)
+  @add_far_precisely(edit cell, gap)
   if patches.size == 1 {
-    var sums = region.sums_at(patches[0].pixels())
-    @add_precisely(region.near, patches[0].pixels(), edit sums)
-    patches[0].fill(@range, in_single_precision(sums), [[F32(region.error); tile_size]; tile_size])
+    var sums = cell.sums_at(patches[0].pixels())
+    @add_precisely(cell.near, patches[0].pixels(), edit sums)
+    patches[0].fill(@range, in_single_precision(sums), [[F32(cell.error); tile_size]; tile_size])
     return
   }
 
   patches.sort_by_int(patch => half_with(area, patch.corner))
   middle = patches.count(patch => half_with(area, patch.corner) == 0)
   parallel.parts(edit patches, [0, middle, patches.size], (_, edit half) => {
-    @redo(region, gap, edit half)
+    @redo(cell, gap, edit half)
   })
 }
 
@@ -157,8 +156,8 @@ fn Membrane.settle(self, edit patches: [Patch]) {
     if count == 0 { return }
 
     patches.sort_by_int(patch => Int(not patch.is_doubtful))
-    near: List<Size> = List.filled_by(@stretches.size, i => i)
-    @redo(Region { area: area_of(patches[..count]), near }, gap, edit patches[..count])
+    whole = PreciseCell { area: area_of(patches[..count]), near: @every_stretch() }
+    @redo(whole, gap, edit patches[..count])
     patches.sort_by(patch => (patch.corner.y, patch.corner.x))
     was_nothing_far = gap * F32(tile_size) > F32(@cutout.width + @cutout.height())
     if was_nothing_far { return }
