@@ -23,87 +23,77 @@ import ./grid { Half, Lanes, Samples, Tile, samples_across, tile_size }
 import ./picture { Piece }
 import ./stretch { Stretch, Sums, Wide, lane_count, segments_per_stretch, sum_count, weight_index }
 
-// Returns how much border there is for the area that it encloses. A square has 4.
-fn crowding_of(cutout: Cutout) -> F32 {
-  area = cutout.spans.sum(spans => spans.sum(span => span.right - span.left + 1))
-  F32(cutout.border.size) / F32(area).sqrt()
-}
-
-// Doubtful tiles that are done together share most of their work. So an outline that's more crowded
-// than this has all of its tiles worked out at once, though that takes more memory.
-const max_ordinary_crowding: F32 = 40.0
-
 // Bands of this many rows can be worked out apart from each other, with little repeated work.
 pub const band_height = 2 * tile_size
 
-pub type Membrane {
+// The border, ready to be weighed against any of the cutout's pixels.
+type Weigher {
   cutout: read Cutout,
   visible: Rect,  // the only pixels whose corrections are wanted, though the whole border counts
   range: Range,
   values: List<Channels>,  // at each border point, from the middle of the range
-  is_crowded: Bool,
-  gap: F32,
   stretches: List<Stretch>,
-  strips: List<Strip> = [],   // each as high as two bands
-  patches: List<Patch> = [],  // all of them, row by row, if it's crowded
+  crowding: F32,  // how much border there is for the area that it encloses, of which a square has 4
+  gap: F32,
 }
 
-// Returns a membrane whose only strip is one cell around the whole cutout.
-fn Membrane.undivided(
+fn Weigher.new(
   cutout: Cutout,
   visible: Rect,
   difference_at: fn(BorderPoint) -> [i32; 3],
-) -> Membrane {
+) -> Weigher {
   var values = cutout.border.map(point => channels.new(difference_at(point), point.color.alpha))
   range = channels.center(edit values)
   stretches = parallel.filled_by(cutout.border.size.ceil_div(segments_per_stretch), i => {
     Stretch.new(cutout.border, values, i * segments_per_stretch)
   })
 
-  crowding = crowding_of(cutout)
-  var membrane = Membrane {
-    cutout,
-    visible,
-    range,
-    values,
-    is_crowded: crowding > max_ordinary_crowding,
-    gap: error_budget.usual_gap(crowding, range),
-    stretches,
-  }
-
-  var size = 2 * band_height
-  while size < max(cutout.width, cutout.height()) { size *= 2 }
-  whole = Cell { area: Rect.square(0, 0, size), near: membrane.every_stretch() }
-  membrane.strips = [Strip { top: 0, size, cells: [whole] }]
-  membrane
+  area = cutout.spans.sum(spans => spans.sum(span => span.right - span.left + 1))
+  crowding = F32(cutout.border.size) / F32(area).sqrt()
+  gap = error_budget.usual_gap(crowding, range)
+  Weigher { cutout, visible, range, values, stretches, crowding, gap }
 }
+
+// When the patches are worked out. Usually that's a row of tiles at a time, as they're needed, from
+// strips that are two bands high. But doubtful tiles that are redone together share most of their
+// work, so a crowded outline has them all worked out beforehand, though that takes more memory.
+type Patches = on_demand(List<Strip>) | beforehand(List<Patch>)
+
+const max_ordinary_crowding: F32 = 40.0
+
+pub type Membrane { weigher: Weigher, patches: Patches }
 
 pub fn Membrane.new(
   cutout: Cutout,
   visible: Rect,
   difference_at: fn(BorderPoint) -> [i32; 3],
 ) -> Membrane {
-  var membrane = Membrane.undivided(cutout, visible, difference_at)
-  while membrane.strips[0].size > 2 * band_height {
-    count = cutout.height().ceil_div(membrane.strips[0].size / 2)
-    membrane.strips =
-      parallel.filled_by(count, i => membrane.half_of(membrane.strips[i / 2], i % 2))
+  weigher = Weigher.new(cutout, visible, difference_at)
+  strips = weigher.strips_of(2 * band_height)
+  patches: Patches = if weigher.crowding > max_ordinary_crowding {
+    :beforehand(weigher.all_patches(strips))
+  } else {
+    :on_demand(strips)
   }
 
-  if membrane.is_crowded { membrane.patches = membrane.settled_patches() }
-  membrane
+  Membrane { weigher, patches }
 }
 
-// Returns all of the patches, row by row.
-fn Membrane.settled_patches(self) -> List<Patch> {
-  by_strip = parallel.map(@strips, strip => {
-    var found = List<Patch>()
-    @each_patch(strip, (take patch) => found.push(patch))
-    found
-  })
+// Passes on the patches whose first row is `top`, once they're settled. The caller keeps `band`
+// from one call to the next, since each band has two rows of tiles.
+fn Membrane.each_patch_at(self, top: Size, edit band: Strip?, handle: fn(Patch)) {
+  match @patches {
+    :beforehand(all) => {
+      first = all.partition_point(patch => patch.corner.y < top)
+      for patch in all[first..all.partition_point(patch => patch.corner.y <= top)] { handle(patch) }
+    }
+    :on_demand(strips) => {
+      if band?.top != top.round_down(band_height) {
+        band = @weigher.half_of(strips[top / (2 * band_height)], top / band_height % 2)
+      }
 
-  var patches = List<Patch>()
-  for found in take by_strip { patches.append(found) }
-  @settle(edit patches)
-  patches
+      tiles = @weigher.half_of(band else panic("it was just found"), top / tile_size % 2)
+      @weigher.each_settled_patch(tiles, handle)
+    }
+  }
 }

@@ -7,17 +7,17 @@ import ./picture { Color, Picture }
 import ./plain
 import ./samples
 
-fn membrane_over(background: Picture, cutout: Cutout) -> Membrane {
+fn weigher_over(background: Picture, cutout: Cutout) -> Weigher {
   whole = Rect { left: 0, top: 0, right: cutout.width - 1, bottom: cutout.height() - 1 }
-  Membrane.undivided(cutout, whole, point => {
+  Weigher.new(cutout, whole, point => {
     point.seam_color().difference_from(background.color(point.pixel.x, point.pixel.y))
   })
 }
 
 // Returns the corrections in the tile at `corner`, for just the `interior` pixels. It goes down to
-// that tile's cell alone, since all the cells are slow with a long border.
-fn Membrane.patch_at(self, corner: Point, interior: [u16; tile_size]) -> Patch {
-  var strip = copy @strips[0]
+// that tile's cell alone, from `whole`, since all the cells are slow with a long border.
+fn Weigher.patch_at(self, whole: Strip, corner: Point, interior: [u16; tile_size]) -> Patch {
+  var strip = copy whole
   loop {
     strip.cells.retain(cell => cell.area.left <= corner.x <= cell.area.right)
     if strip.size == tile_size { break }
@@ -25,7 +25,7 @@ fn Membrane.patch_at(self, corner: Point, interior: [u16; tile_size]) -> Patch {
   }
 
   var patches = [Patch { corner, interior }]
-  @correct(strip.cells[0], edit patches[0])
+  @finish(strip.cells[0], edit patches[0])
   @settle(edit patches)
   patches[0]
 }
@@ -39,7 +39,7 @@ fn largest_error(
   runs: [(Point, Int)],
 ) -> F64 {
   cutout = samples.cut(source, traced)
-  membrane = membrane_over(background, cutout)
+  weigher = weigher_over(background, cutout)
   at = Position { x: 0, y: 0 }
   border = plain.Paste { background, source, corners: traced.corners, at }.border()
   var largest = 0.0
@@ -50,8 +50,8 @@ fn largest_error(
       corner = Point { x: x - column, y: first.y - row }
       var interior = [u16(0); tile_size]
       interior[row] = u16(1) << column
-      expect membrane.interiors(corner.y)[x / tile_size][row] & interior[row] != 0
-      patch = membrane.patch_at(corner, interior)
+      expect weigher.interiors(corner.y)[x / tile_size][row] & interior[row] != 0
+      patch = weigher.patch_at(weigher.whole(), corner, interior)
       expected = plain.correction_at(border, F64(x), F64(first.y))
       for c in 0..3 {
         error = (F64(patch.correction(c, column, row)) - expected[c]).abs()
@@ -126,13 +126,14 @@ test "whatever error a square admits to, each pixel of its tiles is within one l
   var largest = 0.0
   for step in 0..60 {
     weight = F32(sign * 1.0e-4 * 1.2.powi(step))
-    var membrane = membrane_over(background, cutout)
-    edit cell = membrane.strips[0].cells[0]
+    weigher = weigher_over(background, cutout)
+    var whole = weigher.whole()
+    edit cell = whole.cells[0]
     cell.error = weight.abs()
     cell.sums[0] = [-255.0 * one_level * weight; samples_across * samples_across]
     cell.sums[weight_index] = [weight; samples_across * samples_across]
 
-    patch = membrane.patch_at(Point { x: tile_size, y: tile_size }, [0xffff; tile_size])
+    patch = weigher.patch_at(whole, Point { x: tile_size, y: tile_size }, [0xffff; tile_size])
     for y, row in expected {
       for x, correction in row {
         error = (F64(patch.correction(0, x, y)) - correction).abs()
@@ -166,13 +167,14 @@ test "whatever error a square admits to, a faint pixel's part of its correction 
   var largest = 0.0
   for step in 0..60 {
     weight = F32(1.0e-5 * 1.2.powi(step))
-    var membrane = membrane_over(background, cutout)
-    edit cell = membrane.strips[0].cells[0]
+    weigher = weigher_over(background, cutout)
+    var whole = weigher.whole()
+    edit cell = whole.cells[0]
     cell.error = weight
-    for c, amount in membrane.values[0] { cell.sums[c].fill(amount * weight) }
+    for c, amount in weigher.values[0] { cell.sums[c].fill(amount * weight) }
     cell.sums[weight_index].fill(weight)
 
-    patch = membrane.patch_at(Point { x: 16, y: 16 }, [1; tile_size])
+    patch = weigher.patch_at(whole, Point { x: 16, y: 16 }, [1; tile_size])
     part = fraction(8, patch.opacity(0, 0)) * patch.correction(0, 0, 0)
     largest = max(largest, (F64(part) - correction * 8.0 / opacity).abs())
   }
@@ -278,17 +280,17 @@ test "doubtful tiles come within the budget however they're scattered, even from
   traced = outline.parse("{corners}99 0\n99 79\n0 79")
   (background, source) = (samples.noise(edit rng, 100, 80), samples.noise(edit rng, 100, 80))
   cutout = samples.cut(source, traced)
-  var membrane = membrane_over(background, cutout), patches = List<Patch>()
-  membrane.gap = 0.1
+  var weigher = weigher_over(background, cutout), patches = List<Patch>()
+  weigher.gap = 0.1
   for top in 0..80 by tile_size {
-    for column, interior in membrane.interiors(top) {
+    for column, interior in weigher.interiors(top) {
       corner = Point { x: column * tile_size, y: top }
       if rng.chance(0.5) { patches.push(Patch { corner, interior }) }
     }
   }
 
   order = patches.map(patch => patch.corner)
-  membrane.settle(edit patches)
+  weigher.settle(edit patches)
   expect patches.map(patch => patch.corner) == order
   border = plain.Paste {
     background,

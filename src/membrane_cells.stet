@@ -13,7 +13,7 @@ const no_sums = [[F32(0); samples_across * samples_across]; sum_count]
 // The square cells of one size, side by side, that have any visible interior pixels.
 type Strip { top: Size, size: Size, cells: List<Cell> }
 
-fn Membrane.every_stretch(self) -> List<Size> { List.filled_by(@stretches.size, i => i) }
+fn Weigher.every_stretch(self) -> List<Size> { List.filled_by(@stretches.size, i => i) }
 
 // Returns a lower bound on the squared distance between a stretch and an area. Both a node and the
 // area's edge may be half a pixel beyond a pixel's center.
@@ -25,7 +25,7 @@ inline fn squared_distance(piece: Stretch, area: Rect) -> F32 {
 
 // Takes the stretches that are far from the area out of `near`, and returns them. It passes the
 // length and the squared distance of each to `count_error`.
-inline fn Membrane.take_far(
+inline fn Weigher.take_far(
   self,
   edit near: List<Size>,
   area: Rect,
@@ -67,7 +67,7 @@ inline fn weigh_for_size(
 }
 
 // Adds the stretches that are far from the cell to its sums.
-simd fn Membrane.add_far(self, edit cell: Cell) {
+simd fn Weigher.add_far(self, edit cell: Cell) {
   size = cell.area.width()
   var error = 0.0
   far = @take_far(edit cell.near, cell.area, @gap, (length, distance) => {
@@ -102,7 +102,7 @@ simd fn Membrane.add_far(self, edit cell: Cell) {
 }
 
 // Returns whether each cell of a strip would have any visible interior pixels.
-fn Membrane.occupied(self, top: Size, size: Size) -> List<Bool> {
+fn Weigher.occupied(self, top: Size, size: Size) -> List<Bool> {
   shift = size.trailing_zeros()
   var occupied = List.filled((@cutout.width >> shift) + 2, false)
   for y in max(top, @visible.top)..min(top + size, @visible.bottom + 1) {
@@ -118,7 +118,7 @@ fn Membrane.occupied(self, top: Size, size: Size) -> List<Bool> {
 }
 
 // Returns the upper or the lower half of a strip, in cells of half the size.
-fn Membrane.half_of(self, strip: Strip, half: Half) -> Strip {
+fn Weigher.half_of(self, strip: Strip, half: Half) -> Strip {
   size = strip.size / 2
   top = strip.top + half * size
   occupied = @occupied(top, size)
@@ -142,4 +142,22 @@ fn Membrane.half_of(self, strip: Strip, half: Half) -> Strip {
 
   cells.parallel_each((_, edit cell) => @add_far(edit cell))
   Strip { top, size, cells }
+}
+
+// Returns a strip of one cell, which is around the whole cutout and has nothing in its sums yet.
+fn Weigher.whole(self) -> Strip {
+  var size = 2 * band_height
+  while size < max(@cutout.width, @cutout.height()) { size *= 2 }
+  Strip { top: 0, size, cells: [Cell { area: Rect.square(0, 0, size), near: @every_stretch() }] }
+}
+
+// Divides the whole cutout into strips of this size, from the top down.
+fn Weigher.strips_of(self, size: Size) -> List<Strip> {
+  var strips: List<Strip> = [@whole()]
+  while strips[0].size > size {
+    count = @cutout.height().ceil_div(strips[0].size / 2)
+    strips = parallel.filled_by(count, i => @half_of(strips[i / 2], i % 2))
+  }
+
+  strips
 }

@@ -19,7 +19,7 @@ inline fn Patch.correction(self, channel: Size, x: Size, y: Size) -> F32 {
 inline fn Patch.opacity(self, x: Size, y: Size) -> F32 { @values[opacity_index][y][x] }
 
 // Fills in the patch's values from its tile's cell.
-simd fn Membrane.correct(self, cell: Cell, edit patch: Patch) {
+simd fn Weigher.finish(self, cell: Cell, edit patch: Patch) {
   var sums = [[[F32(0); tile_size]; tile_size]; sum_count]
   var errors = [[cell.error; tile_size]; tile_size]
   for c in 0..sum_count { grid.fill_tile(cell.sums[c], edit sums[c]) }
@@ -69,7 +69,7 @@ simd fn Patch.fill(edit self, range: Range, sums: [Tile; sum_count], errors: Til
 }
 
 // Returns the bits for the interior pixels of each tile in a strip.
-fn Membrane.interiors(self, top: Size) -> List<[u16; tile_size]> {
+fn Weigher.interiors(self, top: Size) -> List<[u16; tile_size]> {
   var tiles = List.filled(@cutout.width.ceil_div(tile_size), [u16(0); tile_size])
   for y in top..min(top + tile_size, @cutout.height()) {
     for span in @cutout.spans[y] {
@@ -86,7 +86,7 @@ fn Membrane.interiors(self, top: Size) -> List<[u16; tile_size]> {
 }
 
 // Passes on each of a strip's patches, row by row. Some may be doubtful.
-fn Membrane.each_patch(self, strip: Strip, handle: fn(take Patch)) {
+fn Weigher.each_patch(self, strip: Strip, handle: fn(take Patch)) {
   if strip.size > tile_size {
     for half in 0..2 { @each_patch(@half_of(strip, half), handle) }
     return
@@ -96,7 +96,32 @@ fn Membrane.each_patch(self, strip: Strip, handle: fn(take Patch)) {
   for cell in strip.cells {
     corner = Point { x: cell.area.left, y: strip.top }
     var patch = Patch { corner, interior: interiors[cell.area.left / tile_size] }
-    @correct(cell, edit patch)
+    @finish(cell, edit patch)
     handle(patch)
   }
+}
+
+// Passes on each of a strip's patches once it's settled, most of them while they're in the cache.
+fn Weigher.each_settled_patch(self, strip: Strip, handle: fn(Patch)) {
+  var doubtful = List<Patch>()
+  @each_patch(strip, (take patch) => {
+    if patch.is_doubtful { doubtful.push(patch) } else { handle(patch) }
+  })
+
+  @settle(edit doubtful)
+  for patch in doubtful { handle(patch) }
+}
+
+// Returns the patches of all the strips, row by row, once they've been settled together.
+fn Weigher.all_patches(self, strips: [Strip]) -> List<Patch> {
+  by_strip = parallel.map(strips, strip => {
+    var found = List<Patch>()
+    @each_patch(strip, (take patch) => found.push(patch))
+    found
+  })
+
+  var patches = List<Patch>()
+  for found in take by_strip { patches.append(found) }
+  @settle(edit patches)
+  patches
 }

@@ -69,12 +69,7 @@ simd fn PreciseCell.sums_at<n>(self, wanted: Positions<n>) -> PreciseSums<n> {
   sums
 }
 
-fn Membrane.add_precisely<n>(
-  self,
-  chosen: [Size],
-  wanted: Positions<n>,
-  edit sums: PreciseSums<n>,
-) {
+fn Weigher.add_precisely<n>(self, chosen: [Size], wanted: Positions<n>, edit sums: PreciseSums<n>) {
   if chosen.is_empty() { return }
 
   for y in 0..n by tile_size / n {
@@ -96,7 +91,7 @@ fn PreciseCell.child(self, area: Rect) -> PreciseCell {
 }
 
 // Does for a precise cell what `add_far` does for an ordinary one.
-fn Membrane.add_far_precisely(self, edit cell: PreciseCell, gap: F32) {
+fn Weigher.add_far_precisely(self, edit cell: PreciseCell, gap: F32) {
   area = cell.area
   var error = cell.error
   far = @take_far(edit cell.near, area, gap, (length, distance) => {
@@ -120,7 +115,7 @@ simd fn in_single_precision(sums: PreciseSums<tile_size>) -> [Tile; sum_count] {
 }
 
 // Fills in the values of some patches that are within `parent`. It changes their order.
-fn Membrane.redo(self, parent: PreciseCell, gap: F32, edit patches: [Patch]) {
+fn Weigher.redo(self, parent: PreciseCell, gap: F32, edit patches: [Patch]) {
   area = area_of(patches)
   var cell = parent.child(area)
   @add_far_precisely(edit cell, gap)
@@ -149,7 +144,7 @@ fn half_with(area: Rect, pixel: Point) -> Half {
 
 // Does the doubtful patches again until none is left. They all come row by row, and are left so.
 // The gap doubles each time, so at worst nothing is far, and then it's just the plain formula.
-fn Membrane.settle(self, edit patches: [Patch]) {
+fn Weigher.settle(self, edit patches: [Patch]) {
   var gap = 1.25 * @gap  // This seldom needs a second round.
   loop {
     count = patches.count(patch => patch.is_doubtful)

@@ -18,7 +18,7 @@ pub type Reader {
 }
 
 pub fn Membrane.reader(self, first: Size, pieces: [Piece]) -> Reader {
-  stride = 3 * @cutout.width.round_up(tile_size)
+  stride = 3 * @weigher.cutout.width.round_up(tile_size)
   Reader { membrane: self, first, pieces, stride, corrections: List.filled(tile_size * stride, 0) }
 }
 
@@ -68,7 +68,7 @@ simd fn Reader.store(edit self, patch: Patch) {
 
 // Returns the correction of a pixel that's on the segment after border point number `index`. There
 // the two ends have all of the weight, and the nearer one has more.
-fn Membrane.on_segment(self, index: Size, x: Size, y: Size, alpha: u8) -> [i16; 3] {
+fn Weigher.on_segment(self, index: Size, x: Size, y: Size, alpha: u8) -> [i16; 3] {
   next = (index + 1) % @values.size
   (gone, left) = (@cutout.border[index].distance_to(x, y), @cutout.border[next].distance_to(x, y))
   share = F32(gone / (gone + left))
@@ -87,43 +87,24 @@ fn Membrane.on_segment(self, index: Size, x: Size, y: Size, alpha: u8) -> [i16; 
 fn Reader.store_edge_pixels(edit self, y: Size) {
   piece = @pieces.get(y - @first) else return
   edit row = @corrections.chunk(y % tile_size, @stride)
-  for span in @membrane.cutout.spans[y] {
+  for span in @membrane.weigher.cutout.spans[y] {
     :after_point(index) = span.zone else continue
     for x in span.left..=span.right {
-      row.chunk(x, 3).copy_from(@membrane.on_segment(index, x, y, alphas_at(piece, x)[0]))
+      row.chunk(x, 3).copy_from(@membrane.weigher.on_segment(index, x, y, alphas_at(piece, x)[0]))
     }
   }
-}
-
-// Works out the patches whose first row is `top`. Most are stored while they're still in the cache.
-fn Reader.store_new_patches(edit self, top: Size) {
-  membrane = @membrane
-  if @band?.top != top.round_down(band_height) {
-    @band = membrane.half_of(membrane.strips[top / (2 * band_height)], top / band_height % 2)
-  }
-
-  strip = membrane.half_of(@band else panic("it was just found"), top / tile_size % 2)
-  var doubtful = List<Patch>()
-  membrane.each_patch(strip, (take patch) => {
-    if patch.is_doubtful { doubtful.push(patch) } else { @store(patch) }
-  })
-
-  membrane.settle(edit doubtful)
-  for patch in doubtful { @store(patch) }
 }
 
 // Works out the corrections of the cutout's row `y`, unless that's been done.
 pub fn Reader.go_to(edit self, y: Size) {
   top = y.round_down(tile_size)
   if @top == top { return }
-  if @membrane.is_crowded {
-    all = @membrane.patches
-    first = all.partition_point(patch => patch.corner.y < top)
-    for patch in all[first..all.partition_point(patch => patch.corner.y <= top)] { @store(patch) }
-  } else {
-    @store_new_patches(top)
-  }
 
+  // The band is taken out for the call, in which `store` edits the rest of the reader.
+  membrane = @membrane
+  var band = @band.take()
+  membrane.each_patch_at(top, edit band, patch => @store(patch))
+  @band = band
   for row in top..top + tile_size { @store_edge_pixels(row) }
   @top = top
 }
