@@ -12,9 +12,31 @@ fn blend(background: Picture, cutout: Cutout, at: Position) -> Picture {
   Blend.new(background, cutout, Search { wanted: at, radius: 0 }).picture()
 }
 
-fn expect_plain_result(background: Picture, source: Picture, traced: Outline, at: Position) {
-  paste = plain.Paste { background, source, corners: traced.corners, at }
-  paste.expect_result(blend(background, samples.cut(source, traced), at))
+fn Blend.layer(self) -> Picture {
+  Picture { width: @background.width, rows: @bands().flat_map(band => @layer_rows(band)) }
+}
+
+// Blends at `at`, even if that's hanging off, and compares the result and the layer with the plain
+// version's.
+fn expect_plain_result(
+  background: Picture,
+  source: Picture,
+  traced: Outline,
+  at: Position,
+  transform: Transform = Transform {},
+) {
+  cutout = samples.cut(source, traced, transform)
+  blended = Blend.at(background, cutout, [], Placement { at, cost: 0 })
+  result = blended.picture()
+  paste = plain.Paste { background, source, corners: traced.corners, at }.transformed(transform)
+  paste.expect_result(result)
+  paste.expect_layer(result, blended.layer())
+
+  // Where it fits in the frame, a search that's pinned there comes to the same.
+  if 0 <= at.x <= background.width - cutout.width
+      and 0 <= at.y <= background.height() - cutout.height() {
+    expect blend(background, cutout, at) == result
+  }
 }
 
 test "a flat cutout vanishes into a flat background" {
@@ -102,26 +124,20 @@ test "matches the plain version where most of the border is far away" {
   expect_plain_result(background, source, traced, origin)
 }
 
-fn expect_plain_overhang(background: Picture, source: Picture, traced: Outline, at: Position) {
-  cutout = samples.cut(source, traced)
-  paste = plain.Paste { background, source, corners: traced.corners, at }
-  paste.expect_result(Blend.at(background, cutout, [], Placement { at, cost: 0 }).picture())
-}
-
 test "matches the plain version when it hangs off any of the sides" (seed: u32) {
   var rng = random.new(seed)
   (source, background) = (samples.noise(edit rng, 30, 20), samples.noise(edit rng, 12, 9))
   traced = samples.random_outline(edit rng, 30, 20)
   Rect { left, top, right, bottom } = traced.bounds()
   at = Position { x: rng.between(left - right, 11), y: rng.between(top - bottom, 8) }
-  expect_plain_overhang(background, source, traced, at)
+  expect_plain_result(background, source, traced, at)
 }
 
 test "a border that's wholly beyond the frame still corrects what's within it" {
   var rng = random.new(4)
   (source, background) = (samples.noise(edit rng, 300, 200), samples.noise(edit rng, 40, 45))
   traced = outline.parse("0 0\n299 7\n280 199\n5 190")
-  expect_plain_overhang(background, source, traced, Position { x: -110, y: each(-64, -101) })
+  expect_plain_result(background, source, traced, Position { x: -110, y: each(-64, -101) })
 }
 
 // The top edge has points at 5/6 and 10/6, which differ by 40 and 80, so pixel 1 is a fifth of the
@@ -140,10 +156,6 @@ test "a crisp edge keeps the cutout's color at any size" (transform: Transform) 
   for x in 0..=9 * transform.scale.parts / 1000 { expect top.color(x) == gray(200) }
 }
 
-fn Blend.layer(self) -> Picture {
-  Picture { width: @background.width, rows: @bands().flat_map(band => @layer_rows(band)) }
-}
-
 test "matches the plain version however it's mirrored, resized and hanging off" (seed: u32) {
   var rng = random.new(seed)
   transform = samples.random_transform(edit rng)
@@ -156,10 +168,7 @@ test "matches the plain version however it's mirrored, resized and hanging off" 
     y: rng.between(1 - cutout.height(), 10) / 2,
   }
 
-  paste = plain.Paste { background, source, corners: traced.corners, at }.transformed(transform)
-  blended = Blend.at(background, cutout, [], Placement { at, cost: 0 })
-  paste.expect_result(blended.picture())
-  paste.expect_layer(blended.picture(), blended.layer())
+  expect_plain_result(background, source, traced, at, transform)
 }
 
 test "matches the plain version where the source has clear, faint and opaque parts" (seed: u32) {
@@ -173,10 +182,7 @@ test "matches the plain version where the source has clear, faint and opaque par
 
   (background, traced) =
     (samples.noise(edit rng, 14, 11), samples.random_outline(edit rng, size, size))
-  cutout = samples.cut(source, traced, transform)
-  paste = plain.Paste { background, source, corners: traced.corners, at: origin }
-  blended = Blend.at(background, cutout, [], Placement { at: origin, cost: 0 })
-  paste.transformed(transform).expect_result(blended.picture())
+  expect_plain_result(background, source, traced, origin, transform)
 }
 
 fn layer_of(background: Picture, source: Picture, corners: Str) -> Picture {

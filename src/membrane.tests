@@ -5,13 +5,18 @@ import ./geometry { Position }
 import ./outline { Outline }
 import ./picture { Color, Picture }
 import ./plain
-import ./samples
+import ./samples { border_point }
 
 fn weigher_over(background: Picture, cutout: Cutout) -> Weigher {
   whole = Rect { left: 0, top: 0, right: cutout.width - 1, bottom: cutout.height() - 1 }
   Weigher.new(cutout, whole, point => {
     point.seam_color().difference_from(background.color(point.pixel.x, point.pixel.y))
   })
+}
+
+// The plain version's border, for the same pictures. The outline's box has to start at 0, 0.
+fn plain_border(background: Picture, source: Picture, traced: Outline) -> List<plain.Sample> {
+  plain.Paste { background, source, corners: traced.corners, at: Position { x: 0, y: 0 } }.border()
 }
 
 // Returns the corrections in the tile at `corner`, for just the `interior` pixels. It goes down to
@@ -30,8 +35,8 @@ fn Weigher.patch_at(self, whole: Strip, corner: Point, interior: [u16; tile_size
   patches[0]
 }
 
-// Returns the largest error in the corrections of the runs of pixels that start at the given ones.
-// The outline's box has to start at 0, 0.
+// Returns the largest error in the corrections of some runs of pixels. Each run has its first pixel
+// and its length.
 fn largest_error(
   background: Picture,
   source: Picture,
@@ -40,8 +45,7 @@ fn largest_error(
 ) -> F64 {
   cutout = samples.cut(source, traced)
   weigher = weigher_over(background, cutout)
-  at = Position { x: 0, y: 0 }
-  border = plain.Paste { background, source, corners: traced.corners, at }.border()
+  border = plain_border(background, source, traced)
   var largest = 0.0
   for (first, count) in runs {
     for x in first.x..first.x + count {
@@ -64,23 +68,23 @@ fn largest_error(
   largest
 }
 
-fn error_on_noise(corners: Str, tiles: [(Point, Int)]) -> F64 {
+fn error_on_noise(corners: Str, runs: [(Point, Int)]) -> F64 {
   var rng = random.new(7)
   traced = outline.parse(corners)
   (width, height) = (traced.bounds().right + 1, traced.bounds().bottom + 1)
   (background, source) =
     (samples.noise(edit rng, width, height), samples.noise(edit rng, width, height))
-  largest_error(background, source, traced, tiles)
+  largest_error(background, source, traced, runs)
 }
 
 test "near and far stretches together match the plain formula closely" {
-  tiles = List.filled_by(40, i => (Point { x: 10 + i, y: 8 + i }, 32))
-  expect error_on_noise("3 0\n140 7\n90 50\n150 99\n0 95", tiles) < 0.01
+  runs = List.filled_by(40, i => (Point { x: 10 + i, y: 8 + i }, 32))
+  expect error_on_noise("3 0\n140 7\n90 50\n150 99\n0 95", runs) < 0.01
 }
 
 test "a pixel that's a hair from a long edge" {
-  tiles = [(Point { x: 1, y: 1 }, 32), (Point { x: 3968, y: 1 }, 32)]
-  expect error_on_noise("0 0\n4000 1\n4000 3\n0 3", tiles) < 0.01
+  runs = [(Point { x: 1, y: 1 }, 32), (Point { x: 3968, y: 1 }, 32)]
+  expect error_on_noise("0 0\n4000 1\n4000 3\n0 3", runs) < 0.01
 }
 
 test "a pixel beside a thin slit, whose two sides have huge weights that cancel" {
@@ -111,13 +115,7 @@ test "whatever error a square admits to, each pixel of its tiles is within one l
   source = Picture.filled_by(40, 36, (x, _) => samples.gray(if x < 20 { 255 } else { 0 }))
   traced = outline.parse("0 0\n39 1\n38 35\n1 34")
   cutout = samples.cut(source, traced)
-  border = plain.Paste {
-    background,
-    source,
-    corners: traced.corners,
-    at: Position { x: 0, y: 0 },
-  }.border()
-
+  border = plain_border(background, source, traced)
   expected = List.filled_by(tile_size, y => List.filled_by(tile_size, x => {
     plain.correction_at(border, F64(tile_size + x), F64(tile_size + y))[0]
   }))
@@ -156,13 +154,7 @@ test "whatever error a square admits to, a faint pixel's part of its correction 
 
   (background, traced) = (samples.flat(40, 36, 255), outline.parse("0 0\n39 1\n38 35\n1 34"))
   cutout = samples.cut(source, traced)
-  border = plain.Paste {
-    background,
-    source,
-    corners: traced.corners,
-    at: Position { x: 0, y: 0 },
-  }.border()
-
+  border = plain_border(background, source, traced)
   [correction, _, _, opacity] = plain.correction_at(border, 16.0, 16.0) else panic("there are four")
   var largest = 0.0
   for step in 0..60 {
@@ -189,9 +181,8 @@ fn exact_weight(from: Point, to: Point, x: F64, y: F64) -> F64 {
 }
 
 // Only the stretch's last segment has any length.
-fn lone_segment(from: Point, to: Point) -> Stretch {
-  points = [from].repeat(segments_per_stretch) + [to, to]
-  border = points.map(pixel => samples.border_point(pixel))
+fn lone_segment(from: BorderPoint, to: BorderPoint) -> Stretch {
+  border = [from].repeat(segments_per_stretch) + [to, to]
   Stretch.new(border, border.map(_ => [F32(0); channel_count]), 0)
 }
 
@@ -213,7 +204,7 @@ test "a far segment's weights are within the error budget at every pixel" {
   ] {
     from = Point { x: corner + size + beside, y: corner + size + below }
     to = Point { x: from.x + step_x, y: from.y + step_y }
-    piece = lone_segment(from, to)
+    piece = lone_segment(border_point(from), border_point(to))
     var weights = [F32(0); samples_across * samples_across]
     for half in 0..2 {
       var down = [F32(0); lane_count]
@@ -262,7 +253,7 @@ test "in double precision, a far segment's weights are within the budget, in an 
       }
     }
 
-    piece = lone_segment(from, to)
+    piece = lone_segment(border_point(from), border_point(to))
     limit = error_budget.precise_far_error(piece.length, squared_distance(piece, area), area)
     for row, found in cell.sums_at(Patch { corner: tile, interior: [0; tile_size] }.pixels())[0] {
       for column, weight in found {
@@ -292,13 +283,7 @@ test "doubtful tiles come within the budget however they're scattered, even from
   order = patches.map(patch => patch.corner)
   weigher.settle(edit patches)
   expect patches.map(patch => patch.corner) == order
-  border = plain.Paste {
-    background,
-    source,
-    corners: traced.corners,
-    at: Position { x: 0, y: 0 },
-  }.border()
-
+  border = plain_border(background, source, traced)
   for patch in patches {
     expect not patch.is_doubtful
     for y in 0..tile_size {
@@ -321,16 +306,14 @@ test "a near segment's weights are within the error budget, however close it pas
     (turn, along) = (rng.float() * tau, 0.02 + 0.46 * rng.float())
     beside = 0.01 * 0.1.pow(7.0 * rng.float())
     [from, to] = [-along, 0.49 - along].map(
-      distance => samples.border_point(
+      distance => border_point(
         pixel,
         offset_x: distance * turn.cos() - beside * turn.sin(),
         offset_y: distance * turn.sin() + beside * turn.cos(),
       )
     ) else panic("there are two")
 
-    border = [from].repeat(segments_per_stretch) + [to, to]
-    piece = Stretch.new(border, border.map(_ => [F32(0); channel_count]), 0)
-    (sums, limit) = stretch.weigh_near([piece], [0], pixel)
+    (sums, limit) = stretch.weigh_near([lone_segment(from, to)], [0], pixel)
     (first, second) = (along.hypot(beside), (0.49 - along).hypot(beside))
     half_angle = (beside.atan2(along) + beside.atan2(0.49 - along)) / 2.0
     exact = -(1.0 / first + 1.0 / second) / half_angle.tan()
