@@ -64,7 +64,7 @@ test "the cutout keeps its own color along a crisp edge, and fades toward the ot
 }
 
 test "an outline that's crisp all round is a plain paste, and clear pixels let the background show" {
-  source = Picture.filled_by(3, 3, (x, _) => Color { ..gray(200), alpha: [u8(255), 51, 0][x] })
+  source = Picture.filled_by(3, 3, (x, _) => gray(200, alpha: [u8(255), 51, 0][x]))
   cutout = samples.cut(source, outline.parse("0 0 crisp\n2 0 crisp\n2 2 crisp\n0 2 crisp"))
   expect blend(flat(3, 3, 100), cutout, origin).rows[1] == Row.of([gray(200), gray(120), gray(100)])
 }
@@ -72,7 +72,7 @@ test "an outline that's crisp all round is a plain paste, and clear pixels let t
 // Pasted, the border is 128.996 and the middle is 1.004, which is corrected to 0.008.
 test "the fractions of a level that translucent pixels leave aren't lost" {
   source = Picture.filled_by(3, 3, (x, y) => {
-    if (x, y) == (1, 1) { Color { ..gray(0), alpha: 253 } } else { Color { ..gray(255), alpha: 2 } }
+    if (x, y) == (1, 1) { gray(0, alpha: 253) } else { gray(255, alpha: 2) }
   })
 
   cutout = samples.cut(source, outline.parse("0 0\n2 0\n2 2\n0 2"))
@@ -86,8 +86,7 @@ test "a pixel that's less opaque than the border gets only that fraction of its 
     (102, 130, 51, 194),
     (102, 100, 255, 116),
   ] {
-    (square, middle) =
-      (Color { ..gray(160), alpha: u8(opacity) }, Color { ..gray(u8(level)), alpha: u8(alpha) })
+    (square, middle) = (gray(160, alpha: u8(opacity)), gray(u8(level), alpha: u8(alpha)))
     source = Picture.filled_by(9, 9, (x, y) => if (x, y) == (4, 4) { middle } else { square })
     cutout = samples.cut(source, outline.parse("0 0\n8 0\n8 8\n0 8"))
     expect blend(flat(9, 9, 200), cutout, origin)
@@ -192,8 +191,8 @@ fn layer_of(background: Picture, source: Picture, corners: Str) -> Picture {
 
 test "the layer has the pixels on the outline, and those that match the background" {
   alpha = each(u8(0), 90, 255)
-  source = Picture.filled_by(3, 3, (_, _) => Color { ..gray(200), alpha })
-  (kept, clear) = (gray(30), Color { ..gray(0), alpha: 0 })
+  source = Picture.filled_by(3, 3, (_, _) => gray(200, alpha))
+  (kept, clear) = (gray(30), gray(0, alpha: 0))
   expect layer_of(flat(3, 4, 30), source, "0 0\n2 0\n0 2").rows == [
     Row.of([kept, kept, kept]),
     Row.of([kept, kept, clear]),
@@ -203,7 +202,7 @@ test "the layer has the pixels on the outline, and those that match the backgrou
 }
 
 test "the layer has the background's opacity, and keeps its colors where that's clear" {
-  background = Picture.filled_by(4, 2, (x, _) => Color { ..gray(30), alpha: u8(85 * x) })
+  background = Picture.filled_by(4, 2, (x, _) => gray(30, alpha: u8(85 * x)))
   expect layer_of(background, flat(3, 2, 200), "0 0\n2 0\n2 1\n0 1").rows[0]
     == Row { levels: [30, 30, 30, 30, 30, 30, 30, 30, 30, 0, 0, 0], alphas: [0, 85, 170, 0] }
 }

@@ -370,7 +370,7 @@ const placed_in_middle = "placed at 5,5, with a border correction of 80.0 levels
 // The layer for the sun's box, in the middle of the sky.
 fn sun_layer() -> Png {
   picture = Picture.filled_by(15, 15, (x, y) => {
-    if not (5 <= x <= 9 and 5 <= y <= 9) { return Color { ..gray(0), alpha: 0 } }
+    if not (5 <= x <= 9 and 5 <= y <= 9) { return gray(0, alpha: 0) }
     gray(if (x, y) == (7, 7) { 70 } else { 20 })
   })
 

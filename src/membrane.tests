@@ -149,7 +149,7 @@ test "whatever error a square admits to, each pixel of its tiles is within one l
 // border is so faint that a small error in the opacity is a large one in a faint pixel's fraction.
 test "whatever error a square admits to, a faint pixel's part of its correction is within one level" {
   source = Picture.filled_by(40, 36, (x, y) => {
-    if (x, y) == (0, 0) { samples.gray(255) } else { Color { ..samples.gray(0), alpha: 8 } }
+    if (x, y) == (0, 0) { samples.gray(255) } else { samples.gray(0, alpha: 8) }
   })
 
   (background, traced) = (samples.flat(40, 36, 255), outline.parse("0 0\n39 1\n38 35\n1 34"))

@@ -24,7 +24,7 @@ test "moves to where the border matches, if that's within the radius" {
 
 test "a translucent border moves to where it needs no correction, from where it needs a little" {
   background = Picture.filled_by(6, 3, (x, _) => gray(if x < 3 { 202 } else { 200 }))
-  source = Picture.filled_by(3, 3, (_, _) => Color { ..gray(200), alpha: 127 })
+  source = Picture.filled_by(3, 3, (_, _) => gray(200, alpha: 127))
   cutout = samples.cut(source, outline.parse(square))
   expect Search { wanted: position(0, 0), radius: 3 }.best(background, cutout)
     == Placement { at: position(3, 0), cost: 0 }

@@ -1,6 +1,6 @@
 import gzip
 import random
-import ./samples { decode }
+import ./samples { decode, gray }
 
 fn chunk(name: Str, body: [u8]) -> List<u8> {
   checked = concat([name, body])
@@ -15,10 +15,6 @@ fn header_body(width: u32, height: u32, depth: u8, code: u8, interlace: u8 = 0) 
 fn png_file(header: [u8], rows: [u8], extra: [u8] = []) -> List<u8> {
   pixels = chunk("IDAT", gzip.compress(rows, format: :zlib))
   concat([signature, chunk("IHDR", header), extra, pixels, chunk("IEND", [])])
-}
-
-fn gray(level: u8, alpha: u8 = 255) -> Color {
-  Color { red: level, green: level, blue: level, alpha }
 }
 
 fn colors(file: [u8]) -> List<List<Color>> {

@@ -9,7 +9,9 @@ import ./png { Png }
 import ./transform { Scale, Transform }
 import ./view
 
-pub fn gray(level: u8) -> Color { Color { red: level, green: level, blue: level } }
+pub fn gray(level: u8, alpha: u8 = 255) -> Color {
+  Color { red: level, green: level, blue: level, alpha }
+}
 
 pub fn flat(width: Length, height: Length, level: u8) -> Picture {
   Picture.filled_by(width, height, (_, _) => gray(level))

@@ -27,9 +27,9 @@ test "a larger pixel's square is still a whole pixel across, and halves round up
 }
 
 test "a clear pixel's color doesn't bleed into its neighbors" {
-  clear = Color { ..gray(255), alpha: 0 }
+  clear = gray(255, alpha: 0)
   expect resized_row([gray(10), clear], 2000, 3)
-    == Row.of([gray(10), Color { ..gray(10), alpha: 128 }, Color { ..gray(0), alpha: 0 }])
+    == Row.of([gray(10), gray(10, alpha: 128), gray(0, alpha: 0)])
 }
 
 test "matches the plain version, which mirrors the whole source first" (seed: u32, scale: Scale) {
