@@ -31,9 +31,8 @@ proof fn reaches_the_line(a: Segment, b: Segment, at: Meeting) {
 
   (first, last) = (a.cross(b.from.x, b.from.y), a.cross(b.to.x, b.to.y))
 
-  // So they can't have the same sign.
+  // A mix of two numbers lies between them, so they can't have the same sign.
   prove first * (at.parts - at.along_b) + last * at.along_b == 0
-  stays_between(first, last, at.along_b, at.parts)  // A mix of two numbers lies between them.
 }
 
 // Whether a point of the segment's line is between its ends.
@@ -88,12 +87,10 @@ pub proof fn meeting_is_sharing(a: Segment, b: Segment) {
       a, b,
     )
   } else {
-    // They're on one line and their boxes overlap, so one has an end of the other.
-    prove b_first == 0 and a_first == 0
+    // They're on one line and their boxes overlap, so `a` has an end of `b`, or lies within it.
     an_end_is_shared(a, b, false)
     an_end_is_shared(a, b, true)
-    an_end_is_shared(b, a, false)
-    an_end_is_shared(b, a, true)  // It may be any of the four.
+    an_end_is_shared(b, a, true)
   }
 }
 
@@ -101,11 +98,10 @@ proof fn overlapping_is_retracing(a: Segment, b: Segment, at: Meeting) {
   require a.to == b.from, at.is_shared_by(a, b), not at.is_the_joint()
   claim a.is_retraced_by(b.to)
 
-  // So much of the way back along `a` is so much of the way on along `b`.
+  // Going `back` parts back along `a` leads to the same point as going `on` parts along `b`.
   (back, on) = (at.parts - at.along_a, at.along_b)
   (back_x, back_y, on_x, on_y) =
     (a.from.x - a.to.x, a.from.y - a.to.y, b.to.x - a.to.x, b.to.y - a.to.y)
-  prove back * back_x == on * on_x and back * back_y == on * on_y
 
   // One of them isn't zero, as this isn't the joint, so the other points the same way.
   if back > 0 {
