@@ -16,13 +16,16 @@ import /src/png { Png }
 type Corner = (Int, Int)
 type Levels = [Int; 3]
 
-// A border point. `heading` is the way that its edge runs.
-data Sample { x: F64, y: F64, heading: (Int, Int), difference: Levels = [0; 3] }
+// A border point. `heading` is the way that its edge runs. `difference` is the background's color
+// less the pasted one, in 255ths of a level.
+data Sample { x: F64, y: F64, heading: (Int, Int), difference: Levels = [0; 3], opacity: Int = 255 }
 
 fn Sample.pixel(self) -> (Int, Int) { (@x.round().to_int_clamped(), @y.round().to_int_clamped()) }
 
-// The corners are in units of which a pixel has `unit`.
-fn trace(corners: [Corner], unit: Int = 1) -> List<Sample> {
+// Resized corners are in units of which a pixel has this many.
+const unit = 100
+
+fn trace(corners: [Corner]) -> List<Sample> {
   var border = List<Sample>()
   for i, (from_x, from_y) in corners {
     (to_x, to_y) = corners[(i + 1) % corners.size]
@@ -53,14 +56,21 @@ fn place_of(corners: [Corner], x: Int, y: Int) -> Place {
   if turn.abs() > 1.0 { :inside } else { :outside }
 }
 
+// What the border's differences and opacities come to at a pixel.
+data Spread { correction: [F64; 3], opacity: F64 }
+
 // Mean value coordinates, with tan(a / 2) as sin(a) / (1 + cos(a)), or from a itself if it's wide.
-fn correction_at(border: [Sample], x: F64, y: F64) -> [F64; 3] {
-  var sums = [0.0; 3], total = 0.0, from = border[border.size - 1]
+fn spread_at(border: [Sample], x: F64, y: F64) -> Spread {
+  var sums = [0.0; 3], opacity = 0.0, total = 0.0, from = border[border.size - 1]
   var from_distance = (from.x - x).hypot(from.y - y)
   for to in border {
     (ax, ay, bx, by) = (from.x - x, from.y - y, to.x - x, to.y - y)
     to_distance = (bx * bx + by * by).sqrt()
-    if to_distance == 0.0 { return arrays.map(to.difference, amount => F64(amount)) }
+    if to_distance == 0.0 {
+      correction = arrays.map(to.difference, amount => F64(amount) / 255.0)
+      return Spread { correction, opacity: F64(to.opacity) }
+    }
+
     (cross, dot) = (ax * by - ay * bx, ax * bx + ay * by)
     tangent = if dot < 0.0 {
       (cross.atan2(dot) / 2.0).tan()
@@ -73,16 +83,17 @@ fn correction_at(border: [Sample], x: F64, y: F64) -> [F64; 3] {
       sums[c] += from_weight * F64(from.difference[c]) + to_weight * F64(to.difference[c])
     }
 
+    opacity += from_weight * F64(from.opacity) + to_weight * F64(to.opacity)
     total += from_weight + to_weight
     (from, from_distance) = (to, to_distance)
   }
 
-  arrays.map(sums, sum => sum / total)
+  Spread { correction: arrays.map(sums, sum => sum / total / 255.0), opacity: opacity / total }
 }
 
-// The background at a border point is black or white in each channel, and the source is the
-// opposite. Red changes across the picture, green along the border, and blue with the edge's
-// direction, which is worst where the weights of two edges nearly cancel.
+// The background at a border point is black or white in each channel. Red changes across the
+// picture, green along the border, and blue with the edge's direction, which is worst where the
+// weights of two edges nearly cancel.
 fn background_at(point: Sample, number: Int, width: Int) -> Levels {
   is_white = [
     2.0 * point.x < F64(width),
@@ -90,6 +101,120 @@ fn background_at(point: Sample, number: Int, width: Int) -> Levels {
     point.heading.0 + point.heading.1 > 0,
   ]
   arrays.map(is_white, is_on => if is_on { 255 } else { 0 })
+}
+
+// Returns the corners from the top left of their box, and its width and height.
+fn boxed(given: [Corner]) -> (List<Corner>, Int, Int) {
+  (left, top) =
+    (given.map(corner => corner.0).min() else 0, given.map(corner => corner.1).min() else 0)
+  corners = given.map(((x, y)) => (x - left, y - top))
+  width = (corners.map(corner => corner.0).max() else 0) + 1
+  height = (corners.map(corner => corner.1).max() else 0) + 1
+  (corners, width, height)
+}
+
+// What the program is given. The outline's box is the whole source, and once it's resized, it hangs
+// off every side of the background by `overhang`.
+type Scene {
+  corners: List<Corner>,
+  percent: Int,
+  overhang: Int,
+  background: List<List<Levels>>,
+  source: List<List<Levels>>,
+  alphas: List<List<u8>>,  // the source's
+  resized: List<Corner>,
+  border: List<Sample>,
+}
+
+// Away from the border, the background's grays are from `next_gray`, and the source is mid gray.
+// Its opacity is drawn from `opacities` at each pixel, and takes each of them in turn along the
+// border.
+fn Scene.new(
+  given: [Corner],
+  next_gray: fn() -> Int,
+  opacities: [u8] = [255],
+  percent: Int = 100,
+  overhang: Int = 0,
+) -> Scene {
+  (corners, source_width, source_height) = boxed(given)
+  width = ((source_width - 1) * percent + 50) / 100 + 1 - 2 * overhang
+  height = ((source_height - 1) * percent + 50) / 100 + 1 - 2 * overhang
+  resized = corners.map(((x, y)) => (x * percent, y * percent))
+  var rng = random.new(1)
+  var scene = Scene {
+    corners,
+    percent,
+    overhang,
+    background: List.filled_by(height, _ => List.filled_by(width, _ => [next_gray(); 3])),
+    source: List.filled(source_height, List.filled(source_width, [128; 3])),
+    alphas: List.filled_by(source_height, _ => {
+      List.filled_by(source_width, _ => opacities[rng.below(opacities.size)])
+    }),
+    resized,
+    border: trace(resized),
+  }
+
+  scene.paint_border(opacities)
+  scene.border = scene.border.map(point => scene.measured(point))
+  scene
+}
+
+// Returns the background's pixel that's nearest to a border point.
+fn Scene.pixel_under(self, point: Sample) -> (Int, Int) {
+  (x, y) = point.pixel()
+  (
+    (x - @overhang).clamp(0, @background[0].size - 1),
+    (y - @overhang).clamp(0, @background.size - 1),
+  )
+}
+
+// At full size, the source is made the background's opposite. One that's to be resized stays flat,
+// so that resizing leaves it as it is.
+fn Scene.paint_border(edit self, opacities: [u8]) {
+  for number in 0..@border.size {
+    (x, y) = @pixel_under(@border[number])
+    @background[y][x] = background_at(@border[number], number, @background[0].size)
+    if @percent != 100 { continue }
+    (column, row) = @border[number].pixel()
+    @source[row][column] = arrays.map(@background[y][x], level => 255 - level)
+    @alphas[row][column] = opacities[number / 101 % opacities.size]
+  }
+}
+
+// Returns the resized source's color and opacity at the box's pixel x, y.
+fn Scene.source_at(self, x: Int, y: Int) -> (Levels, Int) {
+  (column, row) = if @percent == 100 { (x, y) } else { (0, 0) }
+  (@source[row][column], Int(@alphas[row][column]))
+}
+
+fn Scene.measured(self, point: Sample) -> Sample {
+  (x, y) = @pixel_under(point)
+  (own, opacity) = @source_at(point.pixel().0, point.pixel().1)
+  var difference = [0; 3]
+  for c in 0..3 { difference[c] = (@background[y][x][c] - own[c]) * opacity }
+  Sample { ..point, difference, opacity }
+}
+
+// One of the background's pixels. If nothing is spread to it, it has to stay exactly as it was.
+data Probe { x: Int, y: Int, spread: Spread? }
+
+// Works out the plain formula at one pixel in `rarity`.
+fn Scene.probes(self, rarity: Int) -> List<Probe> {
+  var rng = random.new(3)
+  width = @background[0].size
+  numbers = List.filled_by(width * @background.size / rarity, i => i * rarity + rng.below(rarity))
+  parallel.map(numbers, number => {
+    (x, y) = (number % width, number / width)
+    (column, row) = (x + @overhang, y + @overhang)
+    place = place_of(@resized, unit * column, unit * row)
+
+    // At full size, each pixel on the outline is a border point.
+    is_kept = place is :outside
+      or (place is :on_outline and @percent == 100)
+      or @source_at(column, row).1 == 0
+    if is_kept { return Probe { x, y, spread: none } }
+    Probe { x, y, spread: spread_at(@border, F64(column), F64(row)) }
+  })
 }
 
 // With no `alphas`, it's opaque.
@@ -104,185 +229,70 @@ fn save(path: Path, levels: [List<Levels>], alphas: [List<u8>] = []) {
   io.save(path, png.join(Png { picture }, [png.encode_band(picture.rows, has_alpha)], has_alpha))
 }
 
-// The outline's box has to start at 0, 0.
-fn blend(
-  corners: [Corner],
-  background: [List<Levels>],
-  source: [List<Levels>],
-  percent: Int = 100,
-  overhang: Int = 0,
-  alphas: [List<u8>] = [],
-) -> Picture {
-  save("background.png", background)
-  save("source.png", source, alphas)
-  io.save("outline.txt", corners.map(((x, y)) => "{x} {y}\n").join(""))
+// Returns the built program's result.
+fn Scene.blended(self) -> Picture {
+  save("background.png", @background)
+  save("source.png", @source, @alphas)
+  io.save("outline.txt", @corners.map(((x, y)) => "{x} {y}\n").join(""))
   program = Env.get("PROGRAM") else fail error.other("PROGRAM isn't set")
   _ = exec.output(
-    "{program} background.png source.png outline.txt -o out.png --scale {percent} --overhang {overhang} --radius 0",
+    "{program} background.png source.png outline.txt -o out.png --scale {@percent} --overhang {@overhang} --radius 0",
     timeout: 60s,
   )
   file = io.read("out.png")
   png.read(offset => copy file[offset..].first_items(1 << 17)).picture
 }
 
-// Returns the corners from the top left of their box, and its width and height.
-fn boxed(given: [Corner]) -> (List<Corner>, Int, Int) {
-  (left, top) =
-    (given.map(corner => corner.0).min() else 0, given.map(corner => corner.1).min() else 0)
-  corners = given.map(((x, y)) => (x - left, y - top))
-  width = (corners.map(corner => corner.0).max() else 0) + 1
-  height = (corners.map(corner => corner.1).max() else 0) + 1
-  (corners, width, height)
+fn Scene.compare(self, name: Str, probes: [Probe]) {
+  blended = @blended()
+  var errors = List<F64>()
+  for probe in probes {
+    Probe { x, y, .. } = probe
+    under = @background[y][x]
+    spread = probe.spread else {
+      check_unchanged(name, blended, x, y, under)
+      continue
+    }
+
+    (own, alpha) = @source_at(x + @overhang, y + @overhang)
+    fraction = if F64(alpha) < spread.opacity { F64(alpha) / spread.opacity } else { 1.0 }
+    var exact = [0.0; 3]
+    for c in 0..3 {
+      pasted = F64(under[c]) + F64(alpha * (own[c] - under[c])) / 255.0
+      exact[c] = pasted + fraction * spread.correction[c]
+    }
+
+    errors.push(checked_error(name, blended, x, y, exact))
+  }
+
+  report(name, errors, @border.size)
 }
 
-fn check(name: Str, given: [Corner]) {
-  (corners, width, height) = boxed(given)
-  var rng = random.new(1), border = trace(corners)
-  var background = List.filled_by(height, _ => List.filled_by(width, _ => [rng.below(256); 3]))
-  var source = List.filled(height, List.filled(width, [0; 3]))
-  var is_measured = List.filled(height, List.filled(width, false))
-  for number, point in border {
-    (x, y) = point.pixel()
-    background[y][x] = background_at(point, number, width)
-    source[y][x] = arrays.map(background[y][x], level => 255 - level)
-    is_measured[y][x] = true
-  }
-
-  for edit point in border {
-    (x, y) = point.pixel()
-    for c in 0..3 { point.difference[c] = background[y][x][c] - source[y][x][c] }
-  }
-
-  corrections = parallel.filled_by(height, y => List.filled_by(width, x => {
-    if place_of(corners, x, y) is :inside {
-      some(correction_at(border, F64(x), F64(y)))
-    } else {
-      none
-    }
-  }))
+fn check_opaque(name: Str, corners: [Corner], rarity: Int = 1) {
+  var rng = random.new(1)
+  var scene = Scene.new(corners, () => rng.below(256))
+  probes = scene.probes(rarity)
 
   // Clamping would hide an error, so the source's colors are chosen to come out near mid gray.
-  for y, row in corrections {
-    for x, found in row {
-      if found is some(correction) and not is_measured[y][x] {
-        source[y][x] = arrays.map(correction, amount => (128.0 - amount).to_int_clamped(0, 255))
-      }
+  on_border = Set.of(scene.border.map(point => point.pixel()))
+  for probe in probes {
+    if probe.spread is some(spread) and not on_border.has((probe.x, probe.y)) {
+      scene.source[probe.y][probe.x] =
+        arrays.map(spread.correction, amount => (128.0 - amount).to_int_clamped(0, 255))
     }
   }
 
-  blended = blend(corners, background, source)
-  compare(name, blended, background, source, corrections, border.size)
+  scene.compare(name, probes)
 }
 
-// Compares one pixel in `rarity`. The source's opacity is drawn from `opacities` at each pixel, and
-// takes each of them in turn along the border.
-fn check_sample(name: Str, given: [Corner], opacities: [u8], rarity: Int = 1) {
-  (corners, width, height) = boxed(given)
-  var rng = random.new(1), border = trace(corners)
-  var background = List.filled(height, List.filled(width, [128; 3])), source = copy background
-  var alphas =
-    List.filled_by(height, _ => List.filled_by(width, _ => opacities[rng.below(opacities.size)]))
-  for number, point in border {
-    (x, y) = point.pixel()
-    background[y][x] = background_at(point, number, width)
-    source[y][x] = arrays.map(background[y][x], level => 255 - level)
-    alphas[y][x] = opacities[number / 101 % opacities.size]
-  }
-
-  // Here the differences are in 255ths of a level. The opacities are spread by the same formula.
-  var by_opacity = copy border
-  for number, edit point in border {
-    (x, y) = point.pixel()
-    for c in 0..3 {
-      point.difference[c] = (background[y][x][c] - source[y][x][c]) * alphas[y][x]
-    }
-
-    by_opacity[number].difference = [Int(alphas[y][x]); 3]
-  }
-
-  blended = blend(corners, background, source, alphas: alphas)
-  numbers = List.filled_by(width * height / rarity, i => i * rarity + rng.below(rarity))
-  errors = parallel.map(numbers, number => {
-    (x, y) = (number % width, number / width)
-    (under, alpha) = (background[y][x], F64(alphas[y][x]))
-    if alpha == 0.0 or place_of(corners, x, y) is :outside {
-      check_unchanged(name, blended, x, y, under)
-      return 0.0
-    }
-
-    spread = correction_at(by_opacity, F64(x), F64(y))[0]
-    fraction = if alpha < spread { alpha / spread } else { 1.0 }
-    var exact = correction_at(border, F64(x), F64(y))
-    for c in 0..3 {
-      exact[c] =
-        F64(under[c]) + (alpha * F64(source[y][x][c] - under[c]) + fraction * exact[c]) / 255.0
-    }
-
-    checked_error(name, blended, x, y, exact)
-  })
-
-  report(name, errors, border.size)
+fn check_translucent(name: Str, corners: [Corner], rarity: Int = 1) {
+  scene = Scene.new(corners, () => 128, opacities: [255, 0, 1, 254, 2, 51])
+  scene.compare(name, scene.probes(rarity))
 }
 
-// The source is mid gray, which resizing leaves as it is. The box hangs off every side.
-fn check_resized(name: Str, given: [Corner], percent: Int, overhang: Int) {
-  (corners, source_width, source_height) = boxed(given)
-  width = ((source_width - 1) * percent + 50) / 100 + 1 - 2 * overhang
-  height = ((source_height - 1) * percent + 50) / 100 + 1 - 2 * overhang
-  resized = corners.map(((x, y)) => (x * percent, y * percent))
-
-  var border = trace(resized, 100), background = List.filled(height, List.filled(width, [77; 3]))
-  under = border.map(point => {
-    (x, y) = point.pixel()
-    ((x - overhang).clamp(0, width - 1), (y - overhang).clamp(0, height - 1))
-  })
-
-  for number, (x, y) in under {
-    background[y][x] = background_at(border[number], number, width)
-  }
-
-  for number, (x, y) in under {
-    border[number].difference = arrays.map(background[y][x], level => level - 128)
-  }
-
-  corrections = parallel.filled_by(height, row => List.filled_by(width, column => {
-    (x, y) = (column + overhang, row + overhang)
-    if place_of(resized, 100 * x, 100 * y) is :outside {
-      none
-    } else {
-      some(correction_at(border, F64(x), F64(y)))
-    }
-  }))
-
-  source = List.filled(source_height, List.filled(source_width, [128; 3]))
-  blended = blend(corners, background, source, percent, overhang)
-  gray = List.filled(height, List.filled(width, [128; 3]))
-  compare("{name} at {percent}%", blended, background, gray, corrections, border.size)
-}
-
-// A pixel that has no correction has to be the background's.
-fn compare(
-  name: Str,
-  blended: Picture,
-  background: [List<Levels>],
-  source: [List<Levels>],
-  corrections: [List<[F64; 3]?>],
-  border_size: Size,
-) {
-  var errors = List<F64>()
-  for y, row in corrections {
-    for x, found in row {
-      var exact = found else {
-        check_unchanged(name, blended, x, y, background[y][x])
-        continue
-      }
-
-      for c in 0..3 { exact[c] += F64(source[y][x][c]) }
-      errors.push(checked_error(name, blended, x, y, exact))
-    }
-  }
-
-  report(name, errors, border_size)
+fn check_resized(name: Str, corners: [Corner], percent: Int, overhang: Int = 0) {
+  scene = Scene.new(corners, () => 77, percent: percent, overhang: overhang)
+  scene.compare("{name} at {percent}%", scene.probes(1))
 }
 
 fn levels_of(color: Color) -> Levels { [Int(color.red), Int(color.green), Int(color.blue)] }
@@ -355,6 +365,16 @@ fn strands(count: Int) -> List<Corner> {
   corners + [(4 * count - 2, 2000), (0, 2000)]
 }
 
+const thin_slit: List<Corner> = [
+  (0, 0),
+  (2101, 0),
+  (2101, 6),
+  (2, 5),
+  (2100, 6),
+  (2100, 11),
+  (0, 11),
+]
+
 // A corridor that winds inward, so that most of the border is seen through its walls.
 fn spiral(turns: Int) -> List<Corner> {
   spiral_wall(turns, 36.0) + spiral_wall(turns, 2.0).reversed()
@@ -378,49 +398,42 @@ fn explosion(reach: F64, spikes: Int) -> List<Corner> {
 // With `--large`, as from slow/every_pixel.sh, it takes minutes.
 fn main() {
   if Env.args().any(argument => argument == "--large") {
-    check("a 4K lasso", lasso(950.0, 200))
-    check("a 1080p explosion", explosion(540.0, 40))
-    check("a large room beside a comb", room_beside_comb(400, 2))
-    check("a large room beside a finer comb", room_beside_comb(300, 1))
-    check_resized("a 1080p explosion", explosion(400.0, 40), 137, 60)
+    check_opaque("a 4K lasso", lasso(950.0, 200))
+    check_opaque("a 1080p explosion", explosion(540.0, 40))
+    check_opaque("a large room beside a comb", room_beside_comb(400, 2))
+    check_opaque("a large room beside a finer comb", room_beside_comb(300, 1))
+    check_resized("a 1080p explosion", explosion(400.0, 40), 137, overhang: 60)
     return
   }
 
-  check("a lasso", lasso(180.0, 100))
-  check("an explosion", explosion(130.0, 30))
-  check("thin spikes", explosion(80.0, 100))
-  check("a spiral", spiral(3))
-  check("a room beside a comb", room_beside_comb(100, 2))
-  check("a room beside a finer comb", room_beside_comb(100, 1))
-  check("a thin slit", [(0, 0), (2101, 0), (2101, 6), (2, 5), (2100, 6), (2100, 11), (0, 11)])
-  check("a long strip", [(0, 0), (3839, 1), (3839, 6), (0, 5)])
+  check_opaque("a lasso", lasso(180.0, 100))
+  check_opaque("an explosion", explosion(130.0, 30))
+  check_opaque("thin spikes", explosion(80.0, 100))
+  check_opaque("a spiral", spiral(3))
+  check_opaque("a room beside a comb", room_beside_comb(100, 2))
+  check_opaque("a room beside a finer comb", room_beside_comb(100, 1))
+  check_opaque("a thin slit", thin_slit)
+  check_opaque("a long strip", [(0, 0), (3839, 1), (3839, 6), (0, 5)])
+  check_opaque("720p hairline slits", hairline_slits(1279, 719), rarity: 2000)
+  check_opaque("400 spikes at 4K", explosion(1050.0, 400), rarity: 5000)
 
-  mixed: [u8] = [255, 0, 1, 254, 2, 51]
-  check_sample("a translucent lasso", lasso(120.0, 100), mixed)
-  check_sample("translucent spikes", explosion(80.0, 100), mixed)
-  check_sample("a translucent room beside a finer comb", room_beside_comb(100, 1), mixed)
-  check_sample("translucent hairline slits", hairline_slits(200, 150), mixed)
-  check_sample("720p hairline slits", hairline_slits(1279, 719), [255], rarity: 2000)
-  check_sample("400 spikes at 4K", explosion(1050.0, 400), [255], rarity: 5000)
-  check_sample("900 translucent strands at 4K", strands(900), mixed, rarity: 10_000)
+  check_translucent("a translucent lasso", lasso(120.0, 100))
+  check_translucent("translucent spikes", explosion(80.0, 100))
+  check_translucent("a translucent room beside a finer comb", room_beside_comb(100, 1))
+  check_translucent("translucent hairline slits", hairline_slits(200, 150))
+  check_translucent("900 translucent strands at 4K", strands(900), rarity: 10_000)
 
-  check_resized("a lasso", lasso(50.0, 60), 399, 70)
-  check_resized("thin spikes", explosion(200.0, 100), 37, 9)
-  check_resized("a room beside a finer comb", room_beside_comb(200, 1), 23, 0)
-  check_resized("a room beside a comb", room_beside_comb(1000, 2), 2, 0)
+  check_resized("a lasso", lasso(50.0, 60), 399, overhang: 70)
+  check_resized("thin spikes", explosion(200.0, 100), 37, overhang: 9)
+  check_resized("a room beside a finer comb", room_beside_comb(200, 1), 23)
+  check_resized("a room beside a comb", room_beside_comb(1000, 2), 2)
 
   // Each has edges that run a hair from a whole row of pixels, or right through it.
-  check_resized(
-    "a thin slit",
-    [(0, 0), (2101, 0), (2101, 6), (2, 5), (2100, 6), (2100, 11), (0, 11)],
-    99,
-    0,
-  )
+  check_resized("a thin slit", thin_slit, 99)
   check_resized(
     "a thinner slit",
     [(0, 0), (8001, 0), (8001, 100), (2, 99), (8000, 101), (8000, 300), (0, 300)],
     3,
-    0,
   )
-  check_resized("a long strip", [(0, 0), (9001, 0), (9000, 101), (0, 99)], 11, 0)
+  check_resized("a long strip", [(0, 0), (9001, 0), (9000, 101), (0, 99)], 11)
 }
