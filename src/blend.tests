@@ -32,11 +32,12 @@ fn expect_plain_result(
   paste.expect_result(result)
   paste.expect_layer(result, blended.layer())
 
-  // Where it fits in the frame, a search that's pinned there comes to the same.
-  if 0 <= at.x <= background.width - cutout.width
-      and 0 <= at.y <= background.height() - cutout.height() {
-    expect blend(background, cutout, at) == result
-  }
+  // Where that's allowed, a search that's pinned there comes to the same. A cutout that's resized
+  // may enclose no pixel, and then no placement is.
+  fits = 0 <= at.x <= background.width - cutout.width
+    and 0 <= at.y <= background.height() - cutout.height()
+  has_no_pixel = transform.scale.parts != 1000 and cutout.spans.all(spans => spans.is_empty())
+  if fits and not has_no_pixel { expect blend(background, cutout, at) == result }
 }
 
 test "a flat cutout vanishes into a flat background" {
