@@ -1,16 +1,16 @@
 #!/usr/bin/env python3
 """Runs the built program, $PROGRAM, on the README's examples, and on a phone photo that's resized."""
 import os
-import subprocess
-import sys
+import runpy
 
-from sampling import check, grainy, write_png
+from helpers.files import grainy, write_pictures
+from helpers.program import run, run_checks
+from helpers.sampling import check
 
 
 def check_phone_photo():
     background, source = grainy(1280, 720, 30), grainy(4032, 3024, 60)
-    write_png("background.png", background)
-    write_png("source.png", source)
+    write_pictures(background, source)
 
     # It reaches every side of the photo, so some of the squares are cut off.
     subject = [(0, 0), (2500, 0), (4031, 900), (3300, 1700), (4031, 3023), (700, 2811), (0, 1500)]
@@ -23,17 +23,16 @@ def check_phone_photo():
 
 def check_demo():
     demo = os.path.join(os.path.dirname(os.path.abspath(__file__)), "..", "demo")
-    subprocess.run([sys.executable, os.path.join(demo, "make_pictures.py")], check=True)
-    command = [os.environ["PROGRAM"], "bay.png", "sunset.png", os.path.join(demo, "sun.txt"), "-o", "out.png"]
+    runpy.run_path(os.path.join(demo, "make_pictures.py"))
+    command = ["bay.png", "sunset.png", os.path.join(demo, "sun.txt"), "-o", "out.png"]
     for options, placed, correction in [
         ("--at 540,150", "524,159", "33.5"),
         ("--at 700,280 --scale 62.5", "684,286", "28.7"),
         ("--at -60,370 --scale 37.5 --flip --overhang 70", "-69,372", "77.9"),
         ("--at 900,0 --scale 150 --overhang 600", "884,-11", "48.3"),
     ]:
-        printed = subprocess.check_output(command + options.split() + ["--title", "50,140,525,110"], text=True)
+        printed = run(*command, *options.split(), "--title", "50,140,525,110")[0].decode()
         assert printed == f"placed at {placed}, with a border correction of {correction} levels\n", options
 
 
-check_demo()
-check_phone_photo()
+run_checks(check_demo, check_phone_photo)

@@ -5,32 +5,28 @@ Each is held to a multiple of the processor time that the same outline takes on 
 where no pixel needs extra care. That hardly depends on the machine's speed or load.
 """
 import math
-import os
 import resource
-import subprocess
 
-from sampling import rng, write_png
+from helpers.files import noise, rng, write_outline, write_png
+from helpers.program import run, run_checks
 
 
 def processor_time(background, source, limit=resource.RLIM_INFINITY):
-    command = [os.environ["PROGRAM"], background, source, "outline.txt", "-o", "out.png", "--radius", "0"]
+    """A run that takes more than `limit` seconds is ended by a signal."""
     before = sum(resource.getrusage(resource.RUSAGE_CHILDREN)[:2])
-    ran = subprocess.run(command, stdout=subprocess.DEVNULL,
-                         preexec_fn=lambda: resource.setrlimit(resource.RLIMIT_CPU, (limit, limit)))
-    taken = sum(resource.getrusage(resource.RUSAGE_CHILDREN)[:2]) - before
-    assert ran.returncode == 0, f"it ended with {ran.returncode} after {taken:.1f} s, with a limit of {limit}"
-    return taken
+    run(background, source, "outline.txt", "-o", "out.png", "--radius", "0",
+        preexec_fn=lambda: resource.setrlimit(resource.RLIMIT_CPU, (limit, limit)))
+    return sum(resource.getrusage(resource.RUSAGE_CHILDREN)[:2]) - before
 
 
 def check_speed(name, background, source, corners):
-    with open("outline.txt", "w") as file:
-        file.writelines(f"{x} {y}\n" for x, y in corners)
+    write_outline(corners)
     matching = processor_time("gray.png", "gray.png")
     print(f"{name}: {matching:.1f} s of processor time on matching pictures", end=", ", flush=True)
     print(f"and {processor_time(background, source, math.ceil(30 * matching)):.1f} s on these")
 
 
-def write_pictures(width, height):
+def write_contrasts(width, height):
     for name, top, bottom in [("day.png", 255, 0), ("night.png", 0, 255), ("gray.png", 128, 128)]:
         write_png(name, [bytes([top if 2 * y < height else bottom]) * 3 * width for y in range(height)])
     write_png("across.png", [bytes(i // 3 * 256 // width for i in range(3 * width))] * height)
@@ -51,7 +47,7 @@ def comb(columns, thickness, lengths, root, bottom):
 
 
 def check_4k():
-    write_pictures(3840, 2160)
+    write_contrasts(3840, 2160)
     check_speed("400 spikes", "day.png", "night.png", starburst(3840, 2160, 400, 1050, 500))
     check_speed("900 strands", "across.png", "down.png", comb(range(120, 3720, 4), 2, range(200, 701), 800, 2100))
 
@@ -69,13 +65,12 @@ def random_outlines(width, height):
 
 
 def check_random_outlines():
-    write_pictures(1280, 720)
+    write_contrasts(1280, 720)
     for name in ("noise.png", "other.png"):
-        write_png(name, [rng.randbytes(3 * 1280) for _ in range(720)])
+        write_png(name, noise(1280, 720))
     for background, source in [("day.png", "night.png"), ("across.png", "down.png"), ("noise.png", "other.png")]:
         for name, corners in random_outlines(1280, 720):
             check_speed(f"{name} from {source}", background, source, corners)
 
 
-check_random_outlines()
-check_4k()
+run_checks(check_random_outlines, check_4k)
