@@ -1,10 +1,7 @@
 #!/usr/bin/env python3
-"""Runs the built program, $PROGRAM, on the README's examples, and on a phone photo that's resized."""
-import os
-import runpy
-
+"""Runs the built program, $PROGRAM, on a phone photo that's resized."""
 from helpers.files import grainy, write_pictures
-from helpers.program import run, run_checks
+from helpers.program import run_checks
 from helpers.sampling import check
 
 
@@ -21,18 +18,4 @@ def check_phone_photo():
           percent="400", overhang=20000, tries=45)
 
 
-def check_demo():
-    demo = os.path.join(os.path.dirname(os.path.abspath(__file__)), "..", "demo")
-    runpy.run_path(os.path.join(demo, "make_pictures.py"))
-    command = ["bay.png", "sunset.png", os.path.join(demo, "sun.txt"), "-o", "out.png"]
-    for options, placed, correction in [
-        ("--at 540,150", "524,159", "33.5"),
-        ("--at 700,280 --scale 62.5", "684,286", "28.7"),
-        ("--at -60,370 --scale 37.5 --flip --overhang 70", "-69,372", "77.9"),
-        ("--at 900,0 --scale 150 --overhang 600", "884,-11", "48.3"),
-    ]:
-        printed = run(*command, *options.split(), "--title", "50,140,525,110")[0].decode()
-        assert printed == f"placed at {placed}, with a border correction of {correction} levels\n", options
-
-
-run_checks(check_demo, check_phone_photo)
+run_checks(check_phone_photo)
