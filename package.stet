@@ -4,5 +4,5 @@ stet 55 sha384:26ddffcae810c9e652173bd82c143449b901fbec22662ef3d37be99e9c436ea6b
 limits src/main.stet
   may read args, /dev/stdout
   // The layer is saved beside $--out, in any folder, and no narrower name covers that. The claims in
-  // src/main.stet say which files are written.
+  // src/main.stet and src/saving.stet say which files are written.
   may edit anything
