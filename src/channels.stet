@@ -12,34 +12,38 @@ pub type Channels = [F32; channel_count]
 // Differences are whole parts of a level, so single precision holds them exactly.
 pub const one_level = F32(parts_per_level)
 
-pub inline fn new(difference: [i32; 3], opacity: u8) -> Channels {
-  [F32(difference[0]), F32(difference[1]), F32(difference[2]), F32(opacity)]
-}
-
 // Along the border, each channel stays within its `reach` of its `middle`.
 pub data Range { middle: Channels, reach: Channels }
 
 // Returns the largest reach of red, green and blue.
 pub inline fn Range.color_reach(self) -> F32 { max(@reach[0], max(@reach[1], @reach[2])) }
 
-// Measures the values from the middle of their range, where an error in a weight does least harm.
-pub fn center(edit values: [Channels]) -> Range {
-  var low = copy values[0], high = copy values[0]
-  for value in values {
+// Returns the channels at each point, and their range. They're measured from its middle, where an
+// error in a weight does the least harm.
+pub fn gather<T>(
+  points: [T],
+  channels_at: fn(T) -> [i32; channel_count],
+) -> (List<Channels>, Range) {
+  var values = List<Channels>()
+  var low = [i32.max_value(); channel_count], high = [i32.min_value(); channel_count]
+  values.reserve_exact(points.size)
+  for point in points {
+    found = channels_at(point)
+    values.push([F32(found[0]), F32(found[1]), F32(found[2]), F32(found[3])])
     for c in 0..channel_count {
-      (low[c], high[c]) = (min(low[c], value[c]), max(high[c], value[c]))
+      (low[c], high[c]) = (min(low[c], found[c]), max(high[c], found[c]))
     }
   }
 
   var middle = [F32(0); channel_count], reach = [F32(0); channel_count]
   for c in 0..channel_count {
-    middle[c] = (low[c] + high[c]) / 2.0
-    reach[c] = high[c] - middle[c]
+    middle[c] = F32(low[c] + high[c]) / 2.0
+    reach[c] = F32(high[c]) - middle[c]
   }
 
   for edit value in values {
     for c in 0..channel_count { value[c] -= middle[c] }
   }
 
-  Range { middle, reach }
+  (values, Range { middle, reach })
 }

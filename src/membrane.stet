@@ -42,8 +42,11 @@ fn Weigher.new(
   visible: Rect,
   difference_at: fn(BorderPoint) -> [i32; 3],
 ) -> Weigher {
-  var values = cutout.border.map(point => channels.new(difference_at(point), point.color.alpha))
-  range = channels.center(edit values)
+  (values, range) = channels.gather(cutout.border, point => {
+    [red, green, blue] = difference_at(point)
+    [red, green, blue, i32(point.color.alpha)]
+  })
+
   stretches = parallel.filled_by(cutout.border.size.ceil_div(segments_per_stretch), i => {
     Stretch.new(cutout.border, values, i * segments_per_stretch)
   })
